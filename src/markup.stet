@@ -1,0 +1,120 @@
+// The few kinds of line that mean something in an itinerary. All else is the agency's own prose.
+import scan
+import unicode
+import ./dates { WrittenDate }
+
+const emphasis = ascii_set(" \t\r*_")
+
+// What may stand between the parts of a heading.
+pub fn is_separator(c: Char) -> Bool {
+  c.is_space() or c is ':' | ',' | '.' | '-' | '–' | '—' | '|' | '·' | '(' | ')' | '*' | '_' | '#'
+}
+
+// 2 for "## Week one", and 0 for a line that isn't a Markdown heading.
+pub fn heading_level(line: Str) -> Int {
+  level = line.skip(0, "#")
+  if line.get(level) == ' ' { level } else { 0 }
+}
+
+// A line across the page, such as "---".
+pub fn is_rule(line: Str) -> Bool {
+  text = line.trim()
+  text.size >= 3 and text.trim_chars(ascii_set("-*_=")).is_empty()
+}
+
+// Removes the bullet and the bold or italic marks around a text.
+pub fn undecorated(text: Str) -> Str {
+  unicode.trim(text.trim_chars(emphasis).trim_prefix("•").trim_chars(ascii_set(" \t\r*_-+>#\\")))
+}
+
+// A day's heading, in parts: "## Day ", "4", " – ", "Thu 8 Apr" and " – Rest in Namche".
+pub data Heading { lead: Text, number: Text, between: Text, date: WrittenDate?, rest: Text }
+
+pub fn read_heading(line: Str) -> Heading? {
+  var scanner = scan.new(line)
+  scanner.skip_while(ascii_set(" \t#*_"))
+  if not scanner.eat_while(dates.letters).equals_no_case_ascii("day") { return none }
+  _ = scanner.eat_chars_while(c => c.is_space())
+  lead = scanner.text_since(0)
+  number: Text = scanner.eat_while(dates.digits)
+  if number.is_empty() { return none }
+
+  after: Text = scanner.rest
+  (between, date, rest) = split_at_date(after)
+
+  // "Day 5 is the hardest" is a sentence.
+  next = unicode.trim(between).char_list().first()
+  if heading_level(line) == 0 and next is some(c) and not is_separator(c) { return none }
+
+  Heading { lead, number, between, date, rest }
+}
+
+// Finds the first date that isn't in square brackets, and the text on each side of it.
+fn split_at_date(text: Str) -> (Text, WrittenDate?, Text) {
+  var scanner = scan.new(text)
+  while not scanner.is_at_end() {
+    at = scanner.offset()
+    if dates.read(edit scanner) is some(date) { return (text[..at], date, scanner.rest) }
+    if scanner.eat("[") { _ = scanner.eat_until(']') } else { skip_word(edit scanner) }
+  }
+
+  (text, none, "")
+}
+
+// Moves past a run of letters and digits, or else past one character.
+pub fn skip_word(edit scanner: scan.Scanner) {
+  if scanner.eat_while(ascii_set_where(c => c.is_letter() or c.is_digit())).is_empty() {
+    _ = scanner.next()
+  }
+}
+
+pub type Label = start | overnight | flight | booking
+
+// A line such as "Overnight: Namche, Hotel Sherpa".
+pub data Detail { label: Label, value: Text }
+
+pub fn read_detail(line: Str) -> Detail? {
+  (name, rest) = line.cut(':')
+  label = try Label.from_name(undecorated(name).lower_ascii())
+  Detail { label, value: undecorated(without_brackets(try rest)).trim_suffix(".") }
+}
+
+// The text between a pair of square brackets, and where it starts and ends in its line.
+pub data Bracket { text: Text, start: Size, end: Size, is_link: Bool }
+
+pub fn brackets(line: Str) -> List<Bracket> {
+  var found = List<Bracket>(), opened: Size? = none
+  for at, byte in line.bytes {
+    if byte == '[' { opened = at + 1 }
+    if byte == ']' and opened.take() is some(start) {
+      found.push(Bracket {
+        text: line[start..at],
+        start,
+        end: at,
+        is_link: line.get(at + 1) == '(',
+      })
+    }
+  }
+
+  found
+}
+
+// Removes marks and references, with the spaces before them. Links stay.
+pub fn without_brackets(line: Str) -> Text {
+  var kept = "", done = 0
+  for bracket in brackets(line) {
+    if bracket.is_link { continue }
+    kept.add(line[done..bracket.start - 1].trim_end())
+    done = bracket.end + 1
+  }
+
+  kept + line[done..]
+}
+
+pub type Mark = fixed | spare | acclimatisation
+
+// Reads "[spare]", or one with a reason, such as "[fixed: paid in full]".
+pub fn Bracket.mark(self) -> Mark? {
+  word = @text.cut(':').0.trim().lower_ascii()
+  if word == "acclimatization" { :acclimatisation } else { Mark.from_name(word) }
+}

@@ -1,0 +1,53 @@
+// Cuts an itinerary's text into its days and the passages around them.
+import ./markup { Heading }
+
+const byte_order_mark = "\u{feff}"
+
+// The text of a line that ended with CR LF keeps its CR.
+pub data Line { number: Int, text: Text }
+
+// A day's first line is its heading.
+pub data Section { heading: Heading?, lines: List<Line> }
+
+pub data Outline { opening: Text, sections: List<Section> }
+
+pub fn numbered_lines(text: Str) -> List<Line> {
+  var lines = List<Line>()
+  for line in text.trim_prefix(byte_order_mark).trim_suffix("\n").split('\n') {
+    lines.push(Line { number: lines.size + 1, text: line })
+  }
+
+  lines
+}
+
+pub fn read(text: Str) -> Outline {
+  lines = numbered_lines(text)
+  last_heading = lines.find_last_where(line => markup.read_heading(line.text) is not none)
+
+  var sections: List<Section> = [Section { heading: none, lines: [] }]
+  for at, line in lines {
+    heading = markup.read_heading(line.text)
+    is_past_last_heading = last_heading is some(last) and at > last
+    if heading is not none or sections[sections.size - 1].ends_at(line, is_past_last_heading) {
+      sections.push(Section { heading, lines: [] })
+    }
+
+    sections[sections.size - 1].lines.push(line)
+  }
+
+  Outline {
+    opening: if text.starts_with(byte_order_mark) { byte_order_mark } else { "" },
+    sections,
+  }
+}
+
+// A day ends at a Markdown heading that's as large as its own. The last day also ends at a rule
+// across the page, unless that underlines the text above it.
+fn Section.ends_at(self, line: Line, is_last_day: Bool) -> Bool {
+  if @heading is none { return false }
+  own_level = markup.heading_level(@lines[0].text)
+  level = markup.heading_level(line.text)
+  if level > 0 { return own_level == 0 or level <= own_level }
+
+  is_last_day and markup.is_rule(line.text) and @lines[@lines.size - 1].text.is_blank()
+}
