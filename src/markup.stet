@@ -79,6 +79,22 @@ pub fn read_detail(line: Str) -> Detail? {
   Detail { label, value: undecorated(without_brackets(try rest)).trim_suffix(".") }
 }
 
+// The "Namche" of "Namche (3,440 m), Hotel Khangri".
+pub fn place_in(value: Str) -> Str {
+  undecorated(value[..value.find_in(ascii_set(",(")) else value.size])
+}
+
+// Removes the "(3,440 m)", which may be given on one night at a lodge and not on the next.
+pub fn without_height(value: Str) -> Text {
+  (before, some(opened)) = value.cut('(') else return value
+  (inside, some(after)) = opened.cut(')') else return value
+  if inside.trim_chars(ascii_set("0123456789,. ")) is "m" | "ft" {
+    before.trim_end() + after
+  } else {
+    value
+  }
+}
+
 // The text between a pair of square brackets, and where it starts and ends in its line.
 pub data Bracket { text: Text, start: Size, end: Size, is_link: Bool }
 
@@ -115,6 +131,7 @@ pub type Mark = fixed | spare | acclimatisation
 
 // Reads "[spare]", or one with a reason, such as "[fixed: paid in full]".
 pub fn Bracket.mark(self) -> Mark? {
+  if @is_link { return none }
   word = @text.cut(':').0.trim().lower_ascii()
   if word == "acclimatization" { :acclimatisation } else { Mark.from_name(word) }
 }

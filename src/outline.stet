@@ -6,7 +6,7 @@ const byte_order_mark = "\u{feff}"
 // The text of a line that ended with CR LF keeps its CR.
 pub data Line { number: Int, text: Text }
 
-// A day's first line is its heading.
+// A section has at least one line, and a day's first line is its heading.
 pub data Section { heading: Heading?, lines: List<Line> }
 
 pub data Outline { opening: Text, sections: List<Section> }
@@ -24,11 +24,11 @@ pub fn read(text: Str) -> Outline {
   lines = numbered_lines(text)
   last_heading = lines.find_last_where(line => markup.read_heading(line.text) is not none)
 
-  var sections: List<Section> = [Section { heading: none, lines: [] }]
+  var sections = List<Section>()
   for at, line in lines {
     heading = markup.read_heading(line.text)
     is_past_last_heading = last_heading is some(last) and at > last
-    if heading is not none or sections[sections.size - 1].ends_at(line, is_past_last_heading) {
+    if heading is not none or sections.last()?.ends_at(line, is_past_last_heading) != false {
       sections.push(Section { heading, lines: [] })
     }
 

@@ -11,7 +11,7 @@ test "a day keeps its smaller headings, and ends at a larger one" {
 }
 
 test "a rule ends only the last day, and an underline doesn't" {
-  expect shape("Day 1\n\n---\nDay 2\n-----\nFly home\n\n---\nTerms") == "-:0 1:3 2:4 -:2"
+  expect shape("Day 1\n\n---\nDay 2\n-----\nFly home\n\n---\nTerms") == "1:3 2:4 -:2"
 }
 
 test "no line is lost or changed" (lines: List<Text>) {

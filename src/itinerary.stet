@@ -1,0 +1,136 @@
+// Reads the trip that an itinerary describes, and refuses a text that contradicts itself.
+import ./dates { Date }
+import ./markup { Detail, Heading }
+import ./mistakes { Mistakes }
+import ./outline { Line, Outline, Section }
+import ./trip { Day, Flight, Name, Stay, Trip }
+
+pub data Itinerary { outline: Outline, trip: Trip }
+
+pub fn read(text: Str) -> Itinerary {
+  parts = outline.read(text)
+  var found = Mistakes {}
+  first_date = read_dates(parts, edit found)
+  days = read_days(parts, edit found)
+  found.fail_if_any()
+
+  described = Trip.of(first_date else panic("a missing date is a mistake"), days)
+    else panic("days that don't follow each other are a mistake")
+  Itinerary { outline: parts, trip: described }
+}
+
+// Checks that the days are numbered and dated in order, and returns the first one's date.
+fn read_dates(parts: Outline, edit found: Mistakes) -> Date? {
+  headings =
+    parts.sections.filter_map(section => (section.lines[0].number, copy try section.heading))
+  if headings.is_empty() {
+    found.add(none, "no days found. Each needs a heading such as \"Day 1: Mon 5 Apr 2027\"")
+    return none
+  }
+
+  // Once a day is out of order, every later date would be reported too.
+  for at, (line, heading) in headings {
+    if heading.number.to_int() != at + 1 {
+      found.add(line, "expected Day {at + 1} here. To mention a day, write [Day {heading.number}]")
+      return none
+    }
+  }
+
+  dated = headings.find_where(((_, heading)) => heading.date?.date() is not none) else {
+    found.add(headings[0].0, "at least one day's heading needs a date with its year")
+    return none
+  }
+
+  anchor = headings[dated].1.date?.date() else panic("it was just found")
+  for at, (line, heading) in headings {
+    date = Date.of(anchor + at - dated) else {
+      found.add(line, "Day {at + 1} is outside the calendar")
+      return none
+    }
+
+    if heading.date?.names(date) != true {
+      found.add(line, "Day {at + 1} should be dated {dates.show(date)}")
+    }
+  }
+
+  anchor - dated
+}
+
+fn read_days(parts: Outline, edit found: Mistakes) -> List<Frozen<Day>> {
+  day_count = parts.sections.count(section => section.heading is not none)
+  var days = List<Frozen<Day>>()
+  for section in parts.sections {
+    if section.heading is none {
+      if not days.is_empty() { check_has_no_details(section, edit found) }
+      continue
+    }
+
+    var day = read_day(section, edit found)
+    number = days.size + 1
+    line = section.lines[0].number
+    if day.night is none and number < day_count {
+      found.add(line, "Day {number} needs a line such as \"Overnight: Namche, Hotel Khangri\"")
+    }
+
+    if days.last() is some(previous) and previous.night is some(stay) {
+      if day.start is none { day.start = stay.village }
+      if not previous.leads_to(day) {
+        found.add(
+          line,
+          "Day {number} should start in {stay.village.text}, where the night was spent",
+        )
+      }
+    }
+
+    days.push(Frozen.of(day))
+  }
+
+  days
+}
+
+// A booking that has strayed from its day would be moved, or left behind, without a word.
+fn check_has_no_details(section: Section, edit found: Mistakes) {
+  for line in section.lines {
+    has_mark = markup.brackets(line.text).any(bracket => bracket.mark() is not none)
+    if has_mark or markup.read_detail(line.text) is not none {
+      found.add(line.number, "this belongs in a day, but the day above it has ended")
+    }
+  }
+}
+
+fn read_day(section: Section, edit found: Mistakes) -> Day {
+  var day = Day {}
+  for line in section.lines {
+    if markup.read_detail(line.text) is some(detail) {
+      add_detail(edit day, detail, line, edit found)
+    }
+
+    for mark in markup.brackets(line.text).filter_map(bracket => bracket.mark()) {
+      match mark {
+        :fixed => day.is_fixed = true
+        :spare => day.is_spare = true
+        :acclimatisation => day.is_acclimatisation = true
+      }
+    }
+  }
+
+  day
+}
+
+fn add_detail(edit day: Day, detail: Detail, line: Line, edit found: Mistakes) {
+  place = markup.place_in(detail.value)
+  whole = Name(markup.without_height(detail.value))
+  is_repeated = detail.label == :start and day.start is not none
+    or detail.label == :overnight and day.night is not none
+  if place.is_empty() { found.add(line.number, "a name is missing after the colon") }
+  if is_repeated {
+    found.add(line.number, "this day already has a line like this one")
+  }
+
+  match detail.label {
+    :start => day.start = Name(place)
+    :overnight => day.night = Stay { village: Name(place), lodge: whole }
+    :flight => day.flights.push(Flight { route: trip.route_name(place), ticket: whole })
+    :booking => day.bookings.push(whole)
+  }
+}

@@ -1,0 +1,12 @@
+// The example files, which several modules' tests start from.
+
+const everest_bytes: [u8] = embed "../examples/everest.md"
+
+pub fn everest() -> Text { everest_bytes.utf8() else panic("the example is UTF-8") }
+
+// Replaces a phrase that occurs exactly once.
+pub fn edited(text: Str, phrase: Str, replacement: Str) -> Text {
+  require text.count(phrase) == 1
+
+  text.replace(phrase, replacement)
+}

@@ -1,0 +1,62 @@
+// What an itinerary says, apart from its wording.
+import unicode
+import ./dates { Date }
+
+// A name as it was written. Two names are the same if their keys are.
+pub data Name { text: Text, key: Text }
+
+pub fn Name.new(text: Str) -> Name {
+  Name { text: unicode.trim(text), key: unicode.name_key(text).words().list().join(" ") }
+}
+
+// The name of a flight's route, in which a dash or an arrow means "to".
+pub fn route_name(text: Str) -> Name {
+  var plain: Text = text
+  for sign in ["->", "→", "–", "—", "-"] { plain = plain.replace(sign, " to ") }
+  Name { text: unicode.trim(text), key: Name(plain).key }
+}
+
+// `lodge` and `ticket` are all that was written, as in "Namche, Hotel Khangri".
+pub data Stay { village: Name, lodge: Name }
+pub data Flight { route: Name, ticket: Name }
+
+pub data Day {
+  start: Name? = none,  // Only the first day's can be unknown.
+  night: Stay? = none,  // Only the last day can do without one.
+  flights: List<Flight> = [],
+  bookings: List<Name> = [],
+  is_fixed: Bool = false,
+  is_spare: Bool = false,
+  is_acclimatisation: Bool = false,
+}
+
+// Whether `next` starts where the night of this day is spent.
+pub fn Day.leads_to(self, next: Day) -> Bool {
+  @night is some(stay) and next.start is some(village) and village.key == stay.village.key
+}
+
+// Only the first day has a date, so the days can't help being consecutive.
+pub type Trip { pub readonly first_date: Date, pub readonly days: List<Frozen<Day>> }
+  claim @days.size >= 1 and Date.of(@first_date + @days.size - 1) is not none
+
+  // Each day starts where the previous night was spent.
+  claim every at in 1..@days.size { @days[at - 1].leads_to(@days[at]) }
+
+// Returns none if the days don't make a trip.
+pub fn Trip.of(first_date: Date, take days: List<Frozen<Day>>) -> Trip? {
+  if days.is_empty() or Date.of(first_date + days.size - 1) is none { return none }
+  for at in 1..days.size {
+    if not days[at - 1].leads_to(days[at]) { return none }
+  }
+
+  Trip { first_date, days }
+}
+
+// The date of the day at this position, where the first day is at 0.
+pub fn Trip.date(self, at: Size) -> Date {
+  require at < @days.size
+
+  @first_date + at
+}
+
+pub fn Trip.last_date(self) -> Date { @date(@days.size - 1) }
