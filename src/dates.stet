@@ -165,13 +165,13 @@ fn WrittenDate.read_iso(edit self, edit scanner: Scanner) -> Bool {
   scanner.eat(text)
 }
 
-// A year begins with 2 and has no unit, which tells it from a height, as in "9 Apr, 2860 m".
+// A year has no unit, which tells it from a height, as in "9 Apr, 2860 m".
 fn WrittenDate.read_year(edit self, edit scanner: Scanner) {
   var ahead = copy scanner
   before = ahead.eat_while(gap)
   number = ahead.eat_while(digits)
   unit = upcoming(scan.new(ahead.rest.trim_start()), letters)
-  if number.size != 4 or number[0] != '2' or unit is "m" | "ft" { return }
+  if number.size != 4 or unit is "m" | "metres" | "meters" | "ft" | "feet" { return }
 
   @year = number.to_int()
   @parts.append([:text(before), :year])
@@ -243,7 +243,7 @@ pub fn WrittenDate.write(self, date: Date, usual: Habits) -> Text {
       :day(_) => calendar.day.zero_pad(if habits.pads_days == true { 2 } else { 1 })
       :ordinal(suffix) => respell(suffix, ordinal_suffix(calendar.day), false)
       :month(word) => respell(word, time.month_names[calendar.month - 1], shortens_months)
-      :year => "{calendar.year}"
+      :year => calendar.year.zero_pad(4)
       :iso => "{calendar}"
     })
     .join("")

@@ -29,9 +29,7 @@ test "each style is read as the same day, and is written back unchanged" {
   expect written.write(on("2027-04-05"), Habits {}) == style.sample
 }
 
-type DateInThisCentury = Int where 10_957 <= it <= 47_481
-
-test "a date in any style reads back as that date" (style: Style, date: DateInThisCentury) {
+test "a date in any style reads back as that date" (style: Style, date: Date) {
   text = (try parse(style.sample)).write(date, Habits {})
   expect (try parse(text)).names(date)
   expect weekday_of(date) == time.Date.from_day_number(date).weekday()

@@ -30,6 +30,12 @@ pub data Day {
   is_acclimatisation: Bool = false,
 }
 
+// Whether this day starts or ends in `village`.
+pub fn Day.visits(self, village: Name) -> Bool {
+  (@start is some(start) and start.key == village.key)
+    or (@night is some(stay) and stay.village.key == village.key)
+}
+
 // Whether `next` starts where the night of this day is spent.
 pub fn Day.leads_to(self, next: Day) -> Bool {
   @night is some(stay) and next.start is some(village) and village.key == stay.village.key

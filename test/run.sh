@@ -3,5 +3,5 @@
 set -eu
 cp "$(dirname "$0")"/../examples/* .
 
-"$PROGRAM" check everest.md > out
+"$PROGRAM" check everest.md --agency agency.txt > out
 grep -q '^11 days' out

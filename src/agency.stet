@@ -1,0 +1,66 @@
+// The agency's flight days and permit dates, and whether they allow a day to fall on a date.
+import ./dates { Date, Weekday }
+import ./trip { Day, Name }
+
+pub data Schedule { route: Name, weekdays: List<Weekday> }
+
+// A permit with no villages is needed on every day of the trip.
+pub data Permit { name: Name, first: Date, last: Date, villages: List<Name> }
+
+pub data Agency { schedules: List<Schedule> = [], permits: List<Permit> = [] }
+
+pub type Conflict = unlisted(route: Name) | not_flown(Schedule) | not_permitted(Permit)
+
+pub fn Permit.is_needed(self, day: Day) -> Bool {
+  @villages.is_empty() or @villages.any(village => day.visits(village))
+}
+
+// The rule for a day's date. A fixed flight is already ticketed, so it needn't be listed.
+pub spec fn allows(agency: Agency, day: Day, date: Date) -> Bool {
+  (every flight in day.flights {
+    (day.is_fixed or any schedule in agency.schedules { schedule.route.key == flight.route.key })
+      and every schedule in agency.schedules {
+        if schedule.route.key == flight.route.key { schedule.weekdays.has(dates.weekday_of(date)) }
+      }
+  })
+    and every permit in agency.permits {
+      if permit.is_needed(day) { permit.first <= date <= permit.last }
+    }
+}
+
+// The first reason why `day` can't fall on `date`.
+pub fn Agency.conflict(self, day: Day, date: Date) -> Conflict? {
+  claim (result is none) == allows(self, day, date)
+
+  for flight in day.flights {
+    if not day.is_fixed and not @schedules.any(schedule => schedule.route.key == flight.route.key) {
+      return :unlisted(flight.route)
+    }
+
+    for schedule in @schedules {
+      if schedule.route.key == flight.route.key
+          and not schedule.weekdays.has(dates.weekday_of(date)) {
+        return :not_flown(schedule)
+      }
+    }
+  }
+
+  for permit in @permits {
+    if permit.is_needed(day) and not (permit.first <= date <= permit.last) {
+      return :not_permitted(permit)
+    }
+  }
+
+  none
+}
+
+pub fn Conflict.describe(self) -> Text {
+  match self {
+    :unlisted(route) => "the agency's file has no flight days for {route.text}"
+    :not_flown(schedule) => {
+      weekdays = schedule.weekdays.map(weekday => dates.weekday_name(weekday)[..3]).join(", ")
+      "{schedule.route.text} is only flown on {weekdays}"
+    }
+    :not_permitted(permit) => "the {permit.name.text} permit runs from {dates.show(permit.first)} to {dates.show(permit.last)}"
+  }
+}
