@@ -29,7 +29,7 @@ test "a line that can't be read is never skipped" {
     ("Permit P: 7 Apr 2027 to 9 Apr 2027 for A,,B", LineError.villages),
     ("Permit Sagarmatha National Park: 7 Apr 2027 to 9 Apr 2027", LineError.repeated),
   )
-  _ = read(samples.agency() + line) catch found {
+  _ = read(samples.agency_text() + line) catch found {
     expect found.describe("agency") == "agency:7: {error.message}"
     return
   }

@@ -1,13 +1,13 @@
 // These tests run the real main on a simulated machine.
 import server/scenarios { CommandResult, run_command, write_file }
-import ./samples { agency, edited, everest }
+import ./samples { agency_text, edited, everest }
 
 // Runs a test's commands on a machine that has the example.
 fn with_example(scene: fn()) {
   scenarios.run(
     main,
     autostart: false,
-    files: [("trek.md", everest()), ("agency", agency())],
+    files: [("trek.md", everest()), ("agency", agency_text())],
     scene,
   )
 }
@@ -39,7 +39,7 @@ test "check lists every mistake" with scenarios {
 
 test "check lists the days that the flights and permits don't allow" with scenarios {
   with_example(() => {
-    write_file("agency", edited(edited(agency(), "Mon, Tue", "Tue"), "7 Apr", "8 Apr"))
+    write_file("agency", edited(edited(agency_text(), "Mon, Tue", "Tue"), "7 Apr", "8 Apr"))
     expect shift("check trek.md") == CommandResult {
       exit_code: 1,
       stderr: """
@@ -53,7 +53,7 @@ test "check lists the days that the flights and permits don't allow" with scenar
 
 test "check points out a permit's village that may be misspelled" with scenarios {
   with_example(() => {
-    write_file("agency", edited(agency(), "Tengboche", "Thyangboche"))
+    write_file("agency", edited(agency_text(), "Tengboche", "Thyangboche"))
     expect shift("check trek.md").stdout.ends_with("Thyangboche, where this trip spends no night\n")
   })
 }

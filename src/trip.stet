@@ -41,6 +41,9 @@ pub fn Day.leads_to(self, next: Day) -> Bool {
   @night is some(stay) and next.start is some(village) and village.key == stay.village.key
 }
 
+// Whether this day ends in the village where it starts.
+pub fn Day.stays_put(self) -> Bool { @leads_to(self) }
+
 // Only the first day has a date, so the days can't help being consecutive.
 pub type Trip { pub readonly first_date: Date, pub readonly days: List<Frozen<Day>> }
   claim @days.size >= 1 and Date.of(@first_date + @days.size - 1) is not none
