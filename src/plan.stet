@@ -1,0 +1,134 @@
+// Finds the gentlest way to carry a change through a trip.
+import ./dates { Date }
+import ./draft { Draft, Obstacle, Origin, Task }
+import ./trip { Trip }
+
+// The changed trip, and where each of its days came from.
+pub data Plan { trip: Trip, origins: List<Origin> }
+
+// Days are given by their positions in the original trip.
+pub type Refusal =
+  | past_the_end
+  | no_night(at: Size)
+  | is_fixed(at: Size)
+  | is_acclimatisation(at: Size)
+  | breaks_route
+  | spare_comes_back
+  | blocked(at: Size?, date: Date?, obstacle: Obstacle)  // An added day has no position.
+
+// The lowest wins. `lateness` adds up how far each day has moved, so it prefers to use the first
+// spare day that will do, and to put a new one as late as it can go.
+data Cost { adjustments: Int = 0, lateness: Int = 0 }
+Cost is Ordered
+
+data Candidate { draft: Draft, cost: Cost }
+
+// What can follow a draft depends only on its shift, so the cheapest for each shift is enough.
+type Candidates = Map<Int, Candidate>
+
+pub fn make(task: Task) -> Plan {
+  first = make_requested_change(task)
+  var candidates = Candidates()
+  candidates[first.shift()] = Candidate { draft: first, cost: Cost {} }
+  for _ in first.next..task.trip.days.size {
+    add_spare_days(edit candidates)
+    candidates = pass_next_day(candidates)
+  }
+
+  best = (candidates.values().min_by(candidate => candidate.cost) else panic("one is left")).draft
+  if only_swaps_spare_days(task, best.origins) { fail Refusal.spare_comes_back }
+
+  changed = Trip.of(task.trip.first_date, best.days) else panic("a draft's days make a trip")
+  Plan { trip: changed, origins: best.origins }
+}
+
+// Returns a draft that has got as far as the end of the change itself.
+fn make_requested_change(task: Task) -> Draft {
+  change = task.change
+  days = task.trip.days
+  if change.at + change.removed > days.size { fail Refusal.past_the_end }
+
+  end = change.at + change.removed
+  if end > 0 and days[end - 1].night is none { fail Refusal.no_night(end - 1) }
+
+  var draft = Draft(Frozen.of(task))
+  for _ in 0..change.at {
+    draft.keep() catch obstacle { fail blocked(draft, obstacle) }
+  }
+
+  for at in change.at..end {
+    if not draft.drop() {
+      fail if days[at].is_fixed { Refusal.is_fixed(at) } else { Refusal.is_acclimatisation(at) }
+    }
+  }
+
+  // The days that are removed have to end where they began.
+  if change.removed > 0
+      and (change.removed == days.size or not days[end - 1].leads_to(days[change.at])) {
+    fail Refusal.breaks_route
+  }
+
+  for _ in 0..change.added {
+    draft.add(:requested) catch obstacle { fail Refusal.blocked(none, draft.next_date(), obstacle) }
+  }
+
+  draft
+}
+
+fn blocked(draft: Draft, obstacle: Obstacle) -> Refusal {
+  :blocked(draft.next, draft.next_date(), obstacle)
+}
+
+fn offer(edit candidates: Candidates, take candidate: Candidate) {
+  shift = candidate.draft.shift()
+  if candidates.get(shift) is some(rival) and rival.cost <= candidate.cost { return }
+  candidates[shift] = candidate
+}
+
+// A draft that's running early may wait here, a day at a time, until it's back on its old dates.
+fn add_spare_days(edit candidates: Candidates) {
+  earliest = candidates.keys().min() else return
+  for shift in earliest..0 {
+    var longer = copy candidates.get(shift) else continue
+    longer.draft.add(:absorbing) catch _ { continue }
+    longer.cost.adjustments += 1
+    offer(edit candidates, longer)
+  }
+}
+
+// Each draft keeps the next day if it can. One that's running late also tries using it as slack.
+// If none gets past the day, this fails with what stopped the draft that was closest to its date.
+fn pass_next_day(take candidates: Candidates) -> Candidates {
+  var passed = Candidates(), refusals = List<(Int, Refusal)>()
+  for shift, candidate in take candidates {
+    var keeping = candidate
+    if shift > 0 and keeping.draft.is_at_slack() {
+      var dropping = copy keeping
+      dropping.cost.adjustments += 1
+      if dropping.draft.drop() { offer(edit passed, dropping) }
+    }
+
+    keeping.draft.keep() catch obstacle {
+      refusals.push((shift.abs(), blocked(keeping.draft, obstacle)))
+      continue
+    }
+
+    keeping.cost.lateness += shift
+    offer(edit passed, keeping)
+  }
+
+  if passed.is_empty() and refusals.min_by(refusal => refusal.0) is some((_, closest)) {
+    fail closest
+  }
+
+  passed
+}
+
+// Whether the spare days that were removed have only been put back where they were.
+fn only_swaps_spare_days(task: Task, origins: [Origin]) -> Bool {
+  at = task.change.at
+  end = at + task.change.removed
+  at < end <= origins.size
+    and task.trip.days[at..end].all(day => day.is_spare)
+    and origins[at..end].all(origin => origin == :absorbing)
+}
