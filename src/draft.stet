@@ -83,18 +83,13 @@ pub fn Draft.keep(edit self) {
   @next += 1
 }
 
-// Whether the next original day is a spare one, which the route can do without.
-pub fn Draft.is_at_slack(self) -> Bool {
-  @task.trip.days.get(@next) is some(day) and day.is_spare and day.stays_put()
-}
-
 // Leaves out the next original day. Returns false if it has to stay.
 pub fn Draft.drop(edit self) -> Bool {
   require @next < @task.trip.days.size
 
   day = @task.trip.days[@next]
   if day.is_fixed or day.is_acclimatisation { return false }
-  if not @task.change.removes(@next) and not @is_at_slack() { return false }
+  if not @task.change.removes(@next) and not day.is_slack() { return false }
 
   @next += 1
   true

@@ -1,4 +1,5 @@
 // Finds the gentlest way to carry a change through a trip.
+import ./agency { allows }
 import ./dates { Date }
 import ./draft { Draft, Obstacle, Origin, Task }
 import ./trip { Trip }
@@ -26,13 +27,61 @@ data Candidate { draft: Draft, cost: Cost }
 // What can follow a draft depends only on its shift, so the cheapest for each shift is enough.
 type Candidates = Map<Int, Candidate>
 
+// Every draft is for this task, and has reached the same day.
+spec fn all_reach(candidates: Candidates, task: Task, next: Int) -> Bool {
+  every _, candidate in candidates {
+    identical(candidate.draft.task.value, task) and candidate.draft.next == next
+  }
+}
+
 pub fn make(task: Task) -> Plan {
+  claim if succeeds {
+    result.trip.first_date == task.trip.first_date and result.origins.size == result.trip.days.size
+  }
+
+  // The original days that remain are unchanged, and in their order.
+  claim if succeeds {
+    every at, origin in result.origins {
+      if origin is :written(was) {
+        was < task.trip.days.size
+          and result.trip.days[at] == task.trip.days[was]
+          and every earlier in 0..at {
+            if result.origins[earlier] is :written(other) { other < was }
+          }
+      }
+    }
+  }
+
+  // A fixed booking keeps its date.
+  claim if succeeds {
+    every was, day in task.trip.days {
+      if day.is_fixed {
+        was < result.origins.size and result.origins[was] == :written(was)
+      }
+    }
+  }
+
+  // No acclimatisation day is lost, and nor is any other, unless it's spare or was named.
+  claim if succeeds {
+    every was, day in task.trip.days {
+      result.origins.has(:written(was))
+        or (not day.is_acclimatisation and (day.is_spare or task.change.removes(was)))
+    }
+  }
+
+  // Every flight runs on its day, and every day is within its permits.
+  claim if succeeds {
+    every at, day in result.trip.days { allows(task.agency, day, task.trip.first_date + at) }
+  }
+
   first = make_requested_change(task)
   var candidates = Candidates()
   candidates[first.shift()] = Candidate { draft: first, cost: Cost {} }
-  for _ in first.next..task.trip.days.size {
-    add_spare_days(edit candidates)
-    candidates = pass_next_day(candidates)
+  for next in first.next..task.trip.days.size {
+    invariant all_reach(candidates, task, next)
+
+    add_spare_days(edit candidates, task, next)
+    candidates = pass_day(candidates, task, next)
   }
 
   best = (candidates.values().min_by(candidate => candidate.cost) else panic("one is left")).draft
@@ -44,6 +93,8 @@ pub fn make(task: Task) -> Plan {
 
 // Returns a draft that has got as far as the end of the change itself.
 fn make_requested_change(task: Task) -> Draft {
+  claim if succeeds { identical(result.task.value, task) }
+
   change = task.change
   days = task.trip.days
   if change.at + change.removed > days.size { fail Refusal.past_the_end }
@@ -86,9 +137,14 @@ fn offer(edit candidates: Candidates, take candidate: Candidate) {
 }
 
 // A draft that's running early may wait here, a day at a time, until it's back on its old dates.
-fn add_spare_days(edit candidates: Candidates) {
+fn add_spare_days(edit candidates: Candidates, task: Task, next: Size) {
+  proved require all_reach(candidates, task, next)
+  claim all_reach(candidates, task, next)
+
   earliest = candidates.keys().min() else return
   for shift in earliest..0 {
+    invariant all_reach(candidates, task, next)
+
     var longer = copy candidates.get(shift) else continue
     longer.draft.add(:absorbing) catch _ { continue }
     longer.cost.adjustments += 1
@@ -98,11 +154,16 @@ fn add_spare_days(edit candidates: Candidates) {
 
 // Each draft keeps the next day if it can. One that's running late also tries using it as slack.
 // If none gets past the day, this fails with what stopped the draft that was closest to its date.
-fn pass_next_day(take candidates: Candidates) -> Candidates {
+fn pass_day(take candidates: Candidates, task: Task, next: Size) -> Candidates {
+  proved require next < task.trip.days.size and all_reach(candidates, task, next)
+  claim if succeeds { all_reach(result, task, next + 1) }
+
   var passed = Candidates(), refusals = List<(Int, Refusal)>()
   for shift, candidate in take candidates {
+    invariant all_reach(passed, task, next + 1)
+
     var keeping = candidate
-    if shift > 0 and keeping.draft.is_at_slack() {
+    if shift > 0 and task.trip.days[next].is_slack() {
       var dropping = copy keeping
       dropping.cost.adjustments += 1
       if dropping.draft.drop() { offer(edit passed, dropping) }

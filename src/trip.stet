@@ -41,8 +41,10 @@ pub fn Day.leads_to(self, next: Day) -> Bool {
   @night is some(stay) and next.start is some(village) and village.key == stay.village.key
 }
 
-// Whether this day ends in the village where it starts.
-pub fn Day.stays_put(self) -> Bool { @leads_to(self) }
+// Whether this day may be given up to absorb a shift. It has to end where it starts.
+pub fn Day.is_slack(self) -> Bool {
+  @is_spare and not @is_acclimatisation and not @is_fixed and @leads_to(self)
+}
 
 // Only the first day has a date, so the days can't help being consecutive.
 pub type Trip { pub readonly first_date: Date, pub readonly days: List<Frozen<Day>> }
