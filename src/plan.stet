@@ -7,6 +7,16 @@ import ./trip { Trip }
 // The changed trip, and where each of its days came from.
 pub data Plan { trip: Trip, origins: List<Origin> }
 
+// Where each of the `count` original days is now, or none if it has gone.
+pub fn Plan.positions(self, count: Size) -> List<Size?> {
+  var positions = List<Size?>.filled(count, none)
+  for at, origin in @origins {
+    if origin is :written(was) { positions[was] = at }
+  }
+
+  positions
+}
+
 // Days are given by their positions in the original trip.
 pub type Refusal =
   | past_the_end

@@ -1,0 +1,122 @@
+// Edits an itinerary's text to match a plan, and leaves all other wording as it was.
+import ./dates { Habits }
+import ./itinerary { Itinerary }
+import ./markup { Heading }
+import ./outline { Section }
+import ./plan { Plan }
+import ./trip { Day }
+
+// How the itinerary writes numbers and dates: "Day 04" has a width of 2.
+data Style { number_width: Int, habits: Habits }
+
+fn style_of(itinerary: Itinerary) -> Style {
+  var style = Style { number_width: 1, habits: Habits {} }
+  for section in reverse itinerary.outline.sections {
+    heading = section.heading else continue
+    style.number_width = heading.number.size
+    style.habits = date_of(heading).habits(style.habits)
+  }
+
+  style
+}
+
+fn date_of(heading: Heading) -> dates.WrittenDate {
+  heading.date else panic("a heading without a date is a mistake")
+}
+
+// `title` is for the days that were requested.
+pub fn apply(itinerary: Itinerary, plan: Plan, title: Str?) -> Text {
+  style = style_of(itinerary)
+  positions = plan.positions(itinerary.trip.days.size)
+  var lines = List<Text>(), was = 0
+  for section in itinerary.outline.sections {
+    heading = section.heading else {
+      lines += section.lines.map(line => copy line.text)
+      continue
+    }
+
+    position = positions[was]
+    was += 1
+    at = position else continue
+    lines.push(write_heading(heading, plan, at, style))
+    lines += section.lines[1..].map(line => copy line.text)
+
+    for added in at + 1..plan.origins.size {
+      if plan.origins[added] is :written(_) { break }
+      own_title = if plan.origins[added] == :requested { title } else { none }
+      new_heading = retitled(heading, title_for(plan.trip.days[added], own_title))
+      lines += added_day(section, write_heading(new_heading, plan, added, style))
+    }
+  }
+
+  itinerary.outline.opening + lines.join("\n") + "\n"
+}
+
+fn write_heading(heading: Heading, plan: Plan, at: Size, style: Style) -> Text {
+  number = (at + 1).zero_pad(style.number_width)
+  date = date_of(heading).write(plan.trip.date(at), style.habits)
+  "{heading.lead}{number}{heading.between}{date}{heading.rest}"
+}
+
+fn title_for(day: Day, title: Str?) -> Text {
+  village = day.night?.village.text else panic("an added day has a night")
+  (kind, mark) = if day.is_acclimatisation {
+    ("Acclimatisation", " [acclimatisation]")
+  } else if day.is_spare {
+    ("Spare", " [spare]")
+  } else {
+    ("Rest", "")
+  }
+
+  if title is some(own) { "{own}{mark}" } else { "{kind} day in {village}{mark}" }
+}
+
+// Puts `title` where the heading has its own, which may be before or after the date.
+fn retitled(heading: Heading, title: Str) -> Heading {
+  between = markup.without_brackets(heading.between)
+  rest = markup.without_brackets(heading.rest)
+
+  // Bold marks and a CR close the line, so they stay at its end.
+  text = rest.trim_end_chars(ascii_set(" \r*_#"))
+  closing = rest[text.size..]
+  parenthesis = if between.count("(") > between.count(")") { ")" } else { "" }
+
+  if separators_around(between) is some((before, after)) {
+    separator = if before.has('(') { after[..] } else { after.trim_prefix(")") }
+    return Heading {
+      ..heading,
+      between: "{before}{title}{separator}",
+      rest: "{parenthesis}{closing}",
+    }
+  }
+
+  separator = match separators_around(text) {
+    some((before, _)) if not before.has('(') => before
+    else => "{parenthesis} – "
+  }
+
+  Heading { ..heading, between, rest: "{separator}{title}{closing}" }
+}
+
+// What stands before and after the words of `text`, or none if it has no words.
+fn separators_around(text: Str) -> (Text, Text)? {
+  chars = text.char_list()
+  first = try chars.find_where(c => not markup.is_separator(c))
+  last = try chars.find_last_where(c => not markup.is_separator(c))
+  (chars[..first].map(c => "{c}").join(""), chars[last + 1..].map(c => "{c}").join(""))
+}
+
+// A new day, which takes its spacing and its Overnight line from the day before it.
+fn added_day(previous: Section, heading: Str) -> List<Text> {
+  body = previous.lines[1..].map(line => copy line.text)
+  overnight = body.first_where(line => markup.read_detail(line)?.label == :overnight)
+    else panic("a day is only added after a night")
+  last_written = body.find_last_where(line => not line.is_blank() and not markup.is_rule(line))
+    else panic("the Overnight line isn't blank")
+
+  var lines: List<Text> = [heading]
+  if body[0].is_blank() or markup.is_rule(body[0]) { lines.push(body[0]) }
+  lines.push(markup.without_brackets(overnight))
+  lines.extend(body[last_written + 1..])
+  lines
+}
