@@ -1,21 +1,45 @@
 // The command line, and all that touches a file.
 import cli
+import diff
+import file_changes
 import io
+import printf
 import ./agency { Agency }
 import ./agency_file
+import ./draft { DayKind }
 import ./itinerary { Itinerary }
 import ./mistakes { Mistakes }
 import ./report
+import ./request { Positive, Request, Title }
+import ./shift
 
 // Inserts or removes days in a written trek itinerary.
 data Options {
   command: Command,
   agency: cli.File,  // the agency's flight days and permit dates
+  dry_run: Bool,     // show what would change, and save nothing
 }
 
-type Command = check(itinerary: cli.File)  // look for mistakes, and change nothing
+type Command =
+  | insert(itinerary: cli.File, Insert)  // add days at the lodge where a night is spent
+  | remove(itinerary: cli.File, Remove)  // take out days that end where they start
+  | check(itinerary: cli.File)           // look for mistakes, and change nothing
+
+data Insert {
+  after: Positive,        // the number of the day that they follow
+  count: Positive = 1,    // how many days to add
+  kind: DayKind = :rest,  // what they're for
+  title: Title?,          // the title in their headings
+}
+
+data Remove {
+  day: Positive,        // the number of the first day to remove
+  count: Positive = 1,  // how many days to remove
+}
 
 Options is cli.Cli { command as "COMMAND", agency as "--agency FILE" }
+Insert is cli.Cli { after as "--after DAY", kind as "--as" }
+Remove is cli.Cli { day as "--day DAY" }
 
 // Ends the run with a message on standard error.
 type Stop { exit_code: u8, message: Text }
@@ -28,6 +52,9 @@ fn run(options: Options) {
   }
 
   match options.command {
+    :insert(file, how) =>
+      change(file, supplied, :insert(how.after, how.count, how.kind, how.title), options.dry_run)
+    :remove(file, how) => change(file, supplied, :remove(how.day, how.count), options.dry_run)
     :check(file) => check(file, supplied)
   }
 }
@@ -36,13 +63,46 @@ fn read_itinerary(file: cli.File, text: Str) -> Itinerary {
   itinerary.read(text) catch found { fail refused(found.describe(file.text())) }
 }
 
+fn print(text: Str) {
+  io.write_stdout(text.split('\n').map(line => printf.replace_control_chars(line)).join("\n"))
+}
+
 fn check(file: cli.File, supplied: Agency) {
   trip = read_itinerary(file, io.read_text(file.path())).trip
   conflicts = report.conflicts(trip, supplied)
   if not conflicts.is_empty() { fail refused(conflicts.join("\n")) }
 
   doubts = report.section("Check by hand", report.unmatched_villages(trip, supplied))
-  io.write_stdout("{report.span(trip)}. Its flights and permits are in order.\n{doubts}")
+  print("{report.span(trip)}. Its flights and permits are in order.\n{doubts}")
+}
+
+fn change(file: cli.File, supplied: Agency, wanted: Request, is_dry_run: Bool) {
+  claim if is_dry_run { file_changes.Snapshot.replace_if_unchanged never called }
+
+  // The file is only saved with the text of a request that was carried out, and after its report
+  // has been printed, since the report can't be made again from the changed file.
+  claim before file_changes.Snapshot.replace_if_unchanged(_, _, bytes) {
+    last shift.apply returned shifted
+      and bytes == shifted.text.bytes
+      and print(shifted.report) returned _
+  }
+
+  text = io.read_text(file.path())
+  shifted = shift.apply(read_itinerary(file, text), supplied, wanted) catch shift.Refused(e) {
+    fail refused("{e.reason}\nNothing was changed.")
+  }
+
+  {
+    print(shifted.report)
+    if is_dry_run {
+      edits = diff.unified(text, shifted.text, 1).utf8_lossy().replace("\r", "")
+      print("\n{edits}\nThis was a dry run, so nothing was changed.\n")
+    } else {
+      file_changes.Snapshot { bytes: text.bytes }.replace_if_unchanged(file.path(), shifted.text)
+    }
+  } catch e {
+    fail Stop { exit_code: 3, message: "The change may not have been saved: {e}" }
+  }
 }
 
 fn main() -> u8 {

@@ -1,5 +1,5 @@
 // These tests run the real main on a simulated machine.
-import server/scenarios { CommandResult, run_command, write_file }
+import server/scenarios { CommandResult, read_file, run_command, start_command, write_file }
 import ./samples { agency_text, edited, everest }
 
 // Runs a test's commands on a machine that has the example.
@@ -62,5 +62,102 @@ test "a missing file is reported" with scenarios {
   with_example(() => {
     expect shift("check x")
       == CommandResult { exit_code: 2, stderr: "trekshift: \"x\": no such file or folder\n" }
+  })
+}
+
+fn saved() -> Text { read_file("trek.md") else panic("the itinerary has gone") }
+
+test "a rest day is added, and the spare day absorbs it" with scenarios {
+  with_example(() => {
+    result = shift("insert trek.md --after 4")
+    expect result.exit_code == 0 and result.stderr == ""
+    expect result.stdout.starts_with("""
+      The trip now has 11 days, from Mon 5 Apr 2027 to Thu 15 Apr 2027. It had 11.
+
+      Added:
+        Day 5, Fri 9 Apr 2027, in Namche, as requested
+
+      Taken out:
+        Day 9 – Tue 13 Apr – In hand for bad weather [spare]
+          If the flight has gone on time, the day is your own.
+          - Overnight: Kathmandu, Hotel Shanker
+
+      Moved:
+        Days 5–8 to Days 6–9, 1 day later
+
+      """)
+    expect saved().contains("## Day 5 – Fri 9 Apr – Rest day in Namche\n")
+    expect saved().contains("## Day 9 – Tue 13 Apr – Fly to Kathmandu\n")
+    expect shift("check trek.md").exit_code == 0
+  })
+}
+
+test "a day is removed, and a spare day fills the gap" with scenarios {
+  with_example(() => {
+    expect shift("remove trek.md --day 10").stdout
+      .contains("Day 10, Wed 14 Apr 2027, in Kathmandu, as a spare")
+    expect saved().contains("## Day 10 – Wed 14 Apr – Spare day in Kathmandu [spare]\n")
+    expect not saved().contains("Bhaktapur")
+  })
+}
+
+test "a refusal says why, and leaves the file alone" with scenarios {
+  (arguments, reason) = each(
+    ("insert --after 12", "The trip ends on Day 11."),
+    ("insert --after 11", "Day 11 ends the trip, so it can't be removed or followed by another."),
+    (
+      "insert --after 9",
+      "Day 11 would move to Fri 16 Apr 2027, but it has a fixed booking on Thu 15 Apr 2027. Spare days can't absorb the shift.",
+    ),
+    (
+      "insert --after 4 --count 2",
+      "Day 8 would move to Wed 14 Apr 2027, but Lukla to Kathmandu is only flown on Mon, Tue, Thu, Sat. Spare days can't absorb the shift.",
+    ),
+    (
+      "insert --after 4 --count 9",
+      "An added day would be on Sat 17 Apr 2027, but the Sagarmatha National Park permit runs from Wed 7 Apr 2027 to Fri 16 Apr 2027.",
+    ),
+    (
+      "insert --after 1 --count 72057594037927936",
+      "The trip would run past the end of the calendar.",
+    ),
+    ("remove --day 4", "Day 4 is for adjusting to altitude, so it can't be removed."),
+    ("remove --day 5", "Days can only be removed if they end in the village where they start."),
+  )
+  with_example(() => {
+    expect shift("{arguments} trek.md")
+      == CommandResult { exit_code: 1, stderr: "{reason}\nNothing was changed.\n" }
+    expect saved() == everest()
+  })
+}
+
+test "a text that wouldn't read back isn't saved" with scenarios {
+  with_example(() => {
+    text = "Day 1: 5 Apr 2027\nStart: Jiri\nOvernight: Jiri\nDay 2: 6 Apr\n"
+    write_file("trek.md", text)
+    expect shift("remove trek.md --day 1").stderr.starts_with("The changed itinerary would have a")
+    expect saved() == text
+  })
+}
+
+test "a wrong option is rejected" with scenarios {
+  option = each("--after 0", "--after 4 --count 0", "--after 4 --title [fixed]", "--after 4 --as x")
+  with_example(() => { expect shift("insert trek.md {option}").exit_code == 2 })
+}
+
+test "a dry run shows the edits, and saves nothing" with scenarios {
+  with_example(() => {
+    expect shift("insert trek.md --after 4 --dry-run").stdout
+      .contains("\n+## Day 5 – Fri 9 Apr – Rest")
+    expect saved() == everest()
+  })
+}
+
+test "nothing is saved if the report can't be printed" with scenarios {
+  with_example(() => {
+    process = start_command("insert trek.md --after 4 --agency agency")
+    process.close_output()
+    expect process.wait_for_exit(1m) == 3
+    expect saved() == everest()
   })
 }

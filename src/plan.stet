@@ -129,6 +129,10 @@ fn make_requested_change(task: Task) -> Draft {
     fail Refusal.breaks_route
   }
 
+  if Date.of(task.trip.first_date + change.at + change.added - 1) is none and change.added > 0 {
+    fail Refusal.blocked(none, none, :outside_calendar)
+  }
+
   for _ in 0..change.added {
     draft.add(:requested) catch obstacle { fail Refusal.blocked(none, draft.next_date(), obstacle) }
   }

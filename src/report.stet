@@ -1,6 +1,10 @@
 // What the commands tell the person who runs them.
 import ./agency { Agency }
-import ./dates
+import ./dates { Date }
+import ./draft { Obstacle }
+import ./itinerary { Itinerary }
+import ./markup
+import ./plan { Plan, Refusal }
 import ./trip { Trip }
 
 pub fn span(trip: Trip) -> Text {
@@ -33,4 +37,95 @@ pub fn unmatched_villages(trip: Trip, agency: Agency) -> List<Text> {
 // A title and its items, or nothing if there are no items.
 pub fn section(title: Str, items: [Text]) -> Text {
   if items.is_empty() { "" } else { "\n{title}:\n" + items.map(item => "  {item}\n").join("") }
+}
+
+pub fn refusal(reason: Refusal, trip: Trip) -> Text {
+  match reason {
+    :past_the_end => "The trip ends on Day {trip.days.size}."
+    :no_night(at) => "Day {at + 1} ends the trip, so it can't be removed or followed by another."
+    :is_fixed(at) => "Day {at + 1} has a fixed booking, so it can't be removed."
+    :is_acclimatisation(at) => "Day {at + 1} is for adjusting to altitude, so it can't be removed."
+    :breaks_route => "Days can only be removed if they end in the village where they start."
+    :spare_comes_back =>
+      "That spare time would only be added back, for the sake of the days after it."
+    :blocked(at, date, obstacle) => blockage(at, date, obstacle, trip)
+  }
+}
+
+fn blockage(position: Size?, date: Date?, obstacle: Obstacle, trip: Trip) -> Text {
+  new_date = date else return "The trip would run past the end of the calendar."
+  problem = match obstacle {
+    :fixed =>
+      "it has a fixed booking on {dates.show(trip.date(position else panic("it isn't new")))}"
+    :not_allowed(conflict) => conflict.describe()
+    :elsewhere | :outside_calendar => panic("the route and the date have been checked")
+  }
+
+  at = position else return "An added day would be on {dates.show(new_date)}, but {problem}."
+  if new_date == trip.date(at) {
+    return "Day {at + 1} is on {dates.show(new_date)}, but {problem}."
+  }
+
+  "Day {at + 1} would move to {dates.show(new_date)}, but {problem}. Spare days can't absorb the shift."
+}
+
+// What a plan does to an itinerary.
+pub fn changes(before: Itinerary, plan: Plan, agency: Agency) -> Text {
+  "The trip now has {span(plan.trip)}. It had {before.trip.days.size}.\n"
+    + section("Added", added_days(plan))
+    + section("Taken out", removed_text(before, plan))
+    + section("Moved", moved_days(plan))
+    + section("Check by hand", unmatched_villages(plan.trip, agency))
+}
+
+fn added_days(plan: Plan) -> List<Text> {
+  var lines = List<Text>()
+  for at, origin in plan.origins {
+    reason = match origin {
+      :written(_) => continue
+      :requested => "as requested"
+      :absorbing => "as a spare day, so that later days keep their dates"
+    }
+
+    village = plan.trip.days[at].night?.village.text else panic("an added day has a night")
+    lines.push("Day {at + 1}, {dates.show(plan.trip.date(at))}, in {village}, {reason}")
+  }
+
+  lines
+}
+
+// The whole text of each day that has gone, since the file will no longer have it.
+fn removed_text(before: Itinerary, plan: Plan) -> List<Text> {
+  positions = plan.positions(before.trip.days.size)
+  var lines = List<Text>()
+  for was, day in before.outline.sections.filter(section => section.heading is not none) {
+    if positions[was] is not none { continue }
+    lines.push(markup.undecorated(day.lines[0].text))
+    for line in day.lines[1..] {
+      if not line.text.is_blank() { lines.push("  {line.text.trim()}") }
+    }
+  }
+
+  lines
+}
+
+fn day_range(first: Size, last: Size) -> Text {
+  if first == last { "Day {first + 1}" } else { "Days {first + 1}–{last + 1}" }
+}
+
+// One line for each run of days that moved together.
+fn moved_days(plan: Plan) -> List<Text> {
+  var moves = List<(Size, Int)>()
+  for at, origin in plan.origins {
+    moves.push((at, if origin is :written(was) { at - was } else { 0 }))
+  }
+
+  moves.chunks_by(move => move.1).filter_map(run => {
+    (first, shift) = run[0]
+    if shift == 0 { return none }
+    last = run[run.size - 1].0
+    distance =
+      "{shift.abs().with_noun("day", "days")} {if shift > 0 { "later" } else { "earlier" }}"
+    "{day_range(first - shift, last - shift)} to {day_range(first, last)}, {distance}"
+  })
 }

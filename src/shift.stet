@@ -1,0 +1,45 @@
+// Carries out a request on an itinerary's text.
+import ./agency { Agency }
+import ./draft { Task }
+import ./itinerary { Itinerary }
+import ./plan
+import ./report
+import ./request { Request }
+import ./rewrite
+import ./trip { Day, Trip }
+
+pub data Shifted { text: Text, report: Text }
+
+// The request can't be carried out, for this reason.
+pub data Refused { reason: Text }
+
+pub fn apply(before: Itinerary, agency: Agency, request: Request) -> Shifted {
+  chosen = plan.make(Task { trip: before.trip, agency, change: request.change() }) catch refusal {
+    fail Refused { reason: report.refusal(refusal, before.trip) }
+  }
+
+  text = rewrite.apply(before, chosen, request.title())
+  check_reads_back(text, chosen.trip)
+  Shifted { text, report: report.changes(before, chosen, agency) }
+}
+
+// What's proved is about the plan, so the text that's saved has to say the same. It may not if,
+// say, the only heading with a year was removed, or a new title has a date in it.
+fn check_reads_back(text: Str, planned: Trip) {
+  written = itinerary.read(text) catch found {
+    fail Refused { reason: "The changed itinerary would have a mistake: {found.list[0].message}." }
+  }
+
+  if not is_same_trip(written.trip, planned) {
+    fail Refused {
+      reason: "The changed itinerary wouldn't read back as the trip that was planned.",
+    }
+  }
+}
+
+// Starts are left out, since each follows from the night before, and may be spelled another way.
+fn is_same_trip(a: Trip, b: Trip) -> Bool {
+  a.first_date == b.first_date
+    and a.days.map(day => Day { ..day.value, start: none })
+      == b.days.map(day => Day { ..day.value, start: none })
+}
