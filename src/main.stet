@@ -1,7 +1,6 @@
 // The command line, and all that touches a file.
 import cli
 import diff
-import file_changes
 import io
 import printf
 import ./agency { Agency }
@@ -10,13 +9,17 @@ import ./draft { DayKind }
 import ./itinerary { Itinerary }
 import ./mistakes { Mistakes }
 import ./report
-import ./request { Positive, Request, Title }
+import ./request { Action, Positive, Request, Title }
 import ./shift
+
+claim never uses files except [files.read, replace_text]
+claim never uses replace_text except [change]
 
 // Inserts or removes days in a written trek itinerary.
 data Options {
   command: Command,
   agency: cli.File,  // the agency's flight days and permit dates
+  label: Title?,     // tells a new request from an earlier one with the same words
   dry_run: Bool,     // show what would change, and save nothing
 }
 
@@ -45,18 +48,20 @@ Remove is cli.Cli { day as "--day DAY" }
 type Stop { exit_code: u8, message: Text }
 
 fn refused(message: Str) -> Stop { Stop { exit_code: 1, message } }
+fn unfinished(message: Str) -> Stop { Stop { exit_code: 3, message } }
 
 fn run(options: Options) {
   supplied = agency_file.read(io.read_text(options.agency.path())) catch Mistakes(found) {
     fail refused(found.describe(options.agency.text()))
   }
 
-  match options.command {
-    :insert(file, how) =>
-      change(file, supplied, :insert(how.after, how.count, how.kind, how.title), options.dry_run)
-    :remove(file, how) => change(file, supplied, :remove(how.day, how.count), options.dry_run)
-    :check(file) => check(file, supplied)
+  (file, action) = match options.command {
+    :insert(file, how) => (file, Action.insert(how.after, how.count, how.kind, how.title))
+    :remove(file, how) => (file, Action.remove(how.day, how.count))
+    :check(file) => return check(file, supplied)
   }
+
+  change(file, supplied, Request { action, label: options.label }, options.dry_run)
 }
 
 fn read_itinerary(file: cli.File, text: Str) -> Itinerary {
@@ -64,7 +69,10 @@ fn read_itinerary(file: cli.File, text: Str) -> Itinerary {
 }
 
 fn print(text: Str) {
-  io.write_stdout(text.split('\n').map(line => printf.replace_control_chars(line)).join("\n"))
+  safe = text.split('\n').map(line => printf.replace_control_chars(line)).join("\n")
+  io.write_stdout(safe) catch e {
+    fail unfinished("Nothing was changed, as printing failed: {e}")
+  }
 }
 
 fn check(file: cli.File, supplied: Agency) {
@@ -77,31 +85,48 @@ fn check(file: cli.File, supplied: Agency) {
 }
 
 fn change(file: cli.File, supplied: Agency, wanted: Request, is_dry_run: Bool) {
-  claim if is_dry_run { file_changes.Snapshot.replace_if_unchanged never called }
+  claim if is_dry_run { io.update never called }
 
-  // The file is only saved with the text of a request that was carried out, and after its report
-  // has been printed, since the report can't be made again from the changed file.
-  claim before file_changes.Snapshot.replace_if_unchanged(_, _, bytes) {
-    last shift.apply returned shifted
-      and bytes == shifted.text.bytes
-      and print(shifted.report) returned _
+  // New text is only saved for a request that was carried out, and after its report has been
+  // printed, since the report can't be made again from the changed file.
+  claim before replace_text(_, was, now) {
+    now == was
+      or (last shift.apply returned some(shifted)
+        and now == shifted.text
+        and print(shifted.report) returned _)
   }
 
   text = io.read_text(file.path())
-  shifted = shift.apply(read_itinerary(file, text), supplied, wanted) catch shift.Refused(e) {
+  outcome = shift.apply(read_itinerary(file, text), supplied, wanted) catch shift.Refused(e) {
     fail refused("{e.reason}\nNothing was changed.")
   }
 
-  {
-    print(shifted.report)
-    if is_dry_run {
-      edits = diff.unified(text, shifted.text, 1).utf8_lossy().replace("\r", "")
-      print("\n{edits}\nThis was a dry run, so nothing was changed.\n")
-    } else {
-      file_changes.Snapshot { bytes: text.bytes }.replace_if_unchanged(file.path(), shifted.text)
+  shifted = outcome else {
+    // The run that made the change may have been cut off before it reached the disk.
+    if not is_dry_run { replace_text(file, text, text) }
+    print("Already done: {wanted.record()}. Nothing was changed.\n")
+    return print("To make the same change once more, give it a new --label.\n")
+  }
+
+  print(shifted.report)
+  if is_dry_run {
+    edits = diff.unified(text, shifted.text, 1).utf8_lossy().replace("\r", "")
+    print("\n{edits}\nThis was a dry run, so nothing was changed.\n")
+  } else {
+    replace_text(file, text, shifted.text)
+  }
+}
+
+// Saves all of `now` or none of it, unless somebody has changed the file since it held `was`.
+fn replace_text(file: cli.File, was: Str, now: Str) {
+  io.update(file.path(), contents => {
+    if contents != was.bytes {
+      fail unfinished("{file.text()} changed during this run, so nothing was saved. Run it again.")
     }
-  } catch e {
-    fail Stop { exit_code: 3, message: "The change may not have been saved: {e}" }
+
+    copy now.bytes
+  }) catch io.Error(e) {
+    fail unfinished("The change may not have been saved: {e}")
   }
 }
 

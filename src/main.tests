@@ -1,5 +1,8 @@
 // These tests run the real main on a simulated machine.
-import server/scenarios { CommandResult, read_file, run_command, start_command, write_file }
+import server/scenarios {
+  CommandResult, check_all_or_nothing, check_concurrent, read_file, run_command, start_command,
+  write_file,
+}
 import ./samples { agency_text, edited, everest }
 
 // Runs a test's commands on a machine that has the example.
@@ -160,4 +163,57 @@ test "nothing is saved if the report can't be printed" with scenarios {
     expect process.wait_for_exit(1m) == 3
     expect saved() == everest()
   })
+}
+
+test "repeating a request changes nothing, even after other changes" with scenarios {
+  with_example(() => {
+    expect shift("insert trek.md --after 4").exit_code == 0
+    expect shift("remove trek.md --day 10").exit_code == 0
+    once = saved()
+    expect once.ends_with("""
+
+      <!-- trekshift: insert 1 rest after day 4 -->
+      <!-- trekshift: remove 1 from day 10 -->
+
+      """)
+
+    expect shift("insert trek.md --count 1 --as rest --after 04") == CommandResult {
+      stdout: """
+        Already done: insert 1 rest after day 4. Nothing was changed.
+        To make the same change once more, give it a new --label.
+
+        """,
+    }
+
+    expect shift("remove trek.md --day 10").stdout.starts_with("Already done")
+    expect saved() == once
+  })
+}
+
+test "a label makes a new request, which can be repeated in its turn" with scenarios {
+  with_example(() => {
+    write_file("trek.md", "Day 1: 5 Apr 2027\nOvernight: Jiri\nDay 2: 6 Apr")
+    for label in ["", "", "--label second", "--label second"] {
+      expect shift("insert trek.md --after 1 {label}").exit_code == 0
+    }
+
+    expect saved().count("Rest day") == 2
+  })
+}
+
+test "whatever fails, running the request again leaves it done once" with scenarios {
+  with_example(() => check_all_or_nothing("insert trek.md --after 4 --agency agency"))
+}
+
+table Concurrent | arguments: Str {
+  insert         | "insert trek.md --after 4 --agency agency"
+  remove         | "remove trek.md --day 10 --agency agency"
+  check          | "check trek.md --agency agency"
+}
+
+test "two commands at once act as if one ran after the other" (
+  first: Concurrent,
+  second: Concurrent,
+) with scenarios {
+  with_example(() => check_concurrent(first.arguments, second.arguments, busy: ["Run it again"]))
 }

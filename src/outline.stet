@@ -9,7 +9,15 @@ pub data Line { number: Int, text: Text }
 // A section has at least one line, and a day's first line is its heading.
 pub data Section { heading: Heading?, lines: List<Line> }
 
-pub data Outline { opening: Text, sections: List<Section> }
+// `records` lists the requests that have been carried out, whose lines are in no section.
+pub data Outline { opening: Text, sections: List<Section>, records: List<Text> }
+
+// A record is a comment, which Markdown doesn't show to the client.
+pub fn record_line(record: Str) -> Text { "<!-- trekshift: {record} -->" }
+
+fn read_record(line: Str) -> Text? {
+  try (try line.trim().strip_prefix("<!-- trekshift: ")).strip_suffix(" -->")
+}
 
 pub fn numbered_lines(text: Str) -> List<Line> {
   var lines = List<Line>()
@@ -21,7 +29,8 @@ pub fn numbered_lines(text: Str) -> List<Line> {
 }
 
 pub fn read(text: Str) -> Outline {
-  lines = numbered_lines(text)
+  all_lines = numbered_lines(text)
+  lines = all_lines.filter(line => read_record(line.text) is none)
   last_heading = lines.find_last_where(line => markup.read_heading(line.text) is not none)
 
   var sections = List<Section>()
@@ -38,6 +47,7 @@ pub fn read(text: Str) -> Outline {
   Outline {
     opening: if text.starts_with(byte_order_mark) { byte_order_mark } else { "" },
     sections,
+    records: all_lines.filter_map(line => read_record(line.text)),
   }
 }
 

@@ -4,24 +4,42 @@ import ./draft { Change, DayKind }
 // A day's number, or a number of days.
 pub type Positive = Size where it >= 1, "has to be 1 or more"
 
-pub type Title = Text where is_title(it), "has to be one line of text, with no square brackets"
+pub type Title = Text where is_title(it), "has to be one line of text, without [, ] or -->"
 
+// Brackets would be read as marks, and "-->" would end the comment that records the request.
 fn is_title(text: Str) -> Bool {
-  not text.is_blank() and not text.chars.any(c => c.is_unsafe_to_print() or c is '\n' | '[' | ']')
+  not text.is_blank()
+    and not text.contains("-->")
+    and not text.chars.any(c => c.is_unsafe_to_print() or c is '\n' | '[' | ']')
 }
 
-pub type Request =
+pub type Action =
   | insert(after: Positive, count: Positive, kind: DayKind, title: Title?)
   | remove(day: Positive, count: Positive)
 
+// The label tells a new request from an earlier one that has the same words.
+pub data Request { action: Action, label: Title? = none }
+
 pub fn Request.change(self) -> Change {
-  match self {
+  match @action {
     :insert(after, count, kind, _) => Change { at: after, added: count, kind }
     :remove(day, count) => Change { at: day - 1, removed: count }
   }
 }
 
 pub fn Request.title(self) -> Str? {
-  :insert(_, _, _, some(title)) = self else return none
+  :insert(_, _, _, some(title)) = @action else return none
   title
+}
+
+// How the itinerary records this request. Saved files have these words, so they mustn't change.
+pub fn Request.record(self) -> Text {
+  var words = match @action {
+    :insert(after, count, kind, _) => "insert {count} {kind.name} after day {after}"
+    :remove(day, count) => "remove {count} from day {day}"
+  }
+
+  if @title() is some(title) { words += ", title [{title}]" }
+  if @label is some(label) { words += ", label [{label}]" }
+  words
 }

@@ -4,6 +4,7 @@ import ./itinerary { Itinerary }
 import ./markup { Heading }
 import ./outline { Section }
 import ./plan { Plan }
+import ./request { Request }
 import ./trip { Day }
 
 // How the itinerary writes numbers and dates: "Day 04" has a width of 2.
@@ -24,8 +25,7 @@ fn date_of(heading: Heading) -> dates.WrittenDate {
   heading.date else panic("a heading without a date is a mistake")
 }
 
-// `title` is for the days that were requested.
-pub fn apply(itinerary: Itinerary, plan: Plan, title: Str?) -> Text {
+pub fn apply(itinerary: Itinerary, plan: Plan, request: Request) -> Text {
   style = style_of(itinerary)
   positions = plan.positions(itinerary.trip.days.size)
   var lines = List<Text>(), was = 0
@@ -43,13 +43,25 @@ pub fn apply(itinerary: Itinerary, plan: Plan, title: Str?) -> Text {
 
     for added in at + 1..plan.origins.size {
       if plan.origins[added] is :written(_) { break }
-      own_title = if plan.origins[added] == :requested { title } else { none }
+      own_title = if plan.origins[added] == :requested { request.title() } else { none }
       new_heading = retitled(heading, title_for(plan.trip.days[added], own_title))
       lines += added_day(section, write_heading(new_heading, plan, added, style))
     }
   }
 
+  add_records(edit lines, itinerary.outline.records + [request.record()])
   itinerary.outline.opening + lines.join("\n") + "\n"
+}
+
+// The records are in the itinerary itself, so a change and its record are saved together.
+fn add_records(edit lines: List<Text>, records: [Text]) {
+  ending = if lines[0].ends_with("\r") { "\r" } else { "" }
+  if ending != "" and not lines[lines.size - 1].ends_with(ending) {
+    lines[lines.size - 1] += ending
+  }
+
+  if not lines[lines.size - 1].is_blank() { lines.push(ending) }
+  for record in records { lines.push(outline.record_line(record) + ending) }
 }
 
 fn write_heading(heading: Heading, plan: Plan, at: Size, style: Style) -> Text {

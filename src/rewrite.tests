@@ -1,9 +1,12 @@
 import ./agency { Agency }
-import ./draft { Change, Task }
+import ./draft { DayKind, Task }
 
-fn rewritten(text: Str, change: Change, title: Str? = none) -> Text {
+// The text after an insertion that follows the first day, up to the record of the request.
+fn rewritten(text: Str, count: Int = 1, kind: DayKind = :rest, title: Text? = none) -> Text {
   before = itinerary.read(text)
-  apply(before, plan.make(Task { trip: before.trip, agency: Agency {}, change }), title)
+  request = Request { action: :insert(1, count, kind, title) }
+  chosen = plan.make(Task { trip: before.trip, agency: Agency {}, change: request.change() })
+  apply(before, chosen, request).cut_text("<!--").0
 }
 
 test "an added day's heading is in the style of the one before it" {
@@ -17,8 +20,8 @@ test "an added day's heading is in the style of the one before it" {
     ("*Day 1 (5 Apr 2027)* [fixed]", "*Day 2 (6 Apr 2027) – Rest day in Jiri*"),
     ("Day 1 5 Apr 2027 (arrival)", "Day 2 6 Apr 2027 – Rest day in Jiri"),
   )
-  expect rewritten("{heading}\nOvernight: Jiri\n", Change { at: 1, added: 1 })
-    == "{heading}\nOvernight: Jiri\n{expected}\nOvernight: Jiri\n"
+  expect rewritten("{heading}\nOvernight: Jiri\n")
+    == "{heading}\nOvernight: Jiri\n{expected}\nOvernight: Jiri\n\n"
 }
 
 const with_rules = """
@@ -36,8 +39,7 @@ const with_rules = """
   """
 
 test "an added day copies the spacing and the lodge, but not the marks" {
-  change = Change { at: 1, added: 1, kind: :acclimatisation }
-  expect rewritten(with_rules, change, "Hill walk") == """
+  expect rewritten(with_rules, 1, :acclimatisation, "Hill walk") == """
     Day 1: 30 May 2027: Arrive
 
     Welcome.
@@ -52,17 +54,17 @@ test "an added day copies the spacing and the lodge, but not the marks" {
     # The end
     Day 3: 01 Jun: Leave [fixed]
 
+
     """
 }
 
 test "dates follow the itinerary's habits into the next month" {
-  text = rewritten(with_rules.replace("Leave [fixed]", "Leave"), Change { at: 1, added: 1 })
+  text = rewritten(with_rules.replace("Leave [fixed]", "Leave"))
   expect text.contains("Day 3: 01 Jun: In hand") and text.contains("Day 4: 02 Jun: Leave")
 }
 
 test "a file from Windows keeps its line endings and its byte-order mark" {
-  change = Change { at: 1, added: 2 }
   text = with_rules.replace("Leave [fixed]", "Leave")
-  expect rewritten("\u{feff}" + text.replace("\n", "\r\n"), change)
-    == "\u{feff}" + rewritten(text, change).replace("\n", "\r\n")
+  expect rewritten("\u{feff}" + text.replace("\n", "\r\n"), 2)
+    == "\u{feff}" + rewritten(text, 2).replace("\n", "\r\n")
 }

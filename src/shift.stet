@@ -13,23 +13,29 @@ pub data Shifted { text: Text, report: Text }
 // The request can't be carried out, for this reason.
 pub data Refused { reason: Text }
 
-pub fn apply(before: Itinerary, agency: Agency, request: Request) -> Shifted {
+// Returns none if the request has already been carried out.
+pub fn apply(before: Itinerary, agency: Agency, request: Request) -> Shifted? {
+  claim (succeeds and result is none) == before.outline.records.has(request.record())
+
+  if before.outline.records.has(request.record()) { return none }
+
   chosen = plan.make(Task { trip: before.trip, agency, change: request.change() }) catch refusal {
     fail Refused { reason: report.refusal(refusal, before.trip) }
   }
 
-  text = rewrite.apply(before, chosen, request.title())
-  check_reads_back(text, chosen.trip)
+  text = rewrite.apply(before, chosen, request)
+  check_reads_back(text, chosen.trip, request)
   Shifted { text, report: report.changes(before, chosen, agency) }
 }
 
 // What's proved is about the plan, so the text that's saved has to say the same. It may not if,
 // say, the only heading with a year was removed, or a new title has a date in it.
-fn check_reads_back(text: Str, planned: Trip) {
+fn check_reads_back(text: Str, planned: Trip, request: Request) {
   written = itinerary.read(text) catch found {
     fail Refused { reason: "The changed itinerary would have a mistake: {found.list[0].message}." }
   }
 
+  if not written.outline.records.has(request.record()) { panic("the request wasn't recorded") }
   if not is_same_trip(written.trip, planned) {
     fail Refused {
       reason: "The changed itinerary wouldn't read back as the trip that was planned.",
