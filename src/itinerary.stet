@@ -3,6 +3,7 @@ import ./dates { Date }
 import ./markup { Detail, Heading }
 import ./mistakes { Mistakes }
 import ./outline { Line, Outline, Section }
+import ./references
 import ./trip { Day, Flight, Name, Stay, Trip }
 
 pub data Itinerary { outline: Outline, trip: Trip }
@@ -16,7 +17,35 @@ pub fn read(text: Str) -> Itinerary {
 
   described = Trip.of(first_date else panic("a missing date is a mistake"), days)
     else panic("days that don't follow each other are a mistake")
+  for section in parts.sections {
+    for line in section.lines { check_brackets(line, described, edit found) }
+  }
+
+  found.fail_if_any()
   Itinerary { outline: parts, trip: described }
+}
+
+fn check_brackets(line: Line, described: Trip, edit found: Mistakes) {
+  for bracket in markup.brackets(line.text) {
+    reference = references.read(bracket, described) catch wrong {
+      found.add(line.number, wrong.message)
+      continue
+    }
+
+    if reference is none and may_be_misspelled_mark(bracket, line.text) {
+      found.add(line.number, "[{bracket.text}] should be [fixed], [spare] or [acclimatisation]")
+    }
+  }
+}
+
+// A day whose mark was overlooked would lose its protection.
+fn may_be_misspelled_mark(bracket: markup.Bracket, line: Str) -> Bool {
+  if bracket.is_link or bracket.mark() is not none { return false }
+
+  text = bracket.text.trim().lower_ascii()
+  is_where_marks_go = markup.read_heading(line) is not none or markup.read_detail(line) is not none
+  ["fix", "spare", "accl"].any(start => text.starts_with(start))
+    or (is_where_marks_go and text.bytes.count(byte => byte.is_letter()) > 1)
 }
 
 // Checks that the days are numbered and dated in order, and returns the first one's date.

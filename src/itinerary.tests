@@ -52,3 +52,11 @@ test "a detail needs a name, and a day to belong to" {
   expect mistakes_after("- Flight: Kathmandu to Doha", "## Flights\nKathmandu to Doha")
     == "trek:66: this belongs in a day, but the day above it has ended"
 }
+
+test "a wrong reference or a misspelled mark is a mistake" {
+  expect mistakes_after("[Day 6]", "[Day 60]") == "trek:4: [Day 60] isn't a day of this trip"
+  expect mistakes_after("[fixed]", "[fxed]")
+    == "trek:65: [fxed] should be [fixed], [spare] or [acclimatisation]"
+  expect mistakes_after("your own.", "your own. [Fixed booking]").starts_with("trek:54: [Fixed")
+  expect mistakes_after("your own.", "your own [really].") == ""
+}

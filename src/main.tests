@@ -217,3 +217,29 @@ test "two commands at once act as if one ran after the other" (
 ) with scenarios {
   with_example(() => check_concurrent(first.arguments, second.arguments, busy: ["Run it again"]))
 }
+
+test "references follow their days" with scenarios {
+  with_example(() => {
+    expect shift("insert trek.md --after 1").exit_code == 0
+    for phrase in ["Tengboche, on [Day 7].", "[Day 3, Wednesday]", "[Days 3–8]", "[11 days]"] {
+      expect saved().contains(phrase)
+    }
+  })
+}
+
+test "a reference to a day that would go has to be reworded first" with scenarios {
+  with_example(() => {
+    text = edited(everest(), "We meet you", "[Day 9] is in hand. We meet you")
+    write_file("trek.md", text)
+    expect shift("insert trek.md --after 4") == CommandResult {
+      exit_code: 1,
+      stderr: "Line 8 refers to Day 9, which this change takes out. Reword it first.\nNothing was changed.\n",
+    }
+
+    expect saved() == text
+
+    // One in the day's own text goes with it.
+    write_file("trek.md", edited(everest(), "the day is", "[Day 9] is"))
+    expect shift("insert trek.md --after 4").exit_code == 0
+  })
+}

@@ -2,10 +2,11 @@
 import ./dates { Habits }
 import ./itinerary { Itinerary }
 import ./markup { Heading }
-import ./outline { Section }
+import ./outline { Line, Section }
 import ./plan { Plan }
+import ./references
 import ./request { Request }
-import ./trip { Day }
+import ./trip { Day, Trip }
 
 // How the itinerary writes numbers and dates: "Day 04" has a width of 2.
 data Style { number_width: Int, habits: Habits }
@@ -25,32 +26,63 @@ fn date_of(heading: Heading) -> dates.WrittenDate {
   heading.date else panic("a heading without a date is a mistake")
 }
 
+// This line mentions a day that the plan takes out.
+pub data StrandedReference { line: Int, day: Size }
+
+// Writes the changed itinerary, a line at a time.
+type Writer {
+  before: read Trip,
+  plan: read Plan,
+  positions: List<Size?>,
+  style: Style,
+  lines: List<Text> = [],
+}
+
 pub fn apply(itinerary: Itinerary, plan: Plan, request: Request) -> Text {
-  style = style_of(itinerary)
   positions = plan.positions(itinerary.trip.days.size)
-  var lines = List<Text>(), was = 0
+  var writer = Writer { before: itinerary.trip, plan, positions, style: style_of(itinerary) }
+  var was = 0
   for section in itinerary.outline.sections {
-    heading = section.heading else {
-      lines += section.lines.map(line => copy line.text)
-      continue
-    }
-
-    position = positions[was]
-    was += 1
-    at = position else continue
-    lines.push(write_heading(heading, plan, at, style))
-    lines += section.lines[1..].map(line => copy line.text)
-
-    for added in at + 1..plan.origins.size {
-      if plan.origins[added] is :written(_) { break }
-      own_title = if plan.origins[added] == :requested { request.title() } else { none }
-      new_heading = retitled(heading, title_for(plan.trip.days[added], own_title))
-      lines += added_day(section, write_heading(new_heading, plan, added, style))
+    if section.heading is some(heading) {
+      if positions[was] is some(at) { writer.write_day(section, heading, at, request.title()) }
+      was += 1
+    } else {
+      for line in section.lines { writer.write_line(line) }
     }
   }
 
-  add_records(edit lines, itinerary.outline.records + [request.record()])
-  itinerary.outline.opening + lines.join("\n") + "\n"
+  add_records(edit writer.lines, itinerary.outline.records + [request.record()])
+  itinerary.outline.opening + writer.lines.join("\n") + "\n"
+}
+
+// Writes the day that's now at `at`, and any new ones after it. `title` is for those requested.
+fn Writer.write_day(edit self, section: Section, heading: Heading, at: Size, title: Str?) {
+  @write_line(Line { number: section.lines[0].number, text: @heading_text(heading, at) })
+  for line in section.lines[1..] { @write_line(line) }
+
+  for added in at + 1..@plan.origins.size {
+    if @plan.origins[added] is :written(_) { break }
+    own_title = if @plan.origins[added] == :requested { title } else { none }
+    new_heading = retitled(heading, title_for(@plan.trip.days[added], own_title))
+    @lines += added_day(section, @heading_text(new_heading, added))
+  }
+}
+
+// Writes a line with its references brought up to date.
+fn Writer.write_line(edit self, line: Line) {
+  var text = "", done = 0
+  for bracket in markup.brackets(line.text) {
+    found = references.read(bracket, @before) catch _ { panic("a wrong reference is a mistake") }
+    reference = found else continue
+    text += line.text[done..bracket.start]
+    text += reference.write(@plan.trip, @positions, @style.habits) catch gone {
+      fail StrandedReference { line: line.number, day: gone.at }
+    }
+
+    done = bracket.end
+  }
+
+  @lines.push(text + line.text[done..])
 }
 
 // The records are in the itinerary itself, so a change and its record are saved together.
@@ -64,9 +96,9 @@ fn add_records(edit lines: List<Text>, records: [Text]) {
   for record in records { lines.push(outline.record_line(record) + ending) }
 }
 
-fn write_heading(heading: Heading, plan: Plan, at: Size, style: Style) -> Text {
-  number = (at + 1).zero_pad(style.number_width)
-  date = date_of(heading).write(plan.trip.date(at), style.habits)
+fn Writer.heading_text(self, heading: Heading, at: Size) -> Text {
+  number = (at + 1).zero_pad(@style.number_width)
+  date = date_of(heading).write(@plan.trip.date(at), @style.habits)
   "{heading.lead}{number}{heading.between}{date}{heading.rest}"
 }
 

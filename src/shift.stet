@@ -23,7 +23,11 @@ pub fn apply(before: Itinerary, agency: Agency, request: Request) -> Shifted? {
     fail Refused { reason: report.refusal(refusal, before.trip) }
   }
 
-  text = rewrite.apply(before, chosen, request)
+  text = rewrite.apply(before, chosen, request) catch stranded {
+    day = "Day {stranded.day + 1}, which this change takes out"
+    fail Refused { reason: "Line {stranded.line} refers to {day}. Reword it first." }
+  }
+
   check_reads_back(text, chosen.trip, request)
   Shifted { text, report: report.changes(before, chosen, agency) }
 }

@@ -1,0 +1,157 @@
+// Marked references, such as [Day 7], [Day 7, Sunday], [11 April], [Days 2–7] and [10 nights].
+import scan { Scanner }
+import time
+import ./dates { Habits, WrittenDate }
+import ./markup { Bracket, Count }
+import ./trip { Trip }
+
+// `at` is the position of the day that's meant.
+type Piece =
+  | text(Text)
+  | number(at: Size, width: Int)
+  | date(at: Size, written: WrittenDate)
+  | weekday(at: Size, word: Text)
+  | length(Count)
+
+pub type Reference { pieces: List<Piece> }
+
+pub data WrongReference { message: Text }
+
+// A reference can't follow a day that has gone.
+pub data DayIsGone { at: Size }
+
+// Returns none for brackets that aren't meant as a reference. A link can have any text, so it's
+// only a reference if it's a correct one.
+pub fn read(bracket: Bracket, trip: Trip) -> Reference? {
+  if bracket.mark() is not none or not is_meant_as_one(bracket.text) { return none }
+  pieces = read_pieces(bracket.text, trip) catch wrong {
+    if bracket.is_link { return none }
+    fail WrongReference { message: "[{bracket.text}] {wrong.message}" }
+  }
+
+  Reference { pieces }
+}
+
+fn is_meant_as_one(text: Str) -> Bool {
+  if dates.weekday_named(text) is not none { return true }
+
+  var scanner = scan.new(text)
+  while not scanner.is_at_end() {
+    if read_day_word(edit scanner) or dates.read(edit scanner) is not none { return true }
+    if markup.read_count(edit scanner)?.unit() is not none { return true }
+    markup.skip_word(edit scanner)
+  }
+
+  false
+}
+
+// Moves past "Day " or "Days ", if a number follows.
+fn read_day_word(edit scanner: Scanner) -> Bool {
+  var ahead = copy scanner
+  word = ahead.eat_while(dates.letters).lower_ascii()
+  _ = ahead.eat_chars_while(c => c.is_space())
+  if word is not "day" | "days" or dates.upcoming(ahead, dates.digits) == "" { return false }
+  scanner = ahead
+  true
+}
+
+fn wrong(message: Str) -> WrongReference { WrongReference { message } }
+
+fn read_pieces(text: Str, trip: Trip) -> List<Piece> {
+  var scanner = scan.new(text), pieces = List<Piece>()
+  while not scanner.is_at_end() {
+    start = scanner.offset()
+    if read_day_word(edit scanner) {
+      pieces.push(:text(scanner.text_since(start)))
+      pieces.push(read_number(scanner.eat_while(dates.digits), trip))
+    } else {
+      pieces.push(read_piece(edit scanner, numbered_days(pieces).last(), trip))
+    }
+  }
+
+  dated = pieces.filter_map(piece => if piece is :date(at, _) { at } else { none })
+  if numbered_days(pieces) is [at] and dated is [other] and at != other { fail misdated(at, trip) }
+  pieces
+}
+
+fn numbered_days(pieces: [Piece]) -> List<Size> {
+  pieces.filter_map(piece => if piece is :number(at, _) { at } else { none })
+}
+
+fn misdated(at: Size, trip: Trip) -> WrongReference {
+  wrong("doesn't match Day {at + 1}, which is on {dates.show(trip.date(at))}")
+}
+
+// `last_day` is the day whose number came last, if any has.
+fn read_piece(edit scanner: Scanner, last_day: Size?, trip: Trip) -> Piece {
+  unreadable = wrong("can't be followed. Write [Day 7], [Day 7, Sunday], [Days 2–7] or [11 April]")
+  if dates.read(edit scanner) is some(written) { return :date(find_day(written, trip), written) }
+
+  if markup.read_count(edit scanner) is some(count) {
+    unit = count.unit() else {
+      if last_day is none { fail unreadable }
+      return read_number(count.digits, trip)
+    }
+
+    actual = length_of(trip, unit)
+    if count.number() != actual {
+      fail wrong("isn't the length of the trip, which is {actual}")
+    }
+
+    return :length(count)
+  }
+
+  separators: Text = scanner.eat_chars_while(c => markup.is_separator(c) or c is '/' | '&')
+  if not separators.is_empty() { return :text(separators) }
+
+  word: Text = scanner.eat_while(dates.letters)
+  if word is "to" | "and" | "or" | "until" { return :text(word) }
+  (some(weekday), some(at)) = (dates.weekday_named(word), last_day) else fail unreadable
+  if weekday != dates.weekday_of(trip.date(at)) { fail misdated(at, trip) }
+  :weekday(at, word)
+}
+
+fn read_number(digits: Str, trip: Trip) -> Piece {
+  if digits.to_int() is some(number) and 1 <= number <= trip.days.size {
+    return :number(number - 1, if digits.starts_with("0") { digits.size } else { 1 })
+  }
+
+  fail wrong("isn't a day of this trip")
+}
+
+fn find_day(written: WrittenDate, trip: Trip) -> Size {
+  var found = List<Size>()
+  first_year = time.Date.from_day_number(trip.first_date).year
+  for year in first_year..=time.Date.from_day_number(trip.last_date()).year {
+    date = written.in_year(year) else continue
+    if trip.first_date <= date <= trip.last_date() { found.push_unique(date - trip.first_date) }
+  }
+
+  [at] = found
+    else fail wrong(if found.is_empty() { "isn't a day of this trip" } else { "needs its year" })
+
+  if not written.names(trip.date(at)) { fail misdated(at, trip) }
+  at
+}
+
+fn length_of(trip: Trip, unit: markup.Unit) -> Int {
+  match unit {
+    :day => trip.days.size
+    :night => trip.days.count(day => day.night is not none)
+  }
+}
+
+// Writes the reference for the changed trip. `positions` says where each day has gone.
+pub fn Reference.write(self, trip: Trip, positions: [Size?], habits: Habits) -> Text {
+  @pieces
+    .map(piece => match piece {
+      :text(text) => copy text
+      :number(was, width) => (follow(was, positions) + 1).zero_pad(width)
+      :date(was, written) => written.write(trip.date(follow(was, positions)), habits)
+      :weekday(was, word) => dates.respell_weekday(word, trip.date(follow(was, positions)))
+      :length(count) => count.write(length_of(trip, count.unit() else panic("a length has a unit")))
+    })
+    .join("")
+}
+
+fn follow(was: Size, positions: [Size?]) -> Size { positions[was] else fail DayIsGone { at: was } }
