@@ -4,9 +4,10 @@ import ./markup { Detail, Heading }
 import ./mistakes { Mistakes }
 import ./outline { Line, Outline, Section }
 import ./references
+import ./summary
 import ./trip { Day, Flight, Name, Stay, Trip }
 
-pub data Itinerary { outline: Outline, trip: Trip }
+pub data Itinerary { outline: Outline, trip: Trip, summary: Map<Int, summary.Row> }
 
 pub fn read(text: Str) -> Itinerary {
   parts = outline.read(text)
@@ -21,8 +22,9 @@ pub fn read(text: Str) -> Itinerary {
     for line in section.lines { check_brackets(line, described, edit found) }
   }
 
+  rows = summary.read(parts, described, edit found)
   found.fail_if_any()
-  Itinerary { outline: parts, trip: described }
+  Itinerary { outline: parts, trip: described, summary: rows }
 }
 
 fn check_brackets(line: Line, described: Trip, edit found: Mistakes) {

@@ -76,11 +76,12 @@ fn print(text: Str) {
 }
 
 fn check(file: cli.File, supplied: Agency) {
-  trip = read_itinerary(file, io.read_text(file.path())).trip
+  written = read_itinerary(file, io.read_text(file.path()))
+  trip = written.trip
   conflicts = report.conflicts(trip, supplied)
   if not conflicts.is_empty() { fail refused(conflicts.join("\n")) }
 
-  doubts = report.section("Check by hand", report.unmatched_villages(trip, supplied))
+  doubts = report.section("Check by hand", report.doubts(written, trip, supplied))
   print("{report.span(trip)}. Its flights and permits are in order.\n{doubts}")
 }
 

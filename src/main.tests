@@ -243,3 +243,18 @@ test "a reference to a day that would go has to be reworded first" with scenario
     expect shift("insert trek.md --after 4").exit_code == 0
   })
 }
+
+test "the summary counts the nights again" with scenarios {
+  with_example(() => {
+    expect shift("insert trek.md --after 5").exit_code == 0
+    expect saved().contains(
+      "Kathmandu: 3 nights\n- Phakding: 1 night\n- Namche: 3 nights\n- Tengboche: 2 nights\n"
+    )
+
+    expect shift("remove trek.md --day 5 --count 3").stderr.starts_with("Line 4 refers to Day 7")
+    write_file("trek.md", edited(saved(), ", on [Day 7]", ""))
+    expect shift("remove trek.md --day 5 --count 3").exit_code == 0
+    expect saved()
+      .contains("Kathmandu: 6 nights\n- Phakding: 1 night\n- Namche: 2 nights\n- Lukla: 1 night\n")
+  })
+}

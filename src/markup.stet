@@ -27,6 +27,11 @@ pub fn undecorated(text: Str) -> Str {
   unicode.trim(text.trim_chars(emphasis).trim_prefix("•").trim_chars(ascii_set(" \t\r*_-+>#\\")))
 }
 
+pub fn is_summary_title(line: Str) -> Bool {
+  title = undecorated(undecorated(line).trim_suffix(":")).lower_ascii()
+  title.trim_prefix("summary of ") is "nights" | "nights in each village" | "nights by village"
+}
+
 // A day's heading, in parts: "## Day ", "4", " – ", "Thu 8 Apr" and " – Rest in Namche".
 pub data Heading { lead: Text, number: Text, between: Text, date: WrittenDate?, rest: Text }
 

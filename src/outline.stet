@@ -51,10 +51,12 @@ pub fn read(text: Str) -> Outline {
   }
 }
 
-// A day ends at a Markdown heading that's as large as its own. The last day also ends at a rule
-// across the page, unless that underlines the text above it.
+// A day ends at the summary of nights, or at a Markdown heading that's as large as its own. The
+// last day also ends at a rule across the page, unless that underlines the text above it.
 fn Section.ends_at(self, line: Line, is_last_day: Bool) -> Bool {
-  if @heading is none { return false }
+  if markup.is_summary_title(line.text) { return true }
+  if @heading is none { return markup.heading_level(line.text) > 0 }
+
   own_level = markup.heading_level(@lines[0].text)
   level = markup.heading_level(line.text)
   if level > 0 { return own_level == 0 or level <= own_level }

@@ -137,7 +137,7 @@ fn find_day(written: WrittenDate, trip: Trip) -> Size {
 fn length_of(trip: Trip, unit: markup.Unit) -> Int {
   match unit {
     :day => trip.days.size
-    :night => trip.days.count(day => day.night is not none)
+    :night => trip.nights()
   }
 }
 

@@ -24,8 +24,18 @@ pub fn conflicts(trip: Trip, agency: Agency) -> List<Text> {
   lines
 }
 
+// What the command can't settle by itself.
+pub fn doubts(itinerary: Itinerary, trip: Trip, agency: Agency) -> List<Text> {
+  var lines = unmatched_villages(trip, agency)
+  if itinerary.summary.is_empty() {
+    lines.push("no summary was found under a title such as \"Nights in each village\"")
+  }
+
+  lines
+}
+
 // A village that's spelled differently in the two files would escape its permit's dates.
-pub fn unmatched_villages(trip: Trip, agency: Agency) -> List<Text> {
+fn unmatched_villages(trip: Trip, agency: Agency) -> List<Text> {
   agency.permits.filter_map(permit => {
     missing = permit.villages.filter(village => not trip.days.any(day => day.visits(village)))
     if missing.is_empty() { return none }
@@ -75,7 +85,7 @@ pub fn changes(before: Itinerary, plan: Plan, agency: Agency) -> Text {
     + section("Added", added_days(plan))
     + section("Taken out", removed_text(before, plan))
     + section("Moved", moved_days(plan))
-    + section("Check by hand", unmatched_villages(plan.trip, agency))
+    + section("Check by hand", doubts(before, plan.trip, agency))
 }
 
 fn added_days(plan: Plan) -> List<Text> {

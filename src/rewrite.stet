@@ -47,7 +47,13 @@ pub fn apply(itinerary: Itinerary, plan: Plan, request: Request) -> Text {
       if positions[was] is some(at) { writer.write_day(section, heading, at, request.title()) }
       was += 1
     } else {
-      for line in section.lines { writer.write_line(line) }
+      for line in section.lines {
+        if itinerary.summary.get(line.number) is some(row) {
+          if row.write(plan.trip) is some(text) { writer.write_line(Line { ..line, text }) }
+        } else {
+          writer.write_line(line)
+        }
+      }
     }
   }
 

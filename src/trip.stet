@@ -71,3 +71,9 @@ pub fn Trip.date(self, at: Size) -> Date {
 }
 
 pub fn Trip.last_date(self) -> Date { @date(@days.size - 1) }
+
+pub fn Trip.nights(self) -> Int { @days.count(day => day.night is not none) }
+
+pub fn Trip.nights_in(self, village: Name) -> Int {
+  @days.count(day => day.night is some(stay) and stay.village.key == village.key)
+}

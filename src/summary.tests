@@ -1,0 +1,42 @@
+import ./itinerary
+import ./samples
+
+fn example() -> Trip { itinerary.read(samples.everest()).trip }
+
+// A row, rewritten for the example, which has three nights in Namche and one in Lukla.
+fn corrected(line: Str) -> Text? { (read_row(line) else panic("not a row")).write(example()) }
+
+test "only the number and its noun change" {
+  expect corrected("- Namche: 1 night") == "- Namche: 3 nights"
+  expect corrected("* **LUKLA** – 2 NIGHTS (twin room)\r") == "* **LUKLA** – 1 NIGHT (twin room)\r"
+  expect corrected("Namche (3,440 m) - 2") == "Namche (3,440 m) - 3"
+  expect corrected("| Namche | 3,440 m | **2** | hot showers |")
+    == "| Namche | 3,440 m | **3** | hot showers |"
+  expect corrected("- 2 nights in Lukla, by the airstrip") == "- 1 night in Lukla, by the airstrip"
+  expect corrected("| **Total** | 9 |") == "| **Total** | 10 |"
+}
+
+test "a village that's no longer visited loses its row" {
+  expect corrected("Thame: 1 night") is none
+}
+
+test "other lines aren't rows" {
+  expect read_row(
+    each("| Village | Nights |", "|---|---|", "3", "Bring 2 bags", "Total: [10 nights]")
+  ) is none
+}
+
+test "a summary that disagrees with the days is a mistake" {
+  (phrase, replacement, expected) = each(
+    ("Namche: 3", "Namche: 2", "trek:71: the days have 3 nights in Namche"),
+    ("Total: 10", "Total: 11", "trek:74: the days have 10 nights in all"),
+    ("- Lukla: 1 night\n", "", "trek:67: the summary has no line for Lukla"),
+    ("- Total", "- Monjo: 1 night\n- Total", "trek:74: the days have 0 nights in Monjo"),
+  )
+  _ = itinerary.read(samples.edited(samples.everest(), phrase, replacement)) catch found {
+    expect found.describe("trek") == expected
+    return
+  }
+
+  expect false
+}
