@@ -74,7 +74,7 @@ test "a rest day is added, and the spare day absorbs it" with scenarios {
   with_example(() => {
     result = shift("insert trek.md --after 4")
     expect result.exit_code == 0 and result.stderr == ""
-    expect result.stdout.starts_with("""
+    expect result.stdout == """
       The trip now has 11 days, from Mon 5 Apr 2027 to Thu 15 Apr 2027. It had 11.
 
       Added:
@@ -88,7 +88,27 @@ test "a rest day is added, and the spare day absorbs it" with scenarios {
       Moved:
         Days 5–8 to Days 6–9, 1 day later
 
-      """)
+      Reservations to change:
+        Lodge: Tengboche, Tashi Delek Lodge
+          cancel Fri 9 Apr 2027
+          book   Sat 10 Apr 2027
+        Lodge: Namche, Hotel Khangri
+          book   Fri 9 Apr 2027
+          cancel Sat 10 Apr 2027
+          book   Sun 11 Apr 2027
+        Booking: Monastery guide
+          cancel Sat 10 Apr 2027
+          book   Sun 11 Apr 2027
+        Lodge: Lukla, Paradise Lodge
+          cancel Sun 11 Apr 2027
+          book   Mon 12 Apr 2027
+        Lodge: Kathmandu, Hotel Shanker
+          cancel Mon 12 Apr 2027
+        Flight: Lukla to Kathmandu
+          cancel Mon 12 Apr 2027
+          book   Tue 13 Apr 2027
+
+      """
     expect saved().contains("## Day 5 – Fri 9 Apr – Rest day in Namche\n")
     expect saved().contains("## Day 9 – Tue 13 Apr – Fly to Kathmandu\n")
     expect shift("check trek.md").exit_code == 0
@@ -256,5 +276,11 @@ test "the summary counts the nights again" with scenarios {
     expect shift("remove trek.md --day 5 --count 3").exit_code == 0
     expect saved()
       .contains("Kathmandu: 6 nights\n- Phakding: 1 night\n- Namche: 2 nights\n- Lukla: 1 night\n")
+  })
+}
+
+test "a change within one stay needs no rebooking" with scenarios {
+  with_example(() => {
+    expect shift("insert trek.md --after 8").stdout.ends_with("\nNo reservations need changing.\n")
   })
 }

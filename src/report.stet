@@ -5,6 +5,7 @@ import ./draft { Obstacle }
 import ./itinerary { Itinerary }
 import ./markup
 import ./plan { Plan, Refusal }
+import ./reservations
 import ./trip { Trip }
 
 pub fn span(trip: Trip) -> Text {
@@ -85,6 +86,7 @@ pub fn changes(before: Itinerary, plan: Plan, agency: Agency) -> Text {
     + section("Added", added_days(plan))
     + section("Taken out", removed_text(before, plan))
     + section("Moved", moved_days(plan))
+    + reservations_to_change(before.trip, plan.trip)
     + section("Check by hand", doubts(before, plan.trip, agency))
 }
 
@@ -138,4 +140,23 @@ fn moved_days(plan: Plan) -> List<Text> {
       "{shift.abs().with_noun("day", "days")} {if shift > 0 { "later" } else { "earlier" }}"
     "{day_range(first - shift, last - shift)} to {day_range(first, last)}, {distance}"
   })
+}
+
+// An entry for each lodge, flight or booking, in the order in which they're first affected.
+fn reservations_to_change(before: Trip, after: Trip) -> Text {
+  rebooking = reservations.between(before, after)
+  steps = rebooking.cancel.map(held => ("cancel", copy held))
+    + rebooking.book.map(wanted => ("book  ", copy wanted))
+  if steps.is_empty() { return "\nNo reservations need changing.\n" }
+
+  // An added day only repeats a lodge, so the original trip has every name.
+  spellings = reservations.spellings(before)
+  in_order = steps.sorted_by(step => step.1.date)
+  var lines = List<Text>()
+  for (kind, key), group in in_order.group_by(step => (step.1.kind, copy step.1.key)) {
+    lines.push("{kind.title}: {spellings[key]}")
+    for (verb, reservation) in group { lines.push("  {verb} {dates.show(reservation.date)}") }
+  }
+
+  section("Reservations to change", lines)
 }
