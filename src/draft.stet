@@ -11,10 +11,11 @@ pub data Change { at: Size, removed: Size = 0, added: Size = 0, kind: DayKind = 
 
 pub fn Change.removes(self, at: Size) -> Bool { @at <= at < @at + @removed }
 
-pub data Task { trip: Trip, agency: Agency, change: Change }
+// With `may_wait`, days may be added to wait for a flight.
+pub data Task { trip: Trip, agency: Agency, change: Change, may_wait: Bool = false }
 
 // Why a day is in the changed trip. `written` holds its position in the original one.
-pub type Origin = written(Size) | requested | absorbing
+pub type Origin = written(Size) | requested | absorbing | waiting
 
 // Why a day can't come next.
 pub type Obstacle = fixed | elsewhere | outside_calendar | not_allowed(Conflict)
@@ -68,6 +69,11 @@ fn Draft.obstacle(self, day: Day) -> Obstacle? {
   date = @next_date() else return :outside_calendar
   if @days.last() is some(previous) and not previous.leads_to(day) { return :elsewhere }
   :not_allowed(try @task.agency.conflict(day, date))
+}
+
+// Whether the next original day has a flight that isn't flown on the date that it would get.
+pub fn Draft.is_grounded(self) -> Bool {
+  @task.trip.days.get(@next) is some(day) and @obstacle(day) is some(:not_allowed(:not_flown(_)))
 }
 
 // Puts the next original day in the changed trip.

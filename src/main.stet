@@ -18,9 +18,10 @@ claim never uses replace_text except [change]
 // Inserts or removes days in a written trek itinerary.
 data Options {
   command: Command,
-  agency: cli.File,  // the agency's flight days and permit dates
-  label: Title?,     // tells a new request from an earlier one with the same words
-  dry_run: Bool,     // show what would change, and save nothing
+  agency: cli.File,        // the agency's flight days and permit dates
+  label: Title?,           // tells a new request from an earlier one with the same words
+  wait_for_flights: Bool,  // if a flight doesn't run on its new date, add days until it does
+  dry_run: Bool,           // show what would change, and save nothing
 }
 
 type Command =
@@ -61,7 +62,8 @@ fn run(options: Options) {
     :check(file) => return check(file, supplied)
   }
 
-  change(file, supplied, Request { action, label: options.label }, options.dry_run)
+  wanted = Request { action, label: options.label, may_wait: options.wait_for_flights }
+  change(file, supplied, wanted, options.dry_run)
 }
 
 fn read_itinerary(file: cli.File, text: Str) -> Itinerary {

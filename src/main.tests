@@ -284,3 +284,18 @@ test "a change within one stay needs no rebooking" with scenarios {
     expect shift("insert trek.md --after 8").stdout.ends_with("\nNo reservations need changing.\n")
   })
 }
+
+test "a refusal suggests waiting for the flight when that would work" with scenarios {
+  with_example(() => {
+    write_file("trek.md", edited(everest(), " [fixed]", ""))
+    write_file("agency", agency_text() + "Flight Kathmandu to Doha: daily")
+    request = "insert trek.md --after 4 --count 2"
+    expect shift(request).stderr
+      .ends_with("It would work with --wait-for-flights.\nNothing was changed.\n")
+    expect shift("{request} --wait-for-flights").stdout
+      .contains("in Lukla, as a spare day, to wait for a flight")
+    expect saved().contains("## Day 11 – Thu 15 Apr – Fly to Kathmandu")
+    expect saved().contains("[14 days], from [Monday 5 April] to [Sunday 18 April 2027]")
+    expect shift(request).stdout.starts_with("Already done")
+  })
+}

@@ -29,7 +29,7 @@ pub type Refusal =
 
 // The lowest wins. `lateness` adds up how far each day has moved, so it prefers to use the first
 // spare day that will do, and to put a new one as late as it can go.
-data Cost { adjustments: Int = 0, lateness: Int = 0 }
+data Cost { waits: Int = 0, adjustments: Int = 0, lateness: Int = 0 }
 Cost is Ordered
 
 data Candidate { draft: Draft, cost: Cost }
@@ -151,17 +151,23 @@ fn offer(edit candidates: Candidates, take candidate: Candidate) {
 }
 
 // A draft that's running early may wait here, a day at a time, until it's back on its old dates.
+// If the task allows it, any draft may also wait for a flight, which comes within a week.
 fn add_spare_days(edit candidates: Candidates, task: Task, next: Size) {
   proved require all_reach(candidates, task, next)
   claim all_reach(candidates, task, next)
 
-  earliest = candidates.keys().min() else return
-  for shift in earliest..0 {
+  shifts = candidates.keys()
+  (some(earliest), some(latest)) = (shifts.min(), shifts.max()) else return
+  for shift in earliest..latest + 6 {
     invariant all_reach(candidates, task, next)
 
-    var longer = copy candidates.get(shift) else continue
-    longer.draft.add(:absorbing) catch _ { continue }
-    longer.cost.adjustments += 1
+    candidate = candidates.get(shift) else continue
+    is_wait = shift >= 0
+    if is_wait and not (task.may_wait and candidate.draft.is_grounded()) { continue }
+
+    var longer = copy candidate
+    longer.draft.add(if is_wait { :waiting } else { :absorbing }) catch _ { continue }
+    if is_wait { longer.cost.waits += 1 } else { longer.cost.adjustments += 1 }
     offer(edit candidates, longer)
   }
 }

@@ -37,14 +37,21 @@ fn flying_on(take weekdays: List<dates.Weekday>) -> Agency {
   Agency { schedules: [Schedule { route: Name("hop"), weekdays }] }
 }
 
-// The changed trip's letters, with + for a requested day and ~ for a new spare one.
-fn changed(letters: Str, change: Change, agency: Agency = Agency {}) -> Text {
-  plan = make(Task { trip: trip_of(letters), agency, change })
+// The changed trip's letters, with + for a requested day ~ for a new spare one, and . for a
+// day of waiting.
+fn changed(
+  letters: Str,
+  change: Change,
+  agency: Agency = Agency {},
+  may_wait: Bool = false,
+) -> Text {
+  plan = make(Task { trip: trip_of(letters), agency, change, may_wait })
   plan.origins[..plan.origins.size - 1]
     .map(origin => match origin {
       :written(at) => "{Char(letters[at])}"
       :requested => "+"
       :absorbing => "~"
+      :waiting => "."
     })
     .join("")
 }
@@ -93,6 +100,17 @@ test "a spare day keeps a flight on a day when it's flown" {
 
 test "later spare days are used when the first would strand a flight" {
   expect changed("wsfssF", insert(1, 2), flying_on([3, 5])) == "w++sfF"
+}
+
+test "if it's allowed, the party waits for the next flight, but only as a last resort" {
+  expect changed("wfw", insert(1), flying_on([2]), may_wait: true) == "w+......fw"
+  expect changed("wfwf", insert(1), flying_on([2, 4, 7]), may_wait: true) == "w+.fw.f"
+  expect changed("wsf", insert(1), flying_on([3, 5]), may_wait: true) == "w+f"
+}
+
+test "later spare days absorb a wait, which never moves a fixed booking" {
+  expect changed("wfssF", insert(1), flying_on([2, 4]), may_wait: true) == "w+.fF"
+  expect changed("wfsF", insert(1), flying_on([2, 4]), may_wait: true) fails :blocked(_, _, :fixed)
 }
 
 test "a permit holds for added days too" {

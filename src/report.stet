@@ -97,6 +97,7 @@ fn added_days(plan: Plan) -> List<Text> {
       :written(_) => continue
       :requested => "as requested"
       :absorbing => "as a spare day, so that later days keep their dates"
+      :waiting => "as a spare day, to wait for a flight"
     }
 
     village = plan.trip.days[at].night?.village.text else panic("an added day has a night")

@@ -18,7 +18,7 @@ pub type Action =
   | remove(day: Positive, count: Positive)
 
 // The label tells a new request from an earlier one that has the same words.
-pub data Request { action: Action, label: Title? = none }
+pub data Request { action: Action, label: Title? = none, may_wait: Bool = false }
 
 pub fn Request.change(self) -> Change {
   match @action {
@@ -33,6 +33,7 @@ pub fn Request.title(self) -> Str? {
 }
 
 // How the itinerary records this request. Saved files have these words, so they mustn't change.
+// `may_wait` is left out, since it says how to make the change, and not which one.
 pub fn Request.record(self) -> Text {
   var words = match @action {
     :insert(after, count, kind, _) => "insert {count} {kind.name} after day {after}"

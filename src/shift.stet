@@ -19,8 +19,10 @@ pub fn apply(before: Itinerary, agency: Agency, request: Request) -> Shifted? {
 
   if before.outline.records.has(request.record()) { return none }
 
-  chosen = plan.make(Task { trip: before.trip, agency, change: request.change() }) catch refusal {
-    fail Refused { reason: report.refusal(refusal, before.trip) }
+  task = Task { trip: before.trip, agency, change: request.change(), may_wait: request.may_wait }
+  chosen = plan.make(task) catch refusal {
+    hint = if would_work_by_waiting(task) { "\nIt would work with --wait-for-flights." } else { "" }
+    fail Refused { reason: report.refusal(refusal, before.trip) + hint }
   }
 
   text = rewrite.apply(before, chosen, request) catch stranded {
@@ -30,6 +32,11 @@ pub fn apply(before: Itinerary, agency: Agency, request: Request) -> Shifted? {
 
   check_reads_back(text, chosen.trip, request)
   Shifted { text, report: report.changes(before, chosen, agency) }
+}
+
+fn would_work_by_waiting(task: Task) -> Bool {
+  _ = plan.make(Task { ..task, may_wait: true }) catch _ { return false }
+  true
 }
 
 // What's proved is about the plan, so the text that's saved has to say the same. It may not if,
