@@ -108,6 +108,9 @@ test "a rest day is added, and the spare day absorbs it" with scenarios {
           cancel Mon 12 Apr 2027
           book   Tue 13 Apr 2027
 
+      Check by hand:
+        line 42 still says "Saturday"
+
       """
     expect saved().contains("## Day 5 – Fri 9 Apr – Rest day in Namche\n")
     expect saved().contains("## Day 9 – Tue 13 Apr – Fly to Kathmandu\n")

@@ -46,7 +46,7 @@ fn is_meant_as_one(text: Str) -> Bool {
 }
 
 // Moves past "Day " or "Days ", if a number follows.
-fn read_day_word(edit scanner: Scanner) -> Bool {
+pub fn read_day_word(edit scanner: Scanner) -> Bool {
   var ahead = copy scanner
   word = ahead.eat_while(dates.letters).lower_ascii()
   _ = ahead.eat_chars_while(c => c.is_space())
@@ -119,7 +119,8 @@ fn read_number(digits: Str, trip: Trip) -> Piece {
   fail wrong("isn't a day of this trip")
 }
 
-fn find_day(written: WrittenDate, trip: Trip) -> Size {
+// The positions of the days that are on this date. Without a year, there could be several.
+pub fn days_on(written: WrittenDate, trip: Trip) -> List<Size> {
   var found = List<Size>()
   first_year = time.Date.from_day_number(trip.first_date).year
   for year in first_year..=time.Date.from_day_number(trip.last_date()).year {
@@ -127,6 +128,11 @@ fn find_day(written: WrittenDate, trip: Trip) -> Size {
     if trip.first_date <= date <= trip.last_date() { found.push_unique(date - trip.first_date) }
   }
 
+  found
+}
+
+fn find_day(written: WrittenDate, trip: Trip) -> Size {
+  found = days_on(written, trip)
   [at] = found
     else fail wrong(if found.is_empty() { "isn't a day of this trip" } else { "needs its year" })
 
@@ -134,7 +140,7 @@ fn find_day(written: WrittenDate, trip: Trip) -> Size {
   at
 }
 
-fn length_of(trip: Trip, unit: markup.Unit) -> Int {
+pub fn length_of(trip: Trip, unit: markup.Unit) -> Int {
   match unit {
     :day => trip.days.size
     :night => trip.nights()

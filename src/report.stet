@@ -4,6 +4,7 @@ import ./dates { Date }
 import ./draft { Obstacle }
 import ./itinerary { Itinerary }
 import ./markup
+import ./mentions
 import ./plan { Plan, Refusal }
 import ./reservations
 import ./trip { Trip }
@@ -80,14 +81,18 @@ fn blockage(position: Size?, date: Date?, obstacle: Obstacle, trip: Trip) -> Tex
   "Day {at + 1} would move to {dates.show(new_date)}, but {problem}. Spare days can't absorb the shift."
 }
 
-// What a plan does to an itinerary.
-pub fn changes(before: Itinerary, plan: Plan, agency: Agency) -> Text {
+// What a plan does to an itinerary. `line_numbers` has the new number of each line that remains.
+pub fn changes(before: Itinerary, plan: Plan, agency: Agency, line_numbers: Map<Int, Int>) -> Text {
+  unmarked = mentions.find(before, plan).filter_map(
+    mention => "line {try line_numbers.get(mention.line)} still says \"{mention.phrase}\""
+  )
+
   "The trip now has {span(plan.trip)}. It had {before.trip.days.size}.\n"
     + section("Added", added_days(plan))
     + section("Taken out", removed_text(before, plan))
     + section("Moved", moved_days(plan))
     + reservations_to_change(before.trip, plan.trip)
-    + section("Check by hand", doubts(before, plan.trip, agency))
+    + section("Check by hand", unmarked + doubts(before, plan.trip, agency))
 }
 
 fn added_days(plan: Plan) -> List<Text> {

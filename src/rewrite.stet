@@ -26,6 +26,9 @@ fn date_of(heading: Heading) -> dates.WrittenDate {
   heading.date else panic("a heading without a date is a mistake")
 }
 
+// `line_numbers` has the new number of each original line that remains.
+pub data Rewritten { text: Text, line_numbers: Map<Int, Int> }
+
 // This line mentions a day that the plan takes out.
 pub data StrandedReference { line: Int, day: Size }
 
@@ -36,9 +39,10 @@ type Writer {
   positions: List<Size?>,
   style: Style,
   lines: List<Text> = [],
+  line_numbers: Map<Int, Int> = Map(),
 }
 
-pub fn apply(itinerary: Itinerary, plan: Plan, request: Request) -> Text {
+pub fn apply(itinerary: Itinerary, plan: Plan, request: Request) -> Rewritten {
   positions = plan.positions(itinerary.trip.days.size)
   var writer = Writer { before: itinerary.trip, plan, positions, style: style_of(itinerary) }
   var was = 0
@@ -58,7 +62,8 @@ pub fn apply(itinerary: Itinerary, plan: Plan, request: Request) -> Text {
   }
 
   add_records(edit writer.lines, itinerary.outline.records + [request.record()])
-  itinerary.outline.opening + writer.lines.join("\n") + "\n"
+  text = itinerary.outline.opening + writer.lines.join("\n") + "\n"
+  Rewritten { text, line_numbers: writer.line_numbers }
 }
 
 // Writes the day that's now at `at`, and any new ones after it. `title` is for those requested.
@@ -89,6 +94,7 @@ fn Writer.write_line(edit self, line: Line) {
   }
 
   @lines.push(text + line.text[done..])
+  @line_numbers[line.number] = @lines.size
 }
 
 // The records are in the itinerary itself, so a change and its record are saved together.

@@ -6,7 +6,7 @@ fn rewritten(text: Str, count: Int = 1, kind: DayKind = :rest, title: Text? = no
   before = itinerary.read(text)
   request = Request { action: :insert(1, count, kind, title) }
   chosen = plan.make(Task { trip: before.trip, agency: Agency {}, change: request.change() })
-  apply(before, chosen, request).cut_text("<!--").0
+  apply(before, chosen, request).text.cut_text("<!--").0
 }
 
 test "an added day's heading is in the style of the one before it" {

@@ -25,13 +25,16 @@ pub fn apply(before: Itinerary, agency: Agency, request: Request) -> Shifted? {
     fail Refused { reason: report.refusal(refusal, before.trip) + hint }
   }
 
-  text = rewrite.apply(before, chosen, request) catch stranded {
+  rewritten = rewrite.apply(before, chosen, request) catch stranded {
     day = "Day {stranded.day + 1}, which this change takes out"
     fail Refused { reason: "Line {stranded.line} refers to {day}. Reword it first." }
   }
 
-  check_reads_back(text, chosen.trip, request)
-  Shifted { text, report: report.changes(before, chosen, agency) }
+  check_reads_back(rewritten.text, chosen.trip, request)
+  Shifted {
+    text: rewritten.text,
+    report: report.changes(before, chosen, agency, rewritten.line_numbers),
+  }
 }
 
 fn would_work_by_waiting(task: Task) -> Bool {

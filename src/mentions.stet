@@ -1,0 +1,91 @@
+// Finds wording that isn't marked as a reference, but may have been made wrong by a change. It's
+// never edited, since "day 5" or "Saturday" may mean something else.
+import scan { Scanner }
+import ./dates
+import ./itinerary { Itinerary }
+import ./markup
+import ./outline { Line }
+import ./plan { Plan }
+import ./references
+import ./trip { Trip }
+
+// `line` is its number in the original text.
+pub data Mention { line: Int, phrase: Text }
+
+// `moved` has the original positions of the days that have moved or gone.
+type Finder { before: read Trip, after: read Trip, moved: Set<Int> }
+
+pub fn find(itinerary: Itinerary, plan: Plan) -> List<Mention> {
+  var finder = Finder { before: itinerary.trip, after: plan.trip, moved: Set() }
+  for was, position in plan.positions(itinerary.trip.days.size) {
+    if position != was { finder.moved.add(was) }
+  }
+
+  var found = List<Mention>(), days_passed = 0
+  for section in itinerary.outline.sections {
+    day: Size? = if section.heading is none { none } else { days_passed }
+    if day is not none { days_passed += 1 }
+
+    for line in section.lines {
+      var scanner = scan.new(prose(itinerary, line))
+      while not scanner.is_at_end() {
+        start = scanner.offset()
+        if finder.read_phrase(edit scanner, day) {
+          found.push(Mention { line: line.number, phrase: scanner.text_since(start) })
+        }
+      }
+    }
+  }
+
+  found
+}
+
+// A line without the parts that are kept up to date.
+fn prose(itinerary: Itinerary, line: Line) -> Text {
+  text = if markup.read_heading(line.text) is some(heading) {
+    "{heading.between}|{heading.rest}"
+  } else if itinerary.summary.get(line.number) is some(row) {
+    "{row.before}|{row.after}"
+  } else {
+    copy line.text
+  }
+
+  markup.without_brackets(text)
+}
+
+// Moves past a word or a phrase, and says whether it may now be wrong. `day` is the one it's in.
+fn Finder.read_phrase(self, edit scanner: Scanner, day: Size?) -> Bool {
+  if references.read_day_word(edit scanner) {
+    return read_numbers(edit scanner).any(number => @moved.has(number - 1))
+  }
+
+  if dates.read(edit scanner) is some(written) {
+    return references.days_on(written, @before).any(at => @moved.has(at))
+  }
+
+  if markup.read_count(edit scanner) is some(count) {
+    unit = count.unit() else return false
+    length = references.length_of(@before, unit)
+    return count.number() == length and length != references.length_of(@after, unit)
+  }
+
+  // Such as the Saturday market, on a day that's no longer a Saturday.
+  word = dates.upcoming(scanner, dates.letters)
+  markup.skip_word(edit scanner)
+  day is some(at)
+    and @moved.has(at)
+    and word.trim_suffix("s")
+      .equals_no_case_ascii(dates.weekday_name(dates.weekday_of(@before.date(at))))
+}
+
+// Reads "5", "5–7" or "5, 6 and 8".
+fn read_numbers(edit scanner: Scanner) -> List<Int> {
+  var numbers = List<Int>()
+  loop {
+    if scanner.eat_while(dates.digits).to_int() is some(number) { numbers.push(number) }
+    var ahead = copy scanner
+    is_joined = ["-", "–", ", ", " and ", " to "].any(link => ahead.eat(link))
+    if not is_joined or dates.upcoming(ahead, dates.digits) == "" { return numbers }
+    scanner = ahead
+  }
+}
