@@ -87,7 +87,9 @@ pub type WrittenDate {
 // it leaves the scanner where it was.
 pub fn read(edit scanner: Scanner) -> WrittenDate? {
   var written = WrittenDate {}, ahead = copy scanner
-  if written.read_weekday(edit ahead) and not written.read_gap(edit ahead) { return none }
+  if written.read_weekday(edit ahead) {
+    written.parts.push(:text(ahead.eat_chars_while(c => sets_off_weekday(c) or c is '.' | ')')))
+  }
 
   if not written.read_iso(edit ahead) {
     is_complete = if written.read_day(edit ahead) {
@@ -117,6 +119,10 @@ pub fn parse(text: Str) -> WrittenDate? {
 // The run of characters from `set` that comes next.
 pub fn upcoming(scanner: Scanner, set: AsciiSet) -> Text {
   scanner.rest[..scanner.rest.skip(0, set)]
+}
+
+fn sets_off_weekday(c: Char) -> Bool {
+  c.is_space() or c is ',' | ':' | '-' | '–' | '—' | '|' | '·'
 }
 
 fn WrittenDate.read_gap(edit self, edit scanner: Scanner) -> Bool {
@@ -181,7 +187,7 @@ fn WrittenDate.read_year(edit self, edit scanner: Scanner) {
 // Reads the end of "5 Apr (Mon)" or "5 Apr, Monday", but not of "5 Apr, Saturday market".
 fn WrittenDate.read_closing_weekday(edit self, edit scanner: Scanner) {
   var ahead = copy scanner
-  before = ahead.eat_while(ascii_set(" ,("))
+  before = ahead.eat_chars_while(c => sets_off_weekday(c) or c == '(')
   word = ahead.eat_while(letters)
   weekday = weekday_named(word) else return
   after = if before.has('(') { ")" } else { "" }

@@ -18,6 +18,8 @@ table Style | sample: Str {
   american  | "Mon., April 5, 2027"
   padded    | "05 APR 2027, MONDAY"
   iso       | "2027-04-05 (Mon)"
+  barred    | "Mon | 5 Apr 2027"
+  dashed    | "5 Apr 2027 – Mon"
   no_year   | "5 April"
 }
 

@@ -135,7 +135,7 @@ fn retitled(heading: Heading, title: Str) -> Heading {
   // Bold marks and a CR close the line, so they stay at its end.
   text = rest.trim_end_chars(ascii_set(" \r*_#"))
   closing = rest[text.size..]
-  parenthesis = if between.count("(") > between.count(")") { ")" } else { "" }
+  parenthesis = if rest.count(")") > rest.count("(") { ")" } else { "" }
 
   if separators_around(between) is some((before, after)) {
     separator = if before.has('(') { after[..] } else { after.trim_prefix(")") }
@@ -147,7 +147,7 @@ fn retitled(heading: Heading, title: Str) -> Heading {
   }
 
   separator = match separators_around(text) {
-    some((before, _)) if not before.has('(') => before
+    some((before, _)) if not before.has('(') and before.contains(parenthesis) => before
     else => "{parenthesis} – "
   }
 

@@ -16,6 +16,9 @@ test "an added day's heading is in the style of the one before it" {
     ("**Day 1, 2027-04-05:** Arrive", "**Day 2, 2027-04-06:** Rest day in Jiri"),
     ("Day 1: To Jiri (1,905 m) (April 5th, 2027)", "Day 2: Rest day in Jiri (April 6th, 2027)"),
     ("Day 1 (arrive): 5 Apr 2027, 6 hours", "Day 2 (Rest day in Jiri): 6 Apr 2027"),
+    ("Day 1 (Mon) 5 Apr 2027: Arrive", "Day 2 (Tue) 6 Apr 2027: Rest day in Jiri"),
+    ("Day 1 – Mon – 5 Apr 2027", "Day 2 – Tue – 6 Apr 2027 – Rest day in Jiri"),
+    ("Day 1 (5 Apr 2027, 6 hours)", "Day 2 (6 Apr 2027) – Rest day in Jiri"),
     ("Day 1 (5 Apr 2027): Arrive", "Day 2 (6 Apr 2027): Rest day in Jiri"),
     ("*Day 1 (5 Apr 2027)* [fixed]", "*Day 2 (6 Apr 2027) – Rest day in Jiri*"),
     ("Day 1 5 Apr 2027 (arrival)", "Day 2 6 Apr 2027 – Rest day in Jiri"),
