@@ -92,7 +92,7 @@ fn read_days(parts: Outline, edit found: Mistakes) -> List<Frozen<Day>> {
   var days = List<Frozen<Day>>()
   for section in parts.sections {
     if section.heading is none {
-      if not days.is_empty() { check_has_no_details(section, edit found) }
+      check_has_no_details(section, days.is_empty(), edit found)
       continue
     }
 
@@ -119,12 +119,13 @@ fn read_days(parts: Outline, edit found: Mistakes) -> List<Frozen<Day>> {
   days
 }
 
-// A booking that has strayed from its day would be moved, or left behind, without a word.
-fn check_has_no_details(section: Section, edit found: Mistakes) {
+// A booking that has strayed from its day would be moved, or left behind, without a word. An
+// introduction may have lines such as "Start: Kathmandu", but a mark there would protect nothing.
+fn check_has_no_details(section: Section, is_introduction: Bool, edit found: Mistakes) {
   for line in section.lines {
     has_mark = markup.brackets(line.text).any(bracket => bracket.mark() is not none)
-    if has_mark or markup.read_detail(line.text) is not none {
-      found.add(line.number, "this belongs in a day, but the day above it has ended")
+    if has_mark or (not is_introduction and markup.read_detail(line.text) is not none) {
+      found.add(line.number, "this belongs in a day, but it's outside them all")
     }
   }
 }

@@ -50,7 +50,10 @@ test "each day has to start where the night was spent" {
 test "a detail needs a name, and a day to belong to" {
   expect mistakes_after("Monastery guide", "") == "trek:40: a name is missing after the colon"
   expect mistakes_after("- Flight: Kathmandu to Doha", "## Flights\nKathmandu to Doha")
-    == "trek:66: this belongs in a day, but the day above it has ended"
+    == "trek:66: this belongs in a day, but it's outside them all"
+  expect mistakes_after("on [Day 6].", "on [Day 6] [fixed].")
+    == "trek:4: this belongs in a day, but it's outside them all"
+  expect mistakes_after("Prepared for", "Booking:") == ""
 }
 
 test "a wrong reference or a misspelled mark is a mistake" {

@@ -302,3 +302,11 @@ test "a refusal suggests waiting for the flight when that would work" with scena
     expect shift(request).stdout.starts_with("Already done")
   })
 }
+
+test "a flight that's only in a heading is pointed out" with scenarios {
+  with_example(() => {
+    write_file("trek.md", edited(everest(), "- Flight: Lukla to Kathmandu\n", ""))
+    doubt = "\"Day 8 – Mon 12 Apr – Fly to Kathmandu\" has no Flight line"
+    expect shift(each("check trek.md", "insert trek.md --after 4")).stdout.contains(doubt)
+  })
+}

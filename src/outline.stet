@@ -12,6 +12,10 @@ pub data Section { heading: Heading?, lines: List<Line> }
 // `records` lists the requests that have been carried out, whose lines are in no section.
 pub data Outline { opening: Text, sections: List<Section>, records: List<Text> }
 
+pub fn Outline.days(self) -> List<Section> {
+  @sections.filter(section => section.heading is not none)
+}
+
 // A record is a comment, which Markdown doesn't show to the client.
 pub fn record_line(record: Str) -> Text { "<!-- trekshift: {record} -->" }
 

@@ -28,9 +28,26 @@ pub fn conflicts(trip: Trip, agency: Agency) -> List<Text> {
 
 // What the command can't settle by itself.
 pub fn doubts(itinerary: Itinerary, trip: Trip, agency: Agency) -> List<Text> {
-  var lines = unmatched_villages(trip, agency)
+  var lines = unchecked_flights(itinerary) + unmatched_villages(trip, agency)
   if itinerary.summary.is_empty() {
     lines.push("no summary was found under a title such as \"Nights in each village\"")
+  }
+
+  lines
+}
+
+// A flight that's only in a heading would be moved without a look at its weekdays.
+fn unchecked_flights(itinerary: Itinerary) -> List<Text> {
+  var lines = List<Text>()
+  for at, section in itinerary.outline.days() {
+    day = itinerary.trip.days[at]
+    heading = markup.undecorated(section.lines[0].text)
+    mentions_flying = heading.lower_ascii()
+      .split_in(ascii_set_where(c => not c.is_letter()))
+      .any(word => word is "fly" | "flight")
+    if mentions_flying and day.flights.is_empty() and not day.is_fixed and not day.is_spare {
+      lines.push("\"{heading}\" has no Flight line, so its flight wasn't checked")
+    }
   }
 
   lines
@@ -116,7 +133,7 @@ fn added_days(plan: Plan) -> List<Text> {
 fn removed_text(before: Itinerary, plan: Plan) -> List<Text> {
   positions = plan.positions(before.trip.days.size)
   var lines = List<Text>()
-  for was, day in before.outline.sections.filter(section => section.heading is not none) {
+  for was, day in before.outline.days() {
     if positions[was] is not none { continue }
     lines.push(markup.undecorated(day.lines[0].text))
     for line in day.lines[1..] {
