@@ -121,10 +121,12 @@ pub fn brackets(line: Str) -> List<Bracket> {
 }
 
 // Removes marks and references, with the spaces before them. Links stay.
-pub fn without_brackets(line: Str) -> Text {
+pub fn without_brackets(line: Str) -> Text { without(line, bracket => not bracket.is_link) }
+
+pub fn without(line: Str, is_unwanted: fn(Bracket) -> Bool) -> Text {
   var kept = "", done = 0
   for bracket in brackets(line) {
-    if bracket.is_link { continue }
+    if not is_unwanted(bracket) { continue }
     kept.add(line[done..bracket.start - 1].trim_end())
     done = bracket.end + 1
   }

@@ -50,7 +50,13 @@ fn prose(itinerary: Itinerary, line: Line) -> Text {
     copy line.text
   }
 
-  markup.without_brackets(text)
+  markup.without(text, bracket => {
+    reference = references.read(bracket, itinerary.trip) catch _ {
+      panic("a wrong reference is a mistake")
+    }
+
+    reference is not none or bracket.mark() is not none
+  })
 }
 
 // Moves past a word or a phrase, and says whether it may now be wrong. `day` is the one it's in.

@@ -26,3 +26,7 @@ test "unmarked mentions of what has changed are found" {
 test "references, and mentions of what hasn't changed, aren't" {
   expect found_in("See [Day 3] and [7 Apr], or day 2, 6 Apr, Tuesday, today 3 and 9 days.") == []
 }
+
+test "a link is only pointed out if it isn't a reference" {
+  expect found_in("[Day 3](a) and [day 3 in pictures](b)") == ["day 3"]
+}
