@@ -70,7 +70,11 @@ pub fn respell_weekday(word: Str, date: Date) -> Text {
 }
 
 // What one date can't always show: "12 May" may be followed by "01 Jun" or by "1 June".
-pub data Habits { pads_days: Bool? = none, shortens_months: Bool? = none }
+pub data Habits {
+  pads_days: Bool? = none,
+  shortens_months: Bool? = none,
+  shortens_weekdays: Bool? = none,
+}
 
 // Each part holds what was written.
 type Part = text(Text) | weekday(Text) | day(Text) | ordinal(Text) | month(Text) | year | iso
@@ -216,6 +220,15 @@ pub fn WrittenDate.names(self, date: Date) -> Bool {
 // The habits that this date shows, with `others` for those that it doesn't.
 pub fn WrittenDate.habits(self, others: Habits) -> Habits {
   var habits = others
+
+  // A date that writes its weekday another way is in another style, as one in a sentence may be.
+  for part in @parts {
+    :weekday(word) = part else continue
+    is_short = is_shortened(weekday_names, word)
+    if others.shortens_weekdays == not is_short { habits.shortens_months = none }
+    habits.shortens_weekdays = is_short
+  }
+
   for part in @parts {
     if part is :day(number) and @day < 10 { habits.pads_days = number.size == 2 }
     if part is :month(word) and @month != 5 {
@@ -239,8 +252,7 @@ fn ordinal_suffix(day: Int) -> Str {
 pub fn WrittenDate.write(self, date: Date, usual: Habits) -> Text {
   calendar = time.Date.from_day_number(date)
   habits = @habits(usual)
-  shortens_months = habits.shortens_months
-    else @parts.any(part => part is :weekday(word) and is_shortened(weekday_names, word))
+  shortens_months = habits.shortens_months else habits.shortens_weekdays else false
 
   @parts
     .map(part => match part {

@@ -50,6 +50,9 @@ test "the itinerary's habits settle what one date can't show" {
   expect like("31 May", "2027-06-01") == "1 June"
   expect like("Mon 31 May", "2027-06-01") == "Tue 1 Jun"
   expect like("31 May", "2027-06-01", Habits { pads_days: true, shortens_months: true }) == "01 Jun"
+
+  headings = (try parse("Mon 5 Apr")).habits(Habits {})
+  expect like("Monday 31 May", "2027-06-01", headings) == "Tuesday 1 June"
 }
 
 test "a wrong weekday or an impossible day names no date" {
