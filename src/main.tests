@@ -143,10 +143,7 @@ test "a refusal says why, and leaves the file alone" with scenarios {
       "insert --after 4 --count 9",
       "An added day would be on Sat 17 Apr 2027, but the Sagarmatha National Park permit runs from Wed 7 Apr 2027 to Fri 16 Apr 2027.",
     ),
-    (
-      "insert --after 1 --count 72057594037927936",
-      "The trip would run past the end of the calendar.",
-    ),
+    ("insert --after 1 --count 3652425", "The trip would run past the end of the calendar."),
     ("remove --day 4", "Day 4 is for adjusting to altitude, so it can't be removed."),
     ("remove --day 5", "Days can only be removed if they end in the village where they start."),
   )

@@ -1,8 +1,8 @@
 // A change, in the words of the person who asks for it.
 import ./draft { Change, DayKind }
 
-// A day's number, or a number of days.
-pub type Positive = Size where it >= 1, "has to be 1 or more"
+// A day's number, or a number of days. The calendar, from the year 0 to 9999, has this many.
+pub type Positive = Int where 1 <= it <= 3_652_425
 
 pub type Title = Text where is_title(it), "has to be one line of text, without [, ] or -->"
 
