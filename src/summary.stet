@@ -15,7 +15,7 @@ pub fn read(parts: Outline, trip: Trip, edit found: Mistakes) -> Map<Int, Row> {
     if not markup.is_summary_title(section.lines[0].text) { continue }
 
     var listed = Set<Text>()
-    for line, row in rows_of(section) {
+    for line, row in rows_of(section, trip) {
       nights = row.nights(trip)
       if row.count.number() != nights {
         place = if row.village is some(village) { village.text[..] } else { "all" }
@@ -37,10 +37,10 @@ pub fn read(parts: Outline, trip: Trip, edit found: Mistakes) -> Map<Int, Row> {
 }
 
 // The rows may follow an introduction or a table's head, and end at the next other text.
-fn rows_of(section: Section) -> Map<Int, Row> {
+fn rows_of(section: Section, trip: Trip) -> Map<Int, Row> {
   var rows = Map<Int, Row>()
   for line in section.lines[1..] {
-    if read_row(line.text) is some(row) {
+    if read_row(line.text) is some(row) and row.is_about_nights(trip) {
       rows[line.number] = row
     } else if not rows.is_empty() and not line.text.is_blank() and not markup.is_rule(line.text) {
       break
@@ -48,6 +48,11 @@ fn rows_of(section: Section) -> Map<Int, Row> {
   }
 
   rows
+}
+
+// "Namche: 3" is, but "Call us: 4410151" isn't.
+fn Row.is_about_nights(self, trip: Trip) -> Bool {
+  @count.unit() is not none or @before.has('|') or @nights(trip) > 0
 }
 
 // Reads "- Namche: 3 nights", "| Namche | Hotel Khangri | 3 |" or "3 nights in Namche".

@@ -40,3 +40,9 @@ test "a summary that disagrees with the days is a mistake" {
 
   expect false
 }
+
+test "a number below the summary isn't taken for a row" {
+  text =
+    samples.edited(samples.everest(), "10 nights\n", "10 nights\nCall us: 4410151\nLukla: 550022\n")
+  expect itinerary.read(text).summary.size == 6
+}
