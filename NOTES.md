@@ -5,10 +5,14 @@
 - **May a request remove an acclimatisation day by name?** The spec only says that such a day is
   never slack. We refuse that too, so the agency has to take the mark off first.
 - **What if a flight wouldn't run, or a permit wouldn't cover a day?** The spec only says "checks".
-  We use spare days to avoid it, and otherwise refuse and leave the text alone.
+  We use spare days to avoid it, and otherwise refuse and leave the text alone, even if that day
+  was already wrong. Days are only added to wait for a flight with `--wait-for-flights`.
 - **Is a spare day used up when nothing forces it?** We keep it, since it's the client's margin for
   weather, and the trip gets longer.
 - **What fills the gap when a day is removed ahead of a fixed booking?** A new spare day.
+- **What makes two requests the same?** The same command, day number, count, kind, title and label,
+  however much has changed since. So a copy of a file for another client still has its records,
+  until they're deleted by hand.
 - **Does an itinerary that already contradicts itself get corrected?** No. We can't tell whether
   the date or the weekday is the wrong one, so we list the mistakes and change nothing.
 
@@ -21,3 +25,26 @@
 5. Asking twice for the same change makes it once.
 6. I'm told of every reservation that has to change, and of no other.
 7. My wording stays as I wrote it, and a change that's refused leaves the file alone.
+
+## Other rules that a user would notice
+
+- The trip's first date never changes, and no day can be added before Day 1.
+- An added day stays at the lodge of the night before it, and has no flights or bookings.
+- Days can only be removed if, taken together, they end in the village where they start. So Day 1
+  needs a `Start:` line to be removed, and a last day with no night can't be.
+- A spare day is only slack if it ends where it starts, and isn't also fixed or for acclimatisation.
+  Its flights and bookings are cancelled with it.
+- The fewest spare days are used, and the earliest that will do. A new one goes as late as it can.
+- Waiting for a flight is the last resort, and later spare days absorb the wait where they have to.
+- Removing a spare day is refused if it would only be put back in the same place.
+- A change is refused while a reference outside a day points at that day, and the change takes it
+  out. That includes either end of a range.
+- A change is refused if its text wouldn't read back, as when the only year would be removed.
+- A village loses its row in the summary when its last night goes.
+- Names are compared without regard to case or spacing. A height such as "(3,440 m)" is ignored, and
+  in a route a dash or an arrow means "to". Any other difference makes another lodge or flight.
+- A route or a permit can have only one line in the agency's file.
+- Dates such as 05/04/2027 aren't read, since they're ambiguous.
+- A mark outside every day is a mistake. So is a `Start:`, `Overnight:`, `Flight:` or `Booking:`
+  line there, except before Day 1, and a bracket that looks like a misspelled mark or reference.
+- A link's text is updated if it's a correct reference. Its address never is.
