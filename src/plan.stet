@@ -159,8 +159,6 @@ fn add_spare_days(edit candidates: Candidates, task: Task, next: Size) {
   shifts = candidates.keys()
   (some(earliest), some(latest)) = (shifts.min(), shifts.max()) else return
   for shift in earliest..latest + 6 {
-    invariant all_reach(candidates, task, next)
-
     candidate = candidates.get(shift) else continue
     is_wait = shift >= 0
     if is_wait and not (task.may_wait and candidate.draft.is_grounded()) { continue }

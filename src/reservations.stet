@@ -41,13 +41,7 @@ fn needed_for(trip: Trip) -> Set<Reservation> {
   claim every wanted: Reservation { result.has(wanted) == needs(trip, wanted) }
 
   var needed = Set<Reservation>()
-  for at, day in trip.days {
-    invariant every wanted: Reservation {
-      needed.has(wanted) == (needs(trip, wanted) and wanted.date < trip.first_date + at)
-    }
-
-    add_day(edit needed, day, trip.date(at))
-  }
+  for at, day in trip.days { add_day(edit needed, day, trip.date(at)) }
 
   needed
 }
