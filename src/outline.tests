@@ -14,9 +14,21 @@ test "a rule ends only the last day, and an underline doesn't" {
   expect shape("Day 1\n\n---\nDay 2\n-----\nFly home\n\n---\nTerms") == "1:3 2:4 -:2"
 }
 
-test "no line is lost or changed" (lines: List<Text>) {
-  text = (["\u{feff}Day 1\r"] + lines).join("\n") + "\n"
+fn is_record(line: Str) -> Bool {
+  line.trim().strip_prefix("<!-- trekshift: ") is some(rest) and rest.ends_with(" -->")
+}
+
+test "no line is lost or changed, and records are set aside" (pieces: List<Text>) {
+  text = (["\u{feff}Day 1\r"] + pieces).join("\n") + "\n"
   outline = read(text)
-  kept = outline.sections.flat_map(section => section.lines.map(line => line.text + "\n"))
-  expect outline.opening + kept.join("") == text
+  lines = text.trim_suffix("\n").split('\n').list()
+  kept = outline.sections.flat_map(section => section.lines.map(line => copy line.text))
+  expect outline.opening + kept.join("\n") == lines.filter(line => not is_record(line)).join("\n")
+  expect outline.records.map(record => record_line(record))
+    == lines.filter(line => is_record(line)).map(line => "{line.trim()}")
+}
+
+test "an empty record is still a record" {
+  expect read("Day 1\n<!-- trekshift:  -->\n").records == [""]
+  expect shape("Day 1\n<!-- trekshift:  -->\nTea") == "1:2"
 }
