@@ -15,6 +15,12 @@ pub fn Permit.is_needed(self, day: Day) -> Bool {
   @villages.is_empty() or @villages.any(village => day.visits(village))
 }
 
+spec fn needs_permit(day: Day, permit: Permit) -> Bool {
+  permit.villages.is_empty() or any village in permit.villages {
+    village.key == day.start?.key or village.key == day.night?.village.key
+  }
+}
+
 // The rule for a day's date. A fixed flight is already ticketed, so it needn't be listed.
 pub spec fn allows(agency: Agency, day: Day, date: Date) -> Bool {
   (every flight in day.flights {
@@ -24,7 +30,7 @@ pub spec fn allows(agency: Agency, day: Day, date: Date) -> Bool {
       }
   })
     and every permit in agency.permits {
-      if permit.is_needed(day) { permit.first <= date <= permit.last }
+      if needs_permit(day, permit) { permit.first <= date <= permit.last }
     }
 }
 

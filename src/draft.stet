@@ -2,6 +2,7 @@
 // steps are taken, so the search in plan.stet is free to try any of them.
 import ./agency { Agency, Conflict, allows }
 import ./dates { Date }
+import ./rules { may_go, starts_after }
 import ./trip { Day, Trip }
 
 pub type DayKind = rest | acclimatisation | spare
@@ -44,15 +45,11 @@ pub type Draft {
     if @task.trip.days[was].is_fixed { was < @origins.size and @origins[was] == :written(was) }
   }
 
-  // No acclimatisation day is lost, and nor is any other, unless it's spare or was named.
-  claim every was in 0..@next {
-    @origins.has(:written(was))
-      or (not @task.trip.days[was].is_acclimatisation
-        and (@task.trip.days[was].is_spare or @task.change.removes(was)))
-  }
+  // A day is only lost if it was named, or is slack.
+  claim every was in 0..@next { @origins.has(:written(was)) or may_go(@task, was) }
 
   // Each day starts where the previous night was spent.
-  claim every at in 1..@days.size { @days[at - 1].leads_to(@days[at]) }
+  claim every at in 1..@days.size { starts_after(@days[at - 1], @days[at]) }
 
   // Every flight runs on its day, and every day is within its permits.
   claim every at, day in @days { allows(@task.agency, day, @task.trip.first_date + at) }

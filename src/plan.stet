@@ -2,6 +2,7 @@
 import ./agency { allows }
 import ./dates { Date }
 import ./draft { Draft, Obstacle, Origin, Task }
+import ./rules { may_go }
 import ./trip { Trip }
 
 // The changed trip, and where each of its days came from.
@@ -71,12 +72,10 @@ pub fn make(task: Task) -> Plan {
     }
   }
 
-  // No acclimatisation day is lost, and nor is any other, unless it's spare or was named.
+  // No acclimatisation day is lost, and nor is any other, unless it was named, or is spare and ends
+  // where it starts.
   claim if succeeds {
-    every was, day in task.trip.days {
-      result.origins.has(:written(was))
-        or (not day.is_acclimatisation and (day.is_spare or task.change.removes(was)))
-    }
+    every was in 0..task.trip.days.size { result.origins.has(:written(was)) or may_go(task, was) }
   }
 
   // Every flight runs on its day, and every day is within its permits.

@@ -1,6 +1,7 @@
 // What an itinerary says, apart from its wording.
 import unicode
 import ./dates { Date }
+import ./rules { starts_after }
 
 // A name as it was written. Two names are the same if their keys are.
 pub data Name { text: Text, key: Text }
@@ -51,7 +52,7 @@ pub type Trip { pub readonly first_date: Date, pub readonly days: List<Frozen<Da
   claim @days.size >= 1 and Date.of(@first_date + @days.size - 1) is not none
 
   // Each day starts where the previous night was spent.
-  claim every at in 1..@days.size { @days[at - 1].leads_to(@days[at]) }
+  claim every at in 1..@days.size { starts_after(@days[at - 1], @days[at]) }
 
 // Returns none if the days don't make a trip.
 pub fn Trip.of(first_date: Date, take days: List<Frozen<Day>>) -> Trip? {
