@@ -2,7 +2,7 @@
 // steps are taken, so the search in plan.stet is free to try any of them.
 import ./agency { Agency, Conflict, allows }
 import ./dates { Date }
-import ./rules { may_go, starts_after }
+import ./rules { has_its_marks, may_go, starts_after, stays_put }
 import ./trip { Day, Trip }
 
 pub type DayKind = rest | acclimatisation | spare
@@ -37,6 +37,13 @@ pub type Draft {
   claim every at, origin in @origins {
     every earlier in 0..at {
       if origin is :written(was) and @origins[earlier] is :written(other) { other < was }
+    }
+  }
+
+  // An added day stays at the lodge of the night before.
+  claim every at, origin in @origins {
+    if origin is not :written(_) {
+      at > 0 and stays_put(@days[at - 1], @days[at]) and has_its_marks(@task, origin, @days[at])
     }
   }
 

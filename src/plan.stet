@@ -2,7 +2,7 @@
 import ./agency { allows }
 import ./dates { Date }
 import ./draft { Draft, Obstacle, Origin, Task }
-import ./rules { may_go }
+import ./rules { has_its_marks, may_go, stays_put }
 import ./trip { Trip }
 
 // The changed trip, and where each of its days came from.
@@ -59,6 +59,17 @@ pub fn make(task: Task) -> Plan {
           and every earlier in 0..at {
             if result.origins[earlier] is :written(other) { other < was }
           }
+      }
+    }
+  }
+
+  // An added day stays at the lodge of the night before, and has no flights or bookings.
+  claim if succeeds {
+    every at, origin in result.origins {
+      if origin is not :written(_) {
+        at > 0
+          and stays_put(result.trip.days[at - 1], result.trip.days[at])
+          and has_its_marks(task, origin, result.trip.days[at])
       }
     }
   }

@@ -1,6 +1,6 @@
 // The terms that the claims on drafts and plans use. They call none of the code that they judge,
 // so that one slip can't change both.
-import ./draft { Task }
+import ./draft { Origin, Task }
 import ./trip { Day }
 
 // Whether `next` starts in the village where the night of `day` is spent.
@@ -16,4 +16,21 @@ pub spec fn may_go(task: Task, was: Int) -> Bool {
   not day.is_fixed
     and not day.is_acclimatisation
     and (is_named or (day.is_spare and starts_after(day, day)))
+}
+
+// Whether `day` is spent at the lodge of the night before, with no flights or bookings.
+pub spec fn stays_put(previous: Day, day: Day) -> Bool {
+  previous.night is some(stay)
+    and day.start == stay.village
+    and day.night == stay
+    and day.flights.is_empty()
+    and day.bookings.is_empty()
+}
+
+// Whether an added day is of the kind that was requested, or is spare if it wasn't requested.
+pub spec fn has_its_marks(task: Task, origin: Origin, day: Day) -> Bool {
+  is_requested = origin == :requested
+  not day.is_fixed
+    and day.is_spare == (not is_requested or task.change.kind == :spare)
+    and day.is_acclimatisation == (is_requested and task.change.kind == :acclimatisation)
 }
