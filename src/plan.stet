@@ -2,7 +2,7 @@
 import ./agency { allows }
 import ./dates { Date }
 import ./draft { Draft, Obstacle, Origin, Task }
-import ./rules { has_its_marks, may_go, stays_put }
+import ./rules { carries_out, has_its_marks, keeps_earlier_days, may_go, stays_put }
 import ./trip { Trip }
 
 // The changed trip, and where each of its days came from.
@@ -38,10 +38,18 @@ data Candidate { draft: Draft, cost: Cost }
 // What can follow a draft depends only on its shift, so the cheapest for each shift is enough.
 type Candidates = Map<Int, Candidate>
 
-// Every draft is for this task, and has reached the same day.
+// Whether a draft is for this task, and has got past the change itself.
+spec fn is_under_way(draft: Draft, task: Task) -> Bool {
+  identical(draft.task.value, task)
+    and draft.next >= task.change.at + task.change.removed
+    and keeps_earlier_days(task.change, draft.origins)
+    and carries_out(task.change, draft.origins)
+}
+
+// Every draft is under way, and has reached the same day.
 spec fn all_reach(candidates: Candidates, task: Task, next: Int) -> Bool {
   every _, candidate in candidates {
-    identical(candidate.draft.task.value, task) and candidate.draft.next == next
+    is_under_way(candidate.draft, task) and candidate.draft.next == next
   }
 }
 
@@ -49,6 +57,12 @@ pub fn make(task: Task) -> Plan {
   claim if succeeds {
     result.trip.first_date == task.trip.first_date and result.origins.size == result.trip.days.size
   }
+
+  // The request is carried out.
+  claim if succeeds { carries_out(task.change, result.origins) }
+
+  // The days before the change never move, and a spare day among them is never used.
+  claim if succeeds { keeps_earlier_days(task.change, result.origins) }
 
   // The original days that remain are unchanged, and in their order.
   claim if succeeds {
@@ -113,7 +127,7 @@ pub fn make(task: Task) -> Plan {
 
 // Returns a draft that has got as far as the end of the change itself.
 fn make_requested_change(task: Task) -> Draft {
-  claim if succeeds { identical(result.task.value, task) }
+  claim if succeeds { is_under_way(result, task) }
 
   change = task.change
   days = task.trip.days
@@ -123,7 +137,10 @@ fn make_requested_change(task: Task) -> Draft {
   if end > 0 and days[end - 1].night is none { fail Refusal.no_night(end - 1) }
 
   var draft = Draft(Frozen.of(task))
-  for _ in 0..change.at {
+  for kept in 0..change.at {
+    invariant draft.next == kept and draft.origins.size == kept
+    invariant every at, origin in draft.origins { origin == :written(at) }
+
     draft.keep() catch obstacle { fail blocked(draft, obstacle) }
   }
 
@@ -143,7 +160,12 @@ fn make_requested_change(task: Task) -> Draft {
     fail Refusal.blocked(none, none, :outside_calendar)
   }
 
-  for _ in 0..change.added {
+  for added in 0..change.added {
+    invariant draft.next == end and draft.origins.size == change.at + added
+    invariant every at, origin in draft.origins {
+      if at < change.at { origin == :written(at) } else { origin == :requested }
+    }
+
     draft.add(:requested) catch obstacle { fail Refusal.blocked(none, draft.next_date(), obstacle) }
   }
 

@@ -71,6 +71,11 @@ test "the first spare days ahead of a fixed booking absorb an insertion" {
   expect changed("wsrFs", insert(1, 2)) fails :blocked(some(3), some(8), :fixed)
 }
 
+test "a spare day before the change is never used, even if nothing else will do" {
+  expect changed("wswF", insert(each(2, 3))) fails :blocked(some(3), _, :fixed)
+  expect changed("wswf", insert(3), flying_on([4])) fails :blocked(some(3), _, :not_allowed(_))
+}
+
 test "a day that's for acclimatisation, is fixed or goes somewhere isn't slack" {
   expect changed(each("waF", "wAF", "wSF", "wWF", "wrF"), insert(1)) fails :blocked(_, _, :fixed)
 }

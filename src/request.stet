@@ -21,6 +21,15 @@ pub type Action =
 pub data Request { action: Action, label: Title? = none, may_wait: Bool = false }
 
 pub fn Request.change(self) -> Change {
+  // Day 1 is at position 0, so the days that follow Day N begin at position N.
+  claim if @action is :insert(after, count, kind, _) {
+    result.at == after and result.added == count and result.kind == kind and result.removed == 0
+  }
+
+  claim if @action is :remove(day, count) {
+    result.at + 1 == day and result.removed == count and result.added == 0
+  }
+
   match @action {
     :insert(after, count, kind, _) => Change { at: after, added: count, kind }
     :remove(day, count) => Change { at: day - 1, removed: count }

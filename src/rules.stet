@@ -1,6 +1,6 @@
 // The terms that the claims on drafts and plans use. They call none of the code that they judge,
 // so that one slip can't change both.
-import ./draft { Origin, Task }
+import ./draft { Change, Origin, Task }
 import ./trip { Day }
 
 // Whether `next` starts in the village where the night of `day` is spent.
@@ -33,4 +33,17 @@ pub spec fn has_its_marks(task: Task, origin: Origin, day: Day) -> Bool {
   not day.is_fixed
     and day.is_spare == (not is_requested or task.change.kind == :spare)
     and day.is_acclimatisation == (is_requested and task.change.kind == :acclimatisation)
+}
+
+// Whether the days that come before the change are all where they were.
+pub spec fn keeps_earlier_days(change: Change, origins: [Origin]) -> Bool {
+  change.at <= origins.size and every at in 0..change.at { origins[at] == :written(at) }
+}
+
+// Whether the requested days are just where they were asked for, and the named ones have gone.
+pub spec fn carries_out(change: Change, origins: [Origin]) -> Bool {
+  change.at + change.added <= origins.size and every at, origin in origins {
+    (origin == :requested) == (change.at <= at < change.at + change.added)
+      and if origin is :written(was) { was < change.at or was >= change.at + change.removed }
+  }
 }
