@@ -2,7 +2,9 @@
 import ./agency { allows }
 import ./dates { Date }
 import ./draft { Draft, Obstacle, Origin, Task }
-import ./rules { carries_out, has_its_marks, keeps_earlier_days, may_go, stays_put }
+import ./rules {
+  carries_out, has_its_marks, keeps_earlier_days, may_go, may_move, moves_gently, stays_put,
+}
 import ./trip { Trip }
 
 // The changed trip, and where each of its days came from.
@@ -44,12 +46,16 @@ spec fn is_under_way(draft: Draft, task: Task) -> Bool {
     and draft.next >= task.change.at + task.change.removed
     and keeps_earlier_days(task.change, draft.origins)
     and carries_out(task.change, draft.origins)
+    and moves_gently(task, draft.origins)
+    and may_move(task, draft.origins.size - draft.next)
 }
 
 // Every draft is under way, and has reached the same day.
 spec fn all_reach(candidates: Candidates, task: Task, next: Int) -> Bool {
-  every _, candidate in candidates {
-    is_under_way(candidate.draft, task) and candidate.draft.next == next
+  every shift, candidate in candidates {
+    is_under_way(candidate.draft, task)
+      and candidate.draft.next == next
+      and shift == candidate.draft.origins.size - next
   }
 }
 
@@ -63,6 +69,12 @@ pub fn make(task: Task) -> Plan {
 
   // The days before the change never move, and a spare day among them is never used.
   claim if succeeds { keeps_earlier_days(task.change, result.origins) }
+
+  // Unless the client may wait for flights, neither a day nor the end of the trip moves further
+  // than the change itself, or the other way.
+  claim if succeeds {
+    moves_gently(task, result.origins) and may_move(task, result.origins.size - task.trip.days.size)
+  }
 
   // The original days that remain are unchanged, and in their order.
   claim if succeeds {

@@ -47,3 +47,20 @@ pub spec fn carries_out(change: Change, origins: [Origin]) -> Bool {
       and if origin is :written(was) { was < change.at or was >= change.at + change.removed }
   }
 }
+
+// Whether a day may end up `shift` days later: no further than the change itself would take it,
+// and not the other way. Only waiting for flights can make it later than that.
+pub spec fn may_move(task: Task, shift: Int) -> Bool {
+  -task.change.removed <= shift and (task.may_wait or shift <= task.change.added)
+}
+
+// Whether every day has moved within those limits, and any waiting was asked for.
+pub spec fn moves_gently(task: Task, origins: [Origin]) -> Bool {
+  every at, origin in origins {
+    match origin {
+      :written(was) => may_move(task, at - was)
+      :waiting => task.may_wait
+      :requested | :absorbing => true
+    }
+  }
+}
