@@ -13,9 +13,34 @@ pub data Shifted { text: Text, report: Text }
 // The request can't be carried out, for this reason.
 pub data Refused { reason: Text }
 
+// Whether two trips have the same dates, and the same nights, flights, bookings and marks on each.
+// A start follows from the night before. The first day's may go unsaid, but can't be another.
+spec fn describes(written: Trip, planned: Trip) -> Bool {
+  written.first_date == planned.first_date
+    and written.days.size == planned.days.size
+    and (written.days[0].start is none or written.days[0].start?.key == planned.days[0].start?.key)
+    and every at, day in written.days {
+      identical(Day { ..day.value, start: none }, Day { ..planned.days[at].value, start: none })
+    }
+}
+
 // Returns none if the request has already been carried out.
 pub fn apply(before: Itinerary, agency: Agency, request: Request) -> Shifted? {
   claim (succeeds and result is none) == before.outline.records.has(request.record())
+
+  // The new text reads as the trip that plan.make's claims are about. It keeps the record of every
+  // earlier request, and adds this one's.
+  claim if succeeds and result is some(shifted) {
+    plan.make(Task {
+      trip: before.trip,
+      agency,
+      change: request.change(),
+      may_wait: request.may_wait,
+    }) returns chosen
+      and itinerary.read(shifted.text) returns written
+      and describes(written.trip, chosen.trip)
+      and written.outline.records == before.outline.records + [request.record()]
+  }
 
   if before.outline.records.has(request.record()) { return none }
 
@@ -30,7 +55,7 @@ pub fn apply(before: Itinerary, agency: Agency, request: Request) -> Shifted? {
     fail Refused { reason: "Line {stranded.line} refers to {day}. Reword it first." }
   }
 
-  check_reads_back(rewritten.text, chosen.trip, request)
+  check_reads_back(rewritten.text, chosen.trip, before.outline.records + [request.record()])
   Shifted {
     text: rewritten.text,
     report: report.changes(before, chosen, agency, rewritten.line_numbers),
@@ -44,12 +69,12 @@ fn would_work_by_waiting(task: Task) -> Bool {
 
 // What's proved is about the plan, so the text that's saved has to say the same. It may not if,
 // say, the only heading with a year was removed, or a new title has a date in it.
-fn check_reads_back(text: Str, planned: Trip, request: Request) {
+fn check_reads_back(text: Str, planned: Trip, records: [Text]) {
   written = itinerary.read(text) catch found {
     fail Refused { reason: "The changed itinerary would have a mistake: {found.list[0].message}." }
   }
 
-  if not written.outline.records.has(request.record()) { panic("the request wasn't recorded") }
+  if written.outline.records != records { panic("the requests weren't recorded") }
   if not is_same_trip(written.trip, planned) {
     fail Refused {
       reason: "The changed itinerary wouldn't read back as the trip that was planned.",
@@ -57,9 +82,16 @@ fn check_reads_back(text: Str, planned: Trip, request: Request) {
   }
 }
 
-// Starts are left out, since each follows from the night before, and may be spelled another way.
-fn is_same_trip(a: Trip, b: Trip) -> Bool {
-  a.first_date == b.first_date
-    and a.days.map(day => Day { ..day.value, start: none })
-      == b.days.map(day => Day { ..day.value, start: none })
+// Later starts are left out, since each follows from the night before, and may be spelled another
+// way. The first is only known if its day has a Start line.
+fn is_same_trip(written: Trip, planned: Trip) -> Bool {
+  claim result == describes(written, planned)
+
+  if written.days[0].start is some(start) and start.key != planned.days[0].start?.key {
+    return false
+  }
+
+  written.first_date == planned.first_date
+    and written.days.map(day => Day { ..day.value, start: none })
+      == planned.days.map(day => Day { ..day.value, start: none })
 }

@@ -186,3 +186,24 @@ test "a damaged itinerary is changed or refused, and nothing panics" (
   shifted = try (apply(before, samples.supplied(), Request { action }) catch Refused(_) { return })
   expect report.conflicts(itinerary.read(shifted.text).trip, samples.supplied()) == []
 }
+
+test "a text that says anything other than the plan is refused" {
+  (phrase, replacement) = each(
+    ("Apr", "May"),
+    ("Start: Jiri", "Start: Salleri"),
+    ("Jiri, Inn", "Jiri, Camp"),
+    ("Booking: Guide\n", ""),
+    ("Guide", "Guide\nFlight: A to B"),
+    ("Guide", "Guide [spare]"),
+    (" [fixed]", ""),
+    ("Guide", "Guide\nOvernight: Jiri\nDay 3: 7 Apr"),
+  )
+  text =
+    "Day 1: 5 Apr 2027 [fixed]\nStart: Jiri\nOvernight: Jiri, Inn\nDay 2: 6 Apr\nBooking: Guide\n"
+  planned = itinerary.read(text).trip
+  expect check_reads_back(text, planned, []) succeeds
+
+  expect check_reads_back(text.replace(phrase, replacement), planned, []) fails Refused {
+    reason: "The changed itinerary wouldn't read back as the trip that was planned.",
+  }
+}
