@@ -14,6 +14,7 @@ import ./shift
 
 claim never uses files except [files.read, replace_text]
 claim never uses replace_text except [change]
+claim never uses change except [run]
 
 // Inserts or removes days in a written trek itinerary.
 data Options {
@@ -52,6 +53,29 @@ fn refused(message: Str) -> Stop { Stop { exit_code: 1, message } }
 fn unfinished(message: Str) -> Stop { Stop { exit_code: 3, message } }
 
 fn run(options: Options) {
+  claim if options.dry_run or options.command is :check(_) { io.update never called }
+
+  // The request is the one on the command line.
+  claim before change(file, _, wanted, _) {
+    wanted.label == options.label
+      and wanted.may_wait == options.wait_for_flights
+      and match options.command {
+        :insert(named, how) => identical(file, named)
+          and wanted.action == :insert(how.after, how.count, how.kind, how.title)
+        :remove(named, how) =>
+          identical(file, named) and wanted.action == :remove(how.day, how.count)
+        :check(_) => false
+      }
+  }
+
+  // The flight days and permits are those in the file that it names.
+  claim before change(_, rules, _, _) {
+    last io.read_text(path, _) returned contents
+      and path == options.agency.path()
+      and agency_file.read(contents) returns found
+      and identical(rules, found)
+  }
+
   supplied = agency_file.read(io.read_text(options.agency.path())) catch Mistakes(found) {
     fail refused(found.describe(options.agency.text()))
   }
@@ -70,8 +94,22 @@ fn read_itinerary(file: cli.File, text: Str) -> Itinerary {
   itinerary.read(text) catch found { fail refused(found.describe(file.text())) }
 }
 
+spec fn is_safe_to_print(text: Str) -> Bool {
+  every line in text.split('\n') { not line.chars.remaining().any(c => c.is_unsafe_to_print()) }
+}
+
 fn print(text: Str) {
-  safe = text.split('\n').map(line => printf.replace_control_chars(line)).join("\n")
+  claim if succeeds and is_safe_to_print(text) { io.printed() == text.bytes }
+
+  lines = text.split('\n').list()
+  safe_lines = lines.map(line => printf.replace_control_chars(line))
+  safe = safe_lines.join("\n")
+  prove if is_safe_to_print(text) { safe == text } by {
+    prove every at, line in lines { safe_lines[at] == line }
+    prove safe_lines.map(line => line.bytes) == text.bytes.parts('\n')
+    parts_rejoin(text.bytes, safe_lines.map(line => line.bytes), "\n")
+  }
+
   io.write_stdout(safe) catch e {
     fail unfinished("Nothing was changed, as printing failed: {e}")
   }
@@ -90,13 +128,34 @@ fn check(file: cli.File, supplied: Agency) {
 fn change(file: cli.File, supplied: Agency, wanted: Request, is_dry_run: Bool) {
   claim if is_dry_run { io.update never called }
 
-  // New text is only saved for a request that was carried out, and after its report has been
-  // printed, since the report can't be made again from the changed file.
-  claim before replace_text(_, was, now) {
-    now == was
-      or (last shift.apply returned some(shifted)
-        and now == shifted.text
-        and print(shifted.report) returned _)
+  // The request is applied to the text that was read from this file.
+  claim before shift.apply(written, rules, asked) {
+    identical(rules, supplied)
+      and identical(asked, wanted)
+      and last io.read_text(path, _) returned contents
+      and path == file.path()
+      and itinerary.read(contents) returns found
+      and identical(written, found)
+  }
+
+  // Only that text is replaced. New text is only saved for a request that was carried out, and
+  // after its report has been printed, since the report can't be made again from the changed file.
+  claim before replace_text(target, was, now) {
+    identical(target, file)
+      and (last io.read_text returned contents and was == contents)
+      and (now == was
+        or (last shift.apply returned some(shifted)
+          and now == shifted.text
+          and print(shifted.report) returned _))
+  }
+
+  // A run that ends well has printed the report, and saved the text unless it's a dry run.
+  claim if succeeds {
+    last shift.apply returned outcome
+      and if outcome is some(shifted) {
+        print(shifted.report) returned _
+          and (is_dry_run or (last replace_text(_, _, now) returned _ and now == shifted.text))
+      }
   }
 
   text = io.read_text(file.path())
@@ -122,7 +181,13 @@ fn change(file: cli.File, supplied: Agency, wanted: Request, is_dry_run: Bool) {
 
 // Saves all of `now` or none of it, unless somebody has changed the file since it held `was`.
 fn replace_text(file: cli.File, was: Str, now: Str) {
+  claim if succeeds {
+    last io.update(path, _, _, _) returned _ and path == file.path()
+  }
+
   io.update(file.path(), contents => {
+    claim if succeeds { contents == was.bytes and result == now.bytes }
+
     if contents != was.bytes {
       fail unfinished("{file.text()} changed during this run, so nothing was saved. Run it again.")
     }
