@@ -7,22 +7,25 @@ pub table Kind | title: Str {
   booking      | "Booking"
 }
 
-// `key` is that of its Name. A lodge's date is the evening of the night.
-pub data Reservation { kind: Kind, key: Text, date: Int }
+// `key` is that of its Name. A lodge's date is the evening of the night. A day may need several
+// that are alike, such as two porters, and `number` tells them apart, from 0 up.
+pub data Reservation { kind: Kind, key: Text, date: Int, number: Int = 0 }
 
 pub data Rebooking { cancel: List<Reservation>, book: List<Reservation> }
 
-spec fn day_needs(day: Day, kind: Kind, key: Str) -> Bool {
-  match kind {
-    :lodge => day.night is some(stay) and stay.lodge.key == key
-    :flight => any flight in day.flights { flight.ticket.key == key }
-    :booking => any booking in day.bookings { booking.key == key }
+spec fn day_needs(day: Day, wanted: Reservation) -> Bool {
+  how_many = match wanted.kind {
+    :lodge => if day.night?.lodge.key == wanted.key { 1 } else { 0 }
+    :flight => day.flights.count(flight => flight.ticket.key == wanted.key)
+    :booking => day.bookings.count(booking => booking.key == wanted.key)
   }
+
+  0 <= wanted.number < how_many
 }
 
 spec fn needs(trip: Trip, wanted: Reservation) -> Bool {
   at = wanted.date - trip.first_date
-  0 <= at < trip.days.size and day_needs(trip.days[at], wanted.kind, wanted.key)
+  0 <= at < trip.days.size and day_needs(trip.days[at], wanted)
 }
 
 // Nights are compared by lodge and date, so a longer stay only changes at its ends.
@@ -49,21 +52,36 @@ fn needed_for(trip: Trip) -> Set<Reservation> {
 fn add_day(edit needed: Set<Reservation>, day: Day, date: Int) {
   claim every wanted: Reservation {
     needed.has(wanted)
-      == ((old needed).has(wanted)
-        or (wanted.date == date and day_needs(day, wanted.kind, wanted.key)))
+      == ((old needed).has(wanted) or (wanted.date == date and day_needs(day, wanted)))
   }
 
   if day.night is some(stay) {
     needed.add(Reservation { kind: :lodge, key: stay.lodge.key, date })
   }
 
-  for flight in day.flights {
-    needed.add(Reservation { kind: :flight, key: flight.ticket.key, date })
+  add_each(edit needed, :flight, day.flights.map(flight => copy flight.ticket), date)
+  add_each(edit needed, :booking, day.bookings, date)
+}
+
+fn add_each(edit needed: Set<Reservation>, kind: Kind, names: [Name], date: Int) {
+  claim every wanted: Reservation {
+    needed.has(wanted) == ((old needed).has(wanted) or is_among(wanted, kind, names, date))
   }
 
-  for booking in day.bookings {
-    needed.add(Reservation { kind: :booking, key: booking.key, date })
+  for at, name in names {
+    invariant every wanted: Reservation {
+      needed.has(wanted) == ((old needed).has(wanted) or is_among(wanted, kind, names[..at], date))
+    }
+
+    number = names[..at].count(earlier => earlier.key == name.key)
+    needed.add(Reservation { kind, key: name.key, date, number })
   }
+}
+
+spec fn is_among(wanted: Reservation, kind: Kind, names: [Name], date: Int) -> Bool {
+  wanted.kind == kind
+    and wanted.date == date
+    and 0 <= wanted.number < names.count(name => name.key == wanted.key)
 }
 
 // How the trip writes the name that has each key.
