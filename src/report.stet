@@ -2,11 +2,11 @@
 import ./agency { Agency }
 import ./dates { Date }
 import ./draft { Obstacle }
+import ./errands
 import ./itinerary { Itinerary }
 import ./markup
 import ./mentions
 import ./plan { Plan, Refusal }
-import ./reservations
 import ./trip { Trip }
 
 pub fn span(trip: Trip) -> Text {
@@ -100,16 +100,26 @@ fn blockage(position: Size?, date: Date?, obstacle: Obstacle, trip: Trip) -> Tex
 
 // What a plan does to an itinerary. `line_numbers` has the new number of each line that remains.
 pub fn changes(before: Itinerary, plan: Plan, agency: Agency, line_numbers: Map<Int, Int>) -> Text {
+  claim result.bytes.contains(errands.listing(errands.entries(before.trip, plan.trip)))
+
   unmarked = mentions.find(before, plan).filter_map(
     mention => "line {try line_numbers.get(mention.line)} still says \"{mention.phrase}\""
   )
 
-  "The trip now has {span(plan.trip)}. It had {before.trip.days.size}.\n"
+  opening = "The trip now has {span(plan.trip)}. It had {before.trip.days.size}.\n"
     + section("Added", added_days(plan))
     + section("Taken out", removed_text(before, plan))
     + section("Moved", moved_days(plan))
-    + reservations_to_change(before.trip, plan.trip)
-    + section("Check by hand", unmarked + doubts(before, plan.trip, agency))
+  listing = errands.write(errands.entries(before.trip, plan.trip))
+  closing = section("Check by hand", unmarked + doubts(before, plan.trip, agency))
+  proof contains_its_middle(opening, listing, closing)
+  opening + listing + closing
+}
+
+proof fn contains_its_middle(start: [u8], middle: [u8], end: [u8]) {
+  claim (start + middle + end).contains(middle)
+
+  prove appears_at(start + middle + end, middle, start.size)
 }
 
 fn added_days(plan: Plan) -> List<Text> {
@@ -163,23 +173,4 @@ fn moved_days(plan: Plan) -> List<Text> {
       "{shift.abs().with_noun("day", "days")} {if shift > 0 { "later" } else { "earlier" }}"
     "{day_range(first - shift, last - shift)} to {day_range(first, last)}, {distance}"
   })
-}
-
-// An entry for each lodge, flight or booking, in the order in which they're first affected.
-fn reservations_to_change(before: Trip, after: Trip) -> Text {
-  rebooking = reservations.between(before, after)
-  steps = rebooking.cancel.map(held => ("cancel", copy held))
-    + rebooking.book.map(wanted => ("book  ", copy wanted))
-  if steps.is_empty() { return "\nNo reservations need changing.\n" }
-
-  // An added day only repeats a lodge, so the original trip has every name.
-  spellings = reservations.spellings(before)
-  in_order = steps.sorted_by(step => step.1.date)
-  var lines = List<Text>()
-  for (kind, key), group in in_order.group_by(step => (step.1.kind, copy step.1.key)) {
-    lines.push("{kind.title}: {spellings[key]}")
-    for (verb, reservation) in group { lines.push("  {verb} {dates.show(reservation.date)}") }
-  }
-
-  section("Reservations to change", lines)
 }

@@ -1,4 +1,5 @@
 // Which reservations to cancel and to make, so that those held for one trip will suit another.
+import ./dates { Date }
 import ./trip { Day, Name, Trip }
 
 pub table Kind | title: Str {
@@ -9,7 +10,7 @@ pub table Kind | title: Str {
 
 // `key` is that of its Name. A lodge's date is the evening of the night. A day may need several
 // that are alike, such as two porters, and `number` tells them apart, from 0 up.
-pub data Reservation { kind: Kind, key: Text, date: Int, number: Int = 0 }
+pub data Reservation { kind: Kind, key: Text, date: Date, number: Int = 0 }
 
 pub data Rebooking { cancel: List<Reservation>, book: List<Reservation> }
 
@@ -23,7 +24,7 @@ spec fn day_needs(day: Day, wanted: Reservation) -> Bool {
   0 <= wanted.number < how_many
 }
 
-spec fn needs(trip: Trip, wanted: Reservation) -> Bool {
+pub spec fn needs(trip: Trip, wanted: Reservation) -> Bool {
   at = wanted.date - trip.first_date
   0 <= at < trip.days.size and day_needs(trip.days[at], wanted)
 }
@@ -33,6 +34,10 @@ pub fn between(before: Trip, after: Trip) -> Rebooking {
   claim every each_one: Reservation {
     result.cancel.has(each_one) == (needs(before, each_one) and not needs(after, each_one))
       and result.book.has(each_one) == (needs(after, each_one) and not needs(before, each_one))
+  }
+
+  claim every each_one: Reservation {
+    result.cancel.count_of(each_one) <= 1 and result.book.count_of(each_one) <= 1
   }
 
   held = needed_for(before)
@@ -49,7 +54,7 @@ fn needed_for(trip: Trip) -> Set<Reservation> {
   needed
 }
 
-fn add_day(edit needed: Set<Reservation>, day: Day, date: Int) {
+fn add_day(edit needed: Set<Reservation>, day: Day, date: Date) {
   claim every wanted: Reservation {
     needed.has(wanted)
       == ((old needed).has(wanted) or (wanted.date == date and day_needs(day, wanted)))
@@ -63,7 +68,7 @@ fn add_day(edit needed: Set<Reservation>, day: Day, date: Int) {
   add_each(edit needed, :booking, day.bookings, date)
 }
 
-fn add_each(edit needed: Set<Reservation>, kind: Kind, names: [Name], date: Int) {
+fn add_each(edit needed: Set<Reservation>, kind: Kind, names: [Name], date: Date) {
   claim every wanted: Reservation {
     needed.has(wanted) == ((old needed).has(wanted) or is_among(wanted, kind, names, date))
   }
@@ -78,20 +83,8 @@ fn add_each(edit needed: Set<Reservation>, kind: Kind, names: [Name], date: Int)
   }
 }
 
-spec fn is_among(wanted: Reservation, kind: Kind, names: [Name], date: Int) -> Bool {
+spec fn is_among(wanted: Reservation, kind: Kind, names: [Name], date: Date) -> Bool {
   wanted.kind == kind
     and wanted.date == date
     and 0 <= wanted.number < names.count(name => name.key == wanted.key)
-}
-
-// How the trip writes the name that has each key.
-pub fn spellings(trip: Trip) -> Map<Text, Text> {
-  var names = List<Name>()
-  for day in trip.days {
-    if day.night is some(stay) { names.push(stay.lodge) }
-    for flight in day.flights { names.push(flight.ticket) }
-    names.extend(day.bookings)
-  }
-
-  Map.of(names, name => (copy name.key, copy name.text))
 }

@@ -1,6 +1,7 @@
 // Carries out a request on an itinerary's text.
 import ./agency { Agency }
 import ./draft { Task }
+import ./errands
 import ./itinerary { Itinerary }
 import ./plan
 import ./report
@@ -29,7 +30,7 @@ pub fn apply(before: Itinerary, agency: Agency, request: Request) -> Shifted? {
   claim (succeeds and result is none) == before.outline.records.has(request.record())
 
   // The new text reads as the trip that plan.make's claims are about. It keeps the record of every
-  // earlier request, and adds this one's.
+  // earlier request, and adds this one's. The report lists that trip's reservations to change.
   claim if succeeds and result is some(shifted) {
     plan.make(Task {
       trip: before.trip,
@@ -40,6 +41,7 @@ pub fn apply(before: Itinerary, agency: Agency, request: Request) -> Shifted? {
       and itinerary.read(shifted.text) returns written
       and describes(written.trip, chosen.trip)
       and written.outline.records == before.outline.records + [request.record()]
+      and shifted.report.bytes.contains(errands.listing(errands.entries(before.trip, chosen.trip)))
   }
 
   if before.outline.records.has(request.record()) { return none }
