@@ -1,6 +1,6 @@
 // Reads the trip that an itinerary describes, and refuses a text that contradicts itself.
 import ./dates { Date }
-import ./markup { Detail, Heading }
+import ./markup { Bracket, Detail, Heading }
 import ./mistakes { Mistakes }
 import ./outline { Line, Outline, Section }
 import ./references
@@ -37,17 +37,31 @@ fn check_brackets(line: Line, described: Trip, edit found: Mistakes) {
     if reference is none and may_be_misspelled_mark(bracket, line.text) {
       found.add(line.number, "[{bracket.text}] should be [fixed], [spare] or [acclimatisation]")
     }
+
+    if bracket.is_link and Bracket { ..bracket, is_link: false }.mark() is not none {
+      found.add(line.number, "[{bracket.text}] is read as a link. Put a space after it")
+    }
+  }
+
+  for text in markup.unclosed(line.text) {
+    if starts_like_a_mark(text) {
+      found.add(line.number, "a mark has to end on its own line, with no other brackets inside it")
+    }
   }
 }
 
+fn starts_like_a_mark(text: Str) -> Bool {
+  plain = markup.undecorated(text).lower_ascii()
+  ["fix", "spare", "accl"].any(start => plain.starts_with(start))
+}
+
 // A day whose mark was overlooked would lose its protection.
-fn may_be_misspelled_mark(bracket: markup.Bracket, line: Str) -> Bool {
+fn may_be_misspelled_mark(bracket: Bracket, line: Str) -> Bool {
   if bracket.is_link or bracket.mark() is not none { return false }
 
-  text = bracket.text.trim().lower_ascii()
   is_where_marks_go = markup.read_heading(line) is not none or markup.read_detail(line) is not none
-  ["fix", "spare", "accl"].any(start => text.starts_with(start))
-    or (is_where_marks_go and text.bytes.count(byte => byte.is_letter()) > 1)
+  starts_like_a_mark(bracket.text)
+    or (is_where_marks_go and bracket.text.bytes.count(byte => byte.is_letter()) > 1)
 }
 
 // Checks that the days are numbered and dated in order, and returns the first one's date.

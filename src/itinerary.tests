@@ -63,3 +63,21 @@ test "a wrong reference or a misspelled mark is a mistake" {
   expect mistakes_after("your own.", "your own. [Fixed booking]").starts_with("trek:54: [Fixed")
   expect mistakes_after("your own.", "your own [really].") == ""
 }
+
+test "a mark that can't be read is a mistake, and doesn't leave its day unprotected" {
+  unclosed = "a mark has to end on its own line, with no other brackets inside it"
+  (mark, problem) = each(
+    ("[fixed: as agreed on [Day 1]]", unclosed),
+    ("[fixed: see [the letter](mail.html)]", unclosed),
+    ("[fixed: paid in full, and\nthe lama is away after that]", unclosed),
+    ("[Acclimatisation", unclosed),
+    ("[fixed](paid)", "[fixed] is read as a link. Put a space after it"),
+    ("[**fixed**]", "[**fixed**] should be [fixed], [spare] or [acclimatisation]"),
+  )
+  expect mistakes_after("your own.", "your own. {mark}") == "trek:54: {problem}"
+}
+
+test "a link or an aside isn't taken for a broken mark" {
+  text = each("[fixed ropes](kit.html)", "[our\nkit list](kit.html)", "[see [1]]", ":-[")
+  expect mistakes_after("your own.", "your own. {text}") == ""
+}

@@ -120,6 +120,11 @@ pub fn brackets(line: Str) -> List<Bracket> {
   found
 }
 
+// What follows each "[" that `brackets` passes over, because the line ends or another opens first.
+pub fn unclosed(line: Str) -> List<Str> {
+  line.split('[').list()[1..].filter(part => not part.has(']'))
+}
+
 // Removes marks and references, with the spaces before them. Links stay.
 pub fn without_brackets(line: Str) -> Text { without(line, bracket => not bracket.is_link) }
 
