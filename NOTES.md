@@ -50,6 +50,6 @@
 - Dates such as 05/04/2027 aren't read, since they're ambiguous.
 - A mark outside every day is a mistake. So is a `Start:`, `Overnight:`, `Flight:` or `Booking:`
   line there, except before Day 1, and a bracket that looks like a misspelled mark or reference.
-- A mark that's wrapped over two lines, has brackets inside it or is followed at once by `(` is a
-  mistake too.
+- A mark or a reference that's wrapped over two lines is a mistake too. So is a mark that has
+  brackets inside it, or is followed at once by `(`.
 - A link's text is updated if it's a correct reference. Its address never is.

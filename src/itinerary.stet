@@ -19,7 +19,13 @@ pub fn read(text: Str) -> Itinerary {
   described = Trip.of(first_date else panic("a missing date is a mistake"), days)
     else panic("days that don't follow each other are a mistake")
   for section in parts.sections {
-    for line in section.lines { check_brackets(line, described, edit found) }
+    for at, line in section.lines {
+      check_brackets(line, described, edit found)
+      if section.lines.get(at + 1) is some(next)
+          and wraps_a_reference(line.text, next.text, described) {
+        found.add(line.number, "a reference has to be all on one line")
+      }
+    }
   }
 
   rows = summary.read(parts, described, edit found)
@@ -45,9 +51,21 @@ fn check_brackets(line: Line, described: Trip, edit found: Mistakes) {
 
   for text in markup.unclosed(line.text) {
     if starts_like_a_mark(text) {
-      found.add(line.number, "a mark has to end on its own line, with no other brackets inside it")
+      found.add(line.number, "a mark has to be all on one line, with no other brackets inside it")
     }
   }
+}
+
+// Lines are rewritten one at a time, so a reference that's split over two wouldn't follow its day.
+fn wraps_a_reference(line: Str, next: Str, described: Trip) -> Bool {
+  if markup.unclosed(line).is_empty() { return false }
+
+  joined = "{line} {next}"
+  wrapped = copy markup.brackets(joined)
+      .first_where(bracket => bracket.start <= line.size < bracket.end)
+    else return false
+  reference = references.read(wrapped, described) catch _ { return true }
+  reference is not none
 }
 
 fn starts_like_a_mark(text: Str) -> Bool {

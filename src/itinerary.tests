@@ -65,7 +65,7 @@ test "a wrong reference or a misspelled mark is a mistake" {
 }
 
 test "a mark that can't be read is a mistake, and doesn't leave its day unprotected" {
-  unclosed = "a mark has to end on its own line, with no other brackets inside it"
+  unclosed = "a mark has to be all on one line, with no other brackets inside it"
   (mark, problem) = each(
     ("[fixed: as agreed on [Day 1]]", unclosed),
     ("[fixed: see [the letter](mail.html)]", unclosed),
@@ -80,4 +80,9 @@ test "a mark that can't be read is a mistake, and doesn't leave its day unprotec
 test "a link or an aside isn't taken for a broken mark" {
   text = each("[fixed ropes](kit.html)", "[our\nkit list](kit.html)", "[see [1]]", ":-[")
   expect mistakes_after("your own.", "your own. {text}") == ""
+}
+
+test "a reference that's wrapped over two lines is a mistake" {
+  reference = each("[Day\n6]", "[Day 6,\r\nSaturday]", "[10\n  April]", "[Day\n60]", "[Day\n6](#a)")
+  expect mistakes_after("[Day 6]", reference) == "trek:4: a reference has to be all on one line"
 }
