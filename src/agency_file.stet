@@ -1,6 +1,7 @@
 // Reads the agency's file, which has a line for each flight route and each permit.
 import ./agency { Agency, Permit, Schedule }
 import ./dates { Date, Weekday }
+import ./markup
 import ./mistakes { Mistakes }
 import ./outline
 import ./trip { Name }
@@ -19,7 +20,9 @@ pub fn read(text: Str) -> Agency {
   for line in outline.numbered_lines(text) {
     content = line.text.trim()
     if content.is_empty() or content.starts_with("#") { continue }
-    add_line(edit supplied, content) catch e { found.add(line.number, e.message) }
+    add_line(edit supplied, markup.without_heights(content)) catch e {
+      found.add(line.number, e.message)
+    }
   }
 
   found.fail_if_any()

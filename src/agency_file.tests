@@ -36,3 +36,12 @@ test "a line that can't be read is never skipped" {
 
   expect false
 }
+
+test "a height doesn't keep a name from matching the itinerary's" {
+  supplied = read("""
+    Flight Lukla (2,860 m) to Kathmandu (1,400 m): daily
+    Permit Park: 7 Apr 2027 to 9 Apr 2027 for Namche (3,440 m), Tengboche (12,687 ft)
+    """)
+  expect supplied.schedules[0].route.key == "lukla to kathmandu"
+  expect supplied.permits[0].villages == [Name("Namche"), Name("Tengboche")]
+}

@@ -183,7 +183,7 @@ fn read_day(section: Section, edit found: Mistakes) -> Day {
 
 fn add_detail(edit day: Day, detail: Detail, line: Line, edit found: Mistakes) {
   place = markup.place_in(detail.value)
-  whole = Name(markup.without_height(detail.value))
+  whole = Name(markup.without_heights(detail.value))
   is_repeated = detail.label == :start and day.start is not none
     or detail.label == :overnight and day.night is not none
   if place.is_empty() { found.add(line.number, "a name is missing after the colon") }
@@ -194,7 +194,14 @@ fn add_detail(edit day: Day, detail: Detail, line: Line, edit found: Mistakes) {
   match detail.label {
     :start => day.start = Name(place)
     :overnight => day.night = Stay { village: Name(place), lodge: whole }
-    :flight => day.flights.push(Flight { route: trip.route_name(place), ticket: whole })
+    :flight => day.flights.push(Flight { route: route_in(detail.value), ticket: whole })
     :booking => day.bookings.push(whole)
   }
+}
+
+// A route ends at a comma or a parenthesis, but not at the height of the place where it starts.
+fn route_in(value: Str) -> Name {
+  route = trip.route_name(markup.place_in(value))
+  if route.key.contains(" to ") { return route }
+  trip.route_name(markup.place_in(markup.without_heights(value)))
 }

@@ -89,15 +89,20 @@ pub fn place_in(value: Str) -> Str {
   undecorated(value[..value.find_in(ascii_set(",(")) else value.size])
 }
 
-// Removes the "(3,440 m)", which may be given on one night at a lodge and not on the next.
-pub fn without_height(value: Str) -> Text {
-  (before, some(opened)) = value.cut('(') else return value
-  (inside, some(after)) = opened.cut(')') else return value
-  if inside.trim_chars(ascii_set("0123456789,. ")) is "m" | "ft" {
-    before.trim_end() + after
-  } else {
-    value
+// Removes each "(3,440 m)", which may be given with a name in one place and not in another.
+pub fn without_heights(value: Str) -> Text {
+  parts = value.split('(').list()
+  var kept: Text = parts[0]
+  for part in parts[1..] {
+    (inside, after) = part.cut(')')
+    if after is some(rest) and inside.trim_chars(ascii_set("0123456789,. ")) is "m" | "ft" {
+      kept = kept.trim_end() + rest
+    } else {
+      kept += "({part}"
+    }
   }
+
+  kept
 }
 
 // The text between a pair of square brackets, and where it starts and ends in its line.
