@@ -46,6 +46,7 @@
 - Names are compared without regard to case or spacing. A height such as "(3,440 m)" is ignored, and
   in a route a dash or an arrow means "to". Any other difference makes another lodge or flight.
 - Two `Booking:` or `Flight:` lines in a day are two reservations, even if they have the same words.
+- A line such as `Return flight:` or `Bookings:` is prose. The report says that it wasn't read.
 - A route or a permit can have only one line in the agency's file.
 - Dates such as 05/04/2027 aren't read, since they're ambiguous.
 - A mark outside every day is a mistake. So is a `Start:`, `Overnight:`, `Flight:` or `Booking:`

@@ -333,3 +333,13 @@ test "two bookings with the same words are two reservations" with scenarios {
       """)
   })
 }
+
+test "a flight or a booking that isn't read as one is pointed out" with scenarios {
+  line = each("Flights: A to B", "1. Flight: A to B", "Return flight: A to B", "Booking 2: Yaks")
+  with_example(() => {
+    write_file("trek.md", edited(everest(), "- Start: Namche", "Flight time: an hour\n- {line}"))
+    expect shift(each("check trek.md", "insert trek.md --after 4")).stdout
+      .ends_with("\n  \"{line}\" isn't read as a Flight or Booking line\n")
+    expect not shift("check trek.md").stdout.contains("Flight time")
+  })
+}

@@ -28,7 +28,8 @@ pub fn conflicts(trip: Trip, agency: Agency) -> List<Text> {
 
 // What the command can't settle by itself.
 pub fn doubts(itinerary: Itinerary, trip: Trip, agency: Agency) -> List<Text> {
-  var lines = unchecked_flights(itinerary) + unmatched_villages(trip, agency)
+  var lines =
+    unchecked_flights(itinerary) + unread_details(itinerary) + unmatched_villages(trip, agency)
   if itinerary.summary.is_empty() {
     lines.push("no summary was found under a title such as \"Nights in each village\"")
   }
@@ -42,15 +43,36 @@ fn unchecked_flights(itinerary: Itinerary) -> List<Text> {
   for at, section in itinerary.outline.days() {
     day = itinerary.trip.days[at]
     heading = markup.undecorated(section.lines[0].text)
-    mentions_flying = heading.lower_ascii()
-      .split_in(ascii_set_where(c => not c.is_letter()))
-      .any(word => word is "fly" | "flight")
+    mentions_flying = words_in(heading).any(word => word is "fly" | "flight")
     if mentions_flying and day.flights.is_empty() and not day.is_fixed and not day.is_spare {
       lines.push("\"{heading}\" has no Flight line, so its flight wasn't checked")
     }
   }
 
   lines
+}
+
+// "Return flight: …" and "Bookings: …" are prose, so their days would move without a word of them.
+fn unread_details(itinerary: Itinerary) -> List<Text> {
+  var lines = List<Text>()
+  for section in itinerary.outline.days() {
+    for line in section.lines[1..] {
+      (label, some(_)) = line.text.cut(':') else continue
+      last_word = words_in(label).last() else continue
+      if last_word is "flight" | "flights" | "booking" | "bookings"
+          and markup.read_detail(line.text) is none {
+        lines.push("\"{markup.undecorated(line.text)}\" isn't read as a Flight or Booking line")
+      }
+    }
+  }
+
+  lines
+}
+
+fn words_in(text: Str) -> List<Text> {
+  text.split_in(ascii_set_where(c => not c.is_letter()))
+    .filter(word => not word.is_empty())
+    .map(word => word.lower_ascii())
 }
 
 // A village that's spelled differently in the two files would escape its permit's dates.
