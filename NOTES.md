@@ -47,6 +47,8 @@
   in a route a dash or an arrow means "to". Any other difference makes another lodge or flight.
 - Two `Booking:` or `Flight:` lines in a day are two reservations, even if they have the same words.
 - A line such as `Return flight:` or `Bookings:` is prose. The report says that it wasn't read.
+- A reservation is for the date of its own day. If a reference in its line changes, as in
+  `Booking: Porters until [Day 7]`, the report lists that line under "Check by hand".
 - A route or a permit can have only one line in the agency's file.
 - Dates such as 05/04/2027 aren't read, since they're ambiguous.
 - A mark outside every day is a mistake. So is a `Start:`, `Overnight:`, `Flight:` or `Booking:`

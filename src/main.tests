@@ -343,3 +343,16 @@ test "a flight or a booking that isn't read as one is pointed out" with scenario
     expect not shift("check trek.md").stdout.contains("Flight time")
   })
 }
+
+test "a booking whose own day stays put is pointed out if its references change" with scenarios {
+  with_example(() => {
+    bookings = "- Booking: Porters until [Day 7]\n- Booking: Yaks until [Day 3]"
+    write_file("trek.md", edited(everest(), "- Start: Kathmandu", bookings))
+    expect shift("insert trek.md --after 4").stdout.ends_with("""
+      Check by hand:
+        line 14 now says "Booking: Porters until [Day 8]", so it may need rebooking
+        line 43 still says "Saturday"
+
+      """)
+  })
+}

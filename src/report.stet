@@ -7,6 +7,7 @@ import ./itinerary { Itinerary }
 import ./markup
 import ./mentions
 import ./plan { Plan, Refusal }
+import ./rewrite { Rewritten }
 import ./trip { Trip }
 
 pub fn span(trip: Trip) -> Text {
@@ -120,12 +121,17 @@ fn blockage(position: Size?, date: Date?, obstacle: Obstacle, trip: Trip) -> Tex
   "Day {at + 1} would move to {dates.show(new_date)}, but {problem}. Spare days can't absorb the shift."
 }
 
-// What a plan does to an itinerary. `line_numbers` has the new number of each line that remains.
-pub fn changes(before: Itinerary, plan: Plan, agency: Agency, line_numbers: Map<Int, Int>) -> Text {
+// What a plan does to an itinerary.
+pub fn changes(before: Itinerary, plan: Plan, agency: Agency, rewritten: Rewritten) -> Text {
   claim result.bytes.contains(errands.listing(errands.entries(before.trip, plan.trip)))
 
   unmarked = mentions.find(before, plan).filter_map(
-    mention => "line {try line_numbers.get(mention.line)} still says \"{mention.phrase}\""
+    mention => "line {try rewritten.line_numbers.get(mention.line)} still says \"{mention.phrase}\""
+  )
+
+  // A reservation's name leaves out its references, so the list can't show that they've changed.
+  reworded = rewritten.reworded_details.map(
+    line => "line {line.number} now says \"{markup.undecorated(line.text)}\", so it may need rebooking"
   )
 
   opening = "The trip now has {span(plan.trip)}. It had {before.trip.days.size}.\n"
@@ -133,7 +139,7 @@ pub fn changes(before: Itinerary, plan: Plan, agency: Agency, line_numbers: Map<
     + section("Taken out", removed_text(before, plan))
     + section("Moved", moved_days(plan))
   listing = errands.write(errands.entries(before.trip, plan.trip))
-  closing = section("Check by hand", unmarked + doubts(before, plan.trip, agency))
+  closing = section("Check by hand", reworded + unmarked + doubts(before, plan.trip, agency))
   proof contains_its_middle(opening, listing, closing)
   opening + listing + closing
 }

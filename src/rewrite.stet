@@ -26,8 +26,9 @@ fn date_of(heading: Heading) -> dates.WrittenDate {
   heading.date else panic("a heading without a date is a mistake")
 }
 
-// `line_numbers` has the new number of each original line that remains.
-pub data Rewritten { text: Text, line_numbers: Map<Int, Int> }
+// `line_numbers` has the new number of each original line that remains. `reworded_details` has each
+// line such as "Booking: Porters until [Day 7]" whose references have changed.
+pub data Rewritten { text: Text, line_numbers: Map<Int, Int>, reworded_details: List<Line> }
 
 // This line mentions a day that the plan takes out.
 pub data StrandedReference { line: Int, day: Size }
@@ -40,6 +41,7 @@ type Writer {
   style: Style,
   lines: List<Text> = [],
   line_numbers: Map<Int, Int> = Map(),
+  reworded_details: List<Line> = [],
 }
 
 pub fn apply(itinerary: Itinerary, plan: Plan, request: Request) -> Rewritten {
@@ -63,7 +65,7 @@ pub fn apply(itinerary: Itinerary, plan: Plan, request: Request) -> Rewritten {
 
   add_records(edit writer.lines, itinerary.outline.records + [request.record()])
   text = itinerary.outline.opening + writer.lines.join("\n") + "\n"
-  Rewritten { text, line_numbers: writer.line_numbers }
+  Rewritten { text, line_numbers: writer.line_numbers, reworded_details: writer.reworded_details }
 }
 
 // Writes the day that's now at `at`, and any new ones after it. `title` is for those requested.
@@ -93,7 +95,12 @@ fn Writer.write_line(edit self, line: Line) {
     done = bracket.end
   }
 
-  @lines.push(text + line.text[done..])
+  text += line.text[done..]
+  if text != line.text and markup.read_detail(text) is not none {
+    @reworded_details.push(Line { number: @lines.size + 1, text })
+  }
+
+  @lines.push(text)
   @line_numbers[line.number] = @lines.size
 }
 

@@ -58,10 +58,7 @@ pub fn apply(before: Itinerary, agency: Agency, request: Request) -> Shifted? {
   }
 
   check_reads_back(rewritten.text, chosen.trip, before.outline.records + [request.record()])
-  Shifted {
-    text: rewritten.text,
-    report: report.changes(before, chosen, agency, rewritten.line_numbers),
-  }
+  Shifted { text: rewritten.text, report: report.changes(before, chosen, agency, rewritten) }
 }
 
 fn would_work_by_waiting(task: Task) -> Bool {
