@@ -3,7 +3,7 @@ import cli
 import diff
 import io
 import printf
-import ./agency { Agency }
+import ./agency { Agency, allows }
 import ./agency_file
 import ./draft { DayKind }
 import ./itinerary { Itinerary }
@@ -116,6 +116,11 @@ fn print(text: Str) {
 }
 
 fn check(file: cli.File, supplied: Agency) {
+  claim if succeeds {
+    last itinerary.read returned found
+      and every at, day in found.trip.days { allows(supplied, day, found.trip.first_date + at) }
+  }
+
   written = read_itinerary(file, io.read_text(file.path()))
   trip = written.trip
   conflicts = report.conflicts(trip, supplied)

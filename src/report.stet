@@ -1,5 +1,5 @@
 // What the commands tell the person who runs them.
-import ./agency { Agency }
+import ./agency { Agency, allows }
 import ./dates { Date }
 import ./draft { Obstacle }
 import ./errands
@@ -17,6 +17,9 @@ pub fn span(trip: Trip) -> Text {
 
 // One line for each day that the flight days or the permit dates don't allow.
 pub fn conflicts(trip: Trip, agency: Agency) -> List<Text> {
+  claim result.is_empty()
+    == every at, day in trip.days { allows(agency, day, trip.first_date + at) }
+
   var lines = List<Text>()
   for at, day in trip.days {
     if agency.conflict(day, trip.date(at)) is some(conflict) {
