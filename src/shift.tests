@@ -161,7 +161,7 @@ table Scrap   | text: Str {
   record      | "\n<!-- trekshift: x -->\n"
 }
 
-test "a damaged itinerary is changed or refused, and nothing panics" (
+test "a damaged itinerary is changed or refused, loses no wording, and nothing panics" (
   damage: [(u16, u8, Scrap); 2],
   day: u8,
   is_insert: Bool,
@@ -185,6 +185,13 @@ test "a damaged itinerary is changed or refused, and nothing panics" (
 
   shifted = try (apply(before, samples.supplied(), Request { action }) catch Refused(_) { return })
   expect report.conflicts(itinerary.read(shifted.text).trip, samples.supplied()) == []
+
+  // A line with no number and no brackets has nothing to bring up to date. It's either kept as it
+  // was, or quoted in the report with the day that was taken out.
+  for line in bytes.utf8_lossy().split('\n') {
+    if line.bytes.any(byte => byte.is_digit() or byte == '[') { continue }
+    expect shifted.text.split('\n').has(line) or shifted.report.contains("    {line.trim()}\n")
+  }
 }
 
 test "a text that says anything other than the plan is refused" {
