@@ -73,8 +73,7 @@ fn check_reads_back(text: Str, planned: Trip, records: [Text]) {
     fail Refused { reason: "The changed itinerary would have a mistake: {found.list[0].message}." }
   }
 
-  if written.outline.records != records { panic("the requests weren't recorded") }
-  if not is_same_trip(written.trip, planned) {
+  if written.outline.records != records or not is_same_trip(written.trip, planned) {
     fail Refused {
       reason: "The changed itinerary wouldn't read back as the trip that was planned.",
     }

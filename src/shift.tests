@@ -214,3 +214,9 @@ test "a text that says anything other than the plan is refused" {
     reason: "The changed itinerary wouldn't read back as the trip that was planned.",
   }
 }
+
+test "a text that has lost or gained a record is refused" {
+  text = "Day 1: 5 Apr 2027\n<!-- trekshift: a -->\n"
+  records: List<Text> = each([], ["b"], ["b", "a"])
+  expect check_reads_back(text, itinerary.read(text).trip, records) fails Refused { .. }
+}
