@@ -105,8 +105,6 @@ fn print(text: Str) {
   safe_lines = lines.map(line => printf.replace_control_chars(line))
   safe = safe_lines.join("\n")
   prove if is_safe_to_print(text) { safe == text } by {
-    prove every at, line in lines { safe_lines[at] == line }
-    prove safe_lines.map(line => line.bytes) == text.bytes.parts('\n')
     parts_rejoin(text.bytes, safe_lines.map(line => line.bytes), "\n")
   }
 

@@ -149,8 +149,6 @@ pub fn changes(before: Itinerary, plan: Plan, agency: Agency, rewritten: Rewritt
 
 proof fn contains_its_middle(start: [u8], middle: [u8], end: [u8]) {
   claim (start + middle + end).contains(middle)
-
-  prove appears_at(start + middle + end, middle, start.size)
 }
 
 fn added_days(plan: Plan) -> List<Text> {

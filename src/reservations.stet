@@ -74,10 +74,6 @@ fn add_each(edit needed: Set<Reservation>, kind: Kind, names: [Name], date: Date
   }
 
   for at, name in names {
-    invariant every wanted: Reservation {
-      needed.has(wanted) == ((old needed).has(wanted) or is_among(wanted, kind, names[..at], date))
-    }
-
     number = names[..at].count(earlier => earlier.key == name.key)
     needed.add(Reservation { kind, key: name.key, date, number })
   }
