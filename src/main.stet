@@ -54,10 +54,12 @@ fn unfinished(message: Str) -> Stop { Stop { exit_code: 3, message } }
 
 fn run(options: Options) {
   claim if options.dry_run or options.command is :check(_) { io.update never called }
+  claim if succeeds { change returned _ or check returned _ }
 
   // The request is the one on the command line.
-  claim before change(file, _, wanted, _) {
-    wanted.label == options.label
+  claim before change(file, _, wanted, is_dry_run) {
+    is_dry_run == options.dry_run
+      and wanted.label == options.label
       and wanted.may_wait == options.wait_for_flights
       and match options.command {
         :insert(named, how) => identical(file, named)
@@ -74,6 +76,10 @@ fn run(options: Options) {
       and path == options.agency.path()
       and agency_file.read(contents) returns found
       and identical(rules, found)
+  }
+
+  claim before check(_, rules) {
+    last agency_file.read returned found and identical(rules, found)
   }
 
   supplied = agency_file.read(io.read_text(options.agency.path())) catch Mistakes(found) {
