@@ -15,11 +15,15 @@
   until they're deleted by hand.
 - **Does an itinerary that already contradicts itself get corrected?** No. We can't tell whether
   the date or the weekday is the wrong one, so we list the mistakes and change nothing.
+- **Should a flight that may have been missed stop a change?** A line such as `Return flight: …`, a
+  flight that's only in a heading, or a permit's village that the trip never visits may be harmless.
+  So we make the change, and list them under "Check by hand".
 
 ## Rules that must always hold
 
 1. A fixed booking never moves, and is never dropped.
-2. A day for adjusting to altitude is never taken away. No day is, unless it's spare or I asked.
+2. A day for adjusting to altitude is never taken away. No day is, unless I asked, or it's spare and
+   ends where it starts.
 3. The days run on without a gap, and each starts where the client slept the night before.
 4. A changed itinerary has no flight on a day when it doesn't run, and no day outside its permit.
 5. Asking twice for the same change makes it once.
@@ -43,10 +47,11 @@
   out. That includes either end of a range.
 - A change is refused if its text wouldn't read back, as when the only year would be removed.
 - A village loses its row in the summary when its last night goes.
-- Names are compared without regard to case or spacing. A height such as "(3,440 m)" is ignored, and
-  in a route a dash or an arrow means "to". Any other difference makes another lodge or flight.
+- Names are compared without regard to case or spacing. A height such as "(3,440 m)" is ignored in
+  both files, and in a route a dash or an arrow means "to". Any other difference makes another lodge
+  or flight.
 - Two `Booking:` or `Flight:` lines in a day are two reservations, even if they have the same words.
-- A line such as `Return flight:` or `Bookings:` is prose. The report says that it wasn't read.
+- A line such as `Return flight:` or `Bookings:` is prose, and the report points it out.
 - A reservation is for the date of its own day. If a reference in its line changes, as in
   `Booking: Porters until [Day 7]`, the report lists that line under "Check by hand".
 - A route or a permit can have only one line in the agency's file.
