@@ -29,7 +29,7 @@
 5. Asking twice for the same change makes it once.
 6. I'm told of every reservation that has to change, and of no other.
 7. My wording stays as I wrote it, and a change that's refused leaves the file alone.
-8. A change that's accepted adds or removes just the days that I named, where I named them.
+8. A change that's accepted adds or removes the days that I asked for, where I asked.
 9. The days before a change never move, and a spare day among them is never used.
 
 ## Other rules that a user would notice
