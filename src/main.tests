@@ -356,3 +356,13 @@ test "a booking whose own day stays put is pointed out if its references change"
       """)
   })
 }
+
+test "the summary's total may be a reference" with scenarios {
+  with_example(() => {
+    text = edited(everest(), "Total: 10 nights", "Total: [11 days / 10 nights]")
+    write_file("trek.md", edited(text, " [fixed]", ""))
+    write_file("agency", agency_text() + "Flight Kathmandu to Doha: daily")
+    expect shift("insert trek.md --after 4").exit_code == 0
+    expect saved().contains("- Total: [12 days / 11 nights]\n")
+  })
+}
