@@ -1,0 +1,117 @@
+// The many ways in which people write the same thing, on drawn trips. What's expected is spelled
+// out from a template, by none of the code that's tested.
+import random
+import time
+import ./agency_file
+import ./itinerary
+import ./request { Request }
+import ./shift { Shifted }
+
+const weekdays: List<Text> = [
+  "Monday",
+  "Tuesday",
+  "Wednesday",
+  "Thursday",
+  "Friday",
+  "Saturday",
+  "Sunday",
+]
+
+// A stay in Jiri, and the positions of two of its days that a template can mention.
+data Stay { first_date: Int, size: Int, at: Int, later: Int }
+
+// Fills in a template. <n> is the number of the day at `at`, and <+n> that of the later one.
+fn Stay.spell(self, template: Str) -> Text {
+  var text = template.replace("<days>", "{@size}").replace("<nights>", "{@size - 1}")
+  for (opening, at) in [("<", @at), ("<+", @later)] {
+    date = time.Date.from_day_number(@first_date + at)
+    month = time.month_names[date.month - 1]
+    weekday = weekdays[date.weekday() - 1]
+    suffix = match date.day {
+      1 | 21 | 31 => "st"
+      2 | 22 => "nd"
+      3 | 23 => "rd"
+      else => "th"
+    }
+
+    fields: List<(Text, Text)> = [
+      ("n", "{at + 1}"),
+      ("Weekday", weekday),
+      ("Wd", weekday[..3]),
+      ("d", "{date.day}"),
+      ("dth", "{date.day}{suffix}"),
+      ("Month", month),
+      ("Mon", month[..3]),
+      ("month", month.lower_ascii()),
+      ("m", "{date.month}"),
+      ("y", "{date.year}"),
+    ]
+    for (name, value) in fields { text = text.replace("{opening}{name}>", value) }
+  }
+
+  text
+}
+
+const usual_heading = "## Day <n> – <Weekday> <d> <Month> <y> – Walk"
+
+// The templates that an itinerary is made from. `first_day` is in the text of Day 1.
+data Page {
+  introduction: Text = "",
+  heading: Text = usual_heading,
+  first_day: Text = "",
+  ending: Text = "",
+}
+
+fn Stay.text(self, page: Page) -> Text {
+  var text = "{@spell(page.introduction)}\n\n"
+  for at in 0..@size {
+    text += "{Stay { ..self, at }.spell(page.heading)}\n"
+    if at == 0 { text += "{@spell(page.first_day)}\n" }
+    if at < @size - 1 { text += "Overnight: Jiri\n\n" }
+  }
+
+  text + @spell(page.ending)
+}
+
+// A stay, and what it is once `request` has added rest days to it.
+data Case { before: Stay, request: Request, after: Stay }
+
+fn draw(seed: u64) -> Case {
+  var rng = random.new(seed)
+  size = 4 + rng.below(14)
+  at = rng.below(size - 1)
+  later = at + 1 + rng.below(size - 1 - at)
+  before = Stay { first_date: 20_000 + rng.below(2_000), size, at, later }
+
+  (place, count) = (1 + rng.below(size - 1), 1 + rng.below(3))
+  after = Stay {
+    ..before,
+    size: size + count,
+    at: if at < place { at } else { at + count },
+    later: if later < place { later } else { later + count },
+  }
+
+  Case { before, request: Request { action: :insert(place, count, :rest, none) }, after }
+}
+
+fn Case.run(self, page: Page, agency: Str = "") -> Shifted {
+  shift.apply(itinerary.read(@before.text(page)), agency_file.read(agency), @request)
+    else panic("it's a new request")
+}
+
+test "a reference is kept up to date wherever it stands" (seed: u64) {
+  case = draw(seed)
+  for reference in ["[Day <n>]", "[Days <n> and <+n>]", "[<days> days, <nights> nights]"] {
+    for line in [
+      "Jiri: <nights> nights, see {reference}",
+      "| Jiri | {reference} | <nights> |",
+      "Jiri: <nights>\nTotal: {reference}",
+      "Jiri: <nights>\nTotal: <nights> nights ({reference})",
+    ] {
+      page = Page { introduction: reference, first_day: reference, ending: "## Nights\n{line}\n" }
+      saved = case.run(page).text
+      expect saved.contains(case.after.spell(page.ending))
+      expect saved.count(case.after.spell(reference)) == 3
+    }
+  }
+}
