@@ -60,7 +60,7 @@ fn split_at_date(text: Str) -> (Text, WrittenDate?, Text) {
   while not scanner.is_at_end() {
     at = scanner.offset()
     if dates.read(edit scanner) is some(date) { return (text[..at], date, scanner.rest) }
-    if scanner.eat("[") { _ = scanner.eat_until(']') } else { skip_word(edit scanner) }
+    skip_word_or_bracket(edit scanner)
   }
 
   (text, none, "")
@@ -71,6 +71,10 @@ pub fn skip_word(edit scanner: scan.Scanner) {
   if scanner.eat_while(ascii_set_where(c => c.is_letter() or c.is_digit())).is_empty() {
     _ = scanner.next()
   }
+}
+
+pub fn skip_word_or_bracket(edit scanner: scan.Scanner) {
+  if scanner.eat("[") { _ = scanner.eat_until(']') } else { skip_word(edit scanner) }
 }
 
 pub type Label = start | overnight | flight | booking

@@ -55,13 +55,14 @@ fn Row.is_about_nights(self, trip: Trip) -> Bool {
   @count.unit() is not none or @before.has('|') or @nights(trip) > 0
 }
 
-// Reads "- Namche: 3 nights", "| Namche | Hotel Khangri | 3 |" or "3 nights in Namche".
+// Reads "- Namche: 3 nights", "| Namche | Hotel Khangri | 3 |" or "3 nights in Namche". A number in
+// square brackets belongs to its reference.
 fn read_row(line: Str) -> Row? {
   var scanner = scan.new(line)
   while not scanner.is_at_end() {
     before = line[..scanner.offset()]
     count = markup.read_count(edit scanner) else {
-      markup.skip_word(edit scanner)
+      markup.skip_word_or_bracket(edit scanner)
       continue
     }
 
