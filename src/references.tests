@@ -56,3 +56,22 @@ test "a reference that's wrong or unclear is a mistake" {
 
   expect false
 }
+
+test "a date or a time in a reference isn't taken for the number of a day" {
+  line = each(
+    "[Days 6–7, 10–11 Apr]",
+    "[Days 2–7, 7 Apr to 9 Apr]",
+    "[Day 6, Sat 10]",
+    "[Day 6, 10/4]",
+    "[Day 2, 06:10]",
+  )
+  expect read_first(line) fails WrongReference { .. }
+}
+
+test "a reference in other words is followed or is a mistake, and isn't left behind" {
+  expect moved("[Saturday the 10th of April]") == "Sunday the 11th of April"
+  expect moved("[10\u{a0}April\u{a0}2027]") == "11\u{a0}April\u{a0}2027"
+  expect moved("[11 day]") == "12 day"
+  line = each("[10 april]", "[10/04/2027]", "[Saturday 10th]", "[Day six]", "[11D/10N]")
+  expect read_first(line) fails WrongReference { .. }
+}
