@@ -115,3 +115,55 @@ test "a reference is kept up to date wherever it stands" (seed: u64) {
     }
   }
 }
+
+// Each row says whether the reference has to be accepted. If not, it may be a mistake.
+const reference_styles: List<(Text, Bool)> = [
+  ("Day <n>, <Weekday>", true),
+  ("Day <n> (<Wd> <d> <Month> <y>)", true),
+  ("Days <n>–<+n>", true),
+  ("Day <n>/<+n>", true),
+  ("Days <n> (<Wd>), and <+n> (<+Wd>)", true),
+  ("Days <n> to <+n>, <d> <Month> to <+d> <+Month>", true),
+  ("<Weekday> the <dth> of <Month>", true),
+  ("<Month> the <dth>, <y>", true),
+  ("<d>\u{a0}<Month>\u{202f}<y>", true),
+  ("<days> day", true),
+  ("Days <n>–<+n>, <d>–<+d> <+Month>", false),
+  ("Days <n> and <+n>, <Month> <d> and <+d>", false),
+  ("Day <n>, <Wd> <d>", false),
+  ("Day <n> (<d>)", false),
+  ("Day <n>, <d>/<m>", false),
+  ("Day <n>, 03:04", false),
+  ("Day <n>, 3.04", false),
+  ("Day **<n>**", false),
+  ("Day-<n>", false),
+  ("Day\n> <n>", false),
+  ("<d> <month>", false),
+  ("<d><Mon>", false),
+  ("<d>-<Mon>-<y>", false),
+  ("<d>/<m>/<y>", false),
+  ("<y>.<m>.<d>", false),
+  ("<Weekday> the <dth>", false),
+  ("<days>D/<nights>N", false),
+]
+
+test "however a reference is written, it's still true afterwards, or it's a mistake" (seed: u64) {
+  case = draw(seed)
+  for (style, is_supported) in reference_styles {
+    page = Page { introduction: "See [{style}]." }
+    saved = case.run(page).text catch _ {
+      expect not is_supported
+      continue
+    }
+
+    expect saved.cut_text("\n\n").0 == case.after.spell(page.introduction)
+  }
+}
+
+test "an aside in square brackets is left alone" (seed: u64) {
+  for aside in [
+    "3,440 m", "half day, 3 hours", "06:00–08:30", "1, 2, 3", "2 sun hats", "May 2020",
+  ] {
+    expect draw(seed).run(Page { introduction: "[{aside}]" }).text.starts_with("[{aside}]\n")
+  }
+}
