@@ -56,6 +56,8 @@
   `Booking: Porters until [Day 7]`, the report lists that line under "Check by hand".
 - A route or a permit can have only one line in the agency's file.
 - Dates such as 05/04/2027 aren't read, since they're ambiguous.
+- A reference with both day numbers and dates needs a whole date for each number. So
+  `[Days 6–7, 10–11 Apr]` is a mistake, and so is a time of day in a reference.
 - A mark outside every day is a mistake. So is a `Start:`, `Overnight:`, `Flight:` or `Booking:`
   line there, except before Day 1, and a bracket that looks like a misspelled mark or reference.
 - A mark or a reference that's wrapped over two lines is a mistake too. So is a mark that has

@@ -2,6 +2,7 @@
 // date can be written in its place in the same style.
 import scan { Scanner }
 import time
+import unicode
 
 // A count of days, so that the day after `date` is `date + 1`.
 pub type Date = time.DayNumber
@@ -11,7 +12,6 @@ pub type Weekday = Int where 1 <= it <= 7
 
 pub const letters = ascii_set_where(c => c is 'a'..='z' | 'A'..='Z')
 pub const digits = ascii_set("0123456789")
-const gap = ascii_set(" ,.")
 
 const weekday_names: [Str; 7] = [
   "Monday",
@@ -53,6 +53,10 @@ fn find_name(names: [Str], word: Str) -> Int? {
 
 pub fn weekday_named(word: Str) -> Weekday? { Weekday.of(try find_name(weekday_names, word)) }
 
+pub fn is_month_name(word: Str) -> Bool {
+  find_name(time.month_names, word.upper_ascii()) is not none
+}
+
 // Writes `name` in place of `word`, and keeps its capitals.
 fn respell(word: Str, name: Str, is_short: Bool) -> Text {
   if name.lower_ascii().starts_with(word.lower_ascii()) { return word }
@@ -93,14 +97,15 @@ pub fn read(edit scanner: Scanner) -> WrittenDate? {
   var written = WrittenDate {}, ahead = copy scanner
   if written.read_weekday(edit ahead) {
     written.parts.push(:text(ahead.eat_chars_while(c => sets_off_weekday(c) or c is '.' | ')')))
+    written.read_filler(edit ahead, "the")
   }
 
   if not written.read_iso(edit ahead) {
     is_complete = if written.read_day(edit ahead) {
-      written.read_gap(edit ahead) and written.read_month(edit ahead)
+      written.read_gap(edit ahead, "of") and written.read_month(edit ahead)
     } else {
       written.read_month(edit ahead)
-        and written.read_gap(edit ahead)
+        and written.read_gap(edit ahead, "the")
         and written.read_day(edit ahead)
     }
 
@@ -129,10 +134,24 @@ fn sets_off_weekday(c: Char) -> Bool {
   c.is_space() or c is ',' | ':' | '-' | '–' | '—' | '|' | '·'
 }
 
-fn WrittenDate.read_gap(edit self, edit scanner: Scanner) -> Bool {
-  text = scanner.eat_while(gap)
+// A word processor may put a no-break space in a date. A tab starts another column.
+fn is_gap(c: Char) -> Bool { (c.is_space() and c != '\t') or c is ',' | '.' }
+
+// Reads what's between a day and its month, which may end with the word `filler`.
+fn WrittenDate.read_gap(edit self, edit scanner: Scanner, filler: Str) -> Bool {
+  text: Text = scanner.eat_chars_while(c => is_gap(c))
   @parts.push(:text(text))
+  @read_filler(edit scanner, filler)
   not text.is_empty()
+}
+
+// Reads the "the" or the "of" in "Monday the 5th of April", if it comes next.
+fn WrittenDate.read_filler(edit self, edit scanner: Scanner, filler: Str) {
+  if not upcoming(scanner, letters).equals_no_case_ascii(filler) { return }
+  start = scanner.offset()
+  scanner.skip_while(letters)
+  _ = scanner.eat_chars_while(c => c.is_space())
+  @parts.push(:text(scanner.text_since(start)))
 }
 
 fn WrittenDate.read_weekday(edit self, edit scanner: Scanner) -> Bool {
@@ -178,9 +197,9 @@ fn WrittenDate.read_iso(edit self, edit scanner: Scanner) -> Bool {
 // A year has no unit, which tells it from a height, as in "9 Apr, 2860 m".
 fn WrittenDate.read_year(edit self, edit scanner: Scanner) {
   var ahead = copy scanner
-  before = ahead.eat_while(gap)
+  before = ahead.eat_chars_while(c => is_gap(c))
   number = ahead.eat_while(digits)
-  unit = upcoming(scan.new(ahead.rest.trim_start()), letters)
+  unit = upcoming(scan.new(unicode.trim(ahead.rest)), letters)
   if number.size != 4 or unit is "m" | "metres" | "meters" | "ft" | "feet" { return }
 
   @year = number.to_int()

@@ -178,12 +178,14 @@ pub fn Count.number(self) -> Int? { @digits.to_int() }
 
 pub fn Count.unit(self) -> Unit? { Unit.from_name(@noun.lower_ascii().trim_suffix("s")) }
 
-// Writes `number` in place of this one. "A 3-night stay" has no plural.
+// Writes `number` in place of this one. "A 3-night stay" has no plural, and nor has "a 9 day trek".
 pub fn Count.write(self, number: Int) -> Text {
   if number == @number() { return "{@digits}{@gap}{@noun}" }
-  if @noun.is_empty() or @gap == "-" { return "{number}{@gap}{@noun}" }
 
   singular = @noun.trim_end_chars(ascii_set("sS"))
+  has_no_plural = @noun.is_empty() or @gap == "-" or (@noun == singular and @number() != 1)
+  if has_no_plural { return "{number}{@gap}{@noun}" }
+
   ending = if number == 1 { "" } else if @noun == @noun.upper_ascii() { "S" } else { "s" }
   "{number}{@gap}{singular}{ending}"
 }

@@ -1,7 +1,9 @@
 // Marked references, such as [Day 7], [Day 7, Sunday], [11 April], [Days 2–7] and [10 nights].
 import scan { Scanner }
 import time
+import unicode
 import ./dates { Habits, WrittenDate }
+import ./lookalikes
 import ./markup { Bracket, Count }
 import ./trip { Trip }
 
@@ -33,7 +35,7 @@ pub fn read(bracket: Bracket, trip: Trip) -> Reference? {
 }
 
 fn is_meant_as_one(text: Str) -> Bool {
-  if dates.weekday_named(text) is not none { return true }
+  if dates.weekday_named(text) is not none or lookalikes.is_like_a_reference(text) { return true }
 
   var scanner = scan.new(text)
   while not scanner.is_at_end() {
@@ -65,13 +67,32 @@ fn read_pieces(text: Str, trip: Trip) -> List<Piece> {
       pieces.push(:text(scanner.text_since(start)))
       pieces.push(read_number(scanner.eat_while(dates.digits), trip))
     } else {
-      pieces.push(read_piece(edit scanner, numbered_days(pieces).last(), trip))
+      pieces.push(read_piece(edit scanner, pieces, trip))
     }
   }
 
+  // Numbers and dates have to name the same days. The 10 of [Days 6–7, 10–11 Apr] isn't Day 10.
+  numbered = numbered_days(pieces)
   dated = pieces.filter_map(piece => if piece is :date(at, _) { at } else { none })
-  if numbered_days(pieces) is [at] and dated is [other] and at != other { fail misdated(at, trip) }
-  pieces
+  if numbered.is_empty() or dated.is_empty() or numbered == dated { return pieces }
+  fail if numbered is [at] and dated.size == 1 {
+    misdated(at, trip)
+  } else {
+    wrong("needs one whole date for each day, as in [Days 6–7, 10 Apr–11 Apr]")
+  }
+}
+
+// Whether a number that comes next is another day in a list or a range, as in [Days 3, 6 and 7]. It
+// isn't in [Day 6, Sat 10], [Day 2, 06:10] or [Day 6, 10/4].
+fn expects_another_day(pieces: [Piece]) -> Bool {
+  last = pieces.find_last_where(piece => piece is not :text(_)) else return false
+  between = pieces[last + 1..].filter_map(piece => if piece is :text(text) { text } else { none })
+  link = unicode.words(between.join("")).join("").trim_chars(ascii_set(")*_"))
+  days = numbered_days(pieces).size
+  if link == "/" { return days == 1 }
+  days > 0
+    and (link == ","
+      or link.trim_prefix(",") is "-" | "–" | "—" | "&" | "to" | "and" | "or" | "until")
 }
 
 fn numbered_days(pieces: [Piece]) -> List<Size> {
@@ -82,14 +103,13 @@ fn misdated(at: Size, trip: Trip) -> WrongReference {
   wrong("doesn't match Day {at + 1}, which is on {dates.show(trip.date(at))}")
 }
 
-// `last_day` is the day whose number came last, if any has.
-fn read_piece(edit scanner: Scanner, last_day: Size?, trip: Trip) -> Piece {
+fn read_piece(edit scanner: Scanner, earlier: [Piece], trip: Trip) -> Piece {
   unreadable = wrong("can't be followed. Write [Day 7], [Day 7, Sunday], [Days 2–7] or [11 April]")
   if dates.read(edit scanner) is some(written) { return :date(find_day(written, trip), written) }
 
   if markup.read_count(edit scanner) is some(count) {
     unit = count.unit() else {
-      if last_day is none { fail unreadable }
+      if not expects_another_day(earlier) { fail unreadable }
       return read_number(count.digits, trip)
     }
 
@@ -106,6 +126,7 @@ fn read_piece(edit scanner: Scanner, last_day: Size?, trip: Trip) -> Piece {
 
   word: Text = scanner.eat_while(dates.letters)
   if word is "to" | "and" | "or" | "until" { return :text(word) }
+  last_day = numbered_days(earlier).last()
   (some(weekday), some(at)) = (dates.weekday_named(word), last_day) else fail unreadable
   if weekday != dates.weekday_of(trip.date(at)) { fail misdated(at, trip) }
   :weekday(at, word)
