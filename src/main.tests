@@ -366,3 +366,13 @@ test "the summary's total may be a reference" with scenarios {
     expect saved().contains("- Total: [12 days / 11 nights]\n")
   })
 }
+
+test "a weekday is pointed out even if it's mentioned on another day" with scenarios {
+  with_example(() => {
+    write_file(
+      "trek.md",
+      edited(everest(), "Down to Lukla\n", "Down to Lukla\nWe fly on Monday.\n"),
+    )
+    expect shift("insert trek.md --after 4").stdout.contains("still says \"Monday\"")
+  })
+}

@@ -30,3 +30,8 @@ test "references, and mentions of what hasn't changed, aren't" {
 test "a link is only pointed out if it isn't a reference" {
   expect found_in("[Day 3](a) and [day 3 in pictures](b)") == ["day 3"]
 }
+
+test "a short weekday is found, and so is a day that the trip now runs into" {
+  expect found_in("Wed: the market. Your own tour starts on 8 April, or day 4.")
+    == ["Wed", "8 April", "day 4"]
+}
