@@ -167,3 +167,30 @@ test "an aside in square brackets is left alone" (seed: u64) {
     expect draw(seed).run(Page { introduction: "[{aside}]" }).text.starts_with("[{aside}]\n")
   }
 }
+
+test "unmarked wording is kept, and is pointed out if the change makes it untrue" (seed: u64) {
+  case = draw(seed)
+  for style in ["day <n>", "<d> <Month>", "<Month> the <dth>", "<Weekday>", "<Wd>", "<days> days"] {
+    phrase = case.before.spell(style)
+    is_untrue = phrase != case.after.spell(style)
+
+    // In the text of Day 1, its own weekday is taken to mean that day.
+    may_mean_day_1 = style.contains("<W") and case.before.at % 7 == 0
+    for page in [Page { introduction: "On {style}." }, Page { first_day: "On {style}." }] {
+      shifted = case.run(page)
+      expect shifted.text.contains("On {phrase}.")
+      if is_untrue and not (may_mean_day_1 and page.first_day != "") {
+        expect shifted.report.contains("still says \"{phrase}\"")
+      }
+    }
+  }
+}
+
+test "a date after the trip is pointed out just if the trip now runs into it" (seed: u64) {
+  case = draw(seed)
+  for at in case.before.size..case.after.size + 2 {
+    phrase = Stay { ..case.before, at }.spell("<d> <Month>")
+    expect case.run(Page { introduction: phrase }).report.contains("still says")
+      == (at < case.after.size)
+  }
+}
