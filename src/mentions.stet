@@ -1,7 +1,7 @@
 // Finds wording that isn't marked as a reference, but may have been made wrong by a change. It's
 // never edited, since "day 5" or "Saturday" may mean something else.
 import scan { Scanner }
-import ./dates
+import ./dates { Weekday }
 import ./itinerary { Itinerary }
 import ./markup
 import ./outline { Line }
@@ -12,14 +12,25 @@ import ./trip { Trip }
 // `line` is its number in the original text.
 pub data Mention { line: Int, phrase: Text }
 
-// `moved` has the original positions of the days that have moved or gone.
-type Finder { before: read Trip, after: read Trip, moved: Set<Int> }
+// `moved` has the original positions of the days that have moved or gone, and those past the old
+// end that the trip now runs into. `weekdays` has the ones on which a day that has moved or gone
+// fell.
+type Finder {
+  before: read Trip,
+  after: read Trip,
+  moved: Set<Int> = Set(),
+  weekdays: Set<Weekday> = Set(),
+}
 
 pub fn find(itinerary: Itinerary, plan: Plan) -> List<Mention> {
-  var finder = Finder { before: itinerary.trip, after: plan.trip, moved: Set() }
+  var finder = Finder { before: itinerary.trip, after: plan.trip }
   for was, position in plan.positions(itinerary.trip.days.size) {
-    if position != was { finder.moved.add(was) }
+    if position == was { continue }
+    finder.moved.add(was)
+    finder.weekdays.add(dates.weekday_of(itinerary.trip.date(was)))
   }
+
+  for at in itinerary.trip.days.size..plan.trip.days.size { finder.moved.add(at) }
 
   var found = List<Mention>(), days_passed = 0
   for section in itinerary.outline.sections {
@@ -66,7 +77,8 @@ fn Finder.read_phrase(self, edit scanner: Scanner, day: Size?) -> Bool {
   }
 
   if dates.read(edit scanner) is some(written) {
-    return references.days_on(written, @before).any(at => @moved.has(at))
+    positions = references.days_on(written, @before) + references.days_on(written, @after)
+    return positions.any(at => @moved.has(at))
   }
 
   if markup.read_count(edit scanner) is some(count) {
@@ -75,13 +87,19 @@ fn Finder.read_phrase(self, edit scanner: Scanner, day: Size?) -> Bool {
     return count.number() == length and length != references.length_of(@after, unit)
   }
 
-  // Such as the Saturday market, on a day that's no longer a Saturday.
   word = dates.upcoming(scanner, dates.letters)
   markup.skip_word(edit scanner)
-  day is some(at)
-    and @moved.has(at)
-    and word.trim_suffix("s")
-      .equals_no_case_ascii(dates.weekday_name(dates.weekday_of(@before.date(at))))
+  weekday = weekday_meant_by(word) else return false
+
+  // A day's own weekday is about that day, as with the Saturday market. Another may be about any.
+  if day is some(at) and weekday == dates.weekday_of(@before.date(at)) { return @moved.has(at) }
+  @weekdays.has(weekday)
+}
+
+// Reads "Sat", "saturday" or "Saturdays". A short name needs its capital, unlike "sat" and "sun".
+fn weekday_meant_by(word: Str) -> Weekday? {
+  singular = word.upper_ascii().trim_suffix("S")
+  dates.weekday_named(if singular.ends_with("DAY") { singular } else { word })
 }
 
 // Reads "5", "5–7" or "5, 6 and 8".
