@@ -71,3 +71,14 @@ test "a file from Windows keeps its line endings and its byte-order mark" {
   expect rewritten("\u{feff}" + text.replace("\n", "\r\n"), 2)
     == "\u{feff}" + rewritten(text, 2).replace("\n", "\r\n")
 }
+
+test "a heading's own weekday is corrected, and one in its title isn't" {
+  (heading, expected) = each(
+    ("Day 2 – Tue (6 Apr) – Walk", "Day 3 – Wed (7 Apr) – Walk"),
+    ("Day 2: **Tue** 6 Apr", "Day 3: **Wed** 7 Apr"),
+    ("Day 2: 6 Apr / Tue", "Day 3: 7 Apr / Wed"),
+    ("Day 2: Shrove Tuesday – 6 Apr", "Day 3: Shrove Tuesday – 7 Apr"),
+    ("Day 2: 6 Apr, Tuesday's market", "Day 3: 7 Apr, Tuesday's market"),
+  )
+  expect rewritten("Day 1: 5 Apr 2027\nOvernight: Jiri\n{heading}\n").contains("\n{expected}\n")
+}
