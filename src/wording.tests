@@ -194,3 +194,44 @@ test "a date after the trip is pointed out just if the trip now runs into it" (s
       == (at < case.after.size)
   }
 }
+
+test "a weekday beside a heading's date follows it, whatever stands between them" (seed: u64) {
+  case = draw(seed)
+  date = "<d> <Month> <y>"
+  var styles =
+    ["<Wd> ({date})", "({date}) (<Wd>)", "{date} (<Wd>.)", "**<Wd>** {date}"].map(s => copy s)
+  for gap in [" ", ", ", " – ", " | ", "/", " / ", "\u{a0}", ": "] {
+    styles += ["<Weekday>{gap}{date}", "{date}{gap}<Wd>"]
+  }
+
+  for style in styles {
+    headings = case.run(Page { heading: "## Day <n> – {style} – Walk" }).text
+      .lines()
+      .filter(line => line.starts_with("## Day"))
+      .map(line => "{line.replace("Rest day in Jiri", "Walk")}")
+    expect headings == List.filled_by(
+      case.after.size,
+      at => Stay { ..case.after, at }.spell("## Day <n> – {style} – Walk"),
+    )
+  }
+}
+
+test "a weekday in a heading's title is never edited, and is pointed out" (seed: u64) {
+  case = draw(seed)
+  (was, now) = (
+    Stay { ..case.before, at: case.before.size - 1 },
+    Stay { ..case.after, at: case.after.size - 1 },
+  )
+  for style in [
+    "Good <Weekday> – DATE",
+    "Market on <Weekday> (DATE)",
+    "DATE, <Weekday>'s market",
+    "DATE – <Weekday>’s market",
+    "DATE – <Weekday> market",
+  ] {
+    shifted = case.run(Page { heading: "## Day <n> – {style.replace("DATE", "<d> <Month> <y>")}" })
+    title = was.spell(style).replace("DATE", now.spell("<d> <Month> <y>"))
+    expect shifted.text.contains("## Day {now.size} – {title}\n")
+    expect shifted.report.contains(was.spell("still says \"<Weekday>\""))
+  }
+}
