@@ -55,6 +55,8 @@
 - A reservation is for the date of its own day. If a reference in its line changes, as in
   `Booking: Porters until [Day 7]`, the report lists that line under "Check by hand".
 - A route or a permit can have only one line in the agency's file.
+- A heading's weekday is corrected if only punctuation parts it from the date. One that goes with a
+  word of the title, as in `Good Friday – 26 Mar`, is unmarked wording.
 - An unmarked weekday is pointed out if any day that moved fell on it. In the text of a day that's
   on that weekday, it's taken to mean that day.
 - Dates such as 05/04/2027 aren't read, since they're ambiguous.

@@ -96,7 +96,7 @@ pub type WrittenDate {
 pub fn read(edit scanner: Scanner) -> WrittenDate? {
   var written = WrittenDate {}, ahead = copy scanner
   if written.read_weekday(edit ahead) {
-    written.parts.push(:text(ahead.eat_chars_while(c => sets_off_weekday(c) or c is '.' | ')')))
+    written.parts.push(:text(ahead.eat_chars_while(c => sets_off_weekday(c) or c == '.')))
     written.read_filler(edit ahead, "the")
   }
 
@@ -131,11 +131,11 @@ pub fn upcoming(scanner: Scanner, set: AsciiSet) -> Text {
 }
 
 fn sets_off_weekday(c: Char) -> Bool {
-  c.is_space() or c is ',' | ':' | '-' | '–' | '—' | '|' | '·'
+  c.is_space() or c is ',' | ':' | '-' | '–' | '—' | '|' | '·' | '/' | '(' | ')' | '*' | '_'
 }
 
 // A word processor may put a no-break space in a date. A tab starts another column.
-fn is_gap(c: Char) -> Bool { (c.is_space() and c != '\t') or c is ',' | '.' }
+pub fn is_gap(c: Char) -> Bool { (c.is_space() and c != '\t') or c is ',' | '.' }
 
 // Reads what's between a day and its month, which may end with the word `filler`.
 fn WrittenDate.read_gap(edit self, edit scanner: Scanner, filler: Str) -> Bool {
@@ -207,15 +207,17 @@ fn WrittenDate.read_year(edit self, edit scanner: Scanner) {
   scanner = ahead
 }
 
-// Reads the end of "5 Apr (Mon)" or "5 Apr, Monday", but not of "5 Apr, Saturday market".
+// Reads the end of "5 Apr (Mon)" or "5 Apr, Monday", but not of "5 Apr, Monday market" or
+// "5 Apr, Monday's market".
 fn WrittenDate.read_closing_weekday(edit self, edit scanner: Scanner) {
   var ahead = copy scanner
-  before = ahead.eat_chars_while(c => sets_off_weekday(c) or c == '(')
+  before = ahead.eat_chars_while(c => sets_off_weekday(c))
   word = ahead.eat_while(letters)
   weekday = weekday_named(word) else return
-  after = if before.has('(') { ")" } else { "" }
+  after = if not before.has('(') { "" } else if ahead.rest.starts_with(".") { ".)" } else { ")" }
   if not ahead.eat(after) { return }
-  if after == "" and upcoming(scan.new(ahead.rest.trim_start()), letters) != "" { return }
+  next = scan.new(unicode.trim(ahead.rest)).peek()
+  if after == "" and next is some(c) and (unicode.is_letter(c) or c is '\'' | '’') { return }
 
   @weekday = weekday
   @parts.append([:text(before), :weekday(word), :text(after)])

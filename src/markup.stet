@@ -59,11 +59,26 @@ fn split_at_date(text: Str) -> (Text, WrittenDate?, Text) {
   var scanner = scan.new(text)
   while not scanner.is_at_end() {
     at = scanner.offset()
-    if dates.read(edit scanner) is some(date) { return (text[..at], date, scanner.rest) }
+    if not is_weekday_of_title(text[..at], scanner.rest)
+        and dates.read(edit scanner) is some(date) {
+      return (text[..at], date, scanner.rest)
+    }
+
     skip_word_or_bracket(edit scanner)
   }
 
   (text, none, "")
+}
+
+// Whether `rest` starts with a weekday that's closer to the word before it than to any date after
+// it, as in "Good Friday – 26 Mar".
+fn is_weekday_of_title(before: Str, rest: Str) -> Bool {
+  (word, after) = unicode.split_prefix_where(rest, c => unicode.is_letter(c))
+  if dates.weekday_named(word) is none { return false }
+
+  follows_a_word = unicode.trim(before).char_list().last() is some(c) and unicode.is_letter(c)
+  gap = unicode.split_prefix_where(after, c => is_separator(c) or c == '/').0
+  follows_a_word and not gap.chars.all(c => dates.is_gap(c))
 }
 
 // Moves past a run of letters and digits, or else past one character.
