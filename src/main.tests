@@ -376,3 +376,35 @@ test "a weekday is pointed out even if it's mentioned on another day" with scena
     expect shift("insert trek.md --after 4").stdout.contains("still says \"Monday\"")
   })
 }
+
+test "a permit holds for a village that's in a list, or has a note" with scenarios {
+  villages = each("Namche and Tengboche", "Namche (Khumbu)", "Tengboche, Namche.")
+  with_example(() => {
+    write_file(
+      "agency",
+      edited(agency_text(), "16 Apr 2027 for Namche, Tengboche", "11 Apr 2027 for {villages}"),
+    )
+    expect shift("insert trek.md --after 4").stderr
+      .starts_with("Day 7 would move to Mon 12 Apr 2027, but the Sagarmatha National Park permit")
+  })
+}
+
+test "a lodge isn't cancelled and booked again because its name is bold or a link" with scenarios {
+  lodge = each("**Hotel Shanker**", "[Hotel Shanker](shanker.html)", "Hotel\u{a0}Shanker")
+  with_example(() => {
+    night = "your own.\n\n- Overnight: Kathmandu,"
+    write_file("trek.md", edited(everest(), "{night} Hotel Shanker", "{night} {lodge}"))
+    expect shift("insert trek.md --after 8").stdout.ends_with("\nNo reservations need changing.\n")
+  })
+}
+
+test "a booking may have a reference that's a link" with scenarios {
+  with_example(() => {
+    write_file(
+      "trek.md",
+      edited(everest(), "Start: Kathmandu", "Booking: Porters until [Day 7](#lukla)"),
+    )
+    expect shift("insert trek.md --after 4").exit_code == 0
+    expect saved().contains("Booking: Porters until [Day 8](#lukla)\n")
+  })
+}
