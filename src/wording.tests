@@ -5,7 +5,9 @@ import time
 import ./agency_file
 import ./itinerary
 import ./request { Request }
+import ./reservations
 import ./shift { Shifted }
+import ./trip { Trip }
 
 const weekdays: List<Text> = [
   "Monday",
@@ -233,5 +235,57 @@ test "a weekday in a heading's title is never edited, and is pointed out" (seed:
     title = was.spell(style).replace("DATE", now.spell("<d> <Month> <y>"))
     expect shifted.text.contains("## Day {now.size} – {title}\n")
     expect shifted.report.contains(was.spell("still says \"<Weekday>\""))
+  }
+}
+
+// Ways to write one name, in either file.
+const name_styles: List<Text> = [
+  "Lo Manthang",
+  "LO  MANTHANG",
+  "Lo\u{a0}Manthang",
+  "Lo Manthang (3,840 m)",
+  "Lo Manthang (3,840\u{a0}m)",
+  "**Lo Manthang**",
+  "_Lo Manthang_",
+  "[Lo Manthang](wiki/Lo_(town))",
+]
+
+// The trip that has these lines in its only day, on a Monday.
+fn trip_with(lines: Str) -> Trip { itinerary.read("Day 1: 5 Apr 2027\n{lines}\n").trip }
+
+test "a permit covers its village, however each file writes it" {
+  styles = name_styles + ["Lo Manthang (Mustang)", "Lo Manthang."]
+  for written in styles {
+    trip = trip_with("Overnight: {written}\n## Nights\n{written.trim_suffix(".")}: 1 night")
+    for village in styles {
+      for list in ["{village}", "A and {village}", "A, B, and {village}", "{village}; A & B"] {
+        agency = agency_file.read("Permit P: 6 Apr 2027 to 7 Apr 2027 for {list}")
+        expect agency.conflict(trip.days[0], trip.first_date) is some(:not_permitted(_))
+      }
+    }
+  }
+}
+
+test "a route's flight days apply, however each file writes it" {
+  var routes = name_styles.map(name => "{name} to Jomsom")
+  routes += ["Lo Manthang (LO) – Jomsom (JMO)", "Lo Manthang to Jomsom (Tara Air)"]
+  for written in routes {
+    trip = trip_with("Flight: {written}")
+    for route in routes {
+      agency = agency_file.read("Flight {route}: Tue")
+      expect agency.conflict(trip.days[0], trip.first_date) is some(:not_flown(_))
+    }
+  }
+}
+
+test "a reservation is the same one, however its name is set" {
+  for label in ["Overnight: Tsarang,", "Booking:", "Flight: Tsarang to"] {
+    plain = trip_with("{label} Lo Manthang, twin")
+    for name in name_styles + ["Lo Manthang [Day 1](#start)", "Lo Manthang "] {
+      expect reservations.between(plain, trip_with("{label} {name}, twin")).cancel.is_empty()
+    }
+
+    expect reservations.between(plain, trip_with("{label} [Lo Gekar](wiki/Lo), twin")).cancel.size
+      == 1
   }
 }
