@@ -47,9 +47,10 @@
   out. That includes either end of a range.
 - A change is refused if its text wouldn't read back, as when the only year would be removed.
 - A village loses its row in the summary when its last night goes.
-- Names are compared without regard to case or spacing. A height such as "(3,440 m)" is ignored in
-  both files, and in a route a dash or an arrow means "to". Any other difference makes another lodge
-  or flight.
+- Names are compared without regard to case, spacing, bold, italics or links. A height such as
+  "(3,440 m)" is ignored in both files, and so is any note in parentheses after a village or in a
+  route. In a route a dash or an arrow means "to". Any other difference makes another lodge or flight.
+- A permit's villages are parted by commas, semicolons, "and" or "&".
 - Two `Booking:` or `Flight:` lines in a day are two reservations, even if they have the same words.
 - A line such as `Return flight:` or `Bookings:` is prose, and the report points it out.
 - A reservation is for the date of its own day. If a reference in its line changes, as in

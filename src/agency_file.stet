@@ -20,7 +20,7 @@ pub fn read(text: Str) -> Agency {
   for line in outline.numbered_lines(text) {
     content = line.text.trim()
     if content.is_empty() or content.starts_with("#") { continue }
-    add_line(edit supplied, markup.without_heights(content)) catch e {
+    add_line(edit supplied, markup.without_heights(markup.unlinked(content))) catch e {
       found.add(line.number, e.message)
     }
   }
@@ -34,7 +34,7 @@ fn add_line(edit supplied: Agency, line: Str) {
   (kind, some(name)) = subject.trim().cut(' ') else fail LineError.unknown
   match kind.lower_ascii() {
     "flight" => {
-      route = trip.route_name(name)
+      route = markup.route_in(name)
       if supplied.schedules.any(other => other.route.key == route.key) { fail LineError.repeated }
       supplied.schedules.push(Schedule { route, weekdays: read_weekdays(value.trim()) })
     }
@@ -69,9 +69,16 @@ fn read_permit(name: Name, text: Str) -> Permit {
   last = read_date(to)
   if last < first { fail LineError.reversed }
 
-  villages = if places is some(list) { list.split(',').map(place => Name(place)) } else { [] }
+  villages = if places is some(list) { read_villages(list) } else { [] }
   if villages.any(village => village.key.is_empty()) { fail LineError.villages }
   Permit { name, first, last, villages }
+}
+
+// Reads "Monjo, Namche (Khumbu) and Tengboche.", and takes each name as the itinerary would.
+fn read_villages(text: Str) -> List<Name> {
+  var list: Text = text
+  for link in [", and ", " and ", "&", ";"] { list = list.replace(link, ",") }
+  list.split(',').map(place => Name(markup.place_in(place.trim_suffix("."))))
 }
 
 fn read_date(text: Str) -> Date {

@@ -194,14 +194,7 @@ fn add_detail(edit day: Day, detail: Detail, line: Line, edit found: Mistakes) {
   match detail.label {
     :start => day.start = Name(place)
     :overnight => day.night = Stay { village: Name(place), lodge: whole }
-    :flight => day.flights.push(Flight { route: route_in(detail.value), ticket: whole })
+    :flight => day.flights.push(Flight { route: markup.route_in(detail.value), ticket: whole })
     :booking => day.bookings.push(whole)
   }
-}
-
-// A route ends at a comma or a parenthesis, but not at the height of the place where it starts.
-fn route_in(value: Str) -> Name {
-  route = trip.route_name(markup.place_in(value))
-  if route.key.contains(" to ") { return route }
-  trip.route_name(markup.place_in(markup.without_heights(value)))
 }

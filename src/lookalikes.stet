@@ -5,8 +5,9 @@ import ./dates
 
 const number_words = "one two three four five six seven eight nine ten eleven twelve thirteen fourteen fifteen sixteen seventeen eighteen nineteen twenty"
 
-// `number` has one or two digits, and `initial` is the D or the N of "11D/10N".
-type Token = day | number | number_word | year | month | weekday | initial | other
+// `number` has one or two digits, and `initial` is the D or the N of "11D/10N". A `link` is a
+// comma, a colon or a word such as "to".
+type Token = day | number | number_word | year | month | weekday | initial | link | other
 
 // Such as [Day six], [10 april], [Saturday 10th], [10/04/2027] or [11D/10N].
 pub fn is_like_a_reference(text: Str) -> Bool {
@@ -25,7 +26,12 @@ pub fn is_like_a_reference(text: Str) -> Bool {
   false
 }
 
-// A comma or a colon keeps its neighbours apart. Other punctuation doesn't, and nor do small words.
+// Whether it has no words of its own, unlike [Concert on 10 April].
+pub fn is_only_a_reference(text: Str) -> Bool {
+  is_like_a_reference(text) and not tokens_in(text).has(:other)
+}
+
+// Other punctuation is passed over, and so are the small words of a date.
 fn tokens_in(text: Str) -> List<Token> {
   var scanner = scan.new(text), tokens = List<Token>()
   while not scanner.is_at_end() {
@@ -39,7 +45,7 @@ fn tokens_in(text: Str) -> List<Token> {
       tokens.push(word_token(word))
     }
 
-    if number == 0 and word.is_empty() and scanner.next() is some(',' | ':') { tokens.push(:other) }
+    if number == 0 and word.is_empty() and scanner.next() is some(',' | ':') { tokens.push(:link) }
   }
 
   tokens
@@ -48,6 +54,7 @@ fn tokens_in(text: Str) -> List<Token> {
 fn word_token(word: Str) -> Token {
   lower = word.lower_ascii()
   if lower is "day" | "days" { return :day }
+  if lower is "to" | "and" | "or" | "until" { return :link }
   if lower is "d" | "n" { return :initial }
   if number_words.words().has(lower) { return :number_word }
   if dates.is_month_name(word) { return :month }

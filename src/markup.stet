@@ -2,6 +2,8 @@
 import scan
 import unicode
 import ./dates { WrittenDate }
+import ./lookalikes
+import ./trip { Name }
 
 const emphasis = ascii_set(" \t\r*_")
 
@@ -100,7 +102,7 @@ pub data Detail { label: Label, value: Text }
 pub fn read_detail(line: Str) -> Detail? {
   (name, rest) = line.cut(':')
   label = try Label.from_name(undecorated(name).lower_ascii())
-  Detail { label, value: undecorated(without_brackets(try rest)).trim_suffix(".") }
+  Detail { label, value: undecorated(unlinked(without_brackets(try rest))).trim_suffix(".") }
 }
 
 // The "Namche" of "Namche (3,440 m), Hotel Khangri".
@@ -108,13 +110,28 @@ pub fn place_in(value: Str) -> Str {
   undecorated(value[..value.find_in(ascii_set(",(")) else value.size])
 }
 
+// A route ends at a comma or a parenthesis, but not at a note on the place where it starts, as in
+// "Kathmandu (KTM) to Lukla".
+pub fn route_in(value: Str) -> Name {
+  route = trip.route_name(place_in(value))
+  longer = trip.route_name(place_in(without_notes(value, _ => true)))
+  if longer.key.contains(" to ") and not route.key.contains(" to ") { longer } else { route }
+}
+
 // Removes each "(3,440 m)", which may be given with a name in one place and not in another.
 pub fn without_heights(value: Str) -> Text {
+  without_notes(
+    value,
+    note => unicode.trim_where(note, c => c.is_digit() or dates.is_gap(c)) is "m" | "ft",
+  )
+}
+
+fn without_notes(value: Str, is_unwanted: fn(Str) -> Bool) -> Text {
   parts = value.split('(').list()
   var kept: Text = parts[0]
   for part in parts[1..] {
     (inside, after) = part.cut(')')
-    if after is some(rest) and inside.trim_chars(ascii_set("0123456789,. ")) is "m" | "ft" {
+    if after is some(rest) and is_unwanted(inside) {
       kept = kept.trim_end() + rest
     } else {
       kept += "({part}"
@@ -124,8 +141,9 @@ pub fn without_heights(value: Str) -> Text {
   kept
 }
 
-// The text between a pair of square brackets, and where it starts and ends in its line.
-pub data Bracket { text: Text, start: Size, end: Size, is_link: Bool }
+// The text between a pair of square brackets, and where it starts and ends in its line. The rest of
+// the line begins at `after`, which is past the address of a link.
+pub data Bracket { text: Text, start: Size, end: Size, after: Size, is_link: Bool }
 
 pub fn brackets(line: Str) -> List<Bracket> {
   var found = List<Bracket>(), opened: Size? = none
@@ -136,6 +154,7 @@ pub fn brackets(line: Str) -> List<Bracket> {
         text: line[start..at],
         start,
         end: at,
+        after: at + 1 + address_size(line[at + 1..]),
         is_link: line.get(at + 1) == '(',
       })
     }
@@ -144,20 +163,46 @@ pub fn brackets(line: Str) -> List<Bracket> {
   found
 }
 
+// The size of the "(address)" that `text` begins with, or 0. It may have parentheses of its own.
+fn address_size(text: Str) -> Size {
+  var depth = 0
+  for at, byte in text.bytes {
+    if byte == '(' { depth += 1 }
+    if depth == 0 or byte == '[' { break }
+    if byte == ')' { depth -= 1 }
+    if depth == 0 { return at + 1 }
+  }
+
+  0
+}
+
 // What follows each "[" that `brackets` passes over, because the line ends or another opens first.
 pub fn unclosed(line: Str) -> List<Str> {
   line.split('[').list()[1..].filter(part => not part.has(']'))
 }
 
-// Removes marks and references, with the spaces before them. Links stay.
-pub fn without_brackets(line: Str) -> Text { without(line, bracket => not bracket.is_link) }
+// Removes marks and references, with the spaces before them. Other links stay.
+pub fn without_brackets(line: Str) -> Text {
+  without(line, bracket => not bracket.is_link or lookalikes.is_only_a_reference(bracket.text))
+}
+
+// Puts each link's text in its place.
+pub fn unlinked(line: Str) -> Text {
+  var kept = "", done = 0
+  for link in brackets(line).filter(bracket => bracket.is_link) {
+    kept += line[done..link.start - 1] + link.text
+    done = link.after
+  }
+
+  kept + line[done..]
+}
 
 pub fn without(line: Str, is_unwanted: fn(Bracket) -> Bool) -> Text {
   var kept = "", done = 0
   for bracket in brackets(line) {
     if not is_unwanted(bracket) { continue }
     kept.add(line[done..bracket.start - 1].trim_end())
-    done = bracket.end + 1
+    done = bracket.after
   }
 
   kept + line[done..]

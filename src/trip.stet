@@ -6,8 +6,10 @@ import ./rules { starts_after }
 // A name as it was written. Two names are the same if their keys are.
 pub data Name { text: Text, key: Text }
 
+// The key leaves out case, spacing, and the marks for bold and italics.
 pub fn Name.new(text: Str) -> Name {
-  Name { text: unicode.trim(text), key: unicode.name_key(text).words().list().join(" ") }
+  plain = unicode.name_key(text).replace("*", "").replace("_", "").replace(",", " , ")
+  Name { text: unicode.trim(text).replace("**", ""), key: unicode.words(plain).join(" ") }
 }
 
 // The name of a flight's route, in which a dash or an arrow means "to".
