@@ -408,3 +408,20 @@ test "a booking may have a reference that's a link" with scenarios {
     expect saved().contains("Booking: Porters until [Day 8](#lukla)\n")
   })
 }
+
+test "a fixed booking isn't moved by a reference in its own line" with scenarios {
+  with_example(() => {
+    text = edited(everest(), "Start: Kathmandu", "Booking: Helicopter on [Day 7] [fixed]")
+    write_file("trek.md", text)
+    expect shift("insert trek.md --after 4") == CommandResult {
+      exit_code: 1,
+      stderr: """
+        Line 14 is a fixed booking, and this change would alter a reference in it. Mark the day that it means as [fixed] too, or reword it.
+        Nothing was changed.
+
+        """,
+    }
+
+    expect saved() == text
+  })
+}
