@@ -289,3 +289,23 @@ test "a reservation is the same one, however its name is set" {
       == 1
   }
 }
+
+test "a fixed booking's line never changes, and only stops a change that would alter it" (
+  seed: u64,
+) {
+  case = draw(seed)
+  for booking in [
+    "Booking: Helicopter on [Day <n>] [fixed]",
+    "Booking: [fixed: paid] Porters for [Days <n>–<+n>]",
+    "Booking: Guide for [<days> days] [fixed]",
+    "Flight: A to B, back on [<d> <Month>](#return) [fixed]",
+  ] {
+    line = case.before.spell(booking)
+    saved = case.run(Page { first_day: booking }).text catch _ {
+      expect line != case.after.spell(booking)
+      continue
+    }
+
+    expect saved.lines().has(line) and line == case.after.spell(booking)
+  }
+}
