@@ -54,7 +54,8 @@
 - Two `Booking:` or `Flight:` lines in a day are two reservations, even if they have the same words.
 - A line such as `Return flight:` or `Bookings:` is prose, and the report points it out.
 - A reservation is for the date of its own day. If a reference in its line changes, as in
-  `Booking: Porters until [Day 7]`, the report lists that line under "Check by hand".
+  `Booking: Porters until [Day 7]`, the report lists that line under "Check by hand". If the line
+  itself is marked `[fixed]`, the change is refused.
 - A route or a permit can have only one line in the agency's file.
 - A heading's weekday is corrected if only punctuation parts it from the date. One that goes with a
   word of the title, as in `Good Friday – 26 Mar`, is unmarked wording.

@@ -155,7 +155,7 @@ fn read_days(parts: Outline, edit found: Mistakes) -> List<Frozen<Day>> {
 // introduction may have lines such as "Start: Kathmandu", but a mark there would protect nothing.
 fn check_has_no_details(section: Section, is_introduction: Bool, edit found: Mistakes) {
   for line in section.lines {
-    has_mark = markup.brackets(line.text).any(bracket => bracket.mark() is not none)
+    has_mark = not markup.marks(line.text).is_empty()
     if has_mark or (not is_introduction and markup.read_detail(line.text) is not none) {
       found.add(line.number, "this belongs in a day, but it's outside them all")
     }
@@ -169,7 +169,7 @@ fn read_day(section: Section, edit found: Mistakes) -> Day {
       add_detail(edit day, detail, line, edit found)
     }
 
-    for mark in markup.brackets(line.text).filter_map(bracket => bracket.mark()) {
+    for mark in markup.marks(line.text) {
       match mark {
         :fixed => day.is_fixed = true
         :spare => day.is_spare = true

@@ -217,6 +217,8 @@ pub fn Bracket.mark(self) -> Mark? {
   if word == "acclimatization" { :acclimatisation } else { Mark.from_name(word) }
 }
 
+pub fn marks(line: Str) -> List<Mark> { brackets(line).filter_map(bracket => bracket.mark()) }
+
 pub type Unit = day | night
 
 // A number, and any unit that it has, in parts: "3", " " and "nights".

@@ -7,7 +7,7 @@ import ./itinerary { Itinerary }
 import ./markup
 import ./mentions
 import ./plan { Plan, Refusal }
-import ./rewrite { Rewritten }
+import ./rewrite { Rewritten, StuckReference }
 import ./trip { Trip }
 
 pub fn span(trip: Trip) -> Text {
@@ -122,6 +122,16 @@ fn blockage(position: Size?, date: Date?, obstacle: Obstacle, trip: Trip) -> Tex
   }
 
   "Day {at + 1} would move to {dates.show(new_date)}, but {problem}. Spare days can't absorb the shift."
+}
+
+pub fn stuck_reference(stuck: StuckReference) -> Text {
+  match stuck {
+    :day_is_gone(line, day) =>
+      "Line {line} refers to Day {day + 1}, which this change takes out. Reword it first."
+    :in_fixed_booking(line) =>
+      "Line {line} is a fixed booking, and this change would alter a reference in it. "
+        + "Mark the day that it means as [fixed] too, or reword it."
+  }
 }
 
 // What a plan does to an itinerary.

@@ -30,8 +30,8 @@ fn date_of(heading: Heading) -> dates.WrittenDate {
 // line such as "Booking: Porters until [Day 7]" whose references have changed.
 pub data Rewritten { text: Text, line_numbers: Map<Int, Int>, reworded_details: List<Line> }
 
-// This line mentions a day that the plan takes out.
-pub data StrandedReference { line: Int, day: Size }
+// Why the references in a line can't be brought up to date.
+pub type StuckReference = day_is_gone(line: Int, day: Size) | in_fixed_booking(line: Int)
 
 // Writes the changed itinerary, a line at a time.
 type Writer {
@@ -89,7 +89,7 @@ fn Writer.write_line(edit self, line: Line) {
     reference = found else continue
     text += line.text[done..bracket.start]
     text += reference.write(@plan.trip, @positions, @style.habits) catch gone {
-      fail StrandedReference { line: line.number, day: gone.at }
+      fail StuckReference.day_is_gone(line.number, gone.at)
     }
 
     done = bracket.end
@@ -97,6 +97,7 @@ fn Writer.write_line(edit self, line: Line) {
 
   text += line.text[done..]
   if text != line.text and markup.read_detail(text) is not none {
+    if markup.marks(text).has(:fixed) { fail StuckReference.in_fixed_booking(line.number) }
     @reworded_details.push(Line { number: @lines.size + 1, text })
   }
 

@@ -52,9 +52,8 @@ pub fn apply(before: Itinerary, agency: Agency, request: Request) -> Shifted? {
     fail Refused { reason: report.refusal(refusal, before.trip) + hint }
   }
 
-  rewritten = rewrite.apply(before, chosen, request) catch stranded {
-    day = "Day {stranded.day + 1}, which this change takes out"
-    fail Refused { reason: "Line {stranded.line} refers to {day}. Reword it first." }
+  rewritten = rewrite.apply(before, chosen, request) catch stuck {
+    fail Refused { reason: report.stuck_reference(stuck) }
   }
 
   check_reads_back(rewritten.text, chosen.trip, before.outline.records + [request.record()])
