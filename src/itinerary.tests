@@ -104,3 +104,9 @@ test "words after a height aren't part of the village or the route" {
   ).trip.days[0].value
   expect day.flights[0].route.key == "a to b" and day.night?.village == Name("B")
 }
+
+test "a misspelled mark is a mistake in a day's prose too" {
+  mark = each("[fxed]", "[date fixed]", "[aclimatisation]")
+  expect mistakes_after("your own.", "your own. {mark}")
+    == "trek:54: {mark} should be [fixed], [spare] or [acclimatisation]"
+}
