@@ -164,7 +164,8 @@ test "however a reference is written, it's still true afterwards, or it's a mist
 
 test "an aside in square brackets is left alone" (seed: u64) {
   for aside in [
-    "3,440 m", "half day, 3 hours", "06:00–08:30", "1, 2, 3", "2 sun hats", "May 2020",
+    "3,440 m", "half day, 3 hours", "06:00–08:30", "1, 2, 3", "2 sun hats", "mixed group",
+    "climate", "May 2020",
   ] {
     expect draw(seed).run(Page { introduction: "[{aside}]" }).text.starts_with("[{aside}]\n")
   }
@@ -307,5 +308,28 @@ test "a fixed booking's line never changes, and only stops a change that would a
     }
 
     expect saved.lines().has(line) and line == case.after.spell(booking)
+  }
+}
+
+// Each way to drop, double, mistype or swap one letter.
+fn typos(word: Str) -> List<Text> {
+  var found = List<Text>()
+  for at in 0..word.size {
+    (before, letter, after) = (word[..at], word[at..at + 1], word[at + 1..])
+    found += ["{before}{after}", "{before}{letter}{letter}{after}", "{before}k{after}"]
+    if after != "" { found.push("{before}{after[..1]}{letter}{after[1..]}") }
+  }
+
+  found
+}
+
+test "a mark that protects a day is read or is a mistake, whatever slip is made in it" {
+  for word in ["fixed", "acclimatisation", "acclimatization"] {
+    for slip in typos(word) + ["{word}", "date {word}", "paid, {word}", "{word} day"] {
+      for mark in ["[{slip}]", "[{slip.upper_ascii()}: as agreed]", "[*{slip}*]"] {
+        day = trip_with("We meet the lama. {mark}").days[0].value catch _ { continue }
+        expect day.is_fixed or day.is_acclimatisation
+      }
+    }
   }
 }
