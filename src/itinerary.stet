@@ -1,5 +1,6 @@
 // Reads the trip that an itinerary describes, and refuses a text that contradicts itself.
 import ./dates { Date }
+import ./lookalikes
 import ./markup { Bracket, Detail, Heading }
 import ./mistakes { Mistakes }
 import ./outline { Line, Outline, Section }
@@ -79,6 +80,7 @@ fn may_be_misspelled_mark(bracket: Bracket, line: Str) -> Bool {
 
   is_where_marks_go = markup.read_heading(line) is not none or markup.read_detail(line) is not none
   starts_like_a_mark(bracket.text)
+    or lookalikes.is_like_a_protecting_mark(bracket.text)
     or (is_where_marks_go and bracket.text.bytes.count(byte => byte.is_letter()) > 1)
 }
 
