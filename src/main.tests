@@ -425,3 +425,15 @@ test "a fixed booking isn't moved by a reference in its own line" with scenarios
     expect saved() == text
   })
 }
+
+test "a flight with its airline in the label, or a second leg, is pointed out" with scenarios {
+  line = each(
+    "Flight (Tara Air): Lukla to Kathmandu",
+    "Flight – Lukla to Kathmandu",
+    "Flight: Kathmandu to Lukla, then Lukla to Kathmandu",
+  )
+  with_example(() => {
+    write_file("trek.md", edited(everest(), "Flight: Lukla to Kathmandu", line))
+    expect shift(each("check trek.md", "insert trek.md --after 4")).stdout.contains("\"{line}\"")
+  })
+}
