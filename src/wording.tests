@@ -333,3 +333,32 @@ test "a mark that protects a day is read or is a mistake, whatever slip is made 
     }
   }
 }
+
+test "a day that names a listed route has its flight checked, or is pointed out" (seed: u64) {
+  case = draw(seed)
+  never_on_day_1 = weekdays[time.Date.from_day_number(case.before.first_date + 1).weekday() - 1]
+  for route in ["Jiri to Phaplu", "JIRI – PHAPLU", "**Jiri** (1,905 m) → **Phaplu**"] {
+    for line in [
+      "Flight: {route}",
+      "Flight TA 141: {route}",
+      "| Flight | {route} |",
+      "We take the plane from {route}.",
+      "Flight: A to Jiri, and on from {route}",
+    ] {
+      agency = "Flight Jiri to Phaplu: {never_on_day_1}\nFlight A to Jiri: daily"
+      report = case.run(Page { first_day: line }, agency).report catch _ { continue }
+      expect report.contains("Jiri to Phaplu, which wasn't checked")
+    }
+  }
+}
+
+test "a booking is read or is pointed out, however its label is written" (seed: u64) {
+  for label in ["Booking", "Bookings", "**Booking** (paid)", "Booking [Day 1]", "Lodge booking"] {
+    for sign in [":", " –", " -", " —"] {
+      page = Page { first_day: "- {label}{sign} Guide" }
+      case = draw(seed)
+      is_read = not itinerary.read(case.before.text(page)).trip.days[0].bookings.is_empty()
+      expect is_read != case.run(page).report.contains("isn't read as a Flight or Booking line")
+    }
+  }
+}
