@@ -52,7 +52,8 @@
   route. In a route a dash or an arrow means "to". Any other difference makes another lodge or flight.
 - A permit's villages are parted by commas, semicolons, "and" or "&".
 - Two `Booking:` or `Flight:` lines in a day are two reservations, even if they have the same words.
-- A line such as `Return flight:` or `Bookings:` is prose, and the report points it out.
+- A line such as `Return flight:` or `Bookings:` is prose, and the report points it out. So it does
+  any of the agency's routes that a day names with no `Flight:` line, unless that's fixed or spare.
 - A reservation is for the date of its own day. If a reference in its line changes, as in
   `Booking: Porters until [Day 7]`, the report lists that line under "Check by hand". If the line
   itself is marked `[fixed]`, the change is refused.

@@ -114,19 +114,22 @@ pub fn place_in(value: Str) -> Str {
 // "Kathmandu (KTM) to Lukla".
 pub fn route_in(value: Str) -> Name {
   route = trip.route_name(place_in(value))
-  longer = trip.route_name(place_in(without_notes(value, _ => true)))
+  longer = trip.route_name(place_in(without_notes(value)))
   if longer.key.contains(" to ") and not route.key.contains(" to ") { longer } else { route }
 }
 
 // Removes each "(3,440 m)", which may be given with a name in one place and not in another.
 pub fn without_heights(value: Str) -> Text {
-  without_notes(
+  without_notes_where(
     value,
     note => unicode.trim_where(note, c => c.is_digit() or dates.is_gap(c)) is "m" | "ft",
   )
 }
 
-fn without_notes(value: Str, is_unwanted: fn(Str) -> Bool) -> Text {
+// Removes all that's in parentheses.
+pub fn without_notes(value: Str) -> Text { without_notes_where(value, _ => true) }
+
+fn without_notes_where(value: Str, is_unwanted: fn(Str) -> Bool) -> Text {
   parts = value.split('(').list()
   var kept: Text = parts[0]
   for part in parts[1..] {

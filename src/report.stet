@@ -1,4 +1,5 @@
 // What the commands tell the person who runs them.
+import unicode
 import ./agency { Agency, allows }
 import ./dates { Date }
 import ./draft { Obstacle }
@@ -8,7 +9,7 @@ import ./markup
 import ./mentions
 import ./plan { Plan, Refusal }
 import ./rewrite { Rewritten, StuckReference }
-import ./trip { Trip }
+import ./trip { Trip, route_name }
 
 pub fn span(trip: Trip) -> Text {
   length = trip.days.size.with_noun("day", "days")
@@ -32,8 +33,10 @@ pub fn conflicts(trip: Trip, agency: Agency) -> List<Text> {
 
 // What the command can't settle by itself.
 pub fn doubts(itinerary: Itinerary, trip: Trip, agency: Agency) -> List<Text> {
-  var lines =
-    unchecked_flights(itinerary) + unread_details(itinerary) + unmatched_villages(trip, agency)
+  var lines = unchecked_flights(itinerary)
+    + unchecked_routes(itinerary, agency)
+    + unread_details(itinerary)
+    + unmatched_villages(trip, agency)
   if itinerary.summary.is_empty() {
     lines.push("no summary was found under a title such as \"Nights in each village\"")
   }
@@ -56,21 +59,60 @@ fn unchecked_flights(itinerary: Itinerary) -> List<Text> {
   lines
 }
 
+// So would one of the agency's routes in a sentence, or as a second leg.
+fn unchecked_routes(itinerary: Itinerary, agency: Agency) -> List<Text> {
+  routes = agency.schedules.map(schedule => (copy schedule.route, route_words(schedule.route.text)))
+  var lines = List<Text>()
+  for at, section in itinerary.outline.days() {
+    day = itinerary.trip.days[at]
+    if day.is_fixed or day.is_spare { continue }
+
+    for line in section.lines {
+      line_words = route_words(line.text)
+      for (route, words) in routes {
+        if line_words.contains(words)
+            and not day.flights.any(flight => flight.route.key == route.key) {
+          lines.push("\"{markup.undecorated(line.text)}\" names {route.text}, which wasn't checked")
+        }
+      }
+    }
+  }
+
+  lines
+}
+
+// Each word has a space on both sides, so that only whole ones match.
+fn route_words(text: Str) -> Text {
+  key = route_name(markup.without_notes(text)).key
+  words = unicode.split_where(key, c => c.is_space() or unicode.is_punctuation_or_symbol(c))
+  " {words.filter(word => not word.is_empty()).join(" ")} "
+}
+
 // "Return flight: …" and "Bookings: …" are prose, so their days would move without a word of them.
 fn unread_details(itinerary: Itinerary) -> List<Text> {
   var lines = List<Text>()
   for section in itinerary.outline.days() {
     for line in section.lines[1..] {
-      (label, some(_)) = line.text.cut(':') else continue
-      last_word = words_in(label).last() else continue
-      if last_word is "flight" | "flights" | "booking" | "bookings"
-          and markup.read_detail(line.text) is none {
+      if has_label_like_a_detail(line.text) and markup.read_detail(line.text) is none {
         lines.push("\"{markup.undecorated(line.text)}\" isn't read as a Flight or Booking line")
       }
     }
   }
 
   lines
+}
+
+// A dash also parts a sentence, so only a short label counts before one.
+fn has_label_like_a_detail(line: Str) -> Bool {
+  plain = markup.without_notes(markup.without_brackets(line))
+  text = markup.undecorated(plain)
+  [":", "–", "—", " - "].any(sign => {
+    (label, some(_)) = text.cut_text(sign) else return false
+    words = words_in(label)
+    (sign == ":" or words.size <= 2)
+      and words.last() is some(word)
+      and word is "flight" | "flights" | "booking" | "bookings"
+  })
 }
 
 fn words_in(text: Str) -> List<Text> {
