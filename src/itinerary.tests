@@ -110,3 +110,8 @@ test "a misspelled mark is a mistake in a day's prose too" {
   expect mistakes_after("your own.", "your own. {mark}")
     == "trek:54: {mark} should be [fixed], [spare] or [acclimatisation]"
 }
+
+test "a last day whose heading can't be read isn't taken for part of the day before" {
+  expect mistakes_in("Day 1: 5 Apr 2027\nOvernight: Jiri\nDay 2 Departure, 6 Apr\nBooking: Taxi")
+    == "trek:3: this isn't read as a heading. Begin it with \"Day 2:\""
+}
