@@ -362,3 +362,17 @@ test "a booking is read or is pointed out, however its label is written" (seed: 
     }
   }
 }
+
+test "a last day is counted or is a mistake, however its heading is set" (seed: u64) {
+  stay = draw(seed).before
+  last = Stay { ..stay, at: stay.size }
+  for lead in ["", "## ", "- ", "> ", "12. ", "\u{a0}", "✈ ", "| ", "---\n• "] {
+    for rest in [": <d> <Month>", " Departure, <Wd> <d> <Mon>", " | Home | <d> <Month> <y> |"] {
+      text = stay.text(Page { ending: "Overnight: Jiri\n\n" }) + last.spell("{lead}Day <n>{rest}\n")
+      expect (itinerary.read(text) catch _ { continue }).trip.days.size == stay.size + 1
+    }
+  }
+
+  // Without its date, it may be about the client's own plans.
+  expect itinerary.read(stay.text(Page {}) + last.spell("Day <n> onwards is yours.")) succeeds
+}
