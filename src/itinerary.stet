@@ -1,4 +1,5 @@
 // Reads the trip that an itinerary describes, and refuses a text that contradicts itself.
+import unicode
 import ./dates { Date }
 import ./lookalikes
 import ./markup { Bracket, Detail, Heading }
@@ -22,6 +23,11 @@ pub fn read(text: Str) -> Itinerary {
   for section in parts.sections {
     for at, line in section.lines {
       check_brackets(line, described, edit found)
+      if is_like_a_further_heading(line.text, described) {
+        number = described.days.size + 1
+        found.add(line.number, "this isn't read as a heading. Begin it with \"Day {number}:\"")
+      }
+
       if section.lines.get(at + 1) is some(next)
           and wraps_a_reference(line.text, next.text, described) {
         found.add(line.number, "a reference has to be all on one line")
@@ -55,6 +61,15 @@ fn check_brackets(line: Line, described: Trip, edit found: Mistakes) {
       found.add(line.number, "a mark has to be all on one line, with no other brackets inside it")
     }
   }
+}
+
+// A heading that's overlooked leaves a gap in the numbers, unless it's the last one.
+fn is_like_a_further_heading(line: Str, described: Trip) -> Bool {
+  words = unicode.split_prefix_where(line, c => not unicode.is_letter(c)).1
+  heading = markup.read_heading("# {words}") else return false
+  heading.number.to_int() == described.days.size + 1
+    and Date.of(described.last_date() + 1) is some(date)
+    and heading.date?.names(date) == true
 }
 
 // Lines are rewritten one at a time, so a reference that's split over two wouldn't follow its day.
