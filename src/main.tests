@@ -437,3 +437,12 @@ test "a flight with its airline in the label, or a second leg, is pointed out" w
     expect shift(each("check trek.md", "insert trek.md --after 4")).stdout.contains("\"{line}\"")
   })
 }
+
+test "the terms below a rule aren't removed with the last day" with scenarios {
+  with_example(() => {
+    days = "Day 1: 5 Apr 2027\nOvernight: Jiri\nDay 2: 6 Apr\nOvernight: Jiri\n"
+    write_file("trek.md", days + each("---", "\n* * *", "\nTerms\n=====") + "\nPay first.\n")
+    expect shift("remove trek.md --day 2").exit_code == 0
+    expect saved().contains("Pay first.")
+  })
+}
