@@ -376,3 +376,22 @@ test "a last day is counted or is a mistake, however its heading is set" (seed: 
   // Without its date, it may be about the client's own plans.
   expect itinerary.read(stay.text(Page {}) + last.spell("Day <n> onwards is yours.")) succeeds
 }
+
+test "what's below a rule or a title stays last, when days are added or removed above it" (
+  seed: u64,
+) {
+  stay = draw(seed).before
+  for prose in ["", "Sleep well.\n", "\nSleep well.\n", "\n### Meals\nTea\n"] {
+    for start in ["---", "\n---", "\n* * *", "___", "\nTerms\n-----", "\nTerms\n===", "## Terms"] {
+      closing = "{start.trim()}\nPay first.\n\n<!--"
+      before =
+        itinerary.read(stay.text(Page { ending: "Overnight: Jiri\n{prose}{start}\nPay first.\n" }))
+      actions: List<request.Action> = [:remove(stay.size, 1), :insert(stay.size, 1, :rest, none)]
+      for action in actions {
+        saved = (try shift.apply(before, agency_file.read(""), Request { action })).text
+        expect saved.contains(closing)
+        expect saved.contains(prose) == (prose == "" or action is :insert(_, _, _, _))
+      }
+    }
+  }
+}
