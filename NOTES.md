@@ -67,6 +67,8 @@
   `[Days 6–7, 10–11 Apr]` is a mistake, and so is a time of day in a reference.
 - A mark outside every day is a mistake. So is a `Start:`, `Overnight:`, `Flight:` or `Booking:`
   line there, except before Day 1, and a bracket that looks like a misspelled mark or reference.
+- In the last day, an underlined title or a rule with no blank line above only ends the day if none
+  of its details or marks are below.
 - A line that starts with the number of the day after the last, and has its date, is a mistake.
 - A mark or a reference that's wrapped over two lines is a mistake too. So is a mark that has
   brackets inside it, or is followed at once by `(`.

@@ -21,7 +21,14 @@ pub fn heading_level(line: Str) -> Int {
 // A line across the page, such as "---".
 pub fn is_rule(line: Str) -> Bool {
   text = line.trim()
-  text.size >= 3 and text.trim_chars(ascii_set("-*_=")).is_empty()
+  text.size >= 3 and text.trim_chars(ascii_set("-*_= ")).is_empty()
+}
+
+// The level of the heading that this line would underline, or 0 if it's no underline.
+pub fn underline_level(line: Str) -> Int {
+  text = line.trim()
+  if text.size < 3 { return 0 }
+  if text.trim_chars("=").is_empty() { 1 } else if text.trim_chars("-").is_empty() { 2 } else { 0 }
 }
 
 // Removes the bullet and the bold or italic marks around a text.

@@ -35,13 +35,12 @@ pub fn numbered_lines(text: Str) -> List<Line> {
 pub fn read(text: Str) -> Outline {
   all_lines = numbered_lines(text)
   lines = all_lines.filter(line => read_record(line.text) is none)
-  last_heading = lines.find_last_where(line => markup.read_heading(line.text) is not none)
+  closing = start_of_closing(lines)
 
   var sections = List<Section>()
   for at, line in lines {
     heading = markup.read_heading(line.text)
-    is_past_last_heading = last_heading is some(last) and at > last
-    if heading is not none or sections.last()?.ends_at(line, is_past_last_heading) != false {
+    if heading is not none or sections.last()?.ends_at(line) != false or at == closing {
       sections.push(Section { heading, lines: [] })
     }
 
@@ -55,15 +54,55 @@ pub fn read(text: Str) -> Outline {
   }
 }
 
-// A day ends at the summary of nights, or at a Markdown heading that's as large as its own. The
-// last day also ends at a rule across the page, unless that underlines the text above it.
-fn Section.ends_at(self, line: Line, is_last_day: Bool) -> Bool {
+// A day ends at the summary of nights, or at a Markdown heading that's as large as its own.
+fn Section.ends_at(self, line: Line) -> Bool {
   if markup.is_summary_title(line.text) { return true }
   if @heading is none { return markup.heading_level(line.text) > 0 }
 
-  own_level = markup.heading_level(@lines[0].text)
-  level = markup.heading_level(line.text)
-  if level > 0 { return own_level == 0 or level <= own_level }
+  is_as_large(markup.heading_level(line.text), markup.heading_level(@lines[0].text))
+}
 
-  is_last_day and markup.is_rule(line.text) and @lines[@lines.size - 1].text.is_blank()
+fn is_as_large(level: Int, own_level: Int) -> Bool {
+  level > 0 and (own_level == 0 or level <= own_level)
+}
+
+// The last day also ends at a rule across the page, or at an underlined title that's as large as
+// its heading. Returns that line's position, unless the day has ended before it.
+fn start_of_closing(lines: [Line]) -> Size? {
+  first = try lines.find_last_where(line => markup.read_heading(line.text) is not none)
+  day = Section { heading: markup.read_heading(lines[first].text), lines: [lines[first]] }
+  underline = markup.underline_level(lines.get(first + 1)?.text else "")
+  own_level = if underline > 0 { underline } else { markup.heading_level(lines[first].text) }
+
+  var closing: Size? = none
+  for at in first + 1..lines.size {
+    text = lines[at].text
+    if day.ends_at(lines[at]) { break }
+    if markup.is_rule(text) and lines[at - 1].text.is_blank() { return closing else at }
+
+    // A rule that touches the text above may only be an underline, so it can't cut off a detail.
+    if has_detail_or_mark(text) {
+      closing = none
+    } else if closing is none and at > first + 1 {
+      is_rule = markup.is_rule(text) and title_level(lines, at - 1) == 0
+      if is_rule or is_as_large(title_level(lines, at), own_level) { closing = at }
+    }
+  }
+
+  closing
+}
+
+fn has_detail_or_mark(line: Str) -> Bool {
+  markup.read_detail(line) is not none or not markup.marks(line).is_empty()
+}
+
+// The level of the underlined title at `at`, or 0. A sentence or a detail above a rule isn't one.
+fn title_level(lines: [Line], at: Size) -> Int {
+  text = lines[at].text.trim()
+  is_title = lines[at - 1].text.is_blank()
+    and not text.is_empty()
+    and not text.ends_with(".")
+    and not markup.is_rule(text)
+    and not has_detail_or_mark(text)
+  if is_title { markup.underline_level(lines.get(at + 1)?.text else "") } else { 0 }
 }

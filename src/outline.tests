@@ -32,3 +32,12 @@ test "an empty record is still a record" {
   expect read("Day 1\n<!-- trekshift:  -->\n").records == [""]
   expect shape("Day 1\n<!-- trekshift:  -->\nTea") == "1:2"
 }
+
+test "the last day keeps a smaller underlined title, and the summary keeps its rule" {
+  expect shape("Day 1\n=====\n\nMeals\n-----\nTea\n\nTerms\n=====\n") == "1:7 -:2"
+  expect shape("Day 1\nNights\n\n---\nJiri: 1\n") == "1:1 -:4"
+}
+
+test "an underline doesn't cut the last day off from its details" {
+  expect shape("Day 1\nFly home\n---\n\nTicket\n---\nFlight: A to B\n---\nTerms") == "1:7 -:2"
+}
