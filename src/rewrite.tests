@@ -82,3 +82,8 @@ test "a heading's own weekday is corrected, and one in its title isn't" {
   )
   expect rewritten("Day 1: 5 Apr 2027\nOvernight: Jiri\n{heading}\n").contains("\n{expected}\n")
 }
+
+test "a heading keeps its own way of writing its number" {
+  text = rewritten("Day 1: 5 Apr 2027\nOvernight: Jiri\nDay 02: 6 Apr\n")
+  expect text.starts_with("Day 1: ") and text.contains("Day 03: 7 Apr")
+}
