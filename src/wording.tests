@@ -395,3 +395,21 @@ test "what's below a rule or a title stays last, when days are added or removed 
     }
   }
 }
+
+test "all that's above a change stays as it was, however its headings are mixed" (seed: u64) {
+  case = draw(seed)
+  var rng = random.new(seed), text = "", above = ""
+  for at in 0..case.before.size {
+    if at == case.request.change().at { above = text }
+    number = (at + 1).zero_pad(1 + rng.below(3))
+    date =
+      ["<d> <Mon> <y>", "<Weekday>, <Month> <dth>, <y>", "<d> <Month> <y> (<Wd>)"][rng.below(3)]
+    text += Stay { ..case.before, at }.spell("Day {number}: {date}\nOvernight: Jiri\n")
+  }
+
+  expect (try shift.apply(
+    itinerary.read(text),
+    agency_file.read(""),
+    case.request,
+  )).text.starts_with(above)
+}
