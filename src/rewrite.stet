@@ -117,7 +117,15 @@ fn add_records(edit lines: List<Text>, records: [Text]) {
 }
 
 fn Writer.heading_text(self, heading: Heading, at: Size) -> Text {
-  number = (at + 1).zero_pad(@style.number_width)
+  // "Day 4" and "Day 04" show their own widths, but "Day 10" doesn't.
+  shows_width = heading.number.size == 1 or heading.number.starts_with("0")
+  width = if shows_width {
+    heading.number.size
+  } else {
+    min(heading.number.size, @style.number_width)
+  }
+
+  number = (at + 1).zero_pad(width)
   date = date_of(heading).write(@plan.trip.date(at), @style.habits)
   "{heading.lead}{number}{heading.between}{date}{heading.rest}"
 }
