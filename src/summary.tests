@@ -46,3 +46,9 @@ test "a number below the summary isn't taken for a row" {
     samples.edited(samples.everest(), "10 nights\n", "10 nights\nCall us: 4410151\nLukla: 550022\n")
   expect itinerary.read(text).summary.size == 6
 }
+
+test "the total may come after a note" {
+  text =
+    samples.edited(samples.everest(), "- Total: 10 nights", "\nAll are twin rooms.\n\nTotal: 10")
+  expect itinerary.read(text).summary.size == 6
+}
