@@ -413,3 +413,15 @@ test "all that's above a change stays as it was, however its headings are mixed"
     case.request,
   )).text.starts_with(above)
 }
+
+test "a summary's total is corrected wherever it is, and other numbers aren't" (seed: u64) {
+  case = draw(seed)
+  for note in ["", "\n", "---\n", "All are twin rooms.\n", "Deposit: 550\nTotal: 2750\n"] {
+    for total in ["Total: <nights>", "| **Total** | <nights> |", "In all: <nights> nights"] {
+      for rows in ["Jiri: <nights>\n{note}{total}\n", "{total}\nJiri: <nights>\n{note}"] {
+        saved = case.run(Page { ending: "## Nights\n{rows}" }).text
+        expect saved.contains(case.after.spell(rows))
+      }
+    }
+  }
+}
