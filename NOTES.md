@@ -46,7 +46,8 @@
 - A change is refused while a reference outside a day points at that day, and the change takes it
   out. That includes either end of a range.
 - A change is refused if its text wouldn't read back, as when the only year would be removed.
-- A village loses its row in the summary when its last night goes.
+- A village loses its row in the summary when its last night goes. The rows end at the first other
+  text, but a total below that is still corrected if it's the number of nights.
 - Names are compared without regard to case, spacing, bold, italics or links. A height such as
   "(3,440 m)" is ignored in both files, and so is any note in parentheses after a village or in a
   route. In a route a dash or an arrow means "to". Any other difference makes another lodge or flight.

@@ -36,14 +36,16 @@ pub fn read(parts: Outline, trip: Trip, edit found: Mistakes) -> Map<Int, Row> {
   all_rows
 }
 
-// The rows may follow an introduction or a table's head, and end at the next other text.
+// The rows may follow an introduction or a table's head, and end at the next other text. After
+// that, a total is only taken for one of nights if it's right, since it may be a price.
 fn rows_of(section: Section, trip: Trip) -> Map<Int, Row> {
-  var rows = Map<Int, Row>()
+  var rows = Map<Int, Row>(), has_ended = false
   for line in section.lines[1..] {
     if read_row(line.text) is some(row) and row.is_about_nights(trip) {
-      rows[line.number] = row
+      is_right_total = row.village is none and row.count.number() == trip.nights()
+      if is_right_total or not has_ended { rows[line.number] = row }
     } else if not rows.is_empty() and not line.text.is_blank() and not markup.is_rule(line.text) {
-      break
+      has_ended = true
     }
   }
 
