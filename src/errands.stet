@@ -1,7 +1,7 @@
 // The list of reservations to change, as it's printed.
 import ./dates
 import ./reservations { Kind, Reservation, needs }
-import ./trip { Name, Trip }
+import ./trip { Day, Name, Trip }
 
 pub table Verb | text: Str {
   cancel       | "cancel"
@@ -18,6 +18,12 @@ spec fn is_due(errand: Errand, before: Trip, after: Trip) -> Bool {
     :cancel => needs(before, errand.reservation) and not needs(after, errand.reservation)
     :book => needs(after, errand.reservation) and not needs(before, errand.reservation)
   }
+}
+
+spec fn is_named_in(day: Day, name: Name) -> Bool {
+  day.night?.lodge == name
+    or day.bookings.has(name)
+    or any flight in day.flights { flight.ticket == name }
 }
 
 // Returns the entries in the order in which they're first affected.
@@ -43,6 +49,11 @@ pub fn entries(before: Trip, after: Trip) -> List<Entry> {
     every other in result[..at] { other.kind != entry.kind or other.name.key != entry.name.key }
   }
 
+  // That name is spelled as it is on one of the original days.
+  claim every entry in result {
+    any day in before.days { is_named_in(day, entry.name) }
+  }
+
   // An added day only repeats a lodge, so the original trip has every name.
   names = names_in(before)
   groups = in_date_order(before, after)
@@ -63,7 +74,9 @@ fn in_date_order(before: Trip, after: Trip) -> List<Errand> {
 
 // How the trip writes the name that has each key.
 fn names_in(trip: Trip) -> Map<Text, Name> {
-  claim every key, name in result { name.key == key }
+  claim every key, name in result {
+    name.key == key and any day in trip.days { is_named_in(day, name) }
+  }
 
   var names = List<Name>()
   for day in trip.days {

@@ -54,7 +54,9 @@ fn unfinished(message: Str) -> Stop { Stop { exit_code: 3, message } }
 
 fn run(options: Options) {
   claim if options.dry_run or options.command is :check(_) { io.update never called }
-  claim if succeeds { change returned _ or check returned _ }
+  claim if succeeds {
+    if options.command is :check(_) { check returned _ } else { change returned _ }
+  }
 
   // The request is the one on the command line.
   claim before change(file, _, wanted, is_dry_run) {
@@ -78,8 +80,13 @@ fn run(options: Options) {
       and identical(rules, found)
   }
 
-  claim before check(_, rules) {
-    last agency_file.read returned found and identical(rules, found)
+  claim before check(file, rules) {
+    options.command is :check(named)
+      and identical(file, named)
+      and last io.read_text(path, _) returned contents
+      and path == options.agency.path()
+      and agency_file.read(contents) returns found
+      and identical(rules, found)
   }
 
   supplied = agency_file.read(io.read_text(options.agency.path())) catch Mistakes(found) {
@@ -121,7 +128,9 @@ fn print(text: Str) {
 
 fn check(file: cli.File, supplied: Agency) {
   claim if succeeds {
-    last itinerary.read returned found
+    last io.read_text(path, _) returned contents
+      and path == file.path()
+      and itinerary.read(contents) returns found
       and every at, day in found.trip.days { allows(supplied, day, found.trip.first_date + at) }
   }
 
