@@ -17,11 +17,21 @@
   the date or the weekday is the wrong one, so we list the mistakes and change nothing.
 - **Should a flight that may have been missed stop a change?** A line such as `Return flight: …`, a
   flight that's only in a heading, or a permit's village that the trip never visits may be harmless.
-  So we make the change, and list them under "Check by hand".
+  So we make the change, and list them under "Check by hand". Refusing would be safer, but would
+  stop a trip that skips one of a permit's villages.
+- **Is "Namche Bazaar" the "Namche" of a permit?** We say no, since "Upper Pisang" isn't "Pisang".
+  If a trip uses both spellings, the nights under the longer one escape the permit, without a word.
+- **Should a spare day that's referred to be passed over for a later one?** We choose the day first,
+  and then refuse until the reference is reworded, even if another spare day would have done.
+- **Whose are closing words with no rule or heading above them?** They can't be told from the last
+  day's own text. So they're removed with it, and quoted in the report, and a day that's added after
+  it goes below them. The alternative is to refuse until there's a rule.
+- **Is "(fixed)" a mark?** No, only square brackets make one, since "(acclimatisation)" is common in
+  titles. Such a booking moves like any other, and is in the list of reservations.
 
 ## Rules that must always hold
 
-1. A fixed booking never moves, and is never dropped.
+1. A fixed booking never moves, and is never dropped. Nor does a date in its own line change.
 2. A day for adjusting to altitude is never taken away. No day is, unless I asked, or it's spare and
    ends where it starts.
 3. The days run on without a gap, and each starts where the client slept the night before.
@@ -50,20 +60,23 @@
   text, but a total below that is still corrected if it's the number of nights.
 - Names are compared without regard to case, spacing, bold, italics or links. A height such as
   "(3,440 m)" is ignored in both files, and so is any note in parentheses after a village or in a
-  route. In a route a dash or an arrow means "to". Any other difference makes another lodge or flight.
+  route. In a route a dash or an arrow means "to". Any other difference makes another lodge or
+  flight.
 - A permit's villages are parted by commas, semicolons, "and" or "&".
 - Two `Booking:` or `Flight:` lines in a day are two reservations, even if they have the same words.
-- A line such as `Return flight:` or `Bookings:` is prose, and the report points it out. So it does
-  any of the agency's routes that a day names with no `Flight:` line, unless that's fixed or spare.
+- A line such as `Return flight:` or `Bookings:` is prose, and the report points it out.
+- The report also points out one of the agency's routes that a day names without a `Flight:` line
+  for it, unless the day is fixed or spare.
 - A reservation is for the date of its own day. If a reference in its line changes, as in
   `Booking: Porters until [Day 7]`, the report lists that line under "Check by hand". If the line
   itself is marked `[fixed]`, the change is refused.
 - A route or a permit can have only one line in the agency's file.
-- A heading's weekday is corrected if only punctuation parts it from the date. One that goes with a
-  word of the title, as in `Good Friday – 26 Mar`, is unmarked wording.
+- A heading's weekday is corrected if only punctuation parts it from the date, and it has its
+  capital. One that goes with a word of the title, as in `Good Friday – 26 Mar`, is unmarked wording.
 - An unmarked weekday is pointed out if any day that moved fell on it. In the text of a day that's
   on that weekday, it's taken to mean that day.
-- Dates such as 05/04/2027 aren't read, since they're ambiguous.
+- Dates such as 05/04/2027 aren't read, since they're ambiguous. Unmarked, they aren't pointed out
+  either, and nor is a month without its capital, or the length of one stay, as in "3 nights here".
 - A reference with both day numbers and dates needs a whole date for each number. So
   `[Days 6–7, 10–11 Apr]` is a mistake, and so is a time of day in a reference.
 - A mark outside every day is a mistake. So is a `Start:`, `Overnight:`, `Flight:` or `Booking:`
