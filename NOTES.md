@@ -72,7 +72,8 @@
   itself is marked `[fixed]`, the change is refused.
 - A route or a permit can have only one line in the agency's file.
 - A heading's weekday is corrected if only punctuation parts it from the date, and it has its
-  capital. One that goes with a word of the title, as in `Good Friday – 26 Mar`, is unmarked wording.
+  capital. One that goes with a word of the title, as in `Good Friday – 26 Mar`, is left alone.
+- If only "May" shows how months are written, the next month is shortened just if the weekday is.
 - An unmarked weekday is pointed out if any day that moved fell on it. In the text of a day that's
   on that weekday, it's taken to mean that day.
 - Dates such as 05/04/2027 aren't read, since they're ambiguous. Unmarked, they aren't pointed out

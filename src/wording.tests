@@ -121,7 +121,7 @@ test "a reference is kept up to date wherever it stands" (seed: u64) {
 // Each row says whether the reference has to be accepted. If not, it may be a mistake.
 const reference_styles: List<(Text, Bool)> = [
   ("Day <n>, <Weekday>", true),
-  ("Day <n> (<Wd> <d> <Month> <y>)", true),
+  ("Day <n> (<Wd> <d> <Mon> <y>)", true),
   ("Days <n>–<+n>", true),
   ("Day <n>/<+n>", true),
   ("Days <n> (<Wd>), and <+n> (<+Wd>)", true),
@@ -200,11 +200,13 @@ test "a date after the trip is pointed out just if the trip now runs into it" (s
 
 test "a weekday beside a heading's date follows it, whatever stands between them" (seed: u64) {
   case = draw(seed)
-  date = "<d> <Month> <y>"
+
+  // "May" doesn't show whether months are shortened, so here they are just if the weekday is.
+  date = "<d> <Mon> <y>"
   var styles =
     ["<Wd> ({date})", "({date}) (<Wd>)", "{date} (<Wd>.)", "**<Wd>** {date}"].map(s => copy s)
   for gap in [" ", ", ", " – ", " | ", "/", " / ", "\u{a0}", ": "] {
-    styles += ["<Weekday>{gap}{date}", "{date}{gap}<Wd>"]
+    styles += ["<Weekday>{gap}<d> <Month> <y>", "{date}{gap}<Wd>"]
   }
 
   for style in styles {
