@@ -15,9 +15,19 @@ pub fn Permit.is_needed(self, day: Day) -> Bool {
   @villages.is_empty() or @villages.any(village => day.visits(village))
 }
 
+// Whether all the words of `part` stand in `whole`, in order and side by side.
+spec fn stands_in(part: [Text], whole: [Text]) -> Bool {
+  any at in 0..=whole.size - part.size { whole[at..at + part.size] == part }
+}
+
+spec fn counts_as(place: Name, village: Name) -> Bool {
+  stands_in(place.words(), village.words()) or stands_in(village.words(), place.words())
+}
+
 spec fn needs_permit(day: Day, permit: Permit) -> Bool {
   permit.villages.is_empty() or any village in permit.villages {
-    village.key == day.start?.key or village.key == day.night?.village.key
+    (day.start is some(start) and counts_as(start, village))
+      or (day.night is some(stay) and counts_as(stay.village, village))
   }
 }
 

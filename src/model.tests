@@ -8,9 +8,19 @@ import ./itinerary
 import ./request { Request }
 import ./shift
 
-const villages: List<Text> = ["Jiri", "Bhandar", "Junbesi"]
+const villages: List<Text> = ["Jiri", "Bhandar", "Junbesi", "Upper Jiri", "Lower Jiri"]
 const routes: List<Text> = ["A to B", "B to A"]
 const weekdays: List<Text> = ["Mon", "Tue", "Wed", "Thu", "Fri", "Sat", "Sun"]
+
+// The names that a permit may give, each with the villages where it's then needed.
+const permit_names: Map<Text, List<Text>> = Map.of_pairs([
+  ("Jiri", ["Jiri", "Upper Jiri", "Lower Jiri"]),
+  ("Upper Jiri", ["Jiri", "Upper Jiri"]),
+  ("Bhandar", ["Bhandar"]),
+  ("Junbesi", ["Junbesi"]),
+  ("Junbesi-Bhandar Ridge", ["Junbesi", "Bhandar"]),
+  ("Bhandara", []),
+])
 
 type Source = original(Int) | requested | absorbing | waiting
 
@@ -50,7 +60,8 @@ fn Case.date(self, at: Int) -> Text {
 }
 
 fn Pass.is_for(self, stage: Stage) -> Bool {
-  @village is none or @village == stage.start or @village == stage.village
+  name = @village else return true
+  permit_names[name].any(village => village == stage.start or village == stage.village)
 }
 
 // Drawing a case.
@@ -96,7 +107,7 @@ fn draw_agency(edit rng: Rng, edit case: Case) {
 
   for _ in 0..rng.below(3) {
     var pass = Pass { first: 0, last: 0, village: none }
-    if not one_in(edit rng, 4) { pass.village = pick(edit rng, villages) }
+    if not one_in(edit rng, 4) { pass.village = pick(edit rng, permit_names.keys()) }
     pass.first = (case.stages.find_where(stage => pass.is_for(stage)) else 0) - rng.below(3)
     pass.last = (case.stages.find_last_where(stage => pass.is_for(stage)) else 0) + rng.below(6)
     if one_in(edit rng, 20) { pass.last = pass.first }

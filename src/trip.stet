@@ -12,6 +12,14 @@ pub fn Name.new(text: Str) -> Name {
   Name { text: unicode.trim(text).replace("**", ""), key: unicode.words(plain).join(" ") }
 }
 
+// The words of the key, which are parted by spaces and hyphens.
+pub fn Name.words(self) -> List<Text> {
+  unicode
+    .split_where(@key, c => c is ' ' | '-' | '\u{2010}' | '\u{2011}')
+    .filter(word => not word.is_empty())
+    .map(word => copy word)
+}
+
 // The name of a flight's route, in which a dash or an arrow means "to".
 pub fn route_name(text: Str) -> Name {
   var plain: Text = text

@@ -4,6 +4,7 @@ import random
 import time
 import ./agency_file
 import ./itinerary
+import ./report
 import ./request { Request }
 import ./reservations
 import ./shift { Shifted }
@@ -269,6 +270,47 @@ test "a permit covers its village, however each file writes it" {
   }
 }
 
+// A name is drawn as a few of these letters, each of which stands for a word.
+const name_words: List<(Text, Text)> = [
+  ("a", "Thame"),
+  ("b", "Thamel"),
+  ("c", "Upper"),
+  ("d", "नाम्चे"),
+]
+
+// Returns the letters, and the name as somebody might write it.
+fn draw_name(edit rng: random.Rng) -> (Text, Text) {
+  var letters = "", name = ""
+  for at in 0..1 + rng.below(3) {
+    (letter, word) = name_words[rng.below(name_words.size)]
+    if at > 0 {
+      name += [" ", "  ", "\u{a0}", "-", " - ", "\u{2010}", "\u{2011}"][rng.below(7)]
+    }
+
+    letters += letter
+    name += if rng.below(4) == 0 { word.upper_ascii() } else { copy word }
+  }
+
+  style = ["NAME", "**NAME**", "[NAME](wiki/Upper)", "NAME (Thame)"][rng.below(4)]
+  (letters, style.replace("NAME", name))
+}
+
+test "a permit is needed just where the words of one name are a run of the other's" (seed: u64) {
+  var rng = random.new(seed)
+  for _ in 0..20 {
+    (ours, written) = draw_name(edit rng)
+    (theirs, village) = draw_name(edit rng)
+    is_needed = ours.contains(theirs) or theirs.contains(ours)
+    agency = agency_file.read("Permit P: 6 Apr 2027 to 7 Apr 2027 for {village}")
+    for label in ["Start", "Overnight"] {
+      trek = itinerary.read("Day 1: 5 Apr 2027\n{label}: {written}\n")
+      expect report.conflicts(trek.trip, agency).is_empty() != is_needed
+      expect report.doubts(trek, trek.trip, agency).any(line => line.contains("spends no night"))
+        != is_needed
+    }
+  }
+}
+
 test "a route's flight days apply, however each file writes it" {
   var routes = name_styles.map(name => "{name} to Jomsom")
   routes += ["Lo Manthang (LO) – Jomsom (JMO)", "Lo Manthang to Jomsom (Tara Air)"]
@@ -348,8 +390,8 @@ test "a day that names a listed route has its flight checked, or is pointed out"
       "Flight: A to Jiri, and on from {route}",
     ] {
       agency = "Flight Jiri to Phaplu: {never_on_day_1}\nFlight A to Jiri: daily"
-      report = case.run(Page { first_day: line }, agency).report catch _ { continue }
-      expect report.contains("Jiri to Phaplu, which wasn't checked")
+      printed = case.run(Page { first_day: line }, agency).report catch _ { continue }
+      expect printed.contains("Jiri to Phaplu, which wasn't checked")
     }
   }
 }
