@@ -19,8 +19,6 @@
   flight that's only in a heading, or a permit's village that the trip never visits may be harmless.
   So we make the change, and list them under "Check by hand". Refusing would be safer, but would
   stop a trip that skips one of a permit's villages.
-- **Is "Namche Bazaar" the "Namche" of a permit?** We say no, since "Upper Pisang" isn't "Pisang".
-  If a trip uses both spellings, the nights under the longer one escape the permit, without a word.
 - **Should a spare day that's referred to be passed over for a later one?** We choose the day first,
   and then refuse until the reference is reworded, even if another spare day would have done.
 - **Whose are closing words with no rule or heading above them?** They can't be told from the last
@@ -35,7 +33,8 @@
 2. A day for adjusting to altitude is never taken away. No day is, unless I asked, or it's spare and
    ends where it starts.
 3. The days run on without a gap, and each starts where the client slept the night before.
-4. A changed itinerary has no flight on a day when it doesn't run, and no day outside its permit.
+4. A changed itinerary has no flight on a day when it doesn't run, and no day outside a permit that
+   it needs, under either spelling of its village.
 5. Asking twice for the same change makes it once.
 6. I'm told of every reservation that has to change, and of no other.
 7. My wording stays as I wrote it, and a change that's refused leaves the file alone.
@@ -62,6 +61,8 @@
   "(3,440 m)" is ignored in both files, and so is any note in parentheses after a village or in a
   route. In a route a dash or an arrow means "to". Any other difference makes another lodge or
   flight.
+- "Namche" and "Namche Bazaar" are two villages in where a day starts, in the summary and in the
+  reservations.
 - A permit's villages are parted by commas, semicolons, "and" or "&".
 - Two `Booking:` or `Flight:` lines in a day are two reservations, even if they have the same words.
 - A line such as `Return flight:` or `Bookings:` is prose, and the report points it out.

@@ -12,7 +12,26 @@ pub data Agency { schedules: List<Schedule> = [], permits: List<Permit> = [] }
 pub type Conflict = unlisted(route: Name) | not_flown(Schedule) | not_permitted(Permit)
 
 pub fn Permit.is_needed(self, day: Day) -> Bool {
-  @villages.is_empty() or @villages.any(village => day.visits(village))
+  @villages.is_empty() or @villages.any(village => may_visit(day, village))
+}
+
+// Whether `day` starts or ends in a permit's village, under any spelling.
+pub fn may_visit(day: Day, village: Name) -> Bool {
+  (day.start is some(start) and may_be_one_village(start, village))
+    or (day.night is some(stay) and may_be_one_village(stay.village, village))
+}
+
+// "Namche Bazaar" may be "Namche". This errs on the safe side, so it's only for permits.
+fn may_be_one_village(a: Name, b: Name) -> Bool {
+  has_run(a.words, b.words) or has_run(b.words, a.words)
+}
+
+fn has_run(words: [Text], run: [Text]) -> Bool {
+  for at in 0..=words.size {
+    if words[at..].starts_with(run) { return true }
+  }
+
+  false
 }
 
 // Whether all the words of `part` stand in `whole`, in order and side by side.
@@ -21,7 +40,7 @@ spec fn stands_in(part: [Text], whole: [Text]) -> Bool {
 }
 
 spec fn counts_as(place: Name, village: Name) -> Bool {
-  stands_in(place.words(), village.words()) or stands_in(village.words(), place.words())
+  stands_in(place.words, village.words) or stands_in(village.words, place.words)
 }
 
 spec fn needs_permit(day: Day, permit: Permit) -> Bool {
@@ -62,7 +81,7 @@ pub fn Agency.conflict(self, day: Day, date: Date) -> Conflict? {
   }
 
   for permit in @permits {
-    if permit.is_needed(day) and not (permit.first <= date <= permit.last) {
+    if not (permit.first <= date <= permit.last) and permit.is_needed(day) {
       return :not_permitted(permit)
     }
   }

@@ -1,6 +1,6 @@
 // What the commands tell the person who runs them.
 import unicode
-import ./agency { Agency, allows }
+import ./agency { Agency, allows, may_visit }
 import ./dates { Date }
 import ./draft { Obstacle }
 import ./errands
@@ -124,7 +124,7 @@ fn words_in(text: Str) -> List<Text> {
 // A village that's spelled differently in the two files would escape its permit's dates.
 fn unmatched_villages(trip: Trip, agency: Agency) -> List<Text> {
   agency.permits.filter_map(permit => {
-    missing = permit.villages.filter(village => not trip.days.any(day => day.visits(village)))
+    missing = permit.villages.filter(village => not trip.days.any(day => may_visit(day, village)))
     if missing.is_empty() { return none }
     names = missing.map(village => copy village.text).join(", ")
     "the {permit.name.text} permit names {names}, where this trip spends no night"

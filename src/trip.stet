@@ -3,28 +3,28 @@ import unicode
 import ./dates { Date }
 import ./rules { starts_after }
 
-// A name as it was written. Two names are the same if their keys are.
-pub data Name { text: Text, key: Text }
+// A name as it was written. Two names are the same if their keys are. `words` are the key's, and
+// are kept because the search for a plan asks about a day's permits many times.
+pub data Name { text: Text, key: Text, words: List<Text> }
 
 // The key leaves out case, spacing, and the marks for bold and italics.
 pub fn Name.new(text: Str) -> Name {
   plain = unicode.name_key(text).replace("*", "").replace("_", "").replace(",", " , ")
-  Name { text: unicode.trim(text).replace("**", ""), key: unicode.words(plain).join(" ") }
+  key = unicode.words(plain).join(" ")
+  Name { text: unicode.trim(text).replace("**", ""), key, words: words_of(key) }
 }
 
-// The words of the key, which are parted by spaces and hyphens.
-pub fn Name.words(self) -> List<Text> {
-  unicode
-    .split_where(@key, c => c is ' ' | '-' | '\u{2010}' | '\u{2011}')
-    .filter(word => not word.is_empty())
-    .map(word => copy word)
+// Spaces and hyphens part words.
+fn words_of(key: Str) -> List<Text> {
+  parts = unicode.split_where(key, c => c is ' ' | '-' | '\u{2010}' | '\u{2011}')
+  parts.filter(word => not word.is_empty()).map(word => copy word)
 }
 
 // The name of a flight's route, in which a dash or an arrow means "to".
 pub fn route_name(text: Str) -> Name {
   var plain: Text = text
   for sign in ["->", "→", "–", "—", "-"] { plain = plain.replace(sign, " to ") }
-  Name { text: unicode.trim(text), key: Name(plain).key }
+  Name { ..Name(plain), text: unicode.trim(text) }
 }
 
 // `lodge` and `ticket` are all that was written, as in "Namche, Hotel Khangri".
@@ -39,12 +39,6 @@ pub data Day {
   is_fixed: Bool = false,
   is_spare: Bool = false,
   is_acclimatisation: Bool = false,
-}
-
-// Whether this day starts or ends in `village`.
-pub fn Day.visits(self, village: Name) -> Bool {
-  (@start is some(start) and start.key == village.key)
-    or (@night is some(stay) and stay.village.key == village.key)
 }
 
 // Whether `next` starts where the night of this day is spent.
