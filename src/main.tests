@@ -556,3 +556,12 @@ test "a permit isn't needed where only a part of a word or of a name is the same
       .contains("Day 4, Thu 8 Apr 2027, in Lower Pisang, as requested")
   })
 }
+
+test "a place in a note on a permit's village doesn't need the permit" with scenarios {
+  permit = "Permit Park: 6 Apr 2027 to 7 Apr 2027 for Tengboche (sold in Monjo and Lukla town)"
+  with_files(two_spellings, permit, () => {
+    expect shift("check trek.md") == CommandResult {
+      stdout: "4 days, from Mon 5 Apr 2027 to Thu 8 Apr 2027. Its flights and permits are in order.\n",
+    }
+  })
+}
