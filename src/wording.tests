@@ -291,8 +291,9 @@ fn draw_name(edit rng: random.Rng) -> (Text, Text) {
     name += if rng.below(4) == 0 { word.upper_ascii() } else { copy word }
   }
 
-  style = ["NAME", "**NAME**", "[NAME](wiki/Upper)", "NAME (Thame)"][rng.below(4)]
-  (letters, style.replace("NAME", name))
+  link = [" ", ", ", " and ", " & ", "; ", " (old), "][rng.below(6)]
+  note = "(Thame{link}Upper{link}Thamel side)"
+  (letters, [name, "**{name}**", "[{name}](wiki/Upper)", "{name} {note}"][rng.below(4)])
 }
 
 test "a permit is needed just where the words of one name are a run of the other's" (seed: u64) {
