@@ -63,7 +63,7 @@
   flight.
 - "Namche" and "Namche Bazaar" are two villages in where a day starts, in the summary and in the
   reservations.
-- A permit's villages are parted by commas, semicolons, "and" or "&".
+- A permit's villages are parted by commas, semicolons, "and" or "&", unless those are inside a note.
 - Two `Booking:` or `Flight:` lines in a day are two reservations, even if they have the same words.
 - A line such as `Return flight:` or `Bookings:` is prose, and the report points it out.
 - The report also points out one of the agency's routes that a day names without a `Flight:` line

@@ -76,9 +76,20 @@ fn read_permit(name: Name, text: Str) -> Permit {
 
 // Reads "Monjo, Namche (Khumbu) and Tengboche.", and takes each name as the itinerary would.
 fn read_villages(text: Str) -> List<Name> {
-  var list: Text = text
+  var list = with_notes_emptied(text)
   for link in [", and ", " and ", "&", ";"] { list = list.replace(link, ",") }
   list.split(',').map(place => Name(markup.place_in(place.trim_suffix("."))))
+}
+
+// A note ends a village's name, but a comma or an "and" inside it doesn't start another.
+fn with_notes_emptied(text: Str) -> Text {
+  var kept = "", rest = text
+  while rest.find('(') is some(at) {
+    kept += rest[..at] + "()"
+    rest = rest[at + max(markup.parentheses_size(rest[at..]), 1)..]
+  }
+
+  kept + rest
 }
 
 fn read_date(text: Str) -> Date {

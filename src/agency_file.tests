@@ -45,3 +45,8 @@ test "a height doesn't keep a name from matching the itinerary's" {
   expect supplied.schedules[0].route.key == "lukla to kathmandu"
   expect supplied.permits[0].villages == [Name("Namche"), Name("Tengboche")]
 }
+
+test "a note that's never closed hides no village" {
+  supplied = read("Permit Park: 7 Apr 2027 to 9 Apr 2027 for Namche (Khumbu, Tengboche (high)")
+  expect supplied.permits[0].villages == [Name("Namche"), Name("Tengboche")]
+}

@@ -164,7 +164,7 @@ pub fn brackets(line: Str) -> List<Bracket> {
         text: line[start..at],
         start,
         end: at,
-        after: at + 1 + address_size(line[at + 1..]),
+        after: at + 1 + parentheses_size(line[at + 1..]),
         is_link: line.get(at + 1) == '(',
       })
     }
@@ -173,8 +173,9 @@ pub fn brackets(line: Str) -> List<Bracket> {
   found
 }
 
-// The size of the "(address)" that `text` begins with, or 0. It may have parentheses of its own.
-fn address_size(text: Str) -> Size {
+// The size of the "(address)" or "(note)" that `text` begins with, or 0 if it isn't closed before
+// a square bracket opens. It may have parentheses of its own.
+pub fn parentheses_size(text: Str) -> Size {
   var depth = 0
   for at, byte in text.bytes {
     if byte == '(' { depth += 1 }
