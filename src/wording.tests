@@ -4,6 +4,7 @@ import random
 import time
 import ./agency_file
 import ./itinerary
+import ./mistakes { Mistakes }
 import ./report
 import ./request { Request }
 import ./reservations
@@ -377,6 +378,64 @@ test "a mark that protects a day is read or is a mistake, whatever slip is made 
       }
     }
   }
+}
+
+// Ways to call a day fixed in round brackets.
+const fixed_notes: List<Text> = [
+  "(fixed)",
+  "(FIXED)",
+  "(Fixed: paid, in full)",
+  "( fixed )",
+  "(**fixed**)",
+  "(fixed : paid (twice))",
+  "(fixed: agreed on [Day 1])",
+  "(early (fixed))",
+  "(fixed: paid, and\nnot refunded)",
+]
+
+// The places in a day where a note can stand, each with the number of lines below its heading.
+const note_places: List<(Text, Int)> = [
+  (" NOTE\nOvernight: Jiri, Inn", 0),
+  ("\nWe meet the lama NOTE.\nOvernight: Jiri, Inn", 1),
+  ("\nBooking: Helicopter NOTE\nOvernight: Jiri, Inn", 1),
+  ("\nOvernight: Jiri, Inn\n### Travel\n- Flight: A to B NOTE\r", 3),
+  ("\nOvernight: Jiri, *Inn* NOTE", 1),
+  ("\n**Overnight: Jiri NOTE, Inn**\r", 1),
+]
+
+// Adds a day after Day `after` of three. `middle` follows the date in the heading on line 4.
+fn insert_beside(middle: Str, after: request.Positive) -> Shifted {
+  text = "(fixed)\n## Day 1: 5 Apr 2027\nOvernight: Jiri\n## Day 2: 6 Apr{middle}\n## Day 3: 7 Apr\n---\n(fixed)\n"
+  wanted = Request { action: :insert(after, 1, :rest, none) }
+  shift.apply(itinerary.read(text), agency_file.read("Flight A to B: daily"), wanted)
+    else panic("it's a new request")
+}
+
+test "a day that's called fixed never moves, wherever and however that's said" {
+  (note, (place, below)) = (each(fixed_notes), each(note_places))
+  middle = place.replace("NOTE", note)
+  expect insert_beside("{middle}\n[fixed]", 1) fails shift.Refused { .. }
+
+  _ = insert_beside(middle, 1) catch Mistakes(found) {
+    expect found.list.map(mistake => mistake.line) == [4 + below]
+    expect found.list[0].message.ends_with("Write [fixed]")
+    return
+  }
+
+  expect false
+}
+
+test "a day can be added after a marked one that's also called fixed, and isn't fixed itself" {
+  middle = each(note_places).0.replace("NOTE", each(fixed_notes)) + "\n[fixed]"
+  (kept, added) = insert_beside(middle, 2).text.cut_text("## Day 3")
+  expect kept.ends_with("{middle}\n")
+  expect not (try added).cut_text("## Day 4").0.lower_ascii().contains("fixed")
+}
+
+test "other words in round brackets are prose" {
+  note = each("(fixed ropes)", "(not fixed)", "(fixed\nropes)", "(spare)", "(acclimatisation)")
+  middle = each(note_places).0.replace("NOTE", note)
+  expect insert_beside(middle, 1).text.contains("## Day 3: 7 Apr{middle}\n")
 }
 
 test "a day that names a listed route has its flight checked, or is pointed out" (seed: u64) {
