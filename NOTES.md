@@ -24,12 +24,11 @@
 - **Whose are closing words with no rule or heading above them?** They can't be told from the last
   day's own text. So they're removed with it, and quoted in the report, and a day that's added after
   it goes below them. The alternative is to refuse until there's a rule.
-- **Is "(fixed)" a mark?** No, only square brackets make one, since "(acclimatisation)" is common in
-  titles. Such a booking moves like any other, and is in the list of reservations.
 
 ## Rules that must always hold
 
-1. A fixed booking never moves, and is never dropped. Nor does a date in its own line change.
+1. A fixed booking never moves, and is never dropped. Nor does a date in its own line change. A day
+   that I called fixed, in either kind of bracket, never moves.
 2. A day for adjusting to altitude is never taken away. No day is, unless I asked, or it's spare and
    ends where it starts.
 3. The days run on without a gap, and each starts where the client slept the night before.
@@ -83,6 +82,9 @@
   `[Days 6–7, 10–11 Apr]` is a mistake, and so is a time of day in a reference.
 - A mark outside every day is a mistake. So is a `Start:`, `Overnight:`, `Flight:` or `Booking:`
   line there, except before Day 1, and a bracket that looks like a misspelled mark or reference.
+- `(fixed)` is found in capitals or bold, and with a reason that runs on into the next line.
+  `(fixed, paid)` is prose, and so is `(fixed)` outside every day.
+- A `(fixed)` in an `Overnight:` line isn't part of the lodge's name, and an added day leaves it out.
 - In the last day, an underlined title or a rule with no blank line above only ends the day if none
   of its details or marks are below.
 - A line that starts with the number of the day after the last, and has its date, is a mistake.

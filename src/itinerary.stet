@@ -16,7 +16,11 @@ pub fn read(text: Str) -> Itinerary {
   var found = Mistakes {}
   first_date = read_dates(parts, edit found)
   days = read_days(parts, edit found)
-  found.fail_if_any()
+
+  // A "(fixed)" is listed with any other mistake, so it doesn't stop the checks below.
+  is_a_trip = found.list.is_empty()
+  check_fixed_notes(parts, days, edit found)
+  if not is_a_trip { found.fail_if_any() }
 
   described = Trip.of(first_date else panic("a missing date is a mistake"), days)
     else panic("days that don't follow each other are a mistake")
@@ -38,6 +42,18 @@ pub fn read(text: Str) -> Itinerary {
   rows = summary.read(parts, described, edit found)
   found.fail_if_any()
   Itinerary { outline: parts, trip: described, summary: rows }
+}
+
+// A day that's only called fixed in round brackets would be moved like any other.
+fn check_fixed_notes(parts: Outline, days: [Frozen<Day>], edit found: Mistakes) {
+  for at, section in parts.days() {
+    if days[at].is_fixed { continue }
+    for line in section.lines {
+      if markup.has_fixed_note(line.text) {
+        found.add(line.number, "(fixed) doesn't keep a day on its date. Write [fixed]")
+      }
+    }
+  }
 }
 
 fn check_brackets(line: Line, described: Trip, edit found: Mistakes) {
@@ -210,8 +226,14 @@ fn add_detail(edit day: Day, detail: Detail, line: Line, edit found: Mistakes) {
 
   match detail.label {
     :start => day.start = Name(place)
-    :overnight => day.night = Stay { village: Name(place), lodge: whole }
+    :overnight => day.night = Stay { village: Name(place), lodge: lodge_in(line) }
     :flight => day.flights.push(Flight { route: markup.route_in(detail.value), ticket: whole })
     :booking => day.bookings.push(whole)
   }
+}
+
+// A day that's added after this one has to name the same lodge.
+fn lodge_in(overnight: Line) -> Name {
+  detail = markup.read_detail(markup.repeatable(overnight.text)) else panic("it keeps its label")
+  Name(markup.without_heights(detail.value))
 }

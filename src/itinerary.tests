@@ -115,3 +115,18 @@ test "a last day whose heading can't be read isn't taken for part of the day bef
   expect mistakes_in("Day 1: 5 Apr 2027\nOvernight: Jiri\nDay 2 Departure, 6 Apr\nBooking: Taxi")
     == "trek:3: this isn't read as a heading. Begin it with \"Day 2:\""
 }
+
+test "(fixed) is listed together with other mistakes" {
+  text = edited(everest(), "Monastery guide", "Monastery guide (fixed)")
+  last = "trek:40: (fixed) doesn't keep a day on its date. Write [fixed]"
+  expect mistakes_in(edited(text, "Wed 7", "Tue 7"))
+    == "trek:18: Day 3 should be dated Wed 7 Apr 2027\n{last}"
+  expect mistakes_in(edited(text, "[Day 6]", "[Day 60]"))
+    == "trek:4: [Day 60] isn't a day of this trip\n{last}"
+}
+
+test "a (fixed) in an Overnight line is no part of the lodge" {
+  line = each("Jiri (fixed: see [the letter](mail.html)), Inn", "Jiri, Inn (Fixed).")
+  expect read("Day 1: 5 Apr 2027 [fixed]\nOvernight: {line}").trip.days[0].night?.lodge.text
+    == "Jiri, Inn"
+}

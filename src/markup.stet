@@ -164,7 +164,7 @@ pub fn brackets(line: Str) -> List<Bracket> {
         text: line[start..at],
         start,
         end: at,
-        after: at + 1 + parentheses_size(line[at + 1..]),
+        after: at + 1 + address_size(line[at + 1..]),
         is_link: line.get(at + 1) == '(',
       })
     }
@@ -173,13 +173,14 @@ pub fn brackets(line: Str) -> List<Bracket> {
   found
 }
 
-// The size of the "(address)" or "(note)" that `text` begins with, or 0 if it isn't closed before
-// a square bracket opens. It may have parentheses of its own.
+fn address_size(text: Str) -> Size { parentheses_size(text[..text.find_or_end('[')]) }
+
+// The size of the "(note)" that `text` begins with, or 0. It may have parentheses of its own.
 pub fn parentheses_size(text: Str) -> Size {
   var depth = 0
   for at, byte in text.bytes {
     if byte == '(' { depth += 1 }
-    if depth == 0 or byte == '[' { break }
+    if depth == 0 { break }
     if byte == ')' { depth -= 1 }
     if depth == 0 { return at + 1 }
   }
@@ -229,6 +230,34 @@ pub fn Bracket.mark(self) -> Mark? {
 }
 
 pub fn marks(line: Str) -> List<Mark> { brackets(line).filter_map(bracket => bracket.mark()) }
+
+// Whether a line has "(fixed)" or "(fixed: a reason)". Neither is a mark.
+pub fn has_fixed_note(line: Str) -> Bool { without_fixed_notes(line) != line }
+
+// What an added day repeats of an Overnight line. The rest is only about the line's own day.
+pub fn repeatable(line: Str) -> Text { without_fixed_notes(without_brackets(line)) }
+
+fn without_fixed_notes(line: Str) -> Text {
+  var kept = "", rest = line
+  while rest.find('(') is some(at) {
+    inside = rest[at + 1..]
+    is_fixed_note = inside.find_in(ascii_set("():")) is some(end)
+      and inside[end] != '('
+      and undecorated(inside[..end]).equals_no_case_ascii("fixed")
+    if not is_fixed_note {
+      kept += rest[..at + 1]
+      rest = inside
+      continue
+    }
+
+    // A reason may run on into the next line.
+    size = parentheses_size(rest[at..])
+    kept += rest[..at].trim_end()
+    rest = rest[if size > 0 { at + size } else { rest.trim_end().size }..]
+  }
+
+  kept + rest
+}
 
 pub type Unit = day | night
 

@@ -188,7 +188,7 @@ fn added_day(previous: Section, heading: Str) -> List<Text> {
 
   var lines: List<Text> = [heading]
   if body[0].is_blank() or markup.is_rule(body[0]) { lines.push(body[0]) }
-  lines.push(markup.without_brackets(overnight))
+  lines.push(markup.repeatable(overnight))
   lines.extend(body[last_written + 1..])
   lines
 }

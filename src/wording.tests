@@ -405,7 +405,7 @@ const note_places: List<(Text, Int)> = [
 
 // Adds a day after Day `after` of three. `middle` follows the date in the heading on line 4.
 fn insert_beside(middle: Str, after: request.Positive) -> Shifted {
-  text = "(fixed)\n## Day 1: 5 Apr 2027\nOvernight: Jiri\n## Day 2: 6 Apr{middle}\n## Day 3: 7 Apr\n---\n(fixed)\n"
+  text = "(fixed)\n## Day 1: 5 Apr 2027\nOvernight: Jiri\n## Day 2: 6 Apr{middle}\n## Day 3: 7 Apr\n\n---\n(fixed)\n"
   wanted = Request { action: :insert(after, 1, :rest, none) }
   shift.apply(itinerary.read(text), agency_file.read("Flight A to B: daily"), wanted)
     else panic("it's a new request")
