@@ -597,3 +597,50 @@ test "(fixed) is prose in a fixed day or outside the days, and so is (fixed rope
     }
   })
 }
+
+const lower_case = """
+  ## Day 1 – thu 8 Apr 2027 – Up
+  Overnight: Lukla, Paradise Lodge
+
+  ## Day 2 – fri 9 Apr – About
+  Overnight: Lukla, Paradise Lodge
+
+  ## Day 3 – Chasing the sun, 10 Apr
+  Goodbye.
+
+  ## Nights
+  Lukla: 2 nights
+
+  """
+
+test "a heading's weekday in lower case is corrected, and an added one follows it" with scenarios {
+  with_files(lower_case, "", () => {
+    expect shift("insert trek.md --after 1").stdout.ends_with("    book   Sat 10 Apr 2027\n")
+    expect saved() == """
+      ## Day 1 – thu 8 Apr 2027 – Up
+      Overnight: Lukla, Paradise Lodge
+
+      ## Day 2 – fri 9 Apr 2027 – Rest day in Lukla
+      Overnight: Lukla, Paradise Lodge
+
+      ## Day 3 – sat 10 Apr – About
+      Overnight: Lukla, Paradise Lodge
+
+      ## Day 4 – Chasing the sun, 11 Apr
+      Goodbye.
+
+      ## Nights
+      Lukla: 3 nights
+
+      <!-- trekshift: insert 1 rest after day 1 -->
+
+      """
+  })
+}
+
+test "a wrong weekday in lower case is a mistake" with scenarios {
+  with_files(edited(lower_case, "fri", "sat"), "", () => {
+    expect shift("check trek.md")
+      == CommandResult { exit_code: 1, stderr: "trek.md:4: Day 2 should be dated Fri 9 Apr 2027\n" }
+  })
+}
