@@ -42,6 +42,8 @@ fn Stay.spell(self, template: Str) -> Text {
       ("n", "{at + 1}"),
       ("Weekday", weekday),
       ("Wd", weekday[..3]),
+      ("weekday", weekday.lower_ascii()),
+      ("wd", weekday[..3].lower_ascii()),
       ("d", "{date.day}"),
       ("dth", "{date.day}{suffix}"),
       ("Month", month),
@@ -143,6 +145,7 @@ const reference_styles: List<(Text, Bool)> = [
   ("Day-<n>", false),
   ("Day\n> <n>", false),
   ("<d> <month>", false),
+  ("<wd> <d> <Mon>", false),
   ("<d><Mon>", false),
   ("<d>-<Mon>-<y>", false),
   ("<d>/<m>/<y>", false),
@@ -211,6 +214,10 @@ test "a weekday beside a heading's date follows it, whatever stands between them
     styles += ["<Weekday>{gap}<d> <Month> <y>", "{date}{gap}<Wd>"]
   }
 
+  styles += styles.map(style => style.replace("<W", "<w"))
+  for gap in [". ", "; ", " • ", " ~ "] { styles += ["<wd>{gap}{date}", "{date}{gap}<wd>"] }
+  styles.push("<weekday> the <dth> of <Month> <y>")
+
   for style in styles {
     headings = case.run(Page { heading: "## Day <n> – {style} – Walk" }).text
       .lines()
@@ -240,6 +247,81 @@ test "a weekday in a heading's title is never edited, and is pointed out" (seed:
     title = was.spell(style).replace("DATE", now.spell("<d> <Month> <y>"))
     expect shifted.text.contains("## Day {now.size} – {title}\n")
     expect shifted.report.contains(was.spell("still says \"<Weekday>\""))
+  }
+}
+
+// Headings whose weekday in lower case belongs to the date. <d> <Mon> <y> is put for DATE.
+const lower_case_headings: List<Text> = [
+  "Day <n> <wd> DATE",
+  "**Day <n>: <wd>, DATE**",
+  "Day <n>: Walk – <wd> DATE",
+  "Day <n>: Walk (1,905 m) <wd> DATE",
+  "Day <n>: Walk [spare] <wd> DATE",
+  "Day <n>: Walk (<wd> DATE)",
+  "Day <n>-Walk-<wd>-DATE",
+  "Day <n>-DATE-<wd>-Walk",
+  "Day <n>: DATE (<wd>) Walk",
+  "Day <n>: DATE (<wd>, 6 hours)",
+  "Day <n>: DATE <wd> [spare] Walk",
+  "Day <n>: DATE <wd>; Walk",
+  "Day <n>: DATE, <wd>\r",
+  "Day <n>: <wd> DATE – Sun, sand and sea",
+]
+
+test "a weekday in lower case is true after each change, in an added heading too" (seed: u64) {
+  case = draw(seed)
+  again = Request { action: :insert(1, 1, :rest, none), label: "again" }
+  for style in lower_case_headings {
+    once = case.run(Page { heading: style.replace("DATE", "<d> <Mon> <y>") }).text
+    twice = (try shift.apply(itinerary.read(once), agency_file.read(""), again)).text
+    headings = twice.lines().filter(line => line.contains("Day "))
+    expect headings.size == case.after.size + 1
+    for at, heading in headings {
+      words = heading.split_in(ascii_set_where(c => not c.is_letter())).list()
+      expect words.has(Stay { ..case.after, at }.spell("<wd>"))
+    }
+  }
+}
+
+test "a wrong weekday in lower case is a mistake, wherever it stands" (seed: u64) {
+  stay = draw(seed).before
+  wrong = Stay { ..stay, at: 1 }.spell("<wd>")
+  for style in lower_case_headings {
+    heading = style.replace("DATE", "<d> <Mon> <y>").replace("<wd>", wrong)
+    expect itinerary.read(Stay { ..stay, at: 0 }.spell(heading)) fails Mistakes { .. }
+  }
+}
+
+test "a word in lower case that's part of the title is never edited" (seed: u64) {
+  case = draw(seed)
+  (was, now) = (
+    Stay { ..case.before, at: case.before.size - 1 },
+    Stay { ..case.after, at: case.after.size - 1 },
+  )
+  for style in [
+    "Chasing the WORD, DATE",
+    "Chasing the WORD DATE",
+    "नाम्चे\u{a0}WORD – DATE",
+    "PokéWORD, DATE",
+    "Midnight-WORD, DATE",
+    "[Map](maps/WORD) DATE",
+    "DATE – WORD and snow",
+    "DATE (WORD and snow)",
+    "DATE – WORD 2 hours",
+    "DATE – WORD-baked hills",
+    "DATE, WORD's rays",
+    "DATE – WORDó",
+    "DATE – [WORD](map)",
+    "DATE [spare] WORD",
+    "DATE ☀ WORD",
+    "DATE, Walk, WORD",
+  ] {
+    // The day's own weekday would be corrected, and any other would be a mistake.
+    for word in [was.spell("<wd>"), "sun"] {
+      title = style.replace("WORD", word)
+      heading = "## Day <n> – {title.replace("DATE", "<d> <Month> <y>")}"
+      expect case.run(Page { heading }).text.contains("{now.spell(heading)}\n")
+    }
   }
 }
 
@@ -471,7 +553,12 @@ test "a last day is counted or is a mistake, however its heading is set" (seed: 
   stay = draw(seed).before
   last = Stay { ..stay, at: stay.size }
   for lead in ["", "## ", "- ", "> ", "12. ", "\u{a0}", "✈ ", "| ", "---\n• "] {
-    for rest in [": <d> <Month>", " Departure, <Wd> <d> <Mon>", " | Home | <d> <Month> <y> |"] {
+    for rest in [
+      ": <d> <Month>",
+      " Departure, <Wd> <d> <Mon>",
+      " | Home | <d> <Month> <y> |",
+      " Departure: sun, <d> <Mon>",
+    ] {
       text = stay.text(Page { ending: "Overnight: Jiri\n\n" }) + last.spell("{lead}Day <n>{rest}\n")
       expect (itinerary.read(text) catch _ { continue }).trip.days.size == stay.size + 1
     }
