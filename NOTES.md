@@ -71,8 +71,13 @@
   `Booking: Porters until [Day 7]`, the report lists that line under "Check by hand". If the line
   itself is marked `[fixed]`, the change is refused.
 - A route or a permit can have only one line in the agency's file.
-- A heading's weekday is corrected if only punctuation parts it from the date, and it has its
-  capital. One that goes with a word of the title, as in `Good Friday – 26 Mar`, is left alone.
+- A heading's weekday is corrected if only punctuation parts it from the date. One that goes with a
+  word of the title, as in `Good Friday – 26 Mar`, is left alone. A date has only one weekday, which
+  is the one before it if there are two.
+- A weekday in lower case stays in lower case. It's prose if it's part of a longer word, as in
+  `sun-baked` or `sun's`, or is next to a number of the title, as in `sat 2 hours`. An added heading
+  gets a dash where its title would otherwise be next to such a weekday.
+- A month needs its capital everywhere, and so does a weekday in a reference.
 - If only "May" shows how months are written, the next month is shortened just if the weekday is.
 - An unmarked weekday is pointed out if any day that moved fell on it. In the text of a day that's
   on that weekday, it's taken to mean that day.
@@ -87,7 +92,8 @@
 - A `(fixed)` in an `Overnight:` line isn't part of the lodge's name, and an added day leaves it out.
 - In the last day, an underlined title or a rule with no blank line above only ends the day if none
   of its details or marks are below.
-- A line that starts with the number of the day after the last, and has its date, is a mistake.
+- A line that starts with the number of the day after the last, and has its date, is a mistake,
+  whatever weekday it gives.
 - A mark or a reference that's wrapped over two lines is a mistake too. So is a mark that has
   brackets inside it, or is followed at once by `(`.
 - A link's text is updated if it's a correct reference. Its address never is.

@@ -53,6 +53,11 @@ fn find_name(names: [Str], word: Str) -> Int? {
 
 pub fn weekday_named(word: Str) -> Weekday? { Weekday.of(try find_name(weekday_names, word)) }
 
+// Reads "fri" or "friday", which only a heading's date may have.
+pub fn lower_case_weekday(word: Str) -> Weekday? {
+  if word == word.lower_ascii() { weekday_named(word.upper_ascii()) } else { none }
+}
+
 pub fn is_month_name(word: Str) -> Bool {
   find_name(time.month_names, word.upper_ascii()) is not none
 }
@@ -61,6 +66,7 @@ pub fn is_month_name(word: Str) -> Bool {
 fn respell(word: Str, name: Str, is_short: Bool) -> Text {
   if name.lower_ascii().starts_with(word.lower_ascii()) { return word }
   spelled = if is_short { name[..3] } else { name }
+  if word == word.lower_ascii() { return spelled.lower_ascii() }
   if word == word.upper_ascii() { spelled.upper_ascii() } else { spelled }
 }
 
@@ -97,8 +103,23 @@ pub fn read(edit scanner: Scanner) -> WrittenDate? {
   var written = WrittenDate {}, ahead = copy scanner
   if written.read_weekday(edit ahead) {
     written.parts.push(:text(ahead.eat_chars_while(c => sets_off_weekday(c) or c == '.')))
-    written.read_filler(edit ahead, "the")
   }
+
+  written = try read_rest(written, edit ahead)
+  scanner = ahead
+  written
+}
+
+// Reads the date that follows a weekday in lower case, and the `gap` after that.
+pub fn read_after(word: Str, gap: Str, edit scanner: Scanner) -> WrittenDate? {
+  weekday = try lower_case_weekday(word)
+  read_rest(WrittenDate { parts: [:weekday(word), :text(gap)], weekday }, edit scanner)
+}
+
+// Reads all that comes after any opening weekday, which is in `opening`.
+fn read_rest(take opening: WrittenDate, edit scanner: Scanner) -> WrittenDate? {
+  var written = opening, ahead = copy scanner
+  if written.weekday is not none { written.read_filler(edit ahead, "the") }
 
   if not written.read_iso(edit ahead) {
     is_complete = if written.read_day(edit ahead) {
@@ -224,6 +245,16 @@ fn WrittenDate.read_closing_weekday(edit self, edit scanner: Scanner) {
   scanner = ahead
 }
 
+// This date, ending with a weekday in lower case and the text on each side of it.
+pub fn WrittenDate.closed_by(self, before: Str, word: Str, after: Str) -> WrittenDate? {
+  parts = @parts + [:text(before), :weekday(word), :text(after)]
+  WrittenDate { ..self, parts, weekday: try lower_case_weekday(word) }
+}
+
+pub fn WrittenDate.has_lower_case_weekday(self) -> Bool {
+  @parts.any(part => part is :weekday(word) and lower_case_weekday(word) is not none)
+}
+
 // The date that this names in `year`, unless it has a year of its own. The weekday isn't checked.
 pub fn WrittenDate.in_year(self, year: Int) -> Date? {
   (try time.Date.of(@year else year, @month, @day)).day_number()
@@ -232,10 +263,14 @@ pub fn WrittenDate.in_year(self, year: Int) -> Date? {
 // The date that this names, if it has a year.
 pub fn WrittenDate.date(self) -> Date? { @in_year(try @year) }
 
+// Whether the day, the month and any year are those of `date`. The weekday isn't checked.
+pub fn WrittenDate.falls_on(self, date: Date) -> Bool {
+  @in_year(time.Date.from_day_number(date).year) == date
+}
+
 // Whether all that was written, including any year and weekday, is true of `date`.
 pub fn WrittenDate.names(self, date: Date) -> Bool {
-  @in_year(time.Date.from_day_number(date).year) == date
-    and (@weekday is none or @weekday == weekday_of(date))
+  @falls_on(date) and (@weekday is none or @weekday == weekday_of(date))
 }
 
 // The habits that this date shows, with `others` for those that it doesn't.

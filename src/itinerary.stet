@@ -85,7 +85,7 @@ fn is_like_a_further_heading(line: Str, described: Trip) -> Bool {
   heading = markup.read_heading("# {words}") else return false
   heading.number.to_int() == described.days.size + 1
     and Date.of(described.last_date() + 1) is some(date)
-    and heading.date?.names(date) == true
+    and heading.date?.falls_on(date) == true
 }
 
 // Lines are rewritten one at a time, so a reference that's split over two wouldn't follow its day.

@@ -130,3 +130,9 @@ test "a (fixed) in an Overnight line is no part of the lodge" {
   expect read("Day 1: 5 Apr 2027 [fixed]\nOvernight: {line}").trip.days[0].night?.lodge.text
     == "Jiri, Inn"
 }
+
+test "a weekday in lower case is only read in a heading, and a month never is" {
+  expect mistakes_after("[Day 6]", each("[sat 10 Apr]", "[10 Apr, sat]", "[Day 6, saturday]"))
+    .contains("can't be followed")
+  expect mistakes_after("Wed 7 Apr", "wed 7 apr") == "trek:18: Day 3 should be dated Wed 7 Apr 2027"
+}

@@ -3,6 +3,7 @@ import scan
 import unicode
 import ./dates { WrittenDate }
 import ./lookalikes
+import ./lower_case
 import ./trip { Name }
 
 const emphasis = ascii_set(" \t\r*_")
@@ -65,12 +66,19 @@ pub fn read_heading(line: Str) -> Heading? {
 
 // Finds the first date that isn't in square brackets, and the text on each side of it.
 fn split_at_date(text: Str) -> (Text, WrittenDate?, Text) {
+  links = brackets(text).filter(bracket => bracket.is_link)
   var scanner = scan.new(text)
   while not scanner.is_at_end() {
     at = scanner.offset()
+    is_in_address = links.any(link => link.end < at < link.after)
+    if not is_in_address and lower_case.read_opening(text[..at], edit scanner) is some(date) {
+      return (text[..at], date, scanner.rest)
+    }
+
     if not is_weekday_of_title(text[..at], scanner.rest)
         and dates.read(edit scanner) is some(date) {
-      return (text[..at], date, scanner.rest)
+      whole = lower_case.read_closing(date, edit scanner) else date
+      return (text[..at], whole, scanner.rest)
     }
 
     skip_word_or_bracket(edit scanner)

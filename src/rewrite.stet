@@ -76,9 +76,17 @@ fn Writer.write_day(edit self, section: Section, heading: Heading, at: Size, tit
   for added in at + 1..@plan.origins.size {
     if @plan.origins[added] is :written(_) { break }
     own_title = if @plan.origins[added] == :requested { title } else { none }
-    new_heading = retitled(heading, title_for(@plan.trip.days[added], own_title))
-    @lines += added_day(section, @heading_text(new_heading, added))
+    new_title = title_for(@plan.trip.days[added], own_title)
+    @lines += added_day(section, @added_heading(heading, new_title, added))
   }
+}
+
+// Right beside the new title, a weekday in lower case would be prose, so a dash has to part them.
+fn Writer.added_heading(self, previous: Heading, title: Str, at: Size) -> Text {
+  text = @heading_text(retitled(previous, title), at)
+  loses_weekday =
+    date_of(previous).has_lower_case_weekday() and markup.read_heading(text)?.date?.weekday is none
+  if loses_weekday { @heading_text(retitled(previous, title, " – "), at) } else { text }
 }
 
 // Writes a line with its references brought up to date.
@@ -143,8 +151,9 @@ fn title_for(day: Day, title: Str?) -> Text {
   if title is some(own) { "{own}{mark}" } else { "{kind} day in {village}{mark}" }
 }
 
-// Puts `title` where the heading has its own, which may be before or after the date.
-fn retitled(heading: Heading, title: Str) -> Heading {
+// Puts `title` where the heading has its own, which may be before or after the date. Without a
+// `dash` to part it from the date, it keeps the heading's own separator.
+fn retitled(heading: Heading, title: Str, dash: Str? = none) -> Heading {
   between = markup.without_brackets(heading.between)
   rest = markup.without_brackets(heading.rest)
 
@@ -157,7 +166,7 @@ fn retitled(heading: Heading, title: Str) -> Heading {
     separator = if before.has('(') { after[..] } else { after.trim_prefix(")") }
     return Heading {
       ..heading,
-      between: "{before}{title}{separator}",
+      between: "{before}{title}{dash else separator}",
       rest: "{parenthesis}{closing}",
     }
   }
@@ -167,7 +176,7 @@ fn retitled(heading: Heading, title: Str) -> Heading {
     else => "{parenthesis} – "
   }
 
-  Heading { ..heading, between, rest: "{separator}{title}{closing}" }
+  Heading { ..heading, between, rest: "{dash else separator}{title}{closing}" }
 }
 
 // What stands before and after the words of `text`, or none if it has no words.
