@@ -1,30 +1,5 @@
 # Notes
 
-## Open questions about the spec
-
-- **May a request remove an acclimatisation day by name?** The spec only says that such a day is
-  never slack. We refuse that too, so the agency has to take the mark off first.
-- **What if a flight wouldn't run, or a permit wouldn't cover a day?** The spec only says "checks".
-  We use spare days to avoid it, and otherwise refuse and leave the text alone, even if that day
-  was already wrong. Days are only added to wait for a flight with `--wait-for-flights`.
-- **Is a spare day used up when nothing forces it?** We keep it, since it's the client's margin for
-  weather, and the trip gets longer.
-- **What fills the gap when a day is removed ahead of a fixed booking?** A new spare day.
-- **What makes two requests the same?** The same command, day number, count, kind, title and label,
-  however much has changed since. So a copy of a file for another client still has its records,
-  until they're deleted by hand.
-- **Does an itinerary that already contradicts itself get corrected?** No. We can't tell whether
-  the date or the weekday is the wrong one, so we list the mistakes and change nothing.
-- **Should a flight that may have been missed stop a change?** A line such as `Return flight: …`, a
-  flight that's only in a heading, or a permit's village that the trip never visits may be harmless.
-  So we make the change, and list them under "Check by hand". Refusing would be safer, but would
-  stop a trip that skips one of a permit's villages.
-- **Should a spare day that's referred to be passed over for a later one?** We choose the day first,
-  and then refuse until the reference is reworded, even if another spare day would have done.
-- **Whose are closing words with no rule or heading above them?** They can't be told from the last
-  day's own text. So they're removed with it, and quoted in the report, and a day that's added after
-  it goes below them. The alternative is to refuse until there's a rule.
-
 ## Rules that must always hold
 
 1. A fixed booking never moves, and is never dropped. Nor does a date in its own line change. A day
@@ -43,16 +18,30 @@
 ## Other rules that a user would notice
 
 - The trip's first date never changes, and no day can be added before Day 1.
+- An itinerary that already contradicts itself isn't corrected. Its mistakes are listed, and nothing
+  is changed.
+- Two requests are the same if they have the same command, day number, count, kind, title and label,
+  however much has changed since. So a copy of a file for another client still has its records,
+  until they're deleted by hand.
+- An acclimatisation day can't be removed even by name, until its mark is taken off.
+- If a flight wouldn't run, or a permit wouldn't cover a day, spare days are used to avoid it.
+  Otherwise the change is refused, even if that day was already wrong. Days are only added to wait
+  for a flight with `--wait-for-flights`.
+- A flight that may have been missed doesn't stop a change, and nor does a permit's village that the
+  trip never visits. They're listed under "Check by hand", as is a flight that's only in a heading.
 - An added day stays at the lodge of the night before it, and has no flights or bookings.
 - Days can only be removed if, taken together, they end in the village where they start. So Day 1
   needs a `Start:` line to be removed, and a last day with no night can't be.
 - A spare day is only slack if it ends where it starts, and isn't also fixed or for acclimatisation.
   Its flights and bookings are cancelled with it.
+- A spare day isn't used up when nothing forces it, and the trip gets longer instead.
+- When a day is removed ahead of a fixed booking, a new spare day fills the gap.
 - The fewest spare days are used, and the earliest that will do. A new one goes as late as it can.
 - Waiting for a flight is the last resort, and later spare days absorb the wait where they have to.
 - Removing a spare day is refused if it would only be put back in the same place.
 - A change is refused while a reference outside a day points at that day, and the change takes it
-  out. That includes either end of a range.
+  out. That includes either end of a range. A spare day that's referred to isn't passed over for a
+  later one, even if that would have done.
 - A change is refused if its text wouldn't read back, as when the only year would be removed.
 - A village loses its row in the summary when its last night goes. The rows end at the first other
   text, but a total below that is still corrected if it's the number of nights.
@@ -90,6 +79,8 @@
 - `(fixed)` is found in capitals or bold, and with a reason that runs on into the next line.
   `(fixed, paid)` is prose, and so is `(fixed)` outside every day.
 - A `(fixed)` in an `Overnight:` line isn't part of the lodge's name, and an added day leaves it out.
+- Closing words with no rule or heading above them are the last day's. They're removed with it, and
+  quoted in the report, and a day that's added after it goes below them.
 - In the last day, an underlined title or a rule with no blank line above only ends the day if none
   of its details or marks are below.
 - A line that starts with the number of the day after the last, and has its date, is a mistake,
