@@ -13,7 +13,8 @@ pub fn read_opening(before: Str, edit scanner: Scanner) -> WrittenDate? {
   gap: Text = ahead.eat_chars_while(c => is_punctuation_or_space(c))
 
   (title, link) = unicode.split_suffix_where(before, c => is_punctuation_or_space(c))
-  if title.char_list().last() is some(c) and is_in_title(c, link, gap) { return none }
+  neighbor = title.last_bytes(4).char_list().last()  // No character is longer than that.
+  if neighbor is some(c) and is_in_title(c, link, gap) { return none }
 
   written = try dates.read_after(word, gap, edit ahead)
   scanner = ahead
