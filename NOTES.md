@@ -1,5 +1,10 @@
 # Notes
 
+## Open questions
+
+- Should a table of days under an overview's title be a mistake when it stands between two days? An
+  overview stands before Day 1 or after the last day, so for now it's prose, and isn't kept in step.
+
 ## Rules that must always hold
 
 1. A fixed booking never moves, and is never dropped. Nor does a date in its own line change. A day
@@ -14,6 +19,10 @@
 7. My wording stays as I wrote it, and a change that's refused leaves the file alone.
 8. A change that's accepted adds or removes the days that I asked for, where I asked.
 9. The days before a change never move, and a spare day among them is never used.
+10. No change is saved, and `check` never passes, unless each overview has exactly one row for each
+    day, in order, with the right date and village.
+11. My wording in an overview's row stays with its day, as I wrote it.
+12. In a file with no overview, a title such as "At a glance" is prose like any other.
 
 ## Other rules that a user would notice
 
@@ -40,8 +49,9 @@
 - Waiting for a flight is the last resort, and later spare days absorb the wait where they have to.
 - Removing a spare day is refused if it would only be put back in the same place.
 - A change is refused while a reference outside a day points at that day, and the change takes it
-  out. That includes either end of a range. A spare day that's referred to isn't passed over for a
-  later one, even if that would have done.
+  out. That includes either end of a range, but not a reference in that day's own row of an
+  overview. A spare day that's referred to isn't passed over for a later one, even if that would
+  have done.
 - A change is refused if its text wouldn't read back, as when the only year would be removed.
 - A village loses its row in the summary when its last night goes. The rows end at the first other
   text, but a total below that is still corrected if it's the number of nights.
@@ -88,3 +98,17 @@
 - A mark or a reference that's wrapped over two lines is a mistake too. So is a mark that has
   brackets inside it, or is followed at once by `(`.
 - A link's text is updated if it's a correct reference. Its address never is.
+- An overview's rows have to come before the next Markdown heading, underlined title, day, summary
+  or overview. A line that's only bold is part of its introduction. So is a lone sentence such as
+  "Day 6 is the hardest".
+- Only the first table of days or list under an overview's title is its rows. A numbered list, as in
+  "1. Day 1", is prose.
+- Under an overview's title inside a day, a line for a later day is that day's heading.
+- Every row of an overview's table has to be for a day, so one for a total is a mistake. So is an
+  empty `Date` cell. A second `Date` column is my wording, and so is the lodge in a night's cell.
+- In an overview's list, a date in square brackets is the row's own if it comes straight after the
+  number, or no word is next to it. Otherwise it's a reference, as in "back on [7 Apr]".
+- An added row doesn't repeat a link from the number or the date of the row above, nor other words
+  in their cells.
+- `overview` overlooks any mistake from an overview's title to its last row. If a heading has words
+  on both sides of its date, the programme has both, with a dash between.
