@@ -25,9 +25,13 @@ pub fn read(text: Str) -> Itinerary {
   described = Trip.of(first_date else panic("a missing date is a mistake"), days)
     else panic("days that don't follow each other are a mistake")
   for section in parts.sections {
+    if section.overview is some(overview) {
+      overview.check(section.lines[0].number, described, edit found)
+    }
+
     for at, line in section.lines {
       check_brackets(line, described, edit found)
-      if is_like_a_further_heading(line.text, described) {
+      if section.row(at) is none and is_like_a_further_heading(line.text, described) {
         number = described.days.size + 1
         found.add(line.number, "this isn't read as a heading. Begin it with \"Day {number}:\"")
       }

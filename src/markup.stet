@@ -37,9 +37,17 @@ pub fn undecorated(text: Str) -> Str {
   unicode.trim(text.trim_chars(emphasis).trim_prefix("•").trim_chars(ascii_set(" \t\r*_-+>#\\")))
 }
 
+fn plain_title(line: Str) -> Text {
+  undecorated(undecorated(line).trim_suffix(":")).lower_ascii()
+}
+
 pub fn is_summary_title(line: Str) -> Bool {
-  title = undecorated(undecorated(line).trim_suffix(":")).lower_ascii()
+  title = plain_title(line)
   title.trim_prefix("summary of ") is "nights" | "nights in each village" | "nights by village"
+}
+
+pub fn is_overview_title(line: Str) -> Bool {
+  plain_title(line) is "at a glance" | "itinerary at a glance" | "outline itinerary"
 }
 
 // A day's heading, in parts: "## Day ", "4", " – ", "Thu 8 Apr" and " – Rest in Namche".
@@ -65,7 +73,7 @@ pub fn read_heading(line: Str) -> Heading? {
 }
 
 // Finds the first date that isn't in square brackets, and the text on each side of it.
-fn split_at_date(text: Str) -> (Text, WrittenDate?, Text) {
+pub fn split_at_date(text: Str) -> (Text, WrittenDate?, Text) {
   links = brackets(text).filter(bracket => bracket.is_link)
   var scanner = scan.new(text)
   while not scanner.is_at_end() {

@@ -1,13 +1,26 @@
 // Cuts an itinerary's text into its days and the passages around them.
 import ./markup { Heading }
+import ./overview { Overview }
+import ./overview_search
+import ./rows { Row }
 
 const byte_order_mark = "\u{feff}"
 
 // The text of a line that ended with CR LF keeps its CR.
 pub data Line { number: Int, text: Text }
 
-// A section has at least one line, and a day's first line is its heading.
-pub data Section { heading: Heading?, lines: List<Line> }
+// A section has at least one line, and a day's first line is its heading. An overview's lines run
+// from its title to its last row.
+pub data Section { heading: Heading?, lines: List<Line>, overview: Overview? = none }
+
+// The overview's row that's at this position in `lines`, if there is one.
+pub fn Section.row(self, at: Size) -> read Row? {
+  if @overview is some(overview) {
+    overview.rows.get(at - @lines.size + overview.rows.size)
+  } else {
+    none
+  }
+}
 
 // `records` lists the requests that have been carried out, whose lines are in no section.
 pub data Outline { opening: Text, sections: List<Section>, records: List<Text> }
@@ -35,8 +48,25 @@ pub fn numbered_lines(text: Str) -> List<Line> {
 pub fn read(text: Str) -> Outline {
   all_lines = numbered_lines(text)
   lines = all_lines.filter(line => read_record(line.text) is none)
-  closing = start_of_closing(lines)
 
+  var sections = List<Section>(), done = 0
+  for place in overview_search.find(lines) {
+    sections += sections_in(lines[done..place.title])
+    own_lines = copy lines[place.title..place.end]
+    sections.push(Section { heading: none, lines: own_lines, overview: place.overview })
+    done = place.end
+  }
+
+  Outline {
+    opening: if text.starts_with(byte_order_mark) { byte_order_mark } else { "" },
+    sections: sections + sections_in(lines[done..]),
+    records: all_lines.filter_map(line => read_record(line.text)),
+  }
+}
+
+// No overview stands between two days, so these lines have all of the days, or none.
+fn sections_in(lines: [Line]) -> List<Section> {
+  closing = start_of_closing(lines)
   var sections = List<Section>()
   for at, line in lines {
     heading = markup.read_heading(line.text)
@@ -47,11 +77,7 @@ pub fn read(text: Str) -> Outline {
     sections[sections.size - 1].lines.push(line)
   }
 
-  Outline {
-    opening: if text.starts_with(byte_order_mark) { byte_order_mark } else { "" },
-    sections,
-    records: all_lines.filter_map(line => read_record(line.text)),
-  }
+  sections
 }
 
 // A day ends at the summary of nights, or at a Markdown heading that's as large as its own.
@@ -97,7 +123,7 @@ fn has_detail_or_mark(line: Str) -> Bool {
 }
 
 // The level of the underlined title at `at`, or 0. A sentence or a detail above a rule isn't one.
-fn title_level(lines: [Line], at: Size) -> Int {
+pub fn title_level(lines: [Line], at: Size) -> Int {
   text = lines[at].text.trim()
   is_title = lines[at - 1].text.is_blank()
     and not text.is_empty()

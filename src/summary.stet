@@ -83,7 +83,7 @@ fn read_row(line: Str) -> Row? {
 
 fn first_cell(text: Str) -> Str { markup.undecorated(text.cut('|').0) }
 
-fn village_in(text: Str) -> Name? {
+pub fn village_in(text: Str) -> Name? {
   plain = markup.unlinked(text)
   cell = first_cell(plain.trim_start().trim_prefix("|")).cut(':').0
   place = markup.place_in(cell.cut_text("–").0.cut_text("—").0)

@@ -1,0 +1,129 @@
+import ./itinerary
+import ./samples { edited }
+
+const days = """
+  ## Day 1 – Mon 5 Apr 2027 – Up to Namche
+  Overnight: Namche (3,440 m), Hotel Khangri
+
+  ## Day 2 – Around Namche [acclimatisation] – 6 April
+  Overnight: Namche (3,440 m), Hotel Khangri
+
+  ## Day 3 – Wed 7 Apr – Home
+
+  """
+
+const glance = """
+  ## At a glance
+  | Day | Date | Programme | Night |
+  |-|-|-|-|
+  | 1 | 5 Apr | Climb | Namche |
+  | 2 | 6 Apr | Walk on | Namche |
+  | 3 | 7 Apr | Leave | – |
+
+  """
+
+fn mistakes_in(text: Str) -> Text {
+  _ = itinerary.read(text) catch found { return found.describe("trek") }
+  ""
+}
+
+// The mistakes in the table, after one edit.
+fn mistakes_after(phrase: Str, replacement: Str) -> Text {
+  mistakes_in(edited(glance, phrase, replacement) + days)
+}
+
+// How many rows each overview has.
+fn sizes_in(text: Str) -> List<Int> {
+  itinerary.read(text).outline.sections.filter_map(section => section.overview?.rows.size)
+}
+
+test "an overview has one of three titles, written as the summary's may be" {
+  title = each(
+    "# Itinerary at a glance",
+    "**Outline itinerary:**",
+    "AT A GLANCE",
+    "At a glance\n-----------",
+    "### At a glance\n\nIn brief:\n\n| Grade | Easy |\n|-|-|\n| Day | Long |\n",
+  )
+  expect sizes_in(edited(glance, "## At a glance", title) + days) == [3]
+}
+
+test "there may be several, and one after the last day ends it" {
+  text = glance + glance + days + edited(glance, "## At", each("At", "#### At")) + "Goodbye.\n"
+  expect sizes_in(text) == [3, 3, 3]
+  expect itinerary.read(text).outline.days()[2].lines.size == 1
+}
+
+test "a table is prose under another title, without a column for days, or between two days" {
+  stale = edited(glance, "| 3 |", "| 9 |")
+  text = each(
+    edited(stale, "At a glance", "Meals") + days,
+    edited(stale, "glance", "glance\n### Meals") + days,
+    edited(stale, "glance", "glance\nEasy.\n\nMeals\n-----") + days,
+    edited(stale, "| Day |", "| Stage |") + days,
+    edited(days, "## Day 3", "{stale}## Day 3"),
+    "At a glance\n| Day | Date |\n|-|-|\n\n{days}",
+  )
+  expect sizes_in(text) == []
+}
+
+test "a title with no rows doesn't end the last day" {
+  expect itinerary.read("{days}### At a glance\nBooking: Taxi\n").trip.days[2].bookings.size == 1
+}
+
+test "a number, a date and a night may each be written in many ways" {
+  (phrase, replacement) = each(
+    ("| 2 |", "| **Day 02** |"),
+    ("| 2 |", "|DAY _2_ (rest)|"),
+    ("| 2 |", "2. |"),
+    ("6 Apr", "**Tuesday**, April 6th, 2027"),
+    ("6 Apr", "2027-04-06 (tue)"),
+    ("6 Apr", "Founder's day, 6 Apr"),
+    ("on | Namche", "on | **NAMCHE** (3,440 m), any lodge"),
+    ("on | Namche", "on | [Namche](map.html) – Hotel Khangri"),
+    ("Walk on", "Khumjung \\| Khunde, and home on 7 Apr"),
+    ("| – |", "| - |"),
+    ("| – |", "| |"),
+    ("| – |", ""),
+    ("| Night |\n|-|", "| **Overnight** |\n| :-: |"),
+  )
+  expect sizes_in(edited(glance, phrase, replacement) + days) == [3]
+}
+
+test "a missing row is listed at the title, and no other row is blamed" {
+  expect mistakes_after("| 2 | 6 Apr | Walk on | Namche |\n", "")
+    == "trek:1: the overview has no row for Day 2"
+  expect mistakes_after("| 3 |", "\n| 3 |") == "trek:1: the overview has no row for Day 3"
+}
+
+test "an extra row is a mistake" {
+  expect mistakes_after("– |", "– |\n| {each("4", "Day 4", "0", "Total", "3rd", "")} | 8 Apr |")
+    == "trek:7: this row isn't for a day of this trip"
+  expect mistakes_after("| 3 |", "| 2 | 6 Apr | Again | Namche |\n| 3 |")
+    == "trek:6: the overview already has a row for Day 2"
+}
+
+test "a misplaced row is a mistake" {
+  expect mistakes_in("At a glance\n| Day |\n|-|\n| 1 |\n| 3 |\n| 2 |\n{days}")
+    == "trek:5: expected the row for Day 2 here\ntrek:6: expected the row for Day 3 here"
+}
+
+test "one row for several days is a mistake" {
+  cell = each("2–3", "2 - 3", "Days 2-3", "**2** & **3**", "2, 3", "2/3", "Day 2 to Day 3")
+  expect mistakes_after("| 2 |", "| {cell} |")
+    == "trek:5: this row is for several days, and each needs its own"
+}
+
+test "a wrong date, weekday or village is a mistake" {
+  expect mistakes_after("6 Apr", each("7 Apr", "Wed 6 Apr", "wed 6 Apr", "6 Apr 2028", "Tue", ""))
+    == "trek:5: Day 2 should be dated Tue 6 Apr 2027"
+  expect mistakes_after("on | Namche", "on | {each("Tengboche", "Namche Bazaar", "–", "")}")
+    == "trek:5: the night of Day 2 is in Namche"
+  expect mistakes_after("–", "Namche")
+    == "trek:6: Day 3 has no night, so its cell should be empty or a dash"
+}
+
+test "a mark in a row is a mistake" {
+  expect mistakes_after("Walk on", "Walk on [spare]")
+    == "trek:5: this belongs in a day, but it's outside them all"
+}

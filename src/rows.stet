@@ -1,0 +1,148 @@
+// The rows of an overview, each of which is one line about one day.
+import scan
+import unicode
+import ./dates
+import ./markup { Heading }
+import ./outline { Line }
+import ./summary
+import ./trip { Name }
+
+pub type Column = day | date | night | other
+
+// A night's cell. `villages` has each way to read it, since a dash may be part of a name.
+pub data Night { villages: List<Name>, is_blank: Bool }
+
+// `parts` cuts the line at its number and its date. The number is empty if the row has none.
+pub data Row {
+  line: Line,
+  parts: Heading,
+  is_for_several_days: Bool,
+  needs_date: Bool = false,
+  nights: List<Night> = [],
+}
+
+// Where a cell's text is in its line, padding included.
+data Cell { start: Size, end: Size }
+
+// A line with no "|" has no cells. The one at either end of a row is optional.
+fn cells_in(line: Str) -> List<Cell> {
+  var cells = List<Cell>(), start: Size = 0
+  for at, byte in line.bytes {
+    if byte != '|' or line.get(at - 1) == '\\' { continue }
+    if start > 0 or not line[..at].is_blank() { cells.push(Cell { start, end: at }) }
+    start = at + 1
+  }
+
+  if start > 0 and not line[start..].is_blank() { cells.push(Cell { start, end: line.size }) }
+  cells
+}
+
+fn cell_texts(line: Str) -> List<Text> {
+  cells_in(line).map(cell => copy unicode.trim(line[cell.start..cell.end]))
+}
+
+pub fn is_in_table(line: Str) -> Bool {
+  markup.heading_level(line) == 0 and not cells_in(line).is_empty()
+}
+
+// Reads the two lines that begin a table, if its first column is for days.
+pub fn read_columns(head: Str, rule: Str) -> List<Column>? {
+  names = cell_texts(head).map(name => markup.undecorated(name).lower_ascii())
+  is_rule = is_in_table(rule)
+    and cell_texts(rule).all(cell => cell.has('-') and cell.trim_chars(ascii_set(":-")).is_empty())
+  if not is_rule or names.first() != "day" { return none }
+
+  var columns: List<Column> = [:day]
+  for name in names[1..] {
+    columns.push(match name {
+      "date" if not columns.has(:date) => :date
+      "night" | "overnight" => :night
+      else => :other
+    })
+  }
+
+  columns
+}
+
+// A row that stops short has empty cells for its last columns.
+pub fn read_table_row(line: Line, columns: [Column]) -> Row {
+  require is_in_table(line.text)
+
+  text = line.text
+  cells = cells_in(text)
+  (lead, number) = read_number(text[cells[0].start..cells[0].end]) else ("", "")
+  number_start = cells[0].start + lead.size
+  number_end = number_start + number.size
+
+  var parts = Heading {
+    lead: text[..number_start],
+    number,
+    between: "",
+    date: none,
+    rest: text[number_end..],
+  }
+
+  if columns.find(:date) is some(at) and cells.get(at) is some(cell) {
+    (before, date, after) = markup.split_at_date(text[cell.start..cell.end])
+    parts.between = text[number_end..cell.start] + before
+    parts.date = date
+    parts.rest = after + text[cell.end..]
+  }
+
+  texts = cell_texts(text)
+  var nights = List<Night>()
+  for at, column in columns {
+    if column == :night { nights.push(read_night(texts.get(at) else "")) }
+  }
+
+  Row {
+    line,
+    parts,
+    is_for_several_days: names_more_days(lead, number, text[number_end..cells[0].end]),
+    needs_date: columns.has(:date),
+    nights,
+  }
+}
+
+// Reads the "**Day " and the "5" of "**Day 5**". The word is optional.
+fn read_number(text: Str) -> (Text, Text)? {
+  var scanner = scan.new(text)
+  _ = scanner.eat_chars_while(c => is_mark_or_space(c))
+  if scanner.eat_while(dates.letters).lower_ascii() is not "" | "day" | "days" { return none }
+  _ = scanner.eat_chars_while(c => is_mark_or_space(c))
+  lead: Text = scanner.text_since(0)
+  number: Text = scanner.eat_while(dates.digits)
+
+  // "1st" can't be renumbered.
+  if number.is_empty() or dates.upcoming(scanner, dates.letters) != "" { return none }
+  (lead, number)
+}
+
+fn is_mark_or_space(c: Char) -> Bool { c.is_space() or c is '*' | '_' }
+
+// Whether `after` goes on from `number` to a later day, as in "3–4", "3 and 4" or "3 – Day 4:
+// Rest". It doesn't in "3 – 4 hours" or "3 – 4,410 m".
+fn names_more_days(lead: Str, number: Str, after: Str) -> Bool {
+  if lead.lower_ascii().contains("days") { return true }
+
+  plain = after.replace("*", "").replace("_", "").lower_ascii()
+  (link, rest) = unicode.split_prefix_where(plain, c => not c.is_digit())
+  (digits, ending) = unicode.split_prefix_where(rest, c => c.is_digit())
+  (some(first), some(next)) = (number.to_int(), digits.to_int()) else return false
+  if next <= first { return false }
+
+  sign = unicode.trim(unicode.trim(link).trim_suffix("day"))
+  if link is "-" | "–" or sign is "and" | "&" | "+" | "to" { return true }
+  sign is "-" | "–" | "—" | "," | "/" and match unicode.trim(ending).char_list() {
+    [] => true
+    [c, ..] => markup.is_separator(c) and not (ending.char_list().get(1) else ' ').is_digit()
+  }
+}
+
+fn read_night(cell: Str) -> Night {
+  text = markup.without_brackets(cell).replace("\\|", "|")
+  plain = markup.undecorated(markup.without_notes(text))
+  var villages: List<Name> = [Name(markup.place_in(markup.unlinked(text)))]
+  if summary.village_in(text) is some(village) { villages.push(village) }
+  Night { villages, is_blank: plain is "" | "–" | "—" }
+}
