@@ -644,3 +644,201 @@ test "a wrong weekday in lower case is a mistake" with scenarios {
       == CommandResult { exit_code: 1, stderr: "trek.md:4: Day 2 should be dated Fri 9 Apr 2027\n" }
   })
 }
+
+test "an overview's table follows the days, and a row that goes is quoted" with scenarios {
+  trek = """
+    ## At a glance
+
+    | Day | Date      | Programme | Night            | Walking |
+    |-----|-----------|-----------|------------------|---------|
+    | 1   | Mon 5 Apr | Climb     | Namche (3,440 m) | 6 hours |
+    | 2   | Tue 6 Apr | Descend   | Lukla            | 7 hours |
+    | 3   | Wed 7 Apr | In hand   | Lukla            | none    |
+    | 4   | Thu 8 Apr | Home      | –                | none    |
+
+    ## Day 1 – Mon 5 Apr 2027 – Up
+    Overnight: Namche, Hotel Khangri
+
+    ## Day 2 – Tue 6 Apr 2027 – Down
+    Overnight: Lukla, Paradise Lodge
+
+    ## Day 3 – Wed 7 Apr 2027 – In hand [spare]
+    Overnight: Lukla, Paradise Lodge
+
+    ## Day 4 – Thu 8 Apr 2027 – Home [fixed]
+
+    ## Nights
+    - Namche: 1 night
+    - Lukla: 2 nights
+
+    """
+  with_files(trek, "", () => {
+    expect shift("insert trek.md --after 1 --dry-run") == CommandResult {
+      stdout: """
+        The trip now has 4 days, from Mon 5 Apr 2027 to Thu 8 Apr 2027. It had 4.
+
+        Added:
+          Day 2, Tue 6 Apr 2027, in Namche, as requested
+
+        Taken out:
+          Day 3 – Wed 7 Apr 2027 – In hand [spare]
+            Overnight: Lukla, Paradise Lodge
+            Overview: | 3   | Wed 7 Apr | In hand   | Lukla            | none    |
+
+        Moved:
+          Day 2 to Day 3, 1 day later
+
+        Reservations to change:
+          Lodge: Lukla, Paradise Lodge
+            cancel Tue 6 Apr 2027
+          Lodge: Namche, Hotel Khangri
+            book   Tue 6 Apr 2027
+
+        Check by hand:
+          line 6 has cells to fill in
+
+        @@ -5,4 +5,4 @@
+         | 1   | Mon 5 Apr | Climb     | Namche (3,440 m) | 6 hours |
+        -| 2   | Tue 6 Apr | Descend   | Lukla            | 7 hours |
+        -| 3   | Wed 7 Apr | In hand   | Lukla            | none    |
+        +| 2 | Tue 6 Apr | Rest day in Namche | Namche (3,440 m) | |
+        +| 3   | Wed 7 Apr | Descend   | Lukla            | 7 hours |
+         | 4   | Thu 8 Apr | Home      | –                | none    |
+        @@ -12,6 +12,6 @@
+        \u{20}
+        -## Day 2 – Tue 6 Apr 2027 – Down
+        -Overnight: Lukla, Paradise Lodge
+        +## Day 2 – Tue 6 Apr 2027 – Rest day in Namche
+        +Overnight: Namche, Hotel Khangri
+        \u{20}
+        -## Day 3 – Wed 7 Apr 2027 – In hand [spare]
+        +## Day 3 – Wed 7 Apr 2027 – Down
+         Overnight: Lukla, Paradise Lodge
+        @@ -21,3 +21,5 @@
+         ## Nights
+        -- Namche: 1 night
+        -- Lukla: 2 nights
+        +- Namche: 2 nights
+        +- Lukla: 1 night
+        +
+        +<!-- trekshift: insert 1 rest after day 1 -->
+
+        This was a dry run, so nothing was changed.
+
+        """,
+    }
+
+    expect saved() == trek
+  })
+}
+
+test "an added row has its title in the first other column, and no mark" with scenarios {
+  trek = """
+    ## At a glance
+    | Day | Overnight | What we do |
+    |-|-|-|
+    | **Day 01** | Namche, Hotel Khangri | Climb |
+    | **Day 02** | Namche, Hotel Khangri | The Tuesday market |
+    | **Day 03** | | Leave |
+
+    ## Day 1 – Mon 5 Apr 2027 – Up to Namche
+    Overnight: Namche (3,440 m), Hotel Khangri
+
+    ## Day 2 – Around Namche [acclimatisation] – 6 April
+    Overnight: Namche (3,440 m), Hotel Khangri
+
+    ## Day 3 – Wed 7 Apr – Home
+
+    ## Nights
+    - Namche: 2 nights
+
+    """
+  with_files(trek, "", () => {
+    expect shift(
+      "insert trek.md --after 1 --count 2 --as acclimatisation --title \"Khumjung | Khunde\" --dry-run"
+    )
+      == CommandResult {
+        stdout: """
+          The trip now has 5 days, from Mon 5 Apr 2027 to Fri 9 Apr 2027. It had 3.
+
+          Added:
+            Day 2, Tue 6 Apr 2027, in Namche, as requested
+            Day 3, Wed 7 Apr 2027, in Namche, as requested
+
+          Moved:
+            Days 2–3 to Days 4–5, 2 days later
+
+          Reservations to change:
+            Lodge: Namche, Hotel Khangri
+              book   Wed 7 Apr 2027
+              book   Thu 8 Apr 2027
+
+          Check by hand:
+            line 7 still says "Tuesday"
+
+          @@ -4,4 +4,6 @@
+           | **Day 01** | Namche, Hotel Khangri | Climb |
+          -| **Day 02** | Namche, Hotel Khangri | The Tuesday market |
+          -| **Day 03** | | Leave |
+          +| **Day 02** | Namche, Hotel Khangri | Khumjung \\| Khunde |
+          +| **Day 03** | Namche, Hotel Khangri | Khumjung \\| Khunde |
+          +| **Day 04** | Namche, Hotel Khangri | The Tuesday market |
+          +| **Day 05** | | Leave |
+          \u{20}
+          @@ -10,8 +12,16 @@
+          \u{20}
+          -## Day 2 – Around Namche [acclimatisation] – 6 April
+          +## Day 2 – Tue 6 Apr 2027 – Khumjung | Khunde [acclimatisation]
+           Overnight: Namche (3,440 m), Hotel Khangri
+          \u{20}
+          -## Day 3 – Wed 7 Apr – Home
+          +## Day 3 – Wed 7 Apr 2027 – Khumjung | Khunde [acclimatisation]
+          +Overnight: Namche (3,440 m), Hotel Khangri
+          +
+          +## Day 4 – Around Namche [acclimatisation] – 8 April
+          +Overnight: Namche (3,440 m), Hotel Khangri
+          +
+          +## Day 5 – Fri 9 Apr – Home
+          \u{20}
+           ## Nights
+          -- Namche: 2 nights
+          +- Namche: 4 nights
+          +
+          +<!-- trekshift: insert 2 acclimatisation after day 1, title [Khumjung | Khunde] -->
+
+          This was a dry run, so nothing was changed.
+
+          """,
+      }
+
+    expect saved() == trek
+  })
+}
+
+test "check fails if an overview has a wrong village" with scenarios {
+  trek = """
+    ## At a glance
+    | Day | Date | Programme | Night |
+    |-|-|-|-|
+    | 1 | 5 Apr | Climb | Namche |
+    | 2 | 6 Apr | Walk on | Tengboche |
+    | 3 | 7 Apr | Leave | – |
+
+    ## Day 1 – Mon 5 Apr 2027 – Up to Namche
+    Overnight: Namche (3,440 m), Hotel Khangri
+
+    ## Day 2 – Around Namche [acclimatisation] – 6 April
+    Overnight: Namche (3,440 m), Hotel Khangri
+
+    ## Day 3 – Wed 7 Apr – Home
+
+    ## Nights
+    - Namche: 2 nights
+
+    """
+  with_files(trek, "", () => {
+    expect shift("check trek.md")
+      == CommandResult { exit_code: 1, stderr: "trek.md:5: the night of Day 2 is in Namche\n" }
+    expect saved() == trek
+  })
+}

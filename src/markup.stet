@@ -37,6 +37,21 @@ pub fn undecorated(text: Str) -> Str {
   unicode.trim(text.trim_chars(emphasis).trim_prefix("•").trim_chars(ascii_set(" \t\r*_-+>#\\")))
 }
 
+// What would close the brackets, the parentheses and the bold or italics that `text` leaves open.
+pub fn missing_closers(text: Str) -> Text {
+  var due = List<Text>()
+  for run in text.char_list().chunks_by(c => c) {
+    mark = run.map(c => "{c}").join("")
+    if due.last() == mark {
+      _ = due.pop()
+    } else if run[0] is '*' | '_' | '(' | '[' {
+      due.push(mark.replace("(", ")").replace("[", "]"))
+    }
+  }
+
+  due.reversed().join("")
+}
+
 fn plain_title(line: Str) -> Text {
   undecorated(undecorated(line).trim_suffix(":")).lower_ascii()
 }

@@ -7,6 +7,7 @@ import ./markup
 import ./outline { Line }
 import ./plan { Plan }
 import ./references
+import ./rows { Row }
 import ./trip { Trip }
 
 // `line` is its number in the original text.
@@ -37,8 +38,8 @@ pub fn find(itinerary: Itinerary, plan: Plan) -> List<Mention> {
     day: Size? = if section.heading is none { none } else { days_passed }
     if day is not none { days_passed += 1 }
 
-    for line in section.lines {
-      var scanner = scan.new(prose(itinerary, line))
+    for at, line in section.lines {
+      var scanner = scan.new(prose(itinerary, line, section.row(at)))
       while not scanner.is_at_end() {
         start = scanner.offset()
         if finder.read_phrase(edit scanner, day) {
@@ -52,8 +53,10 @@ pub fn find(itinerary: Itinerary, plan: Plan) -> List<Mention> {
 }
 
 // A line without the parts that are kept up to date.
-fn prose(itinerary: Itinerary, line: Line) -> Text {
-  text = if markup.read_heading(line.text) is some(heading) {
+fn prose(itinerary: Itinerary, line: Line, own_row: read Row?) -> Text {
+  text = if own_row is some(row) {
+    "{row.parts.between}|{row.parts.rest}"
+  } else if markup.read_heading(line.text) is some(heading) {
     "{heading.between}|{heading.rest}"
   } else if itinerary.summary.get(line.number) is some(row) {
     "{row.before}|{row.after}"

@@ -1,5 +1,8 @@
+import ./agency { Agency }
 import ./itinerary
+import ./request { Action, Request }
 import ./samples { edited }
+import ./shift { Refused, Shifted }
 
 const days = """
   ## Day 1 – Mon 5 Apr 2027 – Up to Namche
@@ -126,4 +129,72 @@ test "a wrong date, weekday or village is a mistake" {
 test "a mark in a row is a mistake" {
   expect mistakes_after("Walk on", "Walk on [spare]")
     == "trek:5: this belongs in a day, but it's outside them all"
+}
+
+fn changed(text: Str, action: Action = :insert(1, 1, :rest, none)) -> Shifted {
+  shift.apply(itinerary.read(text), Agency {}, Request { action }) else panic("it's a new request")
+}
+
+// The text above the days, after a rest day is added to follow Day 1.
+fn after_a_rest(opening: Str) -> Text { changed(opening + days).text.cut_text("## Day 1").0 }
+
+test "an added row has the style of the number and the date above it, but not their words" {
+  (above, added) = each(
+    ("| 01   | 05 April |", "| 02 | 06 April |"),
+    ("|**Day** 1|*Mon* 5 Apr|", "| **Day** 2 | *Tue* 6 Apr |"),
+    ("| **1 (up)** | Easter, **5th Apr (late)** |", "| **2** | **6th Apr** |"),
+    ("| 1. | (Mon) 5 Apr. |", "| 2. | (Tue) 6 Apr. |"),
+    ("  | _Day **1**_ | mon 2027-04-05", "  | _Day **2**_ | tue 2027-04-06 |"),
+    ("Day 1 | 5 Apr", "Day 2 | 6 Apr"),
+  )
+  head = "At a glance\n| Day | Date |\n|-|-|\n{above}\n"
+  expect after_a_rest("{head}| 2 | 6 Apr |\n| 3 | 7 Apr |\n")
+    == "{head}{added}\n| 3 | 7 Apr |\n| 4 | 8 Apr |\n"
+}
+
+test "a table keeps its own width of number, whatever the headings have" {
+  text = "At a glance\n| Day |\n|-|\n| 01 |\n| 02 |\n| 03 |\n{days}"
+  longer = changed(text, :insert(1, 8, :rest, none)).text
+  expect longer.contains("| 09 |\n| 10 |\n| 11 |\n## Day 1 ")
+  expect changed(longer, :remove(2, 8)).text.starts_with(text)
+}
+
+test "references follow their days in a row, and in the night's cell that's repeated" {
+  text = edited(glance, "Climb | Namche", "Up for [Day 2] | Namche, until [7 Apr]")
+  expect after_a_rest(text).contains("""
+    | 1 | 5 Apr | Up for [Day 3] | Namche, until [8 Apr] |
+    | 2 | 6 Apr | Rest day in Namche | Namche, until [8 Apr] |
+    """)
+}
+
+test "a reference to a day that goes stops the change, unless it's in that day's own row" {
+  trek = edited(days, " [acclimatisation]", "")
+  own = edited(glance, "Walk on", "On [Day 2]")
+  expect changed(own + glance + trek, :remove(2, 1)).report.contains("""
+        Overnight: Namche (3,440 m), Hotel Khangri
+        Overview: | 2 | 6 Apr | On [Day 2] | Namche |
+        Overview: | 2 | 6 Apr | Walk on | Namche |
+
+    """)
+  expect changed(edited(glance, "Climb", "For [Day 2]") + trek, :remove(2, 1)) fails Refused {
+    reason: "Line 4 refers to Day 2, which this change takes out. Reword it first.",
+  }
+}
+
+test "rows with cells to fill in are listed first, and a row's own number and date aren't" {
+  text = "At a glance\nDay | Date | What | Meals\n-|-|-|-\nDay 1 | 5 Apr\nDay 2 | 6 Apr | As on day 3\nDay 3 | 7 Apr\n"
+  shifted = changed(text + days, :insert(1, 2, :spare, none))
+  expect shifted.text.contains("\nDay 2 | 6 Apr | Spare day in Namche | |\n")
+  expect shifted.report.contains("""
+    Check by hand:
+      line 5 has cells to fill in
+      line 6 has cells to fill in
+      line 7 still says "day 3"
+      no summary
+    """)
+}
+
+test "an overview from Windows keeps its line endings" {
+  expect changed((glance + days).replace("\n", "\r\n")).text
+    == changed(glance + days).text.replace("\n", "\r\n")
 }

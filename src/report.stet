@@ -189,12 +189,15 @@ pub fn changes(before: Itinerary, plan: Plan, agency: Agency, rewritten: Rewritt
     line => "line {line.number} now says \"{markup.undecorated(line.text)}\", so it may need rebooking"
   )
 
+  unfilled = rewritten.unfilled_rows.map(line => "line {line} has cells to fill in")
+
   opening = "The trip now has {span(plan.trip)}. It had {before.trip.days.size}.\n"
     + section("Added", added_days(plan))
     + section("Taken out", removed_text(before, plan))
     + section("Moved", moved_days(plan))
   listing = errands.write(errands.entries(before.trip, plan.trip))
-  closing = section("Check by hand", reworded + unmarked + doubts(before, plan.trip, agency))
+  closing =
+    section("Check by hand", unfilled + reworded + unmarked + doubts(before, plan.trip, agency))
   proof contains_its_middle(opening, listing, closing)
   opening + listing + closing
 }
@@ -220,15 +223,20 @@ fn added_days(plan: Plan) -> List<Text> {
   lines
 }
 
-// The whole text of each day that has gone, since the file will no longer have it.
+// The whole text of each day that has gone, and its rows, since the file will no longer have them.
 fn removed_text(before: Itinerary, plan: Plan) -> List<Text> {
   positions = plan.positions(before.trip.days.size)
+  overviews = before.outline.sections.filter_map(section => copy section.overview)
   var lines = List<Text>()
   for was, day in before.outline.days() {
     if positions[was] is not none { continue }
     lines.push(markup.undecorated(day.lines[0].text))
     for line in day.lines[1..] {
       if not line.text.is_blank() { lines.push("  {line.text.trim()}") }
+    }
+
+    for overview in overviews {
+      lines.push("  Overview: {overview.rows[was].line.text.trim()}")
     }
   }
 

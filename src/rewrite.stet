@@ -3,32 +3,36 @@ import ./dates { Habits }
 import ./itinerary { Itinerary }
 import ./markup { Heading }
 import ./outline { Line, Section }
+import ./overview { Overview }
 import ./plan { Plan }
 import ./references
 import ./request { Request }
+import ./rows { Row }
 import ./trip { Day, Trip }
 
 // How the itinerary writes numbers and dates: "Day 04" has a width of 2.
 data Style { number_width: Int, habits: Habits }
 
-fn style_of(itinerary: Itinerary) -> Style {
-  var style = Style { number_width: 1, habits: Habits {} }
-  for section in reverse itinerary.outline.sections {
-    heading = section.heading else continue
+// The style of the days' headings, or of an overview's rows. `usual` is for what they don't show.
+fn style_of(headings: [Heading], usual: Habits) -> Style {
+  var style = Style { number_width: 1, habits: usual }
+  for heading in reverse headings {
     style.number_width = heading.number.size
-    style.habits = date_of(heading).habits(style.habits)
+    if heading.date is some(date) { style.habits = date.habits(style.habits) }
   }
 
   style
 }
 
-fn date_of(heading: Heading) -> dates.WrittenDate {
-  heading.date else panic("a heading without a date is a mistake")
-}
-
 // `line_numbers` has the new number of each original line that remains. `reworded_details` has each
-// line such as "Booking: Porters until [Day 7]" whose references have changed.
-pub data Rewritten { text: Text, line_numbers: Map<Int, Int>, reworded_details: List<Line> }
+// line such as "Booking: Porters until [Day 7]" whose references have changed. `unfilled_rows`
+// has the number of each added row that has empty cells.
+pub data Rewritten {
+  text: Text,
+  line_numbers: Map<Int, Int>,
+  reworded_details: List<Line>,
+  unfilled_rows: List<Int>,
+}
 
 // Why the references in a line can't be brought up to date.
 pub type StuckReference = day_is_gone(line: Int, day: Size) | in_fixed_booking(line: Int)
@@ -42,16 +46,21 @@ type Writer {
   lines: List<Text> = [],
   line_numbers: Map<Int, Int> = Map(),
   reworded_details: List<Line> = [],
+  unfilled_rows: List<Int> = [],
 }
 
 pub fn apply(itinerary: Itinerary, plan: Plan, request: Request) -> Rewritten {
   positions = plan.positions(itinerary.trip.days.size)
-  var writer = Writer { before: itinerary.trip, plan, positions, style: style_of(itinerary) }
+  style =
+    style_of(itinerary.outline.sections.filter_map(section => copy section.heading), Habits {})
+  var writer = Writer { before: itinerary.trip, plan, positions, style }
   var was = 0
   for section in itinerary.outline.sections {
     if section.heading is some(heading) {
       if positions[was] is some(at) { writer.write_day(section, heading, at, request.title()) }
       was += 1
+    } else if section.overview is some(overview) {
+      writer.write_overview(section, overview, request.title())
     } else {
       for line in section.lines {
         if itinerary.summary.get(line.number) is some(row) {
@@ -65,45 +74,91 @@ pub fn apply(itinerary: Itinerary, plan: Plan, request: Request) -> Rewritten {
 
   add_records(edit writer.lines, itinerary.outline.records + [request.record()])
   text = itinerary.outline.opening + writer.lines.join("\n") + "\n"
-  Rewritten { text, line_numbers: writer.line_numbers, reworded_details: writer.reworded_details }
+  Rewritten {
+    text,
+    line_numbers: writer.line_numbers,
+    reworded_details: writer.reworded_details,
+    unfilled_rows: writer.unfilled_rows,
+  }
 }
 
 // Writes the day that's now at `at`, and any new ones after it. `title` is for those requested.
 fn Writer.write_day(edit self, section: Section, heading: Heading, at: Size, title: Str?) {
-  @write_line(Line { number: section.lines[0].number, text: @heading_text(heading, at) })
+  @write_line(Line { number: section.lines[0].number, text: @heading_text(heading, at, @style) })
   for line in section.lines[1..] { @write_line(line) }
 
+  for (added, new_title) in @added_after(at, title) {
+    marked = new_title + mark_for(@plan.trip.days[added])
+    @lines += added_day(section, @added_heading(heading, marked, added))
+  }
+}
+
+// The position and the title of each new day that follows the one at `at`.
+fn Writer.added_after(self, at: Size, title: Str?) -> List<(Size, Text)> {
+  var found = List<(Size, Text)>()
   for added in at + 1..@plan.origins.size {
     if @plan.origins[added] is :written(_) { break }
     own_title = if @plan.origins[added] == :requested { title } else { none }
-    new_title = title_for(@plan.trip.days[added], own_title)
-    @lines += added_day(section, @added_heading(heading, new_title, added))
+    found.push((added, title_for(@plan.trip.days[added], own_title)))
   }
+
+  found
+}
+
+// Each row follows its day, and each new day gets one. `title` is for those requested.
+fn Writer.write_overview(edit self, section: Section, overview: Overview, title: Str?) {
+  for line in section.lines[..section.lines.size - overview.rows.size] { @write_line(line) }
+
+  style = style_of(overview.rows.map(row => copy row.parts), @style.habits)
+  for was, row in overview.rows {
+    at = @positions[was] else continue
+    above = @row_text(row, at, style)
+    @lines.push(above)
+    @line_numbers[row.line.number] = @lines.size
+
+    for (added, new_title) in @added_after(at, title) {
+      parts = Heading { ..row.parts, number: number_text(row.parts, added, style) }
+      date = @date_text(row.parts, added, style)
+      @lines.push(rows.added_to_table(above, overview.columns, parts, date, new_title))
+      if rows.has_cells_to_fill(overview.columns) { @unfilled_rows.push(@lines.size) }
+    }
+  }
+}
+
+fn Writer.row_text(self, row: Row, at: Size, style: Style) -> Text {
+  between = @updated(row.parts.between, row.line.number)
+  rest = @updated(row.parts.rest, row.line.number)
+  @heading_text(Heading { ..row.parts, between, rest }, at, style)
 }
 
 // Right beside the new title, a weekday in lower case would be prose, so a dash has to part them.
 fn Writer.added_heading(self, previous: Heading, title: Str, at: Size) -> Text {
-  text = @heading_text(retitled(previous, title), at)
-  loses_weekday =
-    date_of(previous).has_lower_case_weekday() and markup.read_heading(text)?.date?.weekday is none
-  if loses_weekday { @heading_text(retitled(previous, title, " – "), at) } else { text }
+  text = @heading_text(retitled(previous, title), at, @style)
+  loses_weekday = previous.date?.has_lower_case_weekday() == true
+    and markup.read_heading(text)?.date?.weekday is none
+  if loses_weekday { @heading_text(retitled(previous, title, " – "), at, @style) } else { text }
 }
 
-// Writes a line with its references brought up to date.
-fn Writer.write_line(edit self, line: Line) {
+// Brings the references up to date in all or part of the line that has this number.
+fn Writer.updated(self, wording: Str, line: Int) -> Text {
   var text = "", done = 0
-  for bracket in markup.brackets(line.text) {
+  for bracket in markup.brackets(wording) {
     found = references.read(bracket, @before) catch _ { panic("a wrong reference is a mistake") }
     reference = found else continue
-    text += line.text[done..bracket.start]
+    text += wording[done..bracket.start]
     text += reference.write(@plan.trip, @positions, @style.habits) catch gone {
-      fail StuckReference.day_is_gone(line.number, gone.at)
+      fail StuckReference.day_is_gone(line, gone.at)
     }
 
     done = bracket.end
   }
 
-  text += line.text[done..]
+  text + wording[done..]
+}
+
+// Writes a line with its references brought up to date.
+fn Writer.write_line(edit self, line: Line) {
+  text = @updated(line.text, line.number)
   if text != line.text and markup.read_detail(text) is not none {
     if markup.marks(text).has(:fixed) { fail StuckReference.in_fixed_booking(line.number) }
     @reworded_details.push(Line { number: @lines.size + 1, text })
@@ -124,31 +179,43 @@ fn add_records(edit lines: List<Text>, records: [Text]) {
   for record in records { lines.push(outline.record_line(record) + ending) }
 }
 
-fn Writer.heading_text(self, heading: Heading, at: Size) -> Text {
+fn Writer.heading_text(self, heading: Heading, at: Size, style: Style) -> Text {
+  number = number_text(heading, at, style)
+  "{heading.lead}{number}{heading.between}{@date_text(heading, at, style)}{heading.rest}"
+}
+
+// Only an overview's row can do without a date.
+fn Writer.date_text(self, heading: Heading, at: Size, style: Style) -> Text {
+  if heading.date is some(date) { date.write(@plan.trip.date(at), style.habits) } else { "" }
+}
+
+fn number_text(heading: Heading, at: Size, style: Style) -> Text {
   // "Day 4" and "Day 04" show their own widths, but "Day 10" doesn't.
   shows_width = heading.number.size == 1 or heading.number.starts_with("0")
   width = if shows_width {
     heading.number.size
   } else {
-    min(heading.number.size, @style.number_width)
+    min(heading.number.size, style.number_width)
   }
 
-  number = (at + 1).zero_pad(width)
-  date = date_of(heading).write(@plan.trip.date(at), @style.habits)
-  "{heading.lead}{number}{heading.between}{date}{heading.rest}"
+  (at + 1).zero_pad(width)
 }
 
 fn title_for(day: Day, title: Str?) -> Text {
   village = day.night?.village.text else panic("an added day has a night")
-  (kind, mark) = if day.is_acclimatisation {
-    ("Acclimatisation", " [acclimatisation]")
+  kind = if day.is_acclimatisation {
+    "Acclimatisation"
   } else if day.is_spare {
-    ("Spare", " [spare]")
+    "Spare"
   } else {
-    ("Rest", "")
+    "Rest"
   }
 
-  if title is some(own) { "{own}{mark}" } else { "{kind} day in {village}{mark}" }
+  if title is some(own) { own } else { "{kind} day in {village}" }
+}
+
+fn mark_for(day: Day) -> Str {
+  if day.is_acclimatisation { " [acclimatisation]" } else if day.is_spare { " [spare]" } else { "" }
 }
 
 // Puts `title` where the heading has its own, which may be before or after the date. Without a

@@ -146,3 +146,45 @@ fn read_night(cell: Str) -> Night {
   if summary.village_in(text) is some(village) { villages.push(village) }
   Night { villages, is_blank: plain is "" | "–" | "—" }
 }
+
+// Whether a row that's added to this table has cells that are left empty.
+pub fn has_cells_to_fill(columns: [Column]) -> Bool {
+  columns.count(column => column == :other) > 1
+}
+
+// The row for an added day. `above` is the line above it, and `parts` is that line with the added
+// day's number and date.
+pub fn added_to_table(
+  above: Str,
+  columns: [Column],
+  parts: Heading,
+  date: Str,
+  title: Str,
+) -> Text {
+  (margin, opening) = parts.lead.cut('|')
+  date_opening = unicode.split_suffix_where(parts.between, c => c is '*' | '_' | '(').1
+  texts = cell_texts(above)
+
+  var cells = List<Text>()
+  for at, column in columns {
+    cells.push(match column {
+      :day => alone("{opening else margin}{parts.number}", parts.between + parts.rest)
+      :date => alone("{date_opening}{date}", parts.rest)
+      :night => texts.get(at) else ""
+      :other => if columns.find(:other) == at { escaped(title) } else { "" }
+    })
+  }
+
+  inside = cells.map(cell => if cell.is_empty() { " " } else { " {cell} " }).join("|")
+  ending = if above.ends_with("\r") { "\r" } else { "" }
+  if opening is not none { return "{margin}|{inside}|{ending}" }
+  "{inside.trim()}{if cells.size == 1 or cells.last() == "" { " |" } else { "" }}{ending}"
+}
+
+// A number or a date without the words that come `after` it, but with its own stop and marks.
+fn alone(text: Str, after: Str) -> Text {
+  stop = after[..after.skip(0, ascii_set(".:"))]
+  "{unicode.trim(text)}{stop}{markup.missing_closers(text)}"
+}
+
+fn escaped(text: Str) -> Text { text.replace("|", "\\|") }
