@@ -30,8 +30,9 @@ pub fn read(text: Str) -> Itinerary {
     }
 
     for at, line in section.lines {
-      check_brackets(line, described, edit found)
-      if section.row(at) is none and is_like_a_further_heading(line.text, described) {
+      is_row = section.row(at) is not none
+      check_brackets(line, is_row, described, edit found)
+      if not is_row and is_like_a_further_heading(line.text, described) {
         number = described.days.size + 1
         found.add(line.number, "this isn't read as a heading. Begin it with \"Day {number}:\"")
       }
@@ -60,14 +61,14 @@ fn check_fixed_notes(parts: Outline, days: [Frozen<Day>], edit found: Mistakes) 
   }
 }
 
-fn check_brackets(line: Line, described: Trip, edit found: Mistakes) {
+fn check_brackets(line: Line, is_row: Bool, described: Trip, edit found: Mistakes) {
   for bracket in markup.brackets(line.text) {
     reference = references.read(bracket, described) catch wrong {
       found.add(line.number, wrong.message)
       continue
     }
 
-    if reference is none and may_be_misspelled_mark(bracket, line.text) {
+    if reference is none and may_be_misspelled_mark(bracket, line.text, is_row) {
       found.add(line.number, "[{bracket.text}] should be [fixed], [spare] or [acclimatisation]")
     }
 
@@ -110,10 +111,11 @@ fn starts_like_a_mark(text: Str) -> Bool {
 }
 
 // A day whose mark was overlooked would lose its protection.
-fn may_be_misspelled_mark(bracket: Bracket, line: Str) -> Bool {
+fn may_be_misspelled_mark(bracket: Bracket, line: Str, is_row: Bool) -> Bool {
   if bracket.is_link or bracket.mark() is not none { return false }
 
-  is_where_marks_go = markup.read_heading(line) is not none or markup.read_detail(line) is not none
+  is_where_marks_go =
+    not is_row and (markup.read_heading(line) is not none or markup.read_detail(line) is not none)
   starts_like_a_mark(bracket.text)
     or lookalikes.is_like_a_protecting_mark(bracket.text)
     or (is_where_marks_go and bracket.text.bytes.count(byte => byte.is_letter()) > 1)

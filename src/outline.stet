@@ -52,9 +52,9 @@ pub fn read(text: Str) -> Outline {
   var sections = List<Section>(), done = 0
   for place in overview_search.find(lines) {
     sections += sections_in(lines[done..place.title])
-    own_lines = copy lines[place.title..place.end]
+    own_lines = copy lines[place.title..place.end()]
     sections.push(Section { heading: none, lines: own_lines, overview: place.overview })
-    done = place.end
+    done = place.end()
   }
 
   Outline {

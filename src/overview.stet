@@ -4,7 +4,9 @@ import ./mistakes { Mistakes }
 import ./rows { Column, Row }
 import ./trip { Trip }
 
-pub data Overview { columns: List<Column>, rows: List<Row> }
+pub type Form = list | table(List<Column>)
+
+pub data Overview { form: Form, rows: List<Row> }
 
 // Lists what isn't true of the trip. `title` is the number of the title's line.
 pub fn Overview.check(self, title: Int, trip: Trip, edit found: Mistakes) {

@@ -198,3 +198,75 @@ test "an overview from Windows keeps its line endings" {
   expect changed((glance + days).replace("\n", "\r\n")).text
     == changed(glance + days).text.replace("\n", "\r\n")
 }
+
+const plain_days =
+  "Day 1: 5 Apr 2027\nOvernight: Jiri\nDay 2: 6 Apr\nOvernight: Jiri\nDay 3: 7 Apr\n"
+
+const list = "Outline itinerary\nDay 1: Climb\nDay 2: Walk on\nDay 3: Leave\n"
+
+test "a list is told from days that look just like it" {
+  (before, after) = each(
+    (list, ""),
+    ("", list),
+    (list + "\nAt a glance\nAn easy walk.\n\n", ""),
+    ("At a glance\n", list),
+    (edited(list, "Climb", "5 Apr 2027") + "At a glance\n", ""),
+  )
+  expect sizes_in(before + plain_days + after) == [3]
+  expect itinerary.read(before + plain_days + after).trip == itinerary.read(plain_days).trip
+}
+
+test "a day's heading isn't a list, though each day has its own \"At a glance\"" {
+  text = plain_days.replace("Overnight", "At a glance\nOvernight")
+  expect sizes_in(text) == [] and sizes_in(text + list) == [3]
+  expect itinerary.read(text).trip == itinerary.read(plain_days).trip
+}
+
+test "with no other Day 1, a list's lines are read as days" {
+  expect mistakes_in(list).starts_with("trek:2: at least one day's heading needs a date")
+  expect mistakes_in(list.replace("Day", "- Day")).starts_with("trek: no days found")
+  expect mistakes_in("At a glance\nDay 0: Pack\n{plain_days}").starts_with("trek:2: expected Day 1")
+}
+
+test "a sentence about a day is part of the introduction" {
+  sentence = each("Day 2 is the hardest.", "- **Days 1–2** are on foot", "Day 1's climb is long.")
+  expect sizes_in(edited(list, "itinerary", "itinerary\n{sentence}\n") + days) == [3]
+  expect sizes_in("At a glance\n{sentence}\n{days}") == []
+}
+
+test "a list's mistakes are listed with their lines" {
+  (phrase, replacement, mistake) = each(
+    ("Day 1: Climb\n", "", "1: the overview has no row for Day 1"),
+    ("Day 2: Walk on\nDay 3: Leave\n", "", "1: the overview has no row for Day 2"),
+    ("Leave", "Leave\nDay 4: 8 Apr", "5: this row isn't for a day of this trip"),
+    ("Leave", "Leave\nDay 1: Again", "5: the overview already has a row for Day 1"),
+    ("Walk on", "Wed 6 Apr", "3: Day 2 should be dated Tue 6 Apr 2027"),
+    ("Day 2:", "Days 2–3:", "3: this row is for several days"),
+    ("Day 2:", "Day 2 - 3:", "3: this row is for several days"),
+    ("Day 2:", "- Day 2 and 3", "3: this row is for several days"),
+    ("Walk on", "Walk on [fixed]", "3: this belongs in a day"),
+    ("Walk on", "Walk on [fxed]", "3: [fxed] should be"),
+  )
+  stale = edited(list, phrase, replacement)
+  expect mistakes_in(stale + days).starts_with("trek:{mistake}")
+  expect mistakes_in(days + stale).count("\n") == mistakes_in(stale + days).count("\n")
+}
+
+test "a number or an aside in a list's wording is no mistake" {
+  wording = each(" – 3 hours", " - 4,410 m", " – 06:10 flight", ", 5-6 hours", ": Walk [optional]")
+  expect sizes_in(edited(list, ": Walk on", wording) + days) == [3]
+}
+
+test "a row that's added to a list is made from the row above" {
+  (above, added) = each(
+    ("Day 1", "Day 2 – Rest day in Namche"),
+    ("* **Day 01:** Climb (3,440 m).", "* **Day 02:** Rest day in Namche"),
+    ("  • Day 1 Climb, for [Day 1]", "  • Day 2 Rest day in Namche"),
+    ("+ Day 1 (Mon 5 Apr): Climb", "+ Day 2 (Tue 6 Apr): Rest day in Namche"),
+    ("- Day 1: Climb (April 5th)", "- Day 2: Rest day in Namche (April 6th)"),
+    ("- Day 1: mon 5 Apr: Climb", "- Day 2: tue 6 Apr: Rest day in Namche"),
+    ("- Day 1: Climb! mon 5 Apr", "- Day 2: Rest day in Namche – tue 6 Apr"),
+  )
+  expect after_a_rest("At a glance\n{above}\nDay 2: On\nDay 3: 7 Apr\n")
+    == "At a glance\n{above}\n{added}\nDay 3: On\nDay 4: 8 Apr\n"
+}

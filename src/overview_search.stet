@@ -1,11 +1,18 @@
-// Finds the overviews in an itinerary's lines.
+// Finds the overviews in an itinerary's lines. A list's rows can look just like the days' headings,
+// so it has to work out which lines are the days.
 import ./markup
 import ./outline { Line }
 import ./overview { Overview }
 import ./rows { Row }
 
-// An overview, with the positions of its title and of the line after its last row.
-pub data Place { title: Size, end: Size, overview: Overview }
+// An overview, with the positions of its title and of its first row.
+pub data Place { title: Size, first_row: Size, overview: Overview }
+
+// The position of the line after its last row.
+pub fn Place.end(self) -> Int { @first_row + @overview.rows.size }
+
+// A line that can be read as a day's heading. It's listed if it can also be read as a row.
+data Candidate { at: Size, number: Int?, has_year: Bool, has_night: Bool = false, is_listed: Bool }
 
 // An overview stands before Day 1 or after the last day. Anywhere else, its title is prose.
 pub fn find(lines: [Line]) -> List<Place> {
@@ -18,26 +25,63 @@ pub fn find(lines: [Line]) -> List<Place> {
 
   if places.is_empty() { return places }
 
-  var days = List<Size>()
-  for at, line in lines {
-    is_row = places.any(place => place.first_row() <= at < place.end)
-    if not is_row and markup.read_heading(line.text) is not none { days.push(at) }
-  }
+  (first, last) = first_and_last_days(candidates_in(lines, places), places) else return []
+  places.filter_map(place => {
+    if place.end() <= first or place.title > last { return copy place }
 
-  (some(first), some(last)) = (days.first(), days.last()) else return []
-  places.filter(place => place.title < first or place.title > last)
+    // Day 1 may come straight after the last row, but only if there's another Day 1 above it.
+    above = place.overview.rows.first_items(max(first - place.first_row, 0))
+    if above.first()?.parts.number.to_int() != 1 { return none }
+    Place { ..place, overview: Overview { ..place.overview, rows: above } }
+  })
 }
 
-fn Place.first_row(self) -> Int { @end - @overview.rows.size }
+fn candidates_in(lines: [Line], places: [Place]) -> List<Candidate> {
+  var found = List<Candidate>()
+  for at, line in lines {
+    if markup.read_heading(line.text) is some(heading) {
+      found.push(Candidate {
+        at,
+        number: heading.number.to_int(),
+        has_year: heading.date?.year is not none,
+        is_listed: places.any(place => place.first_row <= at < place.end()),
+      })
+    } else if markup.read_detail(line.text)?.label == :overnight
+        and edit found.last() is some(day) {
+      day.has_night = true
+    }
+  }
+
+  found
+}
+
+// The positions of their headings, or none if there's no Day 1.
+fn first_and_last_days(candidates: [Candidate], places: [Place]) -> (Size, Size)? {
+  first = copy try candidates
+    .filter(day => day.number == 1)
+    .min_by(day => (not day.has_night, day.is_listed, not day.has_year))
+
+  // A day may have an "At a glance" of its own, and the next day's heading isn't a list below it.
+  var last = first
+  for day in candidates {
+    is_next_day = places.any(place => place.first_row == day.at)
+      and (day.number, last.number) is (some(number), some(previous))
+      and number > previous
+    if day.at > last.at and (not day.is_listed or is_next_day) { last = day }
+  }
+
+  (first.at, last.at)
+}
 
 // The rows may follow an introduction, but not another heading.
 fn rows_below(lines: [Line], title: Size) -> Place? {
   for at in title + 1..lines.size {
     if is_title(lines, at) { break }
     if read_table(lines[at..]) is some(overview) {
-      return Place { title, end: at + 2 + overview.rows.size, overview }
+      return Place { title, first_row: at + 2, overview }
     }
 
+    if read_list(lines[at..]) is some(overview) { return Place { title, first_row: at, overview } }
     if markup.read_heading(lines[at].text) is not none { break }
   }
 
@@ -62,5 +106,14 @@ fn read_table(lines: [Line]) -> Overview? {
     found.push(rows.read_table_row(line, columns))
   }
 
-  if found.is_empty() { none } else { Overview { columns, rows: found } }
+  if found.is_empty() { none } else { Overview { form: :table(columns), rows: found } }
+}
+
+// Reads the list of days that `lines` begins with. A lone sentence is part of the introduction.
+fn read_list(lines: [Line]) -> Overview? {
+  var found = List<Row>()
+  for line in lines { found.push(rows.read_list_row(line) else break) }
+
+  is_prose = found.is_empty() or (found is [only] and only.is_like_a_sentence())
+  if is_prose { none } else { Overview { form: :list, rows: found } }
 }

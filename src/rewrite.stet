@@ -89,7 +89,7 @@ fn Writer.write_day(edit self, section: Section, heading: Heading, at: Size, tit
 
   for (added, new_title) in @added_after(at, title) {
     marked = new_title + mark_for(@plan.trip.days[added])
-    @lines += added_day(section, @added_heading(heading, marked, added))
+    @lines += added_day(section, @added_heading(heading, marked, added, @style))
   }
 }
 
@@ -117,10 +117,15 @@ fn Writer.write_overview(edit self, section: Section, overview: Overview, title:
     @line_numbers[row.line.number] = @lines.size
 
     for (added, new_title) in @added_after(at, title) {
+      :table(columns) = overview.form else {
+        @lines.push(@added_heading(row.parts, new_title, added, style))
+        continue
+      }
+
       parts = Heading { ..row.parts, number: number_text(row.parts, added, style) }
       date = @date_text(row.parts, added, style)
-      @lines.push(rows.added_to_table(above, overview.columns, parts, date, new_title))
-      if rows.has_cells_to_fill(overview.columns) { @unfilled_rows.push(@lines.size) }
+      @lines.push(rows.added_to_table(above, columns, parts, date, new_title))
+      if rows.has_cells_to_fill(columns) { @unfilled_rows.push(@lines.size) }
     }
   }
 }
@@ -132,11 +137,12 @@ fn Writer.row_text(self, row: Row, at: Size, style: Style) -> Text {
 }
 
 // Right beside the new title, a weekday in lower case would be prose, so a dash has to part them.
-fn Writer.added_heading(self, previous: Heading, title: Str, at: Size) -> Text {
-  text = @heading_text(retitled(previous, title), at, @style)
+fn Writer.added_heading(self, previous: Heading, title: Str, at: Size, style: Style) -> Text {
+  text = @heading_text(retitled(previous, title), at, style)
   loses_weekday = previous.date?.has_lower_case_weekday() == true
-    and markup.read_heading(text)?.date?.weekday is none
-  if loses_weekday { @heading_text(retitled(previous, title, " – "), at, @style) } else { text }
+    and markup.split_at_date(text[previous.lead.size..].trim_start_chars(dates.digits)).1?.weekday
+      is none
+  if loses_weekday { @heading_text(retitled(previous, title, " – "), at, style) } else { text }
 }
 
 // Brings the references up to date in all or part of the line that has this number.

@@ -104,6 +104,37 @@ pub fn read_table_row(line: Line, columns: [Column]) -> Row {
   }
 }
 
+// Reads a line such as "- Day 5 – Fri 9 Apr – To Tengboche".
+pub fn read_list_row(line: Line) -> Row? {
+  (bullet, text) = unicode.split_prefix_where(line.text, c => is_mark_or_space(c) or is_bullet(c))
+  (word, number) = try read_number(text)
+  if not word.lower_ascii().contains("day") { return none }
+
+  lead = "{bullet}{word}"
+  (between, date, rest) = markup.split_at_date(line.text[lead.size + number.size..])
+  is_for_several_days = names_more_days(lead, number, between)
+  parts = if date is none {
+    Heading { lead, number, between: "", date, rest: between }
+  } else {
+    Heading { lead, number, between, date, rest }
+  }
+
+  Row { line, parts, is_for_several_days }
+}
+
+fn is_bullet(c: Char) -> Bool {
+  c is '-' | '+' | '>' | '\\' | '–' | '—' | '•' | '·' | '◦' | '▪' | '●' | '‣'
+}
+
+// Such as "Day 5 is the hardest" or "Days 2–7 are on foot", but not "Day 5: the pass".
+pub fn Row.is_like_a_sentence(self) -> Bool {
+  text = markup.unlinked(@line.text)
+  after = unicode.split_prefix_where(text, c => not c.is_digit()).1
+  (gap, words) = unicode.split_prefix_where(after, c => not unicode.is_letter(c))
+  words.get(0) is some('a'..='z')
+    and not [":", "|", "(", "- ", "– ", "—"].any(sign => gap.contains(sign))
+}
+
 // Reads the "**Day " and the "5" of "**Day 5**". The word is optional.
 fn read_number(text: Str) -> (Text, Text)? {
   var scanner = scan.new(text)
