@@ -251,6 +251,23 @@ pub fn WrittenDate.closed_by(self, before: Str, word: Str, after: Str) -> Writte
   WrittenDate { ..self, parts, weekday: try lower_case_weekday(word) }
 }
 
+// This date, with the punctuation that `text` has in and around it. It begins at `start` there.
+pub fn WrittenDate.punctuated_as(self, text: Str, start: Size) -> WrittenDate {
+  var parts: List<Part> = [:text(text[..start])], rest = text[start..]
+  for part in @parts {
+    size = match part {
+      :text(word) | :weekday(word) | :day(word) | :ordinal(word) | :month(word) => word.size
+      :year => 4
+      :iso => 10
+    }
+
+    parts.push(if part is :text(_) { :text(rest[..size]) } else { part })
+    rest = rest[size..]
+  }
+
+  WrittenDate { ..self, parts: parts + [:text(rest)] }
+}
+
 pub fn WrittenDate.has_lower_case_weekday(self) -> Bool {
   @parts.any(part => part is :weekday(word) and lower_case_weekday(word) is not none)
 }

@@ -31,7 +31,8 @@ pub fn read(text: Str) -> Itinerary {
 
     for at, line in section.lines {
       is_row = section.row(at) is not none
-      check_brackets(line, is_row, described, edit found)
+      wording = Line { ..line, text: section.row(at)?.without_date() else line.text }
+      check_brackets(wording, is_row, described, edit found)
       if not is_row and is_like_a_further_heading(line.text, described) {
         number = described.days.size + 1
         found.add(line.number, "this isn't read as a heading. Begin it with \"Day {number}:\"")

@@ -54,9 +54,12 @@ pub fn find(itinerary: Itinerary, plan: Plan) -> List<Mention> {
 
 // A line without the parts that are kept up to date.
 fn prose(itinerary: Itinerary, line: Line, own_row: read Row?) -> Text {
-  text = if own_row is some(row) {
-    "{row.parts.between}|{row.parts.rest}"
-  } else if markup.read_heading(line.text) is some(heading) {
+  if own_row is some(row) {
+    text = unmarked(row.without_date(), itinerary.trip)
+    return text.trim_prefix(row.parts.lead + row.parts.number)
+  }
+
+  text = if markup.read_heading(line.text) is some(heading) {
     "{heading.between}|{heading.rest}"
   } else if itinerary.summary.get(line.number) is some(row) {
     "{row.before}|{row.after}"
@@ -64,10 +67,12 @@ fn prose(itinerary: Itinerary, line: Line, own_row: read Row?) -> Text {
     copy line.text
   }
 
+  unmarked(text, itinerary.trip)
+}
+
+fn unmarked(text: Str, trip: Trip) -> Text {
   markup.without(text, bracket => {
-    reference = references.read(bracket, itinerary.trip) catch _ {
-      panic("a wrong reference is a mistake")
-    }
+    reference = references.read(bracket, trip) catch _ { panic("a wrong reference is a mistake") }
 
     reference is not none or bracket.mark() is not none
   })

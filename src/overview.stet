@@ -1,10 +1,8 @@
 // An overview of the trip, which has one row for each day.
 import ./dates
 import ./mistakes { Mistakes }
-import ./rows { Column, Row }
+import ./rows { Form, Row }
 import ./trip { Trip }
-
-pub type Form = list | table(List<Column>)
 
 pub data Overview { form: Form, rows: List<Row> }
 

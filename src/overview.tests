@@ -270,3 +270,49 @@ test "a row that's added to a list is made from the row above" {
   expect after_a_rest("At a glance\n{above}\nDay 2: On\nDay 3: 7 Apr\n")
     == "At a glance\n{above}\n{added}\nDay 3: On\nDay 4: 8 Apr\n"
 }
+
+// Rows in one style, where %N is the number, %W or %w the weekday, and %D the day of the month.
+fn rows_like(style: Str, numbers: [Int]) -> Text {
+  numbers
+    .map(number => {
+      weekday = ["Mon", "Tue", "Wed", "Thu"][number - 1]
+      dated = style.replace("%w", weekday.lower_ascii()).replace("%W", weekday)
+      dated.replace("%N", "{number}").replace("%D", "{number + 4}") + "\n"
+    })
+    .join("")
+}
+
+test "square brackets around a number or a date are kept, and it's corrected just once" {
+  (style, added) = each(
+    ("| [Day %N] | [%W %D Apr] |", "| [Day 2] | [Tue 6 Apr] |"),
+    ("| **[0%N]** | [**%w %D Apr**] |", "| **[02]** | [**tue 6 Apr**] |"),
+    ("| [Day %N, %W] | %W [%D Apr] |", "| [Day 2] | Tue [6 Apr] |"),
+    ("| [Day %N](#day-9) | [%D Apr](2027-04-01) |", "| Day 2 | 6 Apr |"),
+    ("- [Day %N]", "- [Day 2] – Rest day in Namche"),
+    ("[**Day %N**]: Walk", "[**Day 2**]: Rest day in Namche"),
+    ("- Day [%N] – [%D Apr] Walk", "- Day [2] – [6 Apr] Rest day in Namche"),
+    ("- [Day %N, %W]: Walk", "- [Day 2]: Rest day in Namche"),
+    ("- [Day %N, %W %D Apr]: Walk", "- [Day 2, Tue 6 Apr]: Rest day in Namche"),
+    ("- Day %N: Walk ([%D Apr])", "- Day 2: Rest day in Namche ([6 Apr])"),
+    ("- [Day %N: Walk](#2027-04-01)", "- Day 2: Rest day in Namche"),
+  )
+  head = if style.starts_with("|") {
+    "At a glance\n| Day | Date |\n|-|-|\n"
+  } else {
+    "At a glance\n"
+  }
+
+  shifted = changed(head + rows_like(style, [1, 2, 3]) + days)
+  expect shifted.text.cut_text("## Day 1").0
+    == "{head}{rows_like(style, [1])}{added}\n{rows_like(style, [3, 4])}"
+  expect not shifted.report.contains("still says")
+}
+
+test "a wrong date in square brackets is a mistake, unless it's a reference in the wording" {
+  expect mistakes_after("6 Apr", each("[7 Apr]", "[Wed 6 Apr]", "Wed [6 Apr]", "[6 May]"))
+    == "trek:5: Day 2 should be dated Tue 6 Apr 2027"
+  expect mistakes_in(edited(list, "Walk on", each("[7 Apr] Walk", "Walk – [7 Apr]")) + days)
+    == "trek:3: Day 2 should be dated Tue 6 Apr 2027"
+  expect after_a_rest(edited(list, "Climb", "Climb, and back on [7 Apr]"))
+    .contains("Day 1: Climb, and back on [8 Apr]\nDay 2: Rest day in Namche\n")
+}

@@ -3,7 +3,7 @@
 import ./markup
 import ./outline { Line }
 import ./overview { Overview }
-import ./rows { Row }
+import ./rows { Form, Row }
 
 // An overview, with the positions of its title and of its first row.
 pub data Place { title: Size, first_row: Size, overview: Overview }
@@ -77,11 +77,18 @@ fn first_and_last_days(candidates: [Candidate], places: [Place]) -> (Size, Size)
 fn rows_below(lines: [Line], title: Size) -> Place? {
   for at in title + 1..lines.size {
     if is_title(lines, at) { break }
-    if read_table(lines[at..]) is some(overview) {
+    if lines.get(at + 1) is some(rule)
+        and rows.read_columns(lines[at].text, rule.text) is some(columns)
+        and read_rows(lines[at + 2..], :table(columns)) is some(overview) {
       return Place { title, first_row: at + 2, overview }
     }
 
-    if read_list(lines[at..]) is some(overview) { return Place { title, first_row: at, overview } }
+    // A lone sentence about a day is part of the introduction.
+    if read_rows(lines[at..], :list) is some(overview)
+        and not (overview.rows is [only] and only.is_like_a_sentence()) {
+      return Place { title, first_row: at, overview }
+    }
+
     if markup.read_heading(lines[at].text) is not none { break }
   }
 
@@ -96,24 +103,10 @@ fn is_title(lines: [Line], at: Size) -> Bool {
     or markup.is_overview_title(text)
 }
 
-// Reads the table of days that `lines` begins with, if it has any rows.
-fn read_table(lines: [Line]) -> Overview? {
-  [head, rule, ..] = lines else return none
-  columns = try rows.read_columns(head.text, rule.text)
+// Reads the rows that `lines` begins with, if there are any.
+fn read_rows(lines: [Line], form: Form) -> Overview? {
   var found = List<Row>()
-  for line in lines[2..] {
-    if not rows.is_in_table(line.text) { break }
-    found.push(rows.read_table_row(line, columns))
-  }
+  for line in lines { found.push(rows.read(line, form) else break) }
 
-  if found.is_empty() { none } else { Overview { form: :table(columns), rows: found } }
-}
-
-// Reads the list of days that `lines` begins with. A lone sentence is part of the introduction.
-fn read_list(lines: [Line]) -> Overview? {
-  var found = List<Row>()
-  for line in lines { found.push(rows.read_list_row(line) else break) }
-
-  is_prose = found.is_empty() or (found is [only] and only.is_like_a_sentence())
-  if is_prose { none } else { Overview { form: :list, rows: found } }
+  if found.is_empty() { none } else { Overview { form, rows: found } }
 }

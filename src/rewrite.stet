@@ -117,13 +117,14 @@ fn Writer.write_overview(edit self, section: Section, overview: Overview, title:
     @line_numbers[row.line.number] = @lines.size
 
     for (added, new_title) in @added_after(at, title) {
+      pattern = row.pattern(overview.form)
       :table(columns) = overview.form else {
-        @lines.push(@added_heading(row.parts, new_title, added, style))
+        @lines.push(@added_to_list(pattern, new_title, added, style))
         continue
       }
 
-      parts = Heading { ..row.parts, number: number_text(row.parts, added, style) }
-      date = @date_text(row.parts, added, style)
+      parts = Heading { ..pattern, number: number_text(pattern, added, style) }
+      date = @date_text(pattern, added, style)
       @lines.push(rows.added_to_table(above, columns, parts, date, new_title))
       if rows.has_cells_to_fill(columns) { @unfilled_rows.push(@lines.size) }
     }
@@ -131,9 +132,18 @@ fn Writer.write_overview(edit self, section: Section, overview: Overview, title:
 }
 
 fn Writer.row_text(self, row: Row, at: Size, style: Style) -> Text {
-  between = @updated(row.parts.between, row.line.number)
+  // The number may be in a reference, as in [Day 6, Saturday].
+  front = @updated(row.parts.lead + row.parts.number + row.parts.between, row.line.number)
+  between = front[row.parts.lead.size..].trim_start_chars(dates.digits)
   rest = @updated(row.parts.rest, row.line.number)
   @heading_text(Heading { ..row.parts, between, rest }, at, style)
+}
+
+fn Writer.added_to_list(self, above: Heading, title: Str, at: Size, style: Style) -> Text {
+  (bracket, parts) = rows.as_heading(above)
+  var text = @added_heading(parts, title, at, style)
+  text.insert(text.skip(parts.lead.size, dates.digits), bracket)
+  text
 }
 
 // Right beside the new title, a weekday in lower case would be prose, so a dash has to part them.

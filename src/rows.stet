@@ -1,24 +1,31 @@
 // The rows of an overview, each of which is one line about one day.
 import scan
 import unicode
-import ./dates
-import ./markup { Heading }
+import ./dates { WrittenDate }
+import ./markup { Bracket, Heading }
 import ./outline { Line }
 import ./summary
 import ./trip { Name }
 
 pub type Column = day | date | night | other
+pub type Form = list | table(List<Column>)
 
 // A night's cell. `villages` has each way to read it, since a dash may be part of a name.
 pub data Night { villages: List<Name>, is_blank: Bool }
 
-// `parts` cuts the line at its number and its date. The number is empty if the row has none.
+// `parts` cuts the line at its number and its date. The number is empty if the row has none, and
+// with no date, all that follows it is in `between`.
 pub data Row {
   line: Line,
   parts: Heading,
   is_for_several_days: Bool,
   needs_date: Bool = false,
   nights: List<Night> = [],
+}
+
+// The line without its date, whose brackets aren't a reference.
+pub fn Row.without_date(self) -> Text {
+  "{@parts.lead}{@parts.number}{@parts.between}|{@parts.rest}"
 }
 
 // Where a cell's text is in its line, padding included.
@@ -41,7 +48,7 @@ fn cell_texts(line: Str) -> List<Text> {
   cells_in(line).map(cell => copy unicode.trim(line[cell.start..cell.end]))
 }
 
-pub fn is_in_table(line: Str) -> Bool {
+fn is_in_table(line: Str) -> Bool {
   markup.heading_level(line) == 0 and not cells_in(line).is_empty()
 }
 
@@ -64,26 +71,35 @@ pub fn read_columns(head: Str, rule: Str) -> List<Column>? {
   columns
 }
 
-// A row that stops short has empty cells for its last columns.
-pub fn read_table_row(line: Line, columns: [Column]) -> Row {
-  require is_in_table(line.text)
+// Returns none if the line isn't a row of this form.
+pub fn read(line: Line, form: Form) -> Row? {
+  match form {
+    :list => read_list_row(line)
+    :table(columns) => read_table_row(line, columns)
+  }
+}
 
+// A row that stops short has empty cells for its last columns.
+fn read_table_row(line: Line, columns: [Column]) -> Row? {
   text = line.text
+  if not is_in_table(text) { return none }
+
   cells = cells_in(text)
   (lead, number) = read_number(text[cells[0].start..cells[0].end]) else ("", "")
   number_start = cells[0].start + lead.size
   number_end = number_start + number.size
+  plain = masked(text, bracket => bracket.start <= number_start or is_only_a_date(bracket))
 
   var parts = Heading {
     lead: text[..number_start],
     number,
-    between: "",
+    between: text[number_end..],
     date: none,
-    rest: text[number_end..],
+    rest: "",
   }
 
   if columns.find(:date) is some(at) and cells.get(at) is some(cell) {
-    (before, date, after) = markup.split_at_date(text[cell.start..cell.end])
+    (before, date, after) = split_at_date(text[cell.start..cell.end], plain[cell.start..cell.end])
     parts.between = text[number_end..cell.start] + before
     parts.date = date
     parts.rest = after + text[cell.end..]
@@ -98,28 +114,42 @@ pub fn read_table_row(line: Line, columns: [Column]) -> Row {
   Row {
     line,
     parts,
-    is_for_several_days: names_more_days(lead, number, text[number_end..cells[0].end]),
+    is_for_several_days: names_more_days(lead, number, plain[number_end..cells[0].end]),
     needs_date: columns.has(:date),
     nights,
   }
 }
 
 // Reads a line such as "- Day 5 – Fri 9 Apr – To Tengboche".
-pub fn read_list_row(line: Line) -> Row? {
+fn read_list_row(line: Line) -> Row? {
   (bullet, text) = unicode.split_prefix_where(line.text, c => is_mark_or_space(c) or is_bullet(c))
   (word, number) = try read_number(text)
   if not word.lower_ascii().contains("day") { return none }
 
   lead = "{bullet}{word}"
-  (between, date, rest) = markup.split_at_date(line.text[lead.size + number.size..])
-  is_for_several_days = names_more_days(lead, number, between)
-  parts = if date is none {
-    Heading { lead, number, between: "", date, rest: between }
-  } else {
-    Heading { lead, number, between, date, rest }
+  end = lead.size + number.size
+  after = line.text[end..]
+  plain = masked(line.text, bracket => bracket.start <= lead.size)
+  with_dates = masked(plain, bracket => is_only_a_date(bracket))
+
+  // A date in square brackets may be a reference, as in "back on [7 Apr]".
+  var split = split_at_date(after, with_dates[end..])
+  if not is_set_off(with_dates[end..end + split.0.size], split.2) {
+    split = split_at_date(after, plain[end..])
   }
 
+  (between, date, rest) = split
+  is_for_several_days = names_more_days(lead, number, plain[end..end + between.size])
+  parts = Heading { lead, number, between, date, rest }
+
   Row { line, parts, is_for_several_days }
+}
+
+// Whether a date comes straight after the number, or has no word next to it.
+fn is_set_off(before: Str, after: Str) -> Bool {
+  neighbors = [unicode.trim(before).char_list().last(), unicode.trim(after).char_list().first()]
+  before.chars.all(c => markup.is_separator(c))
+    or not neighbors.any(neighbor => neighbor is some(c) and unicode.is_letter(c))
 }
 
 fn is_bullet(c: Char) -> Bool {
@@ -133,6 +163,38 @@ pub fn Row.is_like_a_sentence(self) -> Bool {
   (gap, words) = unicode.split_prefix_where(after, c => not unicode.is_letter(c))
   words.get(0) is some('a'..='z')
     and not [":", "|", "(", "- ", "– ", "—"].any(sign => gap.contains(sign))
+}
+
+// Square brackets around a row's number or date are read as bold is. So this puts a "*" in place of
+// each of them, and of each byte of a link's address.
+fn masked(line: Str, is_around: fn(Bracket) -> Bool) -> Text {
+  var text = "", done = 0
+  for bracket in markup.brackets(line) {
+    if not is_around(bracket) { continue }
+    text += "{line[done..bracket.start - 1]}*{bracket.text}{"*".repeat(bracket.after - bracket.end)}"
+    done = bracket.after
+  }
+
+  text + line[done..]
+}
+
+// What may stand between a date and its square brackets.
+const trimming = ascii_set(" *_.()")
+
+fn is_only_a_date(bracket: Bracket) -> Bool {
+  (before, date, after) = markup.split_at_date(bracket.text)
+  date is not none and (before + after).trim_chars(trimming).is_empty()
+}
+
+// Finds the date in `plain`, which is `text` masked. Its square brackets become part of it.
+fn split_at_date(text: Str, plain: Str) -> (Text, WrittenDate?, Text) {
+  (left, some(date), right) = markup.split_at_date(plain) else return (text, none, "")
+  start = left.size
+  end = text.size - right.size
+  before = text[..start].trim_end_chars(trimming).strip_suffix("[") else text[..start]
+  after = text[end..].trim_start_chars(trimming).strip_prefix("]") else text[end..]
+  whole = date.punctuated_as(text[before.size..text.size - after.size], start - before.size)
+  (before, whole, after)
 }
 
 // Reads the "**Day " and the "5" of "**Day 5**". The word is optional.
@@ -149,14 +211,14 @@ fn read_number(text: Str) -> (Text, Text)? {
   (lead, number)
 }
 
-fn is_mark_or_space(c: Char) -> Bool { c.is_space() or c is '*' | '_' }
+fn is_mark_or_space(c: Char) -> Bool { c.is_space() or c is '*' | '_' | '[' }
 
 // Whether `after` goes on from `number` to a later day, as in "3–4", "3 and 4" or "3 – Day 4:
 // Rest". It doesn't in "3 – 4 hours" or "3 – 4,410 m".
 fn names_more_days(lead: Str, number: Str, after: Str) -> Bool {
   if lead.lower_ascii().contains("days") { return true }
 
-  plain = after.replace("*", "").replace("_", "").lower_ascii()
+  plain = after.split_in(ascii_set("*_[]")).list().join("").lower_ascii()
   (link, rest) = unicode.split_prefix_where(plain, c => not c.is_digit())
   (digits, ending) = unicode.split_prefix_where(rest, c => c.is_digit())
   (some(first), some(next)) = (number.to_int(), digits.to_int()) else return false
@@ -176,6 +238,27 @@ fn read_night(cell: Str) -> Night {
   var villages: List<Name> = [Name(markup.place_in(markup.unlinked(text)))]
   if summary.village_in(text) is some(village) { villages.push(village) }
   Night { villages, is_blank: plain is "" | "–" | "—" }
+}
+
+// The parts that an added row is made from. A link's address would be about the wrong day.
+pub fn Row.pattern(self, form: Form) -> Heading {
+  (read(Line { ..@line, text: markup.unlinked(@line.text) }, form) else self).parts
+}
+
+// A list's row as a heading that can be given a new title, and any bracket that closes its number.
+pub fn as_heading(parts: Heading) -> (Text, Heading) {
+  var closing = "", between = parts.between[..]
+  if parts.lead.has('[') and between.cut(']') is (inside, some(after)) {
+    closing = "{inside[..inside.skip(0, ascii_set("*_"))]}]"
+    between = after
+  }
+
+  // With no date, the title is the end of the line, as it is after a date.
+  if parts.date is none {
+    return (closing, Heading { ..parts, between: "", rest: between })
+  }
+
+  (closing, Heading { ..parts, between })
 }
 
 // Whether a row that's added to this table has cells that are left empty.
