@@ -11,8 +11,16 @@ import ./trip { Day, Flight, Name, Stay, Trip }
 
 pub data Itinerary { outline: Outline, trip: Trip, summary: Map<Int, summary.Row> }
 
-pub fn read(text: Str) -> Itinerary {
-  parts = outline.read(text)
+pub fn read(text: Str) -> Itinerary { read_parts(outline.read(text)) }
+
+// Reads the itinerary as if it had no overviews. Returns none if it has mistakes elsewhere.
+pub fn read_around_overviews(text: Str) -> Itinerary? {
+  var parts = outline.read(text)
+  parts.sections.retain(section => section.overview is none)
+  read_parts(parts) catch _ { none }
+}
+
+fn read_parts(take parts: Outline) -> Itinerary {
   var found = Mistakes {}
   first_date = read_dates(parts, edit found)
   days = read_days(parts, edit found)

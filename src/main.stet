@@ -6,6 +6,7 @@ import printf
 import ./agency { Agency, allows }
 import ./agency_file
 import ./draft { DayKind }
+import ./glance
 import ./itinerary { Itinerary }
 import ./mistakes { Mistakes }
 import ./report
@@ -19,16 +20,17 @@ claim never uses change except [run]
 // Inserts or removes days in a written trek itinerary.
 data Options {
   command: Command,
-  agency: cli.File,        // the agency's flight days and permit dates
-  label: Title?,           // tells a new request from an earlier one with the same words
+  agency: cli.File?,  // the agency's flight days and permit dates (required, except by overview)
+  label: Title?,  // tells a new request from an earlier one with the same words
   wait_for_flights: Bool,  // if a flight doesn't run on its new date, add days until it does
-  dry_run: Bool,           // show what would change, and save nothing
-}
+  dry_run: Bool,  // show what would change, and save nothing
+} where agency is not none or command is :overview(_), "--agency is needed"
 
 type Command =
   | insert(itinerary: cli.File, Insert)  // add days at the lodge where a night is spent
   | remove(itinerary: cli.File, Remove)  // take out days that end where they start
   | check(itinerary: cli.File)           // look for mistakes, and change nothing
+  | overview(itinerary: cli.File)        // print a table of the days, and change nothing
 
 data Insert {
   after: Positive,        // the number of the day that they follow
@@ -53,9 +55,13 @@ fn refused(message: Str) -> Stop { Stop { exit_code: 1, message } }
 fn unfinished(message: Str) -> Stop { Stop { exit_code: 3, message } }
 
 fn run(options: Options) {
-  claim if options.dry_run or options.command is :check(_) { io.update never called }
+  claim if options.dry_run or options.command is :check(_) | :overview(_) { io.update never called }
   claim if succeeds {
-    if options.command is :check(_) { check returned _ } else { change returned _ }
+    match options.command {
+      :check(_) => check returned _
+      :overview(_) => print_overview returned _
+      :insert(_, _) | :remove(_, _) => change returned _
+    }
   }
 
   // The request is the one on the command line.
@@ -68,14 +74,15 @@ fn run(options: Options) {
           and wanted.action == :insert(how.after, how.count, how.kind, how.title)
         :remove(named, how) =>
           identical(file, named) and wanted.action == :remove(how.day, how.count)
-        :check(_) => false
+        :check(_) | :overview(_) => false
       }
   }
 
   // The flight days and permits are those in the file that it names.
   claim before change(_, rules, _, _) {
     last io.read_text(path, _) returned contents
-      and path == options.agency.path()
+      and options.agency is some(agency)
+      and path == agency.path()
       and agency_file.read(contents) returns found
       and identical(rules, found)
   }
@@ -84,23 +91,28 @@ fn run(options: Options) {
     options.command is :check(named)
       and identical(file, named)
       and last io.read_text(path, _) returned contents
-      and path == options.agency.path()
+      and options.agency is some(agency)
+      and path == agency.path()
       and agency_file.read(contents) returns found
       and identical(rules, found)
-  }
-
-  supplied = agency_file.read(io.read_text(options.agency.path())) catch Mistakes(found) {
-    fail refused(found.describe(options.agency.text()))
   }
 
   (file, action) = match options.command {
     :insert(file, how) => (file, Action.insert(how.after, how.count, how.kind, how.title))
     :remove(file, how) => (file, Action.remove(how.day, how.count))
-    :check(file) => return check(file, supplied)
+    :check(file) => return check(file, read_agency(options))
+    :overview(file) => return print_overview(file)
   }
 
   wanted = Request { action, label: options.label, may_wait: options.wait_for_flights }
-  change(file, supplied, wanted, options.dry_run)
+  change(file, read_agency(options), wanted, options.dry_run)
+}
+
+fn read_agency(options: Options) -> Agency {
+  file = options.agency else panic("only overview can do without it")
+  agency_file.read(io.read_text(file.path())) catch Mistakes(found) {
+    fail refused(found.describe(file.text()))
+  }
 }
 
 fn read_itinerary(file: cli.File, text: Str) -> Itinerary {
@@ -141,6 +153,12 @@ fn check(file: cli.File, supplied: Agency) {
 
   doubts = report.section("Check by hand", report.doubts(written, trip, supplied))
   print("{report.span(trip)}. Its flights and permits are in order.\n{doubts}")
+}
+
+// A stale overview is a reason to print a new one. With any other mistake, they're all listed.
+fn print_overview(file: cli.File) {
+  text = io.read_text(file.path())
+  print(glance.write(itinerary.read_around_overviews(text) else read_itinerary(file, text)))
 }
 
 fn change(file: cli.File, supplied: Agency, wanted: Request, is_dry_run: Bool) {

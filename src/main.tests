@@ -815,31 +815,32 @@ test "an added row has its title in the first other column, and no mark" with sc
   })
 }
 
+const stale_overview = """
+  ## At a glance
+  | Day | Date | Programme | Night |
+  |-|-|-|-|
+  | 1 | 5 Apr | Climb | Namche |
+  | 2 | 6 Apr | Walk on | Tengboche |
+  | 3 | 7 Apr | Leave | – |
+
+  ## Day 1 – Mon 5 Apr 2027 – Up to Namche
+  Overnight: Namche (3,440 m), Hotel Khangri
+
+  ## Day 2 – Around Namche [acclimatisation] – 6 April
+  Overnight: Namche (3,440 m), Hotel Khangri
+
+  ## Day 3 – Wed 7 Apr – Home
+
+  ## Nights
+  - Namche: 2 nights
+
+  """
+
 test "check fails if an overview has a wrong village" with scenarios {
-  trek = """
-    ## At a glance
-    | Day | Date | Programme | Night |
-    |-|-|-|-|
-    | 1 | 5 Apr | Climb | Namche |
-    | 2 | 6 Apr | Walk on | Tengboche |
-    | 3 | 7 Apr | Leave | – |
-
-    ## Day 1 – Mon 5 Apr 2027 – Up to Namche
-    Overnight: Namche (3,440 m), Hotel Khangri
-
-    ## Day 2 – Around Namche [acclimatisation] – 6 April
-    Overnight: Namche (3,440 m), Hotel Khangri
-
-    ## Day 3 – Wed 7 Apr – Home
-
-    ## Nights
-    - Namche: 2 nights
-
-    """
-  with_files(trek, "", () => {
+  with_files(stale_overview, "", () => {
     expect shift("check trek.md")
       == CommandResult { exit_code: 1, stderr: "trek.md:5: the night of Day 2 is in Namche\n" }
-    expect saved() == trek
+    expect saved() == stale_overview
   })
 }
 
@@ -1089,5 +1090,43 @@ test "with no other Day 1, the lines below an overview's title are the days" wit
     }
 
     expect saved() == trek
+  })
+}
+
+test "overview prints a table, whatever is wrong with the old one, and saves nothing"
+    with scenarios {
+  trek = edited(stale_overview, "Walk on", each("Walk on", "[fixed]", "[Day 9]", "|\n| 4–5 |"))
+  with_files(trek, "", () => {
+    expect run_command(each("overview trek.md", "overview trek.md --agency missing"))
+      == CommandResult {
+        stdout: """
+          ## At a glance
+
+          | Day | Date | Programme | Night |
+          |-|-|-|-|
+          | 1 | Mon 5 Apr 2027 | Up to Namche | Namche |
+          | 2 | Tue 6 Apr 2027 | Around Namche | Namche |
+          | 3 | Wed 7 Apr 2027 | Home | – |
+
+          """,
+      }
+
+    expect saved() == trek
+  })
+}
+
+test "overview fails as check does if there's a mistake anywhere else" with scenarios {
+  (phrase, replacement) =
+    each(("2 nights", "3 nights"), ("Wed 7", "Tue 7"), ("– |", "– |\n[Day 9]"))
+  with_files(edited(stale_overview, phrase, replacement), "", () => {
+    result = run_command("overview trek.md")
+    expect result.exit_code == 1 and result == shift("check trek.md")
+  })
+}
+
+test "the other commands still need the agency's file" with scenarios {
+  with_example(() => {
+    expect run_command("{each("check", "insert --after 4", "remove --day 10")} trek.md")
+      == CommandResult { exit_code: 2, stderr: "trekshift: --agency is needed (see --help)\n" }
   })
 }

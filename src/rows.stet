@@ -289,7 +289,7 @@ pub fn added_to_table(
     })
   }
 
-  inside = cells.map(cell => if cell.is_empty() { " " } else { " {cell} " }).join("|")
+  inside = joined(cells)
   ending = if above.ends_with("\r") { "\r" } else { "" }
   if opening is not none { return "{margin}|{inside}|{ending}" }
   "{inside.trim()}{if cells.size == 1 or cells.last() == "" { " |" } else { "" }}{ending}"
@@ -301,4 +301,9 @@ fn alone(text: Str, after: Str) -> Text {
   "{unicode.trim(text)}{stop}{markup.missing_closers(text)}"
 }
 
-fn escaped(text: Str) -> Text { text.replace("|", "\\|") }
+// The cells of a row, unpadded and without the "|" at either end.
+pub fn joined(cells: [Text]) -> Text {
+  cells.map(cell => if cell.is_empty() { " " } else { " {cell} " }).join("|")
+}
+
+pub fn escaped(text: Str) -> Text { text.replace("|", "\\|") }

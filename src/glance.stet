@@ -1,0 +1,47 @@
+// Writes a new overview, for the agency to paste into an itinerary.
+import unicode
+import ./dates
+import ./itinerary { Itinerary }
+import ./markup { Heading }
+import ./rows { escaped }
+
+pub fn write(itinerary: Itinerary) -> Text {
+  var text = "## At a glance\n\n| Day | Date | Programme | Night |\n|-|-|-|-|\n"
+  for at, section in itinerary.outline.days() {
+    title = title_of(section.heading else panic("a day has a heading"))
+    night = itinerary.trip.days[at].night?.village.text else "–"
+    date = dates.show(itinerary.trip.date(at))
+    text += "|{rows.joined(["{at + 1}", date, escaped(title), escaped(night)])}|\n"
+  }
+
+  text
+}
+
+// A title may be before the date, after it, or both.
+fn title_of(heading: Heading) -> Text {
+  between = markup.without(heading.between, bracket => bracket.mark() is not none)
+  rest = markup.without(heading.rest, bracket => bracket.mark() is not none)
+  parts = [words_in(between, heading.lead, rest), words_in(rest, heading.lead + between, "")]
+  parts.filter(part => not part.is_empty()).join(" – ")
+}
+
+// Leaves out what separates the words from the rest of the heading, but not a mark that pairs with
+// one of their own, as in "Namche (3,440 m)". `earlier` and `later` are the text around `part`.
+fn words_in(part: Str, earlier: Str, later: Str) -> Text {
+  (before, tail) = unicode.split_prefix_where(part, c => markup.is_separator(c))
+  (words, after) = unicode.split_suffix_where(tail, c => markup.is_separator(c))
+
+  opener = missing_opener(words)
+  opened = if (earlier + before).contains(opener) { opener + words } else { copy words }
+  stop = if later.is_empty() and after.starts_with(".") { "." } else { "" }
+  closers = markup.missing_closers(opened).char_list().filter(c => (after + later).contains("{c}"))
+  opened + stop + closers.map(c => "{c}").join("")
+}
+
+// The "(" of "Optional) walk", or the "**" of "Namche** by noon".
+fn missing_opener(words: Str) -> Text {
+  at = words.find_in(ascii_set("*_()")) else return ""
+  if words[at] == ')' { return "(" }
+  if words[at] == '(' or words.get(at - 1) == ' ' { return "" }
+  words[at..words.skip(at, ascii_set("*_"))]
+}
