@@ -39,17 +39,26 @@ pub fn undecorated(text: Str) -> Str {
 
 // What would close the brackets, the parentheses and the bold or italics that `text` leaves open.
 pub fn missing_closers(text: Str) -> Text {
-  var due = List<Text>()
+  var due = List<Char>(), previous = ' '
   for run in text.char_list().chunks_by(c => c) {
-    mark = run.map(c => "{c}").join("")
-    if due.last() == mark {
+    closes = not previous.is_space() and previous is not '(' | '['
+    var left = run.size
+    while left > 0 and due.last() == run[0] and (closes or run[0] is ')' | ']') {
       _ = due.pop()
-    } else if run[0] is '*' | '_' | '(' | '[' {
-      due.push(mark.replace("(", ")").replace("[", "]"))
+      left -= 1
     }
+
+    match run[0] {
+      '*' | '_' => due.grow_by(left, run[0])
+      '(' => due.grow_by(left, ')')
+      '[' => due.grow_by(left, ']')
+      else => {}
+    }
+
+    previous = run[0]
   }
 
-  due.reversed().join("")
+  due.reversed().map(c => "{c}").join("")
 }
 
 fn plain_title(line: Str) -> Text {

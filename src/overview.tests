@@ -262,6 +262,12 @@ test "a row that's added to a list is made from the row above" {
     ("Day 1", "Day 2 – Rest day in Namche"),
     ("* **Day 01:** Climb (3,440 m).", "* **Day 02:** Rest day in Namche"),
     ("  • Day 1 Climb, for [Day 1]", "  • Day 2 Rest day in Namche"),
+    ("* Day 1: Climb to **Namche**", "* Day 2: Rest day in Namche"),
+    ("- Day 1: _Namche_ by noon", "- Day 2: _Rest day in Namche_"),
+    ("**Day 1** (up)", "**Day 2 – Rest day in Namche**"),
+    ("**Day 1: *Climb***", "**Day 2: *Rest day in Namche***"),
+    ("***Day 1:* Climb**", "***Day 2:* Rest day in Namche**"),
+    ("Day 1 (5 Apr (Mon)): Climb", "Day 2 (6 Apr (Tue)): Rest day in Namche"),
     ("+ Day 1 (Mon 5 Apr): Climb", "+ Day 2 (Tue 6 Apr): Rest day in Namche"),
     ("- Day 1: Climb (April 5th)", "- Day 2: Rest day in Namche (April 6th)"),
     ("- Day 1: mon 5 Apr: Climb", "- Day 2: tue 6 Apr: Rest day in Namche"),

@@ -143,7 +143,7 @@ fn Writer.added_to_list(self, above: Heading, title: Str, at: Size, style: Style
   (bracket, parts) = rows.as_heading(above)
   var text = @added_heading(parts, title, at, style)
   text.insert(text.skip(parts.lead.size, dates.digits), bracket)
-  text
+  rows.with_marks_paired(text, title)
 }
 
 // Right beside the new title, a weekday in lower case would be prose, so a dash has to part them.

@@ -261,6 +261,14 @@ pub fn as_heading(parts: Heading) -> (Text, Heading) {
   (closing, Heading { ..parts, between })
 }
 
+// A list's new row may be left with half of a bold word from the row above, as in "To **Namche**".
+pub fn with_marks_paired(line: Str, title: Str) -> Text {
+  text = line.trim_end()
+  ending = line[text.size..]
+  closers = markup.missing_closers(text.trim_start().trim_prefix("* ").replace(title, "title"))
+  if text.strip_suffix(closers) is some(bare) { bare + ending } else { text + closers + ending }
+}
+
 // Whether a row that's added to this table has cells that are left empty.
 pub fn has_cells_to_fill(columns: [Column]) -> Bool {
   columns.count(column => column == :other) > 1
