@@ -5,6 +5,7 @@ import time
 import ./agency_file
 import ./draft { DayKind }
 import ./itinerary
+import ./mistakes { Mistakes }
 import ./request { Request }
 import ./shift
 
@@ -50,6 +51,8 @@ data Case {
   added: Int = 0,
   kind: DayKind = :rest,
   may_wait: Bool = false,
+  has_table: Bool = false,  // An overview before the days.
+  has_list: Bool = false,   // An overview after them.
 }
 
 fn Case.weekday(self, at: Int) -> Int { time.Date.from_day_number(@first_date + at).weekday() - 1 }
@@ -120,6 +123,8 @@ fn draw(edit rng: Rng) -> Case {
   draw_agency(edit rng, edit case)
   case.at = min(rng.below(case.stages.size + 1), rng.below(case.stages.size + 1))
   case.may_wait = one_in(edit rng, 2)
+  case.has_table = one_in(edit rng, 2)
+  case.has_list = one_in(edit rng, 2)
   if one_in(edit rng, 2) {
     case.removed = if one_in(edit rng, 4) { 2 } else { 1 }
   } else {
@@ -234,9 +239,45 @@ fn details(stage: Stage) -> List<Text> {
     + List.filled_by(stage.porters, _ => "Booking: Porter")
 }
 
+// An original day's row is padded, and has wording that no other has.
+fn Case.table_row(self, stage: Stage, at: Int) -> Text {
+  start = "| {(at + 1).zero_pad(2)} | {@date(at)} | {stage.title}"
+  night = stage.village else "–"
+  if stage.source is :original(was) {
+    "{start}   | {night} | Note {was} |"
+  } else {
+    "{start} | {night} | |"
+  }
+}
+
+fn Case.list_row(self, stage: Stage, at: Int) -> Text { "Day {at + 1}: {@date(at)}: {stage.title}" }
+
+// The lines of a report that are about the overviews.
+fn Case.overview_lines(self, stages: [Stage]) -> List<Text> {
+  var lines = List<Text>()
+  for was, stage in @stages {
+    if position_in(stages, was) is not none { continue }
+    if @has_table { lines.push("    Overview: {@table_row(stage, was)}") }
+    if @has_list { lines.push("    Overview: {@list_row(stage, was)}") }
+  }
+
+  for at, stage in stages {
+    if @has_table and stage.source is not :original(_) {
+      lines.push("  line {at + 6} has cells to fill in")
+    }
+  }
+
+  lines
+}
+
 // Returns none if a day that's mentioned has gone.
 fn Case.text(self, stages: [Stage]) -> Text? {
   var text = "A trek of [{stages.size.with_noun("day", "days")}].\n\n"
+  if @has_table {
+    text += "At a glance\n| Day | Date | Programme | Night | Notes |\n|-|-|-|-|-|\n"
+    for at, stage in stages { text += "{@table_row(stage, at)}\n" }
+  }
+
   for at, stage in stages {
     marks = stage.marks.map(mark => " [{mark}]").join("")
     text += "## Day {at + 1} – {@date(at)} – {stage.title}{marks}\n"
@@ -249,6 +290,11 @@ fn Case.text(self, stages: [Stage]) -> Text? {
     for line in details(stage) { text += "{line}\n" }
     if stage.village is some(village) { text += "Overnight: {village}, {stage.lodge}\n" }
     text += "\n"
+  }
+
+  if @has_list {
+    text += "Outline itinerary\n"
+    for at, stage in stages { text += "{@list_row(stage, at)}\n" }
   }
 
   text += "## Nights\n"
@@ -334,7 +380,37 @@ test "the saved text, the printed reservations and the refusals are the model's"
     expect shifted.text.cut_text("\n<!--").0 == expected
     expect after_errands(case.held(case.stages), shifted.report).sorted()
       == case.held(try best).sorted()
+    expect shifted.report.lines()
+        .filter(line => ["Overview", "fill in", "still says"].any(words => line.contains(words)))
+        .map(line => copy line)
+      == case.overview_lines(try best)
   }
+}
+
+test "an overview passes only if it has each day's row once, in order and unspoiled" (seed: u64) {
+  var rng = random.new(seed)
+  case = Case { ..draw(edit rng), has_table: true, has_list: true }
+  text = try case.text(case.stages)
+  count = case.stages.size
+  original = text.lines().map(line => copy line)
+  is_table = one_in(edit rng, 2)
+  first = if is_table { 5 } else { (try original.find("Outline itinerary")) + 1 }
+
+  var lines = copy original
+  at = rng.below(count)
+  other = (at + 1 + rng.below(count - 1)) % count
+  row = original[first + at]
+  match each(0..5) {
+    0 => _ = lines.remove(first + at)
+    1 => lines.insert(first + rng.below(count + 1), row)
+    2 => lines.swap(first + at, first + other)
+    3 => lines[first + at] = row.replace(case.date(at), case.date(other))
+    else => lines[first + at] = original[first + other]
+  }
+
+  damaged = lines.join("\n")
+  expect itinerary.read(damaged) fails Mistakes { .. }
+  expect itinerary.read_around_overviews(damaged)?.trip == itinerary.read(text).trip
 }
 
 // What makes a case worth drawing.

@@ -1,3 +1,4 @@
+import random
 import ./agency { Agency }
 import ./itinerary
 import ./request { Action, Request }
@@ -321,4 +322,42 @@ test "a wrong date in square brackets is a mistake, unless it's a reference in t
     == "trek:3: Day 2 should be dated Tue 6 Apr 2027"
   expect after_a_rest(edited(list, "Climb", "Climb, and back on [7 Apr]"))
     .contains("Day 1: Climb, and back on [8 Apr]\nDay 2: Rest day in Namche\n")
+}
+
+const scraps: List<Text> = [
+  "", "\n", "|", "\\", "[", "]", "](é)", "(", "**", "–", "2", " 6 Apr ", "tue ", "Day 1", "[Day 2]",
+  "नाम्चे",
+]
+
+const sample = """
+  At a glance
+  | Day | Date | Programme | Night |
+  |-|-|-|-|
+  | [Day 1] | [Mon 5 Apr] | Climb | Namche |
+  | **2** | Tue [6 Apr](a) | Walk on | Namche, for [Day 3] |
+  | 3 | 7 Apr | Leave | – |
+  Outline itinerary
+  - [Day 1, Monday]: Climb
+  Day 2 – [6 Apr] – Walk on
+  Day 3: Leave
+
+  """
+
+test "a damaged overview is changed or refused, keeps its wording, and nothing panics" (seed: u64) {
+  var rng = random.new(seed)
+  for _ in 0..50 {
+    var bytes = copy sample.bytes
+    for _ in 0..=rng.below(2) {
+      at = rng.below(bytes.size)
+      scrap = try rng.choice(scraps)
+      bytes = concat([bytes[..at], scrap, bytes[min(at + rng.below(3), bytes.size)..]])
+    }
+
+    text = "{bytes.utf8_lossy()}\n{days}"
+    _ = itinerary.read(text) catch _ { continue }
+    shifted = changed(text, :insert(1 + rng.below(2), 1, :rest, none)) catch Refused(_) { continue }
+    for words in ["Climb", "Walk on", "Leave"] {
+      expect shifted.text.count(words) >= text.count(words)
+    }
+  }
 }
