@@ -6,12 +6,17 @@ import ./markup { Bracket, Detail, Heading }
 import ./mistakes { Mistakes }
 import ./outline { Line, Outline, Section }
 import ./references
+import ./rules { overviews_match }
 import ./summary
 import ./trip { Day, Flight, Name, Stay, Trip }
 
 pub data Itinerary { outline: Outline, trip: Trip, summary: Map<Int, summary.Row> }
 
-pub fn read(text: Str) -> Itinerary { read_parts(outline.read(text)) }
+pub fn read(text: Str) -> Itinerary {
+  claim if succeeds { overviews_match(result.outline.sections, result.trip) }
+
+  read_parts(outline.read(text))
+}
 
 // Reads the itinerary as if it had no overviews. Returns none if it has mistakes elsewhere.
 pub fn read_around_overviews(text: Str) -> Itinerary? {
@@ -21,6 +26,8 @@ pub fn read_around_overviews(text: Str) -> Itinerary? {
 }
 
 fn read_parts(take parts: Outline) -> Itinerary {
+  claim if succeeds { overviews_match(result.outline.sections, result.trip) }
+
   var found = Mistakes {}
   first_date = read_dates(parts, edit found)
   days = read_days(parts, edit found)
@@ -33,10 +40,6 @@ fn read_parts(take parts: Outline) -> Itinerary {
   described = Trip.of(first_date else panic("a missing date is a mistake"), days)
     else panic("days that don't follow each other are a mistake")
   for section in parts.sections {
-    if section.overview is some(overview) {
-      overview.check(section.lines[0].number, described, edit found)
-    }
-
     for at, line in section.lines {
       is_row = section.row(at) is not none
       wording = Line { ..line, text: section.row(at)?.without_date() else line.text }
@@ -54,8 +57,19 @@ fn read_parts(take parts: Outline) -> Itinerary {
   }
 
   rows = summary.read(parts, described, edit found)
+  check_overviews(parts.sections, described, edit found)
   found.fail_if_any()
   Itinerary { outline: parts, trip: described, summary: rows }
+}
+
+fn check_overviews(sections: [Section], described: Trip, edit found: Mistakes) {
+  claim if found.list.is_empty() { overviews_match(sections, described) }
+
+  for section in sections {
+    if section.overview is some(overview) {
+      overview.check(section.lines[0].number, described, edit found)
+    }
+  }
 }
 
 // A day that's only called fixed in round brackets would be moved like any other.

@@ -11,6 +11,7 @@ import ./itinerary { Itinerary }
 import ./mistakes { Mistakes }
 import ./report
 import ./request { Action, Positive, Request, Title }
+import ./rules { overviews_match }
 import ./shift
 
 claim never uses files except [files.read, replace_text]
@@ -143,6 +144,7 @@ fn check(file: cli.File, supplied: Agency) {
     last io.read_text(path, _) returned contents
       and path == file.path()
       and itinerary.read(contents) returns found
+      and overviews_match(found.outline.sections, found.trip)
       and every at, day in found.trip.days { allows(supplied, day, found.trip.first_date + at) }
   }
 

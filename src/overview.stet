@@ -2,15 +2,26 @@
 import ./dates
 import ./mistakes { Mistakes }
 import ./rows { Form, Row }
+import ./rules { has_row_for_each_day, is_row_for }
 import ./trip { Trip }
 
 pub data Overview { form: Form, rows: List<Row> }
 
 // Lists what isn't true of the trip. `title` is the number of the title's line.
 pub fn Overview.check(self, title: Int, trip: Trip, edit found: Mistakes) {
+  claim found.list.size >= (old found).list.size
+  claim if found.list.is_empty() { has_row_for_each_day(@rows, trip) }
+
   listed = Set.of(@rows.filter_map(row => day_of(row, trip)))
   var seen = Set<Size>(), due = 0
-  for row in @rows {
+  for done, row in @rows {
+    invariant found.list.size >= (old found).list.size
+    invariant if found.list.is_empty() {
+      due == done
+        and due <= trip.days.size
+        and every at in 0..done { is_row_for(@rows[at], trip, at) }
+    }
+
     // One missing row doesn't make all those below it misplaced.
     while due < trip.days.size and not listed.has(due) {
       add_missing(due, title, edit found)

@@ -1,7 +1,10 @@
-// The terms that the claims on drafts and plans use. They call none of the code that they judge,
-// so that one slip can't change both.
+// The terms that the claims on drafts, plans and overviews use. They call none of the code that
+// they judge, so that one slip can't change both.
+import ./dates { Date }
 import ./draft { Change, Origin, Task }
-import ./trip { Day }
+import ./outline { Section }
+import ./rows { Row }
+import ./trip { Day, Trip }
 
 // Whether `next` starts in the village where the night of `day` is spent.
 pub spec fn starts_after(day: Day, next: Day) -> Bool {
@@ -62,5 +65,32 @@ pub spec fn moves_gently(task: Task, origins: [Origin]) -> Bool {
       :waiting => task.may_wait
       :requested | :absorbing => true
     }
+  }
+}
+
+// Whether a row is for just the day at `at`, and any date or village that it has is that day's.
+pub spec fn is_row_for(row: Row, trip: Trip, at: Int) -> Bool {
+  day = trip.days.get(at) else return false
+  date = Date.of(trip.first_date + at) else return false
+  row.parts.number.to_int() == at + 1
+    and not row.is_for_several_days
+    and (if row.parts.date is some(written) { written.names(date) } else { not row.needs_date })
+    and every night in row.nights {
+      if day.night is some(stay) {
+        any name in night.villages { name.key == stay.village.key }
+      } else {
+        night.is_blank
+      }
+    }
+}
+
+pub spec fn has_row_for_each_day(rows: [Row], trip: Trip) -> Bool {
+  rows.size == trip.days.size and every at, row in rows { is_row_for(row, trip, at) }
+}
+
+// Whether each overview has exactly one row for each day, in order, with its date and village.
+pub spec fn overviews_match(sections: [Section], trip: Trip) -> Bool {
+  every section in sections {
+    if section.overview is some(overview) { has_row_for_each_day(overview.rows, trip) }
   }
 }

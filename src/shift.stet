@@ -7,6 +7,7 @@ import ./plan
 import ./report
 import ./request { Request }
 import ./rewrite
+import ./rules { overviews_match }
 import ./trip { Day, Trip }
 
 pub data Shifted { text: Text, report: Text }
@@ -29,8 +30,9 @@ spec fn describes(written: Trip, planned: Trip) -> Bool {
 pub fn apply(before: Itinerary, agency: Agency, request: Request) -> Shifted? {
   claim (succeeds and result is none) == before.outline.records.has(request.record())
 
-  // The new text reads as the trip that plan.make's claims are about. It keeps the record of every
-  // earlier request, and adds this one's. The report lists that trip's reservations to change.
+  // The new text reads as the trip that plan.make's claims are about, and so do its overviews. It
+  // keeps the record of every earlier request, and adds this one's. The report lists that trip's
+  // reservations to change.
   claim if succeeds and result is some(shifted) {
     plan.make(Task {
       trip: before.trip,
@@ -40,6 +42,7 @@ pub fn apply(before: Itinerary, agency: Agency, request: Request) -> Shifted? {
     }) returns chosen
       and itinerary.read(shifted.text) returns written
       and describes(written.trip, chosen.trip)
+      and overviews_match(written.outline.sections, written.trip)
       and written.outline.records == before.outline.records + [request.record()]
       and shifted.report.bytes.contains(errands.listing(errands.entries(before.trip, chosen.trip)))
   }
