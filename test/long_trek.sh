@@ -20,3 +20,13 @@ grep -q '^The trip now has 1,000 days' out
 "$PROGRAM" remove trek.md --day 3 --count 30 --agency agency.txt > out
 grep -q '^The trip now has 1,000 days' out
 grep -q '^## Day 1000: 2031-09-27: Onward \[fixed\]$' trek.md
+
+# Give it an overview in each form. After a change, its table is still the one that's printed.
+"$PROGRAM" overview trek.md > table
+awk -F ' [|] ' 'BEGIN { print "Outline itinerary" } NR > 4 { print "Day " NR - 4 ": " $2 ": " $3 }' table > list
+cat table trek.md list > both.md
+"$PROGRAM" insert both.md --after 3 --count 30 --wait-for-flights --agency agency.txt > out
+grep -q '^    Overview: Day ' out
+"$PROGRAM" overview both.md > table
+head -n 1004 both.md | cmp - table
+grep -q '^Day 1000: Sat 27 Sep 2031: Onward$' both.md
