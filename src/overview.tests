@@ -269,6 +269,8 @@ test "a row that's added to a list is made from the row above" {
     ("**Day 1: *Climb***", "**Day 2: *Rest day in Namche***"),
     ("***Day 1:* Climb**", "***Day 2:* Rest day in Namche**"),
     ("Day 1 (5 Apr (Mon)): Climb", "Day 2 (6 Apr (Tue)): Rest day in Namche"),
+    ("Day 1→Climb", "Day 2 Rest day in Namche"),
+    ("Day 1\\ Climb (5 Apr)", "Day 2 Rest day in Namche (6 Apr)"),
     ("+ Day 1 (Mon 5 Apr): Climb", "+ Day 2 (Tue 6 Apr): Rest day in Namche"),
     ("- Day 1: Climb (April 5th)", "- Day 2: Rest day in Namche (April 6th)"),
     ("- Day 1: mon 5 Apr: Climb", "- Day 2: tue 6 Apr: Rest day in Namche"),

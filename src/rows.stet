@@ -253,12 +253,15 @@ pub fn as_heading(parts: Heading) -> (Text, Heading) {
     between = after
   }
 
+  // A title that touched the number would hide it, as after "Day 1→Climb".
+  gap = if between.char_list().first() is some(c) and not markup.is_separator(c) { " " } else { "" }
+
   // With no date, the title is the end of the line, as it is after a date.
   if parts.date is none {
-    return (closing, Heading { ..parts, between: "", rest: between })
+    return (closing, Heading { ..parts, between: "", rest: gap + between })
   }
 
-  (closing, Heading { ..parts, between })
+  (closing, Heading { ..parts, between: gap + between })
 }
 
 // A list's new row may be left with half of a bold word from the row above, as in "To **Namche**".
