@@ -76,7 +76,8 @@
 - A weekday in lower case stays in lower case. It's prose if it's part of a longer word, as in
   `sun-baked` or `sun's`, or is next to a number of the title, as in `sat 2 hours`. An added heading
   gets a dash where its title would otherwise be next to such a weekday.
-- A month needs its capital everywhere, and so does a weekday in a reference.
+- A month needs its capital everywhere, and so does a weekday in a reference. An overview row's own
+  date isn't a reference, even in square brackets.
 - If only "May" shows how months are written, the next month is shortened just if the weekday is.
 - An unmarked weekday is pointed out if any day that moved fell on it. In the text of a day that's
   on that weekday, it's taken to mean that day.
@@ -109,6 +110,7 @@
 - In an overview's list, a date in square brackets is the row's own if it comes straight after the
   number, or no word is next to it. Otherwise it's a reference, as in "back on [7 Apr]".
 - An added row doesn't repeat a link from the number or the date of the row above, nor other words
-  in their cells.
+  in their cells. In a list, bold or italics that were on only a part of the title are paired up or
+  left out.
 - `overview` overlooks any mistake from an overview's title to its last row. If a heading has words
   on both sides of its date, the programme has both, with a dash between.
