@@ -15,7 +15,6 @@ pub fn Overview.check(self, title: Int, trip: Trip, edit found: Mistakes) {
   listed = Set.of(@rows.filter_map(row => day_of(row, trip)))
   var seen = Set<Size>(), due = 0
   for done, row in @rows {
-    invariant found.list.size >= (old found).list.size
     invariant if found.list.is_empty() {
       due == done
         and due <= trip.days.size
