@@ -230,7 +230,13 @@ test "with no other Day 1, a list's lines are read as days" {
 }
 
 test "a sentence about a day is part of the introduction" {
-  sentence = each("Day 2 is the hardest.", "- **Days 1–2** are on foot", "Day 1's climb is long.")
+  sentence = each(
+    "Day 2 is the hardest.",
+    "- **Days 1–2** are on foot",
+    "Day 1's climb is long.",
+    "[Day 2, Tuesday] is free.",
+    "[Day 2](#top) is free.",
+  )
   expect sizes_in(edited(list, "itinerary", "itinerary\n{sentence}\n") + days) == [3]
   expect sizes_in("At a glance\n{sentence}\n{days}") == []
 }

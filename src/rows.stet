@@ -156,10 +156,14 @@ fn is_bullet(c: Char) -> Bool {
   c is '-' | '+' | '>' | '\\' | '–' | '—' | '•' | '·' | '◦' | '▪' | '●' | '‣'
 }
 
-// Such as "Day 5 is the hardest" or "Days 2–7 are on foot", but not "Day 5: the pass".
+// Such as "Day 5 is the hardest" or "[Day 6, Saturday] is free", but not "Day 5: the pass".
 pub fn Row.is_like_a_sentence(self) -> Bool {
-  text = markup.unlinked(@line.text)
-  after = unicode.split_prefix_where(text, c => not c.is_digit()).1
+  start = match markup.brackets(@line.text).first() {
+    some(bracket) if @parts.lead.has('[') => bracket.after
+    else => @parts.lead.size
+  }
+
+  after = @line.text[start..]
   (gap, words) = unicode.split_prefix_where(after, c => not unicode.is_letter(c))
   words.get(0) is some('a'..='z')
     and not [":", "|", "(", "- ", "– ", "—"].any(sign => gap.contains(sign))
