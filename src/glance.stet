@@ -3,7 +3,7 @@ import unicode
 import ./dates
 import ./itinerary { Itinerary }
 import ./markup { Heading }
-import ./rows { escaped }
+import ./new_rows { escaped }
 
 pub fn write(itinerary: Itinerary) -> Text {
   var text = "## At a glance\n\n| Day | Date | Programme | Night |\n|-|-|-|-|\n"
@@ -11,7 +11,7 @@ pub fn write(itinerary: Itinerary) -> Text {
     title = title_of(section.heading else panic("a day has a heading"))
     night = itinerary.trip.days[at].night?.village.text else "–"
     date = dates.show(itinerary.trip.date(at))
-    text += "|{rows.joined(["{at + 1}", date, escaped(title), escaped(night)])}|\n"
+    text += "|{new_rows.joined(["{at + 1}", date, escaped(title), escaped(night)])}|\n"
   }
 
   text

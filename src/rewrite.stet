@@ -2,6 +2,7 @@
 import ./dates { Habits }
 import ./itinerary { Itinerary }
 import ./markup { Heading }
+import ./new_rows
 import ./outline { Line, Section }
 import ./overview { Overview }
 import ./plan { Plan }
@@ -117,7 +118,7 @@ fn Writer.write_overview(edit self, section: Section, overview: Overview, title:
     @line_numbers[row.line.number] = @lines.size
 
     for (added, new_title) in @added_after(at, title) {
-      pattern = row.pattern(overview.form)
+      pattern = new_rows.pattern(row, overview.form)
       :table(columns) = overview.form else {
         @lines.push(@added_to_list(pattern, new_title, added, style))
         continue
@@ -125,8 +126,8 @@ fn Writer.write_overview(edit self, section: Section, overview: Overview, title:
 
       parts = Heading { ..pattern, number: number_text(pattern, added, style) }
       date = @date_text(pattern, added, style)
-      @lines.push(rows.added_to_table(above, columns, parts, date, new_title))
-      if rows.has_cells_to_fill(columns) { @unfilled_rows.push(@lines.size) }
+      @lines.push(new_rows.in_table(above, columns, parts, date, new_title))
+      if new_rows.has_cells_to_fill(columns) { @unfilled_rows.push(@lines.size) }
     }
   }
 }
@@ -140,10 +141,10 @@ fn Writer.row_text(self, row: Row, at: Size, style: Style) -> Text {
 }
 
 fn Writer.added_to_list(self, above: Heading, title: Str, at: Size, style: Style) -> Text {
-  (bracket, parts) = rows.as_heading(above)
+  (bracket, parts) = new_rows.as_heading(above)
   var text = @added_heading(parts, title, at, style)
   text.insert(text.skip(parts.lead.size, dates.digits), bracket)
-  rows.with_marks_paired(text, title)
+  new_rows.with_marks_paired(text, title)
 }
 
 // Right beside the new title, a weekday in lower case would be prose, so a dash has to part them.
