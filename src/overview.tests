@@ -351,6 +351,8 @@ const sample = """
 
   """
 
+expect sizes_in(sample + days) == [3, 3]
+
 test "a damaged overview is changed or refused, keeps its wording, and nothing panics" (seed: u64) {
   var rng = random.new(seed)
   for _ in 0..50 {
