@@ -2,8 +2,8 @@
 
 ## Open questions
 
-- Should a table of days under an overview's title be a mistake when it stands between two days? An
-  overview stands before Day 1 or after the last day, so for now it's prose, and isn't kept in step.
+- Is `--in Namche` a repeat of an earlier `--after 3` that added a day there, or the other way round?
+  For now it isn't, just as `--after 4` isn't. So asking once in each way adds two days.
 
 ## Rules that must always hold
 
@@ -22,16 +22,25 @@
 10. No change is saved, and `check` never passes, unless each overview has exactly one row for each
     day, in order, with the right date and village.
 11. My wording in an overview's row stays with its day, as I wrote it.
-12. In a file with no overview, a title such as "At a glance" is prose like any other.
+12. In a file with no overview, a title such as "At a glance" is prose like any other, unless it
+    stands between two days with a table of days under it. That's a mistake.
+13. A day that I ask for with `--in` is spent in that village, straight after the trip's first stay
+    there.
+14. A name that fits no village, or leaves a choice, never changes the file.
 
 ## Other rules that a user would notice
 
 - The trip's first date never changes, and no day can be added before Day 1.
 - An itinerary that already contradicts itself isn't corrected. Its mistakes are listed, and nothing
   is changed.
-- Two requests are the same if they have the same command, day number, count, kind, title and label,
-  however much has changed since. So a copy of a file for another client still has its records,
-  until they're deleted by hand.
+- Two requests are the same if they have the same command, day number or village, count, kind, title
+  and label, however much has changed since. So a copy of a file for another client still has its
+  records, until they're deleted by hand.
+- A request with `--in` is recorded under the name that I gave, and under its village's if that's
+  different. So it's a repeat under any name that finds that village, and under the same name even
+  if the village has since been renamed or removed.
+- The name after `--in` ends at a comma or a parenthesis, as in an `Overnight:` line. One with no
+  words, such as "(3,440 m)", fits no village. Nor does a place where the trip only starts.
 - An acclimatisation day can't be removed even by name, until its mark is taken off.
 - If a flight wouldn't run, or a permit wouldn't cover a day, spare days are used to avoid it.
   Otherwise the change is refused, even if that day was already wrong. Days are only added to wait
@@ -59,8 +68,8 @@
   "(3,440 m)" is ignored in both files, and so is any note in parentheses after a village or in a
   route. In a route a dash or an arrow means "to". Any other difference makes another lodge or
   flight.
-- "Namche" and "Namche Bazaar" are two villages in where a day starts, in the summary and in the
-  reservations.
+- "Namche" and "Namche Bazaar" are two villages in where a day starts, in the summary, in a stay and
+  in the reservations.
 - A permit's villages are parted by commas, semicolons, "and" or "&", unless those are inside a note.
 - Two `Booking:` or `Flight:` lines in a day are two reservations, even if they have the same words.
 - A line such as `Return flight:` or `Bookings:` is prose, and the report points it out.
@@ -105,6 +114,8 @@
 - Only the first table of days or list under an overview's title is its rows. A numbered list, as in
   "1. Day 1", is prose.
 - Under an overview's title inside a day, a line for a later day is that day's heading.
+- Between two days, a list under an overview's title is prose, and a table of days below that list
+  is still a mistake. The rows of such a table aren't checked, and `overview` overlooks them.
 - Every row of an overview's table has to be for a day, so one for a total is a mistake. So is an
   empty `Date` cell. A second `Date` column is my wording, and so is the lodge in a night's cell.
 - In an overview's list, a date in square brackets is the row's own if it comes straight after the
