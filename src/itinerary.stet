@@ -18,10 +18,12 @@ pub fn read(text: Str) -> Itinerary {
   read_parts(outline.read(text))
 }
 
-// Reads the itinerary as if it had no overviews. Returns none if it has mistakes elsewhere.
+// Reads the itinerary as if it had no overviews, in place or not. Returns none if it has mistakes
+// elsewhere.
 pub fn read_around_overviews(text: Str) -> Itinerary? {
   var parts = outline.read(text)
   parts.sections.retain(section => section.overview is none)
+  parts.misplaced_tables.clear()
   read_parts(parts) catch _ { none }
 }
 
@@ -32,9 +34,14 @@ fn read_parts(take parts: Outline) -> Itinerary {
   first_date = read_dates(parts, edit found)
   days = read_days(parts, edit found)
 
-  // A "(fixed)" is listed with any other mistake, so it doesn't stop the checks below.
+  // A "(fixed)" or a misplaced table is listed with any other mistake, so it doesn't stop the
+  // checks below.
   is_a_trip = found.list.is_empty()
   check_fixed_notes(parts, days, edit found)
+  for line in parts.misplaced_tables {
+    found.add(line, "this overview is between two days. Put it before Day 1 or after the last day")
+  }
+
   if not is_a_trip { found.fail_if_any() }
 
   described = Trip.of(first_date else panic("a missing date is a mistake"), days)

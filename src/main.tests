@@ -1130,3 +1130,48 @@ test "the other commands still need the agency's file" with scenarios {
       == CommandResult { exit_code: 2, stderr: "trekshift: --agency is needed (see --help)\n" }
   })
 }
+
+const misplaced_table = """
+  ## Day 1 – Mon 5 Apr 2027 – Walk up
+  Overnight: Namche, Hotel Khangri
+
+  ## At a glance
+
+  | Day | Night |
+  |-|-|
+  | 1 | Namche |
+  | 2 | Thame |
+  | 3 | – |
+
+  ## Day 2 – Tue 6 Apr 2027 – Walk to Thame
+  Overnight: Thame, Valley View
+
+  ## Day 3 – Wed 7 Apr 2027 – Walk out
+
+  """
+
+const daily_flights = "Flight Kathmandu to Lukla: daily\nFlight Lukla to Kathmandu: daily\n"
+
+test "a table between two days stops every command but overview" with scenarios {
+  with_files(misplaced_table, daily_flights, () => {
+    expect shift("{each("check", "insert --after 1", "remove --day 2")} trek.md") == CommandResult {
+      exit_code: 1,
+      stderr: "trek.md:4: this overview is between two days. Put it before Day 1 or after the last day\n",
+    }
+
+    expect run_command("overview trek.md") == CommandResult {
+      stdout: """
+        ## At a glance
+
+        | Day | Date | Programme | Night |
+        |-|-|-|-|
+        | 1 | Mon 5 Apr 2027 | Walk up | Namche |
+        | 2 | Tue 6 Apr 2027 | Walk to Thame | Thame |
+        | 3 | Wed 7 Apr 2027 | Walk out | – |
+
+        """,
+    }
+
+    expect saved() == misplaced_table
+  })
+}

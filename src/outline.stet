@@ -22,8 +22,14 @@ pub fn Section.row(self, at: Size) -> read Row? {
   }
 }
 
-// `records` lists the requests that have been carried out, whose lines are in no section.
-pub data Outline { opening: Text, sections: List<Section>, records: List<Text> }
+// `records` lists the requests that have been carried out, whose lines are in no section. Nor are
+// the rows of a table of days between two days, and `misplaced_tables` has the line of each title.
+pub data Outline {
+  opening: Text,
+  sections: List<Section>,
+  records: List<Text>,
+  misplaced_tables: List<Int>,
+}
 
 pub fn Outline.days(self) -> List<Section> {
   @sections.filter(section => section.heading is not none)
@@ -49,9 +55,13 @@ pub fn read(text: Str) -> Outline {
   all_lines = numbered_lines(text)
   lines = all_lines.filter(line => read_record(line.text) is none)
 
+  found = overview_search.find(lines)
+  stray_rows =
+    Set.of(found.misplaced.flat_map(place => place.overview.rows.map(row => row.line.number)))
+
   var sections = List<Section>(), done = 0
-  for place in overview_search.find(lines) {
-    sections += sections_in(lines[done..place.title])
+  for place in found.overviews {
+    sections += sections_in(without(lines[done..place.title], stray_rows))
     own_lines = copy lines[place.title..place.end()]
     sections.push(Section { heading: none, lines: own_lines, overview: place.overview })
     done = place.end()
@@ -59,9 +69,14 @@ pub fn read(text: Str) -> Outline {
 
   Outline {
     opening: if text.starts_with(byte_order_mark) { byte_order_mark } else { "" },
-    sections: sections + sections_in(lines[done..]),
+    sections: sections + sections_in(without(lines[done..], stray_rows)),
     records: all_lines.filter_map(line => read_record(line.text)),
+    misplaced_tables: found.misplaced.map(place => lines[place.title].number),
   }
+}
+
+fn without(lines: [Line], numbers: Set<Int>) -> List<Line> {
+  lines.filter(line => not numbers.has(line.number))
 }
 
 // No overview stands between two days, so these lines have all of the days, or none.

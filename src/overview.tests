@@ -58,17 +58,57 @@ test "there may be several, and one after the last day ends it" {
   expect itinerary.read(text).outline.days()[2].lines.size == 1
 }
 
-test "a table is prose under another title, without a column for days, or between two days" {
+test "a table is prose under another title, or without rows or a column for days" {
   stale = edited(glance, "| 3 |", "| 9 |")
   text = each(
     edited(stale, "At a glance", "Meals") + days,
     edited(stale, "glance", "glance\n### Meals") + days,
     edited(stale, "glance", "glance\nEasy.\n\nMeals\n-----") + days,
     edited(stale, "| Day |", "| Stage |") + days,
-    edited(days, "## Day 3", "{stale}## Day 3"),
     "At a glance\n| Day | Date |\n|-|-|\n\n{days}",
   )
   expect sizes_in(text) == []
+}
+
+const misplaced = "this overview is between two days. Put it before Day 1 or after the last day"
+
+test "a table between two days is one mistake, at its title, and the days can still be read" {
+  table_text = each(
+    glance[..],
+    edited(glance, "| 3 |", "| 9 |"),
+    edited(glance, "Walk on", each("[fixed]", "[Day 9]")),
+    edited(glance, "glance\n", "glance\nIn brief:\n- Day 1: Up\n- Day 2: On\n\n"),
+    "At a glance\nDay | Date\n-|-\nDay 1 | 5 Apr\nDay 2 | 6 Apr\nDay 3 | 7 Apr\nDay 4 | 8 Apr\n",
+  )
+  text = edited(days, "## Day 3", "{table_text}## Day 3") + each("", glance)
+  expect mistakes_in(text) == "trek:7: {misplaced}"
+  expect itinerary.read_around_overviews(text)?.trip == itinerary.read(days).trip
+}
+
+test "a day goes on below a misplaced table, even in a line that looks like a row" {
+  trek =
+    "Day 1 | 5 Apr 2027\nOvernight: Jiri | Inn\nDay 2 | 6 Apr\nOvernight: Jiri\nDay 3 | 7 Apr\n"
+  (next, line) = each(("Overnight: Jiri |", 2), ("Day 2", 3))
+  text = edited(trek, next, edited(glance, "## ", "") + next)
+  expect mistakes_in(text) == "trek:{line}: {misplaced}"
+  expect itinerary.read_around_overviews(text)?.trip == itinerary.read(trek).trip
+}
+
+test "each misplaced table is listed, with any other mistake" {
+  text = edited(days, "## Day 3", "{glance}{glance}## Day 3")
+  expect mistakes_in(text + each("[Day 9]", "Booking:"))
+    .starts_with("trek:7: {misplaced}\ntrek:13: {misplaced}\ntrek:20: ")
+}
+
+test "between two days, a list or any other table is prose" {
+  prose = each(
+    "At a glance\n- Day 1: Climb\n- Day 2: Walk on\n",
+    "At a glance\n| Day | Date |\n|-|-|\n",
+    edited(glance, "| Day |", "| Stage |"),
+    edited(glance, "At a glance", "Meals"),
+    edited(glance, "glance", "glance\n### Meals"),
+  )
+  expect sizes_in(edited(days, "## Day 3", "{prose}## Day 3")) == []
 }
 
 test "a title with no rows doesn't end the last day" {

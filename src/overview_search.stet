@@ -14,8 +14,11 @@ pub fn Place.end(self) -> Int { @first_row + @overview.rows.size }
 // A line that can be read as a day's heading. It's listed if it can also be read as a row.
 data Candidate { at: Size, number: Int?, has_year: Bool, has_night: Bool = false, is_listed: Bool }
 
-// An overview stands before Day 1 or after the last day. Anywhere else, its title is prose.
-pub fn find(lines: [Line]) -> List<Place> {
+// An overview stands before Day 1 or after the last day. Between two days a table is misplaced, and
+// a list is prose.
+pub data Found { overviews: List<Place> = [], misplaced: List<Place> = [] }
+
+pub fn find(lines: [Line]) -> Found {
   var places = List<Place>()
   for at, line in lines {
     if markup.is_overview_title(line.text) and rows_below(lines, at) is some(place) {
@@ -23,10 +26,11 @@ pub fn find(lines: [Line]) -> List<Place> {
     }
   }
 
-  if places.is_empty() { return places }
+  if places.is_empty() { return Found {} }
 
-  (first, last) = first_and_last_days(candidates_in(lines, places), places) else return []
-  places.filter_map(place => {
+  candidates = candidates_in(lines, places)
+  (first, last) = first_and_last_days(candidates, places) else return Found {}
+  overviews = places.filter_map(place => {
     if place.end() <= first or place.title > last { return copy place }
 
     // Day 1 may come straight after the last row, but only if there's another Day 1 above it.
@@ -34,6 +38,31 @@ pub fn find(lines: [Line]) -> List<Place> {
     if above.first()?.parts.number.to_int() != 1 { return none }
     Place { ..place, overview: Overview { ..place.overview, rows: above } }
   })
+
+  numbers = Set.of(candidates.filter(day => not day.is_listed).filter_map(day => day.number))
+  misplaced = places
+    .filter(place => first < place.title < last)
+    .filter_map(place => misplaced_table(lines[..last], place.title, numbers))
+  Found { overviews, misplaced }
+}
+
+// `numbers` has those of the headings that can't be rows.
+fn misplaced_table(lines: [Line], title: Size, numbers: Set<Int>) -> Place? {
+  var place = try rows_below(lines, title, tables_only: true)
+  if place.overview.rows.find_where(row => is_part_of_a_day(row.line.text, numbers)) is some(end) {
+    place.overview.rows.truncate(end)
+  }
+
+  if place.overview.rows.is_empty() { none } else { place }
+}
+
+// A detail or a heading with a "|" in it looks like one more row if it touches a table. It's a
+// heading if it leads up to a day, and no other has its number.
+fn is_part_of_a_day(line: Str, numbers: Set<Int>) -> Bool {
+  if markup.read_detail(line) is not none { return true }
+
+  number = markup.read_heading(line)?.number.to_int() else return false
+  not numbers.has(number) and number.checked_add(1) is some(next) and numbers.has(next)
 }
 
 fn candidates_in(lines: [Line], places: [Place]) -> List<Candidate> {
@@ -74,7 +103,7 @@ fn first_and_last_days(candidates: [Candidate], places: [Place]) -> (Size, Size)
 }
 
 // The rows may follow an introduction, but not another heading.
-fn rows_below(lines: [Line], title: Size) -> Place? {
+fn rows_below(lines: [Line], title: Size, tables_only: Bool = false) -> Place? {
   for at in title + 1..lines.size {
     if is_title(lines, at) { break }
     if lines.get(at + 1) is some(rule)
@@ -84,7 +113,8 @@ fn rows_below(lines: [Line], title: Size) -> Place? {
     }
 
     // A lone sentence about a day is part of the introduction.
-    if read_rows(lines[at..], :list) is some(overview)
+    if not tables_only
+        and read_rows(lines[at..], :list) is some(overview)
         and not (overview.rows is [only] and only.is_like_a_sentence()) {
       return Place { title, first_row: at, overview }
     }
