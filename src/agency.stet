@@ -21,8 +21,9 @@ pub fn may_visit(day: Day, village: Name) -> Bool {
     or (day.night is some(stay) and may_be_one_village(stay.village, village))
 }
 
-// "Namche Bazaar" may be "Namche". This errs on the safe side, so it's only for permits.
-fn may_be_one_village(a: Name, b: Name) -> Bool {
+// "Namche Bazaar" may be "Namche". This errs towards a match, so it's only for permits, and for a
+// name in a request that no village has.
+pub fn may_be_one_village(a: Name, b: Name) -> Bool {
   has_run(a.words, b.words) or has_run(b.words, a.words)
 }
 

@@ -46,6 +46,10 @@ pub fn Day.leads_to(self, next: Day) -> Bool {
   @night is some(stay) and next.start is some(village) and village.key == stay.village.key
 }
 
+pub fn Day.sleeps_in(self, village: Name) -> Bool {
+  @night is some(stay) and stay.village.key == village.key
+}
+
 // Whether this day may be given up to absorb a shift. It has to end where it starts.
 pub fn Day.is_slack(self) -> Bool {
   @is_spare and not @is_acclimatisation and not @is_fixed and @leads_to(self)
@@ -79,6 +83,4 @@ pub fn Trip.last_date(self) -> Date { @date(@days.size - 1) }
 
 pub fn Trip.nights(self) -> Int { @days.count(day => day.night is not none) }
 
-pub fn Trip.nights_in(self, village: Name) -> Int {
-  @days.count(day => day.night is some(stay) and stay.village.key == village.key)
-}
+pub fn Trip.nights_in(self, village: Name) -> Int { @days.count(day => day.sleeps_in(village)) }
