@@ -10,9 +10,10 @@ import ./glance
 import ./itinerary { Itinerary }
 import ./mistakes { Mistakes }
 import ./report
-import ./request { Action, Positive, Request, Title }
+import ./request { Action, Positive, Request, Title, VillageName, Where }
 import ./rules { overviews_match }
 import ./shift
+import ./stays
 
 claim never uses files except [files.read, replace_text]
 claim never uses replace_text except [change]
@@ -34,11 +35,12 @@ type Command =
   | overview(itinerary: cli.File)        // print a table of the days, and change nothing
 
 data Insert {
-  after: Positive,        // the number of the day that they follow
+  after: Positive?,       // the number of the day that they follow
+  village: VillageName?,  // the village whose first stay they follow, in place of --after
   count: Positive = 1,    // how many days to add
   kind: DayKind = :rest,  // what they're for
   title: Title?,          // the title in their headings
-}
+} where (after is none) != (village is none), "exactly one of --after and --in is needed"
 
 data Remove {
   day: Positive,        // the number of the first day to remove
@@ -46,8 +48,20 @@ data Remove {
 }
 
 Options is cli.Cli { command as "COMMAND", agency as "--agency FILE" }
-Insert is cli.Cli { after as "--after DAY", kind as "--as" }
+
+Insert is cli.Cli {
+  after as "--after DAY", village as "--in VILLAGE", kind as "--as"
+}
+
 Remove is cli.Cli { day as "--day DAY" }
+
+fn Insert.place(self) -> Where {
+  claim if @after is some(day) { result == :after(day) }
+  claim if @village is some(text) { result == :in_village(stays.read_name(text)) }
+
+  if @village is some(text) { return :in_village(stays.read_name(text)) }
+  :after(@after else panic("one of the two is needed"))
+}
 
 // Ends the run with a message on standard error.
 type Stop { exit_code: u8, message: Text }
@@ -72,7 +86,7 @@ fn run(options: Options) {
       and wanted.may_wait == options.wait_for_flights
       and match options.command {
         :insert(named, how) => identical(file, named)
-          and wanted.action == :insert(how.after, how.count, how.kind, how.title)
+          and wanted.action == :insert(how.place(), how.count, how.kind, how.title)
         :remove(named, how) =>
           identical(file, named) and wanted.action == :remove(how.day, how.count)
         :check(_) | :overview(_) => false
@@ -99,7 +113,7 @@ fn run(options: Options) {
   }
 
   (file, action) = match options.command {
-    :insert(file, how) => (file, Action.insert(how.after, how.count, how.kind, how.title))
+    :insert(file, how) => (file, Action.insert(how.place(), how.count, how.kind, how.title))
     :remove(file, how) => (file, Action.remove(how.day, how.count))
     :check(file) => return check(file, read_agency(options))
     :overview(file) => return print_overview(file)

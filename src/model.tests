@@ -355,7 +355,11 @@ fn after_errands(take held: List<(Text, Text)>, report: Str) -> List<(Text, Text
 
 fn Case.run(self) -> shift.Shifted {
   request = Request {
-    action: if @added > 0 { :insert(@at, @added, @kind, none) } else { :remove(@at + 1, @removed) },
+    action: if @added > 0 {
+      :insert(:after(@at), @added, @kind, none)
+    } else {
+      :remove(@at + 1, @removed)
+    },
     may_wait: @may_wait,
   }
 

@@ -172,7 +172,7 @@ test "a mark in a row is a mistake" {
     == "trek:5: this belongs in a day, but it's outside them all"
 }
 
-fn changed(text: Str, action: Action = :insert(1, 1, :rest, none)) -> Shifted {
+fn changed(text: Str, action: Action = :insert(:after(1), 1, :rest, none)) -> Shifted {
   shift.apply(itinerary.read(text), Agency {}, Request { action }) else panic("it's a new request")
 }
 
@@ -195,7 +195,7 @@ test "an added row has the style of the number and the date above it, but not th
 
 test "a table keeps its own width of number, whatever the headings have" {
   text = "At a glance\n| Day |\n|-|\n| 01 |\n| 02 |\n| 03 |\n{days}"
-  longer = changed(text, :insert(1, 8, :rest, none)).text
+  longer = changed(text, :insert(:after(1), 8, :rest, none)).text
   expect longer.contains("| 09 |\n| 10 |\n| 11 |\n## Day 1 ")
   expect changed(longer, :remove(2, 8)).text.starts_with(text)
 }
@@ -224,7 +224,7 @@ test "a reference to a day that goes stops the change, unless it's in that day's
 
 test "rows with cells to fill in are listed first, and a row's own number and date aren't" {
   text = "At a glance\nDay | Date | What | Meals\n-|-|-|-\nDay 1 | 5 Apr\nDay 2 | 6 Apr | As on day 3\nDay 3 | 7 Apr\n"
-  shifted = changed(text + days, :insert(1, 2, :spare, none))
+  shifted = changed(text + days, :insert(:after(1), 2, :spare, none))
   expect shifted.text.contains("\nDay 2 | 6 Apr | Spare day in Namche | |\n")
   expect shifted.report.contains("""
     Check by hand:
@@ -405,7 +405,10 @@ test "a damaged overview is changed or refused, keeps its wording, and nothing p
 
     text = "{bytes.utf8_lossy()}\n{days}"
     _ = itinerary.read(text) catch _ { continue }
-    shifted = changed(text, :insert(1 + rng.below(2), 1, :rest, none)) catch Refused(_) { continue }
+    shifted = changed(text, :insert(:after(1 + rng.below(2)), 1, :rest, none)) catch Refused(_) {
+      continue
+    }
+
     for words in ["Climb", "Walk on", "Leave"] {
       expect shifted.text.count(words) >= text.count(words)
     }

@@ -9,6 +9,7 @@ import ./markup
 import ./mentions
 import ./plan { Plan, Refusal }
 import ./rewrite { Rewritten, StuckReference }
+import ./stays { Unclear }
 import ./trip { Trip, route_name }
 
 pub fn span(trip: Trip) -> Text {
@@ -134,6 +135,14 @@ fn unmatched_villages(trip: Trip, agency: Agency) -> List<Text> {
 // A title and its items, or nothing if there are no items.
 pub fn section(title: Str, items: [Text]) -> Text {
   if items.is_empty() { "" } else { "\n{title}:\n" + items.map(item => "  {item}\n").join("") }
+}
+
+pub fn unclear_name(unclear: Unclear) -> Text {
+  name = unclear.name.text
+  if unclear.villages.is_empty() { return "This trip spends no night in \"{name}\"." }
+
+  choices = unclear.villages.map(village => copy village.text).join(", ")
+  "\"{name}\" fits several villages: {choices}. Give the whole name of one."
 }
 
 pub fn refusal(reason: Refusal, trip: Trip) -> Text {

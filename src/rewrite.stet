@@ -73,7 +73,7 @@ pub fn apply(itinerary: Itinerary, plan: Plan, request: Request) -> Rewritten {
     }
   }
 
-  add_records(edit writer.lines, itinerary.outline.records + [request.record()])
+  add_records(edit writer.lines, itinerary.outline.records + request.records(itinerary.trip))
   text = itinerary.outline.opening + writer.lines.join("\n") + "\n"
   Rewritten {
     text,

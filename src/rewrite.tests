@@ -4,8 +4,9 @@ import ./draft { DayKind, Task }
 // The text after an insertion that follows the first day, up to the record of the request.
 fn rewritten(text: Str, count: Int = 1, kind: DayKind = :rest, title: Text? = none) -> Text {
   before = itinerary.read(text)
-  request = Request { action: :insert(1, count, kind, title) }
-  chosen = plan.make(Task { trip: before.trip, agency: Agency {}, change: request.change() })
+  request = Request { action: :insert(:after(1), count, kind, title) }
+  chosen =
+    plan.make(Task { trip: before.trip, agency: Agency {}, change: request.change(before.trip) })
   apply(before, chosen, request).text.cut_text("<!--").0
 }
 

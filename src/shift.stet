@@ -28,28 +28,35 @@ spec fn describes(written: Trip, planned: Trip) -> Bool {
 
 // Returns none if the request has already been carried out.
 pub fn apply(before: Itinerary, agency: Agency, request: Request) -> Shifted? {
-  claim (succeeds and result is none) == before.outline.records.has(request.record())
+  claim (succeeds and result is none)
+    == any record in request.records(before.trip) { before.outline.records.has(record) }
 
   // The new text reads as the trip that plan.make's claims are about, and so do its overviews. It
   // keeps the record of every earlier request, and adds this one's. The report lists that trip's
   // reservations to change.
   claim if succeeds and result is some(shifted) {
-    plan.make(Task {
-      trip: before.trip,
-      agency,
-      change: request.change(),
-      may_wait: request.may_wait,
-    }) returns chosen
+    request.change(before.trip) returns change
+      and plan.make(Task {
+        trip: before.trip,
+        agency,
+        change,
+        may_wait: request.may_wait,
+      }) returns chosen
       and itinerary.read(shifted.text) returns written
       and describes(written.trip, chosen.trip)
       and overviews_match(written.outline.sections, written.trip)
-      and written.outline.records == before.outline.records + [request.record()]
+      and written.outline.records == before.outline.records + request.records(before.trip)
       and shifted.report.bytes.contains(errands.listing(errands.entries(before.trip, chosen.trip)))
   }
 
-  if before.outline.records.has(request.record()) { return none }
+  records = request.records(before.trip)
+  if records.any(record => before.outline.records.has(record)) { return none }
 
-  task = Task { trip: before.trip, agency, change: request.change(), may_wait: request.may_wait }
+  change = request.change(before.trip) catch unclear {
+    fail Refused { reason: report.unclear_name(unclear) }
+  }
+
+  task = Task { trip: before.trip, agency, change, may_wait: request.may_wait }
   chosen = plan.make(task) catch refusal {
     hint = if would_work_by_waiting(task) { "\nIt would work with --wait-for-flights." } else { "" }
     fail Refused { reason: report.refusal(refusal, before.trip) + hint }
@@ -59,7 +66,7 @@ pub fn apply(before: Itinerary, agency: Agency, request: Request) -> Shifted? {
     fail Refused { reason: report.stuck_reference(stuck) }
   }
 
-  check_reads_back(rewritten.text, chosen.trip, before.outline.records + [request.record()])
+  check_reads_back(rewritten.text, chosen.trip, before.outline.records + records)
   Shifted { text: rewritten.text, report: report.changes(before, chosen, agency, rewritten) }
 }
 

@@ -94,7 +94,7 @@ test "a run of requests gives the model's text, and each can be repeated" (
   for step, (is_insert, choice) in steps {
     day = Int(choice) % entries.size + 1
     request = Request {
-      action: if is_insert { :insert(day, 1, :rest, none) } else { :remove(day, 1) },
+      action: if is_insert { :insert(:after(day), 1, :rest, none) } else { :remove(day, 1) },
       label: "{step}",
     }
 
@@ -126,7 +126,7 @@ test "removing an added day gives back the same text" {
   )
   (after, count) = (each(1..=10), each(1, 2, 30, 400))
   longer = apply(itinerary.read(original), daily, Request {
-    action: :insert(after, count, :spare, none),
+    action: :insert(:after(after), count, :spare, none),
   }) catch Refused(e) {
     // Over a year, the example's first date has to be given a year.
     expect count == 400 and e.reason.contains("[Monday 5 April] needs its year")
@@ -178,7 +178,7 @@ test "a damaged itinerary is changed or refused, loses no wording, and nothing p
   before = itinerary.read(bytes.utf8_lossy()) catch _ { return }
   number = Int(day) % 12 + 1
   action: request.Action = if is_insert {
-    :insert(number, 1, kind, title)
+    :insert(:after(number), 1, kind, title)
   } else {
     :remove(number, 1)
   }

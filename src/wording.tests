@@ -97,7 +97,7 @@ fn draw(seed: u64) -> Case {
     later: if later < place { later } else { later + count },
   }
 
-  Case { before, request: Request { action: :insert(place, count, :rest, none) }, after }
+  Case { before, request: Request { action: :insert(:after(place), count, :rest, none) }, after }
 }
 
 fn Case.run(self, page: Page, agency: Str = "") -> Shifted {
@@ -270,7 +270,7 @@ const lower_case_headings: List<Text> = [
 
 test "a weekday in lower case is true after each change, in an added heading too" (seed: u64) {
   case = draw(seed)
-  again = Request { action: :insert(1, 1, :rest, none), label: "again" }
+  again = Request { action: :insert(:after(1), 1, :rest, none), label: "again" }
   for style in lower_case_headings {
     once = case.run(Page { heading: style.replace("DATE", "<d> <Mon> <y>") }).text
     twice = (try shift.apply(itinerary.read(once), agency_file.read(""), again)).text
@@ -488,7 +488,7 @@ const note_places: List<(Text, Int)> = [
 // Adds a day after Day `after` of three. `middle` follows the date in the heading on line 4.
 fn insert_beside(middle: Str, after: request.Positive) -> Shifted {
   text = "(fixed)\n## Day 1: 5 Apr 2027\nOvernight: Jiri\n## Day 2: 6 Apr{middle}\n## Day 3: 7 Apr\n\n---\n(fixed)\n"
-  wanted = Request { action: :insert(after, 1, :rest, none) }
+  wanted = Request { action: :insert(:after(after), 1, :rest, none) }
   shift.apply(itinerary.read(text), agency_file.read("Flight A to B: daily"), wanted)
     else panic("it's a new request")
 }
@@ -577,7 +577,10 @@ test "what's below a rule or a title stays last, when days are added or removed 
       closing = "{start.trim()}\nPay first.\n\n<!--"
       before =
         itinerary.read(stay.text(Page { ending: "Overnight: Jiri\n{prose}{start}\nPay first.\n" }))
-      actions: List<request.Action> = [:remove(stay.size, 1), :insert(stay.size, 1, :rest, none)]
+      actions: List<request.Action> = [
+        :remove(stay.size, 1),
+        :insert(:after(stay.size), 1, :rest, none),
+      ]
       for action in actions {
         saved = (try shift.apply(before, agency_file.read(""), Request { action })).text
         expect saved.contains(closing)
@@ -591,7 +594,7 @@ test "all that's above a change stays as it was, however its headings are mixed"
   case = draw(seed)
   var rng = random.new(seed), text = "", above = ""
   for at in 0..case.before.size {
-    if at == case.request.change().at { above = text }
+    if case.request.action is :insert(:after(day), _, _, _) and at == day { above = text }
     number = (at + 1).zero_pad(1 + rng.below(3))
     date =
       ["<d> <Mon> <y>", "<Weekday>, <Month> <dth>, <y>", "<d> <Month> <y> (<Wd>)"][rng.below(3)]
