@@ -222,11 +222,13 @@ test "a label makes a new request, which can be repeated in its turn" with scena
 }
 
 test "whatever fails, running the request again leaves it done once" with scenarios {
-  with_example(() => check_all_or_nothing("insert trek.md --after 4 --agency agency"))
+  place = each("--after 4", "--in Namche")
+  with_example(() => check_all_or_nothing("insert trek.md {place} --agency agency"))
 }
 
 table Concurrent | arguments: Str {
   insert         | "insert trek.md --after 4 --agency agency"
+  insert_in      | "insert trek.md --in Namche --agency agency"
   remove         | "remove trek.md --day 10 --agency agency"
   check          | "check trek.md --agency agency"
 }
@@ -1430,5 +1432,26 @@ test "an earlier request with the stay's day number doesn't stand in for it" wit
     expect shift("insert trek.md --after 1").exit_code == 0
     expect shift("insert trek.md --in Namche").stdout
       .contains("Day 4, Thu 8 Apr 2027, in Namche Bazaar, as requested")
+  })
+}
+
+test "every other option works with a village, as it does with a day's number" with scenarios {
+  option = each(
+    "--dry-run",
+    "--count 2",
+    "--count 2 --wait-for-flights",
+    "--as spare --title Tea --label b",
+  )
+  trek = edited(everest(), " [fixed]", "")
+  with_files(trek, agency_text() + "Flight Kathmandu to Doha: daily", () => {
+    by_number = shift("insert trek.md --after 4 {option}")
+    expected = saved().replace("after day 4", "in [namche]")
+    write_file("trek.md", trek)
+    expect shift("insert trek.md --in Namche {option}") == CommandResult {
+      ..by_number,
+      stdout: by_number.stdout.replace("after day 4", "in [namche]"),
+    }
+
+    expect saved() == expected
   })
 }

@@ -8,12 +8,13 @@ import ./itinerary
 import ./mistakes { Mistakes }
 import ./request { Request }
 import ./shift
+import ./stays
 
 const villages: List<Text> = ["Jiri", "Bhandar", "Junbesi", "Upper Jiri", "Lower Jiri"]
 const routes: List<Text> = ["A to B", "B to A"]
 const weekdays: List<Text> = ["Mon", "Tue", "Wed", "Thu", "Fri", "Sat", "Sun"]
 
-// The names that a permit may give, each with the villages where it's then needed.
+// The names that a permit or a request may give, each with the villages that share its words.
 const permit_names: Map<Text, List<Text>> = Map.of_pairs([
   ("Jiri", ["Jiri", "Upper Jiri", "Lower Jiri"]),
   ("Upper Jiri", ["Jiri", "Upper Jiri"]),
@@ -47,6 +48,7 @@ data Case {
   flown: List<(Text, Int)> = [],  // A route, and a weekday from 0 to 6.
   passes: List<Pass> = [],
   at: Int = 0,
+  name: Text? = none,  // What's given with --in. Then `at` is the end of the stay that it means.
   removed: Int = 0,
   added: Int = 0,
   kind: DayKind = :rest,
@@ -131,12 +133,37 @@ fn draw(edit rng: Rng) -> Case {
     case.at += 1
     case.added = 1 + rng.below(3)
     case.kind = DayKind.all[rng.below(3)]
+    if one_in(edit rng, 3) {
+      case.name = pick(edit rng, permit_names.keys())
+      case.at = if case.villages_meant() is [village] { case.end_of_first_stay(village) } else { 0 }
+    }
   }
 
   case
 }
 
 // The model.
+
+// A request's name is compared as a permit's is, unless a night is spent under just that name.
+fn Case.villages_meant(self) -> List<Text> {
+  name = @name else return []
+  slept_in = villages.filter(village => @stages.any(stage => stage.village == village))
+  slept_in.filter(village => if slept_in.has(name) {
+    village == name
+  } else {
+    permit_names[name].has(village)
+  })
+}
+
+fn Case.end_of_first_stay(self, village: Str) -> Int {
+  var end = 0
+  for run in @stages.chunks_by(stage => stage.village == village) {
+    end += run.size
+    if run[0].village == village { break }
+  }
+
+  end
+}
 
 fn Case.is_listed(self, route: Str) -> Bool { @flown.any(flight => flight.0 == route) }
 
@@ -212,6 +239,8 @@ fn Case.rank(self, stages: [Stage]) -> (Int, Int, List<Int>) {
 
 // The changed trip, or none if the change can't be made.
 fn Case.best(self) -> List<Stage>? {
+  if @name is not none and @villages_meant().size != 1 { return none }
+
   end = @at + @removed
   if end > @stages.size or @removed == @stages.size { return none }
 
@@ -355,7 +384,9 @@ fn after_errands(take held: List<(Text, Text)>, report: Str) -> List<(Text, Text
 
 fn Case.run(self) -> shift.Shifted {
   request = Request {
-    action: if @added > 0 {
+    action: if @name is some(name) {
+      :insert(:in_village(stays.read_name(name)), @added, @kind, none)
+    } else if @added > 0 {
       :insert(:after(@at), @added, @kind, none)
     } else {
       :remove(@at + 1, @removed)
@@ -378,6 +409,10 @@ test "the saved text, the printed reservations and the refusals are the model's"
       expect refusal.reason.contains("Reword it first") == (best is not none)
       expect refusal.reason.contains("--wait-for-flights")
         == (best is none and Case { ..case, may_wait: true }.best() is not none)
+      if case.villages_meant().size > 1 {
+        expect case.villages_meant().all(village => refusal.reason.contains(village))
+      }
+
       continue
     }
 
@@ -388,6 +423,22 @@ test "the saved text, the printed reservations and the refusals are the model's"
         .filter(line => ["Overview", "fill in", "still says"].any(words => line.contains(words)))
         .map(line => copy line)
       == case.overview_lines(try best)
+  }
+}
+
+// The report and the text above the records, or the reason for a refusal.
+fn Case.answer(self) -> Text {
+  shifted = @run() catch shift.Refused(refusal) { return refusal.reason }
+  shifted.report + shifted.text.cut_text("\n<!--").0
+}
+
+test "a name gets the same answer as the number of its stay's last day" (seed: u64) {
+  var rng = random.new(seed)
+  for _ in 0..100 {
+    case = draw(edit rng)
+    if case.villages_meant().size == 1 {
+      expect case.answer() == Case { ..case, name: none }.answer()
+    }
   }
 }
 
@@ -419,6 +470,8 @@ test "an overview passes only if it has each day's row once, in order and unspoi
 
 // What makes a case worth drawing.
 fn Case.features(self) -> List<Text> {
+  if @villages_meant().size > 1 { return ["a name leaves a choice"] }
+
   without_permits = Case { ..self, passes: [] }.best()
   best = @best() else return if without_permits is none { [] } else { ["a permit refuses"] }
   used = @stages.size - @removed - best.count(stage => stage.source is :original(_))
@@ -426,6 +479,11 @@ fn Case.features(self) -> List<Text> {
 
   var found = List<Text>()
   if without_permits != best { found.push("a permit changes the plan") }
+  if @villages_meant() is [village] {
+    if village != @name { found.push("a village is found by its words") }
+    if @stages[@at..].any(stage => stage.village == village) { found.push("a second stay") }
+  }
+
   if used > 0 { found.push("a spare day is used") }
   if waits { found.push("a wait") }
   if waits and used > 0 { found.push("a wait, and a spare day is used") }
@@ -434,11 +492,11 @@ fn Case.features(self) -> List<Text> {
   found
 }
 
-test "the drawn cases reach permits, waiting and spare days" {
+test "the drawn cases reach permits, waiting, spare days and names" {
   var rng = random.new(1), seen = Map<Text, Int>()
   for _ in 0..5_000 {
     for feature in draw(edit rng).features() { seen.increment(feature) }
   }
 
-  expect seen.size == 7 and seen.all((_, times) => times >= 10)
+  expect seen.size == 10 and seen.all((_, times) => times >= 10)
 }

@@ -30,3 +30,12 @@ grep -q '^    Overview: Day ' out
 "$PROGRAM" overview both.md > table
 head -n 1004 both.md | cmp - table
 grep -q '^Day 1000: Sat 27 Sep 2031: Onward$' both.md
+
+# One name finds a stay near the end, and another could be any of the 200 villages.
+next=$(awk '/Village 198 [|]$/ { last = $2 } END { print last + 1 }' table)
+"$PROGRAM" insert both.md --in 'village 198' --agency agency.txt > out
+grep -q "^  Day $next, .*, in Village 198, as requested" out
+code=0
+"$PROGRAM" insert both.md --in Village --agency agency.txt 2> err || code=$?
+test "$code" = 1
+grep -q 'Village 0, Village 1, .*, Village 199\.' err
