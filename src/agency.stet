@@ -24,11 +24,19 @@ pub fn may_visit(day: Day, village: Name) -> Bool {
 // "Namche Bazaar" may be "Namche". This errs towards a match, so it's only for permits, and for a
 // name in a request that no village has.
 pub fn may_be_one_village(a: Name, b: Name) -> Bool {
+  claim result == counts_as(a, b)
+
   has_run(a.words, b.words) or has_run(b.words, a.words)
 }
 
 fn has_run(words: [Text], run: [Text]) -> Bool {
+  claim result == stands_in(run, words)
+
   for at in 0..=words.size {
+    invariant every earlier in 0..at {
+      earlier + run.size > words.size or words[earlier..earlier + run.size] != run
+    }
+
     if words[at..].starts_with(run) { return true }
   }
 
@@ -40,7 +48,7 @@ spec fn stands_in(part: [Text], whole: [Text]) -> Bool {
   any at in 0..=whole.size - part.size { whole[at..at + part.size] == part }
 }
 
-spec fn counts_as(place: Name, village: Name) -> Bool {
+pub spec fn counts_as(place: Name, village: Name) -> Bool {
   stands_in(place.words, village.words) or stands_in(village.words, place.words)
 }
 

@@ -14,6 +14,7 @@ pub data Itinerary { outline: Outline, trip: Trip, summary: Map<Int, summary.Row
 
 pub fn read(text: Str) -> Itinerary {
   claim if succeeds { overviews_match(result.outline.sections, result.trip) }
+  claim if succeeds { result.outline.misplaced_tables.is_empty() }
 
   read_parts(outline.read(text))
 }
@@ -29,6 +30,7 @@ pub fn read_around_overviews(text: Str) -> Itinerary? {
 
 fn read_parts(take parts: Outline) -> Itinerary {
   claim if succeeds { overviews_match(result.outline.sections, result.trip) }
+  claim if succeeds { result.outline.misplaced_tables.is_empty() }
 
   var found = Mistakes {}
   first_date = read_dates(parts, edit found)

@@ -1,6 +1,7 @@
 // A change, in the words of the person who asks for it.
 import unicode
 import ./draft { Change, DayKind }
+import ./rules { ends_named_stay }
 import ./stays
 import ./trip { Name, Trip }
 
@@ -31,6 +32,10 @@ pub data Request { action: Action, label: Title? = none, may_wait: Bool = false 
 pub fn Request.change(self, trip: Trip) -> Change {
   // Day 1 is at position 0, so the days that follow Day N begin at position N.
   claim if @action is :insert(:after(day), _, _, _) { succeeds and result.at == day }
+  claim if succeeds and @action is :insert(:in_village(name), _, _, _) {
+    ends_named_stay(trip, name, result.at)
+  }
+
   claim if succeeds and @action is :insert(_, count, kind, _) {
     result.added == count and result.kind == kind and result.removed == 0
   }

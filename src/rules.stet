@@ -1,10 +1,11 @@
-// The terms that the claims on drafts, plans and overviews use. They call none of the code that
-// they judge, so that one slip can't change both.
+// The terms that the claims on drafts, plans, stays and overviews use. They call none of the code
+// that they judge, so that one slip can't change both.
+import ./agency { counts_as }
 import ./dates { Date }
 import ./draft { Change, Origin, Task }
 import ./outline { Section }
 import ./rows { Row }
-import ./trip { Day, Trip }
+import ./trip { Day, Name, Trip }
 
 // Whether `next` starts in the village where the night of `day` is spent.
 pub spec fn starts_after(day: Day, next: Day) -> Bool {
@@ -65,6 +66,49 @@ pub spec fn moves_gently(task: Task, origins: [Origin]) -> Bool {
       :waiting => task.may_wait
       :requested | :absorbing => true
     }
+  }
+}
+
+// Whether the night of the day at `at` is spent in this village.
+pub spec fn is_night_in(trip: Trip, at: Int, village: Name) -> Bool {
+  trip.days.get(at) is some(day) and day.night is some(stay) and stay.village.key == village.key
+}
+
+// Whether a request's name may mean `village`: it's the same, or else no night's village is, and
+// one of the two has all of the other's words.
+pub spec fn may_mean(trip: Trip, name: Name, village: Name) -> Bool {
+  if any at in 0..trip.days.size { is_night_in(trip, at, name) } {
+    village.key == name.key
+  } else {
+    name.words.size > 0 and village.words.size > 0 and counts_as(village, name)
+  }
+}
+
+// Whether a name may mean `village`, and no other where a night is spent.
+pub spec fn means_only(trip: Trip, name: Name, village: Name) -> Bool {
+  may_mean(trip, name, village) and every day in trip.days {
+    if day.night is some(stay) and may_mean(trip, name, stay.village) {
+      stay.village.key == village.key
+    }
+  }
+}
+
+// Whether the day with this number has the last night of the first stay in a village. The next
+// night is elsewhere, and the trip hasn't left that village before.
+pub spec fn ends_first_stay(trip: Trip, village: Name, number: Int) -> Bool {
+  is_night_in(trip, number - 1, village)
+    and not is_night_in(trip, number, village)
+    and every at in 1..number {
+      if is_night_in(trip, at - 1, village) { is_night_in(trip, at, village) }
+    }
+}
+
+// The same, for the one village that a name means.
+pub spec fn ends_named_stay(trip: Trip, name: Name, number: Int) -> Bool {
+  any day in trip.days {
+    day.night is some(stay)
+      and means_only(trip, name, stay.village)
+      and ends_first_stay(trip, stay.village, number)
   }
 }
 

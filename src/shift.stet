@@ -7,7 +7,7 @@ import ./plan
 import ./report
 import ./request { Request }
 import ./rewrite
-import ./rules { overviews_match }
+import ./rules { ends_named_stay, overviews_match }
 import ./trip { Day, Trip }
 
 pub data Shifted { text: Text, report: Text }
@@ -47,6 +47,21 @@ pub fn apply(before: Itinerary, agency: Agency, request: Request) -> Shifted? {
       and overviews_match(written.outline.sections, written.trip)
       and written.outline.records == before.outline.records + request.records(before.trip)
       and shifted.report.bytes.contains(errands.listing(errands.entries(before.trip, chosen.trip)))
+  }
+
+  // In the new text, each day that was asked for in a village is spent there, straight after the
+  // first stay. So a name that fits no village, or leaves a choice, gives no new text.
+  claim if succeeds
+      and result is some(shifted)
+      and request.action is :insert(:in_village(name), count, _, _) {
+    request.change(before.trip) returns change
+      and ends_named_stay(before.trip, name, change.at)
+      and itinerary.read(shifted.text) returns written
+      and change.at + count <= written.trip.days.size
+      and (every at in 0..change.at { written.trip.days[at].night == before.trip.days[at].night })
+      and every at in change.at..change.at + count {
+        written.trip.days[at].night == before.trip.days[change.at - 1].night
+      }
   }
 
   records = request.records(before.trip)
