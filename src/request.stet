@@ -79,6 +79,9 @@ pub fn Request.record(self) -> Text {
 // This request has been carried out if the itinerary has any of these. The name that was given
 // outlasts changes to the trip, and the village's own is shared by every name that finds it.
 pub fn Request.records(self, trip: Trip) -> List<Text> {
+  claim result.first() == @record()
+  claim result.size == 1 or @action is :insert(:in_village(_), _, _, _)
+
   :insert(:in_village(name), count, kind, title) = @action else return [@record()]
   village = (stays.find(trip, name) catch _ { return [@record()] }).village
   if village.key == name.key { return [@record()] }
