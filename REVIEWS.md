@@ -117,3 +117,125 @@ README.md or NOTES.md allows each of these. I saw each happen, and each could hu
   `Booking: Porters until [Day 7]` becomes `[Day 8]`. The report does say so.
 - **Should `--in` refuse words that it ignores?** "Namche (way down)" adds the day on the way up, and
   "Namche, Tengboche" adds it in Namche alone.
+
+## 2027-01-07, second review, of 1238831
+
+The code is as it was above, so those bugs still stand. I read it all, and looked where that review
+didn't: the names in the list of reservations, wrapped and commented-out details, subheadings inside
+a day, the headings of added days, reasons in marks, links, pictures inside a day, huge counts, and
+`overview` appended to its own file. I also ran 4,000 drawn requests in six styles of date, across
+the ends of months, a year and a leap day, and compared each insertion with a brute-force search.
+I found no bug in the planning or in those dates, and no panic.
+
+### Bugs, worst first
+
+The numbers run on from those above. Each starts from a copy of examples/everest.md, edited as it
+says, and runs the same `insert --in Namche` and exits with 0, unless it says otherwise.
+
+**8. A wrapped `Overnight:` line loses its lodge, so reservations are missed without a word.**
+
+- Input: write Day 3's night as below, and Day 4's in the same way with `Panorama Lodge`. Run
+  `insert --in Phakding`.
+
+      - Overnight: Namche (3,440 m),
+        Hotel Khangri
+
+- Right: for 8 April, cancel Panorama Lodge and book Hotel Khangri (rule 6), as the report says when
+  each is on one line. Or list the lines as mistakes, as a wrapped mark or reference is.
+- Got: one entry, `Lodge: Namche,`, that cancels 7 April and books 9 April. It has nothing for
+  8 April, so the client has no room at the lodge that the itinerary names.
+- With `--in Namche`, the added day is saved as `- Overnight: Namche (3,440 m),` with no lodge, though
+  it has to stay at the lodge of the night before.
+- A change is also missed with `Booking: Porters [x2]` on Day 5 and `Booking: Porters [x4]` on Day 6.
+  10 April goes from four porters to two, and the report has nothing about them for that date.
+
+**9. The report says to cancel a night that the client still needs, and to book it again.**
+
+- Input: write Day 8's night as `Overnight: Kathmandu (Thamel), Hotel Shanker`. The same happens with
+  `(1,400 metres)` or `(1,400 m / 4,600 ft)`.
+- Right: only cancel 12 April, as with `(1,400 m)`. NOTES.md says that a height is ignored, "and so is
+  any note in parentheses after a village", and rule 6 allows no other entry.
+- Got: `book Tue 13 Apr` under "Kathmandu (Thamel), Hotel Shanker", and further down
+  `cancel Tue 13 Apr` under "Kathmandu, Hotel Shanker". It's the same hotel on the same night.
+
+**10. Under an underlined day's heading, a smaller subheading ends up in another day.**
+
+- Input: take the `## ` off Day 4's heading and put `-----` under it, which is the same size of
+  heading in Markdown. Below that day's Overnight line, add:
+
+      ### Optional
+
+      A hike to the Everest View Hotel.
+
+- Right: it stays in Day 4, as it does under `## Day 4`.
+- Got: the rest day is put above `### Optional`, so the hike is now on Day 5. With the same edit to
+  Day 9, the spare day goes, and its subsection is left under "Fly to Kathmandu". The report has no
+  word of either. Days with bold headings get the added day above their subheadings too.
+
+**11. An added day's heading is garbled after some ordinary headings.**
+
+- Input: give Day 4 one of these headings.
+- Right: `## Day 5 – Fri 9 Apr – Rest day in Namche`, with that heading's separators.
+- Got, in the client's text:
+
+  | Day 4 | The added day |
+  |-|-|
+  | `… – Around Namche **[acclimatisation]**` | `… – Rest day in Namche ****` |
+  | `… – Around **Namche**` | `… – Rest day in Namche**` |
+  | `… – **Namche** and Khumjung` | `… – **Rest day in Namche` |
+  | `## Day 4 / Thu 8 Apr / Around Namche`, or with `•` | `## Day 5 Rest day in Namche Fri 9 Apr` |
+  | `## Day 4 (Thursday): Around Namche (8 Apr)` | `## Day 5 (Rest day in Namche (9 Apr)` |
+
+  A bold mark at the end of the Overnight line likewise gives `Hotel Khangri ****`.
+
+**12. A last heading for two days is saved as "Day 12–12".**
+
+- Input: delete the `[fixed]` flight's line, and make the last heading
+  `## Day 11–12 – Thu 15 Apr – Home`, as for an overnight flight.
+- Right: a mistake, as an overview's row for several days is, or else `Day 12–13`.
+- Got: `## Day 12–12 – Fri 16 Apr – Home`, with no warning, and `check` passes.
+
+**13. A word of a heading's title is rewritten as a weekday.**
+
+- Input: `## Day 7 – 11 Apr – Sun & snow`, `## Day 6 – 10 Apr – Saturday-market day` or
+  `## Day 5 – Good Friday, 9 Apr`.
+- Right: the title stays (rule 7). NOTES.md leaves alone a weekday that goes with a word of the title.
+- Got: `Mon & snow`, `Sunday-market day` and `Good Saturday, 10 Apr`, with no warning.
+
+**14. A day or a date in a mark's reason goes stale, and isn't pointed out.** This is like bug 4.
+
+- Input: add `- Booking: Porters [fixed: paid until Day 7]` to Day 2.
+- Right: a line under "Check by hand", as `Porters, paid until Day 7 [fixed]` gets.
+- Got: no word of it, though that day is now Day 8. Nor is there any for
+  `[acclimatisation: before the climb on Day 5, 9 April]`, or for `Day [6]` and `Days [2–7]`.
+
+**15. A true summary table is refused if a place's name ends in a number.**
+
+- Input: spend Day 5's night at `Camp 1`, and write the summary as a table with `| Camp 1 | 1 |`.
+  Run `check`.
+- Right: it passes, as it does with `- Camp 1: 1 night`.
+- Got: exit 1, with "the summary has no line for Camp 1" and "the days have 0 nights in Camp".
+
+### For the owner to decide
+
+README.md or NOTES.md allows each of these, or doesn't say. I saw each happen, and each could hurt.
+
+- **Should a table under `At a glance` be a mistake if its first column is `Days` or `Day no.`?** It
+  isn't found, so with no dates in it, it goes stale without a word.
+- **Should meals after a lodge make another lodge?** `Hotel Shanker (B, D)` on Day 8 gives the same
+  cancelling and booking of one night as in bug 9.
+- **Should `Base Camp (Machhapuchhre)` and `Base Camp (Annapurna)` be one village?** With a night at
+  each in turn, `--in "Base Camp (Machhapuchhre)"` adds the day at Annapurna's.
+- **Should adding a spare day be refused if it only replaces one?** `insert --after 8 --as spare`
+  deletes Day 9, with its wording and any booking, and puts a bare spare day on the same date. The
+  client gains nothing. The mirror case for `remove` is refused.
+- **Should a spare day be added wherever the night before was spent?** With `Overnight: On the plane`
+  on Day 10, `remove --day 9` adds "Spare day in On the plane". Nothing can mark a place as unfit.
+- **Should a link's address be pointed out?** `[Day 6](#day-6)` becomes `[Day 7](#day-6)`, which leads
+  to the wrong day. And a line `[hotel]: https://…` in the spare day is deleted with it, though
+  Day 1 links to it.
+- **Should a comment hide a booking?** A `Booking:` line between `<!--` and `-->` lines is read, and
+  the report says to book it on its new date.
+- **Should a date just after the trip be pointed out when the end moves earlier?** With no fixed
+  flight, `remove --day 10` leaves "You land in Oslo on 16 April" a day out, without a word. It can't
+  be marked as a reference either.
