@@ -1455,3 +1455,20 @@ test "every other option works with a village, as it does with a day's number" w
     expect saved() == expected
   })
 }
+
+test "a date in a fixed booking isn't changed, though its line has no label or is wrapped"
+    with scenarios {
+  booking = each(
+    "- Helicopter back on [11 April] [fixed: paid]",
+    "- [fixed] Booking: Porters until [Day 7]",
+    "- Helicopter back on [11 April]\n  [fixed: paid]",
+    "- [fixed] Porters from Lukla,\n  for the whole walk\n  until [Day 7]",
+  )
+  with_example(() => {
+    text = edited(everest(), "- Start: Kathmandu", booking)
+    write_file("trek.md", text)
+    result = shift("insert trek.md --in Namche")
+    expect result.exit_code == 1 and result.stderr.starts_with("Line 14 is a fixed booking")
+    expect saved() == text
+  })
+}
