@@ -439,6 +439,59 @@ test "a fixed booking's line never changes, and only stops a change that would a
   }
 }
 
+fn pick(edit rng: random.Rng, choices: [Str]) -> Text { choices[rng.below(choices.size)] }
+
+// Joins words into a line that starts with `margin` and `bullet`, and may wrap after any of them.
+fn draw_line(edit rng: random.Rng, margin: Str, bullet: Str, words: [Text]) -> Text {
+  var line = "{margin}{bullet}{words[0]}"
+  for word in words[1..] {
+    line += pick(edit rng, [" ", " ", "\n{margin}  ", "\r\n{margin}    ", "\n{margin}\t"]) + word
+  }
+
+  line
+}
+
+test "whatever line has [fixed] stays as it is, and the lines around it are kept up to date" (
+  seed: u64,
+) {
+  case = draw(seed)
+  var rng = random.new(seed)
+  for _ in 0..20 {
+    var words: List<Text> = [
+      pick(edit rng, ["Helicopter", "**Porters**", "at 06:10", "-5 °C bags", "as we agreed:"]),
+      pick(edit rng, ["[Day <n>]", "[<d> <Month>]", "[Days <n>–<+n>](#a)", "[<days> days]"]),
+      pick(edit rng, ["[fixed]", "[Fixed: paid]", "*[fixed]*"]),
+    ]
+    rng.shuffle(edit words)
+    margin = pick(edit rng, ["", "  ", "> "])
+    bullet = pick(edit rng, ["", "- ", "* ", "1. ", "- Return flight: "])
+    booking = draw_line(edit rng, margin, bullet, words)
+
+    above = pick(edit rng, ["  See [Day <+n>].\n", "See [Day <+n>].\n\n", "---\n", "### Notes\n"])
+    start = pick(edit rng, ["", "  - ", "  • ", "  2) ", "  Booking: ", "  **Meals:** ", "\n  "])
+    lines = "{above}{booking}\n{margin}{start}Tea on [Day <+n>]"
+    would_change = case.before.spell(booking) != case.after.spell(booking)
+    saved = case.run(Page { first_day: lines }).text catch shift.Refused(refusal) {
+      expect would_change and refusal.reason.contains("is a fixed booking")
+      continue
+    }
+
+    expect not would_change and saved.contains(case.after.spell(lines))
+  }
+}
+
+test "[fixed] in a heading fixes its day, and no reference in it or below it" (seed: u64) {
+  case = draw(seed)
+  lines = "Day 1: 5 Apr 2027: Pack for [Day <+n>] [fixed]\n  Rest on [Day <+n>].\n"
+  stay = Stay { ..case.before, first_date: try time.Date.of(2027, 4, 5)?.day_number() }
+  text = stay.spell(lines) + (try stay.text(Page {}).cut_text("Walk\n").1)
+  expect (try shift.apply(
+    itinerary.read(text),
+    agency_file.read(""),
+    case.request,
+  )).text.starts_with(case.after.spell(lines))
+}
+
 // Each way to drop, double, mistype or swap one letter.
 fn typos(word: Str) -> List<Text> {
   var found = List<Text>()
