@@ -2,13 +2,14 @@
 
 ## Open questions
 
-- Is `--in Namche` a repeat of an earlier `--after 3` that added a day there, or the other way round?
-  For now it isn't, just as `--after 4` isn't. So asking once in each way adds two days.
+- Is `Meals:` a "label of its own", which keeps an indented line from being part of the one above?
+  For now it is, as well as the four that are read. So `Return: [11 April]`, indented below a
+  `[fixed]` line, follows its day unless it has a `[fixed]` too.
 
 ## Rules that must always hold
 
-1. A fixed booking never moves, and is never dropped. Nor does a date in its own line change. A day
-   that I called fixed, in either kind of bracket, never moves.
+1. A fixed booking never moves, and is never dropped. No date in it changes, however its line is
+   written. A day that I called fixed, in either kind of bracket, never moves.
 2. A day for adjusting to altitude is never taken away. No day is, unless I asked, or it's spare and
    ends where it starts.
 3. The days run on without a gap, and each starts where the client slept the night before.
@@ -36,6 +37,7 @@
 - Two requests are the same if they have the same command, day number or village, count, kind, title
   and label, however much has changed since. So a copy of a file for another client still has its
   records, until they're deleted by hand.
+- `--in` and `--after` are different requests, so asking once in each way adds two days.
 - A request with `--in` is recorded under the name that I gave, and under its village's if that's
   different. So it's a repeat under any name that finds that village, and under the same name even
   if the village has since been renamed or removed.
@@ -76,8 +78,9 @@
 - The report also points out one of the agency's routes that a day names without a `Flight:` line
   for it, unless the day is fixed or spare.
 - A reservation is for the date of its own day. If a reference in its line changes, as in
-  `Booking: Porters until [Day 7]`, the report lists that line under "Check by hand". If the line
-  itself is marked `[fixed]`, the change is refused.
+  `Booking: Porters until [Day 7]`, the report lists that line under "Check by hand".
+- Only a day's own heading is let off the rule for `[fixed]` lines. A smaller heading inside a day
+  isn't. No heading is ever wrapped, and a tab indents to the next multiple of four.
 - A route or a permit can have only one line in the agency's file.
 - A heading's weekday is corrected if only punctuation parts it from the date. One that goes with a
   word of the title, as in `Good Friday – 26 Mar`, is left alone. A date has only one weekday, which

@@ -32,6 +32,18 @@ pub fn underline_level(line: Str) -> Int {
   if text.trim_chars("=").is_empty() { 1 } else if text.trim_chars("-").is_empty() { 2 } else { 0 }
 }
 
+pub fn is_bullet(c: Char) -> Bool {
+  c is '-' | '+' | '>' | '\\' | '–' | '—' | '•' | '·' | '◦' | '▪' | '●' | '‣'
+}
+
+// Whether a line is an item of a list, as "- Tea" and "2. Tea" are, but "-5 °C" and "*Tea*" aren't.
+pub fn has_bullet(line: Str) -> Bool {
+  sign = unicode.split_prefix_where(unicode.trim(line), c => not c.is_space()).0
+  number_size = sign.skip(0, dates.digits)
+  if number_size > 0 { return number_size <= 2 and sign[number_size..] is "." | ")" }
+  sign == "*" or sign.starts_with("•") or (sign != "" and sign.chars.all(c => is_bullet(c)))
+}
+
 // Removes the bullet and the bold or italic marks around a text.
 pub fn undecorated(text: Str) -> Str {
   unicode.trim(text.trim_chars(emphasis).trim_prefix("•").trim_chars(ascii_set(" \t\r*_-+>#\\")))

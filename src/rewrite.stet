@@ -10,6 +10,7 @@ import ./references
 import ./request { Request }
 import ./rows { Row }
 import ./trip { Day, Trip }
+import ./wrapping
 
 // How the itinerary writes numbers and dates: "Day 04" has a width of 2.
 data Style { number_width: Int, habits: Habits }
@@ -86,7 +87,14 @@ pub fn apply(itinerary: Itinerary, plan: Plan, request: Request) -> Rewritten {
 // Writes the day that's now at `at`, and any new ones after it. `title` is for those requested.
 fn Writer.write_day(edit self, section: Section, heading: Heading, at: Size, title: Str?) {
   @write_line(Line { number: section.lines[0].number, text: @heading_text(heading, at, @style) })
-  for line in section.lines[1..] { @write_line(line) }
+  for whole in wrapping.whole_lines(section.lines[1..]) {
+    is_fixed = whole.any(line => markup.marks(line.text).has(:fixed))
+    if is_fixed and whole.any(line => @updated(line.text, line.number) != line.text) {
+      fail StuckReference.in_fixed_booking(whole[0].number)
+    }
+
+    for line in whole { @write_line(line) }
+  }
 
   for (added, new_title) in @added_after(at, title) {
     marked = new_title + mark_for(@plan.trip.days[added])
@@ -177,7 +185,6 @@ fn Writer.updated(self, wording: Str, line: Int) -> Text {
 fn Writer.write_line(edit self, line: Line) {
   text = @updated(line.text, line.number)
   if text != line.text and markup.read_detail(text) is not none {
-    if markup.marks(text).has(:fixed) { fail StuckReference.in_fixed_booking(line.number) }
     @reworded_details.push(Line { number: @lines.size + 1, text })
   }
 

@@ -122,7 +122,8 @@ fn read_table_row(line: Line, columns: [Column]) -> Row? {
 
 // Reads a line such as "- Day 5 – Fri 9 Apr – To Tengboche".
 fn read_list_row(line: Line) -> Row? {
-  (bullet, text) = unicode.split_prefix_where(line.text, c => is_mark_or_space(c) or is_bullet(c))
+  (bullet, text) =
+    unicode.split_prefix_where(line.text, c => is_mark_or_space(c) or markup.is_bullet(c))
   (word, number) = try read_number(text)
   if not word.lower_ascii().contains("day") { return none }
 
@@ -150,10 +151,6 @@ fn is_set_off(before: Str, after: Str) -> Bool {
   neighbors = [unicode.trim(before).char_list().last(), unicode.trim(after).char_list().first()]
   before.chars.all(c => markup.is_separator(c))
     or not neighbors.any(neighbor => neighbor is some(c) and unicode.is_letter(c))
-}
-
-fn is_bullet(c: Char) -> Bool {
-  c is '-' | '+' | '>' | '\\' | '–' | '—' | '•' | '·' | '◦' | '▪' | '●' | '‣'
 }
 
 // Such as "Day 5 is the hardest" or "[Day 6, Saturday] is free", but not "Day 5: the pass".

@@ -458,7 +458,15 @@ test "whatever line has [fixed] stays as it is, and the lines around it are kept
   var rng = random.new(seed)
   for _ in 0..20 {
     var words: List<Text> = [
-      pick(edit rng, ["Helicopter", "**Porters**", "at 06:10", "-5 °C bags", "as we agreed:"]),
+      pick(edit rng, [
+        "Helicopter",
+        "**Porters**",
+        "at 06:10",
+        "-5 °C bags",
+        "as we agreed:",
+        "See https://a.example",
+        "Yaks (note: two)",
+      ]),
       pick(edit rng, ["[Day <n>]", "[<d> <Month>]", "[Days <n>–<+n>](#a)", "[<days> days]"]),
       pick(edit rng, ["[fixed]", "[Fixed: paid]", "*[fixed]*"]),
     ]
