@@ -1472,3 +1472,21 @@ test "a date in a fixed booking isn't changed, though its line has no label or i
     expect saved() == text
   })
 }
+
+test "a wrapped detail, or a night that ends in a comma, is a mistake at its first line"
+    with scenarios {
+  night = "- Overnight: Namche (3,440 m),"
+  lines = each(
+    "{night}\n  Hotel Khangri",
+    "{night} Hotel\n  Khangri",
+    "{night}\nHotel Khangri",
+    "- Booking: Porters from Lukla,\n  for the whole walk\n{night} Hotel Khangri",
+  )
+  with_example(() => {
+    text = edited(everest(), "tea.\n\n{night} Hotel Khangri", "tea.\n\n{lines}")
+    write_file("trek.md", text)
+    result = shift(each("check trek.md", "insert trek.md --in Namche"))
+    expect result.exit_code == 1 and result.stderr.starts_with("trek.md:29: ")
+    expect result.stderr.lines().size == 1 and saved() == text
+  })
+}
