@@ -9,7 +9,7 @@ import ./report
 import ./request { Request }
 import ./reservations
 import ./shift { Shifted }
-import ./trip { Trip }
+import ./trip { Day, Trip }
 
 const weekdays: List<Text> = [
   "Monday",
@@ -498,6 +498,41 @@ test "[fixed] in a heading fixes its day, and no reference in it or below it" (s
     agency_file.read(""),
     case.request,
   )).text.starts_with(case.after.spell(lines))
+}
+
+// The lines of the mistakes in a text.
+fn mistaken_lines(text: Str) -> List<Int?> {
+  _ = itinerary.read(text) catch found { return found.list.map(mistake => mistake.line) }
+  []
+}
+
+test "a detail is read to its last word, or is a mistake at its first line" (seed: u64) {
+  var rng = random.new(seed)
+  for detail in [
+    "Overnight: Lo Manthang, Mystique Hotel",
+    "**Start:** Lo Manthang (3,840 m)",
+    "Flight: Jomsom to Pokhara, at 06:10",
+    "Booking: Two porters [fixed: paid]",
+  ] {
+    words = detail.replace(": paid", ":_paid").words().map(word => word.replace("_", " "))
+    margin = pick(edit rng, ["", "  ", "> "])
+    bullet = pick(edit rng, ["", "- ", "• "])
+    line = draw_line(edit rng, margin, bullet, words)
+    start = pick(edit rng, ["", "  - ", "  1. ", "  Meals: ", "  [spare] Booking: ", "\n  "])
+    text = "Booking: Only in\n  the introduction\nDay 1: 5 Apr 2027\n{line}\n{margin}{start}Tea\n"
+    if line.has('\n') {
+      expect Set.of(mistaken_lines(text)) == Set.of([some(4)])
+    } else {
+      expect itinerary.read(text).trip.days[0].value
+        == Day { ..trip_with(detail).days[0].value, is_spare: start.contains("spare") }
+    }
+  }
+}
+
+test "a night whose lodge is missing after the comma is a mistake, however the line ends" {
+  night = each("Jiri,", "Jiri (1,905 m), Inn,", "**Jiri,**", "*Jiri*,")
+  ending = each("", " \r", " [fixed]", " **[fixed]**", " (fixed)", "\nInn")
+  expect mistaken_lines("Day 1: 5 Apr 2027 [fixed]\nOvernight: {night}{ending}") == [2]
 }
 
 // Each way to drop, double, mistype or swap one letter.
