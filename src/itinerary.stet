@@ -9,6 +9,7 @@ import ./references
 import ./rules { overviews_match }
 import ./summary
 import ./trip { Day, Flight, Name, Stay, Trip }
+import ./wrapping
 
 pub data Itinerary { outline: Outline, trip: Trip, summary: Map<Int, summary.Row> }
 
@@ -36,10 +37,10 @@ fn read_parts(take parts: Outline) -> Itinerary {
   first_date = read_dates(parts, edit found)
   days = read_days(parts, edit found)
 
-  // A "(fixed)" or a misplaced table is listed with any other mistake, so it doesn't stop the
-  // checks below.
+  // The next three kinds of mistake are listed with any other, so they don't stop the checks below.
   is_a_trip = found.list.is_empty()
   check_fixed_notes(parts, days, edit found)
+  check_details_are_whole(parts, edit found)
   for line in parts.misplaced_tables {
     found.add(line, "this overview is between two days. Put it before Day 1 or after the last day")
   }
@@ -88,6 +89,21 @@ fn check_fixed_notes(parts: Outline, days: [Frozen<Day>], edit found: Mistakes) 
     for line in section.lines {
       if markup.has_fixed_note(line.text) {
         found.add(line.number, "(fixed) doesn't keep a day on its date. Write [fixed]")
+      }
+    }
+  }
+}
+
+// A detail is read from one line, so a reservation would lose the rest of its name.
+fn check_details_are_whole(parts: Outline, edit found: Mistakes) {
+  for section in parts.days() {
+    for whole in wrapping.whole_lines(section.lines[1..]) {
+      line = whole[0]
+      label = markup.read_detail(line.text)?.label else continue
+      if whole.size > 1 {
+        found.add(line.number, "this is wrapped onto the next line. It has to be all on one line")
+      } else if label == :overnight and lodge_in(line).key.ends_with(",") {
+        found.add(line.number, "this ends in a comma. The lodge has to be on the same line")
       }
     }
   }

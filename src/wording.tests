@@ -516,7 +516,7 @@ test "a detail is read to its last word, or is a mistake at its first line" (see
   ] {
     words = detail.replace(": paid", ":_paid").words().map(word => word.replace("_", " "))
     margin = pick(edit rng, ["", "  ", "> "])
-    bullet = pick(edit rng, ["", "- ", "• "])
+    bullet = pick(edit rng, ["", "- ", if margin == "> " { "* " } else { "• " }])
     line = draw_line(edit rng, margin, bullet, words)
     start = pick(edit rng, ["", "  - ", "  1. ", "  Meals: ", "  [spare] Booking: ", "\n  "])
     text = "Booking: Only in\n  the introduction\nDay 1: 5 Apr 2027\n{line}\n{margin}{start}Tea\n"
