@@ -1490,3 +1490,15 @@ test "a wrapped detail, or a night that ends in a comma, is a mistake at its fir
     expect result.stderr.lines().size == 1 and saved() == text
   })
 }
+
+test "two porters and four porters are different bookings" with scenarios {
+  with_example(() => {
+    text = edited(everest(), "Start: Namche", "Booking: Porters [x2]")
+    write_file("trek.md", edited(text, "Monastery guide", "Porters [x4]"))
+    printed = shift("insert trek.md --in Namche").stdout
+    expect printed.contains("Porters [x2]\n    cancel Fri 9 Apr 2027\n    book   Sat 10 Apr 2027\n")
+    expect printed.contains(
+      "Porters [x4]\n    cancel Sat 10 Apr 2027\n    book   Sun 11 Apr 2027\n"
+    )
+  })
+}
