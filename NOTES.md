@@ -70,6 +70,8 @@
   "(3,440 m)" is ignored in both files, and so is any note in parentheses after a village or in a
   route. In a route a dash or an arrow means "to". Any other difference makes another lodge or
   flight.
+- Square brackets are no part of a village or a route. Nor is a height in them part of a lodge or a
+  flight. An added day repeats those that are in its lodge's name.
 - "Namche" and "Namche Bazaar" are two villages in where a day starts, in the summary, in a stay and
   in the reservations.
 - A permit's villages are parted by commas, semicolons, "and" or "&", unless those are inside a note.

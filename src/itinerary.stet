@@ -4,6 +4,7 @@ import ./dates { Date }
 import ./lookalikes
 import ./markup { Bracket, Detail, Heading }
 import ./mistakes { Mistakes }
+import ./names
 import ./outline { Line, Outline, Section }
 import ./references
 import ./rules { overviews_match }
@@ -102,7 +103,7 @@ fn check_details_are_whole(parts: Outline, edit found: Mistakes) {
       label = markup.read_detail(line.text)?.label else continue
       if whole.size > 1 {
         found.add(line.number, "this is wrapped onto the next line. It has to be all on one line")
-      } else if label == :overnight and lodge_in(line).key.ends_with(",") {
+      } else if label == :overnight and names.lodge(line.text).key.ends_with(",") {
         found.add(line.number, "this ends in a comma. The lodge has to be on the same line")
       }
     }
@@ -162,11 +163,18 @@ fn starts_like_a_mark(text: Str) -> Bool {
 fn may_be_misspelled_mark(bracket: Bracket, line: Str, is_row: Bool) -> Bool {
   if bracket.is_link or bracket.mark() is not none { return false }
 
-  is_where_marks_go =
-    not is_row and (markup.read_heading(line) is not none or markup.read_detail(line) is not none)
-  starts_like_a_mark(bracket.text)
-    or lookalikes.is_like_a_protecting_mark(bracket.text)
-    or (is_where_marks_go and bracket.text.bytes.count(byte => byte.is_letter()) > 1)
+  if starts_like_a_mark(bracket.text) or lookalikes.is_like_a_protecting_mark(bracket.text) {
+    return true
+  }
+
+  if is_row { return false }
+
+  // Other words in a booking's brackets are part of its name.
+  label = markup.read_detail(line)?.label
+  if label == :booking { return lookalikes.is_like_spare(bracket.text) }
+
+  is_where_marks_go = markup.read_heading(line) is not none or label is not none
+  is_where_marks_go and bracket.text.bytes.count(byte => byte.is_letter()) > 1
 }
 
 // Checks that the days are numbered and dated in order, and returns the first one's date.
@@ -270,24 +278,22 @@ fn read_day(section: Section, edit found: Mistakes) -> Day {
 
 fn add_detail(edit day: Day, detail: Detail, line: Line, edit found: Mistakes) {
   place = markup.place_in(detail.value)
-  whole = Name(markup.without_heights(detail.value))
+  is_named = not place.is_empty()
+    or (detail.label == :booking and names.booking(line.text).key.starts_with("["))
   is_repeated = detail.label == :start and day.start is not none
     or detail.label == :overnight and day.night is not none
-  if place.is_empty() { found.add(line.number, "a name is missing after the colon") }
+  if not is_named { found.add(line.number, "a name is missing after the colon") }
   if is_repeated {
     found.add(line.number, "this day already has a line like this one")
   }
 
   match detail.label {
     :start => day.start = Name(place)
-    :overnight => day.night = Stay { village: Name(place), lodge: lodge_in(line) }
-    :flight => day.flights.push(Flight { route: markup.route_in(detail.value), ticket: whole })
-    :booking => day.bookings.push(whole)
+    :overnight => day.night = Stay { village: Name(place), lodge: names.lodge(line.text) }
+    :flight => day.flights.push(Flight {
+      route: markup.route_in(detail.value),
+      ticket: names.ticket(line.text),
+    })
+    :booking => day.bookings.push(names.booking(line.text))
   }
-}
-
-// A day that's added after this one has to name the same lodge.
-fn lodge_in(overnight: Line) -> Name {
-  detail = markup.read_detail(markup.repeatable(overnight.text)) else panic("it keeps its label")
-  Name(markup.without_heights(detail.value))
 }

@@ -73,6 +73,11 @@ pub fn is_like_a_protecting_mark(text: Str) -> Bool {
   )
 }
 
+// Such as [sprae] or [spar: for bad weather].
+pub fn is_like_spare(text: Str) -> Bool {
+  is_one_slip_from(text.cut(':').0.trim().lower_ascii(), "spare")
+}
+
 // Whether at most one letter was added, left out or mistyped, or two were swapped.
 fn is_one_slip_from(word: [u8], right: [u8]) -> Bool {
   var at = 0

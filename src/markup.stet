@@ -161,8 +161,11 @@ pub data Detail { label: Label, value: Text }
 pub fn read_detail(line: Str) -> Detail? {
   (name, rest) = line.cut(':')
   label = try Label.from_name(undecorated(name).lower_ascii())
-  Detail { label, value: undecorated(unlinked(without_brackets(try rest))).trim_suffix(".") }
+  Detail { label, value: plain_value(without_brackets(try rest)) }
 }
+
+// What follows a detail's colon, without its decoration.
+pub fn plain_value(text: Str) -> Text { undecorated(unlinked(text)).trim_suffix(".") }
 
 // The "Namche" of "Namche (3,440 m), Hotel Khangri".
 pub fn place_in(value: Str) -> Str {
@@ -178,11 +181,10 @@ pub fn route_in(value: Str) -> Name {
 }
 
 // Removes each "(3,440 m)", which may be given with a name in one place and not in another.
-pub fn without_heights(value: Str) -> Text {
-  without_notes_where(
-    value,
-    note => unicode.trim_where(note, c => c.is_digit() or dates.is_gap(c)) is "m" | "ft",
-  )
+pub fn without_heights(value: Str) -> Text { without_notes_where(value, is_height) }
+
+pub fn is_height(note: Str) -> Bool {
+  unicode.trim_where(note, c => c.is_digit() or dates.is_gap(c)) is "m" | "ft"
 }
 
 // Removes all that's in parentheses.
@@ -245,7 +247,7 @@ pub fn unclosed(line: Str) -> List<Str> {
   line.split('[').list()[1..].filter(part => not part.has(']'))
 }
 
-// Removes marks and references, with the spaces before them. Other links stay.
+// Removes marks, references and asides, with the spaces before them. Other links stay.
 pub fn without_brackets(line: Str) -> Text {
   without(line, bracket => not bracket.is_link or lookalikes.is_only_a_reference(bracket.text))
 }
@@ -286,10 +288,7 @@ pub fn marks(line: Str) -> List<Mark> { brackets(line).filter_map(bracket => bra
 // Whether a line has "(fixed)" or "(fixed: a reason)". Neither is a mark.
 pub fn has_fixed_note(line: Str) -> Bool { without_fixed_notes(line) != line }
 
-// What an added day repeats of an Overnight line. The rest is only about the line's own day.
-pub fn repeatable(line: Str) -> Text { without_fixed_notes(without_brackets(line)) }
-
-fn without_fixed_notes(line: Str) -> Text {
+pub fn without_fixed_notes(line: Str) -> Text {
   var kept = "", rest = line
   while rest.find('(') is some(at) {
     inside = rest[at + 1..]

@@ -34,7 +34,7 @@ pub fn read(bracket: Bracket, trip: Trip) -> Reference? {
   Reference { pieces }
 }
 
-fn is_meant_as_one(text: Str) -> Bool {
+pub fn is_meant_as_one(text: Str) -> Bool {
   if dates.weekday_named(text) is not none or lookalikes.is_like_a_reference(text) { return true }
 
   var scanner = scan.new(text)

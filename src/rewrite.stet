@@ -2,6 +2,7 @@
 import ./dates { Habits }
 import ./itinerary { Itinerary }
 import ./markup { Heading }
+import ./names
 import ./new_rows
 import ./outline { Line, Section }
 import ./overview { Overview }
@@ -288,7 +289,7 @@ fn added_day(previous: Section, heading: Str) -> List<Text> {
 
   var lines: List<Text> = [heading]
   if body[0].is_blank() or markup.is_rule(body[0]) { lines.push(body[0]) }
-  lines.push(markup.repeatable(overnight))
+  lines.push(names.repeatable(overnight))
   lines.extend(body[last_written + 1..])
   lines
 }

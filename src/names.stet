@@ -1,0 +1,44 @@
+// The names of the reservations in a day's details, as they're compared and listed.
+import ./lookalikes
+import ./markup { Bracket }
+import ./references
+import ./trip { Name }
+
+pub fn booking(line: Str) -> Name {
+  Name(markup.without_heights(value_of(markup.without(line, is_mark_or_reference))))
+}
+
+pub fn ticket(line: Str) -> Name {
+  Name(markup.without_heights(value_of(markup.without(line, is_outside_a_name))))
+}
+
+// A day that's added after this one has to name the same lodge.
+pub fn lodge(overnight: Str) -> Name {
+  Name(markup.without_heights(without_notes_on_village(value_of(repeatable(overnight)))))
+}
+
+// What an added day repeats of an Overnight line. The rest is only about the line's own day.
+pub fn repeatable(overnight: Str) -> Text {
+  markup.without_fixed_notes(markup.without(overnight, is_outside_a_name))
+}
+
+fn value_of(line: Str) -> Text {
+  markup.plain_value(line.cut(':').1 else panic("it has a label"))
+}
+
+// A link can have any text, so it's only a reference if it has no words of its own.
+fn is_mark_or_reference(bracket: Bracket) -> Bool {
+  if bracket.is_link { return lookalikes.is_only_a_reference(bracket.text) }
+  bracket.mark() is not none or references.is_meant_as_one(bracket.text)
+}
+
+// With a lodge or a flight, "[3,440 m]" is a height. With a booking, it may be a length of rope.
+fn is_outside_a_name(bracket: Bracket) -> Bool {
+  is_mark_or_reference(bracket) or (not bracket.is_link and markup.is_height(bracket.text))
+}
+
+// Leaves out the "[1]" of "Namche [1], Hotel Khangri".
+fn without_notes_on_village(value: Str) -> Text {
+  end = value.find_in(ascii_set(",(")) else value.size
+  markup.without(value, bracket => bracket.start <= end)
+}
