@@ -1502,3 +1502,14 @@ test "two porters and four porters are different bookings" with scenarios {
     )
   })
 }
+
+test "a note after the village doesn't make another lodge" with scenarios {
+  note = each("(Thamel)", "(1,400 metres)", "(1,400 m / 4,600 ft)")
+  with_example(() => {
+    usual = shift("insert trek.md --in Namche").stdout
+    night = "Lukla to Kathmandu\n- Overnight: Kathmandu"
+    write_file("trek.md", edited(everest(), night, "{night} {note}"))
+    expect shift("insert trek.md --in Namche").stdout == usual
+    expect usual.contains("Kathmandu, Hotel Shanker\n    cancel Mon 12 Apr 2027\n  Flight")
+  })
+}
