@@ -462,6 +462,32 @@ test "a bracket is part of a reservation's name, unless it's a mark or a referen
   }
 }
 
+test "two nights are one reservation just if they have the same village and lodge" (seed: u64) {
+  var rng = random.new(seed)
+  notes = [
+    "",
+    " (Thamel)",
+    "(1,400 metres)",
+    "\u{a0}(old town, by the stupa (north))",
+    " (Thamel) (1,400 m)",
+    " *(Thamel)*",
+    " ([map](a_(b)))",
+    " [1,400 m] (Thamel) [1]",
+  ]
+  for _ in 0..10 {
+    lodges = List.filled_by(2, _ => pick(edit rng, ["", ", Inn", ", Inn (annex)", ", Inn (B, D)"]))
+    lines = lodges.map(lodge => "Overnight: Jiri{pick(edit rng, notes)}{lodge}")
+    shifted = insert_among(lines[0], lines[1])
+    if lodges[0] == lodges[1] {
+      expect shifted.report.contains(
+        ": Jiri{lodges[0]}\n    cancel Tue 6 Apr 2027\n    book   Thu 8 Apr 2027\n"
+      )
+    } else {
+      expect rebooks(shifted, "Jiri{lodges[1]}", "Jiri{lodges[0]}")
+    }
+  }
+}
+
 test "an added day repeats the brackets in its lodge's name, and no others" {
   shifted = insert_among("Overnight: Jiri, Inn [x2] [Day 4] [spare]", "Overnight: Jiri", 2)
   expect shifted.text.contains("Rest day in Jiri\nOvernight: Jiri, Inn [x2]\n")
