@@ -67,9 +67,9 @@
 - A village loses its row in the summary when its last night goes. The rows end at the first other
   text, but a total below that is still corrected if it's the number of nights.
 - Names are compared without regard to case, spacing, bold, italics or links. A height such as
-  "(3,440 m)" is ignored in both files, and so is any note in parentheses after a village or in a
-  route. In a route a dash or an arrow means "to". Any other difference makes another lodge or
-  flight.
+  "(3,440 m)" is ignored in both files, and so is any note in parentheses after a village. When a
+  route is looked up in the agency's file, its notes are ignored, and a dash or an arrow means "to".
+  Any other difference makes another lodge or flight.
 - Square brackets are no part of a village or a route. Nor is a height in them part of a lodge or a
   flight. An added day repeats those that are in its lodge's name.
 - "Namche" and "Namche Bazaar" are two villages in where a day starts, in the summary, in a stay and

@@ -1,4 +1,5 @@
 // The names of the reservations in a day's details, as they're compared and listed.
+import unicode
 import ./lookalikes
 import ./markup { Bracket }
 import ./references
@@ -37,8 +38,19 @@ fn is_outside_a_name(bracket: Bracket) -> Bool {
   is_mark_or_reference(bracket) or (not bracket.is_link and markup.is_height(bracket.text))
 }
 
-// Leaves out the "[1]" of "Namche [1], Hotel Khangri".
+// Leaves out the notes in "Kathmandu (Thamel) [1], Hotel Shanker", but none after the lodge.
 fn without_notes_on_village(value: Str) -> Text {
-  end = value.find_in(ascii_set(",(")) else value.size
-  markup.without(value, bracket => bracket.start <= end)
+  start = value.find_in(ascii_set(",([")) else return value
+  var rest = value[start..]
+  while after_note(rest) is some(after) { rest = after.trim_start_chars(ascii_set("*_")) }
+
+  if rest.size == value.size - start { value } else { markup.undecorated(value[..start]) + rest }
+}
+
+// What follows the note that `text` begins with, in either kind of bracket.
+fn after_note(text: Str) -> Str? {
+  note = unicode.split_prefix_where(text, c => c.is_space() or c is '*' | '_').1
+  if note.starts_with("[") { return note.cut(']').1 }
+  size = markup.parentheses_size(note)
+  if size > 0 { note[size..] } else { none }
 }
