@@ -1513,3 +1513,18 @@ test "a note after the village doesn't make another lodge" with scenarios {
     expect usual.contains("Kathmandu, Hotel Shanker\n    cancel Mon 12 Apr 2027\n  Flight")
   })
 }
+
+test "an underlined section between two days isn't part of the day above it" with scenarios {
+  part = "Part two: the valley\n{each("=", "-").repeat(20)}\n\nThe rest is by car.\n\n"
+  with_example(() => {
+    write_file("trek.md", edited(everest(), "## Day 10", "{part}## Day 10"))
+    expect not shift("insert trek.md --in Namche").stdout.contains("Part two")
+    expect saved().contains("Hotel Shanker\n\n{part}## Day 10")
+
+    write_file("trek.md", edited(everest(), "## Day 5", "{part}## Day 5"))
+    expect shift("insert trek.md --in Namche").exit_code == 0
+    expect saved().contains(
+      "Rest day in Namche\n\n- Overnight: Namche (3,440 m), Hotel Khangri\n\n{part}## Day 6"
+    )
+  })
+}
