@@ -778,6 +778,81 @@ test "what's below a rule or a title stays last, when days are added or removed 
   }
 }
 
+// The texts after each of these changes in turn: a day is added above `below`, which follows Day
+// `after` of a stay, and then that day and Day `after` are removed, one at a time.
+fn Stay.changed_above(self, heading: Str, after: Int, below: Str) -> List<Text> {
+  var text = ""
+  for at in 0..@size {
+    text += "{Stay { ..self, at }.spell(heading)}\nOvernight: Jiri\n"
+    if at + 1 == after { text += below }
+  }
+
+  actions: List<request.Action> = [
+    :insert(:after(after), 1, :rest, none),
+    :remove(after + 1, 1),
+    :remove(after, 1),
+  ]
+  var texts = List<Text>()
+  for action in actions {
+    shifted = shift.apply(itinerary.read(text), agency_file.read(""), Request { action })
+    text = shifted?.text else panic("it's a new request")
+    texts.push(text)
+  }
+
+  texts
+}
+
+test "between days, an underlined title is treated as the Markdown heading of its size" (
+  seed: u64,
+) {
+  stay = draw(seed).before
+  var rng = random.new(seed)
+  for lead in ["", "# ", "## ", "### "] {
+    for (hashes, underline) in [("#", "==="), ("##", "-----")] {
+      heading = "{lead}Day <n>: <d> <Month> <y>"
+      after = 2 + rng.below(stay.size - 2)
+      above = pick(edit rng, ["\n", "Sleep well.\n\n", "\n---\n\n"])
+      title = pick(edit rng, ["Part two: the valley", "**Part 2**", "Down again\r"])
+      below = pick(edit rng, ["", "By car.\n", "\nOn [Day 1].\n\n#### Kit\nBoots\n\n---\n"])
+      underlined = stay.changed_above(heading, after, "{above}{title}\n{underline}\n{below}")
+      marked = stay.changed_above(heading, after, "{above}{hashes} {title}\n{below}")
+      for at, text in underlined {
+        // Only an underlined title needs a blank line above it.
+        expect text.replace("{title}\n{underline}", "{hashes} {title}").replace("\n\n#", "\n#")
+          == marked[at].replace("\n\n#", "\n#")
+      }
+    }
+  }
+}
+
+test "a section between two days outlasts the days above it, however it's spaced" (seed: u64) {
+  stay = draw(seed).before
+  for above in ["", "\n", "Sleep well.\n", "\n---\n"] {
+    for title in ["Part two\n===", "Part two\n---", "2. The valley, etc.\n==="] {
+      section = "{title}\nBy car.\n"
+      texts = stay.changed_above(usual_heading, 2, above + section)
+      expect texts.all(text => text.contains(section))
+      expect texts[0].contains("{section}## Day 4")
+    }
+  }
+}
+
+test "a rule between days, or a title above a day's details, leaves that day whole" (seed: u64) {
+  stay = draw(seed).before
+  for ending in [
+    "\nSleep well.\n---\n",
+    "\nSleep well.\n===\n\n",
+    "Sleep well\n---\n",
+    "\n- Sleep well\n---\n\n",
+    "\nSleep well\n\n---\nUntil noon\n",
+    "\nSleep well\n===\n\nBooking: Pillow\n",
+    "\nSleep well\n---\n### If need be\n[spare]\n",
+  ] {
+    texts = stay.changed_above(usual_heading, 2, ending)
+    expect texts[0].contains("{ending}## Day 3") and not texts[2].contains("Sleep well")
+  }
+}
+
 test "all that's above a change stays as it was, however its headings are mixed" (seed: u64) {
   case = draw(seed)
   var rng = random.new(seed), text = "", above = ""
