@@ -28,6 +28,7 @@
 13. A day that I ask for with `--in` is spent in that village, straight after the trip's first stay
     there.
 14. A name that fits no village, or leaves a choice, never changes the file.
+15. A section between two days is never deleted with a day.
 
 ## Other rules that a user would notice
 
@@ -108,6 +109,7 @@
   quoted in the report, and a day that's added after it goes below them.
 - In the last day, an underlined title or a rule with no blank line above only ends the day if none
   of its details or marks are below.
+- An underlined title between days keeps the blank line above it when the day above is taken out.
 - A line that starts with the number of the day after the last, and has its date, is a mistake,
   whatever weekday it gives.
 - A mark or a reference that's wrapped over two lines is a mistake too. So is a mark that has

@@ -25,6 +25,11 @@ pub fn is_rule(line: Str) -> Bool {
   text.size >= 3 and text.trim_chars(ascii_set("-*_= ")).is_empty()
 }
 
+// Whether a line is more than a blank, in a quotation or not, or a rule.
+pub fn has_text(line: Str) -> Bool {
+  not line.chars.all(c => c.is_space() or c == '>') and not is_rule(line)
+}
+
 // The level of the heading that this line would underline, or 0 if it's no underline.
 pub fn underline_level(line: Str) -> Int {
   text = line.trim()

@@ -81,11 +81,11 @@ fn without(lines: [Line], numbers: Set<Int>) -> List<Line> {
 
 // No overview stands between two days, so these lines have all of the days, or none.
 fn sections_in(lines: [Line]) -> List<Section> {
-  closing = start_of_closing(lines)
-  var sections = List<Section>()
+  var sections = List<Section>(), end: Int? = none
   for at, line in lines {
     heading = markup.read_heading(line.text)
-    if heading is not none or sections.last()?.ends_at(line) != false or at == closing {
+    if heading is not none or sections.last()?.ends_at(line) != false or at == end {
+      if heading is not none { end = early_end(lines[at..]).map(size => at + size) }
       sections.push(Section { heading, lines: [] })
     }
 
@@ -107,30 +107,47 @@ fn is_as_large(level: Int, own_level: Int) -> Bool {
   level > 0 and (own_level == 0 or level <= own_level)
 }
 
-// The last day also ends at a rule across the page, or at an underlined title that's as large as
-// its heading. Returns that line's position, unless the day has ended before it.
-fn start_of_closing(lines: [Line]) -> Size? {
-  first = try lines.find_last_where(line => markup.read_heading(line.text) is not none)
-  day = Section { heading: markup.read_heading(lines[first].text), lines: [lines[first]] }
-  underline = markup.underline_level(lines.get(first + 1)?.text else "")
-  own_level = if underline > 0 { underline } else { markup.heading_level(lines[first].text) }
+// A day also ends at an underlined title that's as large as its heading, and the last day at a rule
+// across the page. `rest` starts at that heading. Returns the line's position, if there is one.
+fn early_end(rest: [Line]) -> Size? {
+  day = Section { heading: markup.read_heading(rest[0].text), lines: [rest[0]] }
+  underline = markup.underline_level(rest.get(1)?.text else "")
+  own_level = if underline > 0 { underline } else { markup.heading_level(rest[0].text) }
 
-  var closing: Size? = none
-  for at in first + 1..lines.size {
+  next_day = rest[1..].find_where(line => markup.read_heading(line.text) is not none)
+  below = rest[1..1 + (next_day else rest.size - 1)]
+  lines = rest[..1 + (below.find_where(line => day.ends_at(line)) else below.size)]
+
+  var end: Size? = none
+  for at in 1..lines.size {
     text = lines[at].text
-    if day.ends_at(lines[at]) { break }
-    if markup.is_rule(text) and lines[at - 1].text.is_blank() { return closing else at }
+    is_closing_rule = next_day is none and markup.is_rule(text)
+    if is_closing_rule and lines[at - 1].text.is_blank() { return end else at }
 
     // A rule that touches the text above may only be an underline, so it can't cut off a detail.
     if has_detail_or_mark(text) {
-      closing = none
-    } else if closing is none and at > first + 1 {
-      is_rule = markup.is_rule(text) and title_level(lines, at - 1) == 0
-      if is_rule or is_as_large(title_level(lines, at), own_level) { closing = at }
+      end = none
+    } else if end is none and at > 1 {
+      level = if next_day is none { title_level(lines, at) } else { level_between_days(lines, at) }
+      is_rule = is_closing_rule and title_level(lines, at - 1) == 0
+      if is_rule or is_as_large(level, own_level) { end = at }
     }
   }
 
-  closing
+  end
+}
+
+// The level of the title at `at`, or 0. No rule ends a day here, so a title that's missed would be
+// deleted with all that's below it. But a line with nothing below may only divide two days.
+pub fn level_between_days(lines: [Line], at: Size) -> Int {
+  level = markup.underline_level(lines.get(at + 1)?.text else "")
+  text = lines[at].text.trim()
+  if level == 0 or not markup.has_text(text) or has_detail_or_mark(text) { return 0 }
+  if level == 2 and (text.ends_with(".") or markup.has_bullet(text)) { return 0 }
+
+  has_text_below = lines[at + 2..].find_where(line => markup.has_text(line.text)) is some(gap)
+    and title_level(lines, at + 2 + gap) == 0
+  if has_text_below { level } else { title_level(lines, at) }
 }
 
 fn has_detail_or_mark(line: Str) -> Bool {

@@ -58,13 +58,17 @@ pub fn apply(itinerary: Itinerary, plan: Plan, request: Request) -> Rewritten {
     style_of(itinerary.outline.sections.filter_map(section => copy section.heading), Habits {})
   var writer = Writer { before: itinerary.trip, plan, positions, style }
   var was = 0
-  for section in itinerary.outline.sections {
+  for place, section in itinerary.outline.sections {
     if section.heading is some(heading) {
       if positions[was] is some(at) { writer.write_day(section, heading, at, request.title()) }
       was += 1
     } else if section.overview is some(overview) {
       writer.write_overview(section, overview, request.title())
     } else {
+      if 0 < was < positions.size and positions[was - 1] is none {
+        writer.keep_gap(itinerary.outline.sections[place - 1], section)
+      }
+
       for line in section.lines {
         if itinerary.summary.get(line.number) is some(row) {
           if row.write(plan.trip) is some(text) { writer.write_line(Line { ..line, text }) }
@@ -101,6 +105,14 @@ fn Writer.write_day(edit self, section: Section, heading: Heading, at: Size, tit
     marked = new_title + mark_for(@plan.trip.days[added])
     @lines += added_day(section, @added_heading(heading, marked, added, @style))
   }
+}
+
+// An underlined title keeps the blank line above it, though that was the end of a day that has
+// gone. Without it, Markdown would run the title into the text above.
+fn Writer.keep_gap(edit self, above: Section, section: Section) {
+  gap = above.lines[above.lines.size - 1].text
+  is_underlined = markup.underline_level(section.lines.get(1)?.text else "") > 0
+  if is_underlined and gap.is_blank() and @lines.last()?.is_blank() == false { @lines.push(gap) }
 }
 
 // The position and the title of each new day that follows the one at `at`.
@@ -287,9 +299,12 @@ fn added_day(previous: Section, heading: Str) -> List<Text> {
   last_written = body.find_last_where(line => not line.is_blank() and not markup.is_rule(line))
     else panic("the Overnight line isn't blank")
 
+  // An underline belongs to its title, unlike a rule between days.
+  is_title = outline.level_between_days(previous.lines, last_written + 1) > 0
+
   var lines: List<Text> = [heading]
   if body[0].is_blank() or markup.is_rule(body[0]) { lines.push(body[0]) }
   lines.push(names.repeatable(overnight))
-  lines.extend(body[last_written + 1..])
+  lines.extend(body[last_written + (if is_title { 2 } else { 1 })..])
   lines
 }

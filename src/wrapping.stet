@@ -21,7 +21,7 @@ pub fn whole_lines(lines: [Line]) -> List<List<Line>> {
 }
 
 fn is_wrapped_onto(first: Str, next: Str) -> Bool {
-  if not has_text(first) or markup.heading_level(first) > 0 { return false }
+  if not markup.has_text(first) or markup.heading_level(first) > 0 { return false }
 
   // Two lines of a quotation are compared from its ">".
   quote = first[..first.skip(0, ascii_set(" >"))].trim_end()
@@ -31,13 +31,9 @@ fn is_wrapped_onto(first: Str, next: Str) -> Bool {
   }
 
   indentation(below) > indentation(above)
-    and has_text(below)
+    and markup.has_text(below)
     and not markup.has_bullet(below)
     and not has_label(below)
-}
-
-fn has_text(line: Str) -> Bool {
-  not line.chars.all(c => c.is_space() or c == '>') and not markup.is_rule(line)
 }
 
 fn indentation(line: Str) -> Int {
