@@ -1528,3 +1528,22 @@ test "an underlined section between two days isn't part of the day above it" wit
     )
   })
 }
+
+test "an added heading has the separators of the one before, and no stray bold" with scenarios {
+  usual = "## Day 5 – Fri 9 Apr – Rest day in Namche"
+  (heading, added) = each(
+    ("## Day 4 – Thu 8 Apr – Around Namche **[acclimatisation]**", usual),
+    ("## Day 4 – Thu 8 Apr – Around **Namche**", usual),
+    ("## Day 4 – Thu 8 Apr – **Namche** and Khumjung", usual),
+    ("## Day 4 / Thu 8 Apr / Around Namche", "## Day 5 / Fri 9 Apr / Rest day in Namche"),
+    ("## Day 4 • Thu 8 Apr • Around Namche", "## Day 5 • Fri 9 Apr • Rest day in Namche"),
+    ("## Day 4 (Thursday): Around Namche (8 Apr)", usual),
+  )
+  night = "- Overnight: Namche (3,440 m), Hotel Khangri"
+  with_example(() => {
+    text = edited(everest(), "## Day 4 – Thu 8 Apr – Around Namche [acclimatisation]", heading)
+    write_file("trek.md", edited(text, "tea.\n\n{night}", "tea.\n\n{night} **[acclimatisation]**"))
+    expect shift("insert trek.md --in Namche").exit_code == 0
+    expect saved().contains("\n{added}\n\n{night}\n\n## Day 6")
+  })
+}
