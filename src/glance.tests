@@ -12,6 +12,7 @@ test "the programme is the heading's title, wherever it stands, and without its 
     ("**Day 1 – 5 Apr 2027 – Jiri** (1,905 m)", "**Jiri** (1,905 m)"),
     ("Day 1 – 5 Apr 2027 – (Optional) a 5* hotel", "(Optional) a 5* hotel"),
     ("Day 1 | 5 Apr 2027 | Bus | [Jiri](map.html)", "Bus \\| [Jiri](map.html)"),
+    ("## Day 1 / 5 Apr 2027 • Jiri/Those **[spare]**", "Jiri/Those"),
     ("Day 1: 5 Apr 2027: All of [Day 1]", "All of [Day 1]"),
   )
   cell = if programme.is_empty() { " " } else { " {programme} " }

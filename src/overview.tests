@@ -321,6 +321,9 @@ test "a row that's added to a list is made from the row above" {
     ("- Day 1: Climb (April 5th)", "- Day 2: Rest day in Namche (April 6th)"),
     ("- Day 1: mon 5 Apr: Climb", "- Day 2: tue 6 Apr: Rest day in Namche"),
     ("- Day 1: Climb! mon 5 Apr", "- Day 2: Rest day in Namche – tue 6 Apr"),
+    ("- Day 1 / Mon 5 Apr / Climb", "- Day 2 / Tue 6 Apr / Rest day in Namche"),
+    ("- Day 1 • Climb", "- Day 2 • Rest day in Namche"),
+    ("- Day 1 (Monday): Climb (5 Apr)", "- Day 2 – Tue 6 Apr – Rest day in Namche"),
   )
   expect after_a_rest("At a glance\n{above}\nDay 2: On\nDay 3: 7 Apr\n")
     == "At a glance\n{above}\n{added}\nDay 3: On\nDay 4: 8 Apr\n"

@@ -325,6 +325,94 @@ test "a word in lower case that's part of the title is never edited" (seed: u64)
   }
 }
 
+// The heading and the Overnight line of a day that's added after a Day 1 that has these.
+fn Stay.added_after(self, heading: Str, overnight: Str = "Overnight: Jiri") -> (Text, Text) {
+  text = Stay { ..self, at: 0 }.spell("{heading}\n{overnight}\n")
+  wanted = Request { action: :insert(:after(1), 1, :rest, none) }
+  shifted = shift.apply(itinerary.read(text), agency_file.read(""), wanted)
+  lines = (shifted?.text else panic("it's a new request")).split('\n').list()
+  (lines[2], lines[3])
+}
+
+// Titles with bold or italics, written *, on a mark or on a part of them.
+const uneven_titles: List<Text> = [
+  "Around Jiri",
+  "Around Jiri *[acclimatisation]*",
+  "Around Jiri *[spare] [fixed]*",
+  "*[spare]* Around Jiri",
+  "Around *Jiri*",
+  "Around *Jiri [spare]*",
+  "*Jiri* and back",
+  "*Jiri* and *Those*",
+  "To *Jiri* and back",
+  "Around Jiri *(1,905 m)*",
+  "*Jiri* (1,905 m)",
+  "Around *[Jiri](maps/old_town)*",
+  "Around Jiri (*[spare]*)",
+  "The 5* hotel",
+]
+
+test "an added heading is the one before with a new title, whatever was in the old one" (
+  seed: u64,
+) {
+  stay = Stay { ..draw(seed).before, at: 1 }
+  var rng = random.new(seed)
+  for _ in 0..30 {
+    sign =
+      pick(edit rng, [" – ", ": ", " | ", " / ", "/", " • ", "; ", " ~ ", " → ", " ★ ", " \\- "])
+    shape = pick(edit rng, [
+      "## Day <n>{sign}DATE{sign}TITLE",
+      "## Day <n>{sign}TITLE{sign}DATE",
+      "## Day <n>{sign}TITLE (DATE)",
+      "## Day <n>{sign}TITLE (**DATE**)",
+      "## Day <n> (DATE){sign}TITLE ##\r",
+      "## **Day <n>**{sign}_DATE_{sign}TITLE",
+      "**Day <n>: DATE{sign}TITLE**",
+      "## Day <n>{sign}DATE{sign}**TITLE**",
+    ]).replace("DATE", "<Wd> <d> <Mon> <y>")
+
+    // Inside bold, a part of the title can only be in italics.
+    is_in_bold = shape.ends_with("TITLE**")
+    emphasis = if is_in_bold { "_" } else { pick(edit rng, ["*", "**", "***", "_", "__"]) }
+    drawn = uneven_titles[rng.below(uneven_titles.size)]
+    title = if drawn.count("*") > 1 { drawn.replace("*", emphasis) } else { copy drawn }
+    expect stay.added_after(shape.replace("TITLE", title)).0
+      == stay.spell(shape.replace("TITLE", "Rest day in Jiri"))
+  }
+}
+
+test "a heading whose shape can't be followed gives number, date and title, with dashes" {
+  stay = Stay { first_date: 20_913, size: 2, at: 1, later: 1 }
+  (heading, added) = each(
+    ("## Day 1 (Monday): Up (5 Apr 2027)", "## Day 2 – Tue 6 Apr 2027 – TITLE"),
+    ("## Day 1 (easy): Up (April 5th, 2027)\r", "## Day 2 – April 6th, 2027 – TITLE\r"),
+    ("## Day 1: (Optional) walk (Mon) 5 Apr 2027", "## Day 2 – Tue 6 Apr 2027 – TITLE"),
+    ("## Day 1 of 9: 5 Apr 2027: Up", "## Day 2 – 6 Apr 2027 – TITLE"),
+    ("## Day 1→Up→5 Apr 2027", "## Day 2 – 6 Apr 2027 – TITLE"),
+    ("## Day 1: 5 Apr 2027: Up :)", "## Day 2 – 6 Apr 2027 – TITLE"),
+    ("**Day 1 (Monday): Up (5 Apr 2027)**", "**Day 2 – Tue 6 Apr 2027 – TITLE**"),
+    ("**Day 1: 5 Apr 2027: Up** to Jiri", "**Day 2 – 6 Apr 2027** – TITLE"),
+    ("**Day 1: Up** to Jiri (5 Apr 2027)", "**Day 2** – 6 Apr 2027 – TITLE"),
+  )
+  expect stay.added_after(heading).0 == added.replace("TITLE", "Rest day in Jiri")
+}
+
+test "an added night has no bold or italics that were on a mark, and keeps any other" (seed: u64) {
+  stay = draw(seed).before
+  for line in [
+    "Overnight: Jiri, InnMARK",
+    "**Overnight:** JiriMARK, *Inn*",
+    "- _Overnight: JiriMARK_",
+  ] {
+    for mark in [" *[fixed]*", " *[fixed] [spare]*", " *[spare]* *[Day 1]*", " *(fixed)* [fixed]"] {
+      for emphasis in ["", "*", "**", "***", "__"] {
+        overnight = line.replace("MARK", mark.replace("*", emphasis))
+        expect stay.added_after(usual_heading, overnight).1 == line.replace("MARK", "")
+      }
+    }
+  }
+}
+
 // Ways to write one name, in either file.
 const name_styles: List<Text> = [
   "Lo Manthang",
