@@ -272,11 +272,32 @@ pub fn without(line: Str, is_unwanted: fn(Bracket) -> Bool) -> Text {
   var kept = "", done = 0
   for bracket in brackets(line) {
     if not is_unwanted(bracket) { continue }
-    kept.add(line[done..bracket.start - 1].trim_end())
-    done = bracket.after
+    kept.add(line[done..bracket.start - 1])
+    done = bracket.after + close_gap(edit kept, line[bracket.after..])
   }
 
   kept + line[done..]
+}
+
+// Something has been taken out between `kept` and `rest`. Drops the spaces before it, and any bold,
+// italics or parentheses that were around it alone. Returns how much of `rest` has to go too.
+fn close_gap(edit kept: Text, rest: Str) -> Size {
+  var dropped: Size = 0
+  while (kept.bytes.last(), rest.get(dropped)) is (some('*'), some('*'))
+      | (some('_'), some('_'))
+      | (some('('), some(')')) {
+    _ = kept.pop()
+    dropped += 1
+  }
+
+  // Bold that opens here goes on to the next word, and can't have a space before that.
+  bare = kept.trim_end_chars(ascii_set("*_"))
+  if bare.size < kept.size and bare.bytes.last() is some(' ' | '(' | '/') {
+    return rest.skip(dropped, " ")
+  }
+
+  kept.truncate(kept.trim_end().size)
+  dropped
 }
 
 pub type Mark = fixed | spare | acclimatisation
@@ -308,8 +329,9 @@ pub fn without_fixed_notes(line: Str) -> Text {
 
     // A reason may run on into the next line.
     size = parentheses_size(rest[at..])
-    kept += rest[..at].trim_end()
+    kept += rest[..at]
     rest = rest[if size > 0 { at + size } else { rest.trim_end().size }..]
+    rest = rest[close_gap(edit kept, rest)..]
   }
 
   kept + rest

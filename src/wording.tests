@@ -404,7 +404,13 @@ test "an added night has no bold or italics that were on a mark, and keeps any o
     "**Overnight:** JiriMARK, *Inn*",
     "- _Overnight: JiriMARK_",
   ] {
-    for mark in [" *[fixed]*", " *[fixed] [spare]*", " *[spare]* *[Day 1]*", " *(fixed)* [fixed]"] {
+    for mark in [
+      " *[fixed]*",
+      " *[fixed] [spare]*",
+      " *[spare]* *[Day 1]*",
+      " *(fixed)* [fixed]",
+      " *([Day 1])*",
+    ] {
       for emphasis in ["", "*", "**", "***", "__"] {
         overnight = line.replace("MARK", mark.replace("*", emphasis))
         expect stay.added_after(usual_heading, overnight).1 == line.replace("MARK", "")
