@@ -91,6 +91,9 @@
 - A weekday in lower case stays in lower case. It's prose if it's part of a longer word, as in
   `sun-baked` or `sun's`, or is next to a number of the title, as in `sat 2 hours`. An added heading
   gets a dash where its title would otherwise be next to such a weekday.
+- An added heading or row that falls back on dashes keeps the style of its date. It gets a short
+  weekday if the line before had one apart from its date. Bold that opened that line ends after the
+  number, the date or the title, as it did there.
 - A month needs its capital everywhere, and so does a weekday in a reference. An overview row's own
   date isn't a reference, even in square brackets.
 - If only "May" shows how months are written, the next month is shortened just if the weekday is.

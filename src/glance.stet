@@ -28,8 +28,8 @@ fn title_of(heading: Heading) -> Text {
 // Leaves out what separates the words from the rest of the heading, but not a mark that pairs with
 // one of their own, as in "Namche (3,440 m)". `earlier` and `later` are the text around `part`.
 fn words_in(part: Str, earlier: Str, later: Str) -> Text {
-  (before, tail) = unicode.split_prefix_where(part, c => markup.is_separator(c))
-  (words, after) = unicode.split_suffix_where(tail, c => markup.is_separator(c))
+  (before, tail) = unicode.split_prefix_where(part, c => markup.is_divider(c))
+  (words, after) = unicode.split_suffix_where(tail, c => markup.is_divider(c))
 
   opener = missing_opener(words)
   opened = if (earlier + before).contains(opener) { opener + words } else { copy words }

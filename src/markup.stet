@@ -13,6 +13,10 @@ pub fn is_separator(c: Char) -> Bool {
   c.is_space() or c is ':' | ',' | '.' | '-' | '–' | '—' | '|' | '·' | '(' | ')' | '*' | '_' | '#'
 }
 
+// What may stand between them, once a line is known to be a heading or a row. These few others
+// don't make it one, as "Day 5/6 is hard" shows.
+pub fn is_divider(c: Char) -> Bool { is_separator(c) or c is '/' | '•' | ';' }
+
 // 2 for "## Week one", and 0 for a line that isn't a Markdown heading.
 pub fn heading_level(line: Str) -> Int {
   level = line.skip(0, "#")
@@ -290,9 +294,9 @@ fn close_gap(edit kept: Text, rest: Str) -> Size {
     dropped += 1
   }
 
-  // Bold that opens here goes on to the next word, and can't have a space before that.
+  // Bold that opens here, or a sign that touched it, goes on to the next word with no space.
   bare = kept.trim_end_chars(ascii_set("*_"))
-  if bare.size < kept.size and bare.bytes.last() is some(' ' | '(' | '/') {
+  if bare.bytes.last() is some('(' | '/') or (bare.size < kept.size and bare.ends_with(" ")) {
     return rest.skip(dropped, " ")
   }
 

@@ -18,7 +18,7 @@ pub fn as_heading(parts: Heading) -> (Text, Heading) {
   }
 
   // A title that touched the number would hide it, as after "Day 1→Climb".
-  gap = if between.char_list().first() is some(c) and not markup.is_separator(c) { " " } else { "" }
+  gap = if between.char_list().first() is some(c) and not markup.is_divider(c) { " " } else { "" }
 
   // With no date, the title is the end of the line, as it is after a date.
   if parts.date is none {

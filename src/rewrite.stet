@@ -3,6 +3,7 @@ import ./dates { Habits }
 import ./itinerary { Itinerary }
 import ./markup { Heading }
 import ./names
+import ./new_headings { Pattern }
 import ./new_rows
 import ./outline { Line, Section }
 import ./overview { Overview }
@@ -103,7 +104,9 @@ fn Writer.write_day(edit self, section: Section, heading: Heading, at: Size, tit
 
   for (added, new_title) in @added_after(at, title) {
     marked = new_title + mark_for(@plan.trip.days[added])
-    @lines += added_day(section, @added_heading(heading, marked, added, @style))
+    text =
+      @added_line(heading, added, @style, (line, dash) => new_headings.heading(line, marked, dash))
+    @lines += added_day(section, text)
   }
 }
 
@@ -163,18 +166,36 @@ fn Writer.row_text(self, row: Row, at: Size, style: Style) -> Text {
 
 fn Writer.added_to_list(self, above: Heading, title: Str, at: Size, style: Style) -> Text {
   (bracket, parts) = new_rows.as_heading(above)
-  var text = @added_heading(parts, title, at, style)
+  var text = @added_line(parts, at, style, (line, dash) => new_headings.row(line, title, dash))
   text.insert(text.skip(parts.lead.size, dates.digits), bracket)
   new_rows.with_marks_paired(text, title)
 }
 
-// Right beside the new title, a weekday in lower case would be prose, so a dash has to part them.
-fn Writer.added_heading(self, previous: Heading, title: Str, at: Size, style: Style) -> Text {
-  text = @heading_text(retitled(previous, title), at, style)
+// `retitle` makes a heading or a row from the one before. Right beside the new title, a weekday in
+// lower case would be prose, so a dash has to part them.
+fn Writer.added_line(
+  self,
+  previous: Heading,
+  at: Size,
+  style: Style,
+  retitle: fn(Pattern, Str?) -> Text,
+) -> Text {
+  pattern = Pattern {
+    front: previous.lead + number_text(previous, at, style),
+    between: previous.between,
+    date: @date_text(previous, at, style),
+    rest: previous.rest,
+    weekday: if previous.date?.weekday is none {
+      dates.weekday_of(@plan.trip.date(at))
+    } else {
+      none
+    },
+  }
+
+  text = retitle(pattern, none)
   loses_weekday = previous.date?.has_lower_case_weekday() == true
-    and markup.split_at_date(text[previous.lead.size..].trim_start_chars(dates.digits)).1?.weekday
-      is none
-  if loses_weekday { @heading_text(retitled(previous, title, " – "), at, style) } else { text }
+    and markup.split_at_date(text[pattern.front.size..]).1?.weekday is none
+  if loses_weekday { retitle(pattern, " – ") } else { text }
 }
 
 // Brings the references up to date in all or part of the line that has this number.
@@ -253,42 +274,6 @@ fn title_for(day: Day, title: Str?) -> Text {
 
 fn mark_for(day: Day) -> Str {
   if day.is_acclimatisation { " [acclimatisation]" } else if day.is_spare { " [spare]" } else { "" }
-}
-
-// Puts `title` where the heading has its own, which may be before or after the date. Without a
-// `dash` to part it from the date, it keeps the heading's own separator.
-fn retitled(heading: Heading, title: Str, dash: Str? = none) -> Heading {
-  between = markup.without_brackets(heading.between)
-  rest = markup.without_brackets(heading.rest)
-
-  // Bold marks and a CR close the line, so they stay at its end.
-  text = rest.trim_end_chars(ascii_set(" \r*_#"))
-  closing = rest[text.size..]
-  parenthesis = if rest.count(")") > rest.count("(") { ")" } else { "" }
-
-  if separators_around(between) is some((before, after)) {
-    separator = if before.has('(') { after[..] } else { after.trim_prefix(")") }
-    return Heading {
-      ..heading,
-      between: "{before}{title}{dash else separator}",
-      rest: "{parenthesis}{closing}",
-    }
-  }
-
-  separator = match separators_around(text) {
-    some((before, _)) if not before.has('(') and before.contains(parenthesis) => before
-    else => "{parenthesis} – "
-  }
-
-  Heading { ..heading, between, rest: "{dash else separator}{title}{closing}" }
-}
-
-// What stands before and after the words of `text`, or none if it has no words.
-fn separators_around(text: Str) -> (Text, Text)? {
-  chars = text.char_list()
-  first = try chars.find_where(c => not markup.is_separator(c))
-  last = try chars.find_last_where(c => not markup.is_separator(c))
-  (chars[..first].map(c => "{c}").join(""), chars[last + 1..].map(c => "{c}").join(""))
 }
 
 // A new day, which takes its spacing and its Overnight line from the day before it.

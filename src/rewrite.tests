@@ -22,6 +22,9 @@ test "an added day's heading is in the style of the one before it" {
     ("Day 1 (5 Apr 2027, 6 hours)", "Day 2 (6 Apr 2027) – Rest day in Jiri"),
     ("Day 1 (5 Apr 2027): Arrive", "Day 2 (6 Apr 2027): Rest day in Jiri"),
     ("*Day 1 (5 Apr 2027)* [fixed]", "*Day 2 (6 Apr 2027) – Rest day in Jiri*"),
+    ("## Day 1 ✈ Fly: 5 Apr 2027", "## Day 2 Rest day in Jiri: 6 Apr 2027"),
+    ("Day 1: Arrive ****: 5 Apr 2027", "Day 2: Rest day in Jiri: 6 Apr 2027"),
+    ("Day 1 | 5 Apr 2027 | [fixed] | Arrive**", "Day 2 | 6 Apr 2027 | Rest day in Jiri"),
     ("Day 1 5 Apr 2027 (arrival)", "Day 2 6 Apr 2027 – Rest day in Jiri"),
   )
   expect rewritten("{heading}\nOvernight: Jiri\n")
