@@ -1547,3 +1547,14 @@ test "an added heading has the separators of the one before, and no stray bold" 
     expect saved().contains("\n{added}\n\n{night}\n\n## Day 6")
   })
 }
+
+test "a last heading for two days is a mistake" with scenarios {
+  with_example(() => {
+    text = edited(everest(), "- Flight: Kathmandu to Doha, QR 647 [fixed]\n", "")
+    write_file("trek.md", edited(text, "## Day 11", "## Day 11–12"))
+    expect shift(each("check trek.md", "insert trek.md --in Namche")) == CommandResult {
+      exit_code: 1,
+      stderr: "trek.md:63: this heading is for several days, and each needs its own\n",
+    }
+  })
+}
