@@ -853,6 +853,75 @@ test "a last day is counted or is a mistake, however its heading is set" (seed: 
   expect itinerary.read(stay.text(Page {}) + last.spell("Day <n> onwards is yours.")) succeeds
 }
 
+test "a heading for several days is a mistake at its own line, wherever it stands" (seed: u64) {
+  drawn = draw(seed).before
+  var rng = random.new(seed)
+  for at in [0, drawn.at, drawn.size - 1] {
+    stay = Stay { ..drawn, at, later: at + 1 }
+    link = pick(edit rng, [
+      "–",
+      "-",
+      "—",
+      "\u{2011}",
+      " – ",
+      "/",
+      " & ",
+      ", ",
+      " and ",
+      " to ",
+      " through ",
+      "+",
+      "–Day ",
+    ])
+    date = "<Wd> <d> <Mon> <y>"
+    for style in [
+      "## Day <n>{link}<+n> – {date} – Home",
+      "## **Day <n>**{link}**<+n>**: Home ({date})",
+      "## Days <n>{link}<+n>: Home",
+      "**Days <n>{link}<+n>:** {date}",
+      "Day <n>–<+n> {date}",
+      "Day <n>: {date} to <+Wd> <+d> <+Mon>: Home",
+      "Day <n>: <Month> <d>–<+d>",
+    ] {
+      var text = ""
+      for day in 0..stay.size {
+        heading = if day == at {
+          stay.spell(style)
+        } else {
+          Stay { ..stay, at: day }.spell(usual_heading)
+        }
+
+        is_covered = day == at + 1 and style.contains("<+n>")
+        if not is_covered { text += "{heading}\nOvernight: Jiri\n" }
+      }
+
+      expect itinerary.read(text) fails Mistakes { .. }
+      expect mistaken_lines(text).has(2 * at + 1)
+    }
+  }
+}
+
+test "a date or a number after a day's own doesn't make its heading one for several" (seed: u64) {
+  case = draw(seed)
+  last = Stay { ..case.after, at: case.after.size - 1 }
+  for heading in [
+    "## Day <n>-<d> <Month> <y>",
+    "Day <n>–<d> <Month> <y>–Walk",
+    "Day <n> – <dth> of <Month> <y>",
+    "Day <n> – 20 km – <d> <Month> <y>",
+    "Day <n> – 24-hour bus – <d> <Month> <y>",
+    "Day <n> – 4,410 m – <d> <Month> <y> – 20 km",
+    "Day <n> – 23:10 flight – <d> <Month> <y>",
+    "Day <n>-<d> <Month> <y>-20 km",
+    "Day <n> – <d> <Month> <y> – 1 May parade",
+  ] {
+    expect case.run(Page { heading }).text.contains("{last.spell(heading)}\n")
+  }
+
+  // A part of the trip may have a title, so long as its days have their own headings.
+  expect case.run(Page { introduction: "# Days 1–3: The approach" }) succeeds
+}
+
 test "what's below a rule or a title stays last, when days are added or removed above it" (
   seed: u64,
 ) {
