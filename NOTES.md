@@ -113,6 +113,8 @@
 - In the last day, an underlined title or a rule with no blank line above only ends the day if none
   of its details or marks are below.
 - An underlined title between days keeps the blank line above it when the day above is taken out.
+- `## Days 5–8` is the title of a part if Day 5 has a heading of its own. A line that starts so but
+  has no `#` and no date is always prose.
 - A line that starts with the number of the day after the last, and has its date, is a mistake,
   whatever weekday it gives.
 - A mark or a reference that's wrapped over two lines is a mistake too. So is a mark that has

@@ -8,9 +8,12 @@ import ./names
 import ./outline { Line, Outline, Section }
 import ./references
 import ./rules { overviews_match }
+import ./several_days
 import ./summary
 import ./trip { Day, Flight, Name, Stay, Trip }
 import ./wrapping
+
+const for_several_days = "this heading is for several days, and each needs its own"
 
 pub data Itinerary { outline: Outline, trip: Trip, summary: Map<Int, summary.Row> }
 
@@ -179,6 +182,7 @@ fn may_be_misspelled_mark(bracket: Bracket, line: Str, is_row: Bool) -> Bool {
 
 // Checks that the days are numbered and dated in order, and returns the first one's date.
 fn read_dates(parts: Outline, edit found: Mistakes) -> Date? {
+  check_none_is_for_days(parts, edit found)
   headings =
     parts.sections.filter_map(section => (section.lines[0].number, copy try section.heading))
   if headings.is_empty() {
@@ -190,6 +194,15 @@ fn read_dates(parts: Outline, edit found: Mistakes) -> Date? {
   for at, (line, heading) in headings {
     if heading.number.to_int() != at + 1 {
       found.add(line, "expected Day {at + 1} here. To mention a day, write [Day {heading.number}]")
+      return none
+    }
+
+    if several_days.in_number(
+      heading.lead,
+      heading.number,
+      markup.without_brackets(heading.between),
+    ) {
+      found.add(line, for_several_days)
       return none
     }
   }
@@ -208,10 +221,25 @@ fn read_dates(parts: Outline, edit found: Mistakes) -> Date? {
 
     if heading.date?.names(date) != true {
       found.add(line, "Day {at + 1} should be dated {dates.show(date)}")
+    } else if several_days.in_date(heading, date) {
+      found.add(line, for_several_days)
     }
   }
 
   anchor - dated
+}
+
+// "## Days 5–8" may be the title of a part of the trip, but not if it stands in place of Day 5.
+fn check_none_is_for_days(parts: Outline, edit found: Mistakes) {
+  numbers = Set.of(parts.sections.filter_map(section => section.heading?.number.to_int()))
+  var due = 1
+  for section in parts.sections {
+    if section.heading is not none { due += 1 }
+    if section.overview is not none or numbers.has(due) { continue }
+    for line in section.lines {
+      if several_days.first_of_days(line.text) == due { found.add(line.number, for_several_days) }
+    }
+  }
 }
 
 fn read_days(parts: Outline, edit found: Mistakes) -> List<Frozen<Day>> {

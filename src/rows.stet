@@ -4,6 +4,7 @@ import unicode
 import ./dates { WrittenDate }
 import ./markup { Bracket, Heading }
 import ./outline { Line }
+import ./several_days
 import ./summary
 import ./trip { Name }
 
@@ -114,7 +115,7 @@ fn read_table_row(line: Line, columns: [Column]) -> Row? {
   Row {
     line,
     parts,
-    is_for_several_days: names_more_days(lead, number, plain[number_end..cells[0].end]),
+    is_for_several_days: several_days.in_number(lead, number, plain[number_end..cells[0].end]),
     needs_date: columns.has(:date),
     nights,
   }
@@ -140,7 +141,7 @@ fn read_list_row(line: Line) -> Row? {
   }
 
   (between, date, rest) = split
-  is_for_several_days = names_more_days(lead, number, plain[end..end + between.size])
+  is_for_several_days = several_days.in_number(lead, number, plain[end..end + between.size])
   parts = Heading { lead, number, between, date, rest }
 
   Row { line, parts, is_for_several_days }
@@ -213,25 +214,6 @@ fn read_number(text: Str) -> (Text, Text)? {
 }
 
 fn is_mark_or_space(c: Char) -> Bool { c.is_space() or c is '*' | '_' | '[' }
-
-// Whether `after` goes on from `number` to a later day, as in "3–4", "3 and 4" or "3 – Day 4:
-// Rest". It doesn't in "3 – 4 hours" or "3 – 4,410 m".
-fn names_more_days(lead: Str, number: Str, after: Str) -> Bool {
-  if lead.lower_ascii().contains("days") { return true }
-
-  plain = after.split_in(ascii_set("*_[]")).list().join("").lower_ascii()
-  (link, rest) = unicode.split_prefix_where(plain, c => not c.is_digit())
-  (digits, ending) = unicode.split_prefix_where(rest, c => c.is_digit())
-  (some(first), some(next)) = (number.to_int(), digits.to_int()) else return false
-  if next <= first { return false }
-
-  sign = unicode.trim(unicode.trim(link).trim_suffix("day"))
-  if link is "-" | "–" or sign is "and" | "&" | "+" | "to" { return true }
-  sign is "-" | "–" | "—" | "," | "/" and match unicode.trim(ending).char_list() {
-    [] => true
-    [c, ..] => markup.is_separator(c) and not (ending.char_list().get(1) else ' ').is_digit()
-  }
-}
 
 fn read_night(cell: Str) -> Night {
   text = markup.without_brackets(cell).replace("\\|", "|")

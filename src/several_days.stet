@@ -1,0 +1,62 @@
+// Recognizes a heading or a row that's for several days. Only its first number and its first date
+// would be corrected.
+import time
+import unicode
+import ./dates { Date }
+import ./markup { Heading }
+
+// Whether `after` goes on from `number` to a later day, as in "3–4", "3 and 4" or "3 – Day 4:
+// Rest". It doesn't in "3 – 4 hours", "3 – 4-hour walk" or "3 – 4,410 m".
+pub fn in_number(lead: Str, number: Str, after: Str) -> Bool {
+  if lead.lower_ascii().contains("days") { return true }
+
+  plain = after.split_in(ascii_set("*_[]")).list().join("").lower_ascii()
+  (link, rest) = unicode.split_prefix_where(plain, c => not c.is_digit())
+  (digits, ending) = unicode.split_prefix_where(rest, c => c.is_digit())
+  (some(first), some(next)) = (number.to_int(), digits.to_int()) else return false
+  if next <= first { return false }
+
+  sign = unicode.trim(unicode.trim(link).trim_suffix("day"))
+  is_dash(link)
+    or is_joining(sign)
+    or ((is_dash(sign) or sign is "," | "/") and ends_phrase(ending))
+}
+
+// Whether a heading goes on from its `date` to another, as in "15 Apr – 16 Apr" or "Apr 15–16".
+pub fn in_date(heading: Heading, date: Date) -> Bool {
+  if markup.split_at_date(heading.rest) is (link, some(other), ending)
+      and (is_dash(unicode.trim(link)) or is_joining(unicode.trim(link))) {
+    return not other.falls_on(date) and ends_phrase(ending)
+  }
+
+  (link, rest) = unicode.split_prefix_where(heading.rest, c => not c.is_digit())
+  (digits, ending) = unicode.split_prefix_where(rest, c => c.is_digit())
+  is_dash(link)
+    and Date.of(date + 1) is some(next)
+    and digits.to_int() == time.Date.from_day_number(next).day
+    and ends_phrase(ending)
+}
+
+// The first number of a line such as "## Days 11–12", which isn't read as a day's heading. Unless
+// it's a Markdown heading, it needs a date, since it may be a sentence.
+pub fn first_of_days(line: Str) -> Int? {
+  start = line.skip(0, ascii_set(" \t#*_"))
+  if not line[start..].first_bytes(4).equals_no_case_ascii("days") { return none }
+
+  heading = try markup.read_heading("# Day{line[start + 4..]}")
+  if markup.heading_level(line) == 0 and heading.date is none { return none }
+  heading.number.to_int()
+}
+
+fn is_dash(text: Str) -> Bool { text is "-" | "–" | "—" | "\u{2010}" | "\u{2011}" }
+
+fn is_joining(text: Str) -> Bool { text is "and" | "&" | "+" | "to" | "through" }
+
+// Whether a number or a date that has this after it stands by itself, with no unit or other word.
+fn ends_phrase(ending: Str) -> Bool {
+  if ending.starts_with("-") and ending.get(1) is some('a'..='z') { return false }
+  match unicode.trim(ending).char_list() {
+    [] => true
+    [c, ..] => markup.is_divider(c) and not (ending.char_list().get(1) else ' ').is_digit()
+  }
+}
