@@ -1558,3 +1558,345 @@ test "a last heading for two days is a mistake" with scenarios {
     }
   })
 }
+
+test "a date in a fixed line with no label stops the change" with scenarios {
+  trek = """
+    ## Day 1 – Mon 5 Apr 2027 – Up
+    - Helicopter back on [7 April] [fixed: paid]
+    - Overnight: Namche, Hotel Khangri
+
+    ## Day 2 – Tue 6 Apr – On
+    - Overnight: Tengboche, Tashi Delek
+
+    ## Day 3 – Wed 7 Apr – Home
+
+    ## Nights
+    - Namche: 1 night
+    - Tengboche: 1 night
+
+    """
+  with_files(trek, "# No flights or permits\n", () => {
+    result = shift("insert trek.md --after 1")
+    expect result.exit_code == 1 and result.stdout == "" and saved() == trek
+    expect result.stderr.contains("fixed booking")
+  })
+}
+
+test "a night that's wrapped inside its lodge's name is a mistake" with scenarios {
+  trek = """
+    ## Day 1 – Mon 5 Apr 2027 – Up
+    - Overnight: Phakding, Sherpa Guide Lodge
+
+    ## Day 2 – Tue 6 Apr – On
+    - Overnight: Namche (3,440 m), Hotel
+      Khangri
+
+    ## Day 3 – Wed 7 Apr – Home
+
+    ## Nights
+    - Phakding: 1 night
+    - Namche: 1 night
+
+    """
+  with_files(trek, "# No flights or permits\n", () => {
+    result = shift("insert trek.md --after 1")
+    expect result.exit_code == 1 and result.stdout == "" and saved() == trek
+    expect result.stderr.contains("trek.md:5:")
+  })
+}
+
+test "bookings that differ in their brackets are listed apart" with scenarios {
+  trek = """
+    ## Day 1 – Mon 5 Apr 2027 – Up
+    - Overnight: Namche, Hotel Khangri
+
+    ## Day 2 – Tue 6 Apr – Khumjung
+    - Booking: Porters [x2]
+    - Overnight: Namche, Hotel Khangri
+
+    ## Day 3 – Wed 7 Apr – Home
+    - Booking: Porters [x4]
+
+    ## Nights
+    - Namche: 2 nights
+
+    """
+  with_files(trek, "# No flights or permits\n", () => {
+    expect shift("insert trek.md --after 1") == CommandResult {
+      stdout: """
+        The trip now has 4 days, from Mon 5 Apr 2027 to Thu 8 Apr 2027. It had 3.
+
+        Added:
+          Day 2, Tue 6 Apr 2027, in Namche, as requested
+
+        Moved:
+          Days 2–3 to Days 3–4, 1 day later
+
+        Reservations to change:
+          Booking: Porters [x2]
+            cancel Tue 6 Apr 2027
+            book   Wed 7 Apr 2027
+          Booking: Porters [x4]
+            cancel Wed 7 Apr 2027
+            book   Thu 8 Apr 2027
+          Lodge: Namche, Hotel Khangri
+            book   Wed 7 Apr 2027
+
+        """,
+    }
+  })
+}
+
+test "a stay is one reservation, whatever notes its village has" with scenarios {
+  trek = """
+    ## Day 1 – Mon 5 Apr 2027 – Arrive
+    - Overnight: Kathmandu, Hotel Shanker
+
+    ## Day 2 – Tue 6 Apr – The hills
+    - Overnight: Nagarkot, Peaceful Cottage
+
+    ## Day 3 – Wed 7 Apr – Back to town
+    - Overnight: Kathmandu (Thamel), Hotel Shanker
+
+    ## Day 4 – Thu 8 Apr – Patan
+    - Overnight: Kathmandu (1,400 m / 4,600 ft), Hotel Shanker
+
+    ## Day 5 – Fri 9 Apr – Home
+
+    ## Nights
+    - Kathmandu: 3 nights
+    - Nagarkot: 1 night
+
+    """
+  with_files(trek, "# No flights or permits\n", () => {
+    expect shift("insert trek.md --in Nagarkot") == CommandResult {
+      stdout: """
+        The trip now has 6 days, from Mon 5 Apr 2027 to Sat 10 Apr 2027. It had 5.
+
+        Added:
+          Day 3, Wed 7 Apr 2027, in Nagarkot, as requested
+
+        Moved:
+          Days 3–5 to Days 4–6, 1 day later
+
+        Reservations to change:
+          Lodge: Kathmandu, Hotel Shanker
+            cancel Wed 7 Apr 2027
+            book   Fri 9 Apr 2027
+          Lodge: Nagarkot, Peaceful Cottage
+            book   Wed 7 Apr 2027
+
+        """,
+    }
+  })
+}
+
+test "underlined parts stay in place, as a day is added and a spare day goes" with scenarios {
+  trek = """
+    ## Day 1 – Mon 5 Apr 2027 – Up
+    - Overnight: Namche, Hotel Khangri
+
+    Part two: the way down
+    ======================
+
+    ## Day 2 – Tue 6 Apr – Down
+    - Overnight: Lukla, Paradise Lodge
+
+    ## Day 3 – Wed 7 Apr – In hand [spare]
+    - Overnight: Lukla, Paradise Lodge
+
+    Part three: going home
+    ----------------------
+
+    Bring your passport.
+
+    ## Day 4 – Thu 8 Apr – Home [fixed]
+
+    ## Nights
+    - Namche: 1 night
+    - Lukla: 2 nights
+
+    """
+  with_files(trek, "# No flights or permits\n", () => {
+    expect shift("insert trek.md --after 1 --dry-run") == CommandResult {
+      stdout: """
+        The trip now has 4 days, from Mon 5 Apr 2027 to Thu 8 Apr 2027. It had 4.
+
+        Added:
+          Day 2, Tue 6 Apr 2027, in Namche, as requested
+
+        Taken out:
+          Day 3 – Wed 7 Apr – In hand [spare]
+            - Overnight: Lukla, Paradise Lodge
+
+        Moved:
+          Day 2 to Day 3, 1 day later
+
+        Reservations to change:
+          Lodge: Lukla, Paradise Lodge
+            cancel Tue 6 Apr 2027
+          Lodge: Namche, Hotel Khangri
+            book   Tue 6 Apr 2027
+
+        @@ -3,2 +3,5 @@
+        {" "}
+        +## Day 2 – Tue 6 Apr 2027 – Rest day in Namche
+        +- Overnight: Namche, Hotel Khangri
+        +
+         Part two: the way down
+        @@ -6,6 +9,3 @@
+        {" "}
+        -## Day 2 – Tue 6 Apr – Down
+        -- Overnight: Lukla, Paradise Lodge
+        -
+        -## Day 3 – Wed 7 Apr – In hand [spare]
+        +## Day 3 – Wed 7 Apr – Down
+         - Overnight: Lukla, Paradise Lodge
+        @@ -20,3 +20,5 @@
+         ## Nights
+        -- Namche: 1 night
+        -- Lukla: 2 nights
+        +- Namche: 2 nights
+        +- Lukla: 1 night
+        +
+        +<!-- trekshift: insert 1 rest after day 1 -->
+
+        This was a dry run, so nothing was changed.
+
+        """,
+    }
+  })
+}
+
+test "an added heading keeps its slashes, and drops a mark's bold" with scenarios {
+  trek = """
+    ## Day 1 / Mon 5 Apr 2027 / Around Namche **[acclimatisation]**
+    - Overnight: Namche, Hotel Khangri
+
+    ## Day 2 / Tue 6 Apr 2027 / Home
+
+    ## Nights
+    - Namche: 1 night
+
+    """
+  with_files(trek, "# No flights or permits\n", () => {
+    expect shift("insert trek.md --after 1 --dry-run") == CommandResult {
+      stdout: """
+        The trip now has 3 days, from Mon 5 Apr 2027 to Wed 7 Apr 2027. It had 2.
+
+        Added:
+          Day 2, Tue 6 Apr 2027, in Namche, as requested
+
+        Moved:
+          Day 2 to Day 3, 1 day later
+
+        Reservations to change:
+          Lodge: Namche, Hotel Khangri
+            book   Tue 6 Apr 2027
+
+        @@ -3,5 +3,10 @@
+        {" "}
+        -## Day 2 / Tue 6 Apr 2027 / Home
+        +## Day 2 / Tue 6 Apr 2027 / Rest day in Namche
+        +- Overnight: Namche, Hotel Khangri
+        +
+        +## Day 3 / Wed 7 Apr 2027 / Home
+        {" "}
+         ## Nights
+        -- Namche: 1 night
+        +- Namche: 2 nights
+        +
+        +<!-- trekshift: insert 1 rest after day 1 -->
+
+        This was a dry run, so nothing was changed.
+
+        """,
+    }
+  })
+}
+
+test "a last heading for Days 2–3 is a mistake" with scenarios {
+  trek = """
+    ## Day 1 – Mon 5 Apr 2027 – Arrive
+    - Overnight: Kathmandu, Hotel Shanker
+
+    ## Day 2–3 – Tue 6 Apr – Home
+
+    ## Nights
+    - Kathmandu: 1 night
+
+    """
+  with_files(trek, "# No flights or permits\n", () => {
+    result = shift("insert trek.md --after 1")
+    expect result.exit_code == 1 and result.stdout == "" and saved() == trek
+    expect result.stderr.contains("trek.md:4:")
+  })
+}
+
+test "indented lines below a heading, and a sub-item, aren't wrapped" with scenarios {
+  trek = """
+    ## Day 1 – Mon 5 Apr 2027 – Up [fixed]
+      Porters come with us until [Day 2].
+      Overnight: Namche, Hotel Khangri
+      The lodge has hot showers.
+
+    ## Day 2-6 Apr – Down
+    - Overnight: Lukla, Paradise Lodge
+      - Twin rooms
+
+    ## Day 3 – Wed 7 Apr – Home
+
+    ## Nights
+    - Namche: 1 night
+    - Lukla: 1 night
+
+    """
+  with_files(trek, "# No flights or permits\n", () => {
+    expect shift("insert trek.md --after 1 --dry-run") == CommandResult {
+      stdout: """
+        The trip now has 4 days, from Mon 5 Apr 2027 to Thu 8 Apr 2027. It had 3.
+
+        Added:
+          Day 2, Tue 6 Apr 2027, in Namche, as requested
+
+        Moved:
+          Days 2–3 to Days 3–4, 1 day later
+
+        Reservations to change:
+          Lodge: Lukla, Paradise Lodge
+            cancel Tue 6 Apr 2027
+            book   Wed 7 Apr 2027
+          Lodge: Namche, Hotel Khangri
+            book   Tue 6 Apr 2027
+
+        @@ -1,3 +1,3 @@
+         ## Day 1 – Mon 5 Apr 2027 – Up [fixed]
+        -  Porters come with us until [Day 2].
+        +  Porters come with us until [Day 3].
+           Overnight: Namche, Hotel Khangri
+        @@ -5,3 +5,6 @@
+        {" "}
+        -## Day 2-6 Apr – Down
+        +## Day 2 – Tue 6 Apr 2027 – Rest day in Namche
+        +  Overnight: Namche, Hotel Khangri
+        +
+        +## Day 3-7 Apr – Down
+         - Overnight: Lukla, Paradise Lodge
+        @@ -9,6 +12,8 @@
+        {" "}
+        -## Day 3 – Wed 7 Apr – Home
+        +## Day 4 – Thu 8 Apr – Home
+        {" "}
+         ## Nights
+        -- Namche: 1 night
+        +- Namche: 2 nights
+         - Lukla: 1 night
+        +
+        +<!-- trekshift: insert 1 rest after day 1 -->
+
+        This was a dry run, so nothing was changed.
+
+        """,
+    }
+  })
+}
