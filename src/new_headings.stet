@@ -193,9 +193,10 @@ fn Words.goes_on_from_number(self) -> Bool {
   unicode.trim(@before) is "" | "/" and @words[0] is 'a'..='z' | '0'..='9'
 }
 
-// Whether only spaces part these words from the number and the date, though they open with a sign.
-// That may be a picture in the title, or a separator, as in "Day 4 ★ Around Namche ★ 8 Apr".
+// Whether it's unclear where the title starts. "(Thursday): Up (3,440 m)" isn't all in parentheses,
+// and the picture in "Day 4 ★ Up ★ 8 Apr" may be a separator or a part of the title.
 fn Words.is_unclear(self) -> Bool {
+  if @before.has('(') { return @words.find_or_end(')') < @words.find_or_end('(') }
   (@before + @after).is_blank() and @words.char_list().first() is some(c) and is_picture(c)
 }
 

@@ -387,6 +387,7 @@ test "a heading whose shape can't be followed gives number, date and title, with
     ("## Day 1 (Monday): Up (5 Apr 2027)", "## Day 2 – Tue 6 Apr 2027 – TITLE"),
     ("## Day 1 (easy): Up (April 5th, 2027)\r", "## Day 2 – April 6th, 2027 – TITLE\r"),
     ("## Day 1: (Optional) walk (Mon) 5 Apr 2027", "## Day 2 – Tue 6 Apr 2027 – TITLE"),
+    ("## Day 1 (Monday): Up (1,905 m): 5 Apr 2027", "## Day 2 – Tue 6 Apr 2027 – TITLE"),
     ("## Day 1 of 9: 5 Apr 2027: Up", "## Day 2 – 6 Apr 2027 – TITLE"),
     ("## Day 1 ★ 5 Apr 2027 ★ Up", "## Day 2 – 6 Apr 2027 – TITLE"),
     ("Day 1 _Up_ and on, 5 Apr 2027", "Day 2 – 6 Apr 2027 – TITLE"),
