@@ -100,13 +100,16 @@ fn check_fixed_notes(parts: Outline, days: [Frozen<Day>], edit found: Mistakes) 
 
 // A detail is read from one line, so a reservation would lose the rest of its name.
 fn check_details_are_whole(parts: Outline, edit found: Mistakes) {
-  for section in parts.days() {
+  for section in parts.sections {
+    if section.heading is none { continue }
     for whole in wrapping.whole_lines(section.lines[1..]) {
       line = whole[0]
       label = markup.read_detail(line.text)?.label else continue
       if whole.size > 1 {
         found.add(line.number, "this is wrapped onto the next line. It has to be all on one line")
-      } else if label == :overnight and names.lodge(line.text).key.ends_with(",") {
+      } else if label == :overnight
+          and line.text.has(',')
+          and names.lodge(line.text).key.ends_with(",") {
         found.add(line.number, "this ends in a comma. The lodge has to be on the same line")
       }
     }

@@ -81,15 +81,23 @@ fn without(lines: [Line], numbers: Set<Int>) -> List<Line> {
 
 // No overview stands between two days, so these lines have all of the days, or none.
 fn sections_in(lines: [Line]) -> List<Section> {
-  var sections = List<Section>(), end: Int? = none
-  for at, line in lines {
+  var sections = List<Section>()
+  for line in lines {
     heading = markup.read_heading(line.text)
-    if heading is not none or sections.last()?.ends_at(line) != false or at == end {
-      if heading is not none { end = early_end(lines[at..]).map(size => at + size) }
+    if heading is not none or sections.last()?.ends_at(line) != false {
       sections.push(Section { heading, lines: [] })
     }
 
     sections[sections.size - 1].lines.push(line)
+  }
+
+  last_day = sections.find_last_where(section => section.heading is not none)
+  for at in reverse 0..sections.size {
+    if sections[at].heading is not none
+        and early_end(sections[at].lines, at == last_day) is some(end) {
+      below = sections[at].lines.split_off(end)
+      sections.insert(at + 1, Section { heading: none, lines: below })
+    }
   }
 
   sections
@@ -108,27 +116,24 @@ fn is_as_large(level: Int, own_level: Int) -> Bool {
 }
 
 // A day also ends at an underlined title that's as large as its heading, and the last day at a rule
-// across the page. `rest` starts at that heading. Returns the line's position, if there is one.
-fn early_end(rest: [Line]) -> Size? {
-  day = Section { heading: markup.read_heading(rest[0].text), lines: [rest[0]] }
-  underline = markup.underline_level(rest.get(1)?.text else "")
-  own_level = if underline > 0 { underline } else { markup.heading_level(rest[0].text) }
+// across the page. Returns that line's position in the day's `lines`, if there is one.
+fn early_end(lines: [Line], is_last: Bool) -> Size? {
+  if not lines.any(line => markup.is_rule(line.text)) { return none }
 
-  next_day = rest[1..].find_where(line => markup.read_heading(line.text) is not none)
-  below = rest[1..1 + (next_day else rest.size - 1)]
-  lines = rest[..1 + (below.find_where(line => day.ends_at(line)) else below.size)]
+  underline = markup.underline_level(lines.get(1)?.text else "")
+  own_level = if underline > 0 { underline } else { markup.heading_level(lines[0].text) }
 
   var end: Size? = none
   for at in 1..lines.size {
     text = lines[at].text
-    is_closing_rule = next_day is none and markup.is_rule(text)
+    is_closing_rule = is_last and markup.is_rule(text)
     if is_closing_rule and lines[at - 1].text.is_blank() { return end else at }
 
     // A rule that touches the text above may only be an underline, so it can't cut off a detail.
     if has_detail_or_mark(text) {
       end = none
     } else if end is none and at > 1 {
-      level = if next_day is none { title_level(lines, at) } else { level_between_days(lines, at) }
+      level = if is_last { title_level(lines, at) } else { level_between_days(lines, at) }
       is_rule = is_closing_rule and title_level(lines, at - 1) == 0
       if is_rule or is_as_large(level, own_level) { end = at }
     }
