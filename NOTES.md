@@ -5,6 +5,8 @@
 - Is `Meals:` a "label of its own", which keeps an indented line from being part of the one above?
   For now it is, as well as the four that are read. So `Return: [11 April]`, indented below a
   `[fixed]` line, follows its day unless it has a `[fixed]` too.
+- Should the fallback for `Day 4 (Thursday): Around Namche (8 Apr)` give "Fri 9 Apr", or just "9 Apr"
+  in the style of its date? For now it gives "Fri 9 Apr", since that heading has a weekday.
 
 ## Rules that must always hold
 
@@ -71,8 +73,8 @@
   "(3,440 m)" is ignored in both files, and so is any note in parentheses after a village. When a
   route is looked up in the agency's file, its notes are ignored, and a dash or an arrow means "to".
   Any other difference makes another lodge or flight.
-- Square brackets are no part of a village or a route. Nor is a height in them part of a lodge or a
-  flight. An added day repeats those that are in its lodge's name.
+- Words in square brackets are no part of a village or a route. Nor is a height in them part of a
+  lodge or a flight. An added day repeats those that are in its lodge's name.
 - "Namche" and "Namche Bazaar" are two villages in where a day starts, in the summary, in a stay and
   in the reservations.
 - A permit's villages are parted by commas, semicolons, "and" or "&", unless those are inside a note.
