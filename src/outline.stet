@@ -150,6 +150,10 @@ pub fn level_between_days(lines: [Line], at: Size) -> Int {
   if level == 0 or not markup.has_text(text) or has_detail_or_mark(text) { return 0 }
   if level == 2 and (text.ends_with(".") or markup.has_bullet(text)) { return 0 }
 
+  // The end of a wrapped line stays with its start, which may be a fixed booking.
+  is_indented = lines[at].text.char_list().first() is some(c) and (c.is_space() or c == '>')
+  if is_indented and markup.has_text(lines[at - 1].text) { return 0 }
+
   has_text_below = lines[at + 2..].find_where(line => markup.has_text(line.text)) is some(gap)
     and title_level(lines, at + 2 + gap) == 0
   if has_text_below { level } else { title_level(lines, at) }

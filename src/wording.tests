@@ -1011,6 +1011,7 @@ test "a rule between days, or a title above a day's details, leaves that day who
     "\nSleep well.\n===\n\n",
     "Sleep well\n---\n",
     "\n- Sleep well\n---\n\n",
+    "- We say\n  Sleep well\n---\nUntil noon\n",
     "\nSleep well\n\n---\nUntil noon\n",
     "\nSleep well\n===\n\nBooking: Pillow\n",
     "\nSleep well\n---\n### If need be\n[spare]\n",
