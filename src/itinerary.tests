@@ -1,9 +1,5 @@
 import ./samples { edited, everest }
-
-fn mistakes_in(text: Str) -> Text {
-  _ = read(text) catch found { return found.describe("trek") }
-  ""
-}
+import ./texts { mistakes_in }
 
 // The mistakes in the example, after one edit.
 fn mistakes_after(phrase: Str, replacement: Str) -> Text {

@@ -5,17 +5,16 @@ import server/scenarios {
 }
 import ./samples { agency_text, edited, everest }
 
-// Runs a test's commands on a machine that has the example.
-fn with_example(scene: fn()) {
-  scenarios.run(
-    main,
-    autostart: false,
-    files: [("trek.md", everest()), ("agency", agency_text())],
-    scene,
-  )
+// Runs a test's commands on a machine that has this itinerary and this agency's file.
+pub fn with_files(trek: Str, supplied: Str, scene: fn()) {
+  scenarios.run(main, autostart: false, files: [("trek.md", trek), ("agency", supplied)], scene)
 }
 
-fn shift(arguments: Str) -> CommandResult { run_command("{arguments} --agency agency") }
+pub fn with_example(scene: fn()) { with_files(everest(), agency_text(), scene) }
+
+pub fn shift(arguments: Str) -> CommandResult { run_command("{arguments} --agency agency") }
+
+pub fn saved() -> Text { read_file("trek.md") else panic("the itinerary has gone") }
 
 test "check describes a sound itinerary" with scenarios {
   with_example(() => {
@@ -67,8 +66,6 @@ test "a missing file is reported" with scenarios {
       == CommandResult { exit_code: 2, stderr: "trekshift: \"x\": no such file or folder\n" }
   })
 }
-
-fn saved() -> Text { read_file("trek.md") else panic("the itinerary has gone") }
 
 test "a rest day is added, and the spare day absorbs it" with scenarios {
   with_example(() => {
@@ -447,11 +444,6 @@ test "the terms below a rule aren't removed with the last day" with scenarios {
     expect shift("remove trek.md --day 2").exit_code == 0
     expect saved().contains("Pay first.")
   })
-}
-
-// Runs a test's commands on a machine that has this itinerary and this agency's file.
-fn with_files(trek: Str, supplied: Str, scene: fn()) {
-  scenarios.run(main, autostart: false, files: [("trek.md", trek), ("agency", supplied)], scene)
 }
 
 const two_spellings = """

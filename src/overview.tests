@@ -1,9 +1,8 @@
 import random
-import ./agency { Agency }
 import ./itinerary
-import ./request { Action, Request }
 import ./samples { edited }
-import ./shift { Refused, Shifted }
+import ./shift { Refused }
+import ./texts { changed, mistakes_in, rest_after }
 
 const days = """
   ## Day 1 – Mon 5 Apr 2027 – Up to Namche
@@ -25,11 +24,6 @@ const glance = """
   | 3 | 7 Apr | Leave | – |
 
   """
-
-fn mistakes_in(text: Str) -> Text {
-  _ = itinerary.read(text) catch found { return found.describe("trek") }
-  ""
-}
 
 // The mistakes in the table, after one edit.
 fn mistakes_after(phrase: Str, replacement: Str) -> Text {
@@ -170,10 +164,6 @@ test "a wrong date, weekday or village is a mistake" {
 test "a mark in a row is a mistake" {
   expect mistakes_after("Walk on", "Walk on [spare]")
     == "trek:5: this belongs in a day, but it's outside them all"
-}
-
-fn changed(text: Str, action: Action = :insert(:after(1), 1, :rest, none)) -> Shifted {
-  shift.apply(itinerary.read(text), Agency {}, Request { action }) else panic("it's a new request")
 }
 
 // The text above the days, after a rest day is added to follow Day 1.
@@ -408,9 +398,7 @@ test "a damaged overview is changed or refused, keeps its wording, and nothing p
 
     text = "{bytes.utf8_lossy()}\n{days}"
     _ = itinerary.read(text) catch _ { continue }
-    shifted = changed(text, :insert(:after(1 + rng.below(2)), 1, :rest, none)) catch Refused(_) {
-      continue
-    }
+    shifted = changed(text, rest_after(1 + rng.below(2))) catch Refused(_) { continue }
 
     for words in ["Climb", "Walk on", "Leave"] {
       expect shifted.text.count(words) >= text.count(words)

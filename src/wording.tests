@@ -6,10 +6,11 @@ import ./agency_file
 import ./itinerary
 import ./mistakes { Mistakes }
 import ./report
-import ./request { Request }
+import ./request { Action }
 import ./reservations
 import ./shift { Shifted }
-import ./trip { Day, Trip }
+import ./texts { changed, mistaken_lines, rest_after, trip_with }
+import ./trip { Day }
 
 const weekdays: List<Text> = [
   "Monday",
@@ -79,8 +80,8 @@ fn Stay.text(self, page: Page) -> Text {
   text + @spell(page.ending)
 }
 
-// A stay, and what it is once `request` has added rest days to it.
-data Case { before: Stay, request: Request, after: Stay }
+// A stay, and what it is once `action` has added rest days to it.
+data Case { before: Stay, action: Action, after: Stay }
 
 fn draw(seed: u64) -> Case {
   var rng = random.new(seed)
@@ -97,12 +98,11 @@ fn draw(seed: u64) -> Case {
     later: if later < place { later } else { later + count },
   }
 
-  Case { before, request: Request { action: :insert(:after(place), count, :rest, none) }, after }
+  Case { before, action: :insert(:after(place), count, :rest, none), after }
 }
 
 fn Case.run(self, page: Page, agency: Str = "") -> Shifted {
-  shift.apply(itinerary.read(@before.text(page)), agency_file.read(agency), @request)
-    else panic("it's a new request")
+  changed(@before.text(page), @action, agency)
 }
 
 test "a reference is kept up to date wherever it stands" (seed: u64) {
@@ -270,10 +270,9 @@ const lower_case_headings: List<Text> = [
 
 test "a weekday in lower case is true after each change, in an added heading too" (seed: u64) {
   case = draw(seed)
-  again = Request { action: :insert(:after(1), 1, :rest, none), label: "again" }
   for style in lower_case_headings {
     once = case.run(Page { heading: style.replace("DATE", "<d> <Mon> <y>") }).text
-    twice = (try shift.apply(itinerary.read(once), agency_file.read(""), again)).text
+    twice = changed(once, label: "again").text
     headings = twice.lines().filter(line => line.contains("Day "))
     expect headings.size == case.after.size + 1
     for at, heading in headings {
@@ -328,9 +327,7 @@ test "a word in lower case that's part of the title is never edited" (seed: u64)
 // The heading and the Overnight line of a day that's added after a Day 1 that has these.
 fn Stay.added_after(self, heading: Str, overnight: Str = "Overnight: Jiri") -> (Text, Text) {
   text = Stay { ..self, at: 0 }.spell("{heading}\n{overnight}\n")
-  wanted = Request { action: :insert(:after(1), 1, :rest, none) }
-  shifted = shift.apply(itinerary.read(text), agency_file.read(""), wanted)
-  lines = (shifted?.text else panic("it's a new request")).split('\n').list()
+  lines = changed(text).text.split('\n').list()
   (lines[2], lines[3])
 }
 
@@ -435,9 +432,6 @@ const name_styles: List<Text> = [
   "[Lo Manthang](wiki/Lo_(town))",
 ]
 
-// The trip that has these lines in its only day, on a Monday.
-fn trip_with(lines: Str) -> Trip { itinerary.read("Day 1: 5 Apr 2027\n{lines}\n").trip }
-
 test "a permit covers its village, however each file writes it" {
   styles = name_styles + ["Lo Manthang (Mustang)", "Lo Manthang."]
   for written in styles {
@@ -520,9 +514,7 @@ test "a reservation is the same one, however its name is set" {
 // Adds a day after Day `after` of four, whose second and third days have these lines.
 fn insert_among(second: Str, third: Str, after: request.Positive = 1) -> Shifted {
   text = "Day 1: 5 Apr 2027\nOvernight: Lukla\nDay 2: 6 Apr\n{second}\nDay 3: 7 Apr\n{third}\nDay 4: 8 Apr\n"
-  wanted = Request { action: :insert(:after(after), 1, :rest, none) }
-  shift.apply(itinerary.read(text), agency_file.read("Flight A to B: daily"), wanted)
-    else panic("it's a new request")
+  changed(text, rest_after(after), "Flight A to B: daily")
 }
 
 // Whether a report says to rebook 7 April, which passes from the third day to the second.
@@ -683,17 +675,7 @@ test "[fixed] in a heading fixes its day, and no reference in it or below it" (s
   lines = "Day 1: 5 Apr 2027: Pack for [Day <+n>] [fixed]\n  Rest on [Day <+n>].\n"
   stay = Stay { ..case.before, first_date: try time.Date.of(2027, 4, 5)?.day_number() }
   text = stay.spell(lines) + (try stay.text(Page {}).cut_text("Walk\n").1)
-  expect (try shift.apply(
-    itinerary.read(text),
-    agency_file.read(""),
-    case.request,
-  )).text.starts_with(case.after.spell(lines))
-}
-
-// The lines of the mistakes in a text.
-fn mistaken_lines(text: Str) -> List<Int?> {
-  _ = itinerary.read(text) catch found { return found.list.map(mistake => mistake.line) }
-  []
+  expect changed(text, case.action).text.starts_with(case.after.spell(lines))
 }
 
 test "a detail is read to its last word, or is a mistake at its first line" (seed: u64) {
@@ -774,9 +756,7 @@ const note_places: List<(Text, Int)> = [
 // Adds a day after Day `after` of three. `middle` follows the date in the heading on line 4.
 fn insert_beside(middle: Str, after: request.Positive) -> Shifted {
   text = "(fixed)\n## Day 1: 5 Apr 2027\nOvernight: Jiri\n## Day 2: 6 Apr{middle}\n## Day 3: 7 Apr\n\n---\n(fixed)\n"
-  wanted = Request { action: :insert(:after(after), 1, :rest, none) }
-  shift.apply(itinerary.read(text), agency_file.read("Flight A to B: daily"), wanted)
-    else panic("it's a new request")
+  changed(text, rest_after(after), "Flight A to B: daily")
 }
 
 test "a day that's called fixed never moves, wherever and however that's said" {
@@ -930,14 +910,9 @@ test "what's below a rule or a title stays last, when days are added or removed 
   for prose in ["", "Sleep well.\n", "\nSleep well.\n", "\n### Meals\nTea\n"] {
     for start in ["---", "\n---", "\n* * *", "___", "\nTerms\n-----", "\nTerms\n===", "## Terms"] {
       closing = "{start.trim()}\nPay first.\n\n<!--"
-      before =
-        itinerary.read(stay.text(Page { ending: "Overnight: Jiri\n{prose}{start}\nPay first.\n" }))
-      actions: List<request.Action> = [
-        :remove(stay.size, 1),
-        :insert(:after(stay.size), 1, :rest, none),
-      ]
-      for action in actions {
-        saved = (try shift.apply(before, agency_file.read(""), Request { action })).text
+      text = stay.text(Page { ending: "Overnight: Jiri\n{prose}{start}\nPay first.\n" })
+      for action in [Action.remove(stay.size, 1), rest_after(stay.size)] {
+        saved = changed(text, action).text
         expect saved.contains(closing)
         expect saved.contains(prose) == (prose == "" or action is :insert(_, _, _, _))
       }
@@ -954,19 +929,9 @@ fn Stay.changed_above(self, heading: Str, after: Int, below: Str) -> List<Text> 
     if at + 1 == after { text += below }
   }
 
-  actions: List<request.Action> = [
-    :insert(:after(after), 1, :rest, none),
-    :remove(after + 1, 1),
-    :remove(after, 1),
-  ]
-  var texts = List<Text>()
-  for action in actions {
-    shifted = shift.apply(itinerary.read(text), agency_file.read(""), Request { action })
-    text = shifted?.text else panic("it's a new request")
-    texts.push(text)
-  }
-
-  texts
+  added = changed(text, rest_after(after)).text
+  restored = changed(added, :remove(after + 1, 1)).text
+  [added, restored, changed(restored, :remove(after, 1)).text]
 }
 
 test "between days, an underlined title is treated as the Markdown heading of its size" (
@@ -1025,18 +990,14 @@ test "all that's above a change stays as it was, however its headings are mixed"
   case = draw(seed)
   var rng = random.new(seed), text = "", above = ""
   for at in 0..case.before.size {
-    if case.request.action is :insert(:after(day), _, _, _) and at == day { above = text }
+    if case.action is :insert(:after(day), _, _, _) and at == day { above = text }
     number = (at + 1).zero_pad(1 + rng.below(3))
     date =
       ["<d> <Mon> <y>", "<Weekday>, <Month> <dth>, <y>", "<d> <Month> <y> (<Wd>)"][rng.below(3)]
     text += Stay { ..case.before, at }.spell("Day {number}: {date}\nOvernight: Jiri\n")
   }
 
-  expect (try shift.apply(
-    itinerary.read(text),
-    agency_file.read(""),
-    case.request,
-  )).text.starts_with(above)
+  expect changed(text, case.action).text.starts_with(above)
 }
 
 test "a summary's total is corrected wherever it is, and other numbers aren't" (seed: u64) {
