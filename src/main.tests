@@ -12,13 +12,13 @@ pub fn with_files(trek: Str, supplied: Str, scene: fn()) {
 
 pub fn with_example(scene: fn()) { with_files(everest(), agency_text(), scene) }
 
-pub fn shift(arguments: Str) -> CommandResult { run_command("{arguments} --agency agency") }
+pub fn trekshift(arguments: Str) -> CommandResult { run_command("{arguments} --agency agency") }
 
 pub fn saved() -> Text { read_file("trek.md") else panic("the itinerary has gone") }
 
 test "check describes a sound itinerary" with scenarios {
   with_example(() => {
-    expect shift("check trek.md") == CommandResult {
+    expect trekshift("check trek.md") == CommandResult {
       stdout: "11 days, from Mon 5 Apr 2027 to Thu 15 Apr 2027. Its flights and permits are in order.\n",
     }
   })
@@ -27,7 +27,7 @@ test "check describes a sound itinerary" with scenarios {
 test "check lists every mistake" with scenarios {
   with_example(() => {
     write_file("trek.md", edited(edited(everest(), "Wed 7", "Tue 7"), "Start: Kathmandu", "Start:"))
-    expect shift("check trek.md") == CommandResult {
+    expect trekshift("check trek.md") == CommandResult {
       exit_code: 1,
       stderr: """
         trek.md:12: Day 2 should start in Kathmandu, where the night was spent
@@ -42,7 +42,7 @@ test "check lists every mistake" with scenarios {
 test "check lists the days that the flights and permits don't allow" with scenarios {
   with_example(() => {
     write_file("agency", edited(edited(agency_text(), "Mon, Tue", "Tue"), "7 Apr", "8 Apr"))
-    expect shift("check trek.md") == CommandResult {
+    expect trekshift("check trek.md") == CommandResult {
       exit_code: 1,
       stderr: """
         Day 3 is on Wed 7 Apr 2027, but the Sagarmatha National Park permit runs from Thu 8 Apr 2027 to Fri 16 Apr 2027.
@@ -56,20 +56,21 @@ test "check lists the days that the flights and permits don't allow" with scenar
 test "check points out a permit's village that may be misspelled" with scenarios {
   with_example(() => {
     write_file("agency", edited(agency_text(), "Tengboche", "Thyangboche"))
-    expect shift("check trek.md").stdout.ends_with("Thyangboche, where this trip spends no night\n")
+    expect trekshift("check trek.md").stdout
+      .ends_with("Thyangboche, where this trip spends no night\n")
   })
 }
 
 test "a missing file is reported" with scenarios {
   with_example(() => {
-    expect shift("check x")
+    expect trekshift("check x")
       == CommandResult { exit_code: 2, stderr: "trekshift: \"x\": no such file or folder\n" }
   })
 }
 
 test "a rest day is added, and the spare day absorbs it" with scenarios {
   with_example(() => {
-    result = shift("insert trek.md --after 4")
+    result = trekshift("insert trek.md --after 4")
     expect result.exit_code == 0 and result.stderr == ""
     expect result.stdout == """
       The trip now has 11 days, from Mon 5 Apr 2027 to Thu 15 Apr 2027. It had 11.
@@ -111,13 +112,13 @@ test "a rest day is added, and the spare day absorbs it" with scenarios {
       """
     expect saved().contains("## Day 5 – Fri 9 Apr – Rest day in Namche\n")
     expect saved().contains("## Day 9 – Tue 13 Apr – Fly to Kathmandu\n")
-    expect shift("check trek.md").exit_code == 0
+    expect trekshift("check trek.md").exit_code == 0
   })
 }
 
 test "a day is removed, and a spare day fills the gap" with scenarios {
   with_example(() => {
-    expect shift("remove trek.md --day 10").stdout
+    expect trekshift("remove trek.md --day 10").stdout
       .contains("Day 10, Wed 14 Apr 2027, in Kathmandu, as a spare")
     expect saved().contains("## Day 10 – Wed 14 Apr – Spare day in Kathmandu [spare]\n")
     expect not saved().contains("Bhaktapur")
@@ -145,7 +146,7 @@ test "a refusal says why, and leaves the file alone" with scenarios {
     ("remove --day 5", "Days can only be removed if they end in the village where they start."),
   )
   with_example(() => {
-    expect shift("{arguments} trek.md")
+    expect trekshift("{arguments} trek.md")
       == CommandResult { exit_code: 1, stderr: "{reason}\nNothing was changed.\n" }
     expect saved() == everest()
   })
@@ -155,19 +156,20 @@ test "a text that wouldn't read back isn't saved" with scenarios {
   with_example(() => {
     text = "Day 1: 5 Apr 2027\nStart: Jiri\nOvernight: Jiri\nDay 2: 6 Apr\n"
     write_file("trek.md", text)
-    expect shift("remove trek.md --day 1").stderr.starts_with("The changed itinerary would have a")
+    expect trekshift("remove trek.md --day 1").stderr
+      .starts_with("The changed itinerary would have a")
     expect saved() == text
   })
 }
 
 test "a wrong option is rejected" with scenarios {
   option = each("--after 0", "--after 4 --count 0", "--after 4 --title [fixed]", "--after 4 --as x")
-  with_example(() => { expect shift("insert trek.md {option}").exit_code == 2 })
+  with_example(() => { expect trekshift("insert trek.md {option}").exit_code == 2 })
 }
 
 test "a dry run shows the edits, and saves nothing" with scenarios {
   with_example(() => {
-    expect shift("insert trek.md --after 4 --dry-run").stdout
+    expect trekshift("insert trek.md --after 4 --dry-run").stdout
       .contains("\n+## Day 5 – Fri 9 Apr – Rest")
     expect saved() == everest()
   })
@@ -184,8 +186,8 @@ test "nothing is saved if the report can't be printed" with scenarios {
 
 test "repeating a request changes nothing, even after other changes" with scenarios {
   with_example(() => {
-    expect shift("insert trek.md --after 4").exit_code == 0
-    expect shift("remove trek.md --day 10").exit_code == 0
+    expect trekshift("insert trek.md --after 4").exit_code == 0
+    expect trekshift("remove trek.md --day 10").exit_code == 0
     once = saved()
     expect once.ends_with("""
 
@@ -194,7 +196,7 @@ test "repeating a request changes nothing, even after other changes" with scenar
 
       """)
 
-    expect shift("insert trek.md --count 1 --as rest --after 04") == CommandResult {
+    expect trekshift("insert trek.md --count 1 --as rest --after 04") == CommandResult {
       stdout: """
         Already done: insert 1 rest after day 4. Nothing was changed.
         To make the same change once more, give it a new --label.
@@ -202,7 +204,7 @@ test "repeating a request changes nothing, even after other changes" with scenar
         """,
     }
 
-    expect shift("remove trek.md --day 10").stdout.starts_with("Already done")
+    expect trekshift("remove trek.md --day 10").stdout.starts_with("Already done")
     expect saved() == once
   })
 }
@@ -211,7 +213,7 @@ test "a label makes a new request, which can be repeated in its turn" with scena
   with_example(() => {
     write_file("trek.md", "Day 1: 5 Apr 2027\nOvernight: Jiri\nDay 2: 6 Apr")
     for label in ["", "", "--label second", "--label second"] {
-      expect shift("insert trek.md --after 1 {label}").exit_code == 0
+      expect trekshift("insert trek.md --after 1 {label}").exit_code == 0
     }
 
     expect saved().count("Rest day") == 2
@@ -239,7 +241,7 @@ test "two commands at once act as if one ran after the other" (
 
 test "references follow their days" with scenarios {
   with_example(() => {
-    expect shift("insert trek.md --after 1").exit_code == 0
+    expect trekshift("insert trek.md --after 1").exit_code == 0
     for phrase in ["Tengboche, on [Day 7].", "[Day 3, Wednesday]", "[Days 3–8]", "[11 days]"] {
       expect saved().contains(phrase)
     }
@@ -250,7 +252,7 @@ test "a reference to a day that would go has to be reworded first" with scenario
   with_example(() => {
     text = edited(everest(), "We meet you", "[Day 9] is in hand. We meet you")
     write_file("trek.md", text)
-    expect shift("insert trek.md --after 4") == CommandResult {
+    expect trekshift("insert trek.md --after 4") == CommandResult {
       exit_code: 1,
       stderr: "Line 8 refers to Day 9, which this change takes out. Reword it first.\nNothing was changed.\n",
     }
@@ -259,20 +261,21 @@ test "a reference to a day that would go has to be reworded first" with scenario
 
     // One in the day's own text goes with it.
     write_file("trek.md", edited(everest(), "the day is", "[Day 9] is"))
-    expect shift("insert trek.md --after 4").exit_code == 0
+    expect trekshift("insert trek.md --after 4").exit_code == 0
   })
 }
 
 test "the summary counts the nights again" with scenarios {
   with_example(() => {
-    expect shift("insert trek.md --after 5").exit_code == 0
+    expect trekshift("insert trek.md --after 5").exit_code == 0
     expect saved().contains(
       "Kathmandu: 3 nights\n- Phakding: 1 night\n- Namche: 3 nights\n- Tengboche: 2 nights\n"
     )
 
-    expect shift("remove trek.md --day 5 --count 3").stderr.starts_with("Line 4 refers to Day 7")
+    expect trekshift("remove trek.md --day 5 --count 3").stderr
+      .starts_with("Line 4 refers to Day 7")
     write_file("trek.md", edited(saved(), ", on [Day 7]", ""))
-    expect shift("remove trek.md --day 5 --count 3").exit_code == 0
+    expect trekshift("remove trek.md --day 5 --count 3").exit_code == 0
     expect saved()
       .contains("Kathmandu: 6 nights\n- Phakding: 1 night\n- Namche: 2 nights\n- Lukla: 1 night\n")
   })
@@ -280,7 +283,8 @@ test "the summary counts the nights again" with scenarios {
 
 test "a change within one stay needs no rebooking" with scenarios {
   with_example(() => {
-    expect shift("insert trek.md --after 8").stdout.ends_with("\nNo reservations need changing.\n")
+    expect trekshift("insert trek.md --after 8").stdout
+      .ends_with("\nNo reservations need changing.\n")
   })
 }
 
@@ -289,13 +293,13 @@ test "a refusal suggests waiting for the flight when that would work" with scena
     write_file("trek.md", edited(everest(), " [fixed]", ""))
     write_file("agency", agency_text() + "Flight Kathmandu to Doha: daily")
     request = "insert trek.md --after 4 --count 2"
-    expect shift(request).stderr
+    expect trekshift(request).stderr
       .ends_with("It would work with --wait-for-flights.\nNothing was changed.\n")
-    expect shift("{request} --wait-for-flights").stdout
+    expect trekshift("{request} --wait-for-flights").stdout
       .contains("in Lukla, as a spare day, to wait for a flight")
     expect saved().contains("## Day 11 – Thu 15 Apr – Fly to Kathmandu")
     expect saved().contains("[14 days], from [Monday 5 April] to [Sunday 18 April 2027]")
-    expect shift(request).stdout.starts_with("Already done")
+    expect trekshift(request).stdout.starts_with("Already done")
   })
 }
 
@@ -303,7 +307,7 @@ test "a flight that's only in a heading is pointed out" with scenarios {
   with_example(() => {
     write_file("trek.md", edited(everest(), "- Flight: Lukla to Kathmandu\n", ""))
     doubt = "\"Day 8 – Mon 12 Apr – Fly to Kathmandu\" has no Flight line"
-    expect shift(each("check trek.md", "insert trek.md --after 4")).stdout.contains(doubt)
+    expect trekshift(each("check trek.md", "insert trek.md --after 4")).stdout.contains(doubt)
   })
 }
 
@@ -322,7 +326,7 @@ test "two bookings with the same words are two reservations" with scenarios {
         Booking: Porter
         """,
     )
-    expect shift("insert trek.md --after 1").stdout.contains("""
+    expect trekshift("insert trek.md --after 1").stdout.contains("""
         Booking: Porter
           cancel Tue 6 Apr 2027
           cancel Tue 6 Apr 2027
@@ -337,9 +341,9 @@ test "a flight or a booking that isn't read as one is pointed out" with scenario
   line = each("Flights: A to B", "1. Flight: A to B", "Return flight: A to B", "Booking 2: Yaks")
   with_example(() => {
     write_file("trek.md", edited(everest(), "- Start: Namche", "Flight time: an hour\n- {line}"))
-    expect shift(each("check trek.md", "insert trek.md --after 4")).stdout
+    expect trekshift(each("check trek.md", "insert trek.md --after 4")).stdout
       .ends_with("\n  \"{line}\" isn't read as a Flight or Booking line\n")
-    expect not shift("check trek.md").stdout.contains("Flight time")
+    expect not trekshift("check trek.md").stdout.contains("Flight time")
   })
 }
 
@@ -347,7 +351,7 @@ test "a booking whose own day stays put is pointed out if its references change"
   with_example(() => {
     bookings = "- Booking: Porters until [Day 7]\n- Booking: Yaks until [Day 3]"
     write_file("trek.md", edited(everest(), "- Start: Kathmandu", bookings))
-    expect shift("insert trek.md --after 4").stdout.ends_with("""
+    expect trekshift("insert trek.md --after 4").stdout.ends_with("""
       Check by hand:
         line 14 now says "Booking: Porters until [Day 8]", so it may need rebooking
         line 43 still says "Saturday"
@@ -361,7 +365,7 @@ test "the summary's total may be a reference" with scenarios {
     text = edited(everest(), "Total: 10 nights", "Total: [11 days / 10 nights]")
     write_file("trek.md", edited(text, " [fixed]", ""))
     write_file("agency", agency_text() + "Flight Kathmandu to Doha: daily")
-    expect shift("insert trek.md --after 4").exit_code == 0
+    expect trekshift("insert trek.md --after 4").exit_code == 0
     expect saved().contains("- Total: [12 days / 11 nights]\n")
   })
 }
@@ -372,7 +376,7 @@ test "a weekday is pointed out even if it's mentioned on another day" with scena
       "trek.md",
       edited(everest(), "Down to Lukla\n", "Down to Lukla\nWe fly on Monday.\n"),
     )
-    expect shift("insert trek.md --after 4").stdout.contains("still says \"Monday\"")
+    expect trekshift("insert trek.md --after 4").stdout.contains("still says \"Monday\"")
   })
 }
 
@@ -383,7 +387,7 @@ test "a permit holds for a village that's in a list, or has a note" with scenari
       "agency",
       edited(agency_text(), "16 Apr 2027 for Namche, Tengboche", "11 Apr 2027 for {villages}"),
     )
-    expect shift("insert trek.md --after 4").stderr
+    expect trekshift("insert trek.md --after 4").stderr
       .starts_with("Day 7 would move to Mon 12 Apr 2027, but the Sagarmatha National Park permit")
   })
 }
@@ -393,7 +397,8 @@ test "a lodge isn't cancelled and booked again because its name is bold or a lin
   with_example(() => {
     night = "your own.\n\n- Overnight: Kathmandu,"
     write_file("trek.md", edited(everest(), "{night} Hotel Shanker", "{night} {lodge}"))
-    expect shift("insert trek.md --after 8").stdout.ends_with("\nNo reservations need changing.\n")
+    expect trekshift("insert trek.md --after 8").stdout
+      .ends_with("\nNo reservations need changing.\n")
   })
 }
 
@@ -403,7 +408,7 @@ test "a booking may have a reference that's a link" with scenarios {
       "trek.md",
       edited(everest(), "Start: Kathmandu", "Booking: Porters until [Day 7](#lukla)"),
     )
-    expect shift("insert trek.md --after 4").exit_code == 0
+    expect trekshift("insert trek.md --after 4").exit_code == 0
     expect saved().contains("Booking: Porters until [Day 8](#lukla)\n")
   })
 }
@@ -412,7 +417,7 @@ test "a fixed booking isn't moved by a reference in its own line" with scenarios
   with_example(() => {
     text = edited(everest(), "Start: Kathmandu", "Booking: Helicopter on [Day 7] [fixed]")
     write_file("trek.md", text)
-    expect shift("insert trek.md --after 4") == CommandResult {
+    expect trekshift("insert trek.md --after 4") == CommandResult {
       exit_code: 1,
       stderr: """
         Line 14 is a fixed booking, and this change would alter a reference in it. Mark the day that it means as [fixed] too, or reword it.
@@ -433,7 +438,8 @@ test "a flight with its airline in the label, or a second leg, is pointed out" w
   )
   with_example(() => {
     write_file("trek.md", edited(everest(), "Flight: Lukla to Kathmandu", line))
-    expect shift(each("check trek.md", "insert trek.md --after 4")).stdout.contains("\"{line}\"")
+    expect trekshift(each("check trek.md", "insert trek.md --after 4")).stdout
+      .contains("\"{line}\"")
   })
 }
 
@@ -441,7 +447,7 @@ test "the terms below a rule aren't removed with the last day" with scenarios {
   with_example(() => {
     days = "Day 1: 5 Apr 2027\nOvernight: Jiri\nDay 2: 6 Apr\nOvernight: Jiri\n"
     write_file("trek.md", days + each("---", "\n* * *", "\nTerms\n=====") + "\nPay first.\n")
-    expect shift("remove trek.md --day 2").exit_code == 0
+    expect trekshift("remove trek.md --day 2").exit_code == 0
     expect saved().contains("Pay first.")
   })
 }
@@ -472,7 +478,7 @@ const sagarmatha = "Permit Sagarmatha: 5 Apr 2027 to 8 Apr 2027 for Namche, Teng
 
 test "a permit holds under a longer spelling of its village" with scenarios {
   with_files(two_spellings, sagarmatha, () => {
-    expect shift("insert trek.md --after 3 --count 2") == CommandResult {
+    expect trekshift("insert trek.md --after 3 --count 2") == CommandResult {
       exit_code: 1,
       stderr: """
         An added day would be on Fri 9 Apr 2027, but the Sagarmatha permit runs from Mon 5 Apr 2027 to Thu 8 Apr 2027.
@@ -489,7 +495,7 @@ test "a permit's village isn't pointed out if the trip has a shorter spelling" w
   trek =
     two_spellings.replace(" Bazaar", "").replace("- Namche: 1 night\n", "") + "- Namche: 2 nights\n"
   with_files(trek, edited(sagarmatha, "Namche", "Namche Bazaar"), () => {
-    expect shift("check trek.md") == CommandResult {
+    expect trekshift("check trek.md") == CommandResult {
       stdout: "4 days, from Mon 5 Apr 2027 to Thu 8 Apr 2027. Its flights and permits are in order.\n",
     }
   })
@@ -504,7 +510,7 @@ test "a spare day is used to keep a longer spelling within its permit" with scen
       "## Day 4 – Thu 8 Apr 2027 – In hand [spare]\nOvernight: Namche Bazaar, Hotel Khangri\n\n## Day 5",
     )
   with_files(trek, edited(sagarmatha, "8 Apr", "9 Apr"), () => {
-    expect shift("insert trek.md --after 1").stdout == """
+    expect trekshift("insert trek.md --after 1").stdout == """
       The trip now has 5 days, from Mon 5 Apr 2027 to Fri 9 Apr 2027. It had 5.
 
       Added:
@@ -546,7 +552,7 @@ test "a permit isn't needed where only a part of a word or of a name is the same
     Overnight: Thamel, Hotel Mandap
     """
   with_files(trek, "Permit Valley: 5 Apr 2027 to 7 Apr 2027 for Thame, Upper Pisang", () => {
-    expect shift("insert trek.md --after 3").stdout
+    expect trekshift("insert trek.md --after 3").stdout
       .contains("Day 4, Thu 8 Apr 2027, in Lower Pisang, as requested")
   })
 }
@@ -554,7 +560,7 @@ test "a permit isn't needed where only a part of a word or of a name is the same
 test "a place in a note on a permit's village doesn't need the permit" with scenarios {
   permit = "Permit Park: 6 Apr 2027 to 7 Apr 2027 for Tengboche (sold in Monjo and Lukla town)"
   with_files(two_spellings, permit, () => {
-    expect shift("check trek.md") == CommandResult {
+    expect trekshift("check trek.md") == CommandResult {
       stdout: "4 days, from Mon 5 Apr 2027 to Thu 8 Apr 2027. Its flights and permits are in order.\n",
     }
   })
@@ -574,7 +580,7 @@ const helicopter = """
 
 test "a booking that says (fixed) is a mistake, and isn't moved" with scenarios {
   with_files(helicopter, "", () => {
-    expect shift(each("insert trek.md --after 1", "check trek.md")) == CommandResult {
+    expect trekshift(each("insert trek.md --after 1", "check trek.md")) == CommandResult {
       exit_code: 1,
       stderr: "trek.md:5: (fixed) doesn't keep a day on its date. Write [fixed]\n",
     }
@@ -586,7 +592,7 @@ test "a booking that says (fixed) is a mistake, and isn't moved" with scenarios 
 test "(fixed) is prose in a fixed day or outside the days, and so is (fixed ropes)" with scenarios {
   days = helicopter.replace("Up", "The pass (fixed ropes)").replace("Home", "Home [fixed]")
   with_files("Our price (fixed) covers all meals.\n\n{days}", "", () => {
-    expect shift("check trek.md") == CommandResult {
+    expect trekshift("check trek.md") == CommandResult {
       stdout: "2 days, from Thu 8 Apr 2027 to Fri 9 Apr 2027. Its flights and permits are in order.\n",
     }
   })
@@ -609,7 +615,7 @@ const lower_case = """
 
 test "a heading's weekday in lower case is corrected, and an added one follows it" with scenarios {
   with_files(lower_case, "", () => {
-    expect shift("insert trek.md --after 1").stdout.ends_with("    book   Sat 10 Apr 2027\n")
+    expect trekshift("insert trek.md --after 1").stdout.ends_with("    book   Sat 10 Apr 2027\n")
     expect saved() == """
       ## Day 1 – thu 8 Apr 2027 – Up
       Overnight: Lukla, Paradise Lodge
@@ -634,7 +640,7 @@ test "a heading's weekday in lower case is corrected, and an added one follows i
 
 test "a wrong weekday in lower case is a mistake" with scenarios {
   with_files(edited(lower_case, "fri", "sat"), "", () => {
-    expect shift("check trek.md")
+    expect trekshift("check trek.md")
       == CommandResult { exit_code: 1, stderr: "trek.md:4: Day 2 should be dated Fri 9 Apr 2027\n" }
   })
 }
@@ -667,7 +673,7 @@ test "an overview's table follows the days, and a row that goes is quoted" with 
 
     """
   with_files(trek, "", () => {
-    expect shift("insert trek.md --after 1 --dry-run") == CommandResult {
+    expect trekshift("insert trek.md --after 1 --dry-run") == CommandResult {
       stdout: """
         The trip now has 4 days, from Mon 5 Apr 2027 to Thu 8 Apr 2027. It had 4.
 
@@ -748,7 +754,7 @@ test "an added row has its title in the first other column, and no mark" with sc
 
     """
   with_files(trek, "", () => {
-    expect shift(
+    expect trekshift(
       "insert trek.md --after 1 --count 2 --as acclimatisation --title \"Khumjung | Khunde\" --dry-run"
     )
       == CommandResult {
@@ -832,7 +838,7 @@ const stale_overview = """
 
 test "check fails if an overview has a wrong village" with scenarios {
   with_files(stale_overview, "", () => {
-    expect shift("check trek.md")
+    expect trekshift("check trek.md")
       == CommandResult { exit_code: 1, stderr: "trek.md:5: the night of Day 2 is in Namche\n" }
     expect saved() == stale_overview
   })
@@ -861,7 +867,7 @@ test "a plain list gets a row for a requested day, and for one that waits for a 
 
     """
   with_files(trek, "Flight Lukla to Kathmandu: Wed, Fri", () => {
-    expect shift("insert trek.md --after 1 --wait-for-flights --dry-run") == CommandResult {
+    expect trekshift("insert trek.md --after 1 --wait-for-flights --dry-run") == CommandResult {
       stdout: """
         The trip now has 5 days, from Mon 5 Apr 2027 to Fri 9 Apr 2027. It had 3.
 
@@ -956,7 +962,7 @@ test "a list after the last day loses a row, and gets one for the day that fills
 
     """
   with_files(trek, "", () => {
-    expect shift("remove trek.md --day 2 --dry-run") == CommandResult {
+    expect trekshift("remove trek.md --day 2 --dry-run") == CommandResult {
       stdout: """
         The trip now has 4 days, from Mon 5 Apr 2027 to Thu 8 Apr 2027. It had 4.
 
@@ -1033,7 +1039,7 @@ test "nothing is changed if an overview has no row for a day" with scenarios {
 
     """
   with_files(trek, "", () => {
-    expect shift("insert trek.md --after 1")
+    expect trekshift("insert trek.md --after 1")
       == CommandResult { exit_code: 1, stderr: "trek.md:3: the overview has no row for Day 3\n" }
     expect saved() == trek
   })
@@ -1051,7 +1057,7 @@ test "with no other Day 1, the lines below an overview's title are the days" wit
 
     """
   with_files(trek, "", () => {
-    expect shift("insert trek.md --after 1 --dry-run") == CommandResult {
+    expect trekshift("insert trek.md --after 1 --dry-run") == CommandResult {
       stdout: """
         The trip now has 3 days, from Mon 5 Apr 2027 to Wed 7 Apr 2027. It had 2.
 
@@ -1114,7 +1120,7 @@ test "overview fails as check does if there's a mistake anywhere else" with scen
     each(("2 nights", "3 nights"), ("Wed 7", "Tue 7"), ("– |", "– |\n[Day 9]"))
   with_files(edited(stale_overview, phrase, replacement), "", () => {
     result = run_command("overview trek.md")
-    expect result.exit_code == 1 and result == shift("check trek.md")
+    expect result.exit_code == 1 and result == trekshift("check trek.md")
   })
 }
 
@@ -1148,10 +1154,11 @@ const daily_flights = "Flight Kathmandu to Lukla: daily\nFlight Lukla to Kathman
 
 test "a table between two days stops every command but overview" with scenarios {
   with_files(misplaced_table, daily_flights, () => {
-    expect shift("{each("check", "insert --after 1", "remove --day 2")} trek.md") == CommandResult {
-      exit_code: 1,
-      stderr: "trek.md:4: this overview is between two days. Put it before Day 1 or after the last day\n",
-    }
+    expect trekshift("{each("check", "insert --after 1", "remove --day 2")} trek.md")
+      == CommandResult {
+        exit_code: 1,
+        stderr: "trek.md:4: this overview is between two days. Put it before Day 1 or after the last day\n",
+      }
 
     expect run_command("overview trek.md") == CommandResult {
       stdout: """
@@ -1210,7 +1217,7 @@ const namche_twice = """
 
 test "a day that's asked for in a village follows the first stay there" with scenarios {
   with_files(namche_twice, daily_flights, () => {
-    expect shift("insert trek.md --in Namche") == CommandResult {
+    expect trekshift("insert trek.md --in Namche") == CommandResult {
       stdout: """
         The trip now has 8 days, from Mon 5 Apr 2027 to Mon 12 Apr 2027. It had 8.
 
@@ -1279,7 +1286,7 @@ const two_lodges = """
 
 test "a shorter name finds a stay, and the days are added at its last lodge" with scenarios {
   with_files(two_lodges, daily_flights, () => {
-    expect shift("insert trek.md --in namche --count 2 --as acclimatisation") == CommandResult {
+    expect trekshift("insert trek.md --in namche --count 2 --as acclimatisation") == CommandResult {
       stdout: """
         The trip now has 6 days, from Mon 5 Apr 2027 to Sat 10 Apr 2027. It had 4.
 
@@ -1321,7 +1328,7 @@ const two_pisangs = """
 
 test "a village with just that name comes before a longer one" with scenarios {
   with_files(two_pisangs, daily_flights, () => {
-    expect shift("insert trek.md --in Pisang") == CommandResult {
+    expect trekshift("insert trek.md --in Pisang") == CommandResult {
       stdout: """
         The trip now has 4 days, from Mon 4 Oct 2027 to Thu 7 Oct 2027. It had 3.
 
@@ -1361,7 +1368,7 @@ test "a name that fits several villages, or none, is refused" with scenarios {
     (copy thamel, "**THAME** (3,820 m)", "This trip spends no night in \"**THAME** (3,820 m)\"."),
   )
   with_files(trek, daily_flights, () => {
-    expect shift("insert trek.md --in '{name}'")
+    expect trekshift("insert trek.md --in '{name}'")
       == CommandResult { exit_code: 1, stderr: "{reason}\nNothing was changed.\n" }
     expect saved() == trek
   })
@@ -1377,7 +1384,7 @@ test "insert needs exactly one of --after and --in, and remove takes no village"
     "remove --day 2 --in Thame",
   )
   with_files(two_lodges, daily_flights, () => {
-    result = shift("{arguments} trek.md")
+    result = trekshift("{arguments} trek.md")
     expect result.exit_code == 2 and result.stdout == ""
     expect saved() == two_lodges
   })
@@ -1387,9 +1394,9 @@ test "a request for a village is made once, under any name that finds it" with s
   names = ["Namche", "NAMCHE (3,440 m)", "Namche Bazaar", "bazaar"]
   (first, second) = (each(names), each(names))
   with_files(two_lodges, daily_flights, () => {
-    expect shift("insert trek.md --in '{first}'").exit_code == 0
+    expect trekshift("insert trek.md --in '{first}'").exit_code == 0
     once = saved()
-    result = shift("insert trek.md --in '{second}'")
+    result = trekshift("insert trek.md --in '{second}'")
     expect result.exit_code == 0 and result.stdout.starts_with("Already done: insert 1 rest in [")
     expect saved() == once and once.count("Rest day") == 1
   })
@@ -1399,11 +1406,11 @@ test "it's still a repeat once its village has moved, been renamed or gone" with
   (phrase, replacement) =
     each(("Bazaar", "Bazaar"), ("Bazaar", "Bajar"), ("Namche Bazaar", "Monjo"))
   with_files(two_lodges, daily_flights, () => {
-    expect shift("insert trek.md --in Namche").exit_code == 0
-    expect shift("insert trek.md --after 1").exit_code == 0
+    expect trekshift("insert trek.md --in Namche").exit_code == 0
+    expect trekshift("insert trek.md --after 1").exit_code == 0
     changed = saved().replace(phrase, replacement)
     write_file("trek.md", changed)
-    expect shift("insert trek.md --in Namche").stdout.starts_with("Already done")
+    expect trekshift("insert trek.md --in Namche").stdout.starts_with("Already done")
     expect saved() == changed
   })
 }
@@ -1412,17 +1419,17 @@ test "another village, count, kind, title or label makes a new request" with sce
   option =
     each("Upper", "Pisang --count 2", "Pisang --as spare", "Pisang --title Tea", "Pisang --label b")
   with_files(two_pisangs, daily_flights, () => {
-    expect shift("insert trek.md --in Pisang").exit_code == 0
-    expect shift("insert trek.md --in {option}").stdout.contains("as requested")
-    expect shift("insert trek.md --in {option}").stdout.starts_with("Already done")
+    expect trekshift("insert trek.md --in Pisang").exit_code == 0
+    expect trekshift("insert trek.md --in {option}").stdout.contains("as requested")
+    expect trekshift("insert trek.md --in {option}").stdout.starts_with("Already done")
   })
 }
 
 test "an earlier request with the stay's day number doesn't stand in for it" with scenarios {
   with_files(two_lodges, daily_flights, () => {
-    expect shift("insert trek.md --after 3").stdout.contains("in Thame, as requested")
-    expect shift("insert trek.md --after 1").exit_code == 0
-    expect shift("insert trek.md --in Namche").stdout
+    expect trekshift("insert trek.md --after 3").stdout.contains("in Thame, as requested")
+    expect trekshift("insert trek.md --after 1").exit_code == 0
+    expect trekshift("insert trek.md --in Namche").stdout
       .contains("Day 4, Thu 8 Apr 2027, in Namche Bazaar, as requested")
   })
 }
@@ -1436,10 +1443,10 @@ test "every other option works with a village, as it does with a day's number" w
   )
   trek = edited(everest(), " [fixed]", "")
   with_files(trek, agency_text() + "Flight Kathmandu to Doha: daily", () => {
-    by_number = shift("insert trek.md --after 4 {option}")
+    by_number = trekshift("insert trek.md --after 4 {option}")
     expected = saved().replace("after day 4", "in [namche]")
     write_file("trek.md", trek)
-    expect shift("insert trek.md --in Namche {option}") == CommandResult {
+    expect trekshift("insert trek.md --in Namche {option}") == CommandResult {
       ..by_number,
       stdout: by_number.stdout.replace("after day 4", "in [namche]"),
     }
@@ -1459,7 +1466,7 @@ test "a date in a fixed booking isn't changed, though its line has no label or i
   with_example(() => {
     text = edited(everest(), "- Start: Kathmandu", booking)
     write_file("trek.md", text)
-    result = shift("insert trek.md --in Namche")
+    result = trekshift("insert trek.md --in Namche")
     expect result.exit_code == 1 and result.stderr.starts_with("Line 14 is a fixed booking")
     expect saved() == text
   })
@@ -1477,7 +1484,7 @@ test "a wrapped detail, or a night that ends in a comma, is a mistake at its fir
   with_example(() => {
     text = edited(everest(), "tea.\n\n{night} Hotel Khangri", "tea.\n\n{lines}")
     write_file("trek.md", text)
-    result = shift(each("check trek.md", "insert trek.md --in Namche"))
+    result = trekshift(each("check trek.md", "insert trek.md --in Namche"))
     expect result.exit_code == 1 and result.stderr.starts_with("trek.md:29: ")
     expect result.stderr.lines().size == 1 and saved() == text
   })
@@ -1487,7 +1494,7 @@ test "two porters and four porters are different bookings" with scenarios {
   with_example(() => {
     text = edited(everest(), "Start: Namche", "Booking: Porters [x2]")
     write_file("trek.md", edited(text, "Monastery guide", "Porters [x4]"))
-    printed = shift("insert trek.md --in Namche").stdout
+    printed = trekshift("insert trek.md --in Namche").stdout
     expect printed.contains("Porters [x2]\n    cancel Fri 9 Apr 2027\n    book   Sat 10 Apr 2027\n")
     expect printed.contains(
       "Porters [x4]\n    cancel Sat 10 Apr 2027\n    book   Sun 11 Apr 2027\n"
@@ -1498,10 +1505,10 @@ test "two porters and four porters are different bookings" with scenarios {
 test "a note after the village doesn't make another lodge" with scenarios {
   note = each("(Thamel)", "(1,400 metres)", "(1,400 m / 4,600 ft)")
   with_example(() => {
-    usual = shift("insert trek.md --in Namche").stdout
+    usual = trekshift("insert trek.md --in Namche").stdout
     night = "Lukla to Kathmandu\n- Overnight: Kathmandu"
     write_file("trek.md", edited(everest(), night, "{night} {note}"))
-    expect shift("insert trek.md --in Namche").stdout == usual
+    expect trekshift("insert trek.md --in Namche").stdout == usual
     expect usual.contains("Kathmandu, Hotel Shanker\n    cancel Mon 12 Apr 2027\n  Flight")
   })
 }
@@ -1510,11 +1517,11 @@ test "an underlined section between two days isn't part of the day above it" wit
   part = "Part two: the valley\n{each("=", "-").repeat(20)}\n\nThe rest is by car.\n\n"
   with_example(() => {
     write_file("trek.md", edited(everest(), "## Day 10", "{part}## Day 10"))
-    expect not shift("insert trek.md --in Namche").stdout.contains("Part two")
+    expect not trekshift("insert trek.md --in Namche").stdout.contains("Part two")
     expect saved().contains("Hotel Shanker\n\n{part}## Day 10")
 
     write_file("trek.md", edited(everest(), "## Day 5", "{part}## Day 5"))
-    expect shift("insert trek.md --in Namche").exit_code == 0
+    expect trekshift("insert trek.md --in Namche").exit_code == 0
     expect saved().contains(
       "Rest day in Namche\n\n- Overnight: Namche (3,440 m), Hotel Khangri\n\n{part}## Day 6"
     )
@@ -1535,7 +1542,7 @@ test "an added heading has the separators of the one before, and no stray bold" 
   with_example(() => {
     text = edited(everest(), "## Day 4 – Thu 8 Apr – Around Namche [acclimatisation]", heading)
     write_file("trek.md", edited(text, "tea.\n\n{night}", "tea.\n\n{night} **[acclimatisation]**"))
-    expect shift("insert trek.md --in Namche").exit_code == 0
+    expect trekshift("insert trek.md --in Namche").exit_code == 0
     expect saved().contains("\n{added}\n\n{night}\n\n## Day 6")
   })
 }
@@ -1544,7 +1551,7 @@ test "a last heading for two days is a mistake" with scenarios {
   with_example(() => {
     text = edited(everest(), "- Flight: Kathmandu to Doha, QR 647 [fixed]\n", "")
     write_file("trek.md", edited(text, "## Day 11", "## Day 11–12"))
-    expect shift(each("check trek.md", "insert trek.md --in Namche")) == CommandResult {
+    expect trekshift(each("check trek.md", "insert trek.md --in Namche")) == CommandResult {
       exit_code: 1,
       stderr: "trek.md:63: this heading is for several days, and each needs its own\n",
     }
@@ -1568,7 +1575,7 @@ test "a date in a fixed line with no label stops the change" with scenarios {
 
     """
   with_files(trek, "# No flights or permits\n", () => {
-    result = shift("insert trek.md --after 1")
+    result = trekshift("insert trek.md --after 1")
     expect result.exit_code == 1 and result.stdout == "" and saved() == trek
     expect result.stderr.contains("fixed booking")
   })
@@ -1591,7 +1598,7 @@ test "a night that's wrapped inside its lodge's name is a mistake" with scenario
 
     """
   with_files(trek, "# No flights or permits\n", () => {
-    result = shift("insert trek.md --after 1")
+    result = trekshift("insert trek.md --after 1")
     expect result.exit_code == 1 and result.stdout == "" and saved() == trek
     expect result.stderr.contains("trek.md:5:")
   })
@@ -1614,7 +1621,7 @@ test "bookings that differ in their brackets are listed apart" with scenarios {
 
     """
   with_files(trek, "# No flights or permits\n", () => {
-    expect shift("insert trek.md --after 1") == CommandResult {
+    expect trekshift("insert trek.md --after 1") == CommandResult {
       stdout: """
         The trip now has 4 days, from Mon 5 Apr 2027 to Thu 8 Apr 2027. It had 3.
 
@@ -1661,7 +1668,7 @@ test "a stay is one reservation, whatever notes its village has" with scenarios 
 
     """
   with_files(trek, "# No flights or permits\n", () => {
-    expect shift("insert trek.md --in Nagarkot") == CommandResult {
+    expect trekshift("insert trek.md --in Nagarkot") == CommandResult {
       stdout: """
         The trip now has 6 days, from Mon 5 Apr 2027 to Sat 10 Apr 2027. It had 5.
 
@@ -1710,7 +1717,7 @@ test "underlined parts stay in place, as a day is added and a spare day goes" wi
 
     """
   with_files(trek, "# No flights or permits\n", () => {
-    expect shift("insert trek.md --after 1 --dry-run") == CommandResult {
+    expect trekshift("insert trek.md --after 1 --dry-run") == CommandResult {
       stdout: """
         The trip now has 4 days, from Mon 5 Apr 2027 to Thu 8 Apr 2027. It had 4.
 
@@ -1772,7 +1779,7 @@ test "an added heading keeps its slashes, and drops a mark's bold" with scenario
 
     """
   with_files(trek, "# No flights or permits\n", () => {
-    expect shift("insert trek.md --after 1 --dry-run") == CommandResult {
+    expect trekshift("insert trek.md --after 1 --dry-run") == CommandResult {
       stdout: """
         The trip now has 3 days, from Mon 5 Apr 2027 to Wed 7 Apr 2027. It had 2.
 
@@ -1819,7 +1826,7 @@ test "a last heading for Days 2–3 is a mistake" with scenarios {
 
     """
   with_files(trek, "# No flights or permits\n", () => {
-    result = shift("insert trek.md --after 1")
+    result = trekshift("insert trek.md --after 1")
     expect result.exit_code == 1 and result.stdout == "" and saved() == trek
     expect result.stderr.contains("trek.md:4:")
   })
@@ -1844,7 +1851,7 @@ test "indented lines below a heading, and a sub-item, aren't wrapped" with scena
 
     """
   with_files(trek, "# No flights or permits\n", () => {
-    expect shift("insert trek.md --after 1 --dry-run") == CommandResult {
+    expect trekshift("insert trek.md --after 1 --dry-run") == CommandResult {
       stdout: """
         The trip now has 4 days, from Mon 5 Apr 2027 to Thu 8 Apr 2027. It had 3.
 

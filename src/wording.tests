@@ -9,101 +9,9 @@ import ./report
 import ./request { Action }
 import ./reservations
 import ./shift { Shifted }
+import ./sketches { Page, Sketch, draw, pick, usual_heading, weekdays }
 import ./texts { changed, mistaken_lines, rest_after, trip_with }
 import ./trip { Day }
-
-const weekdays: List<Text> = [
-  "Monday",
-  "Tuesday",
-  "Wednesday",
-  "Thursday",
-  "Friday",
-  "Saturday",
-  "Sunday",
-]
-
-// A stay in Jiri, and the positions of two of its days that a template can mention.
-data Stay { first_date: Int, size: Int, at: Int, later: Int }
-
-// Fills in a template. <n> is the number of the day at `at`, and <+n> that of the later one.
-fn Stay.spell(self, template: Str) -> Text {
-  var text = template.replace("<days>", "{@size}").replace("<nights>", "{@size - 1}")
-  for (opening, at) in [("<", @at), ("<+", @later)] {
-    date = time.Date.from_day_number(@first_date + at)
-    month = time.month_names[date.month - 1]
-    weekday = weekdays[date.weekday() - 1]
-    suffix = match date.day {
-      1 | 21 | 31 => "st"
-      2 | 22 => "nd"
-      3 | 23 => "rd"
-      else => "th"
-    }
-
-    fields: List<(Text, Text)> = [
-      ("n", "{at + 1}"),
-      ("Weekday", weekday),
-      ("Wd", weekday[..3]),
-      ("weekday", weekday.lower_ascii()),
-      ("wd", weekday[..3].lower_ascii()),
-      ("d", "{date.day}"),
-      ("dth", "{date.day}{suffix}"),
-      ("Month", month),
-      ("Mon", month[..3]),
-      ("month", month.lower_ascii()),
-      ("m", "{date.month}"),
-      ("y", "{date.year}"),
-    ]
-    for (name, value) in fields { text = text.replace("{opening}{name}>", value) }
-  }
-
-  text
-}
-
-const usual_heading = "## Day <n> – <Weekday> <d> <Month> <y> – Walk"
-
-// The templates that an itinerary is made from. `first_day` is in the text of Day 1.
-data Page {
-  introduction: Text = "",
-  heading: Text = usual_heading,
-  first_day: Text = "",
-  ending: Text = "",
-}
-
-fn Stay.text(self, page: Page) -> Text {
-  var text = "{@spell(page.introduction)}\n\n"
-  for at in 0..@size {
-    text += "{Stay { ..self, at }.spell(page.heading)}\n"
-    if at == 0 { text += "{@spell(page.first_day)}\n" }
-    if at < @size - 1 { text += "Overnight: Jiri\n\n" }
-  }
-
-  text + @spell(page.ending)
-}
-
-// A stay, and what it is once `action` has added rest days to it.
-data Case { before: Stay, action: Action, after: Stay }
-
-fn draw(seed: u64) -> Case {
-  var rng = random.new(seed)
-  size = 4 + rng.below(14)
-  at = rng.below(size - 1)
-  later = at + 1 + rng.below(size - 1 - at)
-  before = Stay { first_date: 20_000 + rng.below(2_000), size, at, later }
-
-  (place, count) = (1 + rng.below(size - 1), 1 + rng.below(3))
-  after = Stay {
-    ..before,
-    size: size + count,
-    at: if at < place { at } else { at + count },
-    later: if later < place { later } else { later + count },
-  }
-
-  Case { before, action: :insert(:after(place), count, :rest, none), after }
-}
-
-fn Case.run(self, page: Page, agency: Str = "") -> Shifted {
-  changed(@before.text(page), @action, agency)
-}
 
 test "a reference is kept up to date wherever it stands" (seed: u64) {
   case = draw(seed)
@@ -197,7 +105,7 @@ test "unmarked wording is kept, and is pointed out if the change makes it untrue
 test "a date after the trip is pointed out just if the trip now runs into it" (seed: u64) {
   case = draw(seed)
   for at in case.before.size..case.after.size + 2 {
-    phrase = Stay { ..case.before, at }.spell("<d> <Month>")
+    phrase = Sketch { ..case.before, at }.spell("<d> <Month>")
     expect case.run(Page { introduction: phrase }).report.contains("still says")
       == (at < case.after.size)
   }
@@ -225,7 +133,7 @@ test "a weekday beside a heading's date follows it, whatever stands between them
       .map(line => "{line.replace("Rest day in Jiri", "Walk")}")
     expect headings == List.filled_by(
       case.after.size,
-      at => Stay { ..case.after, at }.spell("## Day <n> – {style} – Walk"),
+      at => Sketch { ..case.after, at }.spell("## Day <n> – {style} – Walk"),
     )
   }
 }
@@ -233,8 +141,8 @@ test "a weekday beside a heading's date follows it, whatever stands between them
 test "a weekday in a heading's title is never edited, and is pointed out" (seed: u64) {
   case = draw(seed)
   (was, now) = (
-    Stay { ..case.before, at: case.before.size - 1 },
-    Stay { ..case.after, at: case.after.size - 1 },
+    Sketch { ..case.before, at: case.before.size - 1 },
+    Sketch { ..case.after, at: case.after.size - 1 },
   )
   for style in [
     "Good <Weekday> – DATE",
@@ -277,25 +185,25 @@ test "a weekday in lower case is true after each change, in an added heading too
     expect headings.size == case.after.size + 1
     for at, heading in headings {
       words = heading.split_in(ascii_set_where(c => not c.is_letter())).list()
-      expect words.has(Stay { ..case.after, at }.spell("<wd>"))
+      expect words.has(Sketch { ..case.after, at }.spell("<wd>"))
     }
   }
 }
 
 test "a wrong weekday in lower case is a mistake, wherever it stands" (seed: u64) {
-  stay = draw(seed).before
-  wrong = Stay { ..stay, at: 1 }.spell("<wd>")
+  sketch = draw(seed).before
+  wrong = Sketch { ..sketch, at: 1 }.spell("<wd>")
   for style in lower_case_headings {
     heading = style.replace("DATE", "<d> <Mon> <y>").replace("<wd>", wrong)
-    expect itinerary.read(Stay { ..stay, at: 0 }.spell(heading)) fails Mistakes { .. }
+    expect itinerary.read(Sketch { ..sketch, at: 0 }.spell(heading)) fails Mistakes { .. }
   }
 }
 
 test "a word in lower case that's part of the title is never edited" (seed: u64) {
   case = draw(seed)
   (was, now) = (
-    Stay { ..case.before, at: case.before.size - 1 },
-    Stay { ..case.after, at: case.after.size - 1 },
+    Sketch { ..case.before, at: case.before.size - 1 },
+    Sketch { ..case.after, at: case.after.size - 1 },
   )
   for style in [
     "Chasing the WORD, DATE",
@@ -325,8 +233,8 @@ test "a word in lower case that's part of the title is never edited" (seed: u64)
 }
 
 // The heading and the Overnight line of a day that's added after a Day 1 that has these.
-fn Stay.added_after(self, heading: Str, overnight: Str = "Overnight: Jiri") -> (Text, Text) {
-  text = Stay { ..self, at: 0 }.spell("{heading}\n{overnight}\n")
+fn Sketch.added_after(self, heading: Str, overnight: Str = "Overnight: Jiri") -> (Text, Text) {
+  text = Sketch { ..self, at: 0 }.spell("{heading}\n{overnight}\n")
   lines = changed(text).text.split('\n').list()
   (lines[2], lines[3])
 }
@@ -352,7 +260,7 @@ const uneven_titles: List<Text> = [
 test "an added heading is the one before with a new title, whatever was in the old one" (
   seed: u64,
 ) {
-  stay = Stay { ..draw(seed).before, at: 1 }
+  sketch = Sketch { ..draw(seed).before, at: 1 }
   var rng = random.new(seed)
   for _ in 0..30 {
     sign =
@@ -373,13 +281,13 @@ test "an added heading is the one before with a new title, whatever was in the o
     emphasis = if is_in_bold { "_" } else { pick(edit rng, ["*", "**", "***", "_", "__"]) }
     drawn = uneven_titles[rng.below(uneven_titles.size)]
     title = if drawn.count("*") > 1 { drawn.replace("*", emphasis) } else { copy drawn }
-    expect stay.added_after(shape.replace("TITLE", title)).0
-      == stay.spell(shape.replace("TITLE", "Rest day in Jiri"))
+    expect sketch.added_after(shape.replace("TITLE", title)).0
+      == sketch.spell(shape.replace("TITLE", "Rest day in Jiri"))
   }
 }
 
 test "a heading whose shape can't be followed gives number, date and title, with dashes" {
-  stay = Stay { first_date: 20_913, size: 2, at: 1, later: 1 }
+  sketch = Sketch { first_date: 20_913, size: 2, at: 1, later: 1 }
   (heading, added) = each(
     ("## Day 1 (Monday): Up (5 Apr 2027)", "## Day 2 – Tue 6 Apr 2027 – TITLE"),
     ("## Day 1 (easy): Up (April 5th, 2027)\r", "## Day 2 – April 6th, 2027 – TITLE\r"),
@@ -395,11 +303,11 @@ test "a heading whose shape can't be followed gives number, date and title, with
     ("**Day 1: 5 Apr 2027: Up** to Jiri", "**Day 2 – 6 Apr 2027** – TITLE"),
     ("**Day 1: Up** to Jiri (5 Apr 2027)", "**Day 2** – 6 Apr 2027 – TITLE"),
   )
-  expect stay.added_after(heading).0 == added.replace("TITLE", "Rest day in Jiri")
+  expect sketch.added_after(heading).0 == added.replace("TITLE", "Rest day in Jiri")
 }
 
 test "an added night has no bold or italics that were on a mark, and keeps any other" (seed: u64) {
-  stay = draw(seed).before
+  sketch = draw(seed).before
   for line in [
     "Overnight: Jiri, InnMARK",
     "**Overnight:** JiriMARK, *Inn*",
@@ -414,7 +322,7 @@ test "an added night has no bold or italics that were on a mark, and keeps any o
     ] {
       for emphasis in ["", "*", "**", "***", "__"] {
         overnight = line.replace("MARK", mark.replace("*", emphasis))
-        expect stay.added_after(usual_heading, overnight).1 == line.replace("MARK", "")
+        expect sketch.added_after(usual_heading, overnight).1 == line.replace("MARK", "")
       }
     }
   }
@@ -621,8 +529,6 @@ test "a fixed booking's line never changes, and only stops a change that would a
   }
 }
 
-fn pick(edit rng: random.Rng, choices: [Str]) -> Text { choices[rng.below(choices.size)] }
-
 // Joins words into a line that starts with `margin` and `bullet`, and may wrap after any of them.
 fn draw_line(edit rng: random.Rng, margin: Str, bullet: Str, words: [Text]) -> Text {
   var line = "{margin}{bullet}{words[0]}"
@@ -673,8 +579,8 @@ test "whatever line has [fixed] stays as it is, and the lines around it are kept
 test "[fixed] in a heading fixes its day, and no reference in it or below it" (seed: u64) {
   case = draw(seed)
   lines = "Day 1: 5 Apr 2027: Pack for [Day <+n>] [fixed]\n  Rest on [Day <+n>].\n"
-  stay = Stay { ..case.before, first_date: try time.Date.of(2027, 4, 5)?.day_number() }
-  text = stay.spell(lines) + (try stay.text(Page {}).cut_text("Walk\n").1)
+  sketch = Sketch { ..case.before, first_date: try time.Date.of(2027, 4, 5)?.day_number() }
+  text = sketch.spell(lines) + (try sketch.text(Page {}).cut_text("Walk\n").1)
   expect changed(text, case.action).text.starts_with(case.after.spell(lines))
 }
 
@@ -816,8 +722,8 @@ test "a booking is read or is pointed out, however its label is written" (seed: 
 }
 
 test "a last day is counted or is a mistake, however its heading is set" (seed: u64) {
-  stay = draw(seed).before
-  last = Stay { ..stay, at: stay.size }
+  sketch = draw(seed).before
+  last = Sketch { ..sketch, at: sketch.size }
   for lead in ["", "## ", "- ", "> ", "12. ", "\u{a0}", "✈ ", "| ", "---\n• "] {
     for rest in [
       ": <d> <Month>",
@@ -825,20 +731,21 @@ test "a last day is counted or is a mistake, however its heading is set" (seed: 
       " | Home | <d> <Month> <y> |",
       " Departure: sun, <d> <Mon>",
     ] {
-      text = stay.text(Page { ending: "Overnight: Jiri\n\n" }) + last.spell("{lead}Day <n>{rest}\n")
-      expect (itinerary.read(text) catch _ { continue }).trip.days.size == stay.size + 1
+      text =
+        sketch.text(Page { ending: "Overnight: Jiri\n\n" }) + last.spell("{lead}Day <n>{rest}\n")
+      expect (itinerary.read(text) catch _ { continue }).trip.days.size == sketch.size + 1
     }
   }
 
   // Without its date, it may be about the client's own plans.
-  expect itinerary.read(stay.text(Page {}) + last.spell("Day <n> onwards is yours.")) succeeds
+  expect itinerary.read(sketch.text(Page {}) + last.spell("Day <n> onwards is yours.")) succeeds
 }
 
 test "a heading for several days is a mistake at its own line, wherever it stands" (seed: u64) {
   drawn = draw(seed).before
   var rng = random.new(seed)
   for at in [0, drawn.at, drawn.size - 1] {
-    stay = Stay { ..drawn, at, later: at + 1 }
+    sketch = Sketch { ..drawn, at, later: at + 1 }
     link = pick(edit rng, [
       "–",
       "-",
@@ -865,11 +772,11 @@ test "a heading for several days is a mistake at its own line, wherever it stand
       "Day <n>: <Month> <d>–<+d>",
     ] {
       var text = ""
-      for day in 0..stay.size {
+      for day in 0..sketch.size {
         heading = if day == at {
-          stay.spell(style)
+          sketch.spell(style)
         } else {
-          Stay { ..stay, at: day }.spell(usual_heading)
+          Sketch { ..sketch, at: day }.spell(usual_heading)
         }
 
         is_covered = day == at + 1 and style.contains("<+n>")
@@ -884,7 +791,7 @@ test "a heading for several days is a mistake at its own line, wherever it stand
 
 test "a date or a number after a day's own doesn't make its heading one for several" (seed: u64) {
   case = draw(seed)
-  last = Stay { ..case.after, at: case.after.size - 1 }
+  last = Sketch { ..case.after, at: case.after.size - 1 }
   for heading in [
     "## Day <n>-<d> <Month> <y>",
     "Day <n>–<d> <Month> <y>–Walk",
@@ -906,12 +813,12 @@ test "a date or a number after a day's own doesn't make its heading one for seve
 test "what's below a rule or a title stays last, when days are added or removed above it" (
   seed: u64,
 ) {
-  stay = draw(seed).before
+  sketch = draw(seed).before
   for prose in ["", "Sleep well.\n", "\nSleep well.\n", "\n### Meals\nTea\n"] {
     for start in ["---", "\n---", "\n* * *", "___", "\nTerms\n-----", "\nTerms\n===", "## Terms"] {
       closing = "{start.trim()}\nPay first.\n\n<!--"
-      text = stay.text(Page { ending: "Overnight: Jiri\n{prose}{start}\nPay first.\n" })
-      for action in [Action.remove(stay.size, 1), rest_after(stay.size)] {
+      text = sketch.text(Page { ending: "Overnight: Jiri\n{prose}{start}\nPay first.\n" })
+      for action in [Action.remove(sketch.size, 1), rest_after(sketch.size)] {
         saved = changed(text, action).text
         expect saved.contains(closing)
         expect saved.contains(prose) == (prose == "" or action is :insert(_, _, _, _))
@@ -921,11 +828,11 @@ test "what's below a rule or a title stays last, when days are added or removed 
 }
 
 // The texts after each of these changes in turn: a day is added above `below`, which follows Day
-// `after` of a stay, and then that day and Day `after` are removed, one at a time.
-fn Stay.changed_above(self, heading: Str, after: Int, below: Str) -> List<Text> {
+// `after` of this trip, and then that day and Day `after` are removed, one at a time.
+fn Sketch.changed_above(self, heading: Str, after: Int, below: Str) -> List<Text> {
   var text = ""
   for at in 0..@size {
-    text += "{Stay { ..self, at }.spell(heading)}\nOvernight: Jiri\n"
+    text += "{Sketch { ..self, at }.spell(heading)}\nOvernight: Jiri\n"
     if at + 1 == after { text += below }
   }
 
@@ -937,17 +844,17 @@ fn Stay.changed_above(self, heading: Str, after: Int, below: Str) -> List<Text> 
 test "between days, an underlined title is treated as the Markdown heading of its size" (
   seed: u64,
 ) {
-  stay = draw(seed).before
+  sketch = draw(seed).before
   var rng = random.new(seed)
   for lead in ["", "# ", "## ", "### "] {
     for (hashes, underline) in [("#", "==="), ("##", "-----")] {
       heading = "{lead}Day <n>: <d> <Month> <y>"
-      after = 2 + rng.below(stay.size - 2)
+      after = 2 + rng.below(sketch.size - 2)
       above = pick(edit rng, ["\n", "Sleep well.\n\n", "\n---\n\n"])
       title = pick(edit rng, ["Part two: the valley", "**Part 2**", "Down again\r"])
       below = pick(edit rng, ["", "By car.\n", "\nOn [Day 1].\n\n#### Kit\nBoots\n\n---\n"])
-      underlined = stay.changed_above(heading, after, "{above}{title}\n{underline}\n{below}")
-      marked = stay.changed_above(heading, after, "{above}{hashes} {title}\n{below}")
+      underlined = sketch.changed_above(heading, after, "{above}{title}\n{underline}\n{below}")
+      marked = sketch.changed_above(heading, after, "{above}{hashes} {title}\n{below}")
       for at, text in underlined {
         // Only an underlined title needs a blank line above it.
         expect text.replace("{title}\n{underline}", "{hashes} {title}").replace("\n\n#", "\n#")
@@ -958,11 +865,11 @@ test "between days, an underlined title is treated as the Markdown heading of it
 }
 
 test "a section between two days outlasts the days above it, however it's spaced" (seed: u64) {
-  stay = draw(seed).before
+  sketch = draw(seed).before
   for above in ["", "\n", "Sleep well.\n", "\n---\n"] {
     for title in ["Part two\n===", "Part two\n---", "2. The valley, etc.\n==="] {
       section = "{title}\nBy car.\n"
-      texts = stay.changed_above(usual_heading, 2, above + section)
+      texts = sketch.changed_above(usual_heading, 2, above + section)
       expect texts.all(text => text.contains(section))
       expect texts[0].contains("{section}## Day 4")
     }
@@ -970,7 +877,7 @@ test "a section between two days outlasts the days above it, however it's spaced
 }
 
 test "a rule between days, or a title above a day's details, leaves that day whole" (seed: u64) {
-  stay = draw(seed).before
+  sketch = draw(seed).before
   for ending in [
     "\nSleep well.\n---\n",
     "\nSleep well.\n===\n\n",
@@ -981,7 +888,7 @@ test "a rule between days, or a title above a day's details, leaves that day who
     "\nSleep well\n===\n\nBooking: Pillow\n",
     "\nSleep well\n---\n### If need be\n[spare]\n",
   ] {
-    texts = stay.changed_above(usual_heading, 2, ending)
+    texts = sketch.changed_above(usual_heading, 2, ending)
     expect texts[0].contains("{ending}## Day 3") and not texts[2].contains("Sleep well")
   }
 }
@@ -994,7 +901,7 @@ test "all that's above a change stays as it was, however its headings are mixed"
     number = (at + 1).zero_pad(1 + rng.below(3))
     date =
       ["<d> <Mon> <y>", "<Weekday>, <Month> <dth>, <y>", "<d> <Month> <y> (<Wd>)"][rng.below(3)]
-    text += Stay { ..case.before, at }.spell("Day {number}: {date}\nOvernight: Jiri\n")
+    text += Sketch { ..case.before, at }.spell("Day {number}: {date}\nOvernight: Jiri\n")
   }
 
   expect changed(text, case.action).text.starts_with(above)
