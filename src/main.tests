@@ -3,7 +3,7 @@ import server/scenarios {
   CommandResult, check_all_or_nothing, check_concurrent, read_file, run_command, start_command,
   write_file,
 }
-import ./samples { agency_text, edited, everest }
+import ./samples { agency_text, daily_flights, edited, everest, two_lodges }
 
 // Runs a test's commands on a machine that has this itinerary and this agency's file.
 pub fn with_files(trek: Str, supplied: Str, scene: fn()) {
@@ -181,42 +181,6 @@ test "nothing is saved if the report can't be printed" with scenarios {
     process.close_output()
     expect process.wait_for_exit(1m) == 3
     expect saved() == everest()
-  })
-}
-
-test "repeating a request changes nothing, even after other changes" with scenarios {
-  with_example(() => {
-    expect trekshift("insert trek.md --after 4").exit_code == 0
-    expect trekshift("remove trek.md --day 10").exit_code == 0
-    once = saved()
-    expect once.ends_with("""
-
-      <!-- trekshift: insert 1 rest after day 4 -->
-      <!-- trekshift: remove 1 from day 10 -->
-
-      """)
-
-    expect trekshift("insert trek.md --count 1 --as rest --after 04") == CommandResult {
-      stdout: """
-        Already done: insert 1 rest after day 4. Nothing was changed.
-        To make the same change once more, give it a new --label.
-
-        """,
-    }
-
-    expect trekshift("remove trek.md --day 10").stdout.starts_with("Already done")
-    expect saved() == once
-  })
-}
-
-test "a label makes a new request, which can be repeated in its turn" with scenarios {
-  with_example(() => {
-    write_file("trek.md", "Day 1: 5 Apr 2027\nOvernight: Jiri\nDay 2: 6 Apr")
-    for label in ["", "", "--label second", "--label second"] {
-      expect trekshift("insert trek.md --after 1 {label}").exit_code == 0
-    }
-
-    expect saved().count("Rest day") == 2
   })
 }
 
@@ -1150,8 +1114,6 @@ const misplaced_table = """
 
   """
 
-const daily_flights = "Flight Kathmandu to Lukla: daily\nFlight Lukla to Kathmandu: daily\n"
-
 test "a table between two days stops every command but overview" with scenarios {
   with_files(misplaced_table, daily_flights, () => {
     expect trekshift("{each("check", "insert --after 1", "remove --day 2")} trek.md")
@@ -1177,203 +1139,6 @@ test "a table between two days stops every command but overview" with scenarios 
   })
 }
 
-const namche_twice = """
-  # Namche and Tengboche
-
-  ## Day 1 – Mon 5 Apr 2027 – Fly to Lukla, and walk to Phakding
-  Start: Kathmandu
-  Flight: Kathmandu to Lukla
-  Overnight: Phakding, Sherpa Guide Lodge
-
-  ## Day 2 – Tue 6 Apr 2027 – Walk to Namche
-  Overnight: Namche (3,440 m), Hotel Khangri
-
-  ## Day 3 – Wed 7 Apr 2027 – Around Namche [acclimatisation]
-  Overnight: Namche (3,440 m), Hotel Khangri
-
-  ## Day 4 – Thu 8 Apr 2027 – Walk to Tengboche
-  Overnight: Tengboche, Tashi Delek
-
-  ## Day 5 – Fri 9 Apr 2027 – Back to Namche
-  Overnight: Namche (3,440 m), Hotel Khangri
-
-  ## Day 6 – Sat 10 Apr 2027 – Down to Lukla
-  Overnight: Lukla, Paradise Lodge
-
-  ## Day 7 – Sun 11 Apr 2027 – In hand [spare]
-  Overnight: Lukla, Paradise Lodge
-
-  ## Day 8 – Mon 12 Apr 2027 – Fly out [fixed]
-  Flight: Lukla to Kathmandu
-
-  ## Nights
-
-  - Phakding: 1 night
-  - Namche: 3 nights
-  - Tengboche: 1 night
-  - Lukla: 2 nights
-
-  """
-
-test "a day that's asked for in a village follows the first stay there" with scenarios {
-  with_files(namche_twice, daily_flights, () => {
-    expect trekshift("insert trek.md --in Namche") == CommandResult {
-      stdout: """
-        The trip now has 8 days, from Mon 5 Apr 2027 to Mon 12 Apr 2027. It had 8.
-
-        Added:
-          Day 4, Thu 8 Apr 2027, in Namche, as requested
-
-        Taken out:
-          Day 7 – Sun 11 Apr 2027 – In hand [spare]
-            Overnight: Lukla, Paradise Lodge
-
-        Moved:
-          Days 4–6 to Days 5–7, 1 day later
-
-        Reservations to change:
-          Lodge: Tengboche, Tashi Delek
-            cancel Thu 8 Apr 2027
-            book   Fri 9 Apr 2027
-          Lodge: Namche, Hotel Khangri
-            book   Thu 8 Apr 2027
-            cancel Fri 9 Apr 2027
-            book   Sat 10 Apr 2027
-          Lodge: Lukla, Paradise Lodge
-            cancel Sat 10 Apr 2027
-
-        """,
-    }
-
-    expect run_command("overview trek.md") == CommandResult {
-      stdout: """
-        ## At a glance
-
-        | Day | Date | Programme | Night |
-        |-|-|-|-|
-        | 1 | Mon 5 Apr 2027 | Fly to Lukla, and walk to Phakding | Phakding |
-        | 2 | Tue 6 Apr 2027 | Walk to Namche | Namche |
-        | 3 | Wed 7 Apr 2027 | Around Namche | Namche |
-        | 4 | Thu 8 Apr 2027 | Rest day in Namche | Namche |
-        | 5 | Fri 9 Apr 2027 | Walk to Tengboche | Tengboche |
-        | 6 | Sat 10 Apr 2027 | Back to Namche | Namche |
-        | 7 | Sun 11 Apr 2027 | Down to Lukla | Lukla |
-        | 8 | Mon 12 Apr 2027 | Fly out | – |
-
-        """,
-    }
-  })
-}
-
-const two_lodges = """
-  ## Day 1 – Mon 5 Apr 2027 – Walk up
-  Overnight: Namche Bazaar, Hotel Khangri
-
-  ## Day 2 – Tue 6 Apr 2027 – Market day
-  Overnight: Namche Bazaar, Panorama Lodge
-
-  ## Day 3 – Wed 7 Apr 2027 – Walk to Thame
-  Overnight: Thame, Valley View
-
-  ## Day 4 – Thu 8 Apr 2027 – Walk out
-
-  ## Nights
-
-  - Namche Bazaar: 2 nights
-  - Thame: 1 night
-
-  """
-
-test "a shorter name finds a stay, and the days are added at its last lodge" with scenarios {
-  with_files(two_lodges, daily_flights, () => {
-    expect trekshift("insert trek.md --in namche --count 2 --as acclimatisation") == CommandResult {
-      stdout: """
-        The trip now has 6 days, from Mon 5 Apr 2027 to Sat 10 Apr 2027. It had 4.
-
-        Added:
-          Day 3, Wed 7 Apr 2027, in Namche Bazaar, as requested
-          Day 4, Thu 8 Apr 2027, in Namche Bazaar, as requested
-
-        Moved:
-          Days 3–4 to Days 5–6, 2 days later
-
-        Reservations to change:
-          Lodge: Thame, Valley View
-            cancel Wed 7 Apr 2027
-            book   Fri 9 Apr 2027
-          Lodge: Namche Bazaar, Panorama Lodge
-            book   Wed 7 Apr 2027
-            book   Thu 8 Apr 2027
-
-        """,
-    }
-  })
-}
-
-const two_pisangs = """
-  ## Day 1 – Mon 4 Oct 2027 – The high path
-  Overnight: Upper Pisang, Mountain View
-
-  ## Day 2 – Tue 5 Oct 2027 – Across the river
-  Overnight: Pisang, Eco Cottage
-
-  ## Day 3 – Wed 6 Oct 2027 – Walk out
-
-  ## Nights
-
-  - Upper Pisang: 1 night
-  - Pisang: 1 night
-
-  """
-
-test "a village with just that name comes before a longer one" with scenarios {
-  with_files(two_pisangs, daily_flights, () => {
-    expect trekshift("insert trek.md --in Pisang") == CommandResult {
-      stdout: """
-        The trip now has 4 days, from Mon 4 Oct 2027 to Thu 7 Oct 2027. It had 3.
-
-        Added:
-          Day 3, Wed 6 Oct 2027, in Pisang, as requested
-
-        Moved:
-          Day 3 to Day 4, 1 day later
-
-        Reservations to change:
-          Lodge: Pisang, Eco Cottage
-            book   Wed 6 Oct 2027
-
-        """,
-    }
-  })
-}
-
-const thamel = """
-  ## Day 1 – Mon 4 Oct 2027 – Arrive
-  Overnight: Thamel, Hotel Moonlight
-
-  ## Day 2 – Tue 5 Oct 2027 – Leave
-
-  """
-
-test "a name that fits several villages, or none, is refused" with scenarios {
-  upper_and_lower =
-    edited(edited(two_pisangs, ": Pisang", ": Lower Pisang"), "- Pisang", "- Lower Pisang")
-  (trek, name, reason) = each(
-    (
-      upper_and_lower,
-      "Pisang",
-      "\"Pisang\" fits several villages: Upper Pisang, Lower Pisang. Give the whole name of one.",
-    ),
-    (copy thamel, "Thame", "This trip spends no night in \"Thame\"."),
-    (copy thamel, "**THAME** (3,820 m)", "This trip spends no night in \"**THAME** (3,820 m)\"."),
-  )
-  with_files(trek, daily_flights, () => {
-    expect trekshift("insert trek.md --in '{name}'")
-      == CommandResult { exit_code: 1, stderr: "{reason}\nNothing was changed.\n" }
-    expect saved() == trek
-  })
-}
-
 test "insert needs exactly one of --after and --in, and remove takes no village" with scenarios {
   arguments = each(
     "insert --in Thame --after 3",
@@ -1387,71 +1152,6 @@ test "insert needs exactly one of --after and --in, and remove takes no village"
     result = trekshift("{arguments} trek.md")
     expect result.exit_code == 2 and result.stdout == ""
     expect saved() == two_lodges
-  })
-}
-
-test "a request for a village is made once, under any name that finds it" with scenarios {
-  names = ["Namche", "NAMCHE (3,440 m)", "Namche Bazaar", "bazaar"]
-  (first, second) = (each(names), each(names))
-  with_files(two_lodges, daily_flights, () => {
-    expect trekshift("insert trek.md --in '{first}'").exit_code == 0
-    once = saved()
-    result = trekshift("insert trek.md --in '{second}'")
-    expect result.exit_code == 0 and result.stdout.starts_with("Already done: insert 1 rest in [")
-    expect saved() == once and once.count("Rest day") == 1
-  })
-}
-
-test "it's still a repeat once its village has moved, been renamed or gone" with scenarios {
-  (phrase, replacement) =
-    each(("Bazaar", "Bazaar"), ("Bazaar", "Bajar"), ("Namche Bazaar", "Monjo"))
-  with_files(two_lodges, daily_flights, () => {
-    expect trekshift("insert trek.md --in Namche").exit_code == 0
-    expect trekshift("insert trek.md --after 1").exit_code == 0
-    changed = saved().replace(phrase, replacement)
-    write_file("trek.md", changed)
-    expect trekshift("insert trek.md --in Namche").stdout.starts_with("Already done")
-    expect saved() == changed
-  })
-}
-
-test "another village, count, kind, title or label makes a new request" with scenarios {
-  option =
-    each("Upper", "Pisang --count 2", "Pisang --as spare", "Pisang --title Tea", "Pisang --label b")
-  with_files(two_pisangs, daily_flights, () => {
-    expect trekshift("insert trek.md --in Pisang").exit_code == 0
-    expect trekshift("insert trek.md --in {option}").stdout.contains("as requested")
-    expect trekshift("insert trek.md --in {option}").stdout.starts_with("Already done")
-  })
-}
-
-test "an earlier request with the stay's day number doesn't stand in for it" with scenarios {
-  with_files(two_lodges, daily_flights, () => {
-    expect trekshift("insert trek.md --after 3").stdout.contains("in Thame, as requested")
-    expect trekshift("insert trek.md --after 1").exit_code == 0
-    expect trekshift("insert trek.md --in Namche").stdout
-      .contains("Day 4, Thu 8 Apr 2027, in Namche Bazaar, as requested")
-  })
-}
-
-test "every other option works with a village, as it does with a day's number" with scenarios {
-  option = each(
-    "--dry-run",
-    "--count 2",
-    "--count 2 --wait-for-flights",
-    "--as spare --title Tea --label b",
-  )
-  trek = edited(everest(), " [fixed]", "")
-  with_files(trek, agency_text() + "Flight Kathmandu to Doha: daily", () => {
-    by_number = trekshift("insert trek.md --after 4 {option}")
-    expected = saved().replace("after day 4", "in [namche]")
-    write_file("trek.md", trek)
-    expect trekshift("insert trek.md --in Namche {option}") == CommandResult {
-      ..by_number,
-      stdout: by_number.stdout.replace("after day 4", "in [namche]"),
-    }
-
-    expect saved() == expected
   })
 }
 

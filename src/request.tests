@@ -1,3 +1,7 @@
+import server/scenarios { CommandResult, write_file }
+import ./main { saved, trekshift, with_example, with_files }
+import ./samples { daily_flights, two_lodges, two_pisangs }
+
 // A saved itinerary has these words. If they changed, its requests would be carried out again.
 test "a record's words never change, and tell one request from another" {
   (request, words) = each(
@@ -33,4 +37,84 @@ test "a record's words never change, and tell one request from another" {
 
 test "a title that would break its heading or its record is rejected" {
   expect not is_title(each("", " ", "a\nb", "a\rb", "a], label [b", "a --> b"))
+}
+
+test "repeating a request changes nothing, even after other changes" with scenarios {
+  with_example(() => {
+    expect trekshift("insert trek.md --after 4").exit_code == 0
+    expect trekshift("remove trek.md --day 10").exit_code == 0
+    once = saved()
+    expect once.ends_with("""
+
+      <!-- trekshift: insert 1 rest after day 4 -->
+      <!-- trekshift: remove 1 from day 10 -->
+
+      """)
+
+    expect trekshift("insert trek.md --count 1 --as rest --after 04") == CommandResult {
+      stdout: """
+        Already done: insert 1 rest after day 4. Nothing was changed.
+        To make the same change once more, give it a new --label.
+
+        """,
+    }
+
+    expect trekshift("remove trek.md --day 10").stdout.starts_with("Already done")
+    expect saved() == once
+  })
+}
+
+test "a label makes a new request, which can be repeated in its turn" with scenarios {
+  with_example(() => {
+    write_file("trek.md", "Day 1: 5 Apr 2027\nOvernight: Jiri\nDay 2: 6 Apr")
+    for label in ["", "", "--label second", "--label second"] {
+      expect trekshift("insert trek.md --after 1 {label}").exit_code == 0
+    }
+
+    expect saved().count("Rest day") == 2
+  })
+}
+
+test "a request for a village is made once, under any name that finds it" with scenarios {
+  names = ["Namche", "NAMCHE (3,440 m)", "Namche Bazaar", "bazaar"]
+  (first, second) = (each(names), each(names))
+  with_files(two_lodges, daily_flights, () => {
+    expect trekshift("insert trek.md --in '{first}'").exit_code == 0
+    once = saved()
+    result = trekshift("insert trek.md --in '{second}'")
+    expect result.exit_code == 0 and result.stdout.starts_with("Already done: insert 1 rest in [")
+    expect saved() == once and once.count("Rest day") == 1
+  })
+}
+
+test "it's still a repeat once its village has moved, been renamed or gone" with scenarios {
+  (phrase, replacement) =
+    each(("Bazaar", "Bazaar"), ("Bazaar", "Bajar"), ("Namche Bazaar", "Monjo"))
+  with_files(two_lodges, daily_flights, () => {
+    expect trekshift("insert trek.md --in Namche").exit_code == 0
+    expect trekshift("insert trek.md --after 1").exit_code == 0
+    changed = saved().replace(phrase, replacement)
+    write_file("trek.md", changed)
+    expect trekshift("insert trek.md --in Namche").stdout.starts_with("Already done")
+    expect saved() == changed
+  })
+}
+
+test "another village, count, kind, title or label makes a new request" with scenarios {
+  option =
+    each("Upper", "Pisang --count 2", "Pisang --as spare", "Pisang --title Tea", "Pisang --label b")
+  with_files(two_pisangs, daily_flights, () => {
+    expect trekshift("insert trek.md --in Pisang").exit_code == 0
+    expect trekshift("insert trek.md --in {option}").stdout.contains("as requested")
+    expect trekshift("insert trek.md --in {option}").stdout.starts_with("Already done")
+  })
+}
+
+test "an earlier request with the stay's day number doesn't stand in for it" with scenarios {
+  with_files(two_lodges, daily_flights, () => {
+    expect trekshift("insert trek.md --after 3").stdout.contains("in Thame, as requested")
+    expect trekshift("insert trek.md --after 1").exit_code == 0
+    expect trekshift("insert trek.md --in Namche").stdout
+      .contains("Day 4, Thu 8 Apr 2027, in Namche Bazaar, as requested")
+  })
 }

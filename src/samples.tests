@@ -1,4 +1,4 @@
-// The example files, which several modules' tests start from.
+// The example files, and other texts that several modules' tests start from.
 import ./agency { Agency }
 import ./agency_file
 
@@ -15,3 +15,40 @@ pub fn edited(text: Str, phrase: Str, replacement: Str) -> Text {
 
   text.replace(phrase, replacement)
 }
+
+pub const daily_flights = "Flight Kathmandu to Lukla: daily\nFlight Lukla to Kathmandu: daily\n"
+
+pub const two_lodges = """
+  ## Day 1 – Mon 5 Apr 2027 – Walk up
+  Overnight: Namche Bazaar, Hotel Khangri
+
+  ## Day 2 – Tue 6 Apr 2027 – Market day
+  Overnight: Namche Bazaar, Panorama Lodge
+
+  ## Day 3 – Wed 7 Apr 2027 – Walk to Thame
+  Overnight: Thame, Valley View
+
+  ## Day 4 – Thu 8 Apr 2027 – Walk out
+
+  ## Nights
+
+  - Namche Bazaar: 2 nights
+  - Thame: 1 night
+
+  """
+
+pub const two_pisangs = """
+  ## Day 1 – Mon 4 Oct 2027 – The high path
+  Overnight: Upper Pisang, Mountain View
+
+  ## Day 2 – Tue 5 Oct 2027 – Across the river
+  Overnight: Pisang, Eco Cottage
+
+  ## Day 3 – Wed 6 Oct 2027 – Walk out
+
+  ## Nights
+
+  - Upper Pisang: 1 night
+  - Pisang: 1 night
+
+  """
