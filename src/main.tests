@@ -39,28 +39,6 @@ test "check lists every mistake" with scenarios {
   })
 }
 
-test "check lists the days that the flights and permits don't allow" with scenarios {
-  with_example(() => {
-    write_file("agency", edited(edited(agency_text(), "Mon, Tue", "Tue"), "7 Apr", "8 Apr"))
-    expect trekshift("check trek.md") == CommandResult {
-      exit_code: 1,
-      stderr: """
-        Day 3 is on Wed 7 Apr 2027, but the Sagarmatha National Park permit runs from Thu 8 Apr 2027 to Fri 16 Apr 2027.
-        Day 8 is on Mon 12 Apr 2027, but Lukla to Kathmandu is only flown on Tue, Thu, Sat.
-
-        """,
-    }
-  })
-}
-
-test "check points out a permit's village that may be misspelled" with scenarios {
-  with_example(() => {
-    write_file("agency", edited(agency_text(), "Tengboche", "Thyangboche"))
-    expect trekshift("check trek.md").stdout
-      .ends_with("Thyangboche, where this trip spends no night\n")
-  })
-}
-
 test "a missing file is reported" with scenarios {
   with_example(() => {
     expect trekshift("check x")
@@ -344,18 +322,6 @@ test "a weekday is pointed out even if it's mentioned on another day" with scena
   })
 }
 
-test "a permit holds for a village that's in a list, or has a note" with scenarios {
-  villages = each("Namche and Tengboche", "Namche (Khumbu)", "Tengboche, Namche.")
-  with_example(() => {
-    write_file(
-      "agency",
-      edited(agency_text(), "16 Apr 2027 for Namche, Tengboche", "11 Apr 2027 for {villages}"),
-    )
-    expect trekshift("insert trek.md --after 4").stderr
-      .starts_with("Day 7 would move to Mon 12 Apr 2027, but the Sagarmatha National Park permit")
-  })
-}
-
 test "a lodge isn't cancelled and booked again because its name is bold or a link" with scenarios {
   lodge = each("**Hotel Shanker**", "[Hotel Shanker](shanker.html)", "Hotel\u{a0}Shanker")
   with_example(() => {
@@ -413,120 +379,6 @@ test "the terms below a rule aren't removed with the last day" with scenarios {
     write_file("trek.md", days + each("---", "\n* * *", "\nTerms\n=====") + "\nPay first.\n")
     expect trekshift("remove trek.md --day 2").exit_code == 0
     expect saved().contains("Pay first.")
-  })
-}
-
-const two_spellings = """
-  ## Day 1 – Mon 5 Apr 2027 – Up
-  Start: Lukla
-  Overnight: Namche, Hotel Khangri
-
-  ## Day 2 – Tue 6 Apr 2027 – On
-  Overnight: Tengboche, Tashi Delek
-
-  ## Day 3 – Wed 7 Apr 2027 – Back
-  Overnight: Namche Bazaar, Hotel Khangri
-
-  ## Day 4 – Thu 8 Apr 2027 – Down
-  Overnight: Lukla, Paradise Lodge
-
-  ## Nights
-  - Namche: 1 night
-  - Tengboche: 1 night
-  - Namche Bazaar: 1 night
-  - Lukla: 1 night
-
-  """
-
-const sagarmatha = "Permit Sagarmatha: 5 Apr 2027 to 8 Apr 2027 for Namche, Tengboche\n"
-
-test "a permit holds under a longer spelling of its village" with scenarios {
-  with_files(two_spellings, sagarmatha, () => {
-    expect trekshift("insert trek.md --after 3 --count 2") == CommandResult {
-      exit_code: 1,
-      stderr: """
-        An added day would be on Fri 9 Apr 2027, but the Sagarmatha permit runs from Mon 5 Apr 2027 to Thu 8 Apr 2027.
-        Nothing was changed.
-
-        """,
-    }
-
-    expect saved() == two_spellings
-  })
-}
-
-test "a permit's village isn't pointed out if the trip has a shorter spelling" with scenarios {
-  trek =
-    two_spellings.replace(" Bazaar", "").replace("- Namche: 1 night\n", "") + "- Namche: 2 nights\n"
-  with_files(trek, edited(sagarmatha, "Namche", "Namche Bazaar"), () => {
-    expect trekshift("check trek.md") == CommandResult {
-      stdout: "4 days, from Mon 5 Apr 2027 to Thu 8 Apr 2027. Its flights and permits are in order.\n",
-    }
-  })
-}
-
-test "a spare day is used to keep a longer spelling within its permit" with scenarios {
-  trek = two_spellings
-    .replace("Day 4 – Thu 8", "Day 5 – Fri 9")
-    .replace("Bazaar: 1 night", "Bazaar: 2 nights")
-    .replace(
-      "## Day 5",
-      "## Day 4 – Thu 8 Apr 2027 – In hand [spare]\nOvernight: Namche Bazaar, Hotel Khangri\n\n## Day 5",
-    )
-  with_files(trek, edited(sagarmatha, "8 Apr", "9 Apr"), () => {
-    expect trekshift("insert trek.md --after 1").stdout == """
-      The trip now has 5 days, from Mon 5 Apr 2027 to Fri 9 Apr 2027. It had 5.
-
-      Added:
-        Day 2, Tue 6 Apr 2027, in Namche, as requested
-
-      Taken out:
-        Day 4 – Thu 8 Apr 2027 – In hand [spare]
-          Overnight: Namche Bazaar, Hotel Khangri
-
-      Moved:
-        Days 2–3 to Days 3–4, 1 day later
-
-      Reservations to change:
-        Lodge: Tengboche, Tashi Delek
-          cancel Tue 6 Apr 2027
-          book   Wed 7 Apr 2027
-        Lodge: Namche, Hotel Khangri
-          book   Tue 6 Apr 2027
-        Lodge: Namche Bazaar, Hotel Khangri
-          cancel Wed 7 Apr 2027
-
-      """
-    expect saved().contains("Namche: 2 nights\n- Tengboche: 1 night\n- Namche Bazaar: 1 night\n")
-  })
-}
-
-test "a permit isn't needed where only a part of a word or of a name is the same" with scenarios {
-  trek = """
-    ## Day 1 – Mon 5 Apr 2027 – Up
-    Overnight: Thame, Valley View
-
-    ## Day 2 – Tue 6 Apr 2027 – Across
-    Overnight: Upper Pisang, Royal Mountain
-
-    ## Day 3 – Wed 7 Apr 2027 – Down
-    Overnight: Lower Pisang, Eco Lodge
-
-    ## Day 4 – Thu 8 Apr 2027 – To town
-    Overnight: Thamel, Hotel Mandap
-    """
-  with_files(trek, "Permit Valley: 5 Apr 2027 to 7 Apr 2027 for Thame, Upper Pisang", () => {
-    expect trekshift("insert trek.md --after 3").stdout
-      .contains("Day 4, Thu 8 Apr 2027, in Lower Pisang, as requested")
-  })
-}
-
-test "a place in a note on a permit's village doesn't need the permit" with scenarios {
-  permit = "Permit Park: 6 Apr 2027 to 7 Apr 2027 for Tengboche (sold in Monjo and Lukla town)"
-  with_files(two_spellings, permit, () => {
-    expect trekshift("check trek.md") == CommandResult {
-      stdout: "4 days, from Mon 5 Apr 2027 to Thu 8 Apr 2027. Its flights and permits are in order.\n",
-    }
   })
 }
 

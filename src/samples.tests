@@ -52,3 +52,15 @@ pub const two_pisangs = """
   - Pisang: 1 night
 
   """
+
+// Ways to write one name, in either file.
+pub const name_styles: List<Text> = [
+  "Lo Manthang",
+  "LO  MANTHANG",
+  "Lo\u{a0}Manthang",
+  "Lo Manthang (3,840 m)",
+  "Lo Manthang (3,840\u{a0}m)",
+  "**Lo Manthang**",
+  "_Lo Manthang_",
+  "[Lo Manthang](wiki/Lo_(town))",
+]

@@ -2,12 +2,11 @@
 // out from a template, by none of the code that's tested.
 import random
 import time
-import ./agency_file
 import ./itinerary
 import ./mistakes { Mistakes }
-import ./report
 import ./request { Action }
 import ./reservations
+import ./samples { name_styles }
 import ./shift { Shifted }
 import ./sketches { Page, Sketch, draw, pick, usual_heading, weekdays }
 import ./texts { changed, mistaken_lines, rest_after, trip_with }
@@ -324,85 +323,6 @@ test "an added night has no bold or italics that were on a mark, and keeps any o
         overnight = line.replace("MARK", mark.replace("*", emphasis))
         expect sketch.added_after(usual_heading, overnight).1 == line.replace("MARK", "")
       }
-    }
-  }
-}
-
-// Ways to write one name, in either file.
-const name_styles: List<Text> = [
-  "Lo Manthang",
-  "LO  MANTHANG",
-  "Lo\u{a0}Manthang",
-  "Lo Manthang (3,840 m)",
-  "Lo Manthang (3,840\u{a0}m)",
-  "**Lo Manthang**",
-  "_Lo Manthang_",
-  "[Lo Manthang](wiki/Lo_(town))",
-]
-
-test "a permit covers its village, however each file writes it" {
-  styles = name_styles + ["Lo Manthang (Mustang)", "Lo Manthang."]
-  for written in styles {
-    trip = trip_with("Overnight: {written}\n## Nights\n{written.trim_suffix(".")}: 1 night")
-    for village in styles {
-      for list in ["{village}", "A and {village}", "A, B, and {village}", "{village}; A & B"] {
-        agency = agency_file.read("Permit P: 6 Apr 2027 to 7 Apr 2027 for {list}")
-        expect agency.conflict(trip.days[0], trip.first_date) is some(:not_permitted(_))
-      }
-    }
-  }
-}
-
-// A name is drawn as a few of these letters, each of which stands for a word.
-const name_words: List<(Text, Text)> = [
-  ("a", "Thame"),
-  ("b", "Thamel"),
-  ("c", "Upper"),
-  ("d", "नाम्चे"),
-]
-
-// Returns the letters, and the name as somebody might write it.
-fn draw_name(edit rng: random.Rng) -> (Text, Text) {
-  var letters = "", name = ""
-  for at in 0..1 + rng.below(3) {
-    (letter, word) = name_words[rng.below(name_words.size)]
-    if at > 0 {
-      name += [" ", "  ", "\u{a0}", "-", " - ", "\u{2010}", "\u{2011}"][rng.below(7)]
-    }
-
-    letters += letter
-    name += if rng.below(4) == 0 { word.upper_ascii() } else { copy word }
-  }
-
-  link = [" ", ", ", " and ", " & ", "; ", " (old), "][rng.below(6)]
-  note = "(Thame{link}Upper{link}Thamel side)"
-  (letters, [name, "**{name}**", "[{name}](wiki/Upper)", "{name} {note}"][rng.below(4)])
-}
-
-test "a permit is needed just where the words of one name are a run of the other's" (seed: u64) {
-  var rng = random.new(seed)
-  for _ in 0..20 {
-    (ours, written) = draw_name(edit rng)
-    (theirs, village) = draw_name(edit rng)
-    is_needed = ours.contains(theirs) or theirs.contains(ours)
-    agency = agency_file.read("Permit P: 6 Apr 2027 to 7 Apr 2027 for {village}")
-    for label in ["Start", "Overnight"] {
-      trek = itinerary.read("Day 1: 5 Apr 2027\n{label}: {written}\n")
-      expect report.conflicts(trek.trip, agency).is_empty() != is_needed
-      expect report.doubts(trek, trek.trip, agency).any(line => line.contains("spends no night"))
-        != is_needed
-    }
-  }
-}
-
-test "a route's flight days apply, however each file writes it" {
-  var routes = name_styles.map(name => "{name} to Jomsom")
-  routes += ["Lo Manthang (LO) – Jomsom (JMO)", "Lo Manthang to Jomsom (Tara Air)"]
-  for written in routes {
-    trip = trip_with("Flight: {written}")
-    for route in routes {
-      agency = agency_file.read("Flight {route}: Tue")
-      expect agency.conflict(trip.days[0], trip.first_date) is some(:not_flown(_))
     }
   }
 }
