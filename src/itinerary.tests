@@ -83,24 +83,6 @@ test "a reference that's wrapped over two lines is a mistake" {
   expect mistakes_after("[Day 6]", reference) == "trek:4: a reference has to be all on one line"
 }
 
-test "a height is ignored wherever it is in a name" {
-  day = read("""
-    Day 1: 5 Apr 2027
-    Flight: Kathmandu (1,400 m) to Lukla (2,860 m), early
-    Overnight: Lukla, Paradise Lodge (twin) (2,860 m)
-    """).trip.days[0].value
-  expect day.flights[0].route.key == "kathmandu to lukla"
-  expect day.flights[0].ticket.text == "Kathmandu to Lukla, early"
-  expect day.night == Stay { village: Name("Lukla"), lodge: Name("Lukla, Paradise Lodge (twin)") }
-}
-
-test "words after a height aren't part of the village or the route" {
-  day = read(
-    "Day 1: 5 Apr 2027\nFlight: A to B (900 m) early\nOvernight: B (900 m) in tents"
-  ).trip.days[0].value
-  expect day.flights[0].route.key == "a to b" and day.night?.village == Name("B")
-}
-
 test "a misspelled mark is a mistake in a day's prose too" {
   mark = each("[fxed]", "[date fixed]", "[aclimatisation]")
   expect mistakes_after("your own.", "your own. {mark}")

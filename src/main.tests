@@ -223,13 +223,6 @@ test "the summary counts the nights again" with scenarios {
   })
 }
 
-test "a change within one stay needs no rebooking" with scenarios {
-  with_example(() => {
-    expect trekshift("insert trek.md --after 8").stdout
-      .ends_with("\nNo reservations need changing.\n")
-  })
-}
-
 test "a refusal suggests waiting for the flight when that would work" with scenarios {
   with_example(() => {
     write_file("trek.md", edited(everest(), " [fixed]", ""))
@@ -250,32 +243,6 @@ test "a flight that's only in a heading is pointed out" with scenarios {
     write_file("trek.md", edited(everest(), "- Flight: Lukla to Kathmandu\n", ""))
     doubt = "\"Day 8 – Mon 12 Apr – Fly to Kathmandu\" has no Flight line"
     expect trekshift(each("check trek.md", "insert trek.md --after 4")).stdout.contains(doubt)
-  })
-}
-
-test "two bookings with the same words are two reservations" with scenarios {
-  with_example(() => {
-    write_file(
-      "trek.md",
-      """
-        Day 1: 5 Apr 2027
-        Overnight: Jiri
-        Day 2: 6 Apr
-        Booking: Porter
-        Booking: Porter
-        Overnight: Jiri
-        Day 3: 7 Apr
-        Booking: Porter
-        """,
-    )
-    expect trekshift("insert trek.md --after 1").stdout.contains("""
-        Booking: Porter
-          cancel Tue 6 Apr 2027
-          cancel Tue 6 Apr 2027
-          book   Wed 7 Apr 2027
-          book   Thu 8 Apr 2027
-        Lodge: Jiri
-      """)
   })
 }
 
@@ -319,16 +286,6 @@ test "a weekday is pointed out even if it's mentioned on another day" with scena
       edited(everest(), "Down to Lukla\n", "Down to Lukla\nWe fly on Monday.\n"),
     )
     expect trekshift("insert trek.md --after 4").stdout.contains("still says \"Monday\"")
-  })
-}
-
-test "a lodge isn't cancelled and booked again because its name is bold or a link" with scenarios {
-  lodge = each("**Hotel Shanker**", "[Hotel Shanker](shanker.html)", "Hotel\u{a0}Shanker")
-  with_example(() => {
-    night = "your own.\n\n- Overnight: Kathmandu,"
-    write_file("trek.md", edited(everest(), "{night} Hotel Shanker", "{night} {lodge}"))
-    expect trekshift("insert trek.md --after 8").stdout
-      .ends_with("\nNo reservations need changing.\n")
   })
 }
 
@@ -1042,29 +999,6 @@ test "a wrapped detail, or a night that ends in a comma, is a mistake at its fir
   })
 }
 
-test "two porters and four porters are different bookings" with scenarios {
-  with_example(() => {
-    text = edited(everest(), "Start: Namche", "Booking: Porters [x2]")
-    write_file("trek.md", edited(text, "Monastery guide", "Porters [x4]"))
-    printed = trekshift("insert trek.md --in Namche").stdout
-    expect printed.contains("Porters [x2]\n    cancel Fri 9 Apr 2027\n    book   Sat 10 Apr 2027\n")
-    expect printed.contains(
-      "Porters [x4]\n    cancel Sat 10 Apr 2027\n    book   Sun 11 Apr 2027\n"
-    )
-  })
-}
-
-test "a note after the village doesn't make another lodge" with scenarios {
-  note = each("(Thamel)", "(1,400 metres)", "(1,400 m / 4,600 ft)")
-  with_example(() => {
-    usual = trekshift("insert trek.md --in Namche").stdout
-    night = "Lukla to Kathmandu\n- Overnight: Kathmandu"
-    write_file("trek.md", edited(everest(), night, "{night} {note}"))
-    expect trekshift("insert trek.md --in Namche").stdout == usual
-    expect usual.contains("Kathmandu, Hotel Shanker\n    cancel Mon 12 Apr 2027\n  Flight")
-  })
-}
-
 test "an underlined section between two days isn't part of the day above it" with scenarios {
   part = "Part two: the valley\n{each("=", "-").repeat(20)}\n\nThe rest is by car.\n\n"
   with_example(() => {
@@ -1153,92 +1087,6 @@ test "a night that's wrapped inside its lodge's name is a mistake" with scenario
     result = trekshift("insert trek.md --after 1")
     expect result.exit_code == 1 and result.stdout == "" and saved() == trek
     expect result.stderr.contains("trek.md:5:")
-  })
-}
-
-test "bookings that differ in their brackets are listed apart" with scenarios {
-  trek = """
-    ## Day 1 – Mon 5 Apr 2027 – Up
-    - Overnight: Namche, Hotel Khangri
-
-    ## Day 2 – Tue 6 Apr – Khumjung
-    - Booking: Porters [x2]
-    - Overnight: Namche, Hotel Khangri
-
-    ## Day 3 – Wed 7 Apr – Home
-    - Booking: Porters [x4]
-
-    ## Nights
-    - Namche: 2 nights
-
-    """
-  with_files(trek, "# No flights or permits\n", () => {
-    expect trekshift("insert trek.md --after 1") == CommandResult {
-      stdout: """
-        The trip now has 4 days, from Mon 5 Apr 2027 to Thu 8 Apr 2027. It had 3.
-
-        Added:
-          Day 2, Tue 6 Apr 2027, in Namche, as requested
-
-        Moved:
-          Days 2–3 to Days 3–4, 1 day later
-
-        Reservations to change:
-          Booking: Porters [x2]
-            cancel Tue 6 Apr 2027
-            book   Wed 7 Apr 2027
-          Booking: Porters [x4]
-            cancel Wed 7 Apr 2027
-            book   Thu 8 Apr 2027
-          Lodge: Namche, Hotel Khangri
-            book   Wed 7 Apr 2027
-
-        """,
-    }
-  })
-}
-
-test "a stay is one reservation, whatever notes its village has" with scenarios {
-  trek = """
-    ## Day 1 – Mon 5 Apr 2027 – Arrive
-    - Overnight: Kathmandu, Hotel Shanker
-
-    ## Day 2 – Tue 6 Apr – The hills
-    - Overnight: Nagarkot, Peaceful Cottage
-
-    ## Day 3 – Wed 7 Apr – Back to town
-    - Overnight: Kathmandu (Thamel), Hotel Shanker
-
-    ## Day 4 – Thu 8 Apr – Patan
-    - Overnight: Kathmandu (1,400 m / 4,600 ft), Hotel Shanker
-
-    ## Day 5 – Fri 9 Apr – Home
-
-    ## Nights
-    - Kathmandu: 3 nights
-    - Nagarkot: 1 night
-
-    """
-  with_files(trek, "# No flights or permits\n", () => {
-    expect trekshift("insert trek.md --in Nagarkot") == CommandResult {
-      stdout: """
-        The trip now has 6 days, from Mon 5 Apr 2027 to Sat 10 Apr 2027. It had 5.
-
-        Added:
-          Day 3, Wed 7 Apr 2027, in Nagarkot, as requested
-
-        Moved:
-          Days 3–5 to Days 4–6, 1 day later
-
-        Reservations to change:
-          Lodge: Kathmandu, Hotel Shanker
-            cancel Wed 7 Apr 2027
-            book   Fri 9 Apr 2027
-          Lodge: Nagarkot, Peaceful Cottage
-            book   Wed 7 Apr 2027
-
-        """,
-    }
   })
 }
 

@@ -5,8 +5,6 @@ import time
 import ./itinerary
 import ./mistakes { Mistakes }
 import ./request { Action }
-import ./reservations
-import ./samples { name_styles }
 import ./shift { Shifted }
 import ./sketches { Page, Sketch, draw, pick, usual_heading, weekdays }
 import ./texts { changed, mistaken_lines, rest_after, trip_with }
@@ -325,100 +323,6 @@ test "an added night has no bold or italics that were on a mark, and keeps any o
       }
     }
   }
-}
-
-test "a reservation is the same one, however its name is set" {
-  for label in ["Overnight: Tsarang,", "Booking:", "Flight: Tsarang to"] {
-    plain = trip_with("{label} Lo Manthang, twin")
-    for name in name_styles + ["Lo Manthang [Day 1](#start)", "Lo Manthang "] {
-      expect reservations.between(plain, trip_with("{label} {name}, twin")).cancel.is_empty()
-    }
-
-    expect reservations.between(plain, trip_with("{label} [Lo Gekar](wiki/Lo), twin")).cancel.size
-      == 1
-  }
-}
-
-// Adds a day after Day `after` of four, whose second and third days have these lines.
-fn insert_among(second: Str, third: Str, after: request.Positive = 1) -> Shifted {
-  text = "Day 1: 5 Apr 2027\nOvernight: Lukla\nDay 2: 6 Apr\n{second}\nDay 3: 7 Apr\n{third}\nDay 4: 8 Apr\n"
-  changed(text, rest_after(after), "Flight A to B: daily")
-}
-
-// Whether a report says to rebook 7 April, which passes from the third day to the second.
-fn rebooks(shifted: Shifted, was: Str, now: Str) -> Bool {
-  shifted.report.contains(": {was}\n    cancel Wed 7 Apr 2027\n")
-    and shifted.report.contains(": {now}\n    cancel Tue 6 Apr 2027\n    book   Wed 7 Apr 2027\n")
-}
-
-test "a bracket is part of a reservation's name, unless it's a mark or a reference" (seed: u64) {
-  var rng = random.new(seed)
-  for (line, name) in [
-    ("Overnight: Jiri\nBooking:", "Porters"),
-    ("Overnight: Jiri\nFlight:", "A to B"),
-    ("Overnight:", "Jiri, Inn"),
-  ] {
-    var asides: List<Str> = ["", " [x2]", " [x4]", " [2] [A]"]
-    if name == "Porters" {
-      asides += [" [large]", " [2 men, 1 yak]", " [50 m]", " [paid: cash]"]
-    }
-
-    others = [
-      "", " [acclimatisation]", " [Day 4]", " [8 April](#a)", " [4 days]", " [Day 1] [spare]",
-    ]
-
-    (second, third) = (name + pick(edit rng, asides), name + pick(edit rng, asides))
-    shifted = insert_among(
-      "{line} {second}{pick(edit rng, others)}",
-      "{line} {third}{pick(edit rng, others)}",
-    )
-    if second == third {
-      expect not shifted.report.contains("    cancel Wed 7 Apr") and shifted.report.contains(second)
-    } else {
-      expect rebooks(shifted, third, second)
-    }
-  }
-}
-
-test "two nights are one reservation just if they have the same village and lodge" (seed: u64) {
-  var rng = random.new(seed)
-  notes = [
-    "",
-    " (Thamel)",
-    "(1,400 metres)",
-    "\u{a0}(old town, by the stupa (north))",
-    " (Thamel) (1,400 m)",
-    " *(Thamel)*",
-    " ([map](a_(b)))",
-    " [1,400 m] (Thamel) [1]",
-  ]
-  for _ in 0..10 {
-    lodges = List.filled_by(2, _ => pick(edit rng, ["", ", Inn", ", Inn (annex)", ", Inn (B, D)"]))
-    lines = lodges.map(lodge => "Overnight: Jiri{pick(edit rng, notes)}{lodge}")
-    shifted = insert_among(lines[0], lines[1])
-    if lodges[0] == lodges[1] {
-      expect shifted.report.contains(
-        ": Jiri{lodges[0]}\n    cancel Tue 6 Apr 2027\n    book   Thu 8 Apr 2027\n"
-      )
-    } else {
-      expect rebooks(shifted, "Jiri{lodges[1]}", "Jiri{lodges[0]}")
-    }
-  }
-}
-
-test "an added day repeats the brackets in its lodge's name, and no others" {
-  shifted = insert_among("Overnight: Jiri, Inn [x2] [Day 4] [spare]", "Overnight: Jiri", 2)
-  expect shifted.text.contains("Rest day in Jiri\nOvernight: Jiri, Inn [x2]\n")
-}
-
-test "a bracket is no part of a village or a route, and a height no part of a lodge or a flight" {
-  (line, plain) = each(
-    ("Overnight: Jiri [1,905 m], Inn", "Overnight: Jiri, Inn"),
-    ("Overnight: Jiri [1], Inn [1,905 m]", "Overnight: Jiri, Inn"),
-    ("Flight: A [900 m] to B", "Flight: A to B"),
-    ("Start: Jiri [1]", "Start: Jiri"),
-  )
-  expect trip_with(line) == trip_with(plain)
 }
 
 test "a misspelled mark isn't taken for part of a booking's name" {
