@@ -1,10 +1,5 @@
 import ./samples { edited, everest }
-import ./texts { mistakes_in }
-
-// The mistakes in the example, after one edit.
-fn mistakes_after(phrase: Str, replacement: Str) -> Text {
-  mistakes_in(edited(everest(), phrase, replacement))
-}
+import ./texts { example_mistakes, mistakes_in }
 
 test "the example is read" {
   days = read(everest()).trip.days
@@ -23,11 +18,11 @@ test "any heading can give the year" {
 }
 
 test "days have to be consecutive" {
-  expect mistakes_after("## Day 3", "## Day 4")
+  expect example_mistakes("## Day 3", "## Day 4")
     == "trek:18: expected Day 3 here. To mention a day, write [Day 4]"
-  expect mistakes_after("Wed 7 Apr", each("Thu 8 Apr", "Thu 7 Apr", "7 Apr 2028", "soon"))
+  expect example_mistakes("Wed 7 Apr", each("Thu 8 Apr", "Thu 7 Apr", "7 Apr 2028", "soon"))
     == "trek:18: Day 3 should be dated Wed 7 Apr 2027"
-  expect mistakes_after("5 Apr 2027", "5 Apr")
+  expect example_mistakes("5 Apr 2027", "5 Apr")
     == "trek:6: at least one day's heading needs a date with its year"
   expect mistakes_in("Day 1: 9999-12-31\nOvernight: A\nDay 2: 1 Jan")
     == "trek:3: Day 2 is outside the calendar"
@@ -35,29 +30,29 @@ test "days have to be consecutive" {
 }
 
 test "each day has to start where the night was spent" {
-  expect mistakes_after("Start: Phakding", "Start: Monjo")
+  expect example_mistakes("Start: Phakding", "Start: Monjo")
     == "trek:18: Day 3 should start in Phakding, where the night was spent"
-  expect mistakes_after("Overnight: Lukla", "Overnite: Lukla")
+  expect example_mistakes("Overnight: Lukla", "Overnite: Lukla")
     == "trek:43: Day 7 needs a line such as \"Overnight: Namche, Hotel Khangri\""
-  expect mistakes_after("Start: Phakding", "Overnight: Namche")
+  expect example_mistakes("Start: Phakding", "Overnight: Namche")
     == "trek:23: this day already has a line like this one"
 }
 
 test "a detail needs a name, and a day to belong to" {
-  expect mistakes_after("Monastery guide", "") == "trek:40: a name is missing after the colon"
-  expect mistakes_after("- Flight: Kathmandu to Doha", "## Flights\nKathmandu to Doha")
+  expect example_mistakes("Monastery guide", "") == "trek:40: a name is missing after the colon"
+  expect example_mistakes("- Flight: Kathmandu to Doha", "## Flights\nKathmandu to Doha")
     == "trek:66: this belongs in a day, but it's outside them all"
-  expect mistakes_after("on [Day 6].", "on [Day 6] [fixed].")
+  expect example_mistakes("on [Day 6].", "on [Day 6] [fixed].")
     == "trek:4: this belongs in a day, but it's outside them all"
-  expect mistakes_after("Prepared for", "Booking:") == ""
+  expect example_mistakes("Prepared for", "Booking:") == ""
 }
 
 test "a wrong reference or a misspelled mark is a mistake" {
-  expect mistakes_after("[Day 6]", "[Day 60]") == "trek:4: [Day 60] isn't a day of this trip"
-  expect mistakes_after("[fixed]", "[fxed]")
+  expect example_mistakes("[Day 6]", "[Day 60]") == "trek:4: [Day 60] isn't a day of this trip"
+  expect example_mistakes("[fixed]", "[fxed]")
     == "trek:65: [fxed] should be [fixed], [spare] or [acclimatisation]"
-  expect mistakes_after("your own.", "your own. [Fixed booking]").starts_with("trek:54: [Fixed")
-  expect mistakes_after("your own.", "your own [really].") == ""
+  expect example_mistakes("your own.", "your own. [Fixed booking]").starts_with("trek:54: [Fixed")
+  expect example_mistakes("your own.", "your own [really].") == ""
 }
 
 test "a mark that can't be read is a mistake, and doesn't leave its day unprotected" {
@@ -70,22 +65,17 @@ test "a mark that can't be read is a mistake, and doesn't leave its day unprotec
     ("[fixed](paid)", "[fixed] is read as a link. Put a space after it"),
     ("[**fixed**]", "[**fixed**] should be [fixed], [spare] or [acclimatisation]"),
   )
-  expect mistakes_after("your own.", "your own. {mark}") == "trek:54: {problem}"
+  expect example_mistakes("your own.", "your own. {mark}") == "trek:54: {problem}"
 }
 
 test "a link or an aside isn't taken for a broken mark" {
   text = each("[fixed ropes](kit.html)", "[our\nkit list](kit.html)", "[see [1]]", ":-[")
-  expect mistakes_after("your own.", "your own. {text}") == ""
-}
-
-test "a reference that's wrapped over two lines is a mistake" {
-  reference = each("[Day\n6]", "[Day 6,\r\nSaturday]", "[10\n  April]", "[Day\n60]", "[Day\n6](#a)")
-  expect mistakes_after("[Day 6]", reference) == "trek:4: a reference has to be all on one line"
+  expect example_mistakes("your own.", "your own. {text}") == ""
 }
 
 test "a misspelled mark is a mistake in a day's prose too" {
   mark = each("[fxed]", "[date fixed]", "[aclimatisation]")
-  expect mistakes_after("your own.", "your own. {mark}")
+  expect example_mistakes("your own.", "your own. {mark}")
     == "trek:54: {mark} should be [fixed], [spare] or [acclimatisation]"
 }
 
@@ -110,7 +100,8 @@ test "a (fixed) in an Overnight line is no part of the lodge" {
 }
 
 test "a weekday in lower case is only read in a heading, and a month never is" {
-  expect mistakes_after("[Day 6]", each("[sat 10 Apr]", "[10 Apr, sat]", "[Day 6, saturday]"))
+  expect example_mistakes("[Day 6]", each("[sat 10 Apr]", "[10 Apr, sat]", "[Day 6, saturday]"))
     .contains("can't be followed")
-  expect mistakes_after("Wed 7 Apr", "wed 7 apr") == "trek:18: Day 3 should be dated Wed 7 Apr 2027"
+  expect example_mistakes("Wed 7 Apr", "wed 7 apr")
+    == "trek:18: Day 3 should be dated Wed 7 Apr 2027"
 }

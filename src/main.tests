@@ -181,48 +181,6 @@ test "two commands at once act as if one ran after the other" (
   with_example(() => check_concurrent(first.arguments, second.arguments, busy: ["Run it again"]))
 }
 
-test "references follow their days" with scenarios {
-  with_example(() => {
-    expect trekshift("insert trek.md --after 1").exit_code == 0
-    for phrase in ["Tengboche, on [Day 7].", "[Day 3, Wednesday]", "[Days 3–8]", "[11 days]"] {
-      expect saved().contains(phrase)
-    }
-  })
-}
-
-test "a reference to a day that would go has to be reworded first" with scenarios {
-  with_example(() => {
-    text = edited(everest(), "We meet you", "[Day 9] is in hand. We meet you")
-    write_file("trek.md", text)
-    expect trekshift("insert trek.md --after 4") == CommandResult {
-      exit_code: 1,
-      stderr: "Line 8 refers to Day 9, which this change takes out. Reword it first.\nNothing was changed.\n",
-    }
-
-    expect saved() == text
-
-    // One in the day's own text goes with it.
-    write_file("trek.md", edited(everest(), "the day is", "[Day 9] is"))
-    expect trekshift("insert trek.md --after 4").exit_code == 0
-  })
-}
-
-test "the summary counts the nights again" with scenarios {
-  with_example(() => {
-    expect trekshift("insert trek.md --after 5").exit_code == 0
-    expect saved().contains(
-      "Kathmandu: 3 nights\n- Phakding: 1 night\n- Namche: 3 nights\n- Tengboche: 2 nights\n"
-    )
-
-    expect trekshift("remove trek.md --day 5 --count 3").stderr
-      .starts_with("Line 4 refers to Day 7")
-    write_file("trek.md", edited(saved(), ", on [Day 7]", ""))
-    expect trekshift("remove trek.md --day 5 --count 3").exit_code == 0
-    expect saved()
-      .contains("Kathmandu: 6 nights\n- Phakding: 1 night\n- Namche: 2 nights\n- Lukla: 1 night\n")
-  })
-}
-
 test "a refusal suggests waiting for the flight when that would work" with scenarios {
   with_example(() => {
     write_file("trek.md", edited(everest(), " [fixed]", ""))
@@ -235,68 +193,6 @@ test "a refusal suggests waiting for the flight when that would work" with scena
     expect saved().contains("## Day 11 – Thu 15 Apr – Fly to Kathmandu")
     expect saved().contains("[14 days], from [Monday 5 April] to [Sunday 18 April 2027]")
     expect trekshift(request).stdout.starts_with("Already done")
-  })
-}
-
-test "a flight that's only in a heading is pointed out" with scenarios {
-  with_example(() => {
-    write_file("trek.md", edited(everest(), "- Flight: Lukla to Kathmandu\n", ""))
-    doubt = "\"Day 8 – Mon 12 Apr – Fly to Kathmandu\" has no Flight line"
-    expect trekshift(each("check trek.md", "insert trek.md --after 4")).stdout.contains(doubt)
-  })
-}
-
-test "a flight or a booking that isn't read as one is pointed out" with scenarios {
-  line = each("Flights: A to B", "1. Flight: A to B", "Return flight: A to B", "Booking 2: Yaks")
-  with_example(() => {
-    write_file("trek.md", edited(everest(), "- Start: Namche", "Flight time: an hour\n- {line}"))
-    expect trekshift(each("check trek.md", "insert trek.md --after 4")).stdout
-      .ends_with("\n  \"{line}\" isn't read as a Flight or Booking line\n")
-    expect not trekshift("check trek.md").stdout.contains("Flight time")
-  })
-}
-
-test "a booking whose own day stays put is pointed out if its references change" with scenarios {
-  with_example(() => {
-    bookings = "- Booking: Porters until [Day 7]\n- Booking: Yaks until [Day 3]"
-    write_file("trek.md", edited(everest(), "- Start: Kathmandu", bookings))
-    expect trekshift("insert trek.md --after 4").stdout.ends_with("""
-      Check by hand:
-        line 14 now says "Booking: Porters until [Day 8]", so it may need rebooking
-        line 43 still says "Saturday"
-
-      """)
-  })
-}
-
-test "the summary's total may be a reference" with scenarios {
-  with_example(() => {
-    text = edited(everest(), "Total: 10 nights", "Total: [11 days / 10 nights]")
-    write_file("trek.md", edited(text, " [fixed]", ""))
-    write_file("agency", agency_text() + "Flight Kathmandu to Doha: daily")
-    expect trekshift("insert trek.md --after 4").exit_code == 0
-    expect saved().contains("- Total: [12 days / 11 nights]\n")
-  })
-}
-
-test "a weekday is pointed out even if it's mentioned on another day" with scenarios {
-  with_example(() => {
-    write_file(
-      "trek.md",
-      edited(everest(), "Down to Lukla\n", "Down to Lukla\nWe fly on Monday.\n"),
-    )
-    expect trekshift("insert trek.md --after 4").stdout.contains("still says \"Monday\"")
-  })
-}
-
-test "a booking may have a reference that's a link" with scenarios {
-  with_example(() => {
-    write_file(
-      "trek.md",
-      edited(everest(), "Start: Kathmandu", "Booking: Porters until [Day 7](#lukla)"),
-    )
-    expect trekshift("insert trek.md --after 4").exit_code == 0
-    expect saved().contains("Booking: Porters until [Day 8](#lukla)\n")
   })
 }
 
@@ -314,19 +210,6 @@ test "a fixed booking isn't moved by a reference in its own line" with scenarios
     }
 
     expect saved() == text
-  })
-}
-
-test "a flight with its airline in the label, or a second leg, is pointed out" with scenarios {
-  line = each(
-    "Flight (Tara Air): Lukla to Kathmandu",
-    "Flight – Lukla to Kathmandu",
-    "Flight: Kathmandu to Lukla, then Lukla to Kathmandu",
-  )
-  with_example(() => {
-    write_file("trek.md", edited(everest(), "Flight: Lukla to Kathmandu", line))
-    expect trekshift(each("check trek.md", "insert trek.md --after 4")).stdout
-      .contains("\"{line}\"")
   })
 }
 

@@ -1,5 +1,9 @@
+import server/scenarios { CommandResult, write_file }
 import ./itinerary
-import ./samples
+import ./main { saved, trekshift, with_example }
+import ./samples { edited, everest }
+import ./sketches { Page, draw }
+import ./texts { example_mistakes }
 
 fn example() -> Trip { itinerary.read(samples.everest()).trip }
 
@@ -74,4 +78,117 @@ test "a reference in other words is followed or is a mistake, and isn't left beh
   expect moved("[11 day]") == "12 day"
   line = each("[10 april]", "[10/04/2027]", "[Saturday 10th]", "[Day six]", "[11D/10N]")
   expect read_first(line) fails WrongReference { .. }
+}
+
+test "references follow their days" with scenarios {
+  with_example(() => {
+    expect trekshift("insert trek.md --after 1").exit_code == 0
+    for phrase in ["Tengboche, on [Day 7].", "[Day 3, Wednesday]", "[Days 3–8]", "[11 days]"] {
+      expect saved().contains(phrase)
+    }
+  })
+}
+
+test "a reference to a day that would go has to be reworded first" with scenarios {
+  with_example(() => {
+    text = edited(everest(), "We meet you", "[Day 9] is in hand. We meet you")
+    write_file("trek.md", text)
+    expect trekshift("insert trek.md --after 4") == CommandResult {
+      exit_code: 1,
+      stderr: "Line 8 refers to Day 9, which this change takes out. Reword it first.\nNothing was changed.\n",
+    }
+
+    expect saved() == text
+
+    // One in the day's own text goes with it.
+    write_file("trek.md", edited(everest(), "the day is", "[Day 9] is"))
+    expect trekshift("insert trek.md --after 4").exit_code == 0
+  })
+}
+
+test "a booking may have a reference that's a link" with scenarios {
+  with_example(() => {
+    write_file(
+      "trek.md",
+      edited(everest(), "Start: Kathmandu", "Booking: Porters until [Day 7](#lukla)"),
+    )
+    expect trekshift("insert trek.md --after 4").exit_code == 0
+    expect saved().contains("Booking: Porters until [Day 8](#lukla)\n")
+  })
+}
+
+test "a reference is kept up to date wherever it stands" (seed: u64) {
+  case = draw(seed)
+  for reference in ["[Day <n>]", "[Days <n> and <+n>]", "[<days> days, <nights> nights]"] {
+    for line in [
+      "Jiri: <nights> nights, see {reference}",
+      "| Jiri | {reference} | <nights> |",
+      "Jiri: <nights>\nTotal: {reference}",
+      "Jiri: <nights>\nTotal: <nights> nights ({reference})",
+    ] {
+      page = Page { introduction: reference, first_day: reference, ending: "## Nights\n{line}\n" }
+      saved = case.run(page).text
+      expect saved.contains(case.after.spell(page.ending))
+      expect saved.count(case.after.spell(reference)) == 3
+    }
+  }
+}
+
+// Each row says whether the reference has to be accepted. If not, it may be a mistake.
+const reference_styles: List<(Text, Bool)> = [
+  ("Day <n>, <Weekday>", true),
+  ("Day <n> (<Wd> <d> <Mon> <y>)", true),
+  ("Days <n>–<+n>", true),
+  ("Day <n>/<+n>", true),
+  ("Days <n> (<Wd>), and <+n> (<+Wd>)", true),
+  ("Days <n> to <+n>, <d> <Month> to <+d> <+Month>", true),
+  ("<Weekday> the <dth> of <Month>", true),
+  ("<Month> the <dth>, <y>", true),
+  ("<d>\u{a0}<Month>\u{202f}<y>", true),
+  ("<days> day", true),
+  ("Days <n>–<+n>, <d>–<+d> <+Month>", false),
+  ("Days <n> and <+n>, <Month> <d> and <+d>", false),
+  ("Day <n>, <Wd> <d>", false),
+  ("Day <n> (<d>)", false),
+  ("Day <n>, <d>/<m>", false),
+  ("Day <n>, 03:04", false),
+  ("Day <n>, 3.04", false),
+  ("Day **<n>**", false),
+  ("Day-<n>", false),
+  ("Day\n> <n>", false),
+  ("<d> <month>", false),
+  ("<wd> <d> <Mon>", false),
+  ("<d><Mon>", false),
+  ("<d>-<Mon>-<y>", false),
+  ("<d>/<m>/<y>", false),
+  ("<y>.<m>.<d>", false),
+  ("<Weekday> the <dth>", false),
+  ("<days>D/<nights>N", false),
+]
+
+test "however a reference is written, it's still true afterwards, or it's a mistake" (seed: u64) {
+  case = draw(seed)
+  for (style, is_supported) in reference_styles {
+    page = Page { introduction: "See [{style}]." }
+    saved = case.run(page).text catch _ {
+      expect not is_supported
+      continue
+    }
+
+    expect saved.cut_text("\n\n").0 == case.after.spell(page.introduction)
+  }
+}
+
+test "an aside in square brackets is left alone" (seed: u64) {
+  for aside in [
+    "3,440 m", "half day, 3 hours", "06:00–08:30", "1, 2, 3", "2 sun hats", "mixed group",
+    "climate", "May 2020",
+  ] {
+    expect draw(seed).run(Page { introduction: "[{aside}]" }).text.starts_with("[{aside}]\n")
+  }
+}
+
+test "a reference that's wrapped over two lines is a mistake" {
+  reference = each("[Day\n6]", "[Day 6,\r\nSaturday]", "[10\n  April]", "[Day\n60]", "[Day\n6](#a)")
+  expect example_mistakes("[Day 6]", reference) == "trek:4: a reference has to be all on one line"
 }

@@ -1,5 +1,8 @@
+import server/scenarios { write_file }
 import ./itinerary
-import ./samples
+import ./main { saved, trekshift, with_example }
+import ./samples { agency_text, edited, everest }
+import ./sketches { Page, draw }
 
 fn example() -> Trip { itinerary.read(samples.everest()).trip }
 
@@ -51,4 +54,42 @@ test "the total may come after a note" {
   text =
     samples.edited(samples.everest(), "- Total: 10 nights", "\nAll are twin rooms.\n\nTotal: 10")
   expect itinerary.read(text).summary.size == 6
+}
+
+test "the summary counts the nights again" with scenarios {
+  with_example(() => {
+    expect trekshift("insert trek.md --after 5").exit_code == 0
+    expect saved().contains(
+      "Kathmandu: 3 nights\n- Phakding: 1 night\n- Namche: 3 nights\n- Tengboche: 2 nights\n"
+    )
+
+    expect trekshift("remove trek.md --day 5 --count 3").stderr
+      .starts_with("Line 4 refers to Day 7")
+    write_file("trek.md", edited(saved(), ", on [Day 7]", ""))
+    expect trekshift("remove trek.md --day 5 --count 3").exit_code == 0
+    expect saved()
+      .contains("Kathmandu: 6 nights\n- Phakding: 1 night\n- Namche: 2 nights\n- Lukla: 1 night\n")
+  })
+}
+
+test "the summary's total may be a reference" with scenarios {
+  with_example(() => {
+    text = edited(everest(), "Total: 10 nights", "Total: [11 days / 10 nights]")
+    write_file("trek.md", edited(text, " [fixed]", ""))
+    write_file("agency", agency_text() + "Flight Kathmandu to Doha: daily")
+    expect trekshift("insert trek.md --after 4").exit_code == 0
+    expect saved().contains("- Total: [12 days / 11 nights]\n")
+  })
+}
+
+test "a summary's total is corrected wherever it is, and other numbers aren't" (seed: u64) {
+  case = draw(seed)
+  for note in ["", "\n", "---\n", "All are twin rooms.\n", "Deposit: 550\nTotal: 2750\n"] {
+    for total in ["Total: <nights>", "| **Total** | <nights> |", "In all: <nights> nights"] {
+      for rows in ["Jiri: <nights>\n{note}{total}\n", "{total}\nJiri: <nights>\n{note}"] {
+        saved = case.run(Page { ending: "## Nights\n{rows}" }).text
+        expect saved.contains(case.after.spell(rows))
+      }
+    }
+  }
 }

@@ -2,6 +2,7 @@
 import ./agency_file
 import ./itinerary
 import ./request { Action, Positive, Request, Title }
+import ./samples { edited, everest }
 import ./shift { Shifted }
 import ./trip { Trip }
 
@@ -31,3 +32,8 @@ pub fn mistaken_lines(text: Str) -> List<Int?> {
 
 // The trip that has these lines in its only day, on a Monday.
 pub fn trip_with(lines: Str) -> Trip { itinerary.read("Day 1: 5 Apr 2027\n{lines}\n").trip }
+
+// The mistakes in the example, after one edit.
+pub fn example_mistakes(phrase: Str, replacement: Str) -> Text {
+  mistakes_in(edited(everest(), phrase, replacement))
+}

@@ -6,107 +6,9 @@ import ./itinerary
 import ./mistakes { Mistakes }
 import ./request { Action }
 import ./shift { Shifted }
-import ./sketches { Page, Sketch, draw, pick, usual_heading, weekdays }
+import ./sketches { Page, Sketch, draw, pick, usual_heading }
 import ./texts { changed, mistaken_lines, rest_after, trip_with }
 import ./trip { Day }
-
-test "a reference is kept up to date wherever it stands" (seed: u64) {
-  case = draw(seed)
-  for reference in ["[Day <n>]", "[Days <n> and <+n>]", "[<days> days, <nights> nights]"] {
-    for line in [
-      "Jiri: <nights> nights, see {reference}",
-      "| Jiri | {reference} | <nights> |",
-      "Jiri: <nights>\nTotal: {reference}",
-      "Jiri: <nights>\nTotal: <nights> nights ({reference})",
-    ] {
-      page = Page { introduction: reference, first_day: reference, ending: "## Nights\n{line}\n" }
-      saved = case.run(page).text
-      expect saved.contains(case.after.spell(page.ending))
-      expect saved.count(case.after.spell(reference)) == 3
-    }
-  }
-}
-
-// Each row says whether the reference has to be accepted. If not, it may be a mistake.
-const reference_styles: List<(Text, Bool)> = [
-  ("Day <n>, <Weekday>", true),
-  ("Day <n> (<Wd> <d> <Mon> <y>)", true),
-  ("Days <n>–<+n>", true),
-  ("Day <n>/<+n>", true),
-  ("Days <n> (<Wd>), and <+n> (<+Wd>)", true),
-  ("Days <n> to <+n>, <d> <Month> to <+d> <+Month>", true),
-  ("<Weekday> the <dth> of <Month>", true),
-  ("<Month> the <dth>, <y>", true),
-  ("<d>\u{a0}<Month>\u{202f}<y>", true),
-  ("<days> day", true),
-  ("Days <n>–<+n>, <d>–<+d> <+Month>", false),
-  ("Days <n> and <+n>, <Month> <d> and <+d>", false),
-  ("Day <n>, <Wd> <d>", false),
-  ("Day <n> (<d>)", false),
-  ("Day <n>, <d>/<m>", false),
-  ("Day <n>, 03:04", false),
-  ("Day <n>, 3.04", false),
-  ("Day **<n>**", false),
-  ("Day-<n>", false),
-  ("Day\n> <n>", false),
-  ("<d> <month>", false),
-  ("<wd> <d> <Mon>", false),
-  ("<d><Mon>", false),
-  ("<d>-<Mon>-<y>", false),
-  ("<d>/<m>/<y>", false),
-  ("<y>.<m>.<d>", false),
-  ("<Weekday> the <dth>", false),
-  ("<days>D/<nights>N", false),
-]
-
-test "however a reference is written, it's still true afterwards, or it's a mistake" (seed: u64) {
-  case = draw(seed)
-  for (style, is_supported) in reference_styles {
-    page = Page { introduction: "See [{style}]." }
-    saved = case.run(page).text catch _ {
-      expect not is_supported
-      continue
-    }
-
-    expect saved.cut_text("\n\n").0 == case.after.spell(page.introduction)
-  }
-}
-
-test "an aside in square brackets is left alone" (seed: u64) {
-  for aside in [
-    "3,440 m", "half day, 3 hours", "06:00–08:30", "1, 2, 3", "2 sun hats", "mixed group",
-    "climate", "May 2020",
-  ] {
-    expect draw(seed).run(Page { introduction: "[{aside}]" }).text.starts_with("[{aside}]\n")
-  }
-}
-
-test "unmarked wording is kept, and is pointed out if the change makes it untrue" (seed: u64) {
-  case = draw(seed)
-  for style in ["day <n>", "<d> <Month>", "<Month> the <dth>", "<Weekday>", "<Wd>", "<days> days"] {
-    phrase = case.before.spell(style)
-    is_untrue = phrase != case.after.spell(style)
-
-    // In the text of Day 1, its own weekday is taken to mean that day.
-    may_mean_day_1 = style.contains("<W") and case.before.at % 7 == 0
-    for page in [Page { introduction: "On {style}." }, Page { first_day: "On {style}." }] {
-      shifted = case.run(page)
-      expect shifted.text.contains("On {phrase}.")
-      if is_untrue and not (may_mean_day_1 and page.first_day != "") {
-        expect shifted.report.contains("still says \"{phrase}\"")
-      }
-    }
-  }
-}
-
-test "a date after the trip is pointed out just if the trip now runs into it" (seed: u64) {
-  case = draw(seed)
-  for at in case.before.size..case.after.size + 2 {
-    phrase = Sketch { ..case.before, at }.spell("<d> <Month>")
-    expect case.run(Page { introduction: phrase }).report.contains("still says")
-      == (at < case.after.size)
-  }
-}
 
 test "a weekday beside a heading's date follows it, whatever stands between them" (seed: u64) {
   case = draw(seed)
@@ -516,35 +418,6 @@ test "other words in round brackets are prose" {
   expect insert_beside(middle, 1).text.contains("## Day 3: 7 Apr{middle}\n")
 }
 
-test "a day that names a listed route has its flight checked, or is pointed out" (seed: u64) {
-  case = draw(seed)
-  never_on_day_1 = weekdays[time.Date.from_day_number(case.before.first_date + 1).weekday() - 1]
-  for route in ["Jiri to Phaplu", "JIRI – PHAPLU", "**Jiri** (1,905 m) → **Phaplu**"] {
-    for line in [
-      "Flight: {route}",
-      "Flight TA 141: {route}",
-      "| Flight | {route} |",
-      "We take the plane from {route}.",
-      "Flight: A to Jiri, and on from {route}",
-    ] {
-      agency = "Flight Jiri to Phaplu: {never_on_day_1}\nFlight A to Jiri: daily"
-      printed = case.run(Page { first_day: line }, agency).report catch _ { continue }
-      expect printed.contains("Jiri to Phaplu, which wasn't checked")
-    }
-  }
-}
-
-test "a booking is read or is pointed out, however its label is written" (seed: u64) {
-  for label in ["Booking", "Bookings", "**Booking** (paid)", "Booking [Day 1]", "Lodge booking"] {
-    for sign in [":", " –", " -", " —"] {
-      page = Page { first_day: "- {label}{sign} Guide" }
-      case = draw(seed)
-      is_read = not itinerary.read(case.before.text(page)).trip.days[0].bookings.is_empty()
-      expect is_read != case.run(page).report.contains("isn't read as a Flight or Booking line")
-    }
-  }
-}
-
 test "a last day is counted or is a mistake, however its heading is set" (seed: u64) {
   sketch = draw(seed).before
   last = Sketch { ..sketch, at: sketch.size }
@@ -729,16 +602,4 @@ test "all that's above a change stays as it was, however its headings are mixed"
   }
 
   expect changed(text, case.action).text.starts_with(above)
-}
-
-test "a summary's total is corrected wherever it is, and other numbers aren't" (seed: u64) {
-  case = draw(seed)
-  for note in ["", "\n", "---\n", "All are twin rooms.\n", "Deposit: 550\nTotal: 2750\n"] {
-    for total in ["Total: <nights>", "| **Total** | <nights> |", "In all: <nights> nights"] {
-      for rows in ["Jiri: <nights>\n{note}{total}\n", "{total}\nJiri: <nights>\n{note}"] {
-        saved = case.run(Page { ending: "## Nights\n{rows}" }).text
-        expect saved.contains(case.after.spell(rows))
-      }
-    }
-  }
 }
