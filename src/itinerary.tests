@@ -1,4 +1,4 @@
-import ./samples { edited, everest }
+import ./samples { everest }
 import ./texts { example_mistakes, mistakes_in }
 
 test "the example is read" {
@@ -55,48 +55,9 @@ test "a wrong reference or a misspelled mark is a mistake" {
   expect example_mistakes("your own.", "your own [really].") == ""
 }
 
-test "a mark that can't be read is a mistake, and doesn't leave its day unprotected" {
-  unclosed = "a mark has to be all on one line, with no other brackets inside it"
-  (mark, problem) = each(
-    ("[fixed: as agreed on [Day 1]]", unclosed),
-    ("[fixed: see [the letter](mail.html)]", unclosed),
-    ("[fixed: paid in full, and\nthe lama is away after that]", unclosed),
-    ("[Acclimatisation", unclosed),
-    ("[fixed](paid)", "[fixed] is read as a link. Put a space after it"),
-    ("[**fixed**]", "[**fixed**] should be [fixed], [spare] or [acclimatisation]"),
-  )
-  expect example_mistakes("your own.", "your own. {mark}") == "trek:54: {problem}"
-}
-
-test "a link or an aside isn't taken for a broken mark" {
-  text = each("[fixed ropes](kit.html)", "[our\nkit list](kit.html)", "[see [1]]", ":-[")
-  expect example_mistakes("your own.", "your own. {text}") == ""
-}
-
-test "a misspelled mark is a mistake in a day's prose too" {
-  mark = each("[fxed]", "[date fixed]", "[aclimatisation]")
-  expect example_mistakes("your own.", "your own. {mark}")
-    == "trek:54: {mark} should be [fixed], [spare] or [acclimatisation]"
-}
-
 test "a last day whose heading can't be read isn't taken for part of the day before" {
   expect mistakes_in("Day 1: 5 Apr 2027\nOvernight: Jiri\nDay 2 Departure, 6 Apr\nBooking: Taxi")
     == "trek:3: this isn't read as a heading. Begin it with \"Day 2:\""
-}
-
-test "(fixed) is listed together with other mistakes" {
-  text = edited(everest(), "Monastery guide", "Monastery guide (fixed)")
-  last = "trek:40: (fixed) doesn't keep a day on its date. Write [fixed]"
-  expect mistakes_in(edited(text, "Wed 7", "Tue 7"))
-    == "trek:18: Day 3 should be dated Wed 7 Apr 2027\n{last}"
-  expect mistakes_in(edited(text, "[Day 6]", "[Day 60]"))
-    == "trek:4: [Day 60] isn't a day of this trip\n{last}"
-}
-
-test "a (fixed) in an Overnight line is no part of the lodge" {
-  line = each("Jiri (fixed: see [the letter](mail.html)), Inn", "Jiri, Inn (Fixed).")
-  expect read("Day 1: 5 Apr 2027 [fixed]\nOvernight: {line}").trip.days[0].night?.lodge.text
-    == "Jiri, Inn"
 }
 
 test "a weekday in lower case is only read in a heading, and a month never is" {

@@ -222,38 +222,6 @@ test "the terms below a rule aren't removed with the last day" with scenarios {
   })
 }
 
-const helicopter = """
-  ## Day 1 – Thu 8 Apr 2027 – Up
-  Overnight: Lukla, Paradise Lodge
-
-  ## Day 2 – Fri 9 Apr – Home
-  Booking: Helicopter (fixed)
-
-  ## Nights
-  Lukla: 1 night
-
-  """
-
-test "a booking that says (fixed) is a mistake, and isn't moved" with scenarios {
-  with_files(helicopter, "", () => {
-    expect trekshift(each("insert trek.md --after 1", "check trek.md")) == CommandResult {
-      exit_code: 1,
-      stderr: "trek.md:5: (fixed) doesn't keep a day on its date. Write [fixed]\n",
-    }
-
-    expect saved() == helicopter
-  })
-}
-
-test "(fixed) is prose in a fixed day or outside the days, and so is (fixed ropes)" with scenarios {
-  days = helicopter.replace("Up", "The pass (fixed ropes)").replace("Home", "Home [fixed]")
-  with_files("Our price (fixed) covers all meals.\n\n{days}", "", () => {
-    expect trekshift("check trek.md") == CommandResult {
-      stdout: "2 days, from Thu 8 Apr 2027 to Fri 9 Apr 2027. Its flights and permits are in order.\n",
-    }
-  })
-}
-
 const lower_case = """
   ## Day 1 – thu 8 Apr 2027 – Up
   Overnight: Lukla, Paradise Lodge

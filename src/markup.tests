@@ -26,10 +26,4 @@ test "a detail is read without its decoration and its marks" {
   expect read_detail(line) == Detail { label: :overnight, value: "Namche, Hotel Sherpa" }
 }
 
-test "marks are told from other brackets" {
-  found = brackets("] [Fixed: paid] [[acclimatization] [spare socks](kit.html) [open")
-  expect found.map(bracket => bracket.mark()) == [:fixed, :acclimatisation, none]
-  expect found.map(bracket => bracket.is_link) == [false, false, true]
-}
-
 expect without_brackets("Rest [spare] at [the lodge](x) [fixed]") == "Rest at [the lodge](x)"

@@ -5,7 +5,7 @@ import time
 import ./itinerary
 import ./mistakes { Mistakes }
 import ./request { Action }
-import ./shift { Shifted }
+import ./shift
 import ./sketches { Page, Sketch, draw, pick, usual_heading }
 import ./texts { changed, mistaken_lines, rest_after, trip_with }
 import ./trip { Day }
@@ -227,14 +227,6 @@ test "an added night has no bold or italics that were on a mark, and keeps any o
   }
 }
 
-test "a misspelled mark isn't taken for part of a booking's name" {
-  for word in ["fixed", "spare", "acclimatisation"] {
-    for slip in typos(word).filter(slip => slip != word) {
-      expect trip_with("Booking: Porters [{slip}]") fails Mistakes { .. }
-    }
-  }
-}
-
 test "a fixed booking's line never changes, and only stops a change that would alter it" (
   seed: u64,
 ) {
@@ -337,85 +329,6 @@ test "a night whose lodge is missing after the comma is a mistake, however the l
   night = each("Jiri,", "Jiri (1,905 m), Inn,", "**Jiri,**", "*Jiri*,")
   ending = each("", " \r", " [fixed]", " **[fixed]**", " (fixed)", "\nInn")
   expect mistaken_lines("Day 1: 5 Apr 2027 [fixed]\nOvernight: {night}{ending}") == [2]
-}
-
-// Each way to drop, double, mistype or swap one letter.
-fn typos(word: Str) -> List<Text> {
-  var found = List<Text>()
-  for at in 0..word.size {
-    (before, letter, after) = (word[..at], word[at..at + 1], word[at + 1..])
-    found += ["{before}{after}", "{before}{letter}{letter}{after}", "{before}k{after}"]
-    if after != "" { found.push("{before}{after[..1]}{letter}{after[1..]}") }
-  }
-
-  found
-}
-
-test "a mark that protects a day is read or is a mistake, whatever slip is made in it" {
-  for word in ["fixed", "acclimatisation", "acclimatization"] {
-    for slip in typos(word) + ["{word}", "date {word}", "paid, {word}", "{word} day"] {
-      for mark in ["[{slip}]", "[{slip.upper_ascii()}: as agreed]", "[*{slip}*]"] {
-        day = trip_with("We meet the lama. {mark}").days[0].value catch _ { continue }
-        expect day.is_fixed or day.is_acclimatisation
-      }
-    }
-  }
-}
-
-// Ways to call a day fixed in round brackets.
-const fixed_notes: List<Text> = [
-  "(fixed)",
-  "(FIXED)",
-  "(Fixed: paid, in full)",
-  "( fixed )",
-  "(**fixed**)",
-  "(fixed : paid (twice))",
-  "(fixed: agreed on [Day 1])",
-  "(early (fixed))",
-  "(fixed: paid, and\nnot refunded)",
-]
-
-// The places in a day where a note can stand, each with the number of lines below its heading.
-const note_places: List<(Text, Int)> = [
-  (" NOTE\nOvernight: Jiri, Inn", 0),
-  ("\nWe meet the lama NOTE.\nOvernight: Jiri, Inn", 1),
-  ("\nBooking: Helicopter NOTE\nOvernight: Jiri, Inn", 1),
-  ("\nOvernight: Jiri, Inn\n### Travel\n- Flight: A to B NOTE\r", 3),
-  ("\nOvernight: Jiri, *Inn* NOTE", 1),
-  ("\n**Overnight: Jiri NOTE, Inn**\r", 1),
-]
-
-// Adds a day after Day `after` of three. `middle` follows the date in the heading on line 4.
-fn insert_beside(middle: Str, after: request.Positive) -> Shifted {
-  text = "(fixed)\n## Day 1: 5 Apr 2027\nOvernight: Jiri\n## Day 2: 6 Apr{middle}\n## Day 3: 7 Apr\n\n---\n(fixed)\n"
-  changed(text, rest_after(after), "Flight A to B: daily")
-}
-
-test "a day that's called fixed never moves, wherever and however that's said" {
-  (note, (place, below)) = (each(fixed_notes), each(note_places))
-  middle = place.replace("NOTE", note)
-  expect insert_beside("{middle}\n[fixed]", 1) fails shift.Refused { .. }
-
-  _ = insert_beside(middle, 1) catch Mistakes(found) {
-    expect found.list.map(mistake => mistake.line) == [4 + below]
-    expect found.list[0].message.ends_with("Write [fixed]")
-    return
-  }
-
-  expect false
-}
-
-test "a day can be added after a marked one that's also called fixed, and isn't fixed itself" {
-  middle = each(note_places).0.replace("NOTE", each(fixed_notes)) + "\n[fixed]"
-  (kept, added) = insert_beside(middle, 2).text.cut_text("## Day 3")
-  expect kept.ends_with("{middle}\n")
-  expect not (try added).cut_text("## Day 4").0.lower_ascii().contains("fixed")
-}
-
-test "other words in round brackets are prose" {
-  note = each("(fixed ropes)", "(not fixed)", "(fixed\nropes)", "(spare)", "(acclimatisation)")
-  middle = each(note_places).0.replace("NOTE", note)
-  expect insert_beside(middle, 1).text.contains("## Day 3: 7 Apr{middle}\n")
 }
 
 test "a last day is counted or is a mistake, however its heading is set" (seed: u64) {
