@@ -196,23 +196,6 @@ test "a refusal suggests waiting for the flight when that would work" with scena
   })
 }
 
-test "a fixed booking isn't moved by a reference in its own line" with scenarios {
-  with_example(() => {
-    text = edited(everest(), "Start: Kathmandu", "Booking: Helicopter on [Day 7] [fixed]")
-    write_file("trek.md", text)
-    expect trekshift("insert trek.md --after 4") == CommandResult {
-      exit_code: 1,
-      stderr: """
-        Line 14 is a fixed booking, and this change would alter a reference in it. Mark the day that it means as [fixed] too, or reword it.
-        Nothing was changed.
-
-        """,
-    }
-
-    expect saved() == text
-  })
-}
-
 test "the terms below a rule aren't removed with the last day" with scenarios {
   with_example(() => {
     days = "Day 1: 5 Apr 2027\nOvernight: Jiri\nDay 2: 6 Apr\nOvernight: Jiri\n"
@@ -815,41 +798,6 @@ test "insert needs exactly one of --after and --in, and remove takes no village"
   })
 }
 
-test "a date in a fixed booking isn't changed, though its line has no label or is wrapped"
-    with scenarios {
-  booking = each(
-    "- Helicopter back on [11 April] [fixed: paid]",
-    "- [fixed] Booking: Porters until [Day 7]",
-    "- Helicopter back on [11 April]\n  [fixed: paid]",
-    "- [fixed] Porters from Lukla,\n  for the whole walk\n  until [Day 7]",
-  )
-  with_example(() => {
-    text = edited(everest(), "- Start: Kathmandu", booking)
-    write_file("trek.md", text)
-    result = trekshift("insert trek.md --in Namche")
-    expect result.exit_code == 1 and result.stderr.starts_with("Line 14 is a fixed booking")
-    expect saved() == text
-  })
-}
-
-test "a wrapped detail, or a night that ends in a comma, is a mistake at its first line"
-    with scenarios {
-  night = "- Overnight: Namche (3,440 m),"
-  lines = each(
-    "{night}\n  Hotel Khangri",
-    "{night} Hotel\n  Khangri",
-    "{night}\nHotel Khangri",
-    "- Booking: Porters from Lukla,\n  for the whole walk\n{night} Hotel Khangri",
-  )
-  with_example(() => {
-    text = edited(everest(), "tea.\n\n{night} Hotel Khangri", "tea.\n\n{lines}")
-    write_file("trek.md", text)
-    result = trekshift(each("check trek.md", "insert trek.md --in Namche"))
-    expect result.exit_code == 1 and result.stderr.starts_with("trek.md:29: ")
-    expect result.stderr.lines().size == 1 and saved() == text
-  })
-}
-
 test "an underlined section between two days isn't part of the day above it" with scenarios {
   part = "Part two: the valley\n{each("=", "-").repeat(20)}\n\nThe rest is by car.\n\n"
   with_example(() => {
@@ -892,52 +840,6 @@ test "a last heading for two days is a mistake" with scenarios {
       exit_code: 1,
       stderr: "trek.md:63: this heading is for several days, and each needs its own\n",
     }
-  })
-}
-
-test "a date in a fixed line with no label stops the change" with scenarios {
-  trek = """
-    ## Day 1 – Mon 5 Apr 2027 – Up
-    - Helicopter back on [7 April] [fixed: paid]
-    - Overnight: Namche, Hotel Khangri
-
-    ## Day 2 – Tue 6 Apr – On
-    - Overnight: Tengboche, Tashi Delek
-
-    ## Day 3 – Wed 7 Apr – Home
-
-    ## Nights
-    - Namche: 1 night
-    - Tengboche: 1 night
-
-    """
-  with_files(trek, "# No flights or permits\n", () => {
-    result = trekshift("insert trek.md --after 1")
-    expect result.exit_code == 1 and result.stdout == "" and saved() == trek
-    expect result.stderr.contains("fixed booking")
-  })
-}
-
-test "a night that's wrapped inside its lodge's name is a mistake" with scenarios {
-  trek = """
-    ## Day 1 – Mon 5 Apr 2027 – Up
-    - Overnight: Phakding, Sherpa Guide Lodge
-
-    ## Day 2 – Tue 6 Apr – On
-    - Overnight: Namche (3,440 m), Hotel
-      Khangri
-
-    ## Day 3 – Wed 7 Apr – Home
-
-    ## Nights
-    - Phakding: 1 night
-    - Namche: 1 night
-
-    """
-  with_files(trek, "# No flights or permits\n", () => {
-    result = trekshift("insert trek.md --after 1")
-    expect result.exit_code == 1 and result.stdout == "" and saved() == trek
-    expect result.stderr.contains("trek.md:5:")
   })
 }
 
@@ -1080,73 +982,5 @@ test "a last heading for Days 2–3 is a mistake" with scenarios {
     result = trekshift("insert trek.md --after 1")
     expect result.exit_code == 1 and result.stdout == "" and saved() == trek
     expect result.stderr.contains("trek.md:4:")
-  })
-}
-
-test "indented lines below a heading, and a sub-item, aren't wrapped" with scenarios {
-  trek = """
-    ## Day 1 – Mon 5 Apr 2027 – Up [fixed]
-      Porters come with us until [Day 2].
-      Overnight: Namche, Hotel Khangri
-      The lodge has hot showers.
-
-    ## Day 2-6 Apr – Down
-    - Overnight: Lukla, Paradise Lodge
-      - Twin rooms
-
-    ## Day 3 – Wed 7 Apr – Home
-
-    ## Nights
-    - Namche: 1 night
-    - Lukla: 1 night
-
-    """
-  with_files(trek, "# No flights or permits\n", () => {
-    expect trekshift("insert trek.md --after 1 --dry-run") == CommandResult {
-      stdout: """
-        The trip now has 4 days, from Mon 5 Apr 2027 to Thu 8 Apr 2027. It had 3.
-
-        Added:
-          Day 2, Tue 6 Apr 2027, in Namche, as requested
-
-        Moved:
-          Days 2–3 to Days 3–4, 1 day later
-
-        Reservations to change:
-          Lodge: Lukla, Paradise Lodge
-            cancel Tue 6 Apr 2027
-            book   Wed 7 Apr 2027
-          Lodge: Namche, Hotel Khangri
-            book   Tue 6 Apr 2027
-
-        @@ -1,3 +1,3 @@
-         ## Day 1 – Mon 5 Apr 2027 – Up [fixed]
-        -  Porters come with us until [Day 2].
-        +  Porters come with us until [Day 3].
-           Overnight: Namche, Hotel Khangri
-        @@ -5,3 +5,6 @@
-        {" "}
-        -## Day 2-6 Apr – Down
-        +## Day 2 – Tue 6 Apr 2027 – Rest day in Namche
-        +  Overnight: Namche, Hotel Khangri
-        +
-        +## Day 3-7 Apr – Down
-         - Overnight: Lukla, Paradise Lodge
-        @@ -9,6 +12,8 @@
-        {" "}
-        -## Day 3 – Wed 7 Apr – Home
-        +## Day 4 – Thu 8 Apr – Home
-        {" "}
-         ## Nights
-        -- Namche: 1 night
-        +- Namche: 2 nights
-         - Lukla: 1 night
-        +
-        +<!-- trekshift: insert 1 rest after day 1 -->
-
-        This was a dry run, so nothing was changed.
-
-        """,
-    }
   })
 }

@@ -101,3 +101,13 @@ pub fn Case.run(self, page: Page, agency: Str = "") -> Shifted {
 }
 
 pub fn pick(edit rng: random.Rng, choices: [Str]) -> Text { choices[rng.below(choices.size)] }
+
+// Joins words into a line that starts with `margin` and `bullet`, and may wrap after any of them.
+pub fn draw_line(edit rng: random.Rng, margin: Str, bullet: Str, words: [Text]) -> Text {
+  var line = "{margin}{bullet}{words[0]}"
+  for word in words[1..] {
+    line += pick(edit rng, [" ", " ", "\n{margin}  ", "\r\n{margin}    ", "\n{margin}\t"]) + word
+  }
+
+  line
+}

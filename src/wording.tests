@@ -1,14 +1,11 @@
 // The many ways in which people write the same thing, on drawn trips. What's expected is spelled
 // out from a template, by none of the code that's tested.
 import random
-import time
 import ./itinerary
 import ./mistakes { Mistakes }
 import ./request { Action }
-import ./shift
 import ./sketches { Page, Sketch, draw, pick, usual_heading }
-import ./texts { changed, mistaken_lines, rest_after, trip_with }
-import ./trip { Day }
+import ./texts { changed, mistaken_lines, rest_after }
 
 test "a weekday beside a heading's date follows it, whatever stands between them" (seed: u64) {
   case = draw(seed)
@@ -225,110 +222,6 @@ test "an added night has no bold or italics that were on a mark, and keeps any o
       }
     }
   }
-}
-
-test "a fixed booking's line never changes, and only stops a change that would alter it" (
-  seed: u64,
-) {
-  case = draw(seed)
-  for booking in [
-    "Booking: Helicopter on [Day <n>] [fixed]",
-    "Booking: [fixed: paid] Porters for [Days <n>–<+n>]",
-    "Booking: Guide for [<days> days] [fixed]",
-    "Flight: A to B, back on [<d> <Month>](#return) [fixed]",
-  ] {
-    line = case.before.spell(booking)
-    saved = case.run(Page { first_day: booking }).text catch _ {
-      expect line != case.after.spell(booking)
-      continue
-    }
-
-    expect saved.lines().has(line) and line == case.after.spell(booking)
-  }
-}
-
-// Joins words into a line that starts with `margin` and `bullet`, and may wrap after any of them.
-fn draw_line(edit rng: random.Rng, margin: Str, bullet: Str, words: [Text]) -> Text {
-  var line = "{margin}{bullet}{words[0]}"
-  for word in words[1..] {
-    line += pick(edit rng, [" ", " ", "\n{margin}  ", "\r\n{margin}    ", "\n{margin}\t"]) + word
-  }
-
-  line
-}
-
-test "whatever line has [fixed] stays as it is, and the lines around it are kept up to date" (
-  seed: u64,
-) {
-  case = draw(seed)
-  var rng = random.new(seed)
-  for _ in 0..20 {
-    var words: List<Text> = [
-      pick(edit rng, [
-        "Helicopter",
-        "**Porters**",
-        "at 06:10",
-        "-5 °C bags",
-        "as we agreed:",
-        "See https://a.example",
-        "Yaks (note: two)",
-      ]),
-      pick(edit rng, ["[Day <n>]", "[<d> <Month>]", "[Days <n>–<+n>](#a)", "[<days> days]"]),
-      pick(edit rng, ["[fixed]", "[Fixed: paid]", "*[fixed]*"]),
-    ]
-    rng.shuffle(edit words)
-    margin = pick(edit rng, ["", "  ", "> "])
-    bullet = pick(edit rng, ["", "- ", "* ", "1. ", "- Return flight: "])
-    booking = draw_line(edit rng, margin, bullet, words)
-
-    above = pick(edit rng, ["  See [Day <+n>].\n", "See [Day <+n>].\n\n", "---\n", "### Notes\n"])
-    start = pick(edit rng, ["", "  - ", "  • ", "  2) ", "  Booking: ", "  **Meals:** ", "\n  "])
-    lines = "{above}{booking}\n{margin}{start}Tea on [Day <+n>]"
-    would_change = case.before.spell(booking) != case.after.spell(booking)
-    saved = case.run(Page { first_day: lines }).text catch shift.Refused(refusal) {
-      expect would_change and refusal.reason.contains("is a fixed booking")
-      continue
-    }
-
-    expect not would_change and saved.contains(case.after.spell(lines))
-  }
-}
-
-test "[fixed] in a heading fixes its day, and no reference in it or below it" (seed: u64) {
-  case = draw(seed)
-  lines = "Day 1: 5 Apr 2027: Pack for [Day <+n>] [fixed]\n  Rest on [Day <+n>].\n"
-  sketch = Sketch { ..case.before, first_date: try time.Date.of(2027, 4, 5)?.day_number() }
-  text = sketch.spell(lines) + (try sketch.text(Page {}).cut_text("Walk\n").1)
-  expect changed(text, case.action).text.starts_with(case.after.spell(lines))
-}
-
-test "a detail is read to its last word, or is a mistake at its first line" (seed: u64) {
-  var rng = random.new(seed)
-  for detail in [
-    "Overnight: Lo Manthang, Mystique Hotel",
-    "**Start:** Lo Manthang (3,840 m)",
-    "Flight: Jomsom to Pokhara, at 06:10",
-    "Booking: Two porters [fixed: paid]",
-  ] {
-    words = detail.replace(": paid", ":_paid").words().map(word => word.replace("_", " "))
-    margin = pick(edit rng, ["", "  ", "> "])
-    bullet = pick(edit rng, ["", "- ", if margin == "> " { "* " } else { "• " }])
-    line = draw_line(edit rng, margin, bullet, words)
-    start = pick(edit rng, ["", "  - ", "  1. ", "  Meals: ", "  [spare] Booking: ", "\n  "])
-    text = "Booking: Only in\n  the introduction\nDay 1: 5 Apr 2027\n{line}\n{margin}{start}Tea\n"
-    if line.has('\n') {
-      expect Set.of(mistaken_lines(text)) == Set.of([some(4)])
-    } else {
-      expect itinerary.read(text).trip.days[0].value
-        == Day { ..trip_with(detail).days[0].value, is_spare: start.contains("spare") }
-    }
-  }
-}
-
-test "a night whose lodge is missing after the comma is a mistake, however the line ends" {
-  night = each("Jiri,", "Jiri (1,905 m), Inn,", "**Jiri,**", "*Jiri*,")
-  ending = each("", " \r", " [fixed]", " **[fixed]**", " (fixed)", "\nInn")
-  expect mistaken_lines("Day 1: 5 Apr 2027 [fixed]\nOvernight: {night}{ending}") == [2]
 }
 
 test "a last day is counted or is a mistake, however its heading is set" (seed: u64) {
