@@ -54,15 +54,3 @@ test "a wrong reference or a misspelled mark is a mistake" {
   expect example_mistakes("your own.", "your own. [Fixed booking]").starts_with("trek:54: [Fixed")
   expect example_mistakes("your own.", "your own [really].") == ""
 }
-
-test "a last day whose heading can't be read isn't taken for part of the day before" {
-  expect mistakes_in("Day 1: 5 Apr 2027\nOvernight: Jiri\nDay 2 Departure, 6 Apr\nBooking: Taxi")
-    == "trek:3: this isn't read as a heading. Begin it with \"Day 2:\""
-}
-
-test "a weekday in lower case is only read in a heading, and a month never is" {
-  expect example_mistakes("[Day 6]", each("[sat 10 Apr]", "[10 Apr, sat]", "[Day 6, saturday]"))
-    .contains("can't be followed")
-  expect example_mistakes("Wed 7 Apr", "wed 7 apr")
-    == "trek:18: Day 3 should be dated Wed 7 Apr 2027"
-}

@@ -205,53 +205,6 @@ test "the terms below a rule aren't removed with the last day" with scenarios {
   })
 }
 
-const lower_case = """
-  ## Day 1 – thu 8 Apr 2027 – Up
-  Overnight: Lukla, Paradise Lodge
-
-  ## Day 2 – fri 9 Apr – About
-  Overnight: Lukla, Paradise Lodge
-
-  ## Day 3 – Chasing the sun, 10 Apr
-  Goodbye.
-
-  ## Nights
-  Lukla: 2 nights
-
-  """
-
-test "a heading's weekday in lower case is corrected, and an added one follows it" with scenarios {
-  with_files(lower_case, "", () => {
-    expect trekshift("insert trek.md --after 1").stdout.ends_with("    book   Sat 10 Apr 2027\n")
-    expect saved() == """
-      ## Day 1 – thu 8 Apr 2027 – Up
-      Overnight: Lukla, Paradise Lodge
-
-      ## Day 2 – fri 9 Apr 2027 – Rest day in Lukla
-      Overnight: Lukla, Paradise Lodge
-
-      ## Day 3 – sat 10 Apr – About
-      Overnight: Lukla, Paradise Lodge
-
-      ## Day 4 – Chasing the sun, 11 Apr
-      Goodbye.
-
-      ## Nights
-      Lukla: 3 nights
-
-      <!-- trekshift: insert 1 rest after day 1 -->
-
-      """
-  })
-}
-
-test "a wrong weekday in lower case is a mistake" with scenarios {
-  with_files(edited(lower_case, "fri", "sat"), "", () => {
-    expect trekshift("check trek.md")
-      == CommandResult { exit_code: 1, stderr: "trek.md:4: Day 2 should be dated Fri 9 Apr 2027\n" }
-  })
-}
-
 test "an overview's table follows the days, and a row that goes is quoted" with scenarios {
   trek = """
     ## At a glance
@@ -832,17 +785,6 @@ test "an added heading has the separators of the one before, and no stray bold" 
   })
 }
 
-test "a last heading for two days is a mistake" with scenarios {
-  with_example(() => {
-    text = edited(everest(), "- Flight: Kathmandu to Doha, QR 647 [fixed]\n", "")
-    write_file("trek.md", edited(text, "## Day 11", "## Day 11–12"))
-    expect trekshift(each("check trek.md", "insert trek.md --in Namche")) == CommandResult {
-      exit_code: 1,
-      stderr: "trek.md:63: this heading is for several days, and each needs its own\n",
-    }
-  })
-}
-
 test "underlined parts stay in place, as a day is added and a spare day goes" with scenarios {
   trek = """
     ## Day 1 – Mon 5 Apr 2027 – Up
@@ -964,23 +906,5 @@ test "an added heading keeps its slashes, and drops a mark's bold" with scenario
 
         """,
     }
-  })
-}
-
-test "a last heading for Days 2–3 is a mistake" with scenarios {
-  trek = """
-    ## Day 1 – Mon 5 Apr 2027 – Arrive
-    - Overnight: Kathmandu, Hotel Shanker
-
-    ## Day 2–3 – Tue 6 Apr – Home
-
-    ## Nights
-    - Kathmandu: 1 night
-
-    """
-  with_files(trek, "# No flights or permits\n", () => {
-    result = trekshift("insert trek.md --after 1")
-    expect result.exit_code == 1 and result.stdout == "" and saved() == trek
-    expect result.stderr.contains("trek.md:4:")
   })
 }

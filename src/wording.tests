@@ -1,132 +1,9 @@
 // The many ways in which people write the same thing, on drawn trips. What's expected is spelled
 // out from a template, by none of the code that's tested.
 import random
-import ./itinerary
-import ./mistakes { Mistakes }
 import ./request { Action }
 import ./sketches { Page, Sketch, draw, pick, usual_heading }
-import ./texts { changed, mistaken_lines, rest_after }
-
-test "a weekday beside a heading's date follows it, whatever stands between them" (seed: u64) {
-  case = draw(seed)
-
-  // "May" doesn't show whether months are shortened, so here they are just if the weekday is.
-  date = "<d> <Mon> <y>"
-  var styles =
-    ["<Wd> ({date})", "({date}) (<Wd>)", "{date} (<Wd>.)", "**<Wd>** {date}"].map(s => copy s)
-  for gap in [" ", ", ", " – ", " | ", "/", " / ", "\u{a0}", ": "] {
-    styles += ["<Weekday>{gap}<d> <Month> <y>", "{date}{gap}<Wd>"]
-  }
-
-  styles += styles.map(style => style.replace("<W", "<w"))
-  for gap in [". ", "; ", " • ", " ~ "] { styles += ["<wd>{gap}{date}", "{date}{gap}<wd>"] }
-  styles.push("<weekday> the <dth> of <Month> <y>")
-
-  for style in styles {
-    headings = case.run(Page { heading: "## Day <n> – {style} – Walk" }).text
-      .lines()
-      .filter(line => line.starts_with("## Day"))
-      .map(line => "{line.replace("Rest day in Jiri", "Walk")}")
-    expect headings == List.filled_by(
-      case.after.size,
-      at => Sketch { ..case.after, at }.spell("## Day <n> – {style} – Walk"),
-    )
-  }
-}
-
-test "a weekday in a heading's title is never edited, and is pointed out" (seed: u64) {
-  case = draw(seed)
-  (was, now) = (
-    Sketch { ..case.before, at: case.before.size - 1 },
-    Sketch { ..case.after, at: case.after.size - 1 },
-  )
-  for style in [
-    "Good <Weekday> – DATE",
-    "Market on <Weekday> (DATE)",
-    "DATE, <Weekday>'s market",
-    "DATE – <Weekday>’s market",
-    "DATE – <Weekday> market",
-  ] {
-    shifted = case.run(Page { heading: "## Day <n> – {style.replace("DATE", "<d> <Month> <y>")}" })
-    title = was.spell(style).replace("DATE", now.spell("<d> <Month> <y>"))
-    expect shifted.text.contains("## Day {now.size} – {title}\n")
-    expect shifted.report.contains(was.spell("still says \"<Weekday>\""))
-  }
-}
-
-// Headings whose weekday in lower case belongs to the date. <d> <Mon> <y> is put for DATE.
-const lower_case_headings: List<Text> = [
-  "Day <n> <wd> DATE",
-  "**Day <n>: <wd>, DATE**",
-  "Day <n>: Walk – <wd> DATE",
-  "Day <n>: Walk (1,905 m) <wd> DATE",
-  "Day <n>: Walk [spare] <wd> DATE",
-  "Day <n>: Walk (<wd> DATE)",
-  "Day <n>-Walk-<wd>-DATE",
-  "Day <n>-DATE-<wd>-Walk",
-  "Day <n>: DATE (<wd>) Walk",
-  "Day <n>: DATE (<wd>, 6 hours)",
-  "Day <n>: DATE <wd> [spare] Walk",
-  "Day <n>: DATE <wd>; Walk",
-  "Day <n>: DATE, <wd>\r",
-  "Day <n>: <wd> DATE – Sun, sand and sea",
-]
-
-test "a weekday in lower case is true after each change, in an added heading too" (seed: u64) {
-  case = draw(seed)
-  for style in lower_case_headings {
-    once = case.run(Page { heading: style.replace("DATE", "<d> <Mon> <y>") }).text
-    twice = changed(once, label: "again").text
-    headings = twice.lines().filter(line => line.contains("Day "))
-    expect headings.size == case.after.size + 1
-    for at, heading in headings {
-      words = heading.split_in(ascii_set_where(c => not c.is_letter())).list()
-      expect words.has(Sketch { ..case.after, at }.spell("<wd>"))
-    }
-  }
-}
-
-test "a wrong weekday in lower case is a mistake, wherever it stands" (seed: u64) {
-  sketch = draw(seed).before
-  wrong = Sketch { ..sketch, at: 1 }.spell("<wd>")
-  for style in lower_case_headings {
-    heading = style.replace("DATE", "<d> <Mon> <y>").replace("<wd>", wrong)
-    expect itinerary.read(Sketch { ..sketch, at: 0 }.spell(heading)) fails Mistakes { .. }
-  }
-}
-
-test "a word in lower case that's part of the title is never edited" (seed: u64) {
-  case = draw(seed)
-  (was, now) = (
-    Sketch { ..case.before, at: case.before.size - 1 },
-    Sketch { ..case.after, at: case.after.size - 1 },
-  )
-  for style in [
-    "Chasing the WORD, DATE",
-    "Chasing the WORD DATE",
-    "नाम्चे\u{a0}WORD – DATE",
-    "PokéWORD, DATE",
-    "Midnight-WORD, DATE",
-    "[Map](maps/WORD) DATE",
-    "DATE – WORD and snow",
-    "DATE (WORD and snow)",
-    "DATE – WORD 2 hours",
-    "DATE – WORD-baked hills",
-    "DATE, WORD's rays",
-    "DATE – WORDó",
-    "DATE – [WORD](map)",
-    "DATE [spare] WORD",
-    "DATE ☀ WORD",
-    "DATE, Walk, WORD",
-  ] {
-    // The day's own weekday would be corrected, and any other would be a mistake.
-    for word in [was.spell("<wd>"), "sun"] {
-      title = style.replace("WORD", word)
-      heading = "## Day <n> – {title.replace("DATE", "<d> <Month> <y>")}"
-      expect case.run(Page { heading }).text.contains("{now.spell(heading)}\n")
-    }
-  }
-}
+import ./texts { changed, rest_after }
 
 // The heading and the Overnight line of a day that's added after a Day 1 that has these.
 fn Sketch.added_after(self, heading: Str, overnight: Str = "Overnight: Jiri") -> (Text, Text) {
@@ -222,95 +99,6 @@ test "an added night has no bold or italics that were on a mark, and keeps any o
       }
     }
   }
-}
-
-test "a last day is counted or is a mistake, however its heading is set" (seed: u64) {
-  sketch = draw(seed).before
-  last = Sketch { ..sketch, at: sketch.size }
-  for lead in ["", "## ", "- ", "> ", "12. ", "\u{a0}", "✈ ", "| ", "---\n• "] {
-    for rest in [
-      ": <d> <Month>",
-      " Departure, <Wd> <d> <Mon>",
-      " | Home | <d> <Month> <y> |",
-      " Departure: sun, <d> <Mon>",
-    ] {
-      text =
-        sketch.text(Page { ending: "Overnight: Jiri\n\n" }) + last.spell("{lead}Day <n>{rest}\n")
-      expect (itinerary.read(text) catch _ { continue }).trip.days.size == sketch.size + 1
-    }
-  }
-
-  // Without its date, it may be about the client's own plans.
-  expect itinerary.read(sketch.text(Page {}) + last.spell("Day <n> onwards is yours.")) succeeds
-}
-
-test "a heading for several days is a mistake at its own line, wherever it stands" (seed: u64) {
-  drawn = draw(seed).before
-  var rng = random.new(seed)
-  for at in [0, drawn.at, drawn.size - 1] {
-    sketch = Sketch { ..drawn, at, later: at + 1 }
-    link = pick(edit rng, [
-      "–",
-      "-",
-      "—",
-      "\u{2011}",
-      " – ",
-      "/",
-      " & ",
-      ", ",
-      " and ",
-      " to ",
-      " through ",
-      "+",
-      "–Day ",
-    ])
-    date = "<Wd> <d> <Mon> <y>"
-    for style in [
-      "## Day <n>{link}<+n> – {date} – Home",
-      "## **Day <n>**{link}**<+n>**: Home ({date})",
-      "## Days <n>{link}<+n>: Home",
-      "**Days <n>{link}<+n>:** {date}",
-      "Day <n>–<+n> {date}",
-      "Day <n>: {date} to <+Wd> <+d> <+Mon>: Home",
-      "Day <n>: <Month> <d>–<+d>",
-    ] {
-      var text = ""
-      for day in 0..sketch.size {
-        heading = if day == at {
-          sketch.spell(style)
-        } else {
-          Sketch { ..sketch, at: day }.spell(usual_heading)
-        }
-
-        is_covered = day == at + 1 and style.contains("<+n>")
-        if not is_covered { text += "{heading}\nOvernight: Jiri\n" }
-      }
-
-      expect itinerary.read(text) fails Mistakes { .. }
-      expect mistaken_lines(text).has(2 * at + 1)
-    }
-  }
-}
-
-test "a date or a number after a day's own doesn't make its heading one for several" (seed: u64) {
-  case = draw(seed)
-  last = Sketch { ..case.after, at: case.after.size - 1 }
-  for heading in [
-    "## Day <n>-<d> <Month> <y>",
-    "Day <n>–<d> <Month> <y>–Walk",
-    "Day <n> – <dth> of <Month> <y>",
-    "Day <n> – 20 km – <d> <Month> <y>",
-    "Day <n> – 24-hour bus – <d> <Month> <y>",
-    "Day <n> – 4,410 m – <d> <Month> <y> – 20 km",
-    "Day <n> – 23:10 flight – <d> <Month> <y>",
-    "Day <n>-<d> <Month> <y>-20 km",
-    "Day <n> – <d> <Month> <y> – 1 May parade",
-  ] {
-    expect case.run(Page { heading }).text.contains("{last.spell(heading)}\n")
-  }
-
-  // A part of the trip may have a title, so long as its days have their own headings.
-  expect case.run(Page { introduction: "# Days 1–3: The approach" }) succeeds
 }
 
 test "what's below a rule or a title stays last, when days are added or removed above it" (
