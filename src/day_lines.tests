@@ -2,7 +2,7 @@ import ./dates
 import ./itinerary
 import ./markup
 import ./sketches { Page, Sketch, draw }
-import ./texts { mistakes_in }
+import ./texts { changed, mistakes_in }
 
 test "a heading is found in Markdown and in plain text, wherever its date is" {
   line = each(
@@ -93,4 +93,15 @@ test "a last day is counted or is a mistake, however its heading is set" (seed: 
 
   // Without its date, it may be about the client's own plans.
   expect itinerary.read(sketch.text(Page {}) + last.spell("Day <n> onwards is yours.")) succeeds
+}
+
+test "a heading's own weekday is corrected, and one in its title isn't" {
+  (heading, expected) = each(
+    ("Day 2 – Tue (6 Apr) – Walk", "Day 3 – Wed (7 Apr) – Walk"),
+    ("Day 2: **Tue** 6 Apr", "Day 3: **Wed** 7 Apr"),
+    ("Day 2: 6 Apr / Tue", "Day 3: 7 Apr / Wed"),
+    ("Day 2: Shrove Tuesday – 6 Apr", "Day 3: Shrove Tuesday – 7 Apr"),
+    ("Day 2: 6 Apr, Tuesday's market", "Day 3: 7 Apr, Tuesday's market"),
+  )
+  expect changed("Day 1: 5 Apr 2027\nOvernight: Jiri\n{heading}\n").text.contains("\n{expected}\n")
 }

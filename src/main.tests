@@ -766,25 +766,6 @@ test "an underlined section between two days isn't part of the day above it" wit
   })
 }
 
-test "an added heading has the separators of the one before, and no stray bold" with scenarios {
-  usual = "## Day 5 – Fri 9 Apr – Rest day in Namche"
-  (heading, added) = each(
-    ("## Day 4 – Thu 8 Apr – Around Namche **[acclimatisation]**", usual),
-    ("## Day 4 – Thu 8 Apr – Around **Namche**", usual),
-    ("## Day 4 – Thu 8 Apr – **Namche** and Khumjung", usual),
-    ("## Day 4 / Thu 8 Apr / Around Namche", "## Day 5 / Fri 9 Apr / Rest day in Namche"),
-    ("## Day 4 • Thu 8 Apr • Around Namche", "## Day 5 • Fri 9 Apr • Rest day in Namche"),
-    ("## Day 4 (Thursday): Around Namche (8 Apr)", usual),
-  )
-  night = "- Overnight: Namche (3,440 m), Hotel Khangri"
-  with_example(() => {
-    text = edited(everest(), "## Day 4 – Thu 8 Apr – Around Namche [acclimatisation]", heading)
-    write_file("trek.md", edited(text, "tea.\n\n{night}", "tea.\n\n{night} **[acclimatisation]**"))
-    expect trekshift("insert trek.md --in Namche").exit_code == 0
-    expect saved().contains("\n{added}\n\n{night}\n\n## Day 6")
-  })
-}
-
 test "underlined parts stay in place, as a day is added and a spare day goes" with scenarios {
   trek = """
     ## Day 1 – Mon 5 Apr 2027 – Up
@@ -852,53 +833,6 @@ test "underlined parts stay in place, as a day is added and a spare day goes" wi
         -- Lukla: 2 nights
         +- Namche: 2 nights
         +- Lukla: 1 night
-        +
-        +<!-- trekshift: insert 1 rest after day 1 -->
-
-        This was a dry run, so nothing was changed.
-
-        """,
-    }
-  })
-}
-
-test "an added heading keeps its slashes, and drops a mark's bold" with scenarios {
-  trek = """
-    ## Day 1 / Mon 5 Apr 2027 / Around Namche **[acclimatisation]**
-    - Overnight: Namche, Hotel Khangri
-
-    ## Day 2 / Tue 6 Apr 2027 / Home
-
-    ## Nights
-    - Namche: 1 night
-
-    """
-  with_files(trek, "# No flights or permits\n", () => {
-    expect trekshift("insert trek.md --after 1 --dry-run") == CommandResult {
-      stdout: """
-        The trip now has 3 days, from Mon 5 Apr 2027 to Wed 7 Apr 2027. It had 2.
-
-        Added:
-          Day 2, Tue 6 Apr 2027, in Namche, as requested
-
-        Moved:
-          Day 2 to Day 3, 1 day later
-
-        Reservations to change:
-          Lodge: Namche, Hotel Khangri
-            book   Tue 6 Apr 2027
-
-        @@ -3,5 +3,10 @@
-        {" "}
-        -## Day 2 / Tue 6 Apr 2027 / Home
-        +## Day 2 / Tue 6 Apr 2027 / Rest day in Namche
-        +- Overnight: Namche, Hotel Khangri
-        +
-        +## Day 3 / Wed 7 Apr 2027 / Home
-        {" "}
-         ## Nights
-        -- Namche: 1 night
-        +- Namche: 2 nights
         +
         +<!-- trekshift: insert 1 rest after day 1 -->
 

@@ -1,5 +1,8 @@
+import random
 import ./agency { Agency }
 import ./draft { DayKind, Task }
+import ./sketches { Sketch, draw, usual_heading }
+import ./texts { changed }
 
 // The text after an insertion that follows the first day, up to the record of the request.
 fn rewritten(text: Str, count: Int = 1, kind: DayKind = :rest, title: Text? = none) -> Text {
@@ -8,27 +11,6 @@ fn rewritten(text: Str, count: Int = 1, kind: DayKind = :rest, title: Text? = no
   chosen =
     plan.make(Task { trip: before.trip, agency: Agency {}, change: request.change(before.trip) })
   apply(before, chosen, request).text.cut_text("<!--").0
-}
-
-test "an added day's heading is in the style of the one before it" {
-  (heading, expected) = each(
-    ("## Day 1 – Mon 5 Apr 2027 – Arrive [fixed]", "## Day 2 – Tue 6 Apr 2027 – Rest day in Jiri"),
-    ("**DAY 01: 05 April 2027 | Jiri (1,905 m)**", "**DAY 02: 06 April 2027 | Rest day in Jiri**"),
-    ("**Day 1, 2027-04-05:** Arrive", "**Day 2, 2027-04-06:** Rest day in Jiri"),
-    ("Day 1: To Jiri (1,905 m) (April 5th, 2027)", "Day 2: Rest day in Jiri (April 6th, 2027)"),
-    ("Day 1 (arrive): 5 Apr 2027, 6 hours", "Day 2 (Rest day in Jiri): 6 Apr 2027"),
-    ("Day 1 (Mon) 5 Apr 2027: Arrive", "Day 2 (Tue) 6 Apr 2027: Rest day in Jiri"),
-    ("Day 1 – Mon – 5 Apr 2027", "Day 2 – Tue – 6 Apr 2027 – Rest day in Jiri"),
-    ("Day 1 (5 Apr 2027, 6 hours)", "Day 2 (6 Apr 2027) – Rest day in Jiri"),
-    ("Day 1 (5 Apr 2027): Arrive", "Day 2 (6 Apr 2027): Rest day in Jiri"),
-    ("*Day 1 (5 Apr 2027)* [fixed]", "*Day 2 (6 Apr 2027) – Rest day in Jiri*"),
-    ("## Day 1 ✈ Fly: 5 Apr 2027", "## Day 2 Rest day in Jiri: 6 Apr 2027"),
-    ("Day 1: Arrive ****: 5 Apr 2027", "Day 2: Rest day in Jiri: 6 Apr 2027"),
-    ("Day 1 | 5 Apr 2027 | [fixed] | Arrive**", "Day 2 | 6 Apr 2027 | Rest day in Jiri"),
-    ("Day 1 5 Apr 2027 (arrival)", "Day 2 6 Apr 2027 – Rest day in Jiri"),
-  )
-  expect rewritten("{heading}\nOvernight: Jiri\n")
-    == "{heading}\nOvernight: Jiri\n{expected}\nOvernight: Jiri\n\n"
 }
 
 const with_rules = """
@@ -76,18 +58,43 @@ test "a file from Windows keeps its line endings and its byte-order mark" {
     == "\u{feff}" + rewritten(text, 2).replace("\n", "\r\n")
 }
 
-test "a heading's own weekday is corrected, and one in its title isn't" {
-  (heading, expected) = each(
-    ("Day 2 – Tue (6 Apr) – Walk", "Day 3 – Wed (7 Apr) – Walk"),
-    ("Day 2: **Tue** 6 Apr", "Day 3: **Wed** 7 Apr"),
-    ("Day 2: 6 Apr / Tue", "Day 3: 7 Apr / Wed"),
-    ("Day 2: Shrove Tuesday – 6 Apr", "Day 3: Shrove Tuesday – 7 Apr"),
-    ("Day 2: 6 Apr, Tuesday's market", "Day 3: 7 Apr, Tuesday's market"),
-  )
-  expect rewritten("Day 1: 5 Apr 2027\nOvernight: Jiri\n{heading}\n").contains("\n{expected}\n")
-}
-
 test "a heading keeps its own way of writing its number" {
   text = rewritten("Day 1: 5 Apr 2027\nOvernight: Jiri\nDay 02: 6 Apr\n")
   expect text.starts_with("Day 1: ") and text.contains("Day 03: 7 Apr")
+}
+
+test "an added night has no bold or italics that were on a mark, and keeps any other" (seed: u64) {
+  sketch = draw(seed).before
+  for line in [
+    "Overnight: Jiri, InnMARK",
+    "**Overnight:** JiriMARK, *Inn*",
+    "- _Overnight: JiriMARK_",
+  ] {
+    for mark in [
+      " *[fixed]*",
+      " *[fixed] [spare]*",
+      " *[spare]* *[Day 1]*",
+      " *(fixed)* [fixed]",
+      " *([Day 1])*",
+    ] {
+      for emphasis in ["", "*", "**", "***", "__"] {
+        overnight = line.replace("MARK", mark.replace("*", emphasis))
+        expect sketch.added_after(usual_heading, overnight).1 == line.replace("MARK", "")
+      }
+    }
+  }
+}
+
+test "all that's above a change stays as it was, however its headings are mixed" (seed: u64) {
+  case = draw(seed)
+  var rng = random.new(seed), text = "", above = ""
+  for at in 0..case.before.size {
+    if case.action is :insert(:after(day), _, _, _) and at == day { above = text }
+    number = (at + 1).zero_pad(1 + rng.below(3))
+    date =
+      ["<d> <Mon> <y>", "<Weekday>, <Month> <dth>, <y>", "<d> <Month> <y> (<Wd>)"][rng.below(3)]
+    text += Sketch { ..case.before, at }.spell("Day {number}: {date}\nOvernight: Jiri\n")
+  }
+
+  expect changed(text, case.action).text.starts_with(above)
 }

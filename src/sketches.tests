@@ -111,3 +111,10 @@ pub fn draw_line(edit rng: random.Rng, margin: Str, bullet: Str, words: [Text]) 
 
   line
 }
+
+// The heading and the Overnight line of a day that's added after a Day 1 that has these.
+pub fn Sketch.added_after(self, heading: Str, overnight: Str = "Overnight: Jiri") -> (Text, Text) {
+  text = Sketch { ..self, at: 0 }.spell("{heading}\n{overnight}\n")
+  lines = changed(text).text.split('\n').list()
+  (lines[2], lines[3])
+}

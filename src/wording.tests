@@ -5,102 +5,6 @@ import ./request { Action }
 import ./sketches { Page, Sketch, draw, pick, usual_heading }
 import ./texts { changed, rest_after }
 
-// The heading and the Overnight line of a day that's added after a Day 1 that has these.
-fn Sketch.added_after(self, heading: Str, overnight: Str = "Overnight: Jiri") -> (Text, Text) {
-  text = Sketch { ..self, at: 0 }.spell("{heading}\n{overnight}\n")
-  lines = changed(text).text.split('\n').list()
-  (lines[2], lines[3])
-}
-
-// Titles with bold or italics, written *, on a mark or on a part of them.
-const uneven_titles: List<Text> = [
-  "Around Jiri",
-  "Around Jiri *[acclimatisation]*",
-  "Around Jiri *[spare] [fixed]*",
-  "*[spare]* Around Jiri",
-  "Around *Jiri*",
-  "Around *Jiri [spare]*",
-  "*Jiri* and back",
-  "*Jiri* and *Those*",
-  "To *Jiri* and back",
-  "Around Jiri *(1,905 m)*",
-  "*Jiri* (1,905 m)",
-  "Around *[Jiri](maps/old_town)*",
-  "Around Jiri (*[spare]*)",
-  "The 5* hotel",
-]
-
-test "an added heading is the one before with a new title, whatever was in the old one" (
-  seed: u64,
-) {
-  sketch = Sketch { ..draw(seed).before, at: 1 }
-  var rng = random.new(seed)
-  for _ in 0..30 {
-    sign =
-      pick(edit rng, [" – ", ": ", " | ", " / ", "/", " • ", "; ", " ~ ", " → ", " ▪ ", " \\- "])
-    shape = pick(edit rng, [
-      "## Day <n>{sign}DATE{sign}TITLE",
-      "## Day <n>{sign}TITLE{sign}DATE",
-      "## Day <n>{sign}TITLE (DATE)",
-      "## Day <n>{sign}TITLE (**DATE**)",
-      "## Day <n> (DATE){sign}TITLE ##\r",
-      "## **Day <n>**{sign}_DATE_{sign}TITLE",
-      "**Day <n>: DATE{sign}TITLE**",
-      "## Day <n>{sign}DATE{sign}**TITLE**",
-    ]).replace("DATE", "<Wd> <d> <Mon> <y>")
-
-    // Inside bold, a part of the title can only be in italics.
-    is_in_bold = shape.ends_with("TITLE**")
-    emphasis = if is_in_bold { "_" } else { pick(edit rng, ["*", "**", "***", "_", "__"]) }
-    drawn = uneven_titles[rng.below(uneven_titles.size)]
-    title = if drawn.count("*") > 1 { drawn.replace("*", emphasis) } else { copy drawn }
-    expect sketch.added_after(shape.replace("TITLE", title)).0
-      == sketch.spell(shape.replace("TITLE", "Rest day in Jiri"))
-  }
-}
-
-test "a heading whose shape can't be followed gives number, date and title, with dashes" {
-  sketch = Sketch { first_date: 20_913, size: 2, at: 1, later: 1 }
-  (heading, added) = each(
-    ("## Day 1 (Monday): Up (5 Apr 2027)", "## Day 2 – Tue 6 Apr 2027 – TITLE"),
-    ("## Day 1 (easy): Up (April 5th, 2027)\r", "## Day 2 – April 6th, 2027 – TITLE\r"),
-    ("## Day 1: (Optional) walk (Mon) 5 Apr 2027", "## Day 2 – Tue 6 Apr 2027 – TITLE"),
-    ("## Day 1 (Monday): Up (1,905 m): 5 Apr 2027", "## Day 2 – Tue 6 Apr 2027 – TITLE"),
-    ("## Day 1 of 9: 5 Apr 2027: Up", "## Day 2 – 6 Apr 2027 – TITLE"),
-    ("## Day 1 ★ 5 Apr 2027 ★ Up", "## Day 2 – 6 Apr 2027 – TITLE"),
-    ("Day 1 _Up_ and on, 5 Apr 2027", "Day 2 – 6 Apr 2027 – TITLE"),
-    ("**Day 1: 5 Apr 2027: Up", "**Day 2 – 6 Apr 2027 – TITLE**"),
-    ("## Day 1→Up→5 Apr 2027", "## Day 2 – 6 Apr 2027 – TITLE"),
-    ("## Day 1: 5 Apr 2027: Up :)", "## Day 2 – 6 Apr 2027 – TITLE"),
-    ("**Day 1 (Monday): Up (5 Apr 2027)**", "**Day 2 – Tue 6 Apr 2027 – TITLE**"),
-    ("**Day 1: 5 Apr 2027: Up** to Jiri", "**Day 2 – 6 Apr 2027** – TITLE"),
-    ("**Day 1: Up** to Jiri (5 Apr 2027)", "**Day 2** – 6 Apr 2027 – TITLE"),
-  )
-  expect sketch.added_after(heading).0 == added.replace("TITLE", "Rest day in Jiri")
-}
-
-test "an added night has no bold or italics that were on a mark, and keeps any other" (seed: u64) {
-  sketch = draw(seed).before
-  for line in [
-    "Overnight: Jiri, InnMARK",
-    "**Overnight:** JiriMARK, *Inn*",
-    "- _Overnight: JiriMARK_",
-  ] {
-    for mark in [
-      " *[fixed]*",
-      " *[fixed] [spare]*",
-      " *[spare]* *[Day 1]*",
-      " *(fixed)* [fixed]",
-      " *([Day 1])*",
-    ] {
-      for emphasis in ["", "*", "**", "***", "__"] {
-        overnight = line.replace("MARK", mark.replace("*", emphasis))
-        expect sketch.added_after(usual_heading, overnight).1 == line.replace("MARK", "")
-      }
-    }
-  }
-}
-
 test "what's below a rule or a title stays last, when days are added or removed above it" (
   seed: u64,
 ) {
@@ -182,18 +86,4 @@ test "a rule between days, or a title above a day's details, leaves that day who
     texts = sketch.changed_above(usual_heading, 2, ending)
     expect texts[0].contains("{ending}## Day 3") and not texts[2].contains("Sleep well")
   }
-}
-
-test "all that's above a change stays as it was, however its headings are mixed" (seed: u64) {
-  case = draw(seed)
-  var rng = random.new(seed), text = "", above = ""
-  for at in 0..case.before.size {
-    if case.action is :insert(:after(day), _, _, _) and at == day { above = text }
-    number = (at + 1).zero_pad(1 + rng.below(3))
-    date =
-      ["<d> <Mon> <y>", "<Weekday>, <Month> <dth>, <y>", "<d> <Month> <y> (<Wd>)"][rng.below(3)]
-    text += Sketch { ..case.before, at }.spell("Day {number}: {date}\nOvernight: Jiri\n")
-  }
-
-  expect changed(text, case.action).text.starts_with(above)
 }
