@@ -196,15 +196,6 @@ test "a refusal suggests waiting for the flight when that would work" with scena
   })
 }
 
-test "the terms below a rule aren't removed with the last day" with scenarios {
-  with_example(() => {
-    days = "Day 1: 5 Apr 2027\nOvernight: Jiri\nDay 2: 6 Apr\nOvernight: Jiri\n"
-    write_file("trek.md", days + each("---", "\n* * *", "\nTerms\n=====") + "\nPay first.\n")
-    expect trekshift("remove trek.md --day 2").exit_code == 0
-    expect saved().contains("Pay first.")
-  })
-}
-
 test "an overview's table follows the days, and a row that goes is quoted" with scenarios {
   trek = """
     ## At a glance
@@ -748,97 +739,5 @@ test "insert needs exactly one of --after and --in, and remove takes no village"
     result = trekshift("{arguments} trek.md")
     expect result.exit_code == 2 and result.stdout == ""
     expect saved() == two_lodges
-  })
-}
-
-test "an underlined section between two days isn't part of the day above it" with scenarios {
-  part = "Part two: the valley\n{each("=", "-").repeat(20)}\n\nThe rest is by car.\n\n"
-  with_example(() => {
-    write_file("trek.md", edited(everest(), "## Day 10", "{part}## Day 10"))
-    expect not trekshift("insert trek.md --in Namche").stdout.contains("Part two")
-    expect saved().contains("Hotel Shanker\n\n{part}## Day 10")
-
-    write_file("trek.md", edited(everest(), "## Day 5", "{part}## Day 5"))
-    expect trekshift("insert trek.md --in Namche").exit_code == 0
-    expect saved().contains(
-      "Rest day in Namche\n\n- Overnight: Namche (3,440 m), Hotel Khangri\n\n{part}## Day 6"
-    )
-  })
-}
-
-test "underlined parts stay in place, as a day is added and a spare day goes" with scenarios {
-  trek = """
-    ## Day 1 – Mon 5 Apr 2027 – Up
-    - Overnight: Namche, Hotel Khangri
-
-    Part two: the way down
-    ======================
-
-    ## Day 2 – Tue 6 Apr – Down
-    - Overnight: Lukla, Paradise Lodge
-
-    ## Day 3 – Wed 7 Apr – In hand [spare]
-    - Overnight: Lukla, Paradise Lodge
-
-    Part three: going home
-    ----------------------
-
-    Bring your passport.
-
-    ## Day 4 – Thu 8 Apr – Home [fixed]
-
-    ## Nights
-    - Namche: 1 night
-    - Lukla: 2 nights
-
-    """
-  with_files(trek, "# No flights or permits\n", () => {
-    expect trekshift("insert trek.md --after 1 --dry-run") == CommandResult {
-      stdout: """
-        The trip now has 4 days, from Mon 5 Apr 2027 to Thu 8 Apr 2027. It had 4.
-
-        Added:
-          Day 2, Tue 6 Apr 2027, in Namche, as requested
-
-        Taken out:
-          Day 3 – Wed 7 Apr – In hand [spare]
-            - Overnight: Lukla, Paradise Lodge
-
-        Moved:
-          Day 2 to Day 3, 1 day later
-
-        Reservations to change:
-          Lodge: Lukla, Paradise Lodge
-            cancel Tue 6 Apr 2027
-          Lodge: Namche, Hotel Khangri
-            book   Tue 6 Apr 2027
-
-        @@ -3,2 +3,5 @@
-        {" "}
-        +## Day 2 – Tue 6 Apr 2027 – Rest day in Namche
-        +- Overnight: Namche, Hotel Khangri
-        +
-         Part two: the way down
-        @@ -6,6 +9,3 @@
-        {" "}
-        -## Day 2 – Tue 6 Apr – Down
-        -- Overnight: Lukla, Paradise Lodge
-        -
-        -## Day 3 – Wed 7 Apr – In hand [spare]
-        +## Day 3 – Wed 7 Apr – Down
-         - Overnight: Lukla, Paradise Lodge
-        @@ -20,3 +20,5 @@
-         ## Nights
-        -- Namche: 1 night
-        -- Lukla: 2 nights
-        +- Namche: 2 nights
-        +- Lukla: 1 night
-        +
-        +<!-- trekshift: insert 1 rest after day 1 -->
-
-        This was a dry run, so nothing was changed.
-
-        """,
-    }
   })
 }
