@@ -1,4 +1,7 @@
-import ./samples { everest }
+import server/scenarios { CommandResult, run_command }
+import ./main { saved, trekshift, with_files }
+import ./overview { stale_overview }
+import ./samples { edited, everest }
 
 test "the programme is the heading's title, wherever it stands, and without its marks" {
   (heading, programme) = each(
@@ -27,4 +30,35 @@ test "the table can be pasted in, whatever a village is called" {
   expect itinerary.read(pasted + trek + pasted).outline.sections
       .count(part => part.overview is not none)
     == 2
+}
+
+test "overview prints a table, whatever is wrong with the old one, and saves nothing"
+    with scenarios {
+  trek = edited(stale_overview, "Walk on", each("Walk on", "[fixed]", "[Day 9]", "|\n| 4–5 |"))
+  with_files(trek, "", () => {
+    expect run_command(each("overview trek.md", "overview trek.md --agency missing"))
+      == CommandResult {
+        stdout: """
+          ## At a glance
+
+          | Day | Date | Programme | Night |
+          |-|-|-|-|
+          | 1 | Mon 5 Apr 2027 | Up to Namche | Namche |
+          | 2 | Tue 6 Apr 2027 | Around Namche | Namche |
+          | 3 | Wed 7 Apr 2027 | Home | – |
+
+          """,
+      }
+
+    expect saved() == trek
+  })
+}
+
+test "overview fails as check does if there's a mistake anywhere else" with scenarios {
+  (phrase, replacement) =
+    each(("2 nights", "3 nights"), ("Wed 7", "Tue 7"), ("– |", "– |\n[Day 9]"))
+  with_files(edited(stale_overview, phrase, replacement), "", () => {
+    result = run_command("overview trek.md")
+    expect result.exit_code == 1 and result == trekshift("check trek.md")
+  })
 }

@@ -366,35 +366,6 @@ test "an added row has its title in the first other column, and no mark" with sc
   })
 }
 
-const stale_overview = """
-  ## At a glance
-  | Day | Date | Programme | Night |
-  |-|-|-|-|
-  | 1 | 5 Apr | Climb | Namche |
-  | 2 | 6 Apr | Walk on | Tengboche |
-  | 3 | 7 Apr | Leave | – |
-
-  ## Day 1 – Mon 5 Apr 2027 – Up to Namche
-  Overnight: Namche (3,440 m), Hotel Khangri
-
-  ## Day 2 – Around Namche [acclimatisation] – 6 April
-  Overnight: Namche (3,440 m), Hotel Khangri
-
-  ## Day 3 – Wed 7 Apr – Home
-
-  ## Nights
-  - Namche: 2 nights
-
-  """
-
-test "check fails if an overview has a wrong village" with scenarios {
-  with_files(stale_overview, "", () => {
-    expect trekshift("check trek.md")
-      == CommandResult { exit_code: 1, stderr: "trek.md:5: the night of Day 2 is in Namche\n" }
-    expect saved() == stale_overview
-  })
-}
-
 test "a plain list gets a row for a requested day, and for one that waits for a flight"
     with scenarios {
   trek = """
@@ -569,160 +540,10 @@ test "a list after the last day loses a row, and gets one for the day that fills
   })
 }
 
-test "nothing is changed if an overview has no row for a day" with scenarios {
-  trek = """
-    # A short trek
-
-    **Outline itinerary**
-    - Day 1: Climb
-    - Day 2: Around Namche
-
-    ## Day 1 – Mon 5 Apr 2027 – Up to Namche
-    Overnight: Namche (3,440 m), Hotel Khangri
-
-    ## Day 2 – Around Namche [acclimatisation] – 6 April
-    Overnight: Namche (3,440 m), Hotel Khangri
-
-    ## Day 3 – Wed 7 Apr – Home
-
-    ## Nights
-    - Namche: 2 nights
-
-    """
-  with_files(trek, "", () => {
-    expect trekshift("insert trek.md --after 1")
-      == CommandResult { exit_code: 1, stderr: "trek.md:3: the overview has no row for Day 3\n" }
-    expect saved() == trek
-  })
-}
-
-test "with no other Day 1, the lines below an overview's title are the days" with scenarios {
-  trek = """
-    Outline itinerary
-    Day 1 – Mon 5 Apr 2027 – Up
-    Overnight: Namche, Hotel Khangri
-    Day 2 – Tue 6 Apr 2027 – Home
-
-    Nights
-    Namche: 1 night
-
-    """
-  with_files(trek, "", () => {
-    expect trekshift("insert trek.md --after 1 --dry-run") == CommandResult {
-      stdout: """
-        The trip now has 3 days, from Mon 5 Apr 2027 to Wed 7 Apr 2027. It had 2.
-
-        Added:
-          Day 2, Tue 6 Apr 2027, in Namche, as requested
-
-        Moved:
-          Day 2 to Day 3, 1 day later
-
-        Reservations to change:
-          Lodge: Namche, Hotel Khangri
-            book   Tue 6 Apr 2027
-
-        @@ -3,5 +3,9 @@
-         Overnight: Namche, Hotel Khangri
-        -Day 2 – Tue 6 Apr 2027 – Home
-        +Day 2 – Tue 6 Apr 2027 – Rest day in Namche
-        +Overnight: Namche, Hotel Khangri
-        +Day 3 – Wed 7 Apr 2027 – Home
-        \u{20}
-         Nights
-        -Namche: 1 night
-        +Namche: 2 nights
-        +
-        +<!-- trekshift: insert 1 rest after day 1 -->
-
-        This was a dry run, so nothing was changed.
-
-        """,
-    }
-
-    expect saved() == trek
-  })
-}
-
-test "overview prints a table, whatever is wrong with the old one, and saves nothing"
-    with scenarios {
-  trek = edited(stale_overview, "Walk on", each("Walk on", "[fixed]", "[Day 9]", "|\n| 4–5 |"))
-  with_files(trek, "", () => {
-    expect run_command(each("overview trek.md", "overview trek.md --agency missing"))
-      == CommandResult {
-        stdout: """
-          ## At a glance
-
-          | Day | Date | Programme | Night |
-          |-|-|-|-|
-          | 1 | Mon 5 Apr 2027 | Up to Namche | Namche |
-          | 2 | Tue 6 Apr 2027 | Around Namche | Namche |
-          | 3 | Wed 7 Apr 2027 | Home | – |
-
-          """,
-      }
-
-    expect saved() == trek
-  })
-}
-
-test "overview fails as check does if there's a mistake anywhere else" with scenarios {
-  (phrase, replacement) =
-    each(("2 nights", "3 nights"), ("Wed 7", "Tue 7"), ("– |", "– |\n[Day 9]"))
-  with_files(edited(stale_overview, phrase, replacement), "", () => {
-    result = run_command("overview trek.md")
-    expect result.exit_code == 1 and result == trekshift("check trek.md")
-  })
-}
-
 test "the other commands still need the agency's file" with scenarios {
   with_example(() => {
     expect run_command("{each("check", "insert --after 4", "remove --day 10")} trek.md")
       == CommandResult { exit_code: 2, stderr: "trekshift: --agency is needed (see --help)\n" }
-  })
-}
-
-const misplaced_table = """
-  ## Day 1 – Mon 5 Apr 2027 – Walk up
-  Overnight: Namche, Hotel Khangri
-
-  ## At a glance
-
-  | Day | Night |
-  |-|-|
-  | 1 | Namche |
-  | 2 | Thame |
-  | 3 | – |
-
-  ## Day 2 – Tue 6 Apr 2027 – Walk to Thame
-  Overnight: Thame, Valley View
-
-  ## Day 3 – Wed 7 Apr 2027 – Walk out
-
-  """
-
-test "a table between two days stops every command but overview" with scenarios {
-  with_files(misplaced_table, daily_flights, () => {
-    expect trekshift("{each("check", "insert --after 1", "remove --day 2")} trek.md")
-      == CommandResult {
-        exit_code: 1,
-        stderr: "trek.md:4: this overview is between two days. Put it before Day 1 or after the last day\n",
-      }
-
-    expect run_command("overview trek.md") == CommandResult {
-      stdout: """
-        ## At a glance
-
-        | Day | Date | Programme | Night |
-        |-|-|-|-|
-        | 1 | Mon 5 Apr 2027 | Walk up | Namche |
-        | 2 | Tue 6 Apr 2027 | Walk to Thame | Thame |
-        | 3 | Wed 7 Apr 2027 | Walk out | – |
-
-        """,
-    }
-
-    expect saved() == misplaced_table
   })
 }
 
