@@ -196,350 +196,6 @@ test "a refusal suggests waiting for the flight when that would work" with scena
   })
 }
 
-test "an overview's table follows the days, and a row that goes is quoted" with scenarios {
-  trek = """
-    ## At a glance
-
-    | Day | Date      | Programme | Night            | Walking |
-    |-----|-----------|-----------|------------------|---------|
-    | 1   | Mon 5 Apr | Climb     | Namche (3,440 m) | 6 hours |
-    | 2   | Tue 6 Apr | Descend   | Lukla            | 7 hours |
-    | 3   | Wed 7 Apr | In hand   | Lukla            | none    |
-    | 4   | Thu 8 Apr | Home      | –                | none    |
-
-    ## Day 1 – Mon 5 Apr 2027 – Up
-    Overnight: Namche, Hotel Khangri
-
-    ## Day 2 – Tue 6 Apr 2027 – Down
-    Overnight: Lukla, Paradise Lodge
-
-    ## Day 3 – Wed 7 Apr 2027 – In hand [spare]
-    Overnight: Lukla, Paradise Lodge
-
-    ## Day 4 – Thu 8 Apr 2027 – Home [fixed]
-
-    ## Nights
-    - Namche: 1 night
-    - Lukla: 2 nights
-
-    """
-  with_files(trek, "", () => {
-    expect trekshift("insert trek.md --after 1 --dry-run") == CommandResult {
-      stdout: """
-        The trip now has 4 days, from Mon 5 Apr 2027 to Thu 8 Apr 2027. It had 4.
-
-        Added:
-          Day 2, Tue 6 Apr 2027, in Namche, as requested
-
-        Taken out:
-          Day 3 – Wed 7 Apr 2027 – In hand [spare]
-            Overnight: Lukla, Paradise Lodge
-            Overview: | 3   | Wed 7 Apr | In hand   | Lukla            | none    |
-
-        Moved:
-          Day 2 to Day 3, 1 day later
-
-        Reservations to change:
-          Lodge: Lukla, Paradise Lodge
-            cancel Tue 6 Apr 2027
-          Lodge: Namche, Hotel Khangri
-            book   Tue 6 Apr 2027
-
-        Check by hand:
-          line 6 has cells to fill in
-
-        @@ -5,4 +5,4 @@
-         | 1   | Mon 5 Apr | Climb     | Namche (3,440 m) | 6 hours |
-        -| 2   | Tue 6 Apr | Descend   | Lukla            | 7 hours |
-        -| 3   | Wed 7 Apr | In hand   | Lukla            | none    |
-        +| 2 | Tue 6 Apr | Rest day in Namche | Namche (3,440 m) | |
-        +| 3   | Wed 7 Apr | Descend   | Lukla            | 7 hours |
-         | 4   | Thu 8 Apr | Home      | –                | none    |
-        @@ -12,6 +12,6 @@
-        \u{20}
-        -## Day 2 – Tue 6 Apr 2027 – Down
-        -Overnight: Lukla, Paradise Lodge
-        +## Day 2 – Tue 6 Apr 2027 – Rest day in Namche
-        +Overnight: Namche, Hotel Khangri
-        \u{20}
-        -## Day 3 – Wed 7 Apr 2027 – In hand [spare]
-        +## Day 3 – Wed 7 Apr 2027 – Down
-         Overnight: Lukla, Paradise Lodge
-        @@ -21,3 +21,5 @@
-         ## Nights
-        -- Namche: 1 night
-        -- Lukla: 2 nights
-        +- Namche: 2 nights
-        +- Lukla: 1 night
-        +
-        +<!-- trekshift: insert 1 rest after day 1 -->
-
-        This was a dry run, so nothing was changed.
-
-        """,
-    }
-
-    expect saved() == trek
-  })
-}
-
-test "an added row has its title in the first other column, and no mark" with scenarios {
-  trek = """
-    ## At a glance
-    | Day | Overnight | What we do |
-    |-|-|-|
-    | **Day 01** | Namche, Hotel Khangri | Climb |
-    | **Day 02** | Namche, Hotel Khangri | The Tuesday market |
-    | **Day 03** | | Leave |
-
-    ## Day 1 – Mon 5 Apr 2027 – Up to Namche
-    Overnight: Namche (3,440 m), Hotel Khangri
-
-    ## Day 2 – Around Namche [acclimatisation] – 6 April
-    Overnight: Namche (3,440 m), Hotel Khangri
-
-    ## Day 3 – Wed 7 Apr – Home
-
-    ## Nights
-    - Namche: 2 nights
-
-    """
-  with_files(trek, "", () => {
-    expect trekshift(
-      "insert trek.md --after 1 --count 2 --as acclimatisation --title \"Khumjung | Khunde\" --dry-run"
-    )
-      == CommandResult {
-        stdout: """
-          The trip now has 5 days, from Mon 5 Apr 2027 to Fri 9 Apr 2027. It had 3.
-
-          Added:
-            Day 2, Tue 6 Apr 2027, in Namche, as requested
-            Day 3, Wed 7 Apr 2027, in Namche, as requested
-
-          Moved:
-            Days 2–3 to Days 4–5, 2 days later
-
-          Reservations to change:
-            Lodge: Namche, Hotel Khangri
-              book   Wed 7 Apr 2027
-              book   Thu 8 Apr 2027
-
-          Check by hand:
-            line 7 still says "Tuesday"
-
-          @@ -4,4 +4,6 @@
-           | **Day 01** | Namche, Hotel Khangri | Climb |
-          -| **Day 02** | Namche, Hotel Khangri | The Tuesday market |
-          -| **Day 03** | | Leave |
-          +| **Day 02** | Namche, Hotel Khangri | Khumjung \\| Khunde |
-          +| **Day 03** | Namche, Hotel Khangri | Khumjung \\| Khunde |
-          +| **Day 04** | Namche, Hotel Khangri | The Tuesday market |
-          +| **Day 05** | | Leave |
-          \u{20}
-          @@ -10,8 +12,16 @@
-          \u{20}
-          -## Day 2 – Around Namche [acclimatisation] – 6 April
-          +## Day 2 – Tue 6 Apr 2027 – Khumjung | Khunde [acclimatisation]
-           Overnight: Namche (3,440 m), Hotel Khangri
-          \u{20}
-          -## Day 3 – Wed 7 Apr – Home
-          +## Day 3 – Wed 7 Apr 2027 – Khumjung | Khunde [acclimatisation]
-          +Overnight: Namche (3,440 m), Hotel Khangri
-          +
-          +## Day 4 – Around Namche [acclimatisation] – 8 April
-          +Overnight: Namche (3,440 m), Hotel Khangri
-          +
-          +## Day 5 – Fri 9 Apr – Home
-          \u{20}
-           ## Nights
-          -- Namche: 2 nights
-          +- Namche: 4 nights
-          +
-          +<!-- trekshift: insert 2 acclimatisation after day 1, title [Khumjung | Khunde] -->
-
-          This was a dry run, so nothing was changed.
-
-          """,
-      }
-
-    expect saved() == trek
-  })
-}
-
-test "a plain list gets a row for a requested day, and for one that waits for a flight"
-    with scenarios {
-  trek = """
-    OUTLINE ITINERARY:
-    Day 01: Trek to Namche (3,440 m), back down on [Day 2]
-    Day 02: Trek to Lukla
-    Day 03: Fly to Kathmandu
-
-    Day 01: 5 Apr 2027 – Up
-    Overnight: Namche, Hotel Khangri
-
-    Day 02: 6 Apr 2027 – Down
-    Overnight: Lukla, Paradise Lodge
-
-    Day 03: 7 Apr 2027 – Out
-    Flight: Lukla to Kathmandu
-
-    Nights
-    Namche: 1 night
-    Lukla: 1 night
-
-    """
-  with_files(trek, "Flight Lukla to Kathmandu: Wed, Fri", () => {
-    expect trekshift("insert trek.md --after 1 --wait-for-flights --dry-run") == CommandResult {
-      stdout: """
-        The trip now has 5 days, from Mon 5 Apr 2027 to Fri 9 Apr 2027. It had 3.
-
-        Added:
-          Day 2, Tue 6 Apr 2027, in Namche, as requested
-          Day 4, Thu 8 Apr 2027, in Lukla, as a spare day, to wait for a flight
-
-        Moved:
-          Day 2 to Day 3, 1 day later
-          Day 3 to Day 5, 2 days later
-
-        Reservations to change:
-          Lodge: Lukla, Paradise Lodge
-            cancel Tue 6 Apr 2027
-            book   Wed 7 Apr 2027
-            book   Thu 8 Apr 2027
-          Lodge: Namche, Hotel Khangri
-            book   Tue 6 Apr 2027
-          Flight: Lukla to Kathmandu
-            cancel Wed 7 Apr 2027
-            book   Fri 9 Apr 2027
-
-        @@ -1,5 +1,7 @@
-         OUTLINE ITINERARY:
-        -Day 01: Trek to Namche (3,440 m), back down on [Day 2]
-        -Day 02: Trek to Lukla
-        -Day 03: Fly to Kathmandu
-        +Day 01: Trek to Namche (3,440 m), back down on [Day 3]
-        +Day 02: Rest day in Namche
-        +Day 03: Trek to Lukla
-        +Day 04: Spare day in Lukla
-        +Day 05: Fly to Kathmandu
-        \u{20}
-        @@ -8,6 +10,12 @@
-        \u{20}
-        -Day 02: 6 Apr 2027 – Down
-        +Day 02: 6 Apr 2027 – Rest day in Namche
-        +Overnight: Namche, Hotel Khangri
-        +
-        +Day 03: 7 Apr 2027 – Down
-         Overnight: Lukla, Paradise Lodge
-        \u{20}
-        -Day 03: 7 Apr 2027 – Out
-        +Day 04: 8 Apr 2027 – Spare day in Lukla [spare]
-        +Overnight: Lukla, Paradise Lodge
-        +
-        +Day 05: 9 Apr 2027 – Out
-         Flight: Lukla to Kathmandu
-        @@ -15,3 +23,5 @@
-         Nights
-        -Namche: 1 night
-        -Lukla: 1 night
-        +Namche: 2 nights
-        +Lukla: 2 nights
-        +
-        +<!-- trekshift: insert 1 rest after day 1 -->
-
-        This was a dry run, so nothing was changed.
-
-        """,
-    }
-
-    expect saved() == trek
-  })
-}
-
-test "a list after the last day loses a row, and gets one for the day that fills the gap"
-    with scenarios {
-  trek = """
-    ## Day 1 – Mon 5 Apr 2027 – Up
-    Overnight: Namche, Hotel Khangri
-
-    ## Day 2 – Tue 6 Apr 2027 – Museum
-    Overnight: Namche, Hotel Khangri
-
-    ## Day 3 – Wed 7 Apr 2027 – Down
-    Overnight: Lukla, Paradise Lodge
-
-    ## Day 4 – Thu 8 Apr 2027 – Home [fixed]
-
-    ## Itinerary at a glance
-    Here is your trek in brief.
-
-    - Day 1 – Monday, April 5th – Climb
-    - Day 2 – Tuesday, April 6th – The museum opens on [6 Apr]
-    - Day 3 – Wednesday, April 7th – Descend
-    - Day 4 – Thursday, April 8th – Home
-
-    ## Nights
-    - Namche: 2 nights
-    - Lukla: 1 night
-
-    """
-  with_files(trek, "", () => {
-    expect trekshift("remove trek.md --day 2 --dry-run") == CommandResult {
-      stdout: """
-        The trip now has 4 days, from Mon 5 Apr 2027 to Thu 8 Apr 2027. It had 4.
-
-        Added:
-          Day 3, Wed 7 Apr 2027, in Lukla, as a spare day, so that later days keep their dates
-
-        Taken out:
-          Day 2 – Tue 6 Apr 2027 – Museum
-            Overnight: Namche, Hotel Khangri
-            Overview: - Day 2 – Tuesday, April 6th – The museum opens on [6 Apr]
-
-        Moved:
-          Day 3 to Day 2, 1 day earlier
-
-        Reservations to change:
-          Lodge: Namche, Hotel Khangri
-            cancel Tue 6 Apr 2027
-          Lodge: Lukla, Paradise Lodge
-            book   Tue 6 Apr 2027
-
-        @@ -3,6 +3,6 @@
-        \u{20}
-        -## Day 2 – Tue 6 Apr 2027 – Museum
-        -Overnight: Namche, Hotel Khangri
-        +## Day 2 – Tue 6 Apr 2027 – Down
-        +Overnight: Lukla, Paradise Lodge
-        \u{20}
-        -## Day 3 – Wed 7 Apr 2027 – Down
-        +## Day 3 – Wed 7 Apr 2027 – Spare day in Lukla [spare]
-         Overnight: Lukla, Paradise Lodge
-        @@ -15,4 +15,4 @@
-         - Day 1 – Monday, April 5th – Climb
-        -- Day 2 – Tuesday, April 6th – The museum opens on [6 Apr]
-        -- Day 3 – Wednesday, April 7th – Descend
-        +- Day 2 – Tuesday, April 6th – Descend
-        +- Day 3 – Wednesday, April 7th – Spare day in Lukla
-         - Day 4 – Thursday, April 8th – Home
-        @@ -20,3 +20,5 @@
-         ## Nights
-        -- Namche: 2 nights
-        -- Lukla: 1 night
-        +- Namche: 1 night
-        +- Lukla: 2 nights
-        +
-        +<!-- trekshift: remove 1 from day 2 -->
-
-        This was a dry run, so nothing was changed.
-
-        """,
-    }
-
-    expect saved() == trek
-  })
-}
-
 test "the other commands still need the agency's file" with scenarios {
   with_example(() => {
     expect run_command("{each("check", "insert --after 4", "remove --day 10")} trek.md")

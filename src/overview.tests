@@ -96,70 +96,6 @@ test "a mark in a row is a mistake" {
     == "trek:5: this belongs in a day, but it's outside them all"
 }
 
-// The text above the days, after a rest day is added to follow Day 1.
-fn after_a_rest(opening: Str) -> Text { changed(opening + three_days).text.cut_text("## Day 1").0 }
-
-test "an added row has the style of the number and the date above it, but not their words" {
-  (above, added) = each(
-    ("| 01   | 05 April |", "| 02 | 06 April |"),
-    ("|**Day** 1|*Mon* 5 Apr|", "| **Day** 2 | *Tue* 6 Apr |"),
-    ("| **1 (up)** | Easter, **5th Apr (late)** |", "| **2** | **6th Apr** |"),
-    ("| 1. | (Mon) 5 Apr. |", "| 2. | (Tue) 6 Apr. |"),
-    ("  | _Day **1**_ | mon 2027-04-05", "  | _Day **2**_ | tue 2027-04-06 |"),
-    ("Day 1 | 5 Apr", "Day 2 | 6 Apr"),
-  )
-  head = "At a glance\n| Day | Date |\n|-|-|\n{above}\n"
-  expect after_a_rest("{head}| 2 | 6 Apr |\n| 3 | 7 Apr |\n")
-    == "{head}{added}\n| 3 | 7 Apr |\n| 4 | 8 Apr |\n"
-}
-
-test "a table keeps its own width of number, whatever the headings have" {
-  text = "At a glance\n| Day |\n|-|\n| 01 |\n| 02 |\n| 03 |\n{three_days}"
-  longer = changed(text, :insert(:after(1), 8, :rest, none)).text
-  expect longer.contains("| 09 |\n| 10 |\n| 11 |\n## Day 1 ")
-  expect changed(longer, :remove(2, 8)).text.starts_with(text)
-}
-
-test "references follow their days in a row, and in the night's cell that's repeated" {
-  text = edited(day_table, "Climb | Namche", "Up for [Day 2] | Namche, until [7 Apr]")
-  expect after_a_rest(text).contains("""
-    | 1 | 5 Apr | Up for [Day 3] | Namche, until [8 Apr] |
-    | 2 | 6 Apr | Rest day in Namche | Namche, until [8 Apr] |
-    """)
-}
-
-test "a reference to a day that goes stops the change, unless it's in that day's own row" {
-  trek = edited(three_days, " [acclimatisation]", "")
-  own = edited(day_table, "Walk on", "On [Day 2]")
-  expect changed(own + day_table + trek, :remove(2, 1)).report.contains("""
-        Overnight: Namche (3,440 m), Hotel Khangri
-        Overview: | 2 | 6 Apr | On [Day 2] | Namche |
-        Overview: | 2 | 6 Apr | Walk on | Namche |
-
-    """)
-  expect changed(edited(day_table, "Climb", "For [Day 2]") + trek, :remove(2, 1)) fails Refused {
-    reason: "Line 4 refers to Day 2, which this change takes out. Reword it first.",
-  }
-}
-
-test "rows with cells to fill in are listed first, and a row's own number and date aren't" {
-  text = "At a glance\nDay | Date | What | Meals\n-|-|-|-\nDay 1 | 5 Apr\nDay 2 | 6 Apr | As on day 3\nDay 3 | 7 Apr\n"
-  shifted = changed(text + three_days, :insert(:after(1), 2, :spare, none))
-  expect shifted.text.contains("\nDay 2 | 6 Apr | Spare day in Namche | |\n")
-  expect shifted.report.contains("""
-    Check by hand:
-      line 5 has cells to fill in
-      line 6 has cells to fill in
-      line 7 still says "day 3"
-      no summary
-    """)
-}
-
-test "an overview from Windows keeps its line endings" {
-  expect changed((day_table + three_days).replace("\n", "\r\n")).text
-    == changed(day_table + three_days).text.replace("\n", "\r\n")
-}
-
 test "a list's mistakes are listed with their lines" {
   (phrase, replacement, mistake) = each(
     ("Day 1: Climb\n", "", "1: the overview has no row for Day 1"),
@@ -181,68 +117,6 @@ test "a list's mistakes are listed with their lines" {
 test "a number or an aside in a list's wording is no mistake" {
   wording = each(" – 3 hours", " - 4,410 m", " – 06:10 flight", ", 5-6 hours", ": Walk [optional]")
   expect sizes_in(edited(day_list, ": Walk on", wording) + three_days) == [3]
-}
-
-test "a row that's added to a list is made from the row above" {
-  (above, added) = each(
-    ("Day 1", "Day 2 – Rest day in Namche"),
-    ("* **Day 01:** Climb (3,440 m).", "* **Day 02:** Rest day in Namche"),
-    ("  • Day 1 Climb, for [Day 1]", "  • Day 2 Rest day in Namche"),
-    ("* Day 1: Climb to **Namche**", "* Day 2: Rest day in Namche"),
-    ("- Day 1: _Namche_ by noon", "- Day 2: _Rest day in Namche_"),
-    ("**Day 1** (up)", "**Day 2 – Rest day in Namche**"),
-    ("**Day 1: *Climb***", "**Day 2: *Rest day in Namche***"),
-    ("***Day 1:* Climb**", "***Day 2:* Rest day in Namche**"),
-    ("Day 1 (5 Apr (Mon)): Climb", "Day 2 (6 Apr (Tue)): Rest day in Namche"),
-    ("Day 1→Climb", "Day 2 Rest day in Namche"),
-    ("Day 1\\ Climb (5 Apr)", "Day 2 Rest day in Namche (6 Apr)"),
-    ("+ Day 1 (Mon 5 Apr): Climb", "+ Day 2 (Tue 6 Apr): Rest day in Namche"),
-    ("- Day 1: Climb (April 5th)", "- Day 2: Rest day in Namche (April 6th)"),
-    ("- Day 1: mon 5 Apr: Climb", "- Day 2: tue 6 Apr: Rest day in Namche"),
-    ("- Day 1: Climb! mon 5 Apr", "- Day 2: Rest day in Namche – tue 6 Apr"),
-    ("- Day 1 / Mon 5 Apr / Climb", "- Day 2 / Tue 6 Apr / Rest day in Namche"),
-    ("- Day 1 • Climb", "- Day 2 • Rest day in Namche"),
-    ("- Day 1 (Monday): Climb (5 Apr)", "- Day 2 – Tue 6 Apr – Rest day in Namche"),
-  )
-  expect after_a_rest("At a glance\n{above}\nDay 2: On\nDay 3: 7 Apr\n")
-    == "At a glance\n{above}\n{added}\nDay 3: On\nDay 4: 8 Apr\n"
-}
-
-// Rows in one style, where %N is the number, %W or %w the weekday, and %D the day of the month.
-fn rows_like(style: Str, numbers: [Int]) -> Text {
-  numbers
-    .map(number => {
-      weekday = ["Mon", "Tue", "Wed", "Thu"][number - 1]
-      dated = style.replace("%w", weekday.lower_ascii()).replace("%W", weekday)
-      dated.replace("%N", "{number}").replace("%D", "{number + 4}") + "\n"
-    })
-    .join("")
-}
-
-test "square brackets around a number or a date are kept, and it's corrected just once" {
-  (style, added) = each(
-    ("| [Day %N] | [%W %D Apr] |", "| [Day 2] | [Tue 6 Apr] |"),
-    ("| **[0%N]** | [**%w %D Apr**] |", "| **[02]** | [**tue 6 Apr**] |"),
-    ("| [Day %N, %W] | %W [%D Apr] |", "| [Day 2] | Tue [6 Apr] |"),
-    ("| [Day %N](#day-9) | [%D Apr](2027-04-01) |", "| Day 2 | 6 Apr |"),
-    ("- [Day %N]", "- [Day 2] – Rest day in Namche"),
-    ("[**Day %N**]: Walk", "[**Day 2**]: Rest day in Namche"),
-    ("- Day [%N] – [%D Apr] Walk", "- Day [2] – [6 Apr] Rest day in Namche"),
-    ("- [Day %N, %W]: Walk", "- [Day 2]: Rest day in Namche"),
-    ("- [Day %N, %W %D Apr]: Walk", "- [Day 2, Tue 6 Apr]: Rest day in Namche"),
-    ("- Day %N: Walk ([%D Apr])", "- Day 2: Rest day in Namche ([6 Apr])"),
-    ("- [Day %N: Walk](#2027-04-01)", "- Day 2: Rest day in Namche"),
-  )
-  head = if style.starts_with("|") {
-    "At a glance\n| Day | Date |\n|-|-|\n"
-  } else {
-    "At a glance\n"
-  }
-
-  shifted = changed(head + rows_like(style, [1, 2, 3]) + three_days)
-  expect shifted.text.cut_text("## Day 1").0
-    == "{head}{rows_like(style, [1])}{added}\n{rows_like(style, [3, 4])}"
-  expect not shifted.report.contains("still says")
 }
 
 test "a wrong date in square brackets is a mistake, unless it's a reference in the wording" {
@@ -350,4 +224,9 @@ test "nothing is changed if an overview has no row for a day" with scenarios {
       == CommandResult { exit_code: 1, stderr: "trek.md:3: the overview has no row for Day 3\n" }
     expect saved() == trek
   })
+}
+
+// The text above the days, after a rest day is added to follow Day 1.
+pub fn after_a_rest(opening: Str) -> Text {
+  changed(opening + three_days).text.cut_text("## Day 1").0
 }
