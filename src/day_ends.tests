@@ -208,3 +208,65 @@ test "underlined parts stay in place, as a day is added and a spare day goes" wi
     }
   })
 }
+
+test "underlined terms outlast the last day, and the counts are corrected" with scenarios {
+  trek = """
+    A trek of [3 days].
+
+    ## Day 1 – Mon 5 Apr 2027 – Up
+    - Overnight: Namche, Hotel Khangri
+
+    ## Day 2 – Tue 6 Apr – Down
+    - Overnight: Lukla, Paradise Lodge
+
+    ## Day 3 – Wed 7 Apr – Rest
+    - Overnight: Lukla, Paradise Lodge
+
+    Terms
+    -----
+    Pay first.
+
+    ## Nights
+    - Namche: 1 night
+    - Lukla: 2 nights
+    - Total: 3 nights
+
+    """
+  with_files(trek, "# No flights or permits\n", () => {
+    expect trekshift("remove trek.md --day 3 --dry-run") == CommandResult {
+      stdout: """
+        The trip now has 2 days, from Mon 5 Apr 2027 to Tue 6 Apr 2027. It had 3.
+
+        Taken out:
+          Day 3 – Wed 7 Apr – Rest
+            - Overnight: Lukla, Paradise Lodge
+
+        Reservations to change:
+          Lodge: Lukla, Paradise Lodge
+            cancel Wed 7 Apr 2027
+
+        @@ -1,2 +1,2 @@
+        -A trek of [3 days].
+        +A trek of [2 days].
+        \u{20}
+        @@ -8,5 +8,2 @@
+        \u{20}
+        -## Day 3 – Wed 7 Apr – Rest
+        -- Overnight: Lukla, Paradise Lodge
+        -
+         Terms
+        @@ -17,3 +14,5 @@
+         - Namche: 1 night
+        -- Lukla: 2 nights
+        -- Total: 3 nights
+        +- Lukla: 1 night
+        +- Total: 2 nights
+        +
+        +<!-- trekshift: remove 1 from day 3 -->
+
+        This was a dry run, so nothing was changed.
+
+        """,
+    }
+  })
+}

@@ -96,3 +96,56 @@ test "[fixed] in a heading fixes its day, and no reference in it or below it" (s
   text = sketch.spell(lines) + (try sketch.text(Page {}).cut_text("Walk\n").1)
   expect changed(text, case.action).text.starts_with(case.after.spell(lines))
 }
+
+test "an indented line with a label of its own is no part of the booking" with scenarios {
+  trek = """
+    ## Day 1 (Monday): Up to Namche (5 Apr 2027)
+    - Porters are paid for [fixed]
+      Meals: packed lunch on [6 April]
+    - Overnight: Namche, Hotel Khangri
+
+    ## Day 2: Home (6 Apr 2027)
+
+    ## Nights
+    - Namche: 1 night
+
+    """
+  with_files(trek, "# No flights or permits\n", () => {
+    expect trekshift("insert trek.md --after 1 --dry-run") == CommandResult {
+      stdout: """
+        The trip now has 3 days, from Mon 5 Apr 2027 to Wed 7 Apr 2027. It had 2.
+
+        Added:
+          Day 2, Tue 6 Apr 2027, in Namche, as requested
+
+        Moved:
+          Day 2 to Day 3, 1 day later
+
+        Reservations to change:
+          Lodge: Namche, Hotel Khangri
+            book   Tue 6 Apr 2027
+
+        @@ -2,8 +2,13 @@
+         - Porters are paid for [fixed]
+        -  Meals: packed lunch on [6 April]
+        +  Meals: packed lunch on [7 April]
+         - Overnight: Namche, Hotel Khangri
+        \u{20}
+        -## Day 2: Home (6 Apr 2027)
+        +## Day 2 – Tue 6 Apr 2027 – Rest day in Namche
+        +- Overnight: Namche, Hotel Khangri
+        +
+        +## Day 3: Home (7 Apr 2027)
+        \u{20}
+         ## Nights
+        -- Namche: 1 night
+        +- Namche: 2 nights
+        +
+        +<!-- trekshift: insert 1 rest after day 1 -->
+
+        This was a dry run, so nothing was changed.
+
+        """,
+    }
+  })
+}

@@ -1,6 +1,6 @@
 import server/scenarios { CommandResult, write_file }
 import ./itinerary
-import ./main { saved, trekshift, with_example }
+import ./main { saved, trekshift, with_example, with_files }
 import ./samples { edited, everest }
 import ./sketches { Page, draw }
 import ./texts { example_mistakes }
@@ -191,4 +191,28 @@ test "an aside in square brackets is left alone" (seed: u64) {
 test "a reference that's wrapped over two lines is a mistake" {
   reference = each("[Day\n6]", "[Day 6,\r\nSaturday]", "[10\n  April]", "[Day\n60]", "[Day\n6](#a)")
   expect example_mistakes("[Day 6]", reference) == "trek:4: a reference has to be all on one line"
+}
+
+test "a spare day that the introduction refers to isn't used up" with scenarios {
+  trek = """
+    We keep [Day 2] in hand.
+
+    ## Day 1 – Mon 5 Apr 2027 – Up
+    - Overnight: Lukla, Paradise Lodge
+
+    ## Day 2 – Tue 6 Apr – In hand [spare]
+    - Overnight: Lukla, Paradise Lodge
+
+    ## Day 3 – Wed 7 Apr – Home [fixed]
+
+    ## Nights
+    - Lukla: 2 nights
+
+    """
+  with_files(trek, "# No flights or permits\n", () => {
+    expect trekshift("insert trek.md --after 1") == CommandResult {
+      exit_code: 1,
+      stderr: "Line 1 refers to Day 2, which this change takes out. Reword it first.\nNothing was changed.\n",
+    }
+  })
 }

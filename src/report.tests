@@ -1,6 +1,6 @@
 import time
-import server/scenarios { write_file }
-import ./main { trekshift, with_example }
+import server/scenarios { CommandResult, write_file }
+import ./main { trekshift, with_example, with_files }
 import ./samples { edited, everest }
 import ./sketches { Page, draw, weekdays }
 
@@ -74,5 +74,54 @@ test "a booking whose own day stays put is pointed out if its references change"
         line 43 still says "Saturday"
 
       """)
+  })
+}
+
+test "reworded bookings are listed first, then stale wording, and then doubts" with scenarios {
+  trek = """
+    Carry water on Days 1, 2 and 3 of this 3-day trek.
+
+    ## Day 1 – Mon 5 Apr 2027 – Up
+    - Booking: Porters until [Day 2]
+    - Overnight: Namche, Hotel Khangri
+
+    ## Day 2 – Tue 6 Apr – Down
+    - Overnight: Lukla, Paradise Lodge
+
+    ## Day 3 – Wed 7 Apr – Home
+    - Return flight: Lukla to Kathmandu
+
+    ## Nights
+    - Namche: 1 night
+    - Lukla: 1 night
+
+    """
+  with_files(trek, "Flight Lukla to Kathmandu: daily\n", () => {
+    expect trekshift("insert trek.md --after 1") == CommandResult {
+      stdout: """
+        The trip now has 4 days, from Mon 5 Apr 2027 to Thu 8 Apr 2027. It had 3.
+
+        Added:
+          Day 2, Tue 6 Apr 2027, in Namche, as requested
+
+        Moved:
+          Days 2–3 to Days 3–4, 1 day later
+
+        Reservations to change:
+          Lodge: Lukla, Paradise Lodge
+            cancel Tue 6 Apr 2027
+            book   Wed 7 Apr 2027
+          Lodge: Namche, Hotel Khangri
+            book   Tue 6 Apr 2027
+
+        Check by hand:
+          line 4 now says "Booking: Porters until [Day 3]", so it may need rebooking
+          line 1 still says "Days 1, 2 and 3"
+          line 1 still says "3-day"
+          "Return flight: Lukla to Kathmandu" names Lukla to Kathmandu, which wasn't checked
+          "Return flight: Lukla to Kathmandu" isn't read as a Flight or Booking line
+
+        """,
+    }
   })
 }

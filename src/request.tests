@@ -118,3 +118,48 @@ test "an earlier request with the stay's day number doesn't stand in for it" wit
       .contains("Day 4, Thu 8 Apr 2027, in Namche Bazaar, as requested")
   })
 }
+
+test "a record under the village's own name makes a shorter name a repeat" with scenarios {
+  trek = """
+    ## Day 1 – Mon 5 Apr 2027 – Up
+    - Overnight: Namche Bazaar, Hotel Khangri
+
+    ## Day 2 – Tue 6 Apr 2027 – Rest day in Namche Bazaar
+    - Overnight: Namche Bazaar, Hotel Khangri
+
+    ## Day 3 – Wed 7 Apr – Home
+
+    ## Nights
+    - Namche Bazaar: 2 nights
+
+    <!-- trekshift: insert 1 rest in [namche bazaar] -->
+
+    """
+  with_files(trek, "# No flights or permits\n", () => {
+    expect trekshift("insert trek.md --in namche") == CommandResult {
+      stdout: """
+        Already done: insert 1 rest in [namche]. Nothing was changed.
+        To make the same change once more, give it a new --label.
+
+        """,
+    }
+
+    expect saved() == trek
+    expect trekshift("insert trek.md --in namche --label second") == CommandResult {
+      stdout: """
+        The trip now has 4 days, from Mon 5 Apr 2027 to Thu 8 Apr 2027. It had 3.
+
+        Added:
+          Day 3, Wed 7 Apr 2027, in Namche Bazaar, as requested
+
+        Moved:
+          Day 3 to Day 4, 1 day later
+
+        Reservations to change:
+          Lodge: Namche Bazaar, Hotel Khangri
+            book   Wed 7 Apr 2027
+
+        """,
+    }
+  })
+}
