@@ -1,4 +1,13 @@
-// Pairs up the "*" and "_" that make bold and italics in a line.
+// Pairs up the "*" and "_" that make bold and italics. Three things are made from a day's title,
+// and each treats bold on a part of it, as in "**Namche** by noon", in its own way:
+//
+// - An added heading leaves it out, and has "Rest day in Namche". It has to know which sign closes
+//   which, so it uses `find`, which takes the signs in "old_town" and "5 * 2" for text.
+// - An added row keeps what opens before the title, and has "**Rest day in Namche**".
+// - `overview` keeps the title's own, and has "**Namche** by noon".
+//
+// The last two only mend a piece that was cut from a line, with `missing_closers` and
+// `missing_opener`. Those count every sign, and brackets too, so they can't stand in for `find`.
 
 // The positions of a sign that opens, and of the one that closes it. Bold has two such pairs.
 pub data Pair { open: Size, close: Size }
@@ -53,3 +62,56 @@ fn size_of_last_run(positions: [Size]) -> Int {
 }
 
 pub fn is_of_a_word(byte: u8) -> Bool { byte.is_letter() or byte.is_digit() or byte >= 0x80 }
+
+// What would close the brackets, the parentheses and the bold or italics that `text` leaves open.
+pub fn missing_closers(text: Str) -> Text {
+  var due = List<Char>(), previous = ' '
+  for run in text.char_list().chunks_by(c => c) {
+    closes = not previous.is_space() and previous is not '(' | '['
+    var left = run.size
+    while left > 0 and due.last() == run[0] and (closes or run[0] is ')' | ']') {
+      _ = due.pop()
+      left -= 1
+    }
+
+    match run[0] {
+      '*' | '_' => due.grow_by(left, run[0])
+      '(' => due.grow_by(left, ')')
+      '[' => due.grow_by(left, ']')
+      else => {}
+    }
+
+    previous = run[0]
+  }
+
+  due.reversed().map(c => "{c}").join("")
+}
+
+// The "(" of "Optional) walk", or the "**" of "Namche** by noon".
+pub fn missing_opener(words: Str) -> Text {
+  at = words.find_in(ascii_set("*_()")) else return ""
+  if words[at] == ')' { return "(" }
+  if words[at] == '(' or words.get(at - 1) == ' ' { return "" }
+  words[at..words.skip(at, ascii_set("*_"))]
+}
+
+// Something has been taken out between `kept` and `rest`. Drops the spaces before it, and any bold,
+// italics or parentheses that were around it alone. Returns how much of `rest` has to go too.
+pub fn close_gap(edit kept: Text, rest: Str) -> Size {
+  var dropped: Size = 0
+  while (kept.bytes.last(), rest.get(dropped)) is (some('*'), some('*'))
+      | (some('_'), some('_'))
+      | (some('('), some(')')) {
+    _ = kept.pop()
+    dropped += 1
+  }
+
+  // Bold that opens here, or a sign that touched it, goes on to the next word with no space.
+  bare = kept.trim_end_chars(ascii_set("*_"))
+  if bare.bytes.last() is some('(' | '/') or (bare.size < kept.size and bare.ends_with(" ")) {
+    return rest.skip(dropped, " ")
+  }
+
+  kept.truncate(kept.trim_end().size)
+  dropped
+}

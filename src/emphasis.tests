@@ -1,5 +1,8 @@
 import server/scenarios { CommandResult, run_command }
+import ./glance
+import ./itinerary
 import ./main { trekshift, with_files }
+import ./texts { changed }
 
 test "a bold word is dropped from an added heading, fills an added row, and is printed"
     with scenarios {
@@ -69,4 +72,17 @@ test "a bold word is dropped from an added heading, fills an added row, and is p
         """,
     }
   })
+}
+
+test "an added heading, an added row and overview each treat bold in their own way" {
+  (title, heading, row, programme) = each(
+    ("**Jiri** by noon", "Rest day in Jiri", "**Rest day in Jiri**", "**Jiri** by noon"),
+    ("To **Jiri**", "Rest day in Jiri", "Rest day in Jiri", "To **Jiri**"),
+    ("**To Jiri**", "**Rest day in Jiri**", "**Rest day in Jiri**", "To Jiri"),
+    ("**To Jiri", "Rest day in Jiri", "**Rest day in Jiri**", "To Jiri"),
+  )
+  text = "At a glance\n- Day 1: {title}\n\n## Day 1: 5 Apr 2027: {title}\nOvernight: Jiri\n"
+  lines = changed(text).text.lines().map(line => copy line)
+  expect lines.has("## Day 2: 6 Apr 2027: {heading}") and lines.has("- Day 2: {row}")
+  expect glance.write(itinerary.read(text)).ends_with(" | {programme} | Jiri |\n")
 }

@@ -1,6 +1,7 @@
 // Writes a new overview, for the agency to paste into an itinerary.
 import unicode
 import ./dates
+import ./emphasis
 import ./itinerary { Itinerary }
 import ./markup { Heading }
 import ./new_rows { escaped }
@@ -31,17 +32,10 @@ fn words_in(part: Str, earlier: Str, later: Str) -> Text {
   (before, tail) = unicode.split_prefix_where(part, c => markup.is_divider(c))
   (words, after) = unicode.split_suffix_where(tail, c => markup.is_divider(c))
 
-  opener = missing_opener(words)
+  opener = emphasis.missing_opener(words)
   opened = if (earlier + before).contains(opener) { opener + words } else { copy words }
   stop = if later.is_empty() and after.starts_with(".") { "." } else { "" }
-  closers = markup.missing_closers(opened).char_list().filter(c => (after + later).contains("{c}"))
+  closers =
+    emphasis.missing_closers(opened).char_list().filter(c => (after + later).contains("{c}"))
   opened + stop + closers.map(c => "{c}").join("")
-}
-
-// The "(" of "Optional) walk", or the "**" of "Namche** by noon".
-fn missing_opener(words: Str) -> Text {
-  at = words.find_in(ascii_set("*_()")) else return ""
-  if words[at] == ')' { return "(" }
-  if words[at] == '(' or words.get(at - 1) == ' ' { return "" }
-  words[at..words.skip(at, ascii_set("*_"))]
 }

@@ -2,11 +2,12 @@
 import scan
 import unicode
 import ./dates { WrittenDate }
+import ./emphasis
 import ./lookalikes
 import ./lower_case
 import ./trip { Name }
 
-const emphasis = ascii_set(" \t\r*_")
+const padding = ascii_set(" \t\r*_")
 
 // What may stand between the parts of a heading.
 pub fn is_separator(c: Char) -> Bool {
@@ -55,31 +56,7 @@ pub fn has_bullet(line: Str) -> Bool {
 
 // Removes the bullet and the bold or italic marks around a text.
 pub fn undecorated(text: Str) -> Str {
-  unicode.trim(text.trim_chars(emphasis).trim_prefix("•").trim_chars(ascii_set(" \t\r*_-+>#\\")))
-}
-
-// What would close the brackets, the parentheses and the bold or italics that `text` leaves open.
-pub fn missing_closers(text: Str) -> Text {
-  var due = List<Char>(), previous = ' '
-  for run in text.char_list().chunks_by(c => c) {
-    closes = not previous.is_space() and previous is not '(' | '['
-    var left = run.size
-    while left > 0 and due.last() == run[0] and (closes or run[0] is ')' | ']') {
-      _ = due.pop()
-      left -= 1
-    }
-
-    match run[0] {
-      '*' | '_' => due.grow_by(left, run[0])
-      '(' => due.grow_by(left, ')')
-      '[' => due.grow_by(left, ']')
-      else => {}
-    }
-
-    previous = run[0]
-  }
-
-  due.reversed().map(c => "{c}").join("")
+  unicode.trim(text.trim_chars(padding).trim_prefix("•").trim_chars(ascii_set(" \t\r*_-+>#\\")))
 }
 
 fn plain_title(line: Str) -> Text {
@@ -277,31 +254,10 @@ pub fn without(line: Str, is_unwanted: fn(Bracket) -> Bool) -> Text {
   for bracket in brackets(line) {
     if not is_unwanted(bracket) { continue }
     kept.add(line[done..bracket.start - 1])
-    done = bracket.after + close_gap(edit kept, line[bracket.after..])
+    done = bracket.after + emphasis.close_gap(edit kept, line[bracket.after..])
   }
 
   kept + line[done..]
-}
-
-// Something has been taken out between `kept` and `rest`. Drops the spaces before it, and any bold,
-// italics or parentheses that were around it alone. Returns how much of `rest` has to go too.
-fn close_gap(edit kept: Text, rest: Str) -> Size {
-  var dropped: Size = 0
-  while (kept.bytes.last(), rest.get(dropped)) is (some('*'), some('*'))
-      | (some('_'), some('_'))
-      | (some('('), some(')')) {
-    _ = kept.pop()
-    dropped += 1
-  }
-
-  // Bold that opens here, or a sign that touched it, goes on to the next word with no space.
-  bare = kept.trim_end_chars(ascii_set("*_"))
-  if bare.bytes.last() is some('(' | '/') or (bare.size < kept.size and bare.ends_with(" ")) {
-    return rest.skip(dropped, " ")
-  }
-
-  kept.truncate(kept.trim_end().size)
-  dropped
 }
 
 pub type Mark = fixed | spare | acclimatisation
@@ -335,7 +291,7 @@ pub fn without_fixed_notes(line: Str) -> Text {
     size = parentheses_size(rest[at..])
     kept += rest[..at]
     rest = rest[if size > 0 { at + size } else { rest.trim_end().size }..]
-    rest = rest[close_gap(edit kept, rest)..]
+    rest = rest[emphasis.close_gap(edit kept, rest)..]
   }
 
   kept + rest

@@ -1,5 +1,6 @@
 // Makes an overview's row for an added day, in the style of the row above it.
 import unicode
+import ./emphasis
 import ./markup { Heading }
 import ./outline { Line }
 import ./rows { Column, Form, Row }
@@ -32,7 +33,7 @@ pub fn as_heading(parts: Heading) -> (Text, Heading) {
 pub fn with_marks_paired(line: Str, title: Str) -> Text {
   text = line.trim_end()
   ending = line[text.size..]
-  closers = markup.missing_closers(text.trim_start().trim_prefix("* ").replace(title, "title"))
+  closers = emphasis.missing_closers(text.trim_start().trim_prefix("* ").replace(title, "title"))
   if text.strip_suffix(closers) is some(bare) { bare + ending } else { text + closers + ending }
 }
 
@@ -67,7 +68,7 @@ pub fn in_table(above: Str, columns: [Column], parts: Heading, date: Str, title:
 // A number or a date without the words that come `after` it, but with its own stop and marks.
 fn alone(text: Str, after: Str) -> Text {
   stop = after[..after.skip(0, ascii_set(".:"))]
-  "{unicode.trim(text)}{stop}{markup.missing_closers(text)}"
+  "{unicode.trim(text)}{stop}{emphasis.missing_closers(text)}"
 }
 
 // The cells of a row, unpadded and without the "|" at either end.
