@@ -1,10 +1,10 @@
 // Writes a new overview, for the agency to paste into an itinerary.
-import unicode
 import ./dates
 import ./emphasis
 import ./itinerary { Itinerary }
 import ./markup { Heading }
 import ./new_rows { escaped }
+import ./titles { Cut }
 
 pub fn write(itinerary: Itinerary) -> Text {
   var text = "## At a glance\n\n| Day | Date | Programme | Night |\n|-|-|-|-|\n"
@@ -22,16 +22,14 @@ pub fn write(itinerary: Itinerary) -> Text {
 fn title_of(heading: Heading) -> Text {
   between = markup.without(heading.between, bracket => bracket.mark() is not none)
   rest = markup.without(heading.rest, bracket => bracket.mark() is not none)
-  parts = [words_in(between, heading.lead, rest), words_in(rest, heading.lead + between, "")]
+  parts = [title_in(between, heading.lead, rest), title_in(rest, heading.lead + between, "")]
   parts.filter(part => not part.is_empty()).join(" – ")
 }
 
-// Leaves out what separates the words from the rest of the heading, but not a mark that pairs with
+// Leaves out what separates the words from the rest of the heading, but not a sign that pairs with
 // one of their own, as in "Namche (3,440 m)". `earlier` and `later` are the text around `part`.
-fn words_in(part: Str, earlier: Str, later: Str) -> Text {
-  (before, tail) = unicode.split_prefix_where(part, c => markup.is_divider(c))
-  (words, after) = unicode.split_suffix_where(tail, c => markup.is_divider(c))
-
+fn title_in(part: Str, earlier: Str, later: Str) -> Text {
+  Cut { before, words, after } = titles.cut_at_usual_signs(part) else return ""
   opener = emphasis.missing_opener(words)
   opened = if (earlier + before).contains(opener) { opener + words } else { copy words }
   stop = if later.is_empty() and after.starts_with(".") { "." } else { "" }

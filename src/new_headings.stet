@@ -3,6 +3,7 @@ import unicode
 import ./dates { Weekday }
 import ./emphasis
 import ./markup
+import ./titles
 
 // The line before, with the added day's number and date in it: "## Day 5", " – ", "Fri 9 Apr" and
 // " – Around Namche". `weekday` is the added day's, unless the date already gives it.
@@ -55,9 +56,9 @@ fn Pattern.without_uneven_emphasis(self) -> Pattern {
     if line.get(at - 1) == ' ' and not emphasis.is_of_a_word(next) { unwanted.add(at - 1) }
   }
 
-  is_title_first = cut_out_words(@between) is not none
+  is_title_first = titles.cut_at_any_sign(@between) is not none
   (side, start) = if is_title_first { (@between, @front.size) } else { (@rest, @rest_start()) }
-  if cut_out_words(side) is some(title) {
+  if titles.cut_at_any_sign(side) is some(title) {
     first = start + title.before.size
     end = first + title.words.size
     for pair in found.pairs {
@@ -97,11 +98,11 @@ fn Pattern.followed(self, title: Str, dash: Str?) -> Text? {
   parenthesis = closing_parenthesis(@rest)
 
   var before = "", after = ""
-  if cut_out_words(@between) is some(own) {
+  if titles.cut_at_any_sign(@between) is some(own) {
     separator = dash
       else if own.before.has('(') { own.after[..] } else { own.after.trim_prefix(")") }
     if own.before.is_empty() or separator.is_empty() or own.is_unclear() { return none }
-    if own.goes_on_from_number() and cut_out_words(text) is not none { return none }
+    if own.goes_on_from_number() and titles.cut_at_any_sign(text) is not none { return none }
 
     before = @front + @between[..own.before.size]
     after = "{separator}{@date}{parenthesis}{closing}"
@@ -123,8 +124,8 @@ fn closing_parenthesis(rest: Str) -> Str {
 }
 
 fn separator_after_date(rest: Str, parenthesis: Str) -> Text {
-  (separator, note) = (cut_out_words(rest)?.before else "").cut('(')
-  is_clear = if note is none { separator != "" } else { not separator.chars.all(is_filler) }
+  (separator, note) = (titles.cut_at_any_sign(rest)?.before else "").cut('(')
+  is_clear = if note is none { separator != "" } else { not separator.chars.all(titles.is_filler) }
   if is_clear and separator.contains(parenthesis) { separator } else { "{parenthesis} – " }
 }
 
@@ -170,54 +171,3 @@ fn Pattern.whole_date(self) -> Text {
 
   date
 }
-
-// A part of a heading, such as " – ", "Around Namche" and " (".
-data Words { before: Text, words: Text, after: Text }
-
-// Returns none if the part has only separators.
-fn cut_out_words(part: Str) -> Words? {
-  chars = part.char_list()
-  unescaped = part.replace("\\-", "--").char_list()
-  first = separator_size(unescaped)
-  end = chars.size - separator_size(unescaped.reversed())
-  if first >= end { return none }
-  Words {
-    before: text_of(chars[..first]),
-    words: text_of(chars[first..end]),
-    after: text_of(chars[end..]),
-  }
-}
-
-// Whether these words only add to the number, as in "Day 4 of 11" or "Day 4/4".
-fn Words.goes_on_from_number(self) -> Bool {
-  unicode.trim(@before) is "" | "/" and @words[0] is 'a'..='z' | '0'..='9'
-}
-
-// Whether it's unclear where the title starts. "(Thursday): Up (3,440 m)" isn't all in parentheses,
-// and the picture in "Day 4 ★ Up ★ 8 Apr" may be a separator or a part of the title.
-fn Words.is_unclear(self) -> Bool {
-  if @before.has('(') { return @words.find_or_end(')') < @words.find_or_end('(') }
-  (@before + @after).is_blank() and @words.char_list().first() is some(c) and is_picture(c)
-}
-
-// How many of `chars` come before the words. With none of the usual separators there, any other
-// sign that stands alone is one, as in "Day 4 → Around Namche". A backslash is only an escape.
-fn separator_size(chars: [Char]) -> Size {
-  usual = chars.find_where(c => not markup.is_divider(c)) else return chars.size
-  sign = chars[usual..].split_where(c => c.is_space())[0]
-  is_alone =
-    sign != ['\\'] and sign.all(c => unicode.is_punctuation_or_symbol(c) and not is_picture(c))
-  if not is_alone or not chars[..usual].all(is_filler) { return usual }
-
-  end = usual + sign.size
-  end + (chars[end..].find_where(c => not markup.is_divider(c)) else chars.size - end)
-}
-
-// What may be beside a separator, but isn't enough to be one.
-fn is_filler(c: Char) -> Bool { c.is_space() or c is '*' | '_' | ')' }
-
-fn is_picture(c: Char) -> Bool {
-  unicode.category(c) == :other_symbol and not markup.is_bullet(c)
-}
-
-fn text_of(chars: [Char]) -> Text { chars.map(c => "{c}").join("") }
