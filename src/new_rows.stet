@@ -1,17 +1,35 @@
 // Makes an overview's row for an added day, in the style of the row above it.
 import unicode
+import ./dates
 import ./emphasis
 import ./markup { Heading }
 import ./outline { Line }
 import ./rows { Column, Form, Row }
+import ./shapes { NewDay, Shape }
 
 // The parts that an added row is made from. A link's address would be about the wrong day.
 pub fn pattern(above: Row, form: Form) -> Heading {
   (rows.read(Line { ..above.line, text: markup.unlinked(above.line.text) }, form) else above).parts
 }
 
-// A list's row as a heading that can be given a new title, and any bracket that closes its number.
-pub fn as_heading(parts: Heading) -> (Text, Heading) {
+// The row for an added day in a list. `above` is the pattern of the row above it.
+pub fn in_list(above: Heading, day: NewDay) -> Text {
+  (bracket, parts) = ready_for_title(above)
+  shape = Shape(parts, day)
+  var text = retitled(shape, day.title, none)
+  if shape.needs_dash(text) { text = retitled(shape, day.title, " – ") }
+
+  text.insert(text.skip(parts.lead.size, dates.digits), bracket)
+  with_emphasis_paired(text, day.title)
+}
+
+fn retitled(shape: Shape, title: Str, dash: Str?) -> Text {
+  shape.followed(title, dash) else shape.with_dashes(title)
+}
+
+// Returns any bracket that closes a row's number, and the row without it, cut as a heading would
+// be.
+fn ready_for_title(parts: Heading) -> (Text, Heading) {
   var closing = "", between = parts.between[..]
   if parts.lead.has('[') and between.cut(']') is (inside, some(after)) {
     closing = "{inside[..inside.skip(0, ascii_set("*_"))]}]"
@@ -30,7 +48,7 @@ pub fn as_heading(parts: Heading) -> (Text, Heading) {
 }
 
 // A list's new row may be left with half of a bold word from the row above, as in "To **Namche**".
-pub fn with_marks_paired(line: Str, title: Str) -> Text {
+fn with_emphasis_paired(line: Str, title: Str) -> Text {
   text = line.trim_end()
   ending = line[text.size..]
   closers = emphasis.missing_closers(text.trim_start().trim_prefix("* ").replace(title, "title"))
@@ -42,9 +60,8 @@ pub fn has_cells_to_fill(columns: [Column]) -> Bool {
   columns.count(column => column == :other) > 1
 }
 
-// The row for an added day. `above` is the line above it, and `parts` is that line with the added
-// day's number and date.
-pub fn in_table(above: Str, columns: [Column], parts: Heading, date: Str, title: Str) -> Text {
+// The row for an added day in a table. `above` is the line above it, and `parts` is its pattern.
+pub fn in_table(above: Str, columns: [Column], parts: Heading, day: NewDay) -> Text {
   (margin, opening) = parts.lead.cut('|')
   date_opening = unicode.split_suffix_where(parts.between, c => c is '*' | '_' | '(').1
   texts = rows.cell_texts(above)
@@ -52,10 +69,10 @@ pub fn in_table(above: Str, columns: [Column], parts: Heading, date: Str, title:
   var cells = List<Text>()
   for at, column in columns {
     cells.push(match column {
-      :day => alone("{opening else margin}{parts.number}", parts.between + parts.rest)
-      :date => alone("{date_opening}{date}", parts.rest)
+      :day => alone("{opening else margin}{day.number}", parts.between + parts.rest)
+      :date => alone("{date_opening}{day.date}", parts.rest)
       :night => texts.get(at) else ""
-      :other => if columns.find(:other) == at { escaped(title) } else { "" }
+      :other => if columns.find(:other) == at { escaped(day.title) } else { "" }
     })
   }
 
@@ -65,7 +82,8 @@ pub fn in_table(above: Str, columns: [Column], parts: Heading, date: Str, title:
   "{inside.trim()}{if cells.size == 1 or cells.last() == "" { " |" } else { "" }}{ending}"
 }
 
-// A number or a date without the words that come `after` it, but with its own stop and marks.
+// A number or a date without the words that come `after` it, but with its own stop, bold and
+// brackets.
 fn alone(text: Str, after: Str) -> Text {
   stop = after[..after.skip(0, ascii_set(".:"))]
   "{unicode.trim(text)}{stop}{emphasis.missing_closers(text)}"

@@ -3,7 +3,7 @@ import ./dates { Habits }
 import ./itinerary { Itinerary }
 import ./markup { Heading }
 import ./names
-import ./new_headings { Pattern }
+import ./new_headings
 import ./new_rows
 import ./outline { Line, Section }
 import ./overview { Overview }
@@ -11,6 +11,7 @@ import ./plan { Plan }
 import ./references
 import ./request { Request }
 import ./rows { Row }
+import ./shapes { NewDay }
 import ./trip { Day, Trip }
 import ./wrapping
 
@@ -104,8 +105,7 @@ fn Writer.write_day(edit self, section: Section, heading: Heading, at: Size, tit
 
   for (added, new_title) in @added_after(at, title) {
     marked = new_title + mark_for(@plan.trip.days[added])
-    text =
-      @added_line(heading, added, @style, (line, dash) => new_headings.heading(line, marked, dash))
+    text = new_headings.write(heading, @new_day(heading, added, @style, marked))
     @lines += added_day(section, text)
   }
 }
@@ -143,15 +143,14 @@ fn Writer.write_overview(edit self, section: Section, overview: Overview, title:
 
     for (added, new_title) in @added_after(at, title) {
       pattern = new_rows.pattern(row, overview.form)
-      :table(columns) = overview.form else {
-        @lines.push(@added_to_list(pattern, new_title, added, style))
-        continue
+      day = @new_day(pattern, added, style, new_title)
+      match overview.form {
+        :list => @lines.push(new_rows.in_list(pattern, day))
+        :table(columns) => {
+          @lines.push(new_rows.in_table(above, columns, pattern, day))
+          if new_rows.has_cells_to_fill(columns) { @unfilled_rows.push(@lines.size) }
+        }
       }
-
-      parts = Heading { ..pattern, number: number_text(pattern, added, style) }
-      date = @date_text(pattern, added, style)
-      @lines.push(new_rows.in_table(above, columns, parts, date, new_title))
-      if new_rows.has_cells_to_fill(columns) { @unfilled_rows.push(@lines.size) }
     }
   }
 }
@@ -164,38 +163,14 @@ fn Writer.row_text(self, row: Row, at: Size, style: Style) -> Text {
   @heading_text(Heading { ..row.parts, between, rest }, at, style)
 }
 
-fn Writer.added_to_list(self, above: Heading, title: Str, at: Size, style: Style) -> Text {
-  (bracket, parts) = new_rows.as_heading(above)
-  var text = @added_line(parts, at, style, (line, dash) => new_headings.row(line, title, dash))
-  text.insert(text.skip(parts.lead.size, dates.digits), bracket)
-  new_rows.with_marks_paired(text, title)
-}
-
-// `retitle` makes a heading or a row from the one before. Right beside the new title, a weekday in
-// lower case would be prose, so a dash has to part them.
-fn Writer.added_line(
-  self,
-  previous: Heading,
-  at: Size,
-  style: Style,
-  retitle: fn(Pattern, Str?) -> Text,
-) -> Text {
-  pattern = Pattern {
-    front: previous.lead + number_text(previous, at, style),
-    between: previous.between,
+// The added day at `at`, as it's written below the heading or the row `previous`.
+fn Writer.new_day(self, previous: Heading, at: Size, style: Style, title: Str) -> NewDay {
+  NewDay {
+    number: number_text(previous, at, style),
     date: @date_text(previous, at, style),
-    rest: previous.rest,
-    weekday: if previous.date?.weekday is none {
-      dates.weekday_of(@plan.trip.date(at))
-    } else {
-      none
-    },
+    weekday: dates.weekday_of(@plan.trip.date(at)),
+    title,
   }
-
-  text = retitle(pattern, none)
-  loses_weekday = previous.date?.has_lower_case_weekday() == true
-    and markup.split_at_date(text[pattern.front.size..]).1?.weekday is none
-  if loses_weekday { retitle(pattern, " – ") } else { text }
 }
 
 // Brings the references up to date in all or part of the line that has this number.
