@@ -35,13 +35,6 @@ pub fn has_text(line: Str) -> Bool {
   not line.chars.all(c => c.is_space() or c == '>') and not is_rule(line)
 }
 
-// The level of the heading that this line would underline, or 0 if it's no underline.
-pub fn underline_level(line: Str) -> Int {
-  text = line.trim()
-  if text.size < 3 { return 0 }
-  if text.trim_chars("=").is_empty() { 1 } else if text.trim_chars("-").is_empty() { 2 } else { 0 }
-}
-
 pub fn is_bullet(c: Char) -> Bool {
   c is '-' | '+' | '>' | '\\' | '–' | '—' | '•' | '·' | '◦' | '▪' | '●' | '‣'
 }
@@ -270,6 +263,10 @@ pub fn Bracket.mark(self) -> Mark? {
 }
 
 pub fn marks(line: Str) -> List<Mark> { brackets(line).filter_map(bracket => bracket.mark()) }
+
+pub fn has_detail_or_mark(line: Str) -> Bool {
+  read_detail(line) is not none or not marks(line).is_empty()
+}
 
 // Whether a line has "(fixed)" or "(fixed: a reason)". Neither is a mark.
 pub fn has_fixed_note(line: Str) -> Bool { without_fixed_notes(line) != line }

@@ -4,6 +4,7 @@ import ./markup
 import ./outline { Line }
 import ./overview { Overview }
 import ./rows { Form, Row }
+import ./underlines
 
 // An overview, with the positions of its title and of its first row.
 pub data Place { title: Size, first_row: Size, overview: Overview }
@@ -128,7 +129,7 @@ fn rows_below(lines: [Line], title: Size, tables_only: Bool = false) -> Place? {
 fn is_title(lines: [Line], at: Size) -> Bool {
   text = lines[at].text
   markup.heading_level(text) > 0
-    or outline.title_level(lines, at) > 0
+    or underlines.is_title_after_blank(lines, at)
     or markup.is_summary_title(text)
     or markup.is_overview_title(text)
 }

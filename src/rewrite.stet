@@ -1,5 +1,6 @@
 // Edits an itinerary's text to match a plan, and leaves all other wording as it was.
 import ./dates { Habits }
+import ./day_ends
 import ./itinerary { Itinerary }
 import ./markup { Heading }
 import ./names
@@ -110,12 +111,10 @@ fn Writer.write_day(edit self, section: Section, heading: Heading, at: Size, tit
   }
 }
 
-// An underlined title keeps the blank line above it, though that was the end of a day that has
-// gone. Without it, Markdown would run the title into the text above.
-fn Writer.keep_gap(edit self, above: Section, section: Section) {
-  gap = above.lines[above.lines.size - 1].text
-  is_underlined = markup.underline_level(section.lines.get(1)?.text else "") > 0
-  if is_underlined and gap.is_blank() and @lines.last()?.is_blank() == false { @lines.push(gap) }
+// A passage may need the blank line above it, though that was the end of a day that has gone.
+fn Writer.keep_gap(edit self, above: Section, passage: Section) {
+  gap = day_ends.gap_needed_below(above.lines, passage.lines) else return
+  if @lines.last()?.is_blank() == false { @lines.push(gap) }
 }
 
 // The position and the title of each new day that follows the one at `at`.
@@ -253,18 +252,12 @@ fn mark_for(day: Day) -> Str {
 
 // A new day, which takes its spacing and its Overnight line from the day before it.
 fn added_day(previous: Section, heading: Str) -> List<Text> {
-  body = previous.lines[1..].map(line => copy line.text)
-  overnight = body.first_where(line => markup.read_detail(line)?.label == :overnight)
+  body = previous.lines[1..]
+  overnight = body.first_where(line => markup.read_detail(line.text)?.label == :overnight)
     else panic("a day is only added after a night")
-  last_written = body.find_last_where(line => not line.is_blank() and not markup.is_rule(line))
-    else panic("the Overnight line isn't blank")
-
-  // An underline belongs to its title, unlike a rule between days.
-  is_title = outline.level_between_days(previous.lines, last_written + 1) > 0
 
   var lines: List<Text> = [heading]
-  if body[0].is_blank() or markup.is_rule(body[0]) { lines.push(body[0]) }
-  lines.push(names.repeatable(overnight))
-  lines.extend(body[last_written + (if is_title { 2 } else { 1 })..])
-  lines
+  if body[0].text.is_blank() or markup.is_rule(body[0].text) { lines.push(body[0].text) }
+  lines.push(names.repeatable(overnight.text))
+  lines + day_ends.closing_space(previous.lines).map(line => copy line.text)
 }
