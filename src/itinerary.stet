@@ -1,8 +1,8 @@
 // Reads the trip that an itinerary describes, and refuses a text that contradicts itself.
 import unicode
 import ./dates { Date }
-import ./lookalikes
-import ./markup { Bracket, Detail, Heading }
+import ./markup { Detail }
+import ./misspelled_marks
 import ./mistakes { Mistakes }
 import ./names
 import ./outline { Line, Outline, Section }
@@ -123,20 +123,13 @@ fn check_brackets(line: Line, is_row: Bool, described: Trip, edit found: Mistake
       continue
     }
 
-    if reference is none and may_be_misspelled_mark(bracket, line.text, is_row) {
-      found.add(line.number, "[{bracket.text}] should be [fixed], [spare] or [acclimatisation]")
-    }
-
-    if bracket.is_link and Bracket { ..bracket, is_link: false }.mark() is not none {
-      found.add(line.number, "[{bracket.text}] is read as a link. Put a space after it")
+    if reference is none
+        and misspelled_marks.problem_with(bracket, line.text, is_row) is some(problem) {
+      found.add(line.number, problem)
     }
   }
 
-  for text in markup.unclosed(line.text) {
-    if starts_like_a_mark(text) {
-      found.add(line.number, "a mark has to be all on one line, with no other brackets inside it")
-    }
-  }
+  for problem in misspelled_marks.unclosed_in(line.text) { found.add(line.number, problem) }
 }
 
 // A heading that's overlooked leaves a gap in the numbers, unless it's the last one.
@@ -158,29 +151,6 @@ fn wraps_a_reference(line: Str, next: Str, described: Trip) -> Bool {
     else return false
   reference = references.read(wrapped, described) catch _ { return true }
   reference is not none
-}
-
-fn starts_like_a_mark(text: Str) -> Bool {
-  plain = markup.undecorated(text).lower_ascii()
-  ["fix", "spare", "accl"].any(start => plain.starts_with(start))
-}
-
-// A day whose mark was overlooked would lose its protection.
-fn may_be_misspelled_mark(bracket: Bracket, line: Str, is_row: Bool) -> Bool {
-  if bracket.is_link or bracket.mark() is not none { return false }
-
-  if starts_like_a_mark(bracket.text) or lookalikes.is_like_a_protecting_mark(bracket.text) {
-    return true
-  }
-
-  if is_row { return false }
-
-  // Other words in a booking's brackets are part of its name.
-  label = markup.read_detail(line)?.label
-  if label == :booking { return lookalikes.is_like_spare(bracket.text) }
-
-  is_where_marks_go = markup.read_heading(line) is not none or label is not none
-  is_where_marks_go and bracket.text.bytes.count(byte => byte.is_letter()) > 1
 }
 
 // Checks that the days are numbered and dated in order, and returns the first one's date.

@@ -1,5 +1,5 @@
-// Recognizes a bracket that was probably meant as a mark or a reference. Taken for an aside, it
-// would leave a day unprotected, or be left behind by a change.
+// Recognizes a bracket that was probably meant as a reference. Taken for an aside, it would be left
+// behind by a change.
 import scan
 import ./dates
 
@@ -59,35 +59,4 @@ fn word_token(word: Str) -> Token {
   if number_words.words().has(lower) { return :number_word }
   if dates.is_month_name(word) { return :month }
   if dates.weekday_named(word) is not none { :weekday } else { :other }
-}
-
-// Such as [fxed], [date fixed] or [aclimatisation]. A missed [spare] only leaves a day unused.
-pub fn is_like_a_protecting_mark(text: Str) -> Bool {
-  words = text.cut(':').0
-    .lower_ascii()
-    .split_in(ascii_set_where(c => not c.is_letter()))
-    .filter(word => not word.is_empty())
-    .map(word => copy word)
-  ["fixed", "acclimatisation", "acclimatization"].any(
-    mark => words.has(mark) or (words is [word] and is_one_slip_from(word, mark))
-  )
-}
-
-// Such as [sprae] or [spar: for bad weather].
-pub fn is_like_spare(text: Str) -> Bool {
-  is_one_slip_from(text.cut(':').0.trim().lower_ascii(), "spare")
-}
-
-// Whether at most one letter was added, left out or mistyped, or two were swapped.
-fn is_one_slip_from(word: [u8], right: [u8]) -> Bool {
-  var at = 0
-  while at < min(word.size, right.size) and word[at] == right[at] { at += 1 }
-
-  match (word[at..], right[at..]) {
-    ([], rest) | (rest, []) => rest.size <= 1
-    (a, b) => a[1..] == b
-      or a == b[1..]
-      or a[1..] == b[1..]
-      or (a.size > 1 and b.size > 1 and a[0] == b[1] and a[1] == b[0] and a[2..] == b[2..])
-  }
 }
