@@ -4,6 +4,46 @@ import time
 import unicode
 import ./dates { Date }
 import ./markup { Heading }
+import ./mistakes { Mistakes }
+import ./outline { Outline }
+
+const message = "this heading is for several days, and each needs its own"
+
+// Lists the headings that have several numbers. `headings` has the days' own, with their lines.
+// Returns false if it found one among those, and then doesn't look at the rest.
+pub fn check_numbers(parts: Outline, headings: [(Int, Heading)], edit found: Mistakes) -> Bool {
+  check_titles_of_parts(parts, edit found)
+  for (line, heading) in headings {
+    if in_number(heading.lead, heading.number, markup.without_brackets(heading.between)) {
+      found.add(line, message)
+      return false
+    }
+  }
+
+  true
+}
+
+// "## Days 5–8" may be the title of a part of the trip, but not if it stands in place of Day 5.
+fn check_titles_of_parts(parts: Outline, edit found: Mistakes) {
+  numbers = Set.of(parts.sections.filter_map(section => section.heading?.number.to_int()))
+  var due = 1
+  for section in parts.sections {
+    if section.heading is not none { due += 1 }
+    if section.overview is not none or numbers.has(due) { continue }
+    for line in section.lines {
+      if first_of_days(line.text) == due { found.add(line.number, message) }
+    }
+  }
+}
+
+// Lists the headings that go on from the date that's `due` to another. One that doesn't even start
+// with it is a mistake already.
+pub fn check_dates(headings: [(Int, Heading)], due: [Date], edit found: Mistakes) {
+  for at, date in due {
+    (line, heading) = headings[at]
+    if in_date(heading, date) and heading.date?.names(date) == true { found.add(line, message) }
+  }
+}
 
 // Whether `after` goes on from `number` to a later day, as in "3–4", "3 and 4" or "3 – Day 4:
 // Rest". It doesn't in "3 – 4 hours", "3 – 4-hour walk" or "3 – 4,410 m".
@@ -23,7 +63,7 @@ pub fn in_number(lead: Str, number: Str, after: Str) -> Bool {
 }
 
 // Whether a heading goes on from its `date` to another, as in "15 Apr – 16 Apr" or "Apr 15–16".
-pub fn in_date(heading: Heading, date: Date) -> Bool {
+fn in_date(heading: Heading, date: Date) -> Bool {
   if markup.split_at_date(heading.rest) is (link, some(other), ending)
       and (is_dash(unicode.trim(link)) or is_joining(unicode.trim(link))) {
     return not other.falls_on(date) and ends_phrase(ending)
@@ -39,7 +79,7 @@ pub fn in_date(heading: Heading, date: Date) -> Bool {
 
 // The first number of a line such as "## Days 11–12", which isn't read as a day's heading. Unless
 // it's a Markdown heading, it needs a date, since it may be a sentence.
-pub fn first_of_days(line: Str) -> Int? {
+fn first_of_days(line: Str) -> Int? {
   start = line.skip(0, ascii_set(" \t#*_"))
   if not line[start..].first_bytes(4).equals_no_case_ascii("days") { return none }
 

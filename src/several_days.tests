@@ -2,7 +2,6 @@ import random
 import server/scenarios { CommandResult }
 import ./itinerary
 import ./main { saved, trekshift, with_files }
-import ./mistakes { Mistakes }
 import ./samples { agency_text, edited, everest }
 import ./sketches { Page, Sketch, draw, pick, usual_heading }
 import ./texts { mistaken_lines }
