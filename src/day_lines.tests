@@ -1,6 +1,4 @@
-import ./dates
 import ./itinerary
-import ./markup
 import ./sketches { Page, Sketch, draw }
 import ./texts { changed, mistakes_in }
 
@@ -12,15 +10,14 @@ test "a heading is found in Markdown and in plain text, wherever its date is" {
     "Day 4 8 Apr",
     "Day 4: Rest until [9 Apr] (8 Apr)",
   )
-  heading = try markup.read_heading(line)
+  heading = try read_heading(line)
   expect heading.number == "4"
   expect (try heading.date).in_year(2027) == (try dates.parse("2027-04-08")).date()
 }
 
 test "a sentence or a reference isn't a heading" {
-  expect markup.read_heading(
-    each("Day 5 is hard, on 9 Apr", "[Day 5]: hard", "Daylight", "Day one")
-  ) is none
+  expect read_heading(each("Day 5 is hard, on 9 Apr", "[Day 5]: hard", "Daylight", "Day one"))
+    is none
 }
 
 test "a weekday beside a heading's date follows it, whatever stands between them" (seed: u64) {

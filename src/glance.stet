@@ -1,8 +1,9 @@
 // Writes a new overview, for the agency to paste into an itinerary.
 import ./dates
+import ./day_lines { DayLine }
 import ./emphasis
 import ./itinerary { Itinerary }
-import ./markup { Heading }
+import ./markup
 import ./new_rows { escaped }
 import ./titles { Cut }
 
@@ -19,7 +20,7 @@ pub fn write(itinerary: Itinerary) -> Text {
 }
 
 // A title may be before the date, after it, or both.
-fn title_of(heading: Heading) -> Text {
+fn title_of(heading: DayLine) -> Text {
   between = markup.without(heading.between, bracket => bracket.mark() is not none)
   rest = markup.without(heading.rest, bracket => bracket.mark() is not none)
   parts = [title_in(between, heading.lead, rest), title_in(rest, heading.lead + between, "")]

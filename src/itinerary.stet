@@ -1,6 +1,7 @@
 // Reads the trip that an itinerary describes, and refuses a text that contradicts itself.
 import unicode
 import ./dates { Date }
+import ./day_lines
 import ./markup
 import ./misspelled_marks
 import ./mistakes { Mistakes }
@@ -135,7 +136,7 @@ fn check_brackets(line: Line, is_row: Bool, described: Trip, edit found: Mistake
 // A heading that's overlooked leaves a gap in the numbers, unless it's the last one.
 fn is_like_a_further_heading(line: Str, described: Trip) -> Bool {
   words = unicode.split_prefix_where(line, c => not unicode.is_letter(c)).1
-  heading = markup.read_heading("# {words}") else return false
+  heading = day_lines.read_heading("# {words}") else return false
   heading.number.to_int() == described.days.size + 1
     and Date.of(described.last_date() + 1) is some(date)
     and heading.date?.falls_on(date) == true

@@ -1,10 +1,9 @@
 // The few kinds of line that mean something in an itinerary. All else is the agency's own prose.
 import scan
 import unicode
-import ./dates { WrittenDate }
+import ./dates
 import ./emphasis
 import ./lookalikes
-import ./lower_case
 import ./trip { Name }
 
 const padding = ascii_set(" \t\r*_")
@@ -63,62 +62,6 @@ pub fn is_summary_title(line: Str) -> Bool {
 
 pub fn is_overview_title(line: Str) -> Bool {
   plain_title(line) is "at a glance" | "itinerary at a glance" | "outline itinerary"
-}
-
-// A day's heading, in parts: "## Day ", "4", " – ", "Thu 8 Apr" and " – Rest in Namche".
-pub data Heading { lead: Text, number: Text, between: Text, date: WrittenDate?, rest: Text }
-
-pub fn read_heading(line: Str) -> Heading? {
-  var scanner = scan.new(line)
-  scanner.skip_while(ascii_set(" \t#*_"))
-  if not scanner.eat_while(dates.letters).equals_no_case_ascii("day") { return none }
-  _ = scanner.eat_chars_while(c => c.is_space())
-  lead = scanner.text_since(0)
-  number: Text = scanner.eat_while(dates.digits)
-  if number.is_empty() { return none }
-
-  after: Text = scanner.rest
-  (between, date, rest) = split_at_date(after)
-
-  // "Day 5 is the hardest" is a sentence.
-  next = unicode.trim(between).char_list().first()
-  if heading_level(line) == 0 and next is some(c) and not is_separator(c) { return none }
-
-  Heading { lead, number, between, date, rest }
-}
-
-// Finds the first date that isn't in square brackets, and the text on each side of it.
-pub fn split_at_date(text: Str) -> (Text, WrittenDate?, Text) {
-  links = brackets(text).filter(bracket => bracket.is_link)
-  var scanner = scan.new(text)
-  while not scanner.is_at_end() {
-    at = scanner.offset()
-    is_in_address = links.any(link => link.end < at < link.after)
-    if not is_in_address and lower_case.read_opening(text[..at], edit scanner) is some(date) {
-      return (text[..at], date, scanner.rest)
-    }
-
-    if not is_weekday_of_title(text[..at], scanner.rest)
-        and dates.read(edit scanner) is some(date) {
-      whole = lower_case.read_closing(date, edit scanner) else date
-      return (text[..at], whole, scanner.rest)
-    }
-
-    skip_word_or_bracket(edit scanner)
-  }
-
-  (text, none, "")
-}
-
-// Whether `rest` starts with a weekday that's closer to the word before it than to any date after
-// it, as in "Good Friday – 26 Mar".
-fn is_weekday_of_title(before: Str, rest: Str) -> Bool {
-  (word, after) = unicode.split_prefix_where(rest, c => unicode.is_letter(c))
-  if dates.weekday_named(word) is none { return false }
-
-  follows_a_word = unicode.trim(before).char_list().last() is some(c) and unicode.is_letter(c)
-  gap = unicode.split_prefix_where(after, c => is_separator(c) or c == '/').0
-  follows_a_word and not gap.chars.all(c => dates.is_gap(c))
 }
 
 // Moves past a run of letters and digits, or else past one character.
@@ -292,37 +235,4 @@ pub fn without_fixed_notes(line: Str) -> Text {
   }
 
   kept + rest
-}
-
-pub type Unit = day | night
-
-// A number, and any unit that it has, in parts: "3", " " and "nights".
-pub data Count { digits: Text, gap: Text = "", noun: Text = "" }
-
-pub fn read_count(edit scanner: scan.Scanner) -> Count? {
-  digits: Text = scanner.eat_while(dates.digits)
-  if digits.is_empty() { return none }
-
-  var ahead = copy scanner
-  gap: Text = ahead.eat_chars_while(c => c.is_space() or c == '-')
-  count = Count { digits, gap, noun: ahead.eat_while(dates.letters) }
-  if count.unit() is none { return Count { digits } }
-  scanner = ahead
-  count
-}
-
-pub fn Count.number(self) -> Int? { @digits.to_int() }
-
-pub fn Count.unit(self) -> Unit? { Unit.from_name(@noun.lower_ascii().trim_suffix("s")) }
-
-// Writes `number` in place of this one. "A 3-night stay" has no plural, and nor has "a 9 day trek".
-pub fn Count.write(self, number: Int) -> Text {
-  if number == @number() { return "{@digits}{@gap}{@noun}" }
-
-  singular = @noun.trim_end_chars(ascii_set("sS"))
-  has_no_plural = @noun.is_empty() or @gap == "-" or (@noun == singular and @number() != 1)
-  if has_no_plural { return "{number}{@gap}{@noun}" }
-
-  ending = if number == 1 { "" } else if @noun == @noun.upper_ascii() { "S" } else { "s" }
-  "{number}{@gap}{singular}{ending}"
 }

@@ -1,7 +1,9 @@
 // Finds wording that isn't marked as a reference, but may have been made wrong by a change. It's
 // never edited, since "day 5" or "Saturday" may mean something else.
 import scan { Scanner }
+import ./counts
 import ./dates { Weekday }
+import ./day_lines
 import ./itinerary { Itinerary }
 import ./markup
 import ./outline { Line }
@@ -59,7 +61,7 @@ fn prose(itinerary: Itinerary, line: Line, own_row: read Row?) -> Text {
     return text.trim_prefix(row.parts.lead + row.parts.number)
   }
 
-  text = if markup.read_heading(line.text) is some(heading) {
+  text = if day_lines.read_heading(line.text) is some(heading) {
     "{heading.between}|{heading.rest}"
   } else if itinerary.summary.get(line.number) is some(row) {
     "{row.before}|{row.after}"
@@ -89,7 +91,7 @@ fn Finder.read_phrase(self, edit scanner: Scanner, day: Size?) -> Bool {
     return positions.any(at => @moved.has(at))
   }
 
-  if markup.read_count(edit scanner) is some(count) {
+  if counts.read(edit scanner) is some(count) {
     unit = count.unit() else return false
     length = references.length_of(@before, unit)
     return count.number() == length and length != references.length_of(@after, unit)

@@ -1,5 +1,6 @@
 // Recognizes a mark that wouldn't be read. A day whose mark was overlooked would lose its
 // protection.
+import ./day_lines
 import ./markup { Bracket }
 
 // What's wrong with a bracket in `line` that isn't a reference, if it was probably meant as a mark.
@@ -30,7 +31,7 @@ fn is_misspelled(text: Str, line: Str, is_row: Bool) -> Bool {
   label = markup.read_detail(line)?.label
   if label == :booking { return is_like_spare(text) }
 
-  is_where_marks_go = markup.read_heading(line) is not none or label is not none
+  is_where_marks_go = day_lines.read_heading(line) is not none or label is not none
   is_where_marks_go and text.bytes.count(byte => byte.is_letter()) > 1
 }
 

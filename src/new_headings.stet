@@ -1,14 +1,14 @@
 // Makes an added day's heading, in the shape of the one before it.
 import unicode
+import ./day_lines { DayLine }
 import ./emphasis
-import ./markup { Heading }
 import ./shapes { NewDay, Shape }
 import ./titles
 
 // The real title may have signs of its own, so a shape is tried with this one.
 const plain_title = "Title"
 
-pub fn write(previous: Heading, day: NewDay) -> Text {
+pub fn write(previous: DayLine, day: NewDay) -> Text {
   shape = without_uneven_emphasis(Shape(previous, day))
   text = retitled(shape, day.title, none)
   if shape.needs_dash(text) { retitled(shape, day.title, " – ") } else { text }
@@ -18,7 +18,7 @@ pub fn write(previous: Heading, day: NewDay) -> Text {
 fn retitled(shape: Shape, title: Str, dash: Str?) -> Text {
   is_sound = shape.followed(plain_title, dash) is some(line)
     and emphasis.find(line).strays.is_empty()
-    and markup.read_heading(line) is not none
+    and day_lines.read_heading(line) is not none
   if is_sound and shape.followed(title, dash) is some(text) { return text }
   shape.with_dashes(title)
 }

@@ -1,19 +1,20 @@
 // Makes an overview's row for an added day, in the style of the row above it.
 import unicode
 import ./dates
+import ./day_lines { DayLine }
 import ./emphasis
-import ./markup { Heading }
+import ./markup
 import ./outline { Line }
 import ./rows { Column, Form, Row }
 import ./shapes { NewDay, Shape }
 
 // The parts that an added row is made from. A link's address would be about the wrong day.
-pub fn pattern(above: Row, form: Form) -> Heading {
+pub fn pattern(above: Row, form: Form) -> DayLine {
   (rows.read(Line { ..above.line, text: markup.unlinked(above.line.text) }, form) else above).parts
 }
 
 // The row for an added day in a list. `above` is the pattern of the row above it.
-pub fn in_list(above: Heading, day: NewDay) -> Text {
+pub fn in_list(above: DayLine, day: NewDay) -> Text {
   (bracket, parts) = ready_for_title(above)
   shape = Shape(parts, day)
   var text = retitled(shape, day.title, none)
@@ -29,7 +30,7 @@ fn retitled(shape: Shape, title: Str, dash: Str?) -> Text {
 
 // Returns any bracket that closes a row's number, and the row without it, cut as a heading would
 // be.
-fn ready_for_title(parts: Heading) -> (Text, Heading) {
+fn ready_for_title(parts: DayLine) -> (Text, DayLine) {
   var closing = "", between = parts.between[..]
   if parts.lead.has('[') and between.cut(']') is (inside, some(after)) {
     closing = "{inside[..inside.skip(0, ascii_set("*_"))]}]"
@@ -41,10 +42,10 @@ fn ready_for_title(parts: Heading) -> (Text, Heading) {
 
   // With no date, the title is the end of the line, as it is after a date.
   if parts.date is none {
-    return (closing, Heading { ..parts, between: "", rest: gap + between })
+    return (closing, DayLine { ..parts, between: "", rest: gap + between })
   }
 
-  (closing, Heading { ..parts, between: gap + between })
+  (closing, DayLine { ..parts, between: gap + between })
 }
 
 // A list's new row may be left with half of a bold word from the row above, as in "To **Namche**".
@@ -61,7 +62,7 @@ pub fn has_cells_to_fill(columns: [Column]) -> Bool {
 }
 
 // The row for an added day in a table. `above` is the line above it, and `parts` is its pattern.
-pub fn in_table(above: Str, columns: [Column], parts: Heading, day: NewDay) -> Text {
+pub fn in_table(above: Str, columns: [Column], parts: DayLine, day: NewDay) -> Text {
   (margin, opening) = parts.lead.cut('|')
   date_opening = unicode.split_suffix_where(parts.between, c => c is '*' | '_' | '(').1
   texts = rows.cell_texts(above)

@@ -1,6 +1,7 @@
 // Cuts an itinerary's text into its days and the passages around them.
 import ./day_ends
-import ./markup { Heading }
+import ./day_lines { DayLine }
+import ./markup
 import ./overview { Overview }
 import ./overview_search
 import ./rows { Row }
@@ -12,7 +13,7 @@ pub data Line { number: Int, text: Text }
 
 // A section has at least one line, and a day's first line is its heading. An overview's lines run
 // from its title to its last row.
-pub data Section { heading: Heading?, lines: List<Line>, overview: Overview? = none }
+pub data Section { heading: DayLine?, lines: List<Line>, overview: Overview? = none }
 
 // The overview's row that's at this position in `lines`, if there is one.
 pub fn Section.row(self, at: Size) -> read Row? {
@@ -82,9 +83,9 @@ fn without(lines: [Line], numbers: Set<Int>) -> List<Line> {
 
 // No overview stands between two days, so these lines have all of the days, or none.
 fn sections_in(lines: [Line]) -> List<Section> {
-  var headings = List<(Size, Heading)>()
+  var headings = List<(Size, DayLine)>()
   for at, line in lines {
-    if markup.read_heading(line.text) is some(heading) { headings.push((at, heading)) }
+    if day_lines.read_heading(line.text) is some(heading) { headings.push((at, heading)) }
   }
 
   starts = headings.map(((at, _)) => at) + [lines.size]

@@ -1,5 +1,6 @@
 // Finds the overviews in an itinerary's lines. A list's rows can look just like the days' headings,
 // so it has to work out which lines are the days.
+import ./day_lines
 import ./markup
 import ./outline { Line }
 import ./overview { Overview }
@@ -62,14 +63,14 @@ fn misplaced_table(lines: [Line], title: Size, numbers: Set<Int>) -> Place? {
 fn is_part_of_a_day(line: Str, numbers: Set<Int>) -> Bool {
   if markup.read_detail(line) is not none { return true }
 
-  number = markup.read_heading(line)?.number.to_int() else return false
+  number = day_lines.read_heading(line)?.number.to_int() else return false
   not numbers.has(number) and number.checked_add(1) is some(next) and numbers.has(next)
 }
 
 fn candidates_in(lines: [Line], places: [Place]) -> List<Candidate> {
   var found = List<Candidate>()
   for at, line in lines {
-    if markup.read_heading(line.text) is some(heading) {
+    if day_lines.read_heading(line.text) is some(heading) {
       found.push(Candidate {
         at,
         number: heading.number.to_int(),
@@ -120,7 +121,7 @@ fn rows_below(lines: [Line], title: Size, tables_only: Bool = false) -> Place? {
       return Place { title, first_row: at, overview }
     }
 
-    if markup.read_heading(lines[at].text) is not none { break }
+    if day_lines.read_heading(lines[at].text) is not none { break }
   }
 
   none

@@ -2,9 +2,10 @@
 import scan { Scanner }
 import time
 import unicode
+import ./counts { Count }
 import ./dates { Habits, WrittenDate }
 import ./lookalikes
-import ./markup { Bracket, Count }
+import ./markup { Bracket }
 import ./trip { Trip }
 
 // `at` is the position of the day that's meant.
@@ -40,7 +41,7 @@ pub fn is_meant_as_one(text: Str) -> Bool {
   var scanner = scan.new(text)
   while not scanner.is_at_end() {
     if read_day_word(edit scanner) or dates.read(edit scanner) is not none { return true }
-    if markup.read_count(edit scanner)?.unit() is not none { return true }
+    if counts.read(edit scanner)?.unit() is not none { return true }
     markup.skip_word(edit scanner)
   }
 
@@ -107,7 +108,7 @@ fn read_piece(edit scanner: Scanner, earlier: [Piece], trip: Trip) -> Piece {
   unreadable = wrong("can't be followed. Write [Day 7], [Day 7, Sunday], [Days 2–7] or [11 April]")
   if dates.read(edit scanner) is some(written) { return :date(find_day(written, trip), written) }
 
-  if markup.read_count(edit scanner) is some(count) {
+  if counts.read(edit scanner) is some(count) {
     unit = count.unit() else {
       if not expects_another_day(earlier) { fail unreadable }
       return read_number(count.digits, trip)
@@ -161,7 +162,7 @@ fn find_day(written: WrittenDate, trip: Trip) -> Size {
   at
 }
 
-pub fn length_of(trip: Trip, unit: markup.Unit) -> Int {
+pub fn length_of(trip: Trip, unit: counts.Unit) -> Int {
   match unit {
     :day => trip.days.size
     :night => trip.nights()

@@ -1,8 +1,9 @@
 // Edits an itinerary's text to match a plan, and leaves all other wording as it was.
 import ./dates { Habits }
 import ./day_ends
+import ./day_lines { DayLine }
 import ./itinerary { Itinerary }
-import ./markup { Heading }
+import ./markup
 import ./names
 import ./new_headings
 import ./new_rows
@@ -20,7 +21,7 @@ import ./wrapping
 data Style { number_width: Int, habits: Habits }
 
 // The style of the days' headings, or of an overview's rows. `usual` is for what they don't show.
-fn style_of(headings: [Heading], usual: Habits) -> Style {
+fn style_of(headings: [DayLine], usual: Habits) -> Style {
   var style = Style { number_width: 1, habits: usual }
   for heading in reverse headings {
     style.number_width = heading.number.size
@@ -93,7 +94,7 @@ pub fn apply(itinerary: Itinerary, plan: Plan, request: Request) -> Rewritten {
 }
 
 // Writes the day that's now at `at`, and any new ones after it. `title` is for those requested.
-fn Writer.write_day(edit self, section: Section, heading: Heading, at: Size, title: Str?) {
+fn Writer.write_day(edit self, section: Section, heading: DayLine, at: Size, title: Str?) {
   @write_line(Line { number: section.lines[0].number, text: @heading_text(heading, at, @style) })
   for whole in wrapping.whole_lines(section.lines[1..]) {
     is_fixed = whole.any(line => markup.marks(line.text).has(:fixed))
@@ -159,11 +160,11 @@ fn Writer.row_text(self, row: Row, at: Size, style: Style) -> Text {
   front = @updated(row.parts.lead + row.parts.number + row.parts.between, row.line.number)
   between = front[row.parts.lead.size..].trim_start_chars(dates.digits)
   rest = @updated(row.parts.rest, row.line.number)
-  @heading_text(Heading { ..row.parts, between, rest }, at, style)
+  @heading_text(DayLine { ..row.parts, between, rest }, at, style)
 }
 
 // The added day at `at`, as it's written below the heading or the row `previous`.
-fn Writer.new_day(self, previous: Heading, at: Size, style: Style, title: Str) -> NewDay {
+fn Writer.new_day(self, previous: DayLine, at: Size, style: Style, title: Str) -> NewDay {
   NewDay {
     number: number_text(previous, at, style),
     date: @date_text(previous, at, style),
@@ -211,17 +212,17 @@ fn add_records(edit lines: List<Text>, records: [Text]) {
   for record in records { lines.push(outline.record_line(record) + ending) }
 }
 
-fn Writer.heading_text(self, heading: Heading, at: Size, style: Style) -> Text {
+fn Writer.heading_text(self, heading: DayLine, at: Size, style: Style) -> Text {
   number = number_text(heading, at, style)
   "{heading.lead}{number}{heading.between}{@date_text(heading, at, style)}{heading.rest}"
 }
 
 // Only an overview's row can do without a date.
-fn Writer.date_text(self, heading: Heading, at: Size, style: Style) -> Text {
+fn Writer.date_text(self, heading: DayLine, at: Size, style: Style) -> Text {
   if heading.date is some(date) { date.write(@plan.trip.date(at), style.habits) } else { "" }
 }
 
-fn number_text(heading: Heading, at: Size, style: Style) -> Text {
+fn number_text(heading: DayLine, at: Size, style: Style) -> Text {
   // "Day 4" and "Day 04" show their own widths, but "Day 10" doesn't.
   shows_width = heading.number.size == 1 or heading.number.starts_with("0")
   width = if shows_width {

@@ -2,7 +2,8 @@
 import scan
 import unicode
 import ./dates { WrittenDate }
-import ./markup { Bracket, Heading }
+import ./day_lines { DayLine }
+import ./markup { Bracket }
 import ./outline { Line }
 import ./several_days
 import ./summary
@@ -18,7 +19,7 @@ pub data Night { villages: List<Name>, is_blank: Bool }
 // with no date, all that follows it is in `between`.
 pub data Row {
   line: Line,
-  parts: Heading,
+  parts: DayLine,
   is_for_several_days: Bool,
   needs_date: Bool = false,
   nights: List<Night> = [],
@@ -91,7 +92,7 @@ fn read_table_row(line: Line, columns: [Column]) -> Row? {
   number_end = number_start + number.size
   plain = masked(text, bracket => bracket.start <= number_start or is_only_a_date(bracket))
 
-  var parts = Heading {
+  var parts = DayLine {
     lead: text[..number_start],
     number,
     between: text[number_end..],
@@ -142,7 +143,7 @@ fn read_list_row(line: Line) -> Row? {
 
   (between, date, rest) = split
   is_for_several_days = several_days.in_number(lead, number, plain[end..end + between.size])
-  parts = Heading { lead, number, between, date, rest }
+  parts = DayLine { lead, number, between, date, rest }
 
   Row { line, parts, is_for_several_days }
 }
@@ -184,13 +185,13 @@ fn masked(line: Str, is_around: fn(Bracket) -> Bool) -> Text {
 const trimming = ascii_set(" *_.()")
 
 fn is_only_a_date(bracket: Bracket) -> Bool {
-  (before, date, after) = markup.split_at_date(bracket.text)
+  (before, date, after) = day_lines.split_at_date(bracket.text)
   date is not none and (before + after).trim_chars(trimming).is_empty()
 }
 
 // Finds the date in `plain`, which is `text` masked. Its square brackets become part of it.
 fn split_at_date(text: Str, plain: Str) -> (Text, WrittenDate?, Text) {
-  (left, some(date), right) = markup.split_at_date(plain) else return (text, none, "")
+  (left, some(date), right) = day_lines.split_at_date(plain) else return (text, none, "")
   start = left.size
   end = text.size - right.size
   before = text[..start].trim_end_chars(trimming).strip_suffix("[") else text[..start]

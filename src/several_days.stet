@@ -3,7 +3,8 @@
 import time
 import unicode
 import ./dates { Date }
-import ./markup { Heading }
+import ./day_lines { DayLine }
+import ./markup
 import ./mistakes { Mistakes }
 import ./outline { Outline }
 
@@ -11,7 +12,7 @@ const message = "this heading is for several days, and each needs its own"
 
 // Lists the headings that have several numbers. `headings` has the days' own, with their lines.
 // Returns false if it found one among those, and then doesn't look at the rest.
-pub fn check_numbers(parts: Outline, headings: [(Int, Heading)], edit found: Mistakes) -> Bool {
+pub fn check_numbers(parts: Outline, headings: [(Int, DayLine)], edit found: Mistakes) -> Bool {
   check_titles_of_parts(parts, edit found)
   for (line, heading) in headings {
     if in_number(heading.lead, heading.number, markup.without_brackets(heading.between)) {
@@ -38,7 +39,7 @@ fn check_titles_of_parts(parts: Outline, edit found: Mistakes) {
 
 // Lists the headings that go on from the date that's `due` to another. One that doesn't even start
 // with it is a mistake already.
-pub fn check_dates(headings: [(Int, Heading)], due: [Date], edit found: Mistakes) {
+pub fn check_dates(headings: [(Int, DayLine)], due: [Date], edit found: Mistakes) {
   for at, date in due {
     (line, heading) = headings[at]
     if in_date(heading, date) and heading.date?.names(date) == true { found.add(line, message) }
@@ -63,8 +64,8 @@ pub fn in_number(lead: Str, number: Str, after: Str) -> Bool {
 }
 
 // Whether a heading goes on from its `date` to another, as in "15 Apr – 16 Apr" or "Apr 15–16".
-fn in_date(heading: Heading, date: Date) -> Bool {
-  if markup.split_at_date(heading.rest) is (link, some(other), ending)
+fn in_date(heading: DayLine, date: Date) -> Bool {
+  if day_lines.split_at_date(heading.rest) is (link, some(other), ending)
       and (is_dash(unicode.trim(link)) or is_joining(unicode.trim(link))) {
     return not other.falls_on(date) and ends_phrase(ending)
   }
@@ -83,7 +84,7 @@ fn first_of_days(line: Str) -> Int? {
   start = line.skip(0, ascii_set(" \t#*_"))
   if not line[start..].first_bytes(4).equals_no_case_ascii("days") { return none }
 
-  heading = try markup.read_heading("# Day{line[start + 4..]}")
+  heading = try day_lines.read_heading("# Day{line[start + 4..]}")
   if markup.heading_level(line) == 0 and heading.date is none { return none }
   heading.number.to_int()
 }

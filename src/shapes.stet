@@ -1,7 +1,8 @@
 // Puts an added day's number, date and title into the shape of the heading or the row before it.
 import ./dates { Weekday }
+import ./day_lines { DayLine }
 import ./emphasis
-import ./markup { Heading }
+import ./markup
 import ./titles
 
 // `number` and `date` are written in the style of the line before. If that has no date, nor has
@@ -19,7 +20,7 @@ pub data Shape {
   has_lower_case_weekday: Bool,
 }
 
-pub fn Shape.new(previous: Heading, day: NewDay) -> Shape {
+pub fn Shape.new(previous: DayLine, day: NewDay) -> Shape {
   Shape {
     front: previous.lead + day.number,
     between: unbracketed(previous.between),
@@ -35,7 +36,7 @@ pub fn Shape.line(self) -> Text { "{@front}{@between}{@date}{@rest}" }
 // Right beside the new title, a weekday in lower case would be prose. Then the line that was made
 // from this shape has to be made again, with a dash to part them.
 pub fn Shape.needs_dash(self, made: Str) -> Bool {
-  @has_lower_case_weekday and markup.split_at_date(made[@front.size..]).1?.weekday is none
+  @has_lower_case_weekday and day_lines.split_at_date(made[@front.size..]).1?.weekday is none
 }
 
 // A mark may have stood between two separators, as in "– [spare] – In hand".

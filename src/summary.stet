@@ -1,6 +1,7 @@
 // The summary of nights in each village, which is a list or a table under its own title.
 import scan
-import ./markup { Count }
+import ./counts { Count }
+import ./markup
 import ./mistakes { Mistakes }
 import ./outline { Outline, Section }
 import ./trip { Name, Trip }
@@ -63,7 +64,7 @@ fn read_row(line: Str) -> Row? {
   var scanner = scan.new(line)
   while not scanner.is_at_end() {
     before = line[..scanner.offset()]
-    count = markup.read_count(edit scanner) else {
+    count = counts.read(edit scanner) else {
       markup.skip_word_or_bracket(edit scanner)
       continue
     }

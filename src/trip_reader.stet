@@ -1,6 +1,7 @@
 // Reads the trip from the days' headings, details and marks.
 import ./dates { Date }
-import ./markup { Detail, Heading }
+import ./day_lines { DayLine }
+import ./markup { Detail }
 import ./mistakes { Mistakes }
 import ./names
 import ./outline { Line, Outline, Section }
@@ -40,7 +41,7 @@ fn read_first_date(parts: Outline, edit found: Mistakes) -> Date? {
 }
 
 // How many headings come before the first one with a wrong number.
-fn count_in_order(headings: [(Int, Heading)]) -> Size {
+fn count_in_order(headings: [(Int, DayLine)]) -> Size {
   for at, (_, heading) in headings {
     if heading.number.to_int() != at + 1 { return at }
   }
@@ -50,7 +51,7 @@ fn count_in_order(headings: [(Int, Heading)]) -> Size {
 
 // Returns the date that each day should have, as far as that can be worked out, and lists those
 // that have another. Each heading comes with the number of its line.
-fn read_dates(headings: [(Int, Heading)], edit found: Mistakes) -> List<Date> {
+fn read_dates(headings: [(Int, DayLine)], edit found: Mistakes) -> List<Date> {
   if headings.is_empty() {
     found.add(none, "no days found. Each needs a heading such as \"Day 1: Mon 5 Apr 2027\"")
     return []
