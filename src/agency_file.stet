@@ -1,6 +1,7 @@
 // Reads the agency's file, which has a line for each flight route and each permit.
 import ./agency { Agency, Permit, Schedule }
 import ./dates { Date, Weekday }
+import ./details
 import ./markup
 import ./mistakes { Mistakes }
 import ./outline
@@ -34,7 +35,7 @@ fn add_line(edit supplied: Agency, line: Str) {
   (kind, some(name)) = subject.trim().cut(' ') else fail LineError.unknown
   match kind.lower_ascii() {
     "flight" => {
-      route = markup.route_in(name)
+      route = details.route_in(name)
       if supplied.schedules.any(other => other.route.key == route.key) { fail LineError.repeated }
       supplied.schedules.push(Schedule { route, weekdays: read_weekdays(value.trim()) })
     }
@@ -78,7 +79,7 @@ fn read_permit(name: Name, text: Str) -> Permit {
 fn read_villages(text: Str) -> List<Name> {
   var list = with_notes_emptied(text)
   for link in [", and ", " and ", "&", ";"] { list = list.replace(link, ",") }
-  list.split(',').map(place => Name(markup.place_in(place.trim_suffix("."))))
+  list.split(',').map(place => Name(details.place_in(place.trim_suffix("."))))
 }
 
 // A note ends a village's name, but a comma or an "and" inside it doesn't start another.

@@ -3,6 +3,7 @@
 // Any day ends at the summary of nights, or at a Markdown heading that's as large as its own. Below
 // its last detail or mark, it may end sooner, at an underlined title that's as large. A rule across
 // the page only ends the last day, since any other may just have one to divide it from the next.
+import ./details
 import ./markup
 import ./outline { Line }
 import ./underlines
@@ -61,7 +62,7 @@ fn above_clear_rule(lines: [Line]) -> [Line] {
 
 // The first position that's below every detail and mark, and below any underline of the heading.
 fn below_details(lines: [Line]) -> Size {
-  max((lines.find_last_where(line => markup.has_detail_or_mark(line.text)) else 0) + 1, 2)
+  max((lines.find_last_where(line => details.has_detail_or_mark(line.text)) else 0) + 1, 2)
 }
 
 // Whether the title at `at` is as large as the day's heading, which may be underlined too.

@@ -3,6 +3,7 @@ import ./dates
 import ./day_lines { DayLine }
 import ./emphasis
 import ./itinerary { Itinerary }
+import ./marks
 import ./markup
 import ./new_rows { escaped }
 import ./titles { Cut }
@@ -21,8 +22,8 @@ pub fn write(itinerary: Itinerary) -> Text {
 
 // A title may be before the date, after it, or both.
 fn title_of(heading: DayLine) -> Text {
-  between = markup.without(heading.between, bracket => bracket.mark() is not none)
-  rest = markup.without(heading.rest, bracket => bracket.mark() is not none)
+  between = markup.without(heading.between, bracket => marks.of(bracket) is not none)
+  rest = markup.without(heading.rest, bracket => marks.of(bracket) is not none)
   parts = [title_in(between, heading.lead, rest), title_in(rest, heading.lead + between, "")]
   parts.filter(part => not part.is_empty()).join(" – ")
 }

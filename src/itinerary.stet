@@ -2,6 +2,8 @@
 import unicode
 import ./dates { Date }
 import ./day_lines
+import ./details
+import ./marks
 import ./markup
 import ./misspelled_marks
 import ./mistakes { Mistakes }
@@ -66,10 +68,8 @@ fn check_overviews(sections: [Section], described: Trip, edit found: Mistakes) {
 fn check_fixed_notes(parts: Outline, edit found: Mistakes) {
   for section in parts.sections {
     if section.heading is none { continue }
-    noted = section.lines.filter(line => markup.has_fixed_note(line.text))
-    if noted.is_empty() or section.lines.any(line => markup.marks(line.text).has(:fixed)) {
-      continue
-    }
+    noted = section.lines.filter(line => marks.has_fixed_note(line.text))
+    if noted.is_empty() or section.lines.any(line => marks.find(line.text).has(:fixed)) { continue }
 
     for line in noted {
       found.add(line.number, "(fixed) doesn't keep a day on its date. Write [fixed]")
@@ -83,7 +83,7 @@ fn check_details_are_whole(parts: Outline, edit found: Mistakes) {
     if section.heading is none { continue }
     for whole in wrapping.whole_lines(section.lines[1..]) {
       line = whole[0]
-      label = markup.read_detail(line.text)?.label else continue
+      label = details.read(line.text)?.label else continue
       if whole.size > 1 {
         found.add(line.number, "this is wrapped onto the next line. It has to be all on one line")
       } else if label == :overnight and ends_in_comma(line.text) {

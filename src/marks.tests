@@ -1,7 +1,6 @@
 import server/scenarios { CommandResult }
 import ./itinerary
 import ./main { saved, trekshift, with_files }
-import ./markup
 import ./mistakes { Mistakes }
 import ./request
 import ./samples { edited, everest }
@@ -10,7 +9,7 @@ import ./texts { changed, mistakes_in, rest_after }
 
 test "marks are told from other brackets" {
   found = markup.brackets("] [Fixed: paid] [[acclimatization] [spare socks](kit.html) [open")
-  expect found.map(bracket => bracket.mark()) == [:fixed, :acclimatisation, none]
+  expect found.map(bracket => of(bracket)) == [:fixed, :acclimatisation, none]
   expect found.map(bracket => bracket.is_link) == [false, false, true]
 }
 

@@ -4,7 +4,6 @@ import unicode
 import ./dates
 import ./emphasis
 import ./lookalikes
-import ./trip { Name }
 
 const padding = ascii_set(" \t\r*_")
 
@@ -73,33 +72,6 @@ pub fn skip_word(edit scanner: scan.Scanner) {
 
 pub fn skip_word_or_bracket(edit scanner: scan.Scanner) {
   if scanner.eat("[") { _ = scanner.eat_until(']') } else { skip_word(edit scanner) }
-}
-
-pub type Label = start | overnight | flight | booking
-
-// A line such as "Overnight: Namche, Hotel Sherpa".
-pub data Detail { label: Label, value: Text }
-
-pub fn read_detail(line: Str) -> Detail? {
-  (name, rest) = line.cut(':')
-  label = try Label.from_name(undecorated(name).lower_ascii())
-  Detail { label, value: plain_value(without_brackets(try rest)) }
-}
-
-// What follows a detail's colon, without its decoration.
-pub fn plain_value(text: Str) -> Text { undecorated(unlinked(text)).trim_suffix(".") }
-
-// The "Namche" of "Namche (3,440 m), Hotel Khangri".
-pub fn place_in(value: Str) -> Str {
-  undecorated(value[..value.find_in(ascii_set(",(")) else value.size])
-}
-
-// A route ends at a comma or a parenthesis, but not at a note on the place where it starts, as in
-// "Kathmandu (KTM) to Lukla".
-pub fn route_in(value: Str) -> Name {
-  route = trip.route_name(place_in(value))
-  longer = trip.route_name(place_in(without_notes(value)))
-  if longer.key.contains(" to ") and not route.key.contains(" to ") { longer } else { route }
 }
 
 // Removes each "(3,440 m)", which may be given with a name in one place and not in another.
@@ -194,45 +166,4 @@ pub fn without(line: Str, is_unwanted: fn(Bracket) -> Bool) -> Text {
   }
 
   kept + line[done..]
-}
-
-pub type Mark = fixed | spare | acclimatisation
-
-// Reads "[spare]", or one with a reason, such as "[fixed: paid in full]".
-pub fn Bracket.mark(self) -> Mark? {
-  if @is_link { return none }
-  word = @text.cut(':').0.trim().lower_ascii()
-  if word == "acclimatization" { :acclimatisation } else { Mark.from_name(word) }
-}
-
-pub fn marks(line: Str) -> List<Mark> { brackets(line).filter_map(bracket => bracket.mark()) }
-
-pub fn has_detail_or_mark(line: Str) -> Bool {
-  read_detail(line) is not none or not marks(line).is_empty()
-}
-
-// Whether a line has "(fixed)" or "(fixed: a reason)". Neither is a mark.
-pub fn has_fixed_note(line: Str) -> Bool { without_fixed_notes(line) != line }
-
-pub fn without_fixed_notes(line: Str) -> Text {
-  var kept = "", rest = line
-  while rest.find('(') is some(at) {
-    inside = rest[at + 1..]
-    is_fixed_note = inside.find_in(ascii_set("():")) is some(end)
-      and inside[end] != '('
-      and undecorated(inside[..end]).equals_no_case_ascii("fixed")
-    if not is_fixed_note {
-      kept += rest[..at + 1]
-      rest = inside
-      continue
-    }
-
-    // A reason may run on into the next line.
-    size = parentheses_size(rest[at..])
-    kept += rest[..at]
-    rest = rest[if size > 0 { at + size } else { rest.trim_end().size }..]
-    rest = rest[emphasis.close_gap(edit kept, rest)..]
-  }
-
-  kept + rest
 }

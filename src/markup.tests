@@ -1,11 +1,1 @@
-test "a detail is read without its decoration and its marks" {
-  line = each(
-    "Overnight: Namche, Hotel Sherpa",
-    "- **Overnight:** Namche, Hotel Sherpa.",
-    "• overnight: Namche, Hotel Sherpa [fixed]\r",
-    "*Overnight: Namche, Hotel Sherpa*",
-  )
-  expect read_detail(line) == Detail { label: :overnight, value: "Namche, Hotel Sherpa" }
-}
-
 expect without_brackets("Rest [spare] at [the lodge](x) [fixed]") == "Rest at [the lodge](x)"

@@ -5,6 +5,7 @@ import ./counts
 import ./dates { Weekday }
 import ./day_lines
 import ./itinerary { Itinerary }
+import ./marks
 import ./markup
 import ./outline { Line }
 import ./plan { Plan }
@@ -76,7 +77,7 @@ fn unmarked(text: Str, trip: Trip) -> Text {
   markup.without(text, bracket => {
     reference = references.read(bracket, trip) catch _ { panic("a wrong reference is a mistake") }
 
-    reference is not none or bracket.mark() is not none
+    reference is not none or marks.of(bracket) is not none
   })
 }
 

@@ -1,17 +1,19 @@
 // Recognizes a mark that wouldn't be read. A day whose mark was overlooked would lose its
 // protection.
 import ./day_lines
+import ./details
+import ./marks
 import ./markup { Bracket }
 
 // What's wrong with a bracket in `line` that isn't a reference, if it was probably meant as a mark.
 // `is_row` says whether the line is an overview's row.
 pub fn problem_with(bracket: Bracket, line: Str, is_row: Bool) -> Text? {
   if bracket.is_link {
-    if Bracket { ..bracket, is_link: false }.mark() is none { return none }
+    if marks.of(Bracket { ..bracket, is_link: false }) is none { return none }
     return "[{bracket.text}] is read as a link. Put a space after it"
   }
 
-  if bracket.mark() is not none or not is_misspelled(bracket.text, line, is_row) { return none }
+  if marks.of(bracket) is not none or not is_misspelled(bracket.text, line, is_row) { return none }
   "[{bracket.text}] should be [fixed], [spare] or [acclimatisation]"
 }
 
@@ -28,7 +30,7 @@ fn is_misspelled(text: Str, line: Str, is_row: Bool) -> Bool {
   if is_row { return false }
 
   // Other words in a booking's brackets are part of its name.
-  label = markup.read_detail(line)?.label
+  label = details.read(line)?.label
   if label == :booking { return is_like_spare(text) }
 
   is_where_marks_go = day_lines.read_heading(line) is not none or label is not none

@@ -1,6 +1,8 @@
 // The names of the reservations in a day's details, as they're compared and listed.
 import unicode
+import ./details
 import ./lookalikes
+import ./marks
 import ./markup { Bracket }
 import ./references
 import ./trip { Name }
@@ -20,17 +22,17 @@ pub fn lodge(overnight: Str) -> Name {
 
 // What an added day repeats of an Overnight line. The rest is only about the line's own day.
 pub fn repeatable(overnight: Str) -> Text {
-  markup.without_fixed_notes(markup.without(overnight, is_outside_a_name))
+  marks.without_fixed_notes(markup.without(overnight, is_outside_a_name))
 }
 
 fn value_of(line: Str) -> Text {
-  markup.plain_value(line.cut(':').1 else panic("it has a label"))
+  details.plain_value(line.cut(':').1 else panic("it has a label"))
 }
 
 // A link can have any text, so it's only a reference if it has no words of its own.
 fn is_mark_or_reference(bracket: Bracket) -> Bool {
   if bracket.is_link { return lookalikes.is_only_a_reference(bracket.text) }
-  bracket.mark() is not none or references.is_meant_as_one(bracket.text)
+  marks.of(bracket) is not none or references.is_meant_as_one(bracket.text)
 }
 
 // With a lodge or a flight, "[3,440 m]" is a height. With a booking, it may be a length of rope.

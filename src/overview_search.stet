@@ -1,6 +1,7 @@
 // Finds the overviews in an itinerary's lines. A list's rows can look just like the days' headings,
 // so it has to work out which lines are the days.
 import ./day_lines
+import ./details
 import ./markup
 import ./outline { Line }
 import ./overview { Overview }
@@ -61,7 +62,7 @@ fn misplaced_table(lines: [Line], title: Size, numbers: Set<Int>) -> Place? {
 // A detail or a heading with a "|" in it looks like one more row if it touches a table. It's a
 // heading if it leads up to a day, and no other has its number.
 fn is_part_of_a_day(line: Str, numbers: Set<Int>) -> Bool {
-  if markup.read_detail(line) is not none { return true }
+  if details.read(line) is not none { return true }
 
   number = day_lines.read_heading(line)?.number.to_int() else return false
   not numbers.has(number) and number.checked_add(1) is some(next) and numbers.has(next)
@@ -77,8 +78,7 @@ fn candidates_in(lines: [Line], places: [Place]) -> List<Candidate> {
         has_year: heading.date?.year is not none,
         is_listed: places.any(place => place.first_row <= at < place.end()),
       })
-    } else if markup.read_detail(line.text)?.label == :overnight
-        and edit found.last() is some(day) {
+    } else if details.read(line.text)?.label == :overnight and edit found.last() is some(day) {
       day.has_night = true
     }
   }

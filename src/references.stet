@@ -5,6 +5,7 @@ import unicode
 import ./counts { Count }
 import ./dates { Habits, WrittenDate }
 import ./lookalikes
+import ./marks
 import ./markup { Bracket }
 import ./trip { Trip }
 
@@ -26,7 +27,7 @@ pub data DayIsGone { at: Size }
 // Returns none for brackets that aren't meant as a reference. A link can have any text, so it's
 // only a reference if it's a correct one.
 pub fn read(bracket: Bracket, trip: Trip) -> Reference? {
-  if bracket.mark() is not none or not is_meant_as_one(bracket.text) { return none }
+  if marks.of(bracket) is not none or not is_meant_as_one(bracket.text) { return none }
   pieces = read_pieces(bracket.text, trip) catch wrong {
     if bracket.is_link { return none }
     fail WrongReference { message: "[{bracket.text}] {wrong.message}" }

@@ -2,6 +2,7 @@
 import unicode
 import ./agency { Agency, allows, may_visit }
 import ./dates { Date }
+import ./details
 import ./draft { Obstacle }
 import ./errands
 import ./itinerary { Itinerary }
@@ -94,7 +95,7 @@ fn unread_details(itinerary: Itinerary) -> List<Text> {
   var lines = List<Text>()
   for section in itinerary.outline.days() {
     for line in section.lines[1..] {
-      if has_label_like_a_detail(line.text) and markup.read_detail(line.text) is none {
+      if has_label_like_a_detail(line.text) and details.read(line.text) is none {
         lines.push("\"{markup.undecorated(line.text)}\" isn't read as a Flight or Booking line")
       }
     }

@@ -2,7 +2,9 @@
 import ./dates { Habits }
 import ./day_ends
 import ./day_lines { DayLine }
+import ./details
 import ./itinerary { Itinerary }
+import ./marks
 import ./markup
 import ./names
 import ./new_headings
@@ -97,7 +99,7 @@ pub fn apply(itinerary: Itinerary, plan: Plan, request: Request) -> Rewritten {
 fn Writer.write_day(edit self, section: Section, heading: DayLine, at: Size, title: Str?) {
   @write_line(Line { number: section.lines[0].number, text: @heading_text(heading, at, @style) })
   for whole in wrapping.whole_lines(section.lines[1..]) {
-    is_fixed = whole.any(line => markup.marks(line.text).has(:fixed))
+    is_fixed = whole.any(line => marks.find(line.text).has(:fixed))
     if is_fixed and whole.any(line => @updated(line.text, line.number) != line.text) {
       fail StuckReference.in_fixed_booking(whole[0].number)
     }
@@ -193,7 +195,7 @@ fn Writer.updated(self, wording: Str, line: Int) -> Text {
 // Writes a line with its references brought up to date.
 fn Writer.write_line(edit self, line: Line) {
   text = @updated(line.text, line.number)
-  if text != line.text and markup.read_detail(text) is not none {
+  if text != line.text and details.read(text) is not none {
     @reworded_details.push(Line { number: @lines.size + 1, text })
   }
 
@@ -254,7 +256,7 @@ fn mark_for(day: Day) -> Str {
 // A new day, which takes its spacing and its Overnight line from the day before it.
 fn added_day(previous: Section, heading: Str) -> List<Text> {
   body = previous.lines[1..]
-  overnight = body.first_where(line => markup.read_detail(line.text)?.label == :overnight)
+  overnight = body.first_where(line => details.read(line.text)?.label == :overnight)
     else panic("a day is only added after a night")
 
   var lines: List<Text> = [heading]

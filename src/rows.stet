@@ -3,6 +3,7 @@ import scan
 import unicode
 import ./dates { WrittenDate }
 import ./day_lines { DayLine }
+import ./details
 import ./markup { Bracket }
 import ./outline { Line }
 import ./several_days
@@ -219,7 +220,7 @@ fn is_mark_or_space(c: Char) -> Bool { c.is_space() or c is '*' | '_' | '[' }
 fn read_night(cell: Str) -> Night {
   text = markup.without_brackets(cell).replace("\\|", "|")
   plain = markup.undecorated(markup.without_notes(text))
-  var villages: List<Name> = [Name(markup.place_in(markup.unlinked(text)))]
+  var villages: List<Name> = [Name(details.place_in(markup.unlinked(text)))]
   if summary.village_in(text) is some(village) { villages.push(village) }
   Night { villages, is_blank: plain is "" | "–" | "—" }
 }

@@ -1,6 +1,7 @@
 // The summary of nights in each village, which is a list or a table under its own title.
 import scan
 import ./counts { Count }
+import ./details
 import ./markup
 import ./mistakes { Mistakes }
 import ./outline { Outline, Section }
@@ -87,7 +88,7 @@ fn first_cell(text: Str) -> Str { markup.undecorated(text.cut('|').0) }
 pub fn village_in(text: Str) -> Name? {
   plain = markup.unlinked(text)
   cell = first_cell(plain.trim_start().trim_prefix("|")).cut(':').0
-  place = markup.place_in(cell.cut_text("–").0.cut_text("—").0)
+  place = details.place_in(cell.cut_text("–").0.cut_text("—").0)
   if place.is_empty() { none } else { Name(place) }
 }
 

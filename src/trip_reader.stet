@@ -1,7 +1,8 @@
 // Reads the trip from the days' headings, details and marks.
 import ./dates { Date }
 import ./day_lines { DayLine }
-import ./markup { Detail }
+import ./details { Detail }
+import ./marks
 import ./mistakes { Mistakes }
 import ./names
 import ./outline { Line, Outline, Section }
@@ -116,8 +117,8 @@ fn read_days(parts: Outline, edit found: Mistakes) -> List<Frozen<Day>> {
 // introduction may have lines such as "Start: Kathmandu", but a mark there would protect nothing.
 fn check_has_no_details(section: Section, is_introduction: Bool, edit found: Mistakes) {
   for line in section.lines {
-    has_mark = not markup.marks(line.text).is_empty()
-    if has_mark or (not is_introduction and markup.read_detail(line.text) is not none) {
+    has_mark = not marks.find(line.text).is_empty()
+    if has_mark or (not is_introduction and details.read(line.text) is not none) {
       found.add(line.number, "this belongs in a day, but it's outside them all")
     }
   }
@@ -126,11 +127,9 @@ fn check_has_no_details(section: Section, is_introduction: Bool, edit found: Mis
 fn read_day(section: Section, edit found: Mistakes) -> Day {
   var day = Day {}
   for line in section.lines {
-    if markup.read_detail(line.text) is some(detail) {
-      add_detail(edit day, detail, line, edit found)
-    }
+    if details.read(line.text) is some(detail) { add_detail(edit day, detail, line, edit found) }
 
-    for mark in markup.marks(line.text) {
+    for mark in marks.find(line.text) {
       match mark {
         :fixed => day.is_fixed = true
         :spare => day.is_spare = true
@@ -143,7 +142,7 @@ fn read_day(section: Section, edit found: Mistakes) -> Day {
 }
 
 fn add_detail(edit day: Day, detail: Detail, line: Line, edit found: Mistakes) {
-  place = markup.place_in(detail.value)
+  place = details.place_in(detail.value)
 
   // The value has lost its brackets, but those of "Booking: [Two porters]" are the booking's name.
   is_named = not place.is_empty()
@@ -159,7 +158,7 @@ fn add_detail(edit day: Day, detail: Detail, line: Line, edit found: Mistakes) {
     :start => day.start = Name(place)
     :overnight => day.night = Stay { village: Name(place), lodge: names.lodge(line.text) }
     :flight => day.flights.push(Flight {
-      route: markup.route_in(detail.value),
+      route: details.route_in(detail.value),
       ticket: names.ticket(line.text),
     })
     :booking => day.bookings.push(names.booking(line.text))

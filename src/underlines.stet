@@ -1,4 +1,5 @@
 // Tells a title that's underlined with "===" or "---" from a line that only has a rule below it.
+import ./details
 import ./markup
 import ./outline { Line }
 
@@ -18,7 +19,7 @@ pub fn is_title_after_blank(lines: [Line], at: Size) -> Bool {
     and not text.is_empty()
     and not text.ends_with(".")
     and not markup.is_rule(text)
-    and not markup.has_detail_or_mark(text)
+    and not details.has_detail_or_mark(text)
 }
 
 // Between two days, a title that's missed would be deleted with all that's below it. So there it
@@ -27,7 +28,7 @@ pub fn is_title_after_blank(lines: [Line], at: Size) -> Bool {
 pub fn is_title_after_blank_or_over_text(lines: [Line], at: Size) -> Bool {
   size = level(lines, at)
   text = lines[at].text.trim()
-  if size == 0 or not markup.has_text(text) or markup.has_detail_or_mark(text) { return false }
+  if size == 0 or not markup.has_text(text) or details.has_detail_or_mark(text) { return false }
   if size == 2 and (text.ends_with(".") or markup.has_bullet(text)) { return false }
 
   // The end of a wrapped line stays with its start, which may be a fixed booking.

@@ -1,6 +1,7 @@
 // Finds the lines that an author meant as one. A line is wrapped onto those straight below it that
 // are indented further, and have no bullet or label of their own.
 import unicode
+import ./details
 import ./markup
 import ./outline { Line }
 
@@ -49,7 +50,7 @@ fn indentation(line: Str) -> Int {
 // A detail's label, or one such as "Meals:" or "Walking time:", which has a capital and at most
 // three words. A colon in a sentence, a time, a link or a mark doesn't make one.
 fn has_label(line: Str) -> Bool {
-  if markup.read_detail(markup.without_brackets(line)) is not none { return true }
+  if details.read(markup.without_brackets(line)) is not none { return true }
 
   (name, some(value)) = line.cut(':') else return false
   label = markup.without_notes(markup.undecorated(name))
