@@ -1,9 +1,10 @@
 // Reads the agency's file, which has a line for each flight route and each permit.
 import ./agency { Agency, Permit, Schedule }
+import ./brackets
 import ./dates { Date, Weekday }
 import ./details
-import ./markup
 import ./mistakes { Mistakes }
+import ./notes
 import ./outline
 import ./trip { Name }
 
@@ -21,7 +22,7 @@ pub fn read(text: Str) -> Agency {
   for line in outline.numbered_lines(text) {
     content = line.text.trim()
     if content.is_empty() or content.starts_with("#") { continue }
-    add_line(edit supplied, markup.without_heights(markup.unlinked(content))) catch e {
+    add_line(edit supplied, notes.strip_heights(brackets.unlinked(content))) catch e {
       found.add(line.number, e.message)
     }
   }
@@ -87,7 +88,7 @@ fn with_notes_emptied(text: Str) -> Text {
   var kept = "", rest = text
   while rest.find('(') is some(at) {
     kept += rest[..at] + "()"
-    rest = rest[at + max(markup.parentheses_size(rest[at..]), 1)..]
+    rest = rest[at + max(notes.leading_size(rest[at..]), 1)..]
   }
 
   kept + rest

@@ -1,6 +1,7 @@
 // The lines that begin with a day's number, and the date that they give it.
 import scan
 import unicode
+import ./brackets
 import ./dates { WrittenDate }
 import ./lower_case
 import ./markup
@@ -32,7 +33,7 @@ pub fn read_heading(line: Str) -> DayLine? {
 
 // Finds the first date that isn't in square brackets, and the text on each side of it.
 pub fn split_at_date(text: Str) -> (Text, WrittenDate?, Text) {
-  links = markup.brackets(text).filter(bracket => bracket.is_link)
+  links = brackets.find(text).filter(bracket => bracket.is_link)
   var scanner = scan.new(text)
   while not scanner.is_at_end() {
     at = scanner.offset()

@@ -1,6 +1,8 @@
 // A day's Start, Overnight, Flight and Booking lines, and the places that they name.
+import ./brackets
 import ./marks
 import ./markup
+import ./notes
 import ./trip { Name }
 
 pub type Label = start | overnight | flight | booking
@@ -11,11 +13,13 @@ pub data Detail { label: Label, value: Text }
 pub fn read(line: Str) -> Detail? {
   (name, rest) = line.cut(':')
   label = try Label.from_name(markup.undecorated(name).lower_ascii())
-  Detail { label, value: plain_value(markup.without_brackets(try rest)) }
+  Detail { label, value: plain_value(brackets.strip(try rest)) }
 }
 
 // What follows a detail's colon, without its decoration.
-pub fn plain_value(text: Str) -> Text { markup.undecorated(markup.unlinked(text)).trim_suffix(".") }
+pub fn plain_value(text: Str) -> Text {
+  markup.undecorated(brackets.unlinked(text)).trim_suffix(".")
+}
 
 // The "Namche" of "Namche (3,440 m), Hotel Khangri".
 pub fn place_in(value: Str) -> Str {
@@ -26,7 +30,7 @@ pub fn place_in(value: Str) -> Str {
 // "Kathmandu (KTM) to Lukla".
 pub fn route_in(value: Str) -> Name {
   route = trip.route_name(place_in(value))
-  longer = trip.route_name(place_in(markup.without_notes(value)))
+  longer = trip.route_name(place_in(notes.strip(value)))
   if longer.key.contains(" to ") and not route.key.contains(" to ") { longer } else { route }
 }
 

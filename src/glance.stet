@@ -1,10 +1,10 @@
 // Writes a new overview, for the agency to paste into an itinerary.
+import ./brackets
 import ./dates
 import ./day_lines { DayLine }
 import ./emphasis
 import ./itinerary { Itinerary }
 import ./marks
-import ./markup
 import ./new_rows { escaped }
 import ./titles { Cut }
 
@@ -22,8 +22,8 @@ pub fn write(itinerary: Itinerary) -> Text {
 
 // A title may be before the date, after it, or both.
 fn title_of(heading: DayLine) -> Text {
-  between = markup.without(heading.between, bracket => marks.of(bracket) is not none)
-  rest = markup.without(heading.rest, bracket => marks.of(bracket) is not none)
+  between = brackets.strip_where(heading.between, bracket => marks.of(bracket) is not none)
+  rest = brackets.strip_where(heading.rest, bracket => marks.of(bracket) is not none)
   parts = [title_in(between, heading.lead, rest), title_in(rest, heading.lead + between, "")]
   parts.filter(part => not part.is_empty()).join(" – ")
 }

@@ -1,10 +1,10 @@
 // Reads the trip that an itinerary describes, and refuses a text that contradicts itself.
 import unicode
+import ./brackets
 import ./dates { Date }
 import ./day_lines
 import ./details
 import ./marks
-import ./markup
 import ./misspelled_marks
 import ./mistakes { Mistakes }
 import ./names
@@ -118,7 +118,7 @@ fn check_wording(section: Section, described: Trip, edit found: Mistakes) {
 }
 
 fn check_brackets(line: Line, is_row: Bool, described: Trip, edit found: Mistakes) {
-  for bracket in markup.brackets(line.text) {
+  for bracket in brackets.find(line.text) {
     reference = references.read(bracket, described) catch wrong {
       found.add(line.number, wrong.message)
       continue
@@ -144,10 +144,10 @@ fn is_like_a_further_heading(line: Str, described: Trip) -> Bool {
 
 // Lines are rewritten one at a time, so a reference that's split over two wouldn't follow its day.
 fn wraps_a_reference(line: Str, next: Str, described: Trip) -> Bool {
-  if markup.unclosed(line).is_empty() { return false }
+  if brackets.unclosed(line).is_empty() { return false }
 
   joined = "{line} {next}"
-  wrapped = copy markup.brackets(joined)
+  wrapped = copy brackets.find(joined)
       .first_where(bracket => bracket.start <= line.size < bracket.end)
     else return false
   reference = references.read(wrapped, described) catch _ { return true }

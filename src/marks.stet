@@ -1,6 +1,8 @@
 // The marks that say what may be done with a day, and the "(fixed)" that only looks like one.
+import ./brackets { Bracket }
 import ./emphasis
-import ./markup { Bracket }
+import ./markup
+import ./notes
 
 pub type Mark = fixed | spare | acclimatisation
 
@@ -11,7 +13,7 @@ pub fn of(bracket: Bracket) -> Mark? {
   if word == "acclimatization" { :acclimatisation } else { Mark.from_name(word) }
 }
 
-pub fn find(line: Str) -> List<Mark> { markup.brackets(line).filter_map(bracket => of(bracket)) }
+pub fn find(line: Str) -> List<Mark> { brackets.find(line).filter_map(bracket => of(bracket)) }
 
 // Whether a line has "(fixed)" or "(fixed: a reason)". Neither is a mark.
 pub fn has_fixed_note(line: Str) -> Bool { without_fixed_notes(line) != line }
@@ -30,7 +32,7 @@ pub fn without_fixed_notes(line: Str) -> Text {
     }
 
     // A reason may run on into the next line.
-    size = markup.parentheses_size(rest[at..])
+    size = notes.leading_size(rest[at..])
     kept += rest[..at]
     rest = rest[if size > 0 { at + size } else { rest.trim_end().size }..]
     rest = rest[emphasis.close_gap(edit kept, rest)..]

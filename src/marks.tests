@@ -8,7 +8,7 @@ import ./shift { Shifted }
 import ./texts { changed, mistakes_in, rest_after }
 
 test "marks are told from other brackets" {
-  found = markup.brackets("] [Fixed: paid] [[acclimatization] [spare socks](kit.html) [open")
+  found = brackets.find("] [Fixed: paid] [[acclimatization] [spare socks](kit.html) [open")
   expect found.map(bracket => of(bracket)) == [:fixed, :acclimatisation, none]
   expect found.map(bracket => bracket.is_link) == [false, false, true]
 }

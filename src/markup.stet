@@ -2,8 +2,6 @@
 import scan
 import unicode
 import ./dates
-import ./emphasis
-import ./lookalikes
 
 const padding = ascii_set(" \t\r*_")
 
@@ -72,98 +70,4 @@ pub fn skip_word(edit scanner: scan.Scanner) {
 
 pub fn skip_word_or_bracket(edit scanner: scan.Scanner) {
   if scanner.eat("[") { _ = scanner.eat_until(']') } else { skip_word(edit scanner) }
-}
-
-// Removes each "(3,440 m)", which may be given with a name in one place and not in another.
-pub fn without_heights(value: Str) -> Text { without_notes_where(value, is_height) }
-
-pub fn is_height(note: Str) -> Bool {
-  unicode.trim_where(note, c => c.is_digit() or dates.is_gap(c)) is "m" | "ft"
-}
-
-// Removes all that's in parentheses.
-pub fn without_notes(value: Str) -> Text { without_notes_where(value, _ => true) }
-
-fn without_notes_where(value: Str, is_unwanted: fn(Str) -> Bool) -> Text {
-  parts = value.split('(').list()
-  var kept: Text = parts[0]
-  for part in parts[1..] {
-    (inside, after) = part.cut(')')
-    if after is some(rest) and is_unwanted(inside) {
-      kept = kept.trim_end() + rest
-    } else {
-      kept += "({part}"
-    }
-  }
-
-  kept
-}
-
-// The text between a pair of square brackets, and where it starts and ends in its line. The rest of
-// the line begins at `after`, which is past the address of a link.
-pub data Bracket { text: Text, start: Size, end: Size, after: Size, is_link: Bool }
-
-pub fn brackets(line: Str) -> List<Bracket> {
-  var found = List<Bracket>(), opened: Size? = none
-  for at, byte in line.bytes {
-    if byte == '[' { opened = at + 1 }
-    if byte == ']' and opened.take() is some(start) {
-      found.push(Bracket {
-        text: line[start..at],
-        start,
-        end: at,
-        after: at + 1 + address_size(line[at + 1..]),
-        is_link: line.get(at + 1) == '(',
-      })
-    }
-  }
-
-  found
-}
-
-fn address_size(text: Str) -> Size { parentheses_size(text[..text.find_or_end('[')]) }
-
-// The size of the "(note)" that `text` begins with, or 0. It may have parentheses of its own.
-pub fn parentheses_size(text: Str) -> Size {
-  var depth = 0
-  for at, byte in text.bytes {
-    if byte == '(' { depth += 1 }
-    if depth == 0 { break }
-    if byte == ')' { depth -= 1 }
-    if depth == 0 { return at + 1 }
-  }
-
-  0
-}
-
-// What follows each "[" that `brackets` passes over, because the line ends or another opens first.
-pub fn unclosed(line: Str) -> List<Str> {
-  line.split('[').list()[1..].filter(part => not part.has(']'))
-}
-
-// Removes marks, references and asides, with the spaces before them. Other links stay.
-pub fn without_brackets(line: Str) -> Text {
-  without(line, bracket => not bracket.is_link or lookalikes.is_only_a_reference(bracket.text))
-}
-
-// Puts each link's text in its place.
-pub fn unlinked(line: Str) -> Text {
-  var kept = "", done = 0
-  for link in brackets(line).filter(bracket => bracket.is_link) {
-    kept += line[done..link.start - 1] + link.text
-    done = link.after
-  }
-
-  kept + line[done..]
-}
-
-pub fn without(line: Str, is_unwanted: fn(Bracket) -> Bool) -> Text {
-  var kept = "", done = 0
-  for bracket in brackets(line) {
-    if not is_unwanted(bracket) { continue }
-    kept.add(line[done..bracket.start - 1])
-    done = bracket.after + emphasis.close_gap(edit kept, line[bracket.after..])
-  }
-
-  kept + line[done..]
 }

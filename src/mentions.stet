@@ -1,6 +1,7 @@
 // Finds wording that isn't marked as a reference, but may have been made wrong by a change. It's
 // never edited, since "day 5" or "Saturday" may mean something else.
 import scan { Scanner }
+import ./brackets
 import ./counts
 import ./dates { Weekday }
 import ./day_lines
@@ -74,7 +75,7 @@ fn prose(itinerary: Itinerary, line: Line, own_row: read Row?) -> Text {
 }
 
 fn unmarked(text: Str, trip: Trip) -> Text {
-  markup.without(text, bracket => {
+  brackets.strip_where(text, bracket => {
     reference = references.read(bracket, trip) catch _ { panic("a wrong reference is a mistake") }
 
     reference is not none or marks.of(bracket) is not none

@@ -1,9 +1,10 @@
 // Recognizes a mark that wouldn't be read. A day whose mark was overlooked would lose its
 // protection.
+import ./brackets { Bracket }
 import ./day_lines
 import ./details
 import ./marks
-import ./markup { Bracket }
+import ./markup
 
 // What's wrong with a bracket in `line` that isn't a reference, if it was probably meant as a mark.
 // `is_row` says whether the line is an overview's row.
@@ -19,7 +20,7 @@ pub fn problem_with(bracket: Bracket, line: Str, is_row: Bool) -> Text? {
 
 // One problem for each mark that's opened in a line and isn't closed there.
 pub fn unclosed_in(line: Str) -> List<Text> {
-  markup.unclosed(line)
+  brackets.unclosed(line)
     .filter(text => starts_like_a_mark(text))
     .map(_ => "a mark has to be all on one line, with no other brackets inside it")
 }

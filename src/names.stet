@@ -1,28 +1,30 @@
 // The names of the reservations in a day's details, as they're compared and listed.
 import unicode
+import ./brackets { Bracket }
 import ./details
 import ./lookalikes
 import ./marks
-import ./markup { Bracket }
+import ./markup
+import ./notes
 import ./references
 import ./trip { Name }
 
 pub fn booking(line: Str) -> Name {
-  Name(markup.without_heights(value_of(markup.without(line, is_mark_or_reference))))
+  Name(notes.strip_heights(value_of(brackets.strip_where(line, is_mark_or_reference))))
 }
 
 pub fn ticket(line: Str) -> Name {
-  Name(markup.without_heights(value_of(markup.without(line, is_outside_a_name))))
+  Name(notes.strip_heights(value_of(brackets.strip_where(line, is_outside_a_name))))
 }
 
 // A day that's added after this one has to name the same lodge.
 pub fn lodge(overnight: Str) -> Name {
-  Name(markup.without_heights(without_notes_on_village(value_of(repeatable(overnight)))))
+  Name(notes.strip_heights(without_notes_on_village(value_of(repeatable(overnight)))))
 }
 
 // What an added day repeats of an Overnight line. The rest is only about the line's own day.
 pub fn repeatable(overnight: Str) -> Text {
-  marks.without_fixed_notes(markup.without(overnight, is_outside_a_name))
+  marks.without_fixed_notes(brackets.strip_where(overnight, is_outside_a_name))
 }
 
 fn value_of(line: Str) -> Text {
@@ -37,7 +39,7 @@ fn is_mark_or_reference(bracket: Bracket) -> Bool {
 
 // With a lodge or a flight, "[3,440 m]" is a height. With a booking, it may be a length of rope.
 fn is_outside_a_name(bracket: Bracket) -> Bool {
-  is_mark_or_reference(bracket) or (not bracket.is_link and markup.is_height(bracket.text))
+  is_mark_or_reference(bracket) or (not bracket.is_link and notes.is_height(bracket.text))
 }
 
 // Leaves out the notes in "Kathmandu (Thamel) [1], Hotel Shanker", but none after the lodge.
@@ -53,6 +55,6 @@ fn without_notes_on_village(value: Str) -> Text {
 fn after_note(text: Str) -> Str? {
   note = unicode.split_prefix_where(text, c => c.is_space() or c is '*' | '_').1
   if note.starts_with("[") { return note.cut(']').1 }
-  size = markup.parentheses_size(note)
+  size = notes.leading_size(note)
   if size > 0 { note[size..] } else { none }
 }

@@ -1,5 +1,6 @@
 // Makes an overview's row for an added day, in the style of the row above it.
 import unicode
+import ./brackets
 import ./dates
 import ./day_lines { DayLine }
 import ./emphasis
@@ -10,7 +11,8 @@ import ./shapes { NewDay, Shape }
 
 // The parts that an added row is made from. A link's address would be about the wrong day.
 pub fn pattern(above: Row, form: Form) -> DayLine {
-  (rows.read(Line { ..above.line, text: markup.unlinked(above.line.text) }, form) else above).parts
+  (rows.read(Line { ..above.line, text: brackets.unlinked(above.line.text) }, form)
+    else above).parts
 }
 
 // The row for an added day in a list. `above` is the pattern of the row above it.

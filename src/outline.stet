@@ -63,7 +63,7 @@ pub fn read(text: Str) -> Outline {
 
   var sections = List<Section>(), done = 0
   for place in found.overviews {
-    sections += sections_in(without(lines[done..place.title], stray_rows))
+    sections += sections_in(except_lines(lines[done..place.title], stray_rows))
     own_lines = copy lines[place.title..place.end()]
     sections.push(Section { heading: none, lines: own_lines, overview: place.overview })
     done = place.end()
@@ -71,13 +71,13 @@ pub fn read(text: Str) -> Outline {
 
   Outline {
     opening: if text.starts_with(byte_order_mark) { byte_order_mark } else { "" },
-    sections: sections + sections_in(without(lines[done..], stray_rows)),
+    sections: sections + sections_in(except_lines(lines[done..], stray_rows)),
     records: all_lines.filter_map(line => read_record(line.text)),
     misplaced_tables: found.misplaced.map(place => lines[place.title].number),
   }
 }
 
-fn without(lines: [Line], numbers: Set<Int>) -> List<Line> {
+fn except_lines(lines: [Line], numbers: Set<Int>) -> List<Line> {
   lines.filter(line => not numbers.has(line.number))
 }
 

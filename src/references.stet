@@ -2,11 +2,12 @@
 import scan { Scanner }
 import time
 import unicode
+import ./brackets { Bracket }
 import ./counts { Count }
 import ./dates { Habits, WrittenDate }
 import ./lookalikes
 import ./marks
-import ./markup { Bracket }
+import ./markup
 import ./trip { Trip }
 
 // `at` is the position of the day that's meant.

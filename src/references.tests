@@ -7,7 +7,7 @@ import ./texts { example_mistakes }
 
 fn example() -> Trip { itinerary.read(samples.everest()).trip }
 
-fn read_first(line: Str) -> Reference? { read(markup.brackets(line)[0], example()) }
+fn read_first(line: Str) -> Reference? { read(brackets.find(line)[0], example()) }
 
 // The reference after Day 5 has gone, and Days 6 to 10 have moved a day later.
 fn moved(line: Str) -> Text {

@@ -1,6 +1,7 @@
 // What the commands tell the person who runs them.
 import unicode
 import ./agency { Agency, allows, may_visit }
+import ./brackets
 import ./dates { Date }
 import ./details
 import ./draft { Obstacle }
@@ -8,6 +9,7 @@ import ./errands
 import ./itinerary { Itinerary }
 import ./markup
 import ./mentions
+import ./notes
 import ./plan { Plan, Refusal }
 import ./rewrite { Rewritten, StuckReference }
 import ./stays { Unclear }
@@ -85,7 +87,7 @@ fn unchecked_routes(itinerary: Itinerary, agency: Agency) -> List<Text> {
 
 // Each word has a space on both sides, so that only whole ones match.
 fn route_words(text: Str) -> Text {
-  key = route_name(markup.without_notes(text)).key
+  key = route_name(notes.strip(text)).key
   words = unicode.split_where(key, c => c.is_space() or unicode.is_punctuation_or_symbol(c))
   " {words.filter(word => not word.is_empty()).join(" ")} "
 }
@@ -106,7 +108,7 @@ fn unread_details(itinerary: Itinerary) -> List<Text> {
 
 // A dash also parts a sentence, so only a short label counts before one.
 fn has_label_like_a_detail(line: Str) -> Bool {
-  plain = markup.without_notes(markup.without_brackets(line))
+  plain = notes.strip(brackets.strip(line))
   text = markup.undecorated(plain)
   [":", "–", "—", " - "].any(sign => {
     (label, some(_)) = text.cut_text(sign) else return false

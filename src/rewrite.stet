@@ -1,4 +1,5 @@
 // Edits an itinerary's text to match a plan, and leaves all other wording as it was.
+import ./brackets
 import ./dates { Habits }
 import ./day_ends
 import ./day_lines { DayLine }
@@ -178,7 +179,7 @@ fn Writer.new_day(self, previous: DayLine, at: Size, style: Style, title: Str) -
 // Brings the references up to date in all or part of the line that has this number.
 fn Writer.updated(self, wording: Str, line: Int) -> Text {
   var text = "", done = 0
-  for bracket in markup.brackets(wording) {
+  for bracket in brackets.find(wording) {
     found = references.read(bracket, @before) catch _ { panic("a wrong reference is a mistake") }
     reference = found else continue
     text += wording[done..bracket.start]

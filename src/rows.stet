@@ -1,10 +1,12 @@
 // The rows of an overview, each of which is one line about one day.
 import scan
 import unicode
+import ./brackets { Bracket }
 import ./dates { WrittenDate }
 import ./day_lines { DayLine }
 import ./details
-import ./markup { Bracket }
+import ./markup
+import ./notes
 import ./outline { Line }
 import ./several_days
 import ./summary
@@ -158,7 +160,7 @@ fn is_set_off(before: Str, after: Str) -> Bool {
 
 // Such as "Day 5 is the hardest" or "[Day 6, Saturday] is free", but not "Day 5: the pass".
 pub fn Row.is_like_a_sentence(self) -> Bool {
-  start = match markup.brackets(@line.text).first() {
+  start = match brackets.find(@line.text).first() {
     some(bracket) if @parts.lead.has('[') => bracket.after
     else => @parts.lead.size
   }
@@ -173,7 +175,7 @@ pub fn Row.is_like_a_sentence(self) -> Bool {
 // each of them, and of each byte of a link's address.
 fn masked(line: Str, is_around: fn(Bracket) -> Bool) -> Text {
   var text = "", done = 0
-  for bracket in markup.brackets(line) {
+  for bracket in brackets.find(line) {
     if not is_around(bracket) { continue }
     text += "{line[done..bracket.start - 1]}*{bracket.text}{"*".repeat(bracket.after - bracket.end)}"
     done = bracket.after
@@ -218,9 +220,9 @@ fn read_number(text: Str) -> (Text, Text)? {
 fn is_mark_or_space(c: Char) -> Bool { c.is_space() or c is '*' | '_' | '[' }
 
 fn read_night(cell: Str) -> Night {
-  text = markup.without_brackets(cell).replace("\\|", "|")
-  plain = markup.undecorated(markup.without_notes(text))
-  var villages: List<Name> = [Name(details.place_in(markup.unlinked(text)))]
+  text = brackets.strip(cell).replace("\\|", "|")
+  plain = markup.undecorated(notes.strip(text))
+  var villages: List<Name> = [Name(details.place_in(brackets.unlinked(text)))]
   if summary.village_in(text) is some(village) { villages.push(village) }
   Night { villages, is_blank: plain is "" | "–" | "—" }
 }

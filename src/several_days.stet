@@ -2,6 +2,7 @@
 // would be corrected.
 import time
 import unicode
+import ./brackets
 import ./dates { Date }
 import ./day_lines { DayLine }
 import ./markup
@@ -15,7 +16,7 @@ const message = "this heading is for several days, and each needs its own"
 pub fn check_numbers(parts: Outline, headings: [(Int, DayLine)], edit found: Mistakes) -> Bool {
   check_titles_of_parts(parts, edit found)
   for (line, heading) in headings {
-    if in_number(heading.lead, heading.number, markup.without_brackets(heading.between)) {
+    if in_number(heading.lead, heading.number, brackets.strip(heading.between)) {
       found.add(line, message)
       return false
     }

@@ -1,8 +1,8 @@
 // Puts an added day's number, date and title into the shape of the heading or the row before it.
+import ./brackets
 import ./dates { Weekday }
 import ./day_lines { DayLine }
 import ./emphasis
-import ./markup
 import ./titles
 
 // `number` and `date` are written in the style of the line before. If that has no date, nor has
@@ -41,7 +41,7 @@ pub fn Shape.needs_dash(self, made: Str) -> Bool {
 
 // A mark may have stood between two separators, as in "– [spare] – In hand".
 fn unbracketed(part: Str) -> Text {
-  var text = markup.unlinked(markup.without_brackets(part))
+  var text = brackets.unlinked(brackets.strip(part))
   for sign in ["-", "–", "—", "|", "·", "/", "•"] {
     text = text.replace(" {sign} {sign} ", " {sign} ")
   }

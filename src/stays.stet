@@ -1,8 +1,8 @@
 // Finds the stay that a request means by a village's name. A stay is a run of nights in one
 // village, at any lodges.
 import ./agency { may_be_one_village }
+import ./brackets
 import ./details
-import ./markup
 import ./rules { ends_first_stay, ends_named_stay, is_night_in, may_mean, means_only }
 import ./trip { Name, Trip }
 
@@ -14,7 +14,7 @@ pub data Unclear { name: Name, villages: List<Name> }
 
 // Reads a name as an Overnight line would, but keeps all of its text for messages.
 pub fn read_name(text: Str) -> Name {
-  Name { ..Name(details.place_in(markup.unlinked(text))), text }
+  Name { ..Name(details.place_in(brackets.unlinked(text))), text }
 }
 
 pub fn find(trip: Trip, name: Name) -> FirstStay {

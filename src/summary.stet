@@ -1,5 +1,6 @@
 // The summary of nights in each village, which is a list or a table under its own title.
 import scan
+import ./brackets
 import ./counts { Count }
 import ./details
 import ./markup
@@ -86,7 +87,7 @@ fn read_row(line: Str) -> Row? {
 fn first_cell(text: Str) -> Str { markup.undecorated(text.cut('|').0) }
 
 pub fn village_in(text: Str) -> Name? {
-  plain = markup.unlinked(text)
+  plain = brackets.unlinked(text)
   cell = first_cell(plain.trim_start().trim_prefix("|")).cut(':').0
   place = details.place_in(cell.cut_text("–").0.cut_text("—").0)
   if place.is_empty() { none } else { Name(place) }

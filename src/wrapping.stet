@@ -1,8 +1,10 @@
 // Finds the lines that an author meant as one. A line is wrapped onto those straight below it that
 // are indented further, and have no bullet or label of their own.
 import unicode
+import ./brackets
 import ./details
 import ./markup
+import ./notes
 import ./outline { Line }
 
 const tab_width = 4
@@ -50,10 +52,10 @@ fn indentation(line: Str) -> Int {
 // A detail's label, or one such as "Meals:" or "Walking time:", which has a capital and at most
 // three words. A colon in a sentence, a time, a link or a mark doesn't make one.
 fn has_label(line: Str) -> Bool {
-  if details.read(markup.without_brackets(line)) is not none { return true }
+  if details.read(brackets.strip(line)) is not none { return true }
 
   (name, some(value)) = line.cut(':') else return false
-  label = markup.without_notes(markup.undecorated(name))
+  label = notes.strip(markup.undecorated(name))
   label.char_list().first() is some(c)
     and unicode.is_upper(c)
     and unicode.words(label).size <= 3

@@ -1,0 +1,1 @@
+expect strip("Rest [spare] at [the lodge](x) [fixed]") == "Rest at [the lodge](x)"

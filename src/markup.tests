@@ -1,1 +1,0 @@
-expect without_brackets("Rest [spare] at [the lodge](x) [fixed]") == "Rest at [the lodge](x)"
