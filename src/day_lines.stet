@@ -5,6 +5,7 @@ import ./brackets
 import ./dates { WrittenDate }
 import ./lower_case
 import ./markup
+import ./words
 
 // A day's heading, or its row in an overview, cut at its number and its date: "## Day ", "4", " –
 // ", "Thu 8 Apr" and " – Rest in Namche".
@@ -24,7 +25,7 @@ pub fn read_heading(line: Str) -> DayLine? {
 
   // "Day 5 is the hardest" is a sentence.
   next = unicode.trim(between).char_list().first()
-  if markup.heading_level(line) == 0 and next is some(c) and not markup.is_separator(c) {
+  if markup.heading_level(line) == 0 and next is some(c) and not markup.separates_in_any_line(c) {
     return none
   }
 
@@ -48,7 +49,7 @@ pub fn split_at_date(text: Str) -> (Text, WrittenDate?, Text) {
       return (text[..at], whole, scanner.rest)
     }
 
-    markup.skip_word_or_bracket(edit scanner)
+    words.skip_with_brackets(edit scanner)
   }
 
   (text, none, "")
@@ -61,6 +62,6 @@ fn is_weekday_of_title(before: Str, rest: Str) -> Bool {
   if dates.weekday_named(word) is none { return false }
 
   follows_a_word = unicode.trim(before).char_list().last() is some(c) and unicode.is_letter(c)
-  gap = unicode.split_prefix_where(after, c => markup.is_separator(c) or c == '/').0
+  gap = unicode.split_prefix_where(after, c => markup.separates_in_any_line(c) or c == '/').0
   follows_a_word and not gap.chars.all(c => dates.is_gap(c))
 }

@@ -1,18 +1,18 @@
-// The few kinds of line that mean something in an itinerary. All else is the agency's own prose.
-import scan
+// How a line is set, in Markdown or plain text: as a heading, a rule, a bullet or a known title.
 import unicode
 import ./dates
 
 const padding = ascii_set(" \t\r*_")
 
-// What may stand between the parts of a heading.
-pub fn is_separator(c: Char) -> Bool {
+// What parts a day's number from what follows it, and so makes any line that starts with one a
+// heading.
+pub fn separates_in_any_line(c: Char) -> Bool {
   c.is_space() or c is ':' | ',' | '.' | '-' | '–' | '—' | '|' | '·' | '(' | ')' | '*' | '_' | '#'
 }
 
-// What may stand between them, once a line is known to be a heading or a row. These few others
-// don't make it one, as "Day 5/6 is hard" shows.
-pub fn is_divider(c: Char) -> Bool { is_separator(c) or c is '/' | '•' | ';' }
+// What may stand between the parts of a line that's known to be a heading or a row. These few
+// others don't make it one, as "Day 5/6 is hard" shows.
+pub fn separates_in_day_line(c: Char) -> Bool { separates_in_any_line(c) or c is '/' | '•' | ';' }
 
 // 2 for "## Week one", and 0 for a line that isn't a Markdown heading.
 pub fn heading_level(line: Str) -> Int {
@@ -59,15 +59,4 @@ pub fn is_summary_title(line: Str) -> Bool {
 
 pub fn is_overview_title(line: Str) -> Bool {
   plain_title(line) is "at a glance" | "itinerary at a glance" | "outline itinerary"
-}
-
-// Moves past a run of letters and digits, or else past one character.
-pub fn skip_word(edit scanner: scan.Scanner) {
-  if scanner.eat_while(ascii_set_where(c => c.is_letter() or c.is_digit())).is_empty() {
-    _ = scanner.next()
-  }
-}
-
-pub fn skip_word_or_bracket(edit scanner: scan.Scanner) {
-  if scanner.eat("[") { _ = scanner.eat_until(']') } else { skip_word(edit scanner) }
 }

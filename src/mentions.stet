@@ -7,12 +7,12 @@ import ./dates { Weekday }
 import ./day_lines
 import ./itinerary { Itinerary }
 import ./marks
-import ./markup
 import ./outline { Line }
 import ./plan { Plan }
 import ./references
 import ./rows { Row }
 import ./trip { Trip }
+import ./words
 
 // `line` is its number in the original text.
 pub data Mention { line: Int, phrase: Text }
@@ -100,7 +100,7 @@ fn Finder.read_phrase(self, edit scanner: Scanner, day: Size?) -> Bool {
   }
 
   word = dates.upcoming(scanner, dates.letters)
-  markup.skip_word(edit scanner)
+  words.skip(edit scanner)
   weekday = weekday_meant_by(word) else return false
 
   // A day's own weekday is about that day, as with the Saturday market. Another may be about any.

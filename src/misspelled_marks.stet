@@ -5,6 +5,7 @@ import ./day_lines
 import ./details
 import ./marks
 import ./markup
+import ./words
 
 // What's wrong with a bracket in `line` that isn't a reference, if it was probably meant as a mark.
 // `is_row` says whether the line is an overview's row.
@@ -45,13 +46,10 @@ fn starts_like_a_mark(text: Str) -> Bool {
 
 // Such as [fxed], [date fixed] or [aclimatisation]. A missed [spare] only leaves a day unused.
 fn is_like_a_protecting_mark(text: Str) -> Bool {
-  words = text.cut(':').0
-    .lower_ascii()
-    .split_in(ascii_set_where(c => not c.is_letter()))
-    .filter(word => not word.is_empty())
-    .map(word => copy word)
+  name = text.cut(':').0.lower_ascii()
+  found = words.split(name)
   ["fixed", "acclimatisation", "acclimatization"].any(
-    mark => words.has(mark) or (words is [word] and is_one_slip_from(word, mark))
+    mark => found.has(mark) or (found is [word] and is_one_slip_from(word, mark))
   )
 }
 

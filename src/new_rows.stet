@@ -40,7 +40,11 @@ fn ready_for_title(parts: DayLine) -> (Text, DayLine) {
   }
 
   // A title that touched the number would hide it, as after "Day 1→Climb".
-  gap = if between.char_list().first() is some(c) and not markup.is_divider(c) { " " } else { "" }
+  gap = if between.char_list().first() is some(c) and not markup.separates_in_day_line(c) {
+    " "
+  } else {
+    ""
+  }
 
   // With no date, the title is the end of the line, as it is after a date.
   if parts.date is none {

@@ -9,6 +9,7 @@ import ./lookalikes
 import ./marks
 import ./markup
 import ./trip { Trip }
+import ./words
 
 // `at` is the position of the day that's meant.
 type Piece =
@@ -44,7 +45,7 @@ pub fn is_meant_as_one(text: Str) -> Bool {
   while not scanner.is_at_end() {
     if read_day_word(edit scanner) or dates.read(edit scanner) is not none { return true }
     if counts.read(edit scanner)?.unit() is not none { return true }
-    markup.skip_word(edit scanner)
+    words.skip(edit scanner)
   }
 
   false
@@ -124,7 +125,7 @@ fn read_piece(edit scanner: Scanner, earlier: [Piece], trip: Trip) -> Piece {
     return :length(count)
   }
 
-  separators: Text = scanner.eat_chars_while(c => markup.is_separator(c) or c is '/' | '&')
+  separators: Text = scanner.eat_chars_while(c => markup.separates_in_any_line(c) or c is '/' | '&')
   if not separators.is_empty() { return :text(separators) }
 
   word: Text = scanner.eat_while(dates.letters)

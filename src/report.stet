@@ -14,6 +14,7 @@ import ./plan { Plan, Refusal }
 import ./rewrite { Rewritten, StuckReference }
 import ./stays { Unclear }
 import ./trip { Trip, route_name }
+import ./words
 
 pub fn span(trip: Trip) -> Text {
   length = trip.days.size.with_noun("day", "days")
@@ -54,7 +55,7 @@ fn unchecked_flights(itinerary: Itinerary) -> List<Text> {
   for at, section in itinerary.outline.days() {
     day = itinerary.trip.days[at]
     heading = markup.undecorated(section.lines[0].text)
-    mentions_flying = words_in(heading).any(word => word is "fly" | "flight")
+    mentions_flying = words.split(heading.lower_ascii()).any(word => word is "fly" | "flight")
     if mentions_flying and day.flights.is_empty() and not day.is_fixed and not day.is_spare {
       lines.push("\"{heading}\" has no Flight line, so its flight wasn't checked")
     }
@@ -73,8 +74,8 @@ fn unchecked_routes(itinerary: Itinerary, agency: Agency) -> List<Text> {
 
     for line in section.lines {
       line_words = route_words(line.text)
-      for (route, words) in routes {
-        if line_words.contains(words)
+      for (route, wanted) in routes {
+        if line_words.contains(wanted)
             and not day.flights.any(flight => flight.route.key == route.key) {
           lines.push("\"{markup.undecorated(line.text)}\" names {route.text}, which wasn't checked")
         }
@@ -88,8 +89,8 @@ fn unchecked_routes(itinerary: Itinerary, agency: Agency) -> List<Text> {
 // Each word has a space on both sides, so that only whole ones match.
 fn route_words(text: Str) -> Text {
   key = route_name(notes.strip(text)).key
-  words = unicode.split_where(key, c => c.is_space() or unicode.is_punctuation_or_symbol(c))
-  " {words.filter(word => not word.is_empty()).join(" ")} "
+  parts = unicode.split_where(key, c => c.is_space() or unicode.is_punctuation_or_symbol(c))
+  " {parts.filter(word => not word.is_empty()).join(" ")} "
 }
 
 // "Return flight: …" and "Bookings: …" are prose, so their days would move without a word of them.
@@ -112,17 +113,11 @@ fn has_label_like_a_detail(line: Str) -> Bool {
   text = markup.undecorated(plain)
   [":", "–", "—", " - "].any(sign => {
     (label, some(_)) = text.cut_text(sign) else return false
-    words = words_in(label)
-    (sign == ":" or words.size <= 2)
-      and words.last() is some(word)
-      and word is "flight" | "flights" | "booking" | "bookings"
+    label_words = words.split(label)
+    (sign == ":" or label_words.size <= 2)
+      and label_words.last() is some(word)
+      and word.lower_ascii() is "flight" | "flights" | "booking" | "bookings"
   })
-}
-
-fn words_in(text: Str) -> List<Text> {
-  text.split_in(ascii_set_where(c => not c.is_letter()))
-    .filter(word => not word.is_empty())
-    .map(word => word.lower_ascii())
 }
 
 // A village that's spelled differently in the two files would escape its permit's dates.

@@ -154,7 +154,7 @@ fn read_list_row(line: Line) -> Row? {
 // Whether a date comes straight after the number, or has no word next to it.
 fn is_set_off(before: Str, after: Str) -> Bool {
   neighbors = [unicode.trim(before).char_list().last(), unicode.trim(after).char_list().first()]
-  before.chars.all(c => markup.is_separator(c))
+  before.chars.all(c => markup.separates_in_any_line(c))
     or not neighbors.any(neighbor => neighbor is some(c) and unicode.is_letter(c))
 }
 

@@ -99,6 +99,7 @@ fn ends_phrase(ending: Str) -> Bool {
   if ending.starts_with("-") and ending.get(1) is some('a'..='z') { return false }
   match unicode.trim(ending).char_list() {
     [] => true
-    [c, ..] => markup.is_divider(c) and not (ending.char_list().get(1) else ' ').is_digit()
+    [c, ..] =>
+      markup.separates_in_day_line(c) and not (ending.char_list().get(1) else ' ').is_digit()
   }
 }

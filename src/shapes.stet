@@ -4,6 +4,7 @@ import ./dates { Weekday }
 import ./day_lines { DayLine }
 import ./emphasis
 import ./titles
+import ./words
 
 // `number` and `date` are written in the style of the line before. If that has no date, nor has
 // this.
@@ -125,8 +126,8 @@ fn Shape.whole_date(self) -> Text {
   }
 
   date = @date.split_in(signs).list().join("")
-  words = "{@between} {@rest}".split_in(ascii_set_where(c => not c.is_letter())).list()
-  if @weekday is some(weekday) and words.any(word => dates.weekday_named(word) is not none) {
+  if @weekday is some(weekday)
+      and words.split("{@between} {@rest}").any(word => dates.weekday_named(word) is not none) {
     return "{dates.weekday_name(weekday)[..3]} {date}"
   }
 

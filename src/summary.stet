@@ -7,6 +7,7 @@ import ./markup
 import ./mistakes { Mistakes }
 import ./outline { Outline, Section }
 import ./trip { Name, Trip }
+import ./words
 
 // A line in parts: "- Namche: ", "3 nights" and "". The row for the total has no village.
 pub data Row { village: Name?, before: Text, count: Count, after: Text }
@@ -67,7 +68,7 @@ fn read_row(line: Str) -> Row? {
   while not scanner.is_at_end() {
     before = line[..scanner.offset()]
     count = counts.read(edit scanner) else {
-      markup.skip_word_or_bracket(edit scanner)
+      words.skip_with_brackets(edit scanner)
       continue
     }
 

@@ -26,7 +26,7 @@ fn cut(part: Str, take chars: List<Char>, separator_size: fn([Char]) -> Size) ->
 }
 
 fn usual_size(chars: [Char]) -> Size {
-  chars.find_where(c => not markup.is_divider(c)) else chars.size
+  chars.find_where(c => not markup.separates_in_day_line(c)) else chars.size
 }
 
 // Another sign only counts if there's no usual separator before it. A backslash is only an escape.
