@@ -2,6 +2,7 @@
 // behind by a change.
 import scan
 import ./dates
+import ./joiners
 
 const number_words = "one two three four five six seven eight nine ten eleven twelve thirteen fourteen fifteen sixteen seventeen eighteen nineteen twenty"
 
@@ -54,7 +55,7 @@ fn tokens_in(text: Str) -> List<Token> {
 fn word_token(word: Str) -> Token {
   lower = word.lower_ascii()
   if lower is "day" | "days" { return :day }
-  if lower is "to" | "and" | "or" | "until" { return :link }
+  if joiners.is_reference_word(lower) { return :link }
   if lower is "d" | "n" { return :initial }
   if number_words.words().has(lower) { return :number_word }
   if dates.is_month_name(word) { return :month }

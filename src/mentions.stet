@@ -6,6 +6,7 @@ import ./counts
 import ./dates { Weekday }
 import ./day_lines
 import ./itinerary { Itinerary }
+import ./joiners
 import ./marks
 import ./outline { Line }
 import ./plan { Plan }
@@ -120,7 +121,7 @@ fn read_numbers(edit scanner: Scanner) -> List<Int> {
   loop {
     if scanner.eat_while(dates.digits).to_int() is some(number) { numbers.push(number) }
     var ahead = copy scanner
-    is_joined = ["-", "–", ", ", " and ", " to "].any(link => ahead.eat(link))
+    is_joined = joiners.in_prose.any(link => ahead.eat(link))
     if not is_joined or dates.upcoming(ahead, dates.digits) == "" { return numbers }
     scanner = ahead
   }

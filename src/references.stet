@@ -5,6 +5,7 @@ import unicode
 import ./brackets { Bracket }
 import ./counts { Count }
 import ./dates { Habits, WrittenDate }
+import ./joiners
 import ./lookalikes
 import ./marks
 import ./markup
@@ -92,11 +93,7 @@ fn expects_another_day(pieces: [Piece]) -> Bool {
   last = pieces.find_last_where(piece => piece is not :text(_)) else return false
   between = pieces[last + 1..].filter_map(piece => if piece is :text(text) { text } else { none })
   link = unicode.words(between.join("")).join("").trim_chars(ascii_set(")*_"))
-  days = numbered_days(pieces).size
-  if link == "/" { return days == 1 }
-  days > 0
-    and (link == ","
-      or link.trim_prefix(",") is "-" | "–" | "—" | "&" | "to" | "and" | "or" | "until")
+  joiners.joins_in_reference(link, numbered_days(pieces).size)
 }
 
 fn numbered_days(pieces: [Piece]) -> List<Size> {
@@ -129,7 +126,7 @@ fn read_piece(edit scanner: Scanner, earlier: [Piece], trip: Trip) -> Piece {
   if not separators.is_empty() { return :text(separators) }
 
   word: Text = scanner.eat_while(dates.letters)
-  if word is "to" | "and" | "or" | "until" { return :text(word) }
+  if joiners.is_reference_word(word) { return :text(word) }
   last_day = numbered_days(earlier).last()
   (some(weekday), some(at)) = (dates.weekday_named(word), last_day) else fail unreadable
   if weekday != dates.weekday_of(trip.date(at)) { fail misdated(at, trip) }

@@ -5,6 +5,7 @@ import unicode
 import ./brackets
 import ./dates { Date }
 import ./day_lines { DayLine }
+import ./joiners
 import ./markup
 import ./mistakes { Mistakes }
 import ./outline { Outline }
@@ -59,21 +60,22 @@ pub fn in_number(lead: Str, number: Str, after: Str) -> Bool {
   if next <= first { return false }
 
   sign = unicode.trim(unicode.trim(link).trim_suffix("day"))
-  is_dash(link)
-    or is_joining(sign)
-    or ((is_dash(sign) or sign is "," | "/") and ends_phrase(ending))
+  joiners.is_heading_dash(link)
+    or joiners.is_heading_word(sign)
+    or ((joiners.is_heading_dash(sign) or sign is "," | "/") and ends_phrase(ending))
 }
 
 // Whether a heading goes on from its `date` to another, as in "15 Apr – 16 Apr" or "Apr 15–16".
 fn in_date(heading: DayLine, date: Date) -> Bool {
   if day_lines.split_at_date(heading.rest) is (link, some(other), ending)
-      and (is_dash(unicode.trim(link)) or is_joining(unicode.trim(link))) {
+      and (joiners.is_heading_dash(unicode.trim(link))
+        or joiners.is_heading_word(unicode.trim(link))) {
     return not other.falls_on(date) and ends_phrase(ending)
   }
 
   (link, rest) = unicode.split_prefix_where(heading.rest, c => not c.is_digit())
   (digits, ending) = unicode.split_prefix_where(rest, c => c.is_digit())
-  is_dash(link)
+  joiners.is_heading_dash(link)
     and Date.of(date + 1) is some(next)
     and digits.to_int() == time.Date.from_day_number(next).day
     and ends_phrase(ending)
@@ -89,10 +91,6 @@ fn first_of_days(line: Str) -> Int? {
   if markup.heading_level(line) == 0 and heading.date is none { return none }
   heading.number.to_int()
 }
-
-fn is_dash(text: Str) -> Bool { text is "-" | "–" | "—" | "\u{2010}" | "\u{2011}" }
-
-fn is_joining(text: Str) -> Bool { text is "and" | "&" | "+" | "to" | "through" }
 
 // Whether a number or a date that has this after it stands by itself, with no unit or other word.
 fn ends_phrase(ending: Str) -> Bool {
