@@ -27,7 +27,8 @@ pub fn route_name(text: Str) -> Name {
   Name { ..Name(plain), text: unicode.trim(text) }
 }
 
-// `lodge` and `ticket` are all that was written, as in "Namche, Hotel Khangri".
+// `lodge` and `ticket` name a reservation, as in "Namche, Hotel Khangri". Each is what follows the
+// label, without its marks, references and heights. A lodge is also without notes on its village.
 pub data Stay { village: Name, lodge: Name }
 pub data Flight { route: Name, ticket: Name }
 
