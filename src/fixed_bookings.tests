@@ -1,4 +1,4 @@
-// No date changes in a line that has [fixed]. The plan's tests show that its day never moves.
+// No date changes in a line that has [fixed]. plan.tests shows that its day never moves.
 import random
 import time
 import server/scenarios { CommandResult }

@@ -1,4 +1,4 @@
-// Reads the trip that an itinerary describes, and refuses a text that contradicts itself.
+// Reads a whole itinerary, and refuses a text that contradicts itself or would be misread.
 import unicode
 import ./brackets
 import ./dates { Date }

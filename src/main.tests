@@ -1,4 +1,5 @@
-// These tests run the real main on a simulated machine.
+// The command line, and saving. These tests run the real main on a simulated machine, and other
+// modules' tests do so through the helpers here.
 import server/scenarios {
   CommandResult, check_all_or_nothing, check_concurrent, read_file, run_command, start_command,
   write_file,

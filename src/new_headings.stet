@@ -1,4 +1,5 @@
-// Makes an added day's heading, in the shape of the one before it.
+// Makes an added day's heading, in the shape of the one before it. emphasis.stet says how its bold
+// and italics differ from a row's.
 import unicode
 import ./day_lines { DayLine }
 import ./emphasis
@@ -10,12 +11,12 @@ const plain_title = "Title"
 
 pub fn write(previous: DayLine, day: NewDay) -> Text {
   shape = without_uneven_emphasis(Shape(previous, day))
-  text = retitled(shape, day.title, none)
-  if shape.needs_dash(text) { retitled(shape, day.title, " – ") } else { text }
+  text = followed_if_sound(shape, day.title, none)
+  if shape.needs_dash(text) { followed_if_sound(shape, day.title, " – ") } else { text }
 }
 
 // The shape is only followed if that gives a heading with no stray bold or italics.
-fn retitled(shape: Shape, title: Str, dash: Str?) -> Text {
+fn followed_if_sound(shape: Shape, title: Str, dash: Str?) -> Text {
   is_sound = shape.followed(plain_title, dash) is some(line)
     and emphasis.find(line).strays.is_empty()
     and day_lines.read_heading(line) is not none

@@ -1,4 +1,5 @@
-// Makes an overview's row for an added day, in the style of the row above it.
+// Makes an overview's row for an added day, in the style of the row above it. emphasis.stet says
+// how its bold and italics differ from a heading's.
 import unicode
 import ./brackets
 import ./dates
@@ -19,19 +20,18 @@ pub fn pattern(above: Row, form: Form) -> DayLine {
 pub fn in_list(above: DayLine, day: NewDay) -> Text {
   (bracket, parts) = ready_for_title(above)
   shape = Shape(parts, day)
-  var text = retitled(shape, day.title, none)
-  if shape.needs_dash(text) { text = retitled(shape, day.title, " – ") }
+  var text = followed_if_possible(shape, day.title, none)
+  if shape.needs_dash(text) { text = followed_if_possible(shape, day.title, " – ") }
 
   text.insert(text.skip(parts.lead.size, dates.digits), bracket)
   with_emphasis_paired(text, day.title)
 }
 
-fn retitled(shape: Shape, title: Str, dash: Str?) -> Text {
+fn followed_if_possible(shape: Shape, title: Str, dash: Str?) -> Text {
   shape.followed(title, dash) else shape.with_dashes(title)
 }
 
-// Returns any bracket that closes a row's number, and the row without it, cut as a heading would
-// be.
+// Returns any bracket that closes a row's number, and the rest of the row in a heading's parts.
 fn ready_for_title(parts: DayLine) -> (Text, DayLine) {
   var closing = "", between = parts.between[..]
   if parts.lead.has('[') and between.cut(']') is (inside, some(after)) {

@@ -6,12 +6,10 @@ import ./emphasis
 import ./titles
 import ./words
 
-// `number` and `date` are written in the style of the line before. If that has no date, nor has
-// this.
+// `number` and `date` are in the style of the line before, so `date` is empty if that has none.
 pub data NewDay { number: Text, date: Text, weekday: Weekday, title: Text }
 
-// The line before, with the added day's number and date in it, and without its marks and
-// references.
+// The line before, with the added day's number and date, and with no marks, references or links.
 pub data Shape {
   front: Text,        // "## Day 5"
   between: Text,      // " – "
