@@ -1,7 +1,7 @@
 # Notes
 
 There are no open questions. These are the rules that must always hold, and then the others that
-neither SPEC.md nor README.md gives.
+neither SPEC.md nor README.md gives. README.md's known limits say where the program falls short.
 
 ## Rules that must always hold
 
@@ -139,7 +139,7 @@ None of these stops a change.
   agency's routes that a day names without a `Flight:` line for it, unless the day is fixed or spare.
 - So is a line such as `Return flight:` or `Bookings:`, which is prose, and a permit's village that
   the trip never visits.
-- So is a `Booking:` or `Flight:` line whose reference has changed, as in `Porters until [Day 7]`.
+- So is a reservation's line whose reference has changed, as in `Booking: Porters until [Day 7]`.
 - An unmarked weekday is listed if any day that moved fell on it. In the text of a day that's on
   that weekday, it's taken to mean that day.
 - An unmarked 05/04/2027 isn't listed, and nor is a month without its capital, or the length of one
