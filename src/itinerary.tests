@@ -1,4 +1,17 @@
+import ./samples { everest }
 import ./texts { example_mistakes, mistakes_in }
+import ./trip { Name }
+
+test "the example is read" {
+  days = read(everest()).trip.days
+  expect days.size == 11
+  expect days[3].is_acclimatisation and days[8].is_spare and days[10].is_fixed
+  expect days.count(day => day.is_acclimatisation or day.is_spare or day.is_fixed) == 3
+  expect days[3].start?.text == "Namche"
+  expect days[3].night?.lodge.text == "Namche, Hotel Khangri"
+  expect days[10].flights.map(flight => copy flight.route.key) == ["kathmandu to doha"]
+  expect days[9].bookings == [Name("Farewell dinner")]
+}
 
 test "a wrong reference or a misspelled mark is a mistake" {
   expect example_mistakes("[Day 6]", "[Day 60]") == "trek:4: [Day 60] isn't a day of this trip"

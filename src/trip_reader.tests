@@ -1,17 +1,5 @@
 import ./itinerary
-import ./samples { everest }
 import ./texts { example_mistakes, mistakes_in, trip_with }
-
-test "the example is read" {
-  days = itinerary.read(everest()).trip.days
-  expect days.size == 11
-  expect days[3].is_acclimatisation and days[8].is_spare and days[10].is_fixed
-  expect days.count(day => day.is_acclimatisation or day.is_spare or day.is_fixed) == 3
-  expect days[3].start?.text == "Namche"
-  expect days[3].night?.lodge.text == "Namche, Hotel Khangri"
-  expect days[10].flights.map(flight => copy flight.route.key) == ["kathmandu to doha"]
-  expect days[9].bookings == [Name("Farewell dinner")]
-}
 
 test "any heading can give the year" {
   text = "Day 1: 31 Dec\nOvernight: Lukla\nDay 2: Sat 1 Jan 2028\nStart: LUKLA"
